@@ -1,0 +1,23 @@
+expect Settings {}.find_bad() is none
+
+test "a scale has to be above zero" {
+  bad = each(F32(0), F32(-1), F32.nan())
+  expect Settings { reach: bad }.find_bad() == :reach
+  expect Settings { height_scale: bad }.find_bad() == :height_scale
+  expect Settings { land_scale: bad }.find_bad() == :land_scale
+  expect Settings { forecast_error: bad }.find_bad() == :forecast_error
+}
+
+test "only a terrain scale may be infinite" {
+  expect Settings { height_scale: F32.infinity(), land_scale: F32.infinity() }.find_bad() is none
+  expect Settings { reach: F32.infinity() }.find_bad() == :reach
+  expect Settings { forecast_error: F32.infinity() }.find_bad() == :forecast_error
+}
+
+expect Settings { lapse_rate: each(F32(6.5), F32(-0.65), F32.nan()) }.find_bad() == :lapse_rate
+expect Settings { max_stations: each(-1, 0, 1) }.find_bad() == :max_stations
+
+test "a temperature in the other unit is impossible" {
+  expect Unit.celsius.is_possible(-51.4) and not Unit.kelvin.is_possible(20.0)
+  expect Unit.kelvin.is_possible(221.75) and not Unit.celsius.is_possible(221.75)
+}
