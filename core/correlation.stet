@@ -1,0 +1,43 @@
+// How alike the forecast's errors are at two places.
+
+import ./settings { Settings }
+
+pub data Place { x: F64, y: F64, height: F64, land_fraction: F64 }
+
+// The settings' scales, in the form that's quickest to use.
+pub data Scales { reach_squared: F64, per_reach: F64, height_weight: F64, land_weight: F64 }
+
+pub fn Scales.of(settings: Settings) -> Scales {
+  reach = F64(settings.reach)
+  Scales {
+    reach_squared: reach * reach,
+    per_reach: 1.0 / reach,
+    height_weight: 0.125 / F64(settings.height_scale).powi(2),
+    land_weight: 0.125 / F64(settings.land_scale).powi(2),
+  }
+}
+
+pub fn distance_squared(a: Place, b: Place) -> F64 {
+  (a.x - b.x) * (a.x - b.x) + (a.y - b.y) * (a.y - b.y)
+}
+
+pub fn Scales.reaches(self, a: Place, b: Place) -> Bool { distance_squared(a, b) < @reach_squared }
+
+// Returns 1 for the same place, less as two places differ, and 0 if they're out of reach.
+//
+// Both factors are positive definite, so their product is, and every local system can be solved.
+// A Gaussian that's cut off at the reach wouldn't be, and would leave a step in the grid there.
+pub fn Scales.correlation(self, a: Place, b: Place) -> F64 {
+  // Wendland's function, which falls smoothly to zero.
+  distance = distance_squared(a, b).sqrt() * @per_reach
+  taper = fourth_power(1.0 - distance) * (1.0 + 4.0 * distance)
+
+  // A rational quadratic, which is close to a Gaussian and much cheaper.
+  rise = a.height - b.height
+  land = a.land_fraction - b.land_fraction
+  unlikeness = fourth_power(1.0 + rise * rise * @height_weight + land * land * @land_weight)
+
+  if @reaches(a, b) { taper / unlikeness } else { 0.0 }
+}
+
+fn fourth_power(x: F64) -> F64 { (x * x) * (x * x) }
