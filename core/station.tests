@@ -1,0 +1,51 @@
+import ./grid { Layout }
+
+const good = Station { x: 0.0, y: 0.0, height: 300.0, temperature: 4.0, error: 0.5 }
+
+// Screens stations on a row of three cells, of which the last is missing.
+fn screened(stations: [Station]) -> Screened {
+  layout = Layout {
+    columns: 3,
+    rows: 1,
+    first_x: 0.0,
+    first_y: 0.0,
+    step_x: 1000.0,
+    step_y: 1000.0,
+  }
+
+  temperatures: List<F32> = [5.0, 7.0, F32.nan()]
+  heights: List<F32> = [300.0, 300.0, 300.0]
+  land_fractions: List<F32> = [1.0, 0.0, 0.0]
+  screen(stations, Forecast { layout, temperatures, heights, land_fractions }, Settings {})
+}
+
+fn fault_of(station: Station) -> Status? { screened([station]).faults[0] }
+
+test "a site has the station's height, and the grid's land fraction" {
+  site = screened([Station { ..good, x: 250.0, height: 100.0 }]).sites[0]
+  expect site.place == Place { x: 250.0, y: 0.0, height: 100.0, land_fraction: 0.75 }
+  expect site.noise == 0.0625
+
+  // The forecast is 5.5 there, and 1.3 warmer at 200 meters below the grid's ground.
+  expect site.departure.is_near(4.0 - 6.8, 1e-6)
+}
+
+test "each bad value has its own reason" {
+  expect fault_of(good) is none
+  expect fault_of(Station { ..good, x: F64.nan() }) == :bad_position
+  expect fault_of(Station { ..good, y: F64.infinity() }) == :bad_position
+  expect fault_of(Station { ..good, height: each(F32.nan(), F32(-999)) }) == :bad_height
+  expect fault_of(Station { ..good, temperature: each(F32.nan(), F32(277)) }) == :bad_temperature
+  expect fault_of(Station { ..good, error: each(F32.nan(), F32(0), F32.infinity()) }) == :bad_error
+  expect fault_of(Station { ..good, y: 501.0 }) == :outside_grid
+  expect fault_of(Station { ..good, x: 2000.0 }) == :no_forecast
+}
+
+test "the most precise copy of a reading is kept, and then the first" {
+  precise = Station { ..good, error: 0.2 }
+  result = screened([good, Station { ..good, temperature: 4.5 }, precise, precise])
+  expect result.faults == [:duplicate, none, none, :duplicate]
+  expect result.sites.map(site => site.station) == [2, 1]
+}
+
+expect Set.of(Status.all.map(status => status.reason)).size == Status.all.size
