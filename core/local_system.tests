@@ -1,0 +1,38 @@
+import ./correlation { Place, Scales }
+import ./settings { Settings }
+import ./station { Site }
+
+const origin = Place { x: 0.0, y: 0.0, height: 0.0, land_fraction: 1.0 }
+
+fn site_at(x: F64, departure: F64, noise: F64) -> Site {
+  Site { station: 0, place: Place { ..origin, x }, departure, noise }
+}
+
+fn solved(sites: [Site]) -> Solution {
+  network = Network.new(sites, Scales.of(Settings {}))
+  solve(network, network.strongest(origin, 100, _ => true))
+}
+
+fn Prediction.is_near(self, departure: F64, variance: F64) -> Bool {
+  @departure.is_near(departure, 1e-6) and @variance.is_near(variance, 1e-6)
+}
+
+expect solved([]).trusting_forecast().is_near(0.0, 1.0)
+
+test "a station as good as the forecast gets half the weight" {
+  solution = solved([site_at(0.0, -6.0, 1.0)])
+  expect solution.trusting_forecast().is_near(-3.0, 0.5)
+  expect solution.trusting_neighbors().is_near(-6.0, 1.0)
+}
+
+test "stations on either side, out of each other's reach, add up" {
+  // Each has a correlation of 3/16 with the origin, and so a weight of 3/32.
+  solution = solved([site_at(-30_000.0, 32.0, 1.0), site_at(30_000.0, 64.0, 1.0)])
+  expect solution.trusting_forecast().is_near(9.0, 1.0 - 9.0 / 256.0)
+  expect solution.trusting_neighbors().is_near(48.0, 1.0 - 2.0 * 3.0 / 16.0 + 1.0)
+}
+
+test "many exact stations at one place give their mean" {
+  solution = solved(List.filled_by(41, i => site_at(0.0, F64(i), 1e-6)))
+  expect solution.trusting_forecast().is_near(20.0, 0.0)
+}
