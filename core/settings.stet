@@ -21,10 +21,24 @@ pub data Settings {
   lapse_rate: F32 = 0.0065,
   // The most stations in one local system, at least 2. Time grows with up to the cube of this.
   max_stations: Int = 20,
+  // A station is only checked by neighbors whose correlation with it is at least this, from 0 to 1.
+  // That keeps the hilltops from outvoting a cold valley.
+  neighbor_correlation: F32 = 0.4,
+  // A station stands out if it's more than this many standard deviations from what its neighbors
+  // predict. Infinity turns the check off.
+  rejection_threshold: F32 = 4.0,
 }
 
 // Names the setting that's out of range.
-pub type BadSetting = reach | height_scale | land_scale | forecast_error | lapse_rate | max_stations
+pub type BadSetting =
+  | reach
+  | height_scale
+  | land_scale
+  | forecast_error
+  | lapse_rate
+  | max_stations
+  | neighbor_correlation
+  | rejection_threshold
 
 // Each test is written so that a NaN fails it.
 pub fn Settings.find_bad(self) -> BadSetting? {
@@ -36,6 +50,8 @@ pub fn Settings.find_bad(self) -> BadSetting? {
   // A larger rate was given for a kilometer, or for a hundred meters.
   if not @lapse_rate.abs() <= 0.1 { return :lapse_rate }
   if @max_stations < 2 { return :max_stations }
+  if not 0.0 <= @neighbor_correlation <= 1.0 { return :neighbor_correlation }
+  if not @rejection_threshold > 0.0 { return :rejection_threshold }
   none
 }
 

@@ -6,6 +6,7 @@ test "a scale has to be above zero" {
   expect Settings { height_scale: bad }.find_bad() == :height_scale
   expect Settings { land_scale: bad }.find_bad() == :land_scale
   expect Settings { forecast_error: bad }.find_bad() == :forecast_error
+  expect Settings { rejection_threshold: bad }.find_bad() == :rejection_threshold
 }
 
 test "only a terrain scale may be infinite" {
@@ -16,6 +17,9 @@ test "only a terrain scale may be infinite" {
 
 expect Settings { lapse_rate: each(F32(6.5), F32(-0.65), F32.nan()) }.find_bad() == :lapse_rate
 expect Settings { max_stations: each(-1, 0, 1) }.find_bad() == :max_stations
+
+expect Settings { neighbor_correlation: each(F32(-0.1), F32(1.1), F32.nan()) }.find_bad()
+  == :neighbor_correlation
 
 test "a temperature in the other unit is impossible" {
   expect Unit.celsius.is_possible(-51.4) and not Unit.kelvin.is_possible(20.0)
