@@ -1,6 +1,81 @@
 // Corrects a forecast temperature grid with station readings, by optimal interpolation.
 
-import ./core/settings { Settings }
+import ./core/analysis { Outcome, analyze }
+import ./core/grid { Forecast, Layout }
+import ./core/report { Report, accepted, review }
+import ./core/settings { BadSetting, Settings }
+import ./core/station { Station, Status }
+
+// Why a call was refused. A bad station never causes one, and only gets a status.
+pub type Problem = bad_setting(BadSetting) | bad_layout | wrong_size | impossible_cell(Size)
 
 // Returns settings that suit a grid in degrees Celsius, with cells of a kilometer or a few.
 export fn default_settings() -> Settings { Settings {} }
+
+// Checks the stations, corrects `temperatures` with those that are accepted, and writes the
+// standard deviation of each cell's remaining error to `uncertainties`. Returns a report for each
+// station, in the same order.
+//
+// Each grid has a value for every cell of the layout. Heights are in meters, and land fractions are
+// from 0 to 1. A cell with a NaN in any input is missing: it's left alone, and its uncertainty is
+// NaN.
+export fn blend(
+  layout: Layout,
+  heights: [F32],
+  land_fractions: [F32],
+  stations: [Station],
+  settings: Settings,
+  edit temperatures: [F32],
+  edit uncertainties: [F32],
+) -> List<Report> fails Problem {
+  if settings.find_bad() is some(setting) { fail :bad_setting(setting) }
+  if not layout.is_valid() { fail :bad_layout }
+  sizes = [heights.size, land_fractions.size, temperatures.size, uncertainties.size]
+  if not sizes.all(size => layout.has_size(size)) { fail :wrong_size }
+
+  forecast = Forecast { layout, temperatures, heights, land_fractions }
+  if forecast.find_impossible_cell(settings.unit) is some(index) { fail :impossible_cell(index) }
+
+  reports = review(stations, forecast, settings)
+  outcomes = analyze(forecast, accepted(stations, reports), settings)
+  write(outcomes, layout.columns, settings, edit temperatures, edit uncertainties)
+  reports
+}
+
+fn write(
+  outcomes: [List<Outcome>],
+  columns: Int,
+  settings: Settings,
+  edit temperatures: [F32],
+  edit uncertainties: [F32],
+) {
+  for index in 0..temperatures.size {
+    match outcomes[index / columns][index % columns] {
+      :missing => uncertainties[index] = F32.nan()
+      :out_of_reach => uncertainties[index] = settings.forecast_error
+      :corrected(correction) => {
+        temperatures[index] += correction.change
+        uncertainties[index] = correction.uncertainty
+      }
+    }
+  }
+}
+
+// Returns whether a station with this status was blended into the grid.
+export fn is_accepted(status: Status) -> Bool { status.is_accepted }
+
+// Returns the status as one word, such as "outside_grid".
+export fn status_name(status: Status) -> Str { status.name }
+
+// Returns why a station got this status, such as "its neighbors contradict it".
+export fn status_reason(status: Status) -> Str { status.reason }
+
+// Returns a message for a log.
+export fn problem_text(problem: Problem) -> Text {
+  match problem {
+    :bad_setting(setting) => "the setting {setting.name} is out of range"
+    :bad_layout => "the layout needs rows, columns, steps that aren't zero, and a finite extent"
+    :wrong_size => "each grid needs one value for every cell of the layout"
+    :impossible_cell(index) => "cell {index} has an impossible temperature, height or land fraction"
+  }
+}

@@ -1,0 +1,51 @@
+// Gives each observation its one status.
+
+import ./correlation { Scales }
+import ./grid { Forecast }
+import ./neighbor_check
+import ./network { Network }
+import ./settings { Settings }
+import ./station { Station, Status, screen }
+
+pub data Report {
+  status: Status,
+  // The reading minus the forecast for its height. It's NaN if the station couldn't be used.
+  departure: F64,
+  // How many standard deviations it's above what its neighbors predict. It's NaN if it wasn't
+  // checked.
+  score: F64,
+  // How many neighbors were there to check it.
+  neighbors: Size,
+}
+
+// Returns a report for each station, in the stations' order.
+pub fn review(stations: [Station], forecast: Forecast, settings: Settings) -> List<Report> {
+  screened = screen(stations, forecast, settings)
+  verdicts = neighbor_check.check(Network.new(screened.sites, Scales.of(settings)), settings)
+
+  var reports = screened.faults.map(fault => {
+    fault.map(status => Report { status, departure: F64.nan(), score: F64.nan(), neighbors: 0 })
+  })
+
+  for at, site in screened.sites {
+    verdict = verdicts[at]
+    reports[site.station] = Report {
+      status: verdict.status,
+      departure: site.departure,
+      score: verdict.score else F64.nan(),
+      neighbors: verdict.witnesses.size,
+    }
+  }
+
+  reports.map(report => report else panic("a station has either a fault or a site"))
+}
+
+// Returns the stations whose reports accept them.
+pub fn accepted(stations: [Station], reports: [Report]) -> List<Station> {
+  var kept = List<Station>()
+  for at, station in stations {
+    if reports[at].status.is_accepted { kept.push(station) }
+  }
+
+  kept
+}
