@@ -1,0 +1,103 @@
+// The rules in NOTES.md, on random scenes.
+
+import random
+import ../core/station { Station }
+import ./scenes { Blended, Scene }
+
+fn has_same_grids(a: Blended, b: Blended) -> Bool {
+  a.temperatures.map(x => x.bits()) == b.temperatures.map(x => x.bits())
+    and a.uncertainties.map(x => x.bits()) == b.uncertainties.map(x => x.bits())
+}
+
+fn accepted_stations(scene: Scene, blended: Blended) -> List<Station> {
+  var kept = List<Station>()
+  for at, report in blended.reports {
+    if report.status.is_accepted { kept.push(scene.stations[at]) }
+  }
+
+  kept
+}
+
+fn is_in_reach(scene: Scene, station: Station, x: F64, y: F64) -> Bool {
+  (station.x - x).hypot(station.y - y) < F64(scene.settings.reach)
+}
+
+test "leaving out the rejected stations changes nothing" (seed: u32) {
+  scene = Scene.random(seed)
+  whole = scene.blend()
+  without = Scene { ..scene, stations: accepted_stations(scene, whole) }.blend()
+  expect has_same_grids(whole, without)
+  expect without.reports.map(report => report.status)
+    == whole.reports.map(report => report.status).filter(status => status.is_accepted)
+}
+
+test "a station is only contradicted if two others are in reach" (seed: u32) {
+  scene = Scene.random(seed)
+  for at, report in scene.blend().reports {
+    if report.status is :contradicted {
+      own = scene.stations[at]
+      expect scene.stations.count(other => is_in_reach(scene, other, own.x, own.y)) >= 3
+    }
+  }
+}
+
+test "a cell beyond every accepted station's reach is unchanged" (seed: u32) {
+  scene = Scene.random(seed)
+  blended = scene.blend()
+  kept = accepted_stations(scene, blended)
+  for cell, before in scene.temperatures {
+    (x, y) = scene.center(cell)
+    if not kept.any(station => is_in_reach(scene, station, x, y)) {
+      expect blended.temperatures[cell].bits() == before.bits()
+    }
+  }
+}
+
+test "no cell moves further than a station departs, or gets less certain" (seed: u32) {
+  scene = Scene.random(seed)
+  blended = scene.blend()
+  departures = blended.reports
+      .filter(report => report.status.is_accepted)
+      .map(report => report.departure)
+    + [0.0]
+  for cell, before in scene.temperatures {
+    if before.is_nan() or scene.heights[cell].is_nan() { continue }
+    change = F64(blended.temperatures[cell]) - F64(before)
+    expect departures.any(departure => departure <= change + 1e-5)
+    expect departures.any(departure => departure >= change - 1e-5)
+    expect 0.0 <= blended.uncertainties[cell] <= scene.settings.forecast_error
+  }
+}
+
+test "the stations' order doesn't matter" (seed: u32) {
+  scene = Scene.random(seed)
+  var shuffled = copy scene, rng = random.new(seed)
+  rng.shuffle(edit shuffled.stations)
+  expect has_same_grids(scene.blend(), shuffled.blend())
+}
+
+test "any values at all get one report each, and leave the grid finite" (
+  seed: u32,
+  odd: List<Station>,
+) {
+  scene = Scene.random(seed)
+  blended = Scene { ..scene, stations: scene.stations + odd }.blend()
+  expect blended.reports.size == scene.stations.size + odd.size
+  expect blended.temperatures.map(x => x.is_finite()) == scene.temperatures.map(x => x.is_finite())
+}
+
+test "extreme settings leave the grid finite" {
+  var scene = Scene.random(each(u32(1), u32(2), u32(3)))
+  extreme = each(F32.from_bits(1), F32.max_value())
+  match each(0..6) {
+    0 => scene.settings.reach = extreme
+    1 => scene.settings.height_scale = extreme
+    2 => scene.settings.land_scale = extreme
+    3 => scene.settings.forecast_error = extreme
+    4 => scene.settings.rejection_threshold = extreme
+    else => scene.settings.max_stations = Int.max_value()
+  }
+
+  expect scene.blend().temperatures.map(x => x.is_finite())
+    == scene.temperatures.map(x => x.is_finite())
+}
