@@ -10,6 +10,10 @@ SPEC.md leaves these open. Each says what the library does today.
   station is believed too. Its report has the departure, for the job to watch.
 - **Who wins when just two neighbors disagree?** Neither. Nothing says which is wrong, so both are
   kept. It takes two stations to reject a third.
+- **What if rejections go in a circle?** Rarely, A gets B rejected, which gets A rejected, which
+  clears B. No choice is then consistent. After four appeals, whichever is out stays out as
+  `unsettled`, so that no contradicted reading reaches the grid. It may be a good station, and a
+  neighbor that spoke against it may have been rejected too.
 
 ## Rules that must always hold
 1. A rejected station has no influence on the grid. Leaving it out of the call changes nothing.

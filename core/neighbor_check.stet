@@ -17,8 +17,8 @@ pub data Verdict {
 // When just two stations disagree, nothing says which is wrong.
 const min_witnesses = 2
 
-// Appeals nearly always settle in one or two rounds, but a few stations can reject each other in a
-// circle forever.
+// Appeals nearly always settle in one or two rounds, but they can go in a circle: A helps to reject
+// B, which was A's only support, and once A is rejected, B is let back in.
 const max_appeals = 4
 
 // Returns a verdict for each of the network's sites.
@@ -26,25 +26,27 @@ const max_appeals = 4
 // It ends by rejecting stations until none of those that are left is contradicted by the others. So
 // checking just those again would reject none, which is why a rejected station has no influence.
 pub fn check(network: Network, settings: Settings) -> List<Verdict> {
-  var is_out = List.filled(network.sites.size, false)
+  var is_out = List.filled(network.sites.size, false), appeals_left = max_appeals
   var verdicts = parallel.filled_by(is_out.size, site => judge(site, network, is_out, settings))
-  reject_contradicted(edit verdicts, edit is_out, network, settings)
+  loop {
+    reject_contradicted(edit verdicts, edit is_out, network, settings)
 
-  // A station may have been rejected on the word of neighbors that were then rejected themselves.
-  for _ in 0..max_appeals {
+    // A station may have been rejected on the word of neighbors that were then rejected themselves.
     appeals = parallel.filled_by(is_out.size, site => judge(site, network, is_out, settings))
     upheld = appeals.map(verdict => verdict.status is :contradicted)
-    if upheld == is_out { break }
+    if upheld == is_out or appeals_left == 0 {
+      return List.filled_by(is_out.size, site => {
+        is_settled = upheld[site] or not is_out[site]
+        if is_settled { appeals[site] } else { Verdict { ..verdicts[site], status: :unsettled } }
+      })
+    }
 
+    appeals_left -= 1
     is_out = upheld
     verdicts = parallel.filled_by(is_out.size, site => {
       if is_out[site] { appeals[site] } else { judge(site, network, is_out, settings) }
     })
-
-    reject_contradicted(edit verdicts, edit is_out, network, settings)
   }
-
-  verdicts
 }
 
 // A bad reading makes its good neighbors look wrong too. So each round only rejects the worst

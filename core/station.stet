@@ -23,6 +23,7 @@ pub table Status  | is_accepted: Bool | reason: Str {
   isolated        | true              | "it has too few neighbors on similar terrain to be checked"
   disputed        | true              | "it stands out, but too few of its neighbors contradict it"
   contradicted    | false             | "its neighbors contradict it"
+  unsettled       | false             | "it and its neighbors kept contradicting each other"
   duplicate       | false             | "it repeats another observation"
   bad_position    | false             | "its position isn't a finite number"
   bad_height      | false             | "its height is missing or impossible"

@@ -31,10 +31,10 @@ test "leaving out the rejected stations changes nothing" (seed: u32) {
     == whole.reports.map(report => report.status).filter(status => status.is_accepted)
 }
 
-test "a station is only contradicted if two others are in reach" (seed: u32) {
+test "its neighbors only reject a station if two of them are in reach" (seed: u32) {
   scene = Scene.random(seed)
   for at, report in scene.blend().reports {
-    if report.status is :contradicted {
+    if report.status is :contradicted | :unsettled {
       own = scene.stations[at]
       expect scene.stations.count(other => is_in_reach(scene, other, own.x, own.y)) >= 3
     }
@@ -100,4 +100,11 @@ test "extreme settings leave the grid finite" {
 
   expect scene.blend().temperatures.map(x => x.is_finite())
     == scene.temperatures.map(x => x.is_finite())
+}
+
+test "stations that reject each other in a circle have no influence either" {
+  scene = Scene.random(4000)
+  whole = scene.blend()
+  expect whole.reports.count(report => report.status is :unsettled) == 1
+  expect has_same_grids(whole, Scene { ..scene, stations: accepted_stations(scene, whole) }.blend())
 }
