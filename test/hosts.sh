@@ -11,3 +11,9 @@ compile() {
 compile demo
 dist/demo > dist/demo.txt
 diff hosts/c/demo.expected dist/demo.txt
+
+compile tests
+dist/tests
+
+compile full_size
+dist/full_size
