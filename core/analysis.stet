@@ -17,28 +17,50 @@ pub fn analyze(forecast: Forecast, accepted: [Station], settings: Settings) -> L
   parallel.filled_by(forecast.layout.rows, row => analyze_row(forecast, row, network, settings))
 }
 
+// How many cells are worked on side by side.
+const lanes = 8
+
 fn analyze_row(
   forecast: Forecast,
   row: Int,
   network: Network,
   settings: Settings,
 ) -> List<Outcome> {
-  layout = forecast.layout
-  List.filled_by(layout.columns, column => {
-    cell = forecast.cell(row * layout.columns + column) else return Outcome.missing
-    place = Place {
-      x: layout.x_of(column),
-      y: layout.y_of(row),
-      height: cell.height,
-      land_fraction: cell.land_fraction,
-    }
+  columns = forecast.layout.columns
+  var outcomes = List<Outcome>()
+  while outcomes.size < columns {
+    first = outcomes.size
+    places =
+      List.filled_by(min(lanes, columns - first), lane => place_of(forecast, row, first + lane))
+    outcomes.extend(analyze_run(places, network, settings))
+  }
 
-    neighbors = network.strongest(place, settings.max_stations, _ => true)
-    if neighbors.is_empty() { return :out_of_reach }
+  outcomes
+}
 
-    prediction = local_system.solve(network, neighbors).trusting_forecast()
+// Returns none for a missing cell.
+fn place_of(forecast: Forecast, row: Int, column: Int) -> Place? {
+  cell = try forecast.cell(row * forecast.layout.columns + column)
+  Place {
+    x: forecast.layout.x_of(column),
+    y: forecast.layout.y_of(row),
+    height: cell.height,
+    land_fraction: cell.land_fraction,
+  }
+}
+
+fn analyze_run(places: [Place?], network: Network, settings: Settings) -> List<Outcome> {
+  systems = places.map(
+    place => network.strongest(place else return List<Neighbor>(), settings.max_stations, _ => true)
+  )
+  solutions = local_system.solve<lanes>(network, systems)
+  List.filled_by(places.size, lane => {
+    if places[lane] is none { return Outcome.missing }
+    if systems[lane].is_empty() { return :out_of_reach }
+
+    prediction = solutions[lane].trusting_forecast()
     :corrected(Correction {
-      change: F32(without_overshoot(prediction.departure, neighbors, network)),
+      change: F32(without_overshoot(prediction.departure, systems[lane], network)),
       uncertainty: F32(F64(settings.forecast_error) * prediction.variance.sqrt()),
     })
   })

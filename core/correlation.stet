@@ -4,6 +4,27 @@ import ./settings { Settings }
 
 pub data Place { x: F64, y: F64, height: F64, land_fraction: F64 }
 
+// Several places side by side, so that a loop over them becomes vector instructions.
+pub data Places<lanes> {
+  x: [F64; lanes] = [0.0; lanes],
+  y: [F64; lanes] = [0.0; lanes],
+  height: [F64; lanes] = [0.0; lanes],
+  land_fraction: [F64; lanes] = [0.0; lanes],
+}
+
+pub inline fn Places.at(self, lane: Int) -> Place {
+  require 0 <= lane < lanes
+
+  Place { x: @x[lane], y: @y[lane], height: @height[lane], land_fraction: @land_fraction[lane] }
+}
+
+pub inline fn Places.put(edit self, lane: Int, place: Place) {
+  require 0 <= lane < lanes
+
+  (@x[lane], @y[lane]) = (place.x, place.y)
+  (@height[lane], @land_fraction[lane]) = (place.height, place.land_fraction)
+}
+
 // The settings' scales, in the form that's quickest to use.
 pub data Scales { reach_squared: F64, per_reach: F64, height_weight: F64, land_weight: F64 }
 
@@ -27,7 +48,7 @@ pub fn Scales.reaches(self, a: Place, b: Place) -> Bool { distance_squared(a, b)
 //
 // Both factors are positive definite, so their product is, and every local system can be solved.
 // A Gaussian that's cut off at the reach wouldn't be, and would leave a step in the grid there.
-pub fn Scales.correlation(self, a: Place, b: Place) -> F64 {
+pub inline fn Scales.correlation(self, a: Place, b: Place) -> F64 {
   // Wendland's function, which falls smoothly to zero.
   distance = distance_squared(a, b).sqrt() * @per_reach
   taper = fourth_power(1.0 - distance) * (1.0 + 4.0 * distance)

@@ -10,7 +10,7 @@ fn site_at(x: F64, departure: F64, noise: F64) -> Site {
 
 fn solved(sites: [Site]) -> Solution {
   network = Network.new(sites, Scales.of(Settings {}))
-  solve(network, network.strongest(origin, 100, _ => true))
+  solve<1>(network, [network.strongest(origin, 100, _ => true)])[0]
 }
 
 fn Prediction.is_near(self, departure: F64, variance: F64) -> Bool {
@@ -35,4 +35,11 @@ test "stations on either side, out of each other's reach, add up" {
 test "many exact stations at one place give their mean" {
   solution = solved(List.filled_by(41, i => site_at(0.0, F64(i), 1e-6)))
   expect solution.trusting_forecast().is_near(20.0, 0.0)
+}
+
+test "a system's answer doesn't depend on those beside it" {
+  sites = List.filled_by(9, i => site_at(F64(i * i) * 500.0, F64(i % 4), 0.1))
+  network = Network.new(sites, Scales.of(Settings {}))
+  systems = [3, 9, 1, 6].map(limit => network.strongest(origin, limit, _ => true))
+  expect solve<8>(network, systems) == systems.map(system => solve<1>(network, [system])[0])
 }

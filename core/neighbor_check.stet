@@ -101,7 +101,7 @@ fn judge(site: Size, network: Network, is_out: [Bool], settings: Settings) -> Ve
 
   // The prediction doesn't lean on the forecast, or stations that all agree that it's far wrong
   // would all stand out.
-  prediction = local_system.solve(network, witnesses).trusting_neighbors()
+  prediction = local_system.solve<1>(network, [witnesses])[0].trusting_neighbors()
   score =
     standardize(own.departure - prediction.departure, prediction.variance + own.noise, settings)
   threshold = F64(settings.rejection_threshold)
