@@ -4,7 +4,7 @@ import parallel
 import ./correlation { Place, Scales }
 import ./grid { Forecast }
 import ./local_system
-import ./network { Neighbor, Network }
+import ./network { Neighbor, Network, Wanted }
 import ./settings { Settings }
 import ./station { Station, screen }
 
@@ -50,9 +50,7 @@ fn place_of(forecast: Forecast, row: Int, column: Int) -> Place? {
 }
 
 fn analyze_run(places: [Place?], network: Network, settings: Settings) -> List<Outcome> {
-  systems = places.map(
-    place => network.strongest(place else return List<Neighbor>(), settings.max_stations, _ => true)
-  )
+  systems = network.strongest<lanes>(places, Wanted { limit: settings.max_stations }, _ => true)
   solutions = local_system.solve<lanes>(network, systems)
   List.filled_by(places.size, lane => {
     if places[lane] is none { return Outcome.missing }

@@ -1,4 +1,5 @@
 import ./correlation { Place, Scales }
+import ./network { Wanted }
 import ./settings { Settings }
 import ./station { Site }
 
@@ -8,9 +9,13 @@ fn site_at(x: F64, departure: F64, noise: F64) -> Site {
   Site { station: 0, place: Place { ..origin, x }, departure, noise }
 }
 
+fn strongest(network: Network, limit: Int) -> List<Neighbor> {
+  network.strongest<1>([origin], Wanted { limit }, _ => true)[0]
+}
+
 fn solved(sites: [Site]) -> Solution {
   network = Network.new(sites, Scales.of(Settings {}))
-  solve<1>(network, [network.strongest(origin, 100, _ => true)])[0]
+  solve<1>(network, [strongest(network, 100)])[0]
 }
 
 fn Prediction.is_near(self, departure: F64, variance: F64) -> Bool {
@@ -40,6 +45,6 @@ test "many exact stations at one place give their mean" {
 test "a system's answer doesn't depend on those beside it" {
   sites = List.filled_by(9, i => site_at(F64(i * i) * 500.0, F64(i % 4), 0.1))
   network = Network.new(sites, Scales.of(Settings {}))
-  systems = [3, 9, 1, 6].map(limit => network.strongest(origin, limit, _ => true))
+  systems = [3, 9, 1, 6].map(limit => strongest(network, limit))
   expect solve<8>(network, systems) == systems.map(system => solve<1>(network, [system])[0])
 }

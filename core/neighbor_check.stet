@@ -2,7 +2,7 @@
 
 import parallel
 import ./local_system
-import ./network { Neighbor, Network }
+import ./network { Neighbor, Network, Wanted }
 import ./settings { Settings }
 import ./station { Status }
 
@@ -91,12 +91,13 @@ fn suspicion(verdict: Verdict) -> F64? {
 // Judges one site by the others that aren't out.
 fn judge(site: Size, network: Network, is_out: [Bool], settings: Settings) -> Verdict {
   own = network.sites[site]
-  witnesses = network.strongest(own.place, settings.max_stations, neighbor => {
-    neighbor.site != site
-      and not is_out[neighbor.site]
-      and neighbor.correlation >= F64(settings.neighbor_correlation)
-  })
+  wanted = Wanted {
+    limit: settings.max_stations,
+    least_correlation: F64(settings.neighbor_correlation),
+  }
 
+  witnesses =
+    network.strongest<1>([own.place], wanted, other => other != site and not is_out[other])[0]
   if witnesses.size < min_witnesses { return Verdict { status: :isolated, witnesses, score: none } }
 
   // The prediction doesn't lean on the forecast, or stations that all agree that it's far wrong

@@ -1,15 +1,10 @@
 // Finds the stations that say the most about a place.
 
-import ./correlation { Place, Scales }
+import ./correlation { Place, Places, Scales }
 import ./station { Site }
 
-pub data Neighbor {
-  // An index in the network's sites.
-  site: Size,
-  correlation: F64,
-  // The share of the forecast's variance at the place that this station alone would remove.
-  strength: F64,
-}
+// `site` is an index in the network's sites.
+pub data Neighbor { site: Size, correlation: F64 }
 
 // A k-d tree over position, height and land fraction. It splits on terrain too, so that a cell at
 // sea or on a peak can pass over the thousands of stations in a town beside it.
@@ -99,67 +94,177 @@ fn Node.widest_axis(self, scales: Scales) -> Axis {
   widest
 }
 
-// No site in the node is stronger at the place than this. It has a margin for rounding.
-fn Node.greatest_strength(self, place: Place, scales: Scales) -> F64 {
-  nearest = combine(combine(place, @low, (a, b) => max(a, b)), @high, (a, b) => min(a, b))
-  strength_of(scales.correlation(place, nearest), @least_noise) * 1.000_001
+// The share of the forecast's variance at a place that one station would remove by itself.
+fn strength_of(correlation: F64, noise: F64) -> F64 {
+  correlation * correlation * (1.0 / (1.0 + noise))
 }
 
-fn strength_of(correlation: F64, noise: F64) -> F64 { correlation * correlation / (1.0 + noise) }
+// What a search looks for: at each place, the `limit` strongest sites that are in reach and have at
+// least this correlation with it.
+pub data Wanted { limit: Int where it > 0, least_correlation: F64 = 0.0 }
 
-// Returns the `limit` strongest sites in reach that `admits` allows, strongest first. Of two that
-// tie, the earlier site is the stronger.
-pub fn Network.strongest(
+// Returns the neighbors of up to `lanes` places, strongest first, from the sites that `admits`
+// allows. Of two that tie, the earlier site is the stronger. A place that's none has no neighbors.
+//
+// The places share one walk of the tree, so it's quickest if they're close together.
+pub fn Network.strongest<lanes>(
   self,
-  place: Place,
-  limit: Int,
-  admits: fn(Neighbor) -> Bool,
-) -> List<Neighbor> {
-  require limit > 0
+  places: [Place?],
+  wanted: Wanted,
+  admits: fn(Size) -> Bool,
+) -> List<List<Neighbor>> {
+  require places.size <= lanes
 
-  var found = List<Neighbor>(), pending = List<(Size, F64)>()
-  if not @nodes.is_empty() {
-    pending.push((0, @nodes[0].greatest_strength(place, @scales)))
+  // An unused lane is infinitely far from every site.
+  var side_by_side = Places<lanes> { x: [F64.infinity(); lanes] }
+  for lane, slot in places {
+    if slot is some(place) { side_by_side.put(lane, place) }
   }
 
-  while pending.pop() is some((at, bound)) {
-    if bound == 0.0 or (found.size == limit and bound < found[limit - 1].strength) { continue }
+  ranking = @search(side_by_side, wanted, admits)
+  List.filled_by(places.size, lane => {
+    place = places[lane] else return List<Neighbor>()
+    @neighbors_in(ranking, lane, place)
+  })
+}
 
-    node = @nodes[at]
+fn Network.neighbors_in<lanes>(
+  self,
+  ranking: [Rank<lanes>],
+  lane: Int,
+  place: Place,
+) -> List<Neighbor> {
+  var neighbors = List<Neighbor>()
+  neighbors.reserve(ranking.size)
+  for rank in ranking {
+    if rank.strength[lane] == 0.0 { break }
+    site = rank.site[lane]
+    neighbors.push(Neighbor { site, correlation: @scales.correlation(place, @sites[site].place) })
+  }
+
+  neighbors
+}
+
+// One position in each lane's ranking. It's empty in a lane where the strength is zero.
+data Rank<lanes> { strength: [F64; lanes], site: [Int; lanes] }
+
+// A node that's still to be searched. No site in it is stronger in any lane than `bounds`.
+data Pending<lanes> { node: Size, bounds: [F64; lanes] }
+
+simd fn Network.search<lanes>(
+  self,
+  places: Places<lanes>,
+  wanted: Wanted,
+  admits: fn(Size) -> Bool,
+) -> List<Rank<lanes>> {
+  var ranking = List<Rank<lanes>>(), pending = List<Pending<lanes>>()
+  if not @nodes.is_empty() { pending.push(@pending(0, places)) }
+
+  // The strength that a site needs to get into each lane's ranking.
+  var needed = [F64.smallest_normal(); lanes]
+  while pending.pop() is some(next) {
+    if not any_meets(next.bounds, needed) { continue }
+
+    node = @nodes[next.node]
     if node.children is some(first) {
-      a = (first, @nodes[first].greatest_strength(place, @scales))
-      b = (first + 1, @nodes[first + 1].greatest_strength(place, @scales))
-
       // The more promising half is searched first, so that the other can often be passed over.
-      pending.push(if a.1 < b.1 { a } else { b })
-      pending.push(if a.1 < b.1 { b } else { a })
+      (a, b) = (@pending(first, places), @pending(first + 1, places))
+      pending.push(a)
+      pending.push(b)
+      if total(a.bounds) > total(b.bounds) { pending.swap(pending.size - 2, pending.size - 1) }
       continue
     }
 
     for site in @order[node.start..node.end] {
-      if not @scales.reaches(place, @sites[site].place) { continue }
-      correlation = @scales.correlation(place, @sites[site].place)
-      neighbor = Neighbor {
-        site,
-        correlation,
-        strength: strength_of(correlation, @sites[site].noise),
-      }
+      strength = strengths(@sites[site], places, wanted, @scales)
+      if not (any_meets(strength, needed) and admits(site)) { continue }
 
-      if neighbor.strength > 0.0 and admits(neighbor) { offer(edit found, neighbor, limit) }
+      insert(edit ranking, Rank { strength, site: [Int(site); lanes] }, wanted.limit)
+      if ranking.size == wanted.limit {
+        weakest = ranking[ranking.size - 1].strength
+        for lane in 0..lanes {
+          needed[lane] = if weakest[lane] > needed[lane] { weakest[lane] } else { needed[lane] }
+        }
+      }
     }
   }
 
-  found
+  ranking
 }
 
-// Adds a neighbor to a list that's strongest first, and keeps no more than `limit`.
-fn offer(edit found: List<Neighbor>, neighbor: Neighbor, limit: Int) {
-  var at = found.size
-  while at > 0 and neighbor.is_stronger_than(found[at - 1]) { at -= 1 }
-  found.insert(at, neighbor)
-  found.truncate(limit)
+inline fn Network.pending<lanes>(self, at: Size, places: Places<lanes>) -> Pending<lanes> {
+  Node { low, high, least_noise, .. } = @nodes[at]
+  var bounds = [0.0; lanes]
+  for lane in 0..lanes {
+    place = places.at(lane)
+    nearest = Place {
+      x: nearest_in(place.x, low.x, high.x),
+      y: nearest_in(place.y, low.y, high.y),
+      height: nearest_in(place.height, low.height, high.height),
+      land_fraction: nearest_in(place.land_fraction, low.land_fraction, high.land_fraction),
+    }
+
+    // The last factor is a margin for rounding.
+    bounds[lane] = strength_of(@scales.correlation(place, nearest), least_noise) * 1.000_001
+  }
+
+  Pending { node: at, bounds }
 }
 
-fn Neighbor.is_stronger_than(self, other: Neighbor) -> Bool {
-  @strength > other.strength or (@strength == other.strength and @site < other.site)
+inline fn nearest_in(value: F64, low: F64, high: F64) -> F64 {
+  raised = if value > low { value } else { low }
+  if raised < high { raised } else { high }
+}
+
+inline fn strengths<lanes>(
+  site: Site,
+  places: Places<lanes>,
+  wanted: Wanted,
+  scales: Scales,
+) -> [F64; lanes] {
+  var row = [0.0; lanes]
+  for lane in 0..lanes {
+    correlation = scales.correlation(places.at(lane), site.place)
+    row[lane] = strength_of(
+      if correlation >= wanted.least_correlation { correlation } else { 0.0 },
+      site.noise,
+    )
+  }
+
+  row
+}
+
+// Puts a site in its position in every lane at once, and moves the weaker ones down.
+inline fn insert<lanes>(edit ranking: List<Rank<lanes>>, entry: Rank<lanes>, limit: Int) {
+  var strength = copy entry.strength, site = copy entry.site
+  for edit rank in ranking {
+    var held_strength = copy rank.strength, held_site = copy rank.site
+    for lane in 0..lanes {
+      (a, b, a_site, b_site) = (strength[lane], held_strength[lane], site[lane], held_site[lane])
+      is_stronger = (a > b) | ((a == b) & (a_site < b_site))
+      held_strength[lane] = if is_stronger { a } else { b }
+      strength[lane] = if is_stronger { b } else { a }
+      held_site[lane] = if is_stronger { a_site } else { b_site }
+      site[lane] = if is_stronger { b_site } else { a_site }
+    }
+
+    rank = Rank { strength: held_strength, site: held_site }
+  }
+
+  if ranking.size < limit { ranking.push(Rank { strength, site }) }
+}
+
+inline fn any_meets<lanes>(values: [F64; lanes], needed: [F64; lanes]) -> Bool {
+  var found: u32 = 0
+  for lane in 0..lanes {
+    found |= if values[lane] >= needed[lane] { u32(1) << lane } else { 0 }
+  }
+
+  found != 0
+}
+
+inline fn total<lanes>(values: [F64; lanes]) -> F64 {
+  var sum = 0.0
+  for lane in 0..lanes { sum += values[lane] }
+  sum
 }

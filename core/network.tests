@@ -11,16 +11,16 @@ fn random_place(edit rng: random.Rng) -> Place {
   }
 }
 
-fn plain_strongest(sites: [Site], scales: Scales, place: Place, limit: Int) -> List<Size> {
+fn plain_strongest(sites: [Site], scales: Scales, place: Place, wanted: Wanted) -> List<Size> {
   var ranked = List<(F64, Size)>()
   for index, site in sites {
     correlation = scales.correlation(place, site.place)
-    if correlation > 0.0 and index % 5 != 0 {
-      ranked.push((-correlation * correlation / (1.0 + site.noise), index))
+    if correlation > 0.0 and correlation >= wanted.least_correlation and index % 5 != 0 {
+      ranked.push((-strength_of(correlation, site.noise), index))
     }
   }
 
-  ranked.sorted_by(entry => entry).first_items(limit).map(entry => entry.1)
+  ranked.sorted_by(entry => entry).first_items(wanted.limit).map(entry => entry.1)
 }
 
 test "the tree finds what a search of every site does" (seed: u32, count: u8, extra: u8) {
@@ -32,11 +32,17 @@ test "the tree finds what a search of every site does" (seed: u32, count: u8, ex
 
   scales = Scales.of(Settings {})
   network = Network.new(sites, scales)
-  limit = 1 + Int(extra) % 30
-  for _ in 0..10 {
-    place = random_place(edit rng)
-    found = network.strongest(place, limit, neighbor => neighbor.site % 5 != 0)
-    expect found.map(neighbor => neighbor.site) == plain_strongest(sites, scales, place, limit)
+  wanted = Wanted { limit: 1 + Int(extra) % 30, least_correlation: F64(rng.below(3)) / 10.0 }
+  var places = List<Place?>()
+  for _ in 0..rng.below(9) {
+    places.push(if rng.chance(0.1) { none } else { random_place(edit rng) })
+  }
+
+  together = network.strongest<8>(places, wanted, site => site % 5 != 0)
+  for lane, slot in places {
+    plain = slot.map(place => plain_strongest(sites, scales, place, wanted)) else []
+    expect together[lane].map(neighbor => neighbor.site) == plain
+    expect network.strongest<1>([slot], wanted, site => site % 5 != 0) == [together[lane]]
   }
 }
 
@@ -45,5 +51,7 @@ test "a precise station outranks a nearer one that's noisy" {
   noisy = Site { station: 0, place, departure: 0.0, noise: 4.0 }
   precise = Site { station: 1, place: Place { ..place, x: 5000.0 }, departure: 0.0, noise: 0.1 }
   network = Network.new([noisy, precise], Scales.of(Settings {}))
-  expect network.strongest(place, 1, _ => true).map(neighbor => neighbor.site) == [1]
+  expect network.strongest<1>([place], Wanted { limit: 1 }, _ => true)[0]
+      .map(neighbor => neighbor.site)
+    == [1]
 }
