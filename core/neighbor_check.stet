@@ -32,7 +32,10 @@ pub fn check(network: Network, settings: Settings) -> List<Verdict> {
     reject_contradicted(edit verdicts, edit is_out, network, settings)
 
     // A station may have been rejected on the word of neighbors that were then rejected themselves.
-    appeals = parallel.filled_by(is_out.size, site => judge(site, network, is_out, settings))
+    appeals = parallel.filled_by(is_out.size, site => {
+      if is_out[site] { judge(site, network, is_out, settings) } else { verdicts[site] }
+    })
+
     upheld = appeals.map(verdict => verdict.status is :contradicted)
     if upheld == is_out or appeals_left == 0 {
       return List.filled_by(is_out.size, site => {
