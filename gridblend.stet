@@ -28,6 +28,28 @@ export fn blend(
   edit temperatures: [F32],
   edit uncertainties: [F32],
 ) -> List<Report> fails Problem {
+  // A call that's refused writes nothing.
+  claim if fails {
+    identical(temperatures, old temperatures) and identical(uncertainties, old uncertainties)
+  }
+
+  // Each observation gets one report.
+  claim if succeeds { result.size == stations.size }
+
+  // The grids are worked out from the accepted stations alone.
+  spec before = Forecast { layout, temperatures: old temperatures, heights, land_fractions }
+  claim if succeeds and analyze(before, accepted(stations, result), settings) returns cells {
+    every cell in 0..temperatures.size {
+      identical(
+        (temperatures[cell], uncertainties[cell]),
+        cells[cell / layout.columns][cell % layout.columns].applied_to(
+          (old temperatures)[cell],
+          settings,
+        ),
+      )
+    }
+  }
+
   if settings.find_bad() is some(setting) { fail :bad_setting(setting) }
   if not layout.is_valid() { fail :bad_layout }
   sizes = [heights.size, land_fractions.size, temperatures.size, uncertainties.size]
@@ -49,6 +71,13 @@ fn write(
   edit temperatures: [F32],
   edit uncertainties: [F32],
 ) {
+  claim every cell in 0..temperatures.size {
+    identical(
+      (temperatures[cell], uncertainties[cell]),
+      outcomes[cell / columns][cell % columns].applied_to((old temperatures)[cell], settings),
+    )
+  }
+
   for index in 0..temperatures.size {
     match outcomes[index / columns][index % columns] {
       :missing => uncertainties[index] = F32.nan()

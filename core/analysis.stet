@@ -11,8 +11,21 @@ import ./station { Station, screen }
 pub data Correction { change: F32, uncertainty: F32 }
 pub type Outcome = missing | out_of_reach | corrected(Correction)
 
+// A cell's temperature and uncertainty after the call.
+pub spec fn Outcome.applied_to(self, temperature: F32, settings: Settings) -> (F32, F32) {
+  match self {
+    :missing => (temperature, F32.nan())
+    :out_of_reach => (temperature, settings.forecast_error)
+    :corrected(correction) => (temperature + correction.change, correction.uncertainty)
+  }
+}
+
 // Returns each cell's outcome, by row and then by column.
 pub fn analyze(forecast: Forecast, accepted: [Station], settings: Settings) -> List<List<Outcome>> {
+  proved require forecast.layout.columns >= 0
+  claim result.size == forecast.layout.rows
+  claim every outcomes in result { outcomes.size == forecast.layout.columns }
+
   network = Network.new(screen(accepted, forecast, settings).sites, Scales.of(settings))
   parallel.filled_by(forecast.layout.rows, row => analyze_row(forecast, row, network, settings))
 }
@@ -26,9 +39,14 @@ fn analyze_row(
   network: Network,
   settings: Settings,
 ) -> List<Outcome> {
+  proved require forecast.layout.columns >= 0
+  claim result.size == forecast.layout.columns
+
   columns = forecast.layout.columns
   var outcomes = List<Outcome>()
   while outcomes.size < columns {
+    invariant outcomes.size <= columns
+
     first = outcomes.size
     places =
       List.filled_by(min(lanes, columns - first), lane => place_of(forecast, row, first + lane))
@@ -50,6 +68,8 @@ fn place_of(forecast: Forecast, row: Int, column: Int) -> Place? {
 }
 
 fn analyze_run(places: [Place?], network: Network, settings: Settings) -> List<Outcome> {
+  claim result.size == places.size
+
   systems = network.strongest<lanes>(places, Wanted { limit: settings.max_stations }, _ => true)
   solutions = local_system.solve<lanes>(network, systems)
   List.filled_by(places.size, lane => {

@@ -20,6 +20,8 @@ pub data Report {
 
 // Returns a report for each station, in the stations' order.
 pub fn review(stations: [Station], forecast: Forecast, settings: Settings) -> List<Report> {
+  claim result.size == stations.size
+
   screened = screen(stations, forecast, settings)
   verdicts = neighbor_check.check(Network.new(screened.sites, Scales.of(settings)), settings)
 
@@ -42,6 +44,12 @@ pub fn review(stations: [Station], forecast: Forecast, settings: Settings) -> Li
 
 // Returns the stations whose reports accept them.
 pub fn accepted(stations: [Station], reports: [Report]) -> List<Station> {
+  claim every station in result {
+    any at in 0..stations.size {
+      reports[at].status.is_accepted and identical(stations[at], station)
+    }
+  }
+
   var kept = List<Station>()
   for at, station in stations {
     if reports[at].status.is_accepted { kept.push(station) }

@@ -78,6 +78,8 @@ pub data Screened {
 }
 
 pub fn screen(stations: [Station], forecast: Forecast, settings: Settings) -> Screened {
+  claim result.faults.size == stations.size
+
   var usable = List<Site>(), faults = List<Status?>.filled(stations.size, none)
   for index, station in stations {
     site = site_of(station, index, forecast, settings) catch fault {
