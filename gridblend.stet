@@ -50,6 +50,20 @@ export fn blend(
     }
   }
 
+  // A cell only changes if an accepted station reaches it.
+  claim if succeeds {
+    every cell in 0..temperatures.size {
+      identical(temperatures[cell], (old temperatures)[cell]) or any at, station in stations {
+        result[at].status.is_accepted
+          and station.reaches(
+            layout.x_of(cell % layout.columns),
+            layout.y_of(cell / layout.columns),
+            settings,
+          )
+      }
+    }
+  }
+
   if settings.find_bad() is some(setting) { fail :bad_setting(setting) }
   if not layout.is_valid() { fail :bad_layout }
   sizes = [heights.size, land_fractions.size, temperatures.size, uncertainties.size]

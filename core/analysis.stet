@@ -25,9 +25,25 @@ pub fn analyze(forecast: Forecast, accepted: [Station], settings: Settings) -> L
   proved require forecast.layout.columns >= 0
   claim result.size == forecast.layout.rows
   claim every outcomes in result { outcomes.size == forecast.layout.columns }
+  claim every row, outcomes in result {
+    every column, outcome in outcomes {
+      if outcome is :corrected(_) {
+        any station in accepted {
+          station.reaches(forecast.layout.x_of(column), forecast.layout.y_of(row), settings)
+        }
+      }
+    }
+  }
 
   network = Network.new(screen(accepted, forecast, settings).sites, Scales.of(settings))
   parallel.filled_by(forecast.layout.rows, row => analyze_row(forecast, row, network, settings))
+}
+
+spec fn is_reached(network: Network, x: F64, y: F64) -> Bool {
+  any site in network.sites {
+    (x - site.place.x) * (x - site.place.x) + (y - site.place.y) * (y - site.place.y)
+      < network.scales.reach_squared
+  }
 }
 
 // How many cells are worked on side by side.
@@ -41,11 +57,21 @@ fn analyze_row(
 ) -> List<Outcome> {
   proved require forecast.layout.columns >= 0
   claim result.size == forecast.layout.columns
+  claim every column, outcome in result {
+    if outcome is :corrected(_) {
+      is_reached(network, forecast.layout.x_of(column), forecast.layout.y_of(row))
+    }
+  }
 
   columns = forecast.layout.columns
   var outcomes = List<Outcome>()
   while outcomes.size < columns {
     invariant outcomes.size <= columns
+    invariant every column, outcome in outcomes {
+      if outcome is :corrected(_) {
+        is_reached(network, forecast.layout.x_of(column), forecast.layout.y_of(row))
+      }
+    }
 
     first = outcomes.size
     places =
@@ -69,6 +95,11 @@ fn place_of(forecast: Forecast, row: Int, column: Int) -> Place? {
 
 fn analyze_run(places: [Place?], network: Network, settings: Settings) -> List<Outcome> {
   claim result.size == places.size
+  claim every lane, outcome in result {
+    if outcome is :corrected(_) {
+      places[lane] is some(place) and is_reached(network, place.x, place.y)
+    }
+  }
 
   systems = network.strongest<lanes>(places, Wanted { limit: settings.max_stations }, _ => true)
   solutions = local_system.solve<lanes>(network, systems)

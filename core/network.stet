@@ -23,6 +23,8 @@ data Node { start: Size, end: Size, low: Place, high: Place, least_noise: F64, c
 const leaf_size = 8
 
 pub fn Network.new(take sites: List<Site>, scales: Scales) -> Network {
+  claim identical(result.sites, sites) and identical(result.scales, scales)
+
   var order = List<Size>.filled_by(sites.size, index => index), nodes = List<Node>()
   if not sites.is_empty() { nodes.push(Node.around(sites, order, 0, sites.size)) }
 
@@ -103,6 +105,10 @@ fn strength_of(correlation: F64, noise: F64) -> F64 {
 // least this correlation with it.
 pub data Wanted { limit: Int where it > 0, least_correlation: F64 = 0.0 }
 
+pub spec fn Network.is_in_reach(self, site: Int, place: Place) -> Bool {
+  0 <= site < @sites.size and @scales.reaches(place, @sites[site].place)
+}
+
 // Returns the neighbors of up to `lanes` places, strongest first, from the sites that `admits`
 // allows. Of two that tie, the earlier site is the stronger. A place that's none has no neighbors.
 //
@@ -114,10 +120,20 @@ pub fn Network.strongest<lanes>(
   admits: fn(Size) -> Bool,
 ) -> List<List<Neighbor>> {
   require places.size <= lanes
+  claim result.size == places.size
+  claim every lane, neighbors in result {
+    every neighbor in neighbors {
+      places[lane] is some(place) and @is_in_reach(neighbor.site, place) and admits(neighbor.site)
+    }
+  }
 
   // An unused lane is infinitely far from every site.
   var side_by_side = Places<lanes> { x: [F64.infinity(); lanes] }
   for lane, slot in places {
+    invariant every done in 0..lane {
+      if places[done] is some(place) { identical(side_by_side.at(done), place) }
+    }
+
     if slot is some(place) { side_by_side.put(lane, place) }
   }
 
@@ -134,6 +150,12 @@ fn Network.neighbors_in<lanes>(
   lane: Int,
   place: Place,
 ) -> List<Neighbor> {
+  claim every neighbor in result {
+    any rank in ranking {
+      rank.strength[lane] != 0.0 and rank.site[lane] == neighbor.site
+    }
+  }
+
   var neighbors = List<Neighbor>()
   neighbors.reserve(ranking.size)
   for rank in ranking {
@@ -148,6 +170,18 @@ fn Network.neighbors_in<lanes>(
 // One position in each lane's ranking. It's empty in a lane where the strength is zero.
 data Rank<lanes> { strength: [F64; lanes], site: [Int; lanes] }
 
+spec fn Rank.matches(self, other: Rank<lanes>, lane: Int) -> Bool {
+  require 0 <= lane < lanes
+
+  identical(@strength[lane], other.strength[lane]) and @site[lane] == other.site[lane]
+}
+
+spec fn Rank.comes_from(self, entry: Rank<lanes>, ranking: [Rank<lanes>]) -> Bool {
+  every lane in 0..lanes {
+    @matches(entry, lane) or any rank in ranking { @matches(rank, lane) }
+  }
+}
+
 // A node that's still to be searched. No site in it is stronger in any lane than `bounds`.
 data Pending<lanes> { node: Size, bounds: [F64; lanes] }
 
@@ -157,6 +191,13 @@ simd fn Network.search<lanes>(
   wanted: Wanted,
   admits: fn(Size) -> Bool,
 ) -> List<Rank<lanes>> {
+  claim every rank in result {
+    every lane in 0..lanes {
+      rank.strength[lane] == 0.0
+        or (@is_in_reach(rank.site[lane], places.at(lane)) and admits(rank.site[lane]))
+    }
+  }
+
   var ranking = List<Rank<lanes>>(), pending = List<Pending<lanes>>()
   if not @nodes.is_empty() { pending.push(@pending(0, places)) }
 
@@ -222,13 +263,17 @@ inline fn strengths<lanes>(
   wanted: Wanted,
   scales: Scales,
 ) -> [F64; lanes] {
+  claim every lane in 0..lanes {
+    result[lane] == 0.0 or scales.reaches(places.at(lane), site.place)
+  }
+
   var row = [0.0; lanes]
   for lane in 0..lanes {
     correlation = scales.correlation(places.at(lane), site.place)
-    row[lane] = strength_of(
-      if correlation >= wanted.least_correlation { correlation } else { 0.0 },
-      site.noise,
-    )
+    strength = strength_of(correlation, site.noise)
+    is_wanted =
+      scales.reaches(places.at(lane), site.place) & (correlation >= wanted.least_correlation)
+    row[lane] = if is_wanted { strength } else { 0.0 }
   }
 
   row
@@ -236,22 +281,35 @@ inline fn strengths<lanes>(
 
 // Puts a site in its position in every lane at once, and moves the weaker ones down.
 inline fn insert<lanes>(edit ranking: List<Rank<lanes>>, entry: Rank<lanes>, limit: Int) {
-  var strength = copy entry.strength, site = copy entry.site
-  for edit rank in ranking {
-    var held_strength = copy rank.strength, held_site = copy rank.site
-    for lane in 0..lanes {
-      (a, b, a_site, b_site) = (strength[lane], held_strength[lane], site[lane], held_site[lane])
-      is_stronger = (a > b) | ((a == b) & (a_site < b_site))
-      held_strength[lane] = if is_stronger { a } else { b }
-      strength[lane] = if is_stronger { b } else { a }
-      held_site[lane] = if is_stronger { a_site } else { b_site }
-      site[lane] = if is_stronger { b_site } else { a_site }
-    }
+  claim every rank in ranking { rank.comes_from(entry, old ranking) }
 
-    rank = Rank { strength: held_strength, site: held_site }
+  var moving = copy entry
+  for at in 0..ranking.size {
+    invariant every rank in ranking { rank.comes_from(entry, old ranking) }
+    invariant moving.comes_from(entry, old ranking)
+
+    (ranking[at], moving) = stronger_and_weaker(moving, ranking[at])
   }
 
-  if ranking.size < limit { ranking.push(Rank { strength, site }) }
+  if ranking.size < limit { ranking.push(moving) }
+}
+
+inline fn stronger_and_weaker<lanes>(a: Rank<lanes>, b: Rank<lanes>) -> (Rank<lanes>, Rank<lanes>) {
+  claim every lane in 0..lanes { result.0.matches(a, lane) or result.0.matches(b, lane) }
+  claim every lane in 0..lanes { result.1.matches(a, lane) or result.1.matches(b, lane) }
+
+  var stronger = copy a, weaker = copy b
+  for lane in 0..lanes {
+    (a_strength, a_site, b_strength, b_site) =
+      (a.strength[lane], a.site[lane], b.strength[lane], b.site[lane])
+    a_wins = (a_strength > b_strength) | ((a_strength == b_strength) & (a_site < b_site))
+    stronger.strength[lane] = if a_wins { a_strength } else { b_strength }
+    weaker.strength[lane] = if a_wins { b_strength } else { a_strength }
+    stronger.site[lane] = if a_wins { a_site } else { b_site }
+    weaker.site[lane] = if a_wins { b_site } else { a_site }
+  }
+
+  (stronger, weaker)
 }
 
 inline fn any_meets<lanes>(values: [F64; lanes], needed: [F64; lanes]) -> Bool {

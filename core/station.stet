@@ -44,6 +44,16 @@ pub data Site {
   noise: F64,
 }
 
+pub spec fn Site.is_from(self, stations: [Station]) -> Bool {
+  @station < stations.size
+    and identical(@place.x, stations[@station].x)
+    and identical(@place.y, stations[@station].y)
+}
+
+pub spec fn Station.reaches(self, x: F64, y: F64, settings: Settings) -> Bool {
+  (x - @x) * (x - @x) + (y - @y) * (y - @y) < F64(settings.reach) * F64(settings.reach)
+}
+
 // Two stations at one place with no noise would make a system singular. This is far above the
 // rounding errors of solving one, and stands for a thousandth of the forecast's error.
 const min_noise = 1e-6
@@ -51,6 +61,12 @@ const min_noise = 1e-6
 // Fails with the reason if the station can't be used.
 fn site_of(station: Station, index: Size, forecast: Forecast, settings: Settings) -> Site
     fails Status {
+  claim if succeeds {
+    result.station == index
+      and identical(result.place.x, station.x)
+      and identical(result.place.y, station.y)
+  }
+
   if not (station.x.is_finite() and station.y.is_finite()) { fail :bad_position }
   if not is_possible_height(station.height) { fail :bad_height }
   if not settings.unit.is_possible(station.temperature) { fail :bad_temperature }
@@ -79,9 +95,12 @@ pub data Screened {
 
 pub fn screen(stations: [Station], forecast: Forecast, settings: Settings) -> Screened {
   claim result.faults.size == stations.size
+  claim every site in result.sites { site.is_from(stations) }
 
   var usable = List<Site>(), faults = List<Status?>.filled(stations.size, none)
   for index, station in stations {
+    invariant every site in usable { site.is_from(stations) }
+
     site = site_of(station, index, forecast, settings) catch fault {
       faults[index] = fault
       continue
@@ -97,6 +116,8 @@ pub fn screen(stations: [Station], forecast: Forecast, settings: Settings) -> Sc
   // A reading that came by two feeds would vouch for itself, so only its most precise copy is kept.
   var sites = List<Site>()
   for site in usable {
+    invariant every kept in sites { kept.is_from(stations) }
+
     if sites.last() is some(last)
         and last.place == site.place
         and last.departure == site.departure {
