@@ -4,7 +4,7 @@ import ./core/analysis { Outcome, analyze }
 import ./core/grid { Forecast, Layout }
 import ./core/report { Report, accepted, review }
 import ./core/settings { BadSetting, Settings }
-import ./core/station { Station, Status }
+import ./core/station { Station, Status, is_alone, site_of }
 
 // Why a call was refused. A bad station never causes one, and only gets a status.
 pub type Problem = bad_setting(BadSetting) | bad_layout | wrong_size | impossible_cell(Size)
@@ -47,6 +47,15 @@ export fn blend(
           settings,
         ),
       )
+    }
+  }
+
+  // A station with no other in reach is accepted, unless its own values or its cells are unusable.
+  claim if succeeds {
+    every at, station in stations {
+      if is_alone(stations, at, settings) and site_of(station, at, before, settings) succeeds {
+        result[at].status is :isolated and result[at].status.is_accepted
+      }
     }
   }
 

@@ -21,14 +21,30 @@ const min_witnesses = 2
 // B, which was A's only support, and once A is rejected, B is let back in.
 const max_appeals = 4
 
+pub spec fn has_neighbor(network: Network, site: Int) -> Bool {
+  0 <= site < network.sites.size and any other in 0..network.sites.size {
+    other != site and network.is_in_reach(other, network.sites[site].place)
+  }
+}
+
+// Whether every site that has no other in reach is reported as isolated.
+pub spec fn spares_the_isolated(verdicts: [Verdict], network: Network) -> Bool {
+  every site, verdict in verdicts { verdict.status is :isolated or has_neighbor(network, site) }
+}
+
 // Returns a verdict for each of the network's sites.
 //
 // It ends by rejecting stations until none of those that are left is contradicted by the others. So
 // checking just those again would reject none, which is why a rejected station has no influence.
 pub fn check(network: Network, settings: Settings) -> List<Verdict> {
+  claim spares_the_isolated(result, network)
+
   var is_out = List.filled(network.sites.size, false), appeals_left = max_appeals
   var verdicts = parallel.filled_by(is_out.size, site => judge(site, network, is_out, settings))
   loop {
+    invariant spares_the_isolated(verdicts, network)
+    invariant every site, out in is_out { not out or has_neighbor(network, site) }
+
     reject_contradicted(edit verdicts, edit is_out, network, settings)
 
     // A station may have been rejected on the word of neighbors that were then rejected themselves.
@@ -60,9 +76,19 @@ fn reject_contradicted(
   network: Network,
   settings: Settings,
 ) {
+  proved require spares_the_isolated(verdicts, network)
+  proved require every site, out in is_out { not out or has_neighbor(network, site) }
+  claim spares_the_isolated(verdicts, network)
+  claim every site, out in is_out { not out or has_neighbor(network, site) }
+
   loop {
+    invariant spares_the_isolated(verdicts, network)
+    invariant every site, out in is_out { not out or has_neighbor(network, site) }
+
     var worst = List<Size>()
     for site in 0..verdicts.size {
+      invariant every suspect in worst { has_neighbor(network, suspect) }
+
       if is_worst_suspect(site, verdicts, is_out) { worst.push(site) }
     }
 
@@ -93,6 +119,8 @@ fn suspicion(verdict: Verdict) -> F64? {
 
 // Judges one site by the others that aren't out.
 fn judge(site: Size, network: Network, is_out: [Bool], settings: Settings) -> Verdict {
+  claim result.status is :isolated or has_neighbor(network, site)
+
   own = network.sites[site]
   wanted = Wanted {
     limit: settings.max_stations,

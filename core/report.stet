@@ -5,7 +5,7 @@ import ./grid { Forecast }
 import ./neighbor_check
 import ./network { Network }
 import ./settings { Settings }
-import ./station { Station, Status, screen }
+import ./station { Station, Status, is_alone, screen, site_of }
 
 pub data Report {
   status: Status,
@@ -21,6 +21,11 @@ pub data Report {
 // Returns a report for each station, in the stations' order.
 pub fn review(stations: [Station], forecast: Forecast, settings: Settings) -> List<Report> {
   claim result.size == stations.size
+  claim every at, station in stations {
+    if is_alone(stations, at, settings) and site_of(station, at, forecast, settings) succeeds {
+      result[at].status is :isolated
+    }
+  }
 
   screened = screen(stations, forecast, settings)
   verdicts = neighbor_check.check(Network.new(screened.sites, Scales.of(settings)), settings)
@@ -30,6 +35,13 @@ pub fn review(stations: [Station], forecast: Forecast, settings: Settings) -> Li
   })
 
   for at, site in screened.sites {
+    invariant every index, station in stations {
+      if is_alone(stations, index, settings)
+          and site_of(station, index, forecast, settings) succeeds {
+        reports[index] is none or reports[index]?.status == :isolated
+      }
+    }
+
     verdict = verdicts[at]
     reports[site.station] = Report {
       status: verdict.status,

@@ -54,12 +54,29 @@ pub spec fn Station.reaches(self, x: F64, y: F64, settings: Settings) -> Bool {
   (x - @x) * (x - @x) + (y - @y) * (y - @y) < F64(settings.reach) * F64(settings.reach)
 }
 
+// Whether no other station is within reach of this one, or at its position.
+pub spec fn is_alone(stations: [Station], at: Int, settings: Settings) -> Bool {
+  require 0 <= at < stations.size
+
+  own = stations[at]
+  every index, other in stations {
+    index == at
+      or not (other.reaches(own.x, own.y, settings) or (other.x == own.x and other.y == own.y))
+  }
+}
+
+spec fn has_no_repeats(sites: [Site]) -> Bool {
+  every i in 0..sites.size {
+    every j in 0..sites.size { i == j or sites[i].station != sites[j].station }
+  }
+}
+
 // Two stations at one place with no noise would make a system singular. This is far above the
 // rounding errors of solving one, and stands for a thousandth of the forecast's error.
 const min_noise = 1e-6
 
 // Fails with the reason if the station can't be used.
-fn site_of(station: Station, index: Size, forecast: Forecast, settings: Settings) -> Site
+pub fn site_of(station: Station, index: Size, forecast: Forecast, settings: Settings) -> Site
     fails Status {
   claim if succeeds {
     result.station == index
@@ -96,10 +113,20 @@ pub data Screened {
 pub fn screen(stations: [Station], forecast: Forecast, settings: Settings) -> Screened {
   claim result.faults.size == stations.size
   claim every site in result.sites { site.is_from(stations) }
+  claim has_no_repeats(result.sites)
+  claim every at, station in stations {
+    if is_alone(stations, at, settings) and site_of(station, at, forecast, settings) succeeds {
+      result.faults[at] is none
+    }
+  }
 
   var usable = List<Site>(), faults = List<Status?>.filled(stations.size, none)
   for index, station in stations {
-    invariant every site in usable { site.is_from(stations) }
+    invariant every site in usable { site.is_from(stations) and site.station < index }
+    invariant has_no_repeats(usable)
+    invariant every at, each in stations {
+      if site_of(each, at, forecast, settings) succeeds { faults[at] is none }
+    }
 
     site = site_of(station, index, forecast, settings) catch fault {
       faults[index] = fault
@@ -115,8 +142,18 @@ pub fn screen(stations: [Station], forecast: Forecast, settings: Settings) -> Sc
 
   // A reading that came by two feeds would vouch for itself, so only its most precise copy is kept.
   var sites = List<Site>()
-  for site in usable {
+  for next, site in usable {
     invariant every kept in sites { kept.is_from(stations) }
+    invariant every kept in sites {
+      every later in usable[next..] { kept.station != later.station }
+    }
+
+    invariant has_no_repeats(sites)
+    invariant every at, station in stations {
+      if is_alone(stations, at, settings) and site_of(station, at, forecast, settings) succeeds {
+        faults[at] is none
+      }
+    }
 
     if sites.last() is some(last)
         and last.place == site.place
