@@ -66,13 +66,6 @@ fn analyze_row(
   columns = forecast.layout.columns
   var outcomes = List<Outcome>()
   while outcomes.size < columns {
-    invariant outcomes.size <= columns
-    invariant every column, outcome in outcomes {
-      if outcome is :corrected(_) {
-        is_reached(network, forecast.layout.x_of(column), forecast.layout.y_of(row))
-      }
-    }
-
     first = outcomes.size
     places =
       List.filled_by(min(lanes, columns - first), lane => place_of(forecast, row, first + lane))

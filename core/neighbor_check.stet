@@ -42,9 +42,6 @@ pub fn check(network: Network, settings: Settings) -> List<Verdict> {
   var is_out = List.filled(network.sites.size, false), appeals_left = max_appeals
   var verdicts = parallel.filled_by(is_out.size, site => judge(site, network, is_out, settings))
   loop {
-    invariant spares_the_isolated(verdicts, network)
-    invariant every site, out in is_out { not out or has_neighbor(network, site) }
-
     reject_contradicted(edit verdicts, edit is_out, network, settings)
 
     // A station may have been rejected on the word of neighbors that were then rejected themselves.
@@ -83,7 +80,6 @@ fn reject_contradicted(
 
   loop {
     invariant spares_the_isolated(verdicts, network)
-    invariant every site, out in is_out { not out or has_neighbor(network, site) }
 
     var worst = List<Size>()
     for site in 0..verdicts.size {

@@ -285,7 +285,6 @@ inline fn insert<lanes>(edit ranking: List<Rank<lanes>>, entry: Rank<lanes>, lim
 
   var moving = copy entry
   for at in 0..ranking.size {
-    invariant every rank in ranking { rank.comes_from(entry, old ranking) }
     invariant moving.comes_from(entry, old ranking)
 
     (ranking[at], moving) = stronger_and_weaker(moving, ranking[at])

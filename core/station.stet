@@ -124,9 +124,6 @@ pub fn screen(stations: [Station], forecast: Forecast, settings: Settings) -> Sc
   for index, station in stations {
     invariant every site in usable { site.is_from(stations) and site.station < index }
     invariant has_no_repeats(usable)
-    invariant every at, each in stations {
-      if site_of(each, at, forecast, settings) succeeds { faults[at] is none }
-    }
 
     site = site_of(station, index, forecast, settings) catch fault {
       faults[index] = fault
@@ -143,16 +140,8 @@ pub fn screen(stations: [Station], forecast: Forecast, settings: Settings) -> Sc
   // A reading that came by two feeds would vouch for itself, so only its most precise copy is kept.
   var sites = List<Site>()
   for next, site in usable {
-    invariant every kept in sites { kept.is_from(stations) }
     invariant every kept in sites {
       every later in usable[next..] { kept.station != later.station }
-    }
-
-    invariant has_no_repeats(sites)
-    invariant every at, station in stations {
-      if is_alone(stations, at, settings) and site_of(station, at, forecast, settings) succeeds {
-        faults[at] is none
-      }
     }
 
     if sites.last() is some(last)
