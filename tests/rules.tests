@@ -1,6 +1,7 @@
 // The rules in NOTES.md, on random scenes.
 
 import random
+import ../core/settings { Settings }
 import ../core/station { Station }
 import ./scenes { Blended, Scene }
 
@@ -107,4 +108,23 @@ test "stations that reject each other in a circle have no influence either" {
   whole = scene.blend()
   expect whole.reports.count(report => report.status is :unsettled) == 1
   expect has_same_grids(whole, Scene { ..scene, stations: accepted_stations(scene, whole) }.blend())
+}
+
+test "kelvin gives the same answers as Celsius" {
+  celsius = Scene.random(each(u32(1), u32(2), u32(3)))
+  kelvin = Scene {
+    ..celsius,
+    temperatures: celsius.temperatures.map(x => x + 273.15),
+    stations: celsius.stations.map(station => Station {
+      ..station,
+      temperature: station.temperature + 273.15,
+    }),
+    settings: Settings { ..celsius.settings, unit: :kelvin },
+  }
+
+  (a, b) = (celsius.blend(), kelvin.blend())
+  expect a.reports.map(report => report.status) == b.reports.map(report => report.status)
+  for cell, temperature in a.temperatures {
+    expect temperature.is_nan() or b.temperatures[cell].is_near(temperature + 273.15, 0.001)
+  }
 }
