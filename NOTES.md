@@ -22,3 +22,16 @@ SPEC.md leaves these open. Each says what the library does today.
 4. Each observation gets exactly one status, with its reason.
 5. No cell is corrected by more than a station departs from the forecast.
 6. A call that's refused writes nothing.
+
+## Other rules
+- Possible values are -100 to 70 °C, heights of -500 to 9,000 m, and land fractions of -0.01 to 1.01.
+- A station exactly at the reach is beyond it.
+- The grid extends half a step beyond its outer cells' centers. A station further out isn't used, even
+  if it's within reach of a cell.
+- A station beside missing cells takes its forecast from whichever of the four around it are there.
+- A station needs its own height. The grid's isn't used in place of a missing one.
+- An expected error of zero is rejected, since feeds use it for "unknown". One under a thousandth of
+  `forecast_error` counts as that much.
+- A station with several faults gets the first of them, in the order of the statuses in README.md.
+  Duplicates are only looked for among stations with no fault.
+- Of duplicates, the one with the smallest error is kept, and then the first.

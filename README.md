@@ -1,3 +1,98 @@
 # gridblend
 
-A library for C that corrects a forecast temperature grid with station readings. See SPEC.md.
+A library for C that corrects a forecast temperature grid with station readings. It checks each
+station against its neighbors, spreads the accepted ones over similar terrain by optimal
+interpolation, and writes each cell's uncertainty.
+
+## Build it and run the demo
+
+    stet release gridblend.stet --lib c -o out
+    cc -O2 -iquote out hosts/c/demo.c out/libgridblend.a -pthread -lm -o out/demo
+    out/demo
+
+[The demo](hosts/c/demo.c) finds a cold valley and rejects a station on a warm balcony.
+`out/gridblend.h` documents each type and setting. This is the smallest caller:
+
+```c
+#include <stdio.h>
+#include "gridblend.h"
+
+int main(void) {
+  gridblend_Layout layout = {.columns = 3, .rows = 1, .step_x = 1000, .step_y = 1000};
+  float heights[] = {100, 150, 900}, land[] = {1, 1, 1};
+  float temperatures[] = {-2, -2, -7}, uncertainties[3];
+  gridblend_Station station = {.x = 0, .y = 0, .height = 100, .temperature = -12, .error = 0.5f};
+  gridblend_Settings settings = gridblend_default_settings();
+
+  gridblend_ReportListOrProblem result = gridblend_blend(
+    &layout, (gridblend_F32Slice){heights, 3}, (gridblend_F32Slice){land, 3},
+    (gridblend_StationSlice){&station, 1}, &settings,
+    (gridblend_MutableF32Slice){temperatures, 3}, (gridblend_MutableF32Slice){uncertainties, 3});
+  if (result.kind == gridblend_ReportListOrProblem_failed) return 1;  // See gridblend_problem_text.
+
+  gridblend_Str status = gridblend_status_name(result.ok.data[0].status);
+  printf("%.*s: %.1f %.1f %.1f\n", (int)status.size, status.data, temperatures[0], temperatures[1],
+         temperatures[2]);  // isolated: -11.4 -11.1 -7.1
+  gridblend_drop_ReportList(&result.ok);
+}
+```
+
+- Grids are regular and stored by rows. Positions and heights are in meters, in your map projection.
+  Temperatures are in Celsius, unless `settings.unit` says kelvin.
+- A NaN in any grid marks a missing cell, which is left alone and gets a NaN for its uncertainty.
+- A bad setting, layout or size, or a cell with an impossible value such as -999, refuses the call.
+  A bad station only gets a status.
+- The two grids that are written mustn't overlap another argument. That, an unknown `unit` or running
+  out of memory aborts the process, unless the call is inside `gridblend_TRY`.
+- Calls share no state. Each uses every core, unless you call `gridblend_limit_threads`. A grid of
+  1800 by 2300 cells with 50,000 stations takes about 2.5 s on four cores, and 60 MB of its own.
+
+## Statuses
+
+| Status | Accepted | Meaning |
+|-|-|-|
+| `consistent` | yes | Its neighbors bear it out. |
+| `isolated` | yes | It has fewer than two neighbors on similar terrain, so it wasn't checked. |
+| `disputed` | yes | It stands out, but fewer than two neighbors object. |
+| `contradicted` | no | The accepted stations around it contradict it. |
+| `unsettled` | no | It and its neighbors kept contradicting each other. This is rare (see NOTES.md). |
+| `duplicate` | no | Another observation has the same position, height and reading. |
+| `bad_position`, `bad_height`, `bad_temperature`, `bad_error` | no | That value is missing or impossible. |
+| `outside_grid`, `no_forecast` | no | There's no forecast to compare it with. |
+
+## The method
+
+1. A station's **departure** is its reading minus the forecast, which is interpolated bilinearly and
+   moved to the station's height by `lapse_rate`. Its land fraction comes from the grid.
+2. The **correlation** of two places is `(1 - r)^4 (1 + 4r) / (1 + q/8)^4`, or zero from `r = 1` on.
+   `r` is their distance over `reach`, and `q` is the sum of the squares of their differences in
+   height and land fraction, over `height_scale` and `land_scale`.
+3. A station's **neighbors** are the others that correlate with it by `neighbor_correlation` or more.
+   They predict its departure by ordinary kriging. It's contradicted if it's more than
+   `rejection_threshold` standard deviations from that, and at least two of them each differ from it,
+   on that side, by over half as many. The worst in each neighborhood is rejected first, and the rest
+   are judged again. A station is let back in if those that remain no longer contradict it.
+4. Each **cell** solves a system of the `max_stations` accepted stations that tell it the most. Its
+   correction is kept between zero and their departures, so a steep local slope isn't extrapolated.
+   Its uncertainty is that system's standard deviation, or `forecast_error` if no station reaches it.
+
+## What's proved
+
+These hold for every call of `blend` that returns:
+
+- Both grids are worked out from the forecast and the accepted stations alone. That a rejected station
+  doesn't sway which others are accepted is only tested, by leaving it out and comparing every bit.
+  `unsettled` marks the cases where one may have.
+- A cell's temperature only changes if an accepted station is within reach of it. Working out a cell's
+  position, and that a NaN keeps its bits, are only tested.
+- A station with no other in reach is accepted, if it passes the checks of its own values and its
+  place on the grid. Those checks are only tested, and so is sparing a station whose neighbors are too
+  few or on other terrain.
+- There are exactly as many reports as observations, each with one status. That it's the right one is
+  otherwise only tested.
+- A call that's refused writes nothing. Which calls are refused is only tested.
+
+The arithmetic is only tested: by worked examples, against a plain version on random landscapes, and
+from C at full size against a made-up truth. So are the limit on a correction, and that neither the
+stations' order nor the number of threads changes the grids. Indexes are checked at run time where
+they aren't proved. The default settings haven't been tuned on real observations.
