@@ -5,11 +5,6 @@ import ../core/settings { Settings }
 import ../core/station { Station }
 import ./scenes { Blended, Scene }
 
-fn has_same_grids(a: Blended, b: Blended) -> Bool {
-  a.temperatures.map(x => x.bits()) == b.temperatures.map(x => x.bits())
-    and a.uncertainties.map(x => x.bits()) == b.uncertainties.map(x => x.bits())
-}
-
 fn accepted_stations(scene: Scene, blended: Blended) -> List<Station> {
   var kept = List<Station>()
   for at, report in blended.reports {
@@ -27,7 +22,7 @@ test "leaving out the rejected stations changes nothing" (seed: u32) {
   scene = Scene.random(seed)
   whole = scene.blend()
   without = Scene { ..scene, stations: accepted_stations(scene, whole) }.blend()
-  expect has_same_grids(whole, without)
+  expect whole.has_same_grids(without)
   expect without.reports.map(report => report.status)
     == whole.reports.map(report => report.status).filter(status => status.is_accepted)
 }
@@ -74,7 +69,7 @@ test "the stations' order doesn't matter" (seed: u32) {
   scene = Scene.random(seed)
   var shuffled = copy scene, rng = random.new(seed)
   rng.shuffle(edit shuffled.stations)
-  expect has_same_grids(scene.blend(), shuffled.blend())
+  expect scene.blend().has_same_grids(shuffled.blend())
 }
 
 test "any values at all get one report each, and leave the grid finite" (
@@ -107,7 +102,7 @@ test "stations that reject each other in a circle have no influence either" {
   scene = Scene.random(4000)
   whole = scene.blend()
   expect whole.reports.count(report => report.status is :unsettled) == 1
-  expect has_same_grids(whole, Scene { ..scene, stations: accepted_stations(scene, whole) }.blend())
+  expect whole.has_same_grids(Scene { ..scene, stations: accepted_stations(scene, whole) }.blend())
 }
 
 test "kelvin gives the same answers as Celsius" {

@@ -5,7 +5,7 @@ import ../gridblend
 import ../core/grid { Layout }
 import ../core/report { Report }
 import ../core/settings { Settings }
-import ../core/station { Station }
+import ../core/station { Station, Status }
 
 pub data Scene {
   layout: Layout,
@@ -32,10 +32,64 @@ pub fn Scene.blend(self) -> Blended {
   Blended { temperatures, uncertainties, reports }
 }
 
+pub fn Blended.has_same_grids(self, other: Blended) -> Bool {
+  @temperatures.map(x => x.bits()) == other.temperatures.map(x => x.bits())
+    and @uncertainties.map(x => x.bits()) == other.uncertainties.map(x => x.bits())
+}
+
+pub fn Blended.statuses(self) -> List<Status> { @reports.map(report => report.status) }
+
+// Returns the indexes of the rejected stations.
+pub fn Blended.rejected(self) -> List<Int> {
+  List.filled_by(@reports.size, at => at).filter(at => not @reports[at].status.is_accepted)
+}
+
+// Expects the grids and the accepted stations' statuses of `whole`, when these stations are left
+// out.
+pub fn Scene.expect_no_change_without(self, left_out: [Int], whole: Blended) {
+  kept = List.filled_by(@stations.size, at => at).filter(at => not left_out.has(at))
+  without = Scene { ..self, stations: kept.map(at => @stations[at]) }.blend()
+  expect whole.has_same_grids(without)
+  for now, before in kept {
+    (was, became) = (whole.reports[before].status, without.reports[now].status)
+    expect if was.is_accepted { became == was } else { not became.is_accepted }
+  }
+}
+
+// The same, for every choice of the rejected stations.
+pub fn Scene.expect_rejected_have_no_influence(self) {
+  whole = @blend()
+  var choices: List<List<Int>> = [[]]
+  for at in whole.rejected() { choices += choices.map(choice => choice + [at]) }
+  for left_out in choices[1..] { @expect_no_change_without(left_out, whole) }
+}
+
 pub fn Scene.center(self, cell: Int) -> (F64, F64) {
   x = @layout.first_x + F64(cell % @layout.columns) * @layout.step_x
   y = @layout.first_y + F64(cell / @layout.columns) * @layout.step_y
   (x, y)
+}
+
+// A flat row of 21 cells, 1 km apart, with a forecast of zero. Each station is a kilometer and a
+// reading.
+pub fn Scene.strip(readings: [(Int, Int)]) -> Scene {
+  Scene {
+    layout: Layout {
+      columns: 21,
+      rows: 1,
+      first_x: 0.0,
+      first_y: 0.0,
+      step_x: 1000.0,
+      step_y: 1000.0,
+    },
+    temperatures: List.filled(21, F32(0)),
+    heights: List.filled(21, F32(0)),
+    land_fractions: List.filled(21, F32(1)),
+    stations: readings.map(((km, reading)) => {
+      Station { x: F64(km) * 1000.0, y: 0.0, height: 0.0, temperature: F32(reading), error: 0.5 }
+    }),
+    settings: Settings {},
+  }
 }
 
 pub fn Scene.random(seed: u32) -> Scene {

@@ -1,0 +1,42 @@
+// Worked cases, each with a few stations along a flat strip.
+
+import ./scenes { Scene }
+
+test "three cold stations aren't thrown out on the word of two" {
+  scene = Scene.strip([(1, 0), (2, 0), (9, -10), (10, -10), (15, -10)])
+  blended = scene.blend()
+  expect blended.statuses()[2..].all(status => status.is_accepted)
+  expect -10.0 <= blended.temperatures[15] <= -9.7
+  scene.expect_rejected_have_no_influence()
+}
+
+test "a rejected station doesn't choose between four that disagree" {
+  Scene.strip([(1, 10), (5, 1), (11, 10), (13, -10)]).expect_rejected_have_no_influence()
+}
+
+test "a rejected station doesn't choose between two camps" {
+  scene = Scene.strip([(1, -6), (10, 10), (15, 10), (17, -6), (18, 10), (20, -6)])
+  scene.expect_rejected_have_no_influence()
+}
+
+test "a warm station among four that agree is rejected" {
+  scene = Scene.strip([(1, 0), (3, 0), (5, 12), (7, 0), (9, 0)])
+  blended = scene.blend()
+  expect blended.rejected() == [2]
+  expect blended.temperatures[5] == 0.0 and blended.uncertainties[5].is_near(0.282, 0.0005)
+  scene.expect_rejected_have_no_influence()
+}
+
+test "a station among four cold ones is rejected, although it agrees with the forecast" {
+  scene = Scene.strip([(1, -10), (3, -10), (5, 0), (7, -10), (9, -10)])
+  blended = scene.blend()
+  expect blended.rejected() == [2] and blended.temperatures[5] == -10.0
+  scene.expect_rejected_have_no_influence()
+}
+
+test "two stations that only disagree with each other are both kept" {
+  blended = Scene.strip([(1, 0), (2, 15)]).blend()
+  expect blended.statuses() == [:isolated, :isolated]
+  expect blended.temperatures[2].is_near(7.582, 0.0005)
+  expect blended.uncertainties[2].is_near(0.355, 0.0005)
+}
