@@ -39,6 +39,14 @@ pub spec fn spares_the_isolated(verdicts: [Verdict], network: Network) -> Bool {
 pub fn check(network: Network, settings: Settings) -> List<Verdict> {
   claim spares_the_isolated(result, network)
 
+  // A station is only rejected on the word of two or more others, and all of them are accepted.
+  claim every verdict in result {
+    verdict.status.is_accepted
+      or (verdict.witnesses.size >= 2 and every witness in verdict.witnesses {
+        witness.site < result.size and result[witness.site].status.is_accepted
+      })
+  }
+
   var is_out = List.filled(network.sites.size, false), appeals_left = max_appeals
   var verdicts = parallel.filled_by(is_out.size, site => judge(site, network, is_out, settings))
   loop {

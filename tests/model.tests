@@ -163,13 +163,21 @@ test "each accepted station's report is what the other accepted stations make of
   }
 }
 
-test "each contradicted station is contradicted by those that are accepted" (seed: u32) {
-  scene = Scene.random(seed)
+fn expect_rejected_are_contradicted(scene: Scene) {
   blended = scene.blend()
   points = accepted_points(scene, blended)
   for at, report in blended.reports {
-    if report.status is :contradicted {
+    if report.status is :contradicted | :unsettled {
       expect judge(points, point_of(scene, scene.stations[at]), scene.settings).0 == :contradicted
     }
   }
+}
+
+test "a station that its neighbors reject is contradicted by those that are accepted" (seed: u32) {
+  expect_rejected_are_contradicted(Scene.random(seed))
+  expect_rejected_are_contradicted(Scene.random_strip(seed))
+}
+
+test "that holds where stations contradict each other in a circle" {
+  expect_rejected_are_contradicted(Scene.random(4000))
 }

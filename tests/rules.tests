@@ -27,6 +27,37 @@ test "leaving out the rejected stations changes nothing" (seed: u32) {
     == whole.reports.map(report => report.status).filter(status => status.is_accepted)
 }
 
+test "leaving out any choice of a strip's rejected stations changes nothing" (seed: u32) {
+  Scene.random_strip(seed).expect_rejected_have_no_influence()
+}
+
+// Leaves out the rejected stations a few at a time, as the job does when it blacklists them.
+fn expect_blacklisting_changes_nothing(scene: Scene, seed: u32) {
+  whole = scene.blend()
+  var rng = random.new(seed), rejected = whole.rejected()
+  rng.shuffle(edit rejected)
+  var count = 0
+  while count < rejected.size {
+    count += 1 + rng.below(count + 2)
+    scene.expect_no_change_without(rejected.first_items(count), whole)
+  }
+}
+
+test "blacklisting a few rejected stations at a time changes nothing" (seed: u32) {
+  var scene = Scene.random(seed)
+  reports = scene.blend().reports
+  scene.stations = List
+    .filled_by(reports.size, at => at)
+    .filter(at => reports[at].status != :duplicate)
+    .map(at => scene.stations[at])
+  expect_blacklisting_changes_nothing(scene, seed)
+}
+
+test "blacklisting changes nothing on a winter night" {
+  seed = u32(each(0..20))
+  expect_blacklisting_changes_nothing(Scene.winter_night(seed), seed)
+}
+
 test "its neighbors only reject a station if two of them are in reach" (seed: u32) {
   scene = Scene.random(seed)
   for at, report in scene.blend().reports {

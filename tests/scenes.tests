@@ -92,6 +92,40 @@ pub fn Scene.strip(readings: [(Int, Int)]) -> Scene {
   }
 }
 
+// A few stations in two or three camps, so that many of them tie and contradict each other.
+pub fn Scene.random_strip(seed: u32) -> Scene {
+  var rng = random.new(seed), readings = List<(Int, Int)>()
+  camps = List.filled_by(2 + rng.below(2), _ => rng.below(25) - 12)
+  scatter = 1 + rng.below(3)
+  for _ in 0..3 + rng.below(7) {
+    readings.push((rng.below(21), camps[rng.below(camps.size)] + rng.below(scatter)))
+  }
+
+  Scene.strip(readings)
+}
+
+// 275 stations on a plain that's 100 km wide, with pools of cold air that the forecast has missed.
+pub fn Scene.winter_night(seed: u32) -> Scene {
+  var rng = random.new(seed)
+  pools = List.filled_by(4, _ => (1e5 * rng.float(), 1e5 * rng.float(), 4e3 + 1e4 * rng.float()))
+  stations = List.filled_by(275, _ => {
+    (x, y) = (1e5 * rng.float(), 1e5 * rng.float())
+    is_cold = pools.any(((east, north, radius)) => (x - east).hypot(y - north) < radius)
+    fault = if rng.chance(0.05) { 12.0 * rng.normal() } else { 0.0 }
+    temperature = (if is_cold { -8.0 } else { 0.0 }) + 0.5 * rng.normal() + fault
+    Station { x, y, height: 0.0, temperature: F32(temperature), error: 0.5 }
+  })
+
+  Scene {
+    layout: Layout { columns: 6, rows: 6, first_x: 0.0, first_y: 0.0, step_x: 2e4, step_y: 2e4 },
+    temperatures: List.filled(36, F32(0)),
+    heights: List.filled(36, F32(0)),
+    land_fractions: List.filled(36, F32(1)),
+    stations,
+    settings: Settings {},
+  }
+}
+
 pub fn Scene.random(seed: u32) -> Scene {
   var rng = random.new(seed)
   layout = Layout {
