@@ -53,9 +53,9 @@ int main(void) {
 |-|-|-|
 | `consistent` | yes | Its neighbors bear it out. |
 | `isolated` | yes | It has fewer than two neighbors on similar terrain, so it wasn't checked. |
-| `disputed` | yes | It stands out, but fewer than two neighbors object. |
+| `disputed` | yes | It stands out, but fewer than two neighbors object, or it was accepted before they could. |
 | `contradicted` | no | The accepted stations around it contradict it. |
-| `unsettled` | no | It and its neighbors kept contradicting each other. This is rare (see NOTES.md). |
+| `unsettled` | no | Never given. It keeps the numbers of the statuses below as callers know them. |
 | `duplicate` | no | Another observation has the same position, height and reading. |
 | `bad_position`, `bad_height`, `bad_temperature`, `bad_error` | no | That value is missing or impossible. |
 | `outside_grid`, `no_forecast` | no | There's no forecast to compare it with. |
@@ -70,19 +70,48 @@ int main(void) {
 3. A station's **neighbors** are the others that correlate with it by `neighbor_correlation` or more.
    They predict its departure by ordinary kriging. It's contradicted if it's more than
    `rejection_threshold` standard deviations from that, and at least two of them each differ from it,
-   on that side, by over half as many. The worst in each neighborhood is rejected first, and the rest
-   are judged again. A station is let back in if those that remain no longer contradict it.
+   on that side, by over half as many. Only accepted neighbors are heard.
 4. Each **cell** solves a system of the `max_stations` accepted stations that tell it the most. Its
    correction is kept between zero and their departures, so a steep local slope isn't extrapolated.
    Its uncertainty is that system's standard deviation, or `forecast_error` if no station reaches it.
+
+## Which stations are accepted
+
+Every station starts out waiting, and one that's accepted stays accepted.
+
+1. **Groups** go first. A station's backers are the waiting neighbors that agree with it. It's accepted
+   together with them, unless they're outnumbered by accepted stations among the `max_stations` of
+   both kinds that tell it the most. The largest group goes first, and of equal ones the closest.
+   This is done twice: agreeing first means being within a quarter of `rejection_threshold` standard
+   deviations, and then within half. Here each error is taken as a quarter of `forecast_error`.
+2. **Single stations** follow, unless the accepted ones contradict them. Those nearest to what their
+   accepted neighbors predict go first, or with no such neighbors, nearest to the forecast.
+
+Step 2 is repeated until it accepts no more, and the rest are `contradicted`. No choice rests on a
+station that isn't accepted, so **you can leave out any of the rejected stations**, and get both grids
+bit for bit, and the same statuses for the accepted ones.
+
+The limits:
+- A station that came in with a group, or before its neighbors, is kept even if the accepted stations
+  end up contradicting it. It's then `disputed`, and it does move the grid. That's common along the
+  edge of a cold pool, and it can happen where some other choice would have suited every station.
+- Stations that are wrong in the same way can win by numbers. A few that are right, but are close to
+  more that disagree with them on the same terrain, can lose.
+- A lone station is believed, and two that only disagree with each other are both kept. Of three that
+  all disagree, the one furthest from the forecast may be rejected.
+- The promise is for the same readings, forecast and settings. Leaving out an accepted station, even a
+  `disputed` one, can change which others are accepted.
 
 ## What's proved
 
 These hold for every call of `blend` that returns:
 
 - Both grids are worked out from the forecast and the accepted stations alone. That a rejected station
-  doesn't sway which others are accepted is only tested, by leaving it out and comparing every bit.
-  `unsettled` marks the cases where one may have.
+  doesn't sway which others are accepted is only tested, by leaving out one, several or all of them
+  and comparing every bit.
+- The neighbor check only rejects a station that it has checked against two or more neighbors, all of
+  which it accepts. That they're different stations, that two of them object, and copying the check's
+  verdicts to the reports are only tested.
 - A cell's temperature only changes if an accepted station is within reach of it. Working out a cell's
   position, and that a NaN keeps its bits, are only tested.
 - A station with no other in reach is accepted, if it passes the checks of its own values and its

@@ -1,6 +1,7 @@
 // Checks each station against what its neighbors predict for it.
 
 import parallel
+import ./groups
 import ./local_system
 import ./network { Neighbor, Network, Wanted }
 import ./settings { Settings }
@@ -12,14 +13,12 @@ pub data Verdict {
   witnesses: List<Neighbor>,
   // How many standard deviations it's above their prediction, or none if it's isolated.
   score: F64?,
+  // How many degrees it's above their prediction, or above the forecast if there are none.
+  miss: F64,
 }
 
 // When just two stations disagree, nothing says which is wrong.
 const min_witnesses = 2
-
-// Appeals nearly always settle in one or two rounds, but they can go in a circle: A helps to reject
-// B, which was A's only support, and once A is rejected, B is let back in.
-const max_appeals = 4
 
 pub spec fn has_neighbor(network: Network, site: Int) -> Bool {
   0 <= site < network.sites.size and any other in 0..network.sites.size {
@@ -34,8 +33,10 @@ pub spec fn spares_the_isolated(verdicts: [Verdict], network: Network) -> Bool {
 
 // Returns a verdict for each of the network's sites.
 //
-// It ends by rejecting stations until none of those that are left is contradicted by the others. So
-// checking just those again would reject none, which is why a rejected station has no influence.
+// Every site starts out waiting, and those that are still waiting at the end are rejected. That
+// they have no influence rests on two things, which any change has to keep:
+// - A site that's accepted stays accepted.
+// - What's accepted next depends only on those that already are, and on those that come in with it.
 pub fn check(network: Network, settings: Settings) -> List<Verdict> {
   claim spares_the_isolated(result, network)
 
@@ -47,118 +48,74 @@ pub fn check(network: Network, settings: Settings) -> List<Verdict> {
       })
   }
 
-  var is_out = List.filled(network.sites.size, false), appeals_left = max_appeals
-  var verdicts = parallel.filled_by(is_out.size, site => judge(site, network, is_out, settings))
-  loop {
-    reject_contradicted(edit verdicts, edit is_out, network, settings)
+  var is_in = groups.accept_groups(network, settings)
+  while accept_singles(edit is_in, network, settings) {}
 
-    // A station may have been rejected on the word of neighbors that were then rejected themselves.
-    appeals = parallel.filled_by(is_out.size, site => {
-      if is_out[site] { judge(site, network, is_out, settings) } else { verdicts[site] }
-    })
+  parallel.filled_by(is_in.size, site => {
+    verdict = judge(site, other => is_in[other], network, settings)
 
-    upheld = appeals.map(verdict => verdict.status is :contradicted)
-    if upheld == is_out or appeals_left == 0 {
-      return List.filled_by(is_out.size, site => {
-        is_settled = upheld[site] or not is_out[site]
-        if is_settled { appeals[site] } else { Verdict { ..verdicts[site], status: :unsettled } }
-      })
-    }
-
-    appeals_left -= 1
-    is_out = upheld
-    verdicts = parallel.filled_by(is_out.size, site => {
-      if is_out[site] { appeals[site] } else { judge(site, network, is_out, settings) }
-    })
-  }
-}
-
-// A bad reading makes its good neighbors look wrong too. So each round only rejects the worst
-// station in each neighborhood, and those that it was a witness for are judged again.
-fn reject_contradicted(
-  edit verdicts: [Verdict],
-  edit is_out: [Bool],
-  network: Network,
-  settings: Settings,
-) {
-  proved require spares_the_isolated(verdicts, network)
-  proved require every site, out in is_out { not out or has_neighbor(network, site) }
-  claim spares_the_isolated(verdicts, network)
-  claim every site, out in is_out { not out or has_neighbor(network, site) }
-
-  loop {
-    invariant spares_the_isolated(verdicts, network)
-
-    var worst = List<Size>()
-    for site in 0..verdicts.size {
-      invariant every suspect in worst { has_neighbor(network, suspect) }
-
-      if is_worst_suspect(site, verdicts, is_out) { worst.push(site) }
-    }
-
-    if worst.is_empty() { return }
-    for site in worst { is_out[site] = true }
-
-    verdicts.parallel_each((site, edit verdict) => {
-      if not is_out[site] and verdict.witnesses.any(witness => is_out[witness.site]) {
-        verdict = judge(site, network, is_out, settings)
-      }
-    })
-  }
-}
-
-fn is_worst_suspect(site: Size, verdicts: [Verdict], is_out: [Bool]) -> Bool {
-  if is_out[site] { return false }
-  own = suspicion(verdicts[site]) else return false
-  verdicts[site].witnesses.all(witness => {
-    other = suspicion(verdicts[witness.site]) else return true
-    other < own or (other == own and witness.site > site)
+    // Rejecting it now would undo the choices that it has had a say in.
+    is_doubtful = is_in[site] and verdict.status is :contradicted
+    if is_doubtful { Verdict { ..verdict, status: :disputed } } else { verdict }
   })
 }
 
-// Returns how badly a station is contradicted, or none if it isn't.
-fn suspicion(verdict: Verdict) -> F64? {
-  if verdict.status is :contradicted { verdict.score?.abs() } else { none }
+// Accepts the waiting sites that aren't contradicted, and returns whether there were any. Those
+// that fit best go first, so that they're there to check the rest.
+fn accept_singles(edit is_in: [Bool], network: Network, settings: Settings) -> Bool {
+  misses = parallel.filled_by(is_in.size, site => {
+    if is_in[site] { return none }
+    verdict = judge(site, other => is_in[other], network, settings)
+    if verdict.status is :contradicted { none } else { some((verdict.miss.abs(), site)) }
+  })
+
+  queue = misses.filter_map(entry => entry).sorted_by(entry => entry)
+  for (_, site) in queue {
+    if judge(site, other => is_in[other], network, settings).status is not :contradicted {
+      is_in[site] = true
+    }
+  }
+
+  not queue.is_empty()
 }
 
-// Judges one site by the others that aren't out.
-fn judge(site: Size, network: Network, is_out: [Bool], settings: Settings) -> Verdict {
+// Judges one site by the others that `is_heard` allows.
+fn judge(site: Size, is_heard: fn(Size) -> Bool, network: Network, settings: Settings) -> Verdict {
   claim result.status is :isolated or has_neighbor(network, site)
 
   own = network.sites[site]
-  wanted = Wanted {
-    limit: settings.max_stations,
-    least_correlation: F64(settings.neighbor_correlation),
-  }
-
+  wanted = Wanted.neighbors(settings)
   witnesses =
-    network.strongest<1>([own.place], wanted, other => other != site and not is_out[other])[0]
-  if witnesses.size < min_witnesses { return Verdict { status: :isolated, witnesses, score: none } }
+    network.strongest<1>([own.place], wanted, other => other != site and is_heard(other))[0]
+  if witnesses.is_empty() {
+    return Verdict { status: :isolated, witnesses, score: none, miss: own.departure }
+  }
 
   // The prediction doesn't lean on the forecast, or stations that all agree that it's far wrong
   // would all stand out.
   prediction = local_system.solve<1>(network, [witnesses])[0].trusting_neighbors()
-  score =
-    standardize(own.departure - prediction.departure, prediction.variance + own.noise, settings)
+  miss = own.departure - prediction.departure
+  if witnesses.size < min_witnesses {
+    return Verdict { status: :isolated, witnesses, score: none, miss }
+  }
+
+  score = settings.standardize(miss, prediction.variance + own.noise)
   threshold = F64(settings.rejection_threshold)
-  if score.abs() <= threshold { return Verdict { status: :consistent, witnesses, score } }
+  if score.abs() <= threshold {
+    return Verdict { status: :consistent, witnesses, score, miss }
+  }
 
   // One bad neighbor can drag the prediction a long way, so several have to object by themselves.
   objections = witnesses.count(witness => {
     other = network.sites[witness.site]
     variance = 2.0 * (1.0 - witness.correlation) + own.noise + other.noise
-    standardize(own.departure - other.departure, variance, settings) * score.sign()
-      > threshold / 2.0
+    settings.standardize(own.departure - other.departure, variance) * score.sign() > threshold / 2.0
   })
 
   Verdict {
     status: if objections >= min_witnesses { :contradicted } else { :disputed },
     witnesses,
     score,
+    miss,
   }
-}
-
-// Converts degrees to standard deviations, given a variance as a share of the forecast's.
-fn standardize(difference: F64, variance: F64, settings: Settings) -> F64 {
-  difference / (F64(settings.forecast_error) * variance.sqrt())
 }

@@ -74,3 +74,35 @@ test "a station is let back in when those that contradicted it are rejected" {
   expect statuses(ring(0.0) + wrong + [outlying])
     == consistent(8) + [:contradicted, :contradicted, :isolated]
 }
+
+test "the larger of two camps wins, wherever it is and whatever the forecast says" {
+  (many, few) = each((0.0, -20.0), (-20.0, 0.0))
+  larger = [1.0, 3.0, 5.0].map(east => site_at(east, 0.0, many))
+  smaller = [2.0, 4.0].map(east => site_at(east, 0.0, few))
+  expect statuses(larger + smaller) == consistent(3) + [:contradicted, :contradicted]
+  expect statuses(smaller + larger) == [Status.contradicted, :contradicted] + consistent(3)
+}
+
+test "three that are spread out outvote two that are close together" {
+  pair = [site_at(0.0, 0.0, 40.0), site_at(0.0, 3.0, 40.0)]
+  spread = [(-12.0, -3.0), (0.0, -12.0), (12.0, -3.0)].map(((x, y)) => site_at(x, y, 0.0))
+  expect statuses(spread + pair)
+    == [:isolated, :consistent, :isolated, :contradicted, :contradicted]
+}
+
+test "three that roughly agree are kept beside two that were accepted first, and all stand out" {
+  pair = [site_at(0.0, 0.0, 0.0), site_at(1.0, 0.0, 0.0)]
+  rough = [site_at(2.0, 0.0, -21.2), site_at(3.0, 0.0, -20.0), site_at(4.0, 0.0, -18.8)]
+  expect statuses(pair[..] + rough) == List.filled(5, Status.disputed)
+}
+
+test "a noisy station doesn't bring in a wrong one that it can't tell from its own" {
+  noisy = Site { ..site_at(0.0, 1.0, 0.0), noise: 100.0 }
+  expect statuses(ring(0.0) + [noisy, site_at(0.0, 0.0, 12.0)]) == consistent(9) + [:contradicted]
+}
+
+test "a distant station doesn't bring in one that's slightly wrong" {
+  close = [0.0, 0.5, 1.0].map(east => site_at(east, 0.0, 0.0))
+  expect statuses(close + [site_at(19.0, 0.0, 0.5), site_at(0.2, 0.2, 4.0)])
+    == consistent(4) + [:contradicted]
+}

@@ -1,6 +1,7 @@
 // Finds the stations that say the most about a place.
 
 import ./correlation { Place, Places, Scales }
+import ./settings { Settings }
 import ./station { Site }
 
 // `site` is an index in the network's sites.
@@ -101,9 +102,18 @@ fn strength_of(correlation: F64, noise: F64) -> F64 {
   correlation * correlation * (1.0 / (1.0 + noise))
 }
 
+pub fn Network.strength(self, neighbor: Neighbor) -> F64 {
+  strength_of(neighbor.correlation, @sites[neighbor.site].noise)
+}
+
 // What a search looks for: at each place, the `limit` strongest sites that are in reach and have at
 // least this correlation with it.
 pub data Wanted { limit: Int where it > 0, least_correlation: F64 = 0.0 }
+
+// The sites that have a say in whether another is accepted.
+pub fn Wanted.neighbors(settings: Settings) -> Wanted {
+  Wanted { limit: settings.max_stations, least_correlation: F64(settings.neighbor_correlation) }
+}
 
 pub spec fn Network.is_in_reach(self, site: Int, place: Place) -> Bool {
   0 <= site < @sites.size and @scales.reaches(place, @sites[site].place)

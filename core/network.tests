@@ -1,5 +1,4 @@
 import random
-import ./settings { Settings }
 
 // Values are drawn from a few, so that many sites tie, and some are exactly at the reach.
 fn random_place(edit rng: random.Rng) -> Place {

@@ -55,6 +55,11 @@ pub fn Settings.find_bad(self) -> BadSetting? {
   none
 }
 
+// Converts degrees to standard deviations, given a variance as a share of the forecast's.
+pub fn Settings.standardize(self, difference: F64, variance: F64) -> F64 {
+  difference / (F64(@forecast_error) * variance.sqrt())
+}
+
 // These ranges are a little wider than the records on Earth. They catch fill values such as -999,
 // and mixed units, which would otherwise be blended as if they were weather.
 pub fn Unit.is_possible(self, temperature: F32) -> Bool {

@@ -18,10 +18,11 @@ pub data Station {
 }
 
 // What became of an observation. The first three are accepted, and the rest are rejected.
+// No station gets `unsettled`, which only keeps the later statuses' numbers the same for callers.
 pub table Status  | is_accepted: Bool | reason: Str {
   consistent      | true              | "its neighbors bear it out"
   isolated        | true              | "it has too few neighbors on similar terrain to be checked"
-  disputed        | true              | "it stands out, but too few of its neighbors contradict it"
+  disputed        | true              | "it stands out, but was given the benefit of the doubt"
   contradicted    | false             | "its neighbors contradict it"
   unsettled       | false             | "it and its neighbors kept contradicting each other"
   duplicate       | false             | "it repeats another observation"

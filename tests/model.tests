@@ -154,7 +154,10 @@ test "each accepted station's report is what the other accepted stations make of
     if not report.status.is_accepted { continue }
     own = point_of(scene, scene.stations[at])
     (status, score) = judge(accepted_points(scene, blended, except: at), own, scene.settings)
-    expect report.status == status and report.departure.is_near(own.departure, 1e-9)
+
+    // One that they contradict is kept in doubt.
+    expect report.status == if status is :contradicted { :disputed } else { status }
+    expect report.departure.is_near(own.departure, 1e-9)
     expect if score is some(value) {
       report.score.is_near(value, 1e-6)
     } else {

@@ -132,7 +132,8 @@ test "extreme settings leave the grid finite" {
 test "stations that reject each other in a circle have no influence either" {
   scene = Scene.random(4000)
   whole = scene.blend()
-  expect whole.reports.count(report => report.status is :unsettled) == 1
+  expect not whole.statuses().has(:unsettled)
+  for at in whole.rejected() { scene.expect_no_change_without([at], whole) }
   expect whole.has_same_grids(Scene { ..scene, stations: accepted_stations(scene, whole) }.blend())
 }
 

@@ -42,8 +42,8 @@ int main(void) {
   printf("It rejected %.1f%% of the faulty stations, and %.3f%% of the sound ones.\n", 100 * caught,
          100 * lost);
   EXPECT(after < before / 2);
-  EXPECT(caught > 0.85);
-  EXPECT(lost < 0.001);
+  EXPECT(caught >= 0.95);
+  EXPECT(lost <= 0.0005);
 
   free_blended(&blended);
   free_country(&country);
