@@ -82,7 +82,7 @@ const usual_noise = 0.125
 
 // Returns how many standard deviations apart two departures are. It ignores the sites' own errors,
 // or a very noisy one would agree with everything, and bring in good and bad readings alike.
-fn disagreement(a: Site, b: Site, network: Network, settings: Settings) -> F64 {
+pub fn disagreement(a: Site, b: Site, network: Network, settings: Settings) -> F64 {
   variance = 2.0 * (1.0 - network.scales.correlation(a.place, b.place)) + usual_noise
   settings.standardize((a.departure - b.departure).abs(), variance)
 }

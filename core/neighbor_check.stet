@@ -49,7 +49,8 @@ pub fn check(network: Network, settings: Settings) -> List<Verdict> {
   }
 
   var is_in = groups.accept_groups(network, settings)
-  while accept_singles(edit is_in, network, settings) {}
+  while accept_singles(edit is_in, network, settings)
+    or accept_pairs(edit is_in, network, settings) {}
 
   parallel.filled_by(is_in.size, site => {
     verdict = judge(site, other => is_in[other], network, settings)
@@ -71,12 +72,57 @@ fn accept_singles(edit is_in: [Bool], network: Network, settings: Settings) -> B
 
   queue = misses.filter_map(entry => entry).sorted_by(entry => entry)
   for (_, site) in queue {
-    if judge(site, other => is_in[other], network, settings).status is not :contradicted {
-      is_in[site] = true
+    if can_join([site], is_in, network, settings) { is_in[site] = true }
+  }
+
+  not queue.is_empty()
+}
+
+// Accepts pairs that bear each other out, such as two stations in a cold hollow beside a town, and
+// returns whether there were any.
+fn accept_pairs(edit is_in: [Bool], network: Network, settings: Settings) -> Bool {
+  pairs = parallel.filled_by(is_in.size, site => {
+    pairs_with(site, is_in, network, settings)
+      .filter(pair => can_join(pair, is_in, network, settings))
+  })
+
+  queue = pairs.flat_map(found => found)
+  for pair in queue {
+    if can_join(pair, is_in, network, settings) {
+      for site in pair { is_in[site] = true }
     }
   }
 
   not queue.is_empty()
+}
+
+// Pairs a waiting site with each waiting one that agrees with it, and is at least as close as its
+// strongest accepted neighbor. There's no limit, or one that's rejected could crowd out another.
+fn pairs_with(site: Size, is_in: [Bool], network: Network, settings: Settings) -> List<[Size; 2]> {
+  if is_in[site] { return [] }
+
+  own = network.sites[site]
+  witnesses =
+    network.strongest<1>([own.place], Wanted.neighbors(settings), other => is_in[other])[0]
+  strongest = witnesses.first() else return []
+  wanted = Wanted { limit: Int.max_value(), least_correlation: strongest.correlation }
+  tolerance = F64(settings.rejection_threshold) / 2.0
+  partners = network.strongest<1>([own.place], wanted, other => {
+    other != site
+      and not is_in[other]
+      and groups.disagreement(own, network.sites[other], network, settings) <= tolerance
+  })[0]
+
+  partners.map(partner => [site, partner.site])
+}
+
+// Whether these sites are all waiting, and none would be contradicted if they came in together.
+fn can_join(party: [Size], is_in: [Bool], network: Network, settings: Settings) -> Bool {
+  party.all(site => {
+    not is_in[site]
+      and judge(site, other => is_in[other] or party.has(other), network, settings).status
+        is not :contradicted
+  })
 }
 
 // Judges one site by the others that `is_heard` allows.

@@ -106,3 +106,14 @@ test "a distant station doesn't bring in one that's slightly wrong" {
   expect statuses(close + [site_at(19.0, 0.0, 0.5), site_at(0.2, 0.2, 4.0)])
     == consistent(4) + [:contradicted]
 }
+
+test "two cold stations beside a town bear each other out, where one alone is rejected" {
+  cold = [site_at(14.0, 0.0, -10.0), site_at(15.0, 0.0, -10.3)]
+  expect statuses(ring(0.0) + cold) == consistent(10)
+  expect statuses(ring(0.0) + [cold[each(0, 1)]]) == consistent(8) + [:contradicted]
+}
+
+test "two wrong stations in a town don't save each other" {
+  indoors = [site_at(0.0, 0.0, 25.0), site_at(0.1, 0.0, 25.2)]
+  expect statuses(ring(0.0) + indoors) == consistent(8) + [:contradicted, :contradicted]
+}
