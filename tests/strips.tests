@@ -1,5 +1,6 @@
 // Worked cases, each with a few stations along a flat strip.
 
+import ../core/station { Station }
 import ./scenes { Scene }
 
 test "three cold stations aren't thrown out on the word of two" {
@@ -39,4 +40,10 @@ test "two stations that only disagree with each other are both kept" {
   expect blended.statuses() == [:isolated, :isolated]
   expect blended.temperatures[2].is_near(7.582, 0.0005)
   expect blended.uncertainties[2].is_near(0.355, 0.0005)
+}
+
+test "a rejected reading doesn't keep out its copy with a larger error" {
+  var scene = Scene.strip([(1, 0), (3, 0), (5, 12), (7, 0), (9, 0)])
+  scene.stations.push(Station { ..scene.stations[2], error: 5.0 })
+  scene.expect_rejected_have_no_influence()
 }
