@@ -44,13 +44,21 @@ fn expect_blacklisting_changes_nothing(scene: Scene, seed: u32) {
 }
 
 test "blacklisting a few rejected stations at a time changes nothing" (seed: u32) {
-  var scene = Scene.random(seed)
-  reports = scene.blend().reports
-  scene.stations = List
-    .filled_by(reports.size, at => at)
-    .filter(at => reports[at].status != :duplicate)
-    .map(at => scene.stations[at])
-  expect_blacklisting_changes_nothing(scene, seed)
+  expect_blacklisting_changes_nothing(Scene.random(seed), seed)
+}
+
+test "blacklisting changes nothing when readings come by several feeds" (seed: u32) {
+  for scene in [Scene.random_strip(seed), Scene.random(seed)] {
+    expect_blacklisting_changes_nothing(scene.with_copies(seed), seed)
+  }
+}
+
+test "a reading is accepted at most once" (seed: u32) {
+  for plain in [Scene.random_strip(seed), Scene.random(seed)] {
+    scene = plain.with_copies(seed)
+    readings = accepted_stations(scene, scene.blend()).map(s => (s.x, s.y, s.height, s.temperature))
+    expect readings.all(reading => readings.count(other => other == reading) == 1)
+  }
 }
 
 test "blacklisting changes nothing on a winter night" {

@@ -104,6 +104,19 @@ pub fn Scene.random_strip(seed: u32) -> Scene {
   Scene.strip(readings)
 }
 
+// Adds copies of some readings, as from other feeds, most of which state another error.
+pub fn Scene.with_copies(self, seed: u32) -> Scene {
+  var rng = random.new(seed), stations = copy @stations
+  for station in @stations {
+    while rng.chance(0.4) {
+      stations.push(Station { ..station, error: station.error * F32(2.0.powi(rng.below(6) - 1)) })
+    }
+  }
+
+  rng.shuffle(edit stations)
+  Scene { ..self, stations }
+}
+
 // 275 stations on a plain that's 100 km wide, with pools of cold air that the forecast has missed.
 pub fn Scene.winter_night(seed: u32) -> Scene {
   var rng = random.new(seed)
