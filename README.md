@@ -101,6 +101,8 @@ The limits:
   more that disagree with them on the same terrain, can lose.
 - A lone station is believed, and two that only disagree with each other are both kept. Of three that
   all disagree, the one furthest from the forecast may be rejected.
+- If a reading comes twice with different errors, and the more precise copy is contradicted at its
+  turn, the other may be accepted.
 - The promise is for the same readings, forecast and settings. Leaving out an accepted station, even a
   `disputed` one, can change which others are accepted.
 
@@ -111,7 +113,7 @@ These hold for every call of `blend` that returns:
 - Both grids are worked out from the forecast and the accepted stations alone. That a rejected station
   doesn't sway which others are accepted is only tested, by leaving out one, several or all of them
   and comparing every bit.
-- The neighbor check only rejects a station that it has checked against two or more neighbors, all of
+- Duplicates aside, the neighbor check only rejects a station that it has checked against two or more neighbors, all of
   which it accepts. That they're different stations, that two of them object, and copying the check's
   verdicts to the reports are only tested.
 - A cell's temperature only changes if an accepted station is within reach of it. Working out a cell's

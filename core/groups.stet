@@ -59,12 +59,16 @@ fn group_of(
   network: Network,
   settings: Settings,
 ) -> Group? {
-  if is_in[leader] { return none }
+  // A reading mustn't back itself or count twice, so its most precise copy stands for it. No other
+  // copy would do any better in its place.
+  if is_in[leader] or network.is_later_copy(leader) { return none }
 
   own = network.sites[leader]
   around = network.strongest<1>([own.place], Wanted.neighbors(settings), other => {
+    if is_in[other] { return true }
     other != leader
-      and (is_in[other] or disagreement(own, network.sites[other], network, settings) <= tolerance)
+      and not network.is_later_copy(other)
+      and disagreement(own, network.sites[other], network, settings) <= tolerance
   })[0]
 
   backers = around.filter(neighbor => not is_in[neighbor.site])

@@ -22,11 +22,13 @@ const min_witnesses = 2
 
 pub spec fn has_neighbor(network: Network, site: Int) -> Bool {
   0 <= site < network.sites.size and any other in 0..network.sites.size {
-    other != site and network.is_in_reach(other, network.sites[site].place)
+    other != site
+      and (network.is_in_reach(other, network.sites[site].place)
+        or network.sites[other].place == network.sites[site].place)
   }
 }
 
-// Whether every site that has no other in reach is reported as isolated.
+// Whether every site that has no other in reach, or at its place, is reported as isolated.
 pub spec fn spares_the_isolated(verdicts: [Verdict], network: Network) -> Bool {
   every site, verdict in verdicts { verdict.status is :isolated or has_neighbor(network, site) }
 }
@@ -40,9 +42,10 @@ pub spec fn spares_the_isolated(verdicts: [Verdict], network: Network) -> Bool {
 pub fn check(network: Network, settings: Settings) -> List<Verdict> {
   claim spares_the_isolated(result, network)
 
-  // A station is only rejected on the word of two or more others, and all of them are accepted.
+  // Unless it's a copy, a station is only rejected on the word of two or more, all accepted.
   claim every verdict in result {
     verdict.status.is_accepted
+      or verdict.status is :duplicate
       or (verdict.witnesses.size >= 2 and every witness in verdict.witnesses {
         witness.site < result.size and result[witness.site].status.is_accepted
       })
@@ -53,6 +56,10 @@ pub fn check(network: Network, settings: Settings) -> List<Verdict> {
     or accept_pairs(edit is_in, network, settings) {}
 
   parallel.filled_by(is_in.size, site => {
+    if not is_in[site] and (network.is_later_copy(site) or has_copy_in(site, is_in, network)) {
+      return Verdict { status: :duplicate, witnesses: [], score: none, miss: 0.0 }
+    }
+
     verdict = judge(site, other => is_in[other], network, settings)
 
     // Rejecting it now would undo the choices that it has had a say in.
@@ -65,7 +72,7 @@ pub fn check(network: Network, settings: Settings) -> List<Verdict> {
 // that fit best go first, so that they're there to check the rest.
 fn accept_singles(edit is_in: [Bool], network: Network, settings: Settings) -> Bool {
   misses = parallel.filled_by(is_in.size, site => {
-    if is_in[site] { return none }
+    if not is_waiting(site, is_in, network) { return none }
     verdict = judge(site, other => is_in[other], network, settings)
     if verdict.status is :contradicted { none } else { some((verdict.miss.abs(), site)) }
   })
@@ -99,7 +106,7 @@ fn accept_pairs(edit is_in: [Bool], network: Network, settings: Settings) -> Boo
 // Pairs a waiting site with each waiting one that agrees with it, and is at least as close as its
 // strongest accepted neighbor. There's no limit, or one that's rejected could crowd out another.
 fn pairs_with(site: Size, is_in: [Bool], network: Network, settings: Settings) -> List<[Size; 2]> {
-  if is_in[site] { return [] }
+  if not is_waiting(site, is_in, network) { return [] }
 
   own = network.sites[site]
   witnesses =
@@ -108,8 +115,8 @@ fn pairs_with(site: Size, is_in: [Bool], network: Network, settings: Settings) -
   wanted = Wanted { limit: Int.max_value(), least_correlation: strongest.correlation }
   tolerance = F64(settings.rejection_threshold) / 2.0
   partners = network.strongest<1>([own.place], wanted, other => {
-    other != site
-      and not is_in[other]
+    not is_in[other]
+      and not own.repeats(network.sites[other])
       and groups.disagreement(own, network.sites[other], network, settings) <= tolerance
   })[0]
 
@@ -119,10 +126,32 @@ fn pairs_with(site: Size, is_in: [Bool], network: Network, settings: Settings) -
 // Whether these sites are all waiting, and none would be contradicted if they came in together.
 fn can_join(party: [Size], is_in: [Bool], network: Network, settings: Settings) -> Bool {
   party.all(site => {
-    not is_in[site]
+    is_waiting(site, is_in, network)
       and judge(site, other => is_in[other] or party.has(other), network, settings).status
         is not :contradicted
   })
+}
+
+// Whether a site may still be accepted. A reading that came by two feeds would vouch for itself, so
+// only one of its copies ever is.
+fn is_waiting(site: Size, is_in: [Bool], network: Network) -> Bool {
+  not (is_in[site] or has_copy_in(site, is_in, network))
+}
+
+fn has_copy_in(site: Size, is_in: [Bool], network: Network) -> Bool {
+  claim if result { has_neighbor(network, site) }
+
+  for step in [-1, 1] {
+    var other = site + step
+    while 0 <= other < network.sites.size and network.sites[other].repeats(network.sites[site]) {
+      invariant (other - site) * step > 0
+
+      if is_in[other] { return true }
+      other += step
+    }
+  }
+
+  false
 }
 
 // Judges one site by the others that `is_heard` allows.

@@ -47,6 +47,11 @@ pub fn Network.new(take sites: List<Site>, scales: Scales) -> Network {
   Network { sites, scales, order, nodes }
 }
 
+// Whether a site repeats a more precise one. The sites must be in the order that `screen` gives.
+pub fn Network.is_later_copy(self, site: Size) -> Bool {
+  site > 0 and @sites[site - 1].repeats(@sites[site])
+}
+
 type Axis = x | y | height | land_fraction
 
 fn Axis.of(self, place: Place) -> F64 {

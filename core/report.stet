@@ -45,7 +45,7 @@ pub fn review(stations: [Station], forecast: Forecast, settings: Settings) -> Li
     verdict = verdicts[at]
     reports[site.station] = Report {
       status: verdict.status,
-      departure: site.departure,
+      departure: if verdict.status is :duplicate { F64.nan() } else { site.departure },
       score: verdict.score else F64.nan(),
       neighbors: verdict.witnesses.size,
     }

@@ -45,6 +45,11 @@ pub data Site {
   noise: F64,
 }
 
+// Whether two sites are copies of one reading, whatever errors they state.
+pub fn Site.repeats(self, other: Site) -> Bool {
+  @place == other.place and @departure == other.departure
+}
+
 pub spec fn Site.is_from(self, stations: [Station]) -> Bool {
   @station < stations.size
     and identical(@place.x, stations[@station].x)
@@ -105,7 +110,8 @@ pub fn site_of(station: Station, index: Size, forecast: Forecast, settings: Sett
 
 pub data Screened {
   // The stations that can be used. They're sorted by their values, so that ties between them are
-  // broken in the same way whatever order they came in.
+  // broken in the same way whatever order they came in. Copies of a reading are together, with the
+  // most precise first.
   sites: List<Site>,
   // For each station, why it can't be used, or none if it can.
   faults: List<Status?>,
@@ -138,16 +144,15 @@ pub fn screen(stations: [Station], forecast: Forecast, settings: Settings) -> Sc
     site => (site.place.y, site.place.x, site.place.height, site.departure, site.noise)
   )
 
-  // A reading that came by two feeds would vouch for itself, so only its most precise copy is kept.
+  // A copy that states a larger error is left for the neighbor check, which may accept it where it
+  // rejects the first.
   var sites = List<Site>()
   for next, site in usable {
     invariant every kept in sites {
       every later in usable[next..] { kept.station != later.station }
     }
 
-    if sites.last() is some(last)
-        and last.place == site.place
-        and last.departure == site.departure {
+    if sites.last() is some(last) and last.repeats(site) and last.noise == site.noise {
       faults[site.station] = :duplicate
     } else {
       sites.push(site)

@@ -41,11 +41,11 @@ test "each bad value has its own reason" {
   expect fault_of(Station { ..good, x: 2000.0 }) == :no_forecast
 }
 
-test "the most precise copy of a reading is kept, and then the first" {
+test "of exact copies the first is kept, and one with a larger error comes next" {
   precise = Station { ..good, error: 0.2 }
   result = screened([good, Station { ..good, temperature: 4.5 }, precise, precise])
-  expect result.faults == [:duplicate, none, none, :duplicate]
-  expect result.sites.map(site => site.station) == [2, 1]
+  expect result.faults == [none, none, none, :duplicate]
+  expect result.sites.map(site => site.station) == [2, 0, 1]
 }
 
 expect Set.of(Status.all.map(status => status.reason)).size == Status.all.size

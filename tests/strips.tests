@@ -46,4 +46,26 @@ test "a rejected reading doesn't keep out its copy with a larger error" {
   var scene = Scene.strip([(1, 0), (3, 0), (5, 12), (7, 0), (9, 0)])
   scene.stations.push(Station { ..scene.stations[2], error: 5.0 })
   scene.expect_rejected_have_no_influence()
+  expect scene.blend().rejected() == [2]
+}
+
+test "the most precise copy of a reading is kept, and then the first" {
+  var scene = Scene.strip([(5, 0), (1, 0), (3, 0)].first_items(each(1, 2, 3)))
+  precise = Station { ..scene.stations[0], error: 0.2 }
+  scene.stations += [precise, precise]
+  blended = scene.blend()
+  expect blended.rejected() == [0, scene.stations.size - 1]
+  for at in blended.rejected() {
+    report = blended.reports[at]
+    expect report.status == :duplicate and report.departure.is_nan() and report.neighbors == 0
+  }
+}
+
+test "copies of a wrong reading don't vouch for each other" {
+  var scene = Scene.strip([(1, 0), (9, 0), (5, 12)])
+  for error in [0.6, 0.7, 0.4] {
+    scene.stations.push(Station { ..scene.stations[2], error: F32(error) })
+  }
+
+  expect scene.blend().statuses()[2..] == [:duplicate, :duplicate, :duplicate, :contradicted]
 }
