@@ -86,8 +86,8 @@ Every station starts out waiting, and one that's accepted stays accepted.
    deviations, and then within half. Here each error is taken as a quarter of `forecast_error`.
 2. **Single stations** follow, unless the accepted ones contradict them. Those nearest to what their
    accepted neighbors predict go first, or with no such neighbors, nearest to the forecast.
-3. **Pairs** come last. Two that agree, and are closer to each other than one of them is to its
-   strongest accepted neighbor, are accepted if neither is contradicted once the other is heard.
+3. **Pairs** come last. A station's partner agrees with it, and tells it more than any accepted
+   neighbor does. The two are accepted if neither is contradicted once the other is heard.
 
 Steps 2 and 3 are repeated until they accept no more, and the rest are `contradicted`. No choice rests on a
 station that isn't accepted, so **you can leave out any of the rejected stations**, and get both grids

@@ -103,21 +103,21 @@ fn accept_pairs(edit is_in: [Bool], network: Network, settings: Settings) -> Boo
   not queue.is_empty()
 }
 
-// Pairs a waiting site with each waiting one that agrees with it, and is at least as close as its
-// strongest accepted neighbor. There's no limit, or one that's rejected could crowd out another.
+// Pairs a waiting site with each waiting one that agrees with it, and says more about its place
+// than any accepted one does. There's no limit, or one that's rejected could crowd out another. But
+// there are few, since many would have made a group.
 fn pairs_with(site: Size, is_in: [Bool], network: Network, settings: Settings) -> List<[Size; 2]> {
   if not is_waiting(site, is_in, network) { return [] }
 
   own = network.sites[site]
-  witnesses =
-    network.strongest<1>([own.place], Wanted.neighbors(settings), other => is_in[other])[0]
+  wanted = Wanted.neighbors(settings)
+  witnesses = network.strongest<1>([own.place], wanted, other => is_in[other])[0]
   strongest = witnesses.first() else return []
-  wanted = Wanted { limit: Int.max_value(), least_correlation: strongest.correlation }
-  tolerance = F64(settings.rejection_threshold) / 2.0
-  partners = network.strongest<1>([own.place], wanted, other => {
-    not is_in[other]
-      and not own.repeats(network.sites[other])
-      and groups.disagreement(own, network.sites[other], network, settings) <= tolerance
+  stronger = Wanted { ..wanted, limit: Int.max_value(), stronger_than: network.strength(strongest) }
+  partners = network.strongest<1>([own.place], stronger, other => {
+    not own.repeats(network.sites[other])
+      and groups.disagreement(own, network.sites[other], network, settings)
+        <= F64(settings.rejection_threshold) / 2.0
   })[0]
 
   partners.map(partner => [site, partner.site])

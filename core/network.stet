@@ -111,9 +111,9 @@ pub fn Network.strength(self, neighbor: Neighbor) -> F64 {
   strength_of(neighbor.correlation, @sites[neighbor.site].noise)
 }
 
-// What a search looks for: at each place, the `limit` strongest sites that are in reach and have at
-// least this correlation with it.
-pub data Wanted { limit: Int where it > 0, least_correlation: F64 = 0.0 }
+// What a search looks for: at each place, the `limit` strongest sites that are in reach, have at
+// least this correlation with it, and are above this strength.
+pub data Wanted { limit: Int where it > 0, least_correlation: F64 = 0.0, stronger_than: F64 = 0.0 }
 
 // The sites that have a say in whether another is accepted.
 pub fn Wanted.neighbors(settings: Settings) -> Wanted {
@@ -217,7 +217,7 @@ simd fn Network.search<lanes>(
   if not @nodes.is_empty() { pending.push(@pending(0, places)) }
 
   // The strength that a site needs to get into each lane's ranking.
-  var needed = [F64.smallest_normal(); lanes]
+  var needed = [max(F64.smallest_normal(), wanted.stronger_than); lanes]
   while pending.pop() is some(next) {
     if not any_meets(next.bounds, needed) { continue }
 
@@ -286,8 +286,9 @@ inline fn strengths<lanes>(
   for lane in 0..lanes {
     correlation = scales.correlation(places.at(lane), site.place)
     strength = strength_of(correlation, site.noise)
-    is_wanted =
-      scales.reaches(places.at(lane), site.place) & (correlation >= wanted.least_correlation)
+    is_wanted = scales.reaches(places.at(lane), site.place)
+      & (correlation >= wanted.least_correlation)
+      & (strength > wanted.stronger_than)
     row[lane] = if is_wanted { strength } else { 0.0 }
   }
 

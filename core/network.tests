@@ -14,8 +14,11 @@ fn plain_strongest(sites: [Site], scales: Scales, place: Place, wanted: Wanted) 
   var ranked = List<(F64, Size)>()
   for index, site in sites {
     correlation = scales.correlation(place, site.place)
-    if correlation > 0.0 and correlation >= wanted.least_correlation and index % 5 != 0 {
-      ranked.push((-strength_of(correlation, site.noise), index))
+    strength = strength_of(correlation, site.noise)
+    if strength > wanted.stronger_than
+        and correlation >= wanted.least_correlation
+        and index % 5 != 0 {
+      ranked.push((-strength, index))
     }
   }
 
@@ -31,7 +34,12 @@ test "the tree finds what a search of every site does" (seed: u32, count: u8, ex
 
   scales = Scales.of(Settings {})
   network = Network.new(sites, scales)
-  wanted = Wanted { limit: 1 + Int(extra) % 30, least_correlation: F64(rng.below(3)) / 10.0 }
+  wanted = Wanted {
+    limit: 1 + Int(extra) % 30,
+    least_correlation: F64(rng.below(3)) / 10.0,
+    stronger_than: if rng.chance(0.7) { 0.0 } else { strength_of(1.0, 1.25 + F64(rng.below(3))) },
+  }
+
   var places = List<Place?>()
   for _ in 0..rng.below(9) {
     places.push(if rng.chance(0.1) { none } else { random_place(edit rng) })

@@ -1,5 +1,6 @@
 // What only a caller in C can see: exact bytes, threads, and the library's failures.
 #include <pthread.h>
+#include <unistd.h>
 #include "country.h"
 
 static bool has_same_grids(const Country *country, const Blended *a, const Blended *b) {
@@ -24,6 +25,20 @@ static void test_rejected_stations_have_no_influence(void) {
   EXPECT(has_same_grids(&country, &whole, &without));
   free_blended(&whole);
   free_blended(&without);
+  free_country(&country);
+}
+
+// Every neighbor ties here, which must not make the check try every pair of them.
+static void test_thousands_of_stations_may_share_a_position(void) {
+  Country country = make_country(20, 20, 3000);
+  for (size_t i = 0; i < country.station_count; i++) {
+    country.stations[i] = (gridblend_Station){.temperature = 3 * normal(), .error = 0.5f};
+  }
+
+  alarm(60);  // It takes about a second.
+  Blended blended = blend(&country);
+  alarm(0);
+  free_blended(&blended);
   free_country(&country);
 }
 
@@ -109,6 +124,7 @@ static void test_no_stations_may_be_a_null_pointer(void) {
 
 int main(void) {
   test_rejected_stations_have_no_influence();
+  test_thousands_of_stations_may_share_a_position();
   test_untouched_cells_keep_their_bytes();
   test_a_refused_call_writes_nothing();
   test_no_stations_may_be_a_null_pointer();
