@@ -9,13 +9,14 @@ static bool has_same_grids(const Country *country, const Blended *a, const Blend
          !memcmp(a->uncertainties, b->uncertainties, bytes);
 }
 
-static void test_rejected_stations_have_no_influence(void) {
+// Leaves out one in `every` of the rejected stations.
+static void test_rejected_stations_have_no_influence(size_t every) {
   Country country = make_country(200, 150, 3000);
   Blended whole = blend(&country);
 
-  size_t kept = 0;
+  size_t kept = 0, rejected = 0;
   for (size_t i = 0; i < country.station_count; i++) {
-    if (!gridblend_is_accepted(whole.reports.data[i].status)) continue;
+    if (!gridblend_is_accepted(whole.reports.data[i].status) && rejected++ % every == 0) continue;
     country.stations[kept++] = country.stations[i];
   }
   EXPECT(kept < country.station_count);
@@ -123,7 +124,8 @@ static void test_no_stations_may_be_a_null_pointer(void) {
 }
 
 int main(void) {
-  test_rejected_stations_have_no_influence();
+  test_rejected_stations_have_no_influence(1);
+  test_rejected_stations_have_no_influence(3);
   test_thousands_of_stations_may_share_a_position();
   test_untouched_cells_keep_their_bytes();
   test_a_refused_call_writes_nothing();
