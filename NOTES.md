@@ -28,6 +28,6 @@
 - A station with several faults gets the first of them, in the order of the statuses in README.md.
   Duplicates are only looked for among stations with no fault.
 - At most one copy of a reading is accepted. The one with the smallest error is tried first, and of
-  equal ones the first. If it's contradicted at its turn, one with a larger error may get in, as it would
-  if it had come alone. The rest are `duplicate`, except that if none gets in, the first to be tried is
-  `contradicted`.
+  equal ones the first. If it's contradicted at its turn, one with a larger error may get in, as it
+  would if it had come alone. The rest are `duplicate`, except that if none gets in, the first to be
+  tried is `contradicted`.

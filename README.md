@@ -45,7 +45,7 @@ int main(void) {
 - The two grids that are written mustn't overlap another argument. That, an unknown `unit` or running
   out of memory aborts the process, unless the call is inside `gridblend_TRY`.
 - Calls share no state. Each uses every core, unless you call `gridblend_limit_threads`. A grid of
-  1800 by 2300 cells with 50,000 stations takes about 2.5 s on four cores, and 60 MB of its own.
+  1800 by 2300 cells with 50,000 stations takes about 3 s on four cores, and 60 MB of its own.
 
 ## Statuses
 
@@ -89,14 +89,17 @@ Every station starts out waiting, and one that's accepted stays accepted.
 3. **Pairs** come last. A station's partner agrees with it, and tells it more than any accepted
    neighbor does. The two are accepted if neither is contradicted once the other is heard.
 
-Steps 2 and 3 are repeated until they accept no more, and the rest are `contradicted`. No choice rests on a
-station that isn't accepted, so **you can leave out any of the rejected stations**, and get both grids
-bit for bit, and the same statuses for the accepted ones.
+Steps 2 and 3 are repeated until they accept no more, and the rest are `contradicted`, each by at least
+two accepted neighbors. No choice rests on a station that isn't accepted, so **you can leave out any of
+the rejected stations**, and get both grids bit for bit, and the same statuses for the accepted ones.
+On the made-up country in hosts/c, this rejects 96% of the faulty stations and 0.004% of the sound ones.
 
 The limits:
 - A station that came in with a group, or before its neighbors, is kept even if the accepted stations
   end up contradicting it. It's then `disputed`, and it does move the grid. That's common along the
   edge of a cold pool, and it can happen where some other choice would have suited every station.
+- A reading that's only a few degrees off can come in with a distant station's group, however small
+  its stated error. With errors of 0.1, about one in seven faults of 1 to 3 degrees is kept.
 - Stations that are wrong in the same way can win by numbers. A few that are right, but are close to
   more that disagree with them on the same terrain, can lose.
 - A lone station is believed, and two that only disagree with each other are both kept. Of three that
@@ -113,9 +116,9 @@ These hold for every call of `blend` that returns:
 - Both grids are worked out from the forecast and the accepted stations alone. That a rejected station
   doesn't sway which others are accepted is only tested, by leaving out one, several or all of them
   and comparing every bit.
-- Duplicates aside, the neighbor check only rejects a station that it has checked against two or more neighbors, all of
-  which it accepts. That they're different stations, that two of them object, and copying the check's
-  verdicts to the reports are only tested.
+- Duplicates aside, the neighbor check only rejects a station that it has checked against two or more
+  neighbors, all of which it accepts. That they're different stations, that two of them object, and
+  copying the check's verdicts to the reports are only tested.
 - A cell's temperature only changes if an accepted station is within reach of it. Working out a cell's
   position, and that a NaN keeps its bits, are only tested.
 - A station with no other in reach is accepted, if it passes the checks of its own values and its

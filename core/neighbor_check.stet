@@ -11,7 +11,7 @@ pub data Verdict {
   status: Status,
   // The neighbors that it was checked against.
   witnesses: List<Neighbor>,
-  // How many standard deviations it's above their prediction, or none if it's isolated.
+  // How many standard deviations it's above their prediction, or none if it wasn't checked.
   score: F64?,
   // How many degrees it's above their prediction, or above the forecast if there are none.
   miss: F64,
