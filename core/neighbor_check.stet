@@ -144,8 +144,6 @@ fn has_copy_in(site: Size, is_in: [Bool], network: Network) -> Bool {
   for step in [-1, 1] {
     var other = site + step
     while 0 <= other < network.sites.size and network.sites[other].repeats(network.sites[site]) {
-      invariant (other - site) * step > 0
-
       if is_in[other] { return true }
       other += step
     }
