@@ -1,5 +1,7 @@
 // Finds the stations that say the most about a place.
 
+part proofs/network
+
 import ./correlation { Place, Places, Scales }
 import ./settings { Settings }
 import ./station { Site }
@@ -16,6 +18,8 @@ pub type Network {
   order: List<Size>,
   nodes: List<Node>,
 }
+  claim lists_each_once(@order, @sites.size)
+  claim is_tree(@nodes, @order.size)
 
 // The sites in `order[start..end]` lie between the corners `low` and `high`. Unless the node is a
 // leaf, its two halves are at `children` and just after it.
@@ -31,6 +35,9 @@ pub fn Network.new(take sites: List<Site>, scales: Scales) -> Network {
 
   var at = 0
   while at < nodes.size {
+    invariant lists_each_once(order, sites.size)
+    invariant is_tree(nodes, order.size)
+
     Node { start, end, .. } = nodes[at]
     if end - start > leaf_size {
       axis = nodes[at].widest_axis(scales)
@@ -113,7 +120,23 @@ pub fn Network.strength(self, neighbor: Neighbor) -> F64 {
 
 // What a search looks for: at each place, the `limit` strongest sites that are in reach, have at
 // least this correlation with it, and are above this strength.
-pub data Wanted { limit: Int where it > 0, least_correlation: F64 = 0.0, stronger_than: F64 = 0.0 }
+pub data Wanted {
+  limit: Int where it > 0,
+  least_correlation: F64 = 0.0,
+  stronger_than: F64 where it >= 0.0 = 0.0,
+}
+
+// A site's strength at a place, or zero if it isn't wanted there. A strength that has underflowed
+// is too coarse for the tree's bounds, and counts for nothing.
+pub inline fn Wanted.merit(self, site: Site, place: Place, scales: Scales) -> F64 {
+  correlation = scales.correlation(place, site.place)
+  strength = strength_of(correlation, site.noise)
+  is_wanted = scales.reaches(place, site.place)
+    & (correlation >= @least_correlation)
+    & (strength > @stronger_than)
+    & (strength >= F64.smallest_normal())
+  if is_wanted { strength } else { 0.0 }
+}
 
 // The sites that have a say in whether another is accepted.
 pub fn Wanted.neighbors(settings: Settings) -> Wanted {
@@ -122,6 +145,60 @@ pub fn Wanted.neighbors(settings: Settings) -> Wanted {
 
 pub spec fn Network.is_in_reach(self, site: Int, place: Place) -> Bool {
   0 <= site < @sites.size and @scales.reaches(place, @sites[site].place)
+}
+
+// Whether one site comes before another among a place's neighbors.
+pub spec fn beats(merit: F64, site: Int, other_merit: F64, other: Int) -> Bool {
+  merit > other_merit or (merit == other_merit and site < other)
+}
+
+pub spec fn Network.merit(self, site: Int, place: Place, wanted: Wanted) -> F64 {
+  if 0 <= site < @sites.size { wanted.merit(@sites[site], place, @scales) } else { 0.0 }
+}
+
+// Whether these are all wanted at the place, and are strongest first, so that none comes twice.
+pub spec fn Network.are_ranked(self, neighbors: [Neighbor], place: Place, wanted: Wanted) -> Bool {
+  neighbors.size <= wanted.limit and every at, neighbor in neighbors {
+    @is_in_reach(neighbor.site, place)
+      and @merit(neighbor.site, place, wanted) > 0.0
+      and identical(neighbor.correlation, @scales.correlation(place, @sites[neighbor.site].place))
+      and every earlier in 0..at {
+        beats(
+          @merit(neighbors[earlier].site, place, wanted),
+          neighbors[earlier].site,
+          @merit(neighbor.site, place, wanted),
+          neighbor.site,
+        )
+      }
+  }
+}
+
+// Whether a site is among the neighbors, isn't wanted, or is crowded out by stronger ones.
+pub spec fn Network.accounts_for(
+  self,
+  site: Int,
+  neighbors: [Neighbor],
+  place: Place,
+  wanted: Wanted,
+) -> Bool {
+  merit = @merit(site, place, wanted)
+  merit == 0.0
+    or (any neighbor in neighbors { neighbor.site == site })
+    or (neighbors.size == wanted.limit and every neighbor in neighbors {
+      beats(@merit(neighbor.site, place, wanted), neighbor.site, merit, site)
+    })
+}
+
+// Whether no site is stronger at this place than the bound of a node that it's in. That comes down
+// to rounding in `Node.bound`, so it's tested and not proved.
+pub spec fn Network.has_sound_bounds(self, place: Place) -> Bool {
+  every node in @nodes {
+    every at in node.start..node.end {
+      site = @sites[@order[at]]
+      strength = strength_of(@scales.correlation(place, site.place), site.noise)
+      if strength >= F64.smallest_normal() { strength <= node.bound(place, @scales) } else { true }
+    }
+  }
 }
 
 // Returns the neighbors of up to `lanes` places, strongest first, from the sites that `admits`
@@ -137,8 +214,20 @@ pub fn Network.strongest<lanes>(
   require places.size <= lanes
   claim result.size == places.size
   claim every lane, neighbors in result {
-    every neighbor in neighbors {
-      places[lane] is some(place) and @is_in_reach(neighbor.site, place) and admits(neighbor.site)
+    if places[lane] is some(place) {
+      @are_ranked(neighbors, place, wanted)
+        and every neighbor in neighbors { admits(neighbor.site) }
+    } else {
+      neighbors.is_empty()
+    }
+  }
+
+  // None that belongs there is left out.
+  claim every lane, neighbors in result {
+    if places[lane] is some(place) and @has_sound_bounds(place) {
+      every site in 0..@sites.size {
+        not admits(site) or @accounts_for(site, neighbors, place, wanted)
+      }
     }
   }
 
@@ -155,7 +244,9 @@ pub fn Network.strongest<lanes>(
   ranking = @search(side_by_side, wanted, admits)
   List.filled_by(places.size, lane => {
     place = places[lane] else return List<Neighbor>()
-    @neighbors_in(ranking, lane, place)
+    neighbors = @neighbors_in(ranking, lane, place)
+    proof column_is_ranked(self, neighbors, ranking, side_by_side, lane, wanted)
+    neighbors
   })
 }
 
@@ -165,11 +256,7 @@ fn Network.neighbors_in<lanes>(
   lane: Int,
   place: Place,
 ) -> List<Neighbor> {
-  claim every neighbor in result {
-    any rank in ranking {
-      rank.strength[lane] != 0.0 and rank.site[lane] == neighbor.site
-    }
-  }
+  claim @is_column(result, ranking, lane, place)
 
   var neighbors = List<Neighbor>()
   neighbors.reserve(ranking.size)
@@ -185,18 +272,6 @@ fn Network.neighbors_in<lanes>(
 // One position in each lane's ranking. It's empty in a lane where the strength is zero.
 data Rank<lanes> { strength: [F64; lanes], site: [Int; lanes] }
 
-spec fn Rank.matches(self, other: Rank<lanes>, lane: Int) -> Bool {
-  require 0 <= lane < lanes
-
-  identical(@strength[lane], other.strength[lane]) and @site[lane] == other.site[lane]
-}
-
-spec fn Rank.comes_from(self, entry: Rank<lanes>, ranking: [Rank<lanes>]) -> Bool {
-  every lane in 0..lanes {
-    @matches(entry, lane) or any rank in ranking { @matches(rank, lane) }
-  }
-}
-
 // A node that's still to be searched. No site in it is stronger in any lane than `bounds`.
 data Pending<lanes> { node: Size, bounds: [F64; lanes] }
 
@@ -206,10 +281,15 @@ simd fn Network.search<lanes>(
   wanted: Wanted,
   admits: fn(Size) -> Bool,
 ) -> List<Rank<lanes>> {
-  claim every rank in result {
-    every lane in 0..lanes {
-      rank.strength[lane] == 0.0
-        or (@is_in_reach(rank.site[lane], places.at(lane)) and admits(rank.site[lane]))
+  claim result.size <= wanted.limit
+  claim @is_ranking(result, places, wanted)
+  claim every site in 0..@sites.size { admits(site) or is_unranked(site, result) }
+
+  claim every lane in 0..lanes {
+    if @has_sound_bounds(places.at(lane)) {
+      every site in @order {
+        not admits(site) or @is_settled(site, result, places, lane, wanted)
+      }
     }
   }
 
@@ -219,7 +299,30 @@ simd fn Network.search<lanes>(
   // The strength that a site needs to get into each lane's ranking.
   var needed = [max(F64.smallest_normal(), wanted.stronger_than); lanes]
   while pending.pop() is some(next) {
-    if not any_meets(next.bounds, needed) { continue }
+    invariant ranking.size <= wanted.limit
+    invariant @is_ranking(ranking, places, wanted)
+    invariant every site in 0..@sites.size { admits(site) or is_unranked(site, ranking) }
+
+    invariant is_needed(needed, ranking, wanted)
+    invariant @are_apart(pending) and @are_bounded(pending, places)
+    invariant every at, site in @order {
+      if @is_pending(at, pending) { is_unranked(site, ranking) }
+    }
+
+    invariant every lane in 0..lanes {
+      if @has_sound_bounds(places.at(lane)) {
+        every at, site in @order {
+          @is_pending(at, pending)
+            or not admits(site)
+            or @is_settled(site, ranking, places, lane, wanted)
+        }
+      }
+    }
+
+    if not any_meets(next.bounds, needed) {
+      proof weak_node_is_settled(self, next, needed, ranking, places, wanted)
+      continue
+    }
 
     node = @nodes[next.node]
     if node.children is some(first) {
@@ -231,40 +334,106 @@ simd fn Network.search<lanes>(
       continue
     }
 
-    for site in @order[node.start..node.end] {
-      strength = strengths(@sites[site], places, wanted, @scales)
-      if not (any_meets(strength, needed) and admits(site)) { continue }
-
-      insert(edit ranking, Rank { strength, site: [Int(site); lanes] }, wanted.limit)
-      if ranking.size == wanted.limit {
-        weakest = ranking[ranking.size - 1].strength
-        for lane in 0..lanes {
-          needed[lane] = if weakest[lane] > needed[lane] { weakest[lane] } else { needed[lane] }
-        }
-      }
-    }
+    @rank_all(@order[node.start..node.end], places, wanted, admits, edit ranking, edit needed)
   }
 
   ranking
 }
 
-inline fn Network.pending<lanes>(self, at: Size, places: Places<lanes>) -> Pending<lanes> {
-  Node { low, high, least_noise, .. } = @nodes[at]
-  var bounds = [0.0; lanes]
-  for lane in 0..lanes {
-    place = places.at(lane)
-    nearest = Place {
-      x: nearest_in(place.x, low.x, high.x),
-      y: nearest_in(place.y, low.y, high.y),
-      height: nearest_in(place.height, low.height, high.height),
-      land_fraction: nearest_in(place.land_fraction, low.land_fraction, high.land_fraction),
+// Ranks those of a leaf's sites that are strong enough in some lane.
+inline fn Network.rank_all<lanes>(
+  self,
+  leaf: [Size],
+  places: Places<lanes>,
+  wanted: Wanted,
+  admits: fn(Size) -> Bool,
+  edit ranking: List<Rank<lanes>>,
+  edit needed: [F64; lanes],
+) {
+  proved require leaf.all_distinct(site => site)
+  proved require every site in leaf { site < @sites.size and is_unranked(site, ranking) }
+  proved require ranking.size <= wanted.limit and @is_ranking(ranking, places, wanted)
+  proved require is_needed(needed, ranking, wanted)
+  claim ranking.size <= wanted.limit and @is_ranking(ranking, places, wanted)
+  claim is_needed(needed, ranking, wanted)
+  claim every site in 0..@sites.size {
+    if is_unranked(site, old ranking) and not (leaf.has(site) and admits(site)) {
+      is_unranked(site, ranking)
     }
-
-    // The last factor is a margin for rounding.
-    bounds[lane] = strength_of(@scales.correlation(place, nearest), least_noise) * 1.000_001
   }
 
+  claim every site in 0..@sites.size {
+    every lane in 0..lanes {
+      if @is_settled(site, old ranking, places, lane, wanted) or (leaf.has(site) and admits(site)) {
+        @is_settled(site, ranking, places, lane, wanted)
+      }
+    }
+  }
+
+  for at, site in leaf {
+    invariant ranking.size <= wanted.limit and @is_ranking(ranking, places, wanted)
+    invariant is_needed(needed, ranking, wanted)
+    invariant every other in 0..@sites.size {
+      if is_unranked(other, old ranking) and not (leaf[..at].has(other) and admits(other)) {
+        is_unranked(other, ranking)
+      }
+    }
+
+    invariant every other in 0..@sites.size {
+      every lane in 0..lanes {
+        if @is_settled(other, old ranking, places, lane, wanted)
+            or (leaf[..at].has(other) and admits(other)) {
+          @is_settled(other, ranking, places, lane, wanted)
+        }
+      }
+    }
+
+    strength = strengths(@sites[site], places, wanted, @scales)
+    if not (any_meets(strength, needed) and admits(site)) { continue }
+
+    entry = Rank { strength, site: [Int(site); lanes] }
+    spec before = ranking
+    insert(edit ranking, entry, wanted.limit)
+    proof insertion_settles(self, site, entry, before, ranking, places, wanted)
+    proof insertion_keeps_needs(needed, entry, before, ranking, wanted)
+    raise(edit needed, ranking, wanted)
+  }
+}
+
+// Once the ranking is full, a site has to be as strong as its weakest.
+inline fn raise<lanes>(edit needed: [F64; lanes], ranking: [Rank<lanes>], wanted: Wanted) {
+  claim if is_needed(old needed, ranking, wanted) { is_needed(needed, ranking, wanted) }
+
+  if ranking.size != wanted.limit { return }
+  weakest = ranking[ranking.size - 1].strength
+  for lane in 0..lanes {
+    needed[lane] = if weakest[lane] > needed[lane] { weakest[lane] } else { needed[lane] }
+  }
+}
+
+inline fn Network.pending<lanes>(self, at: Size, places: Places<lanes>) -> Pending<lanes> {
+  claim result.node == at and at < @nodes.size
+  claim every lane in 0..lanes {
+    identical(result.bounds[lane], @nodes[at].bound(places.at(lane), @scales))
+  }
+
+  node = @nodes[at]
+  var bounds = [0.0; lanes]
+  for lane in 0..lanes { bounds[lane] = node.bound(places.at(lane), @scales) }
   Pending { node: at, bounds }
+}
+
+// Returns a strength that none of the node's sites exceeds at this place.
+inline fn Node.bound(self, place: Place, scales: Scales) -> F64 {
+  nearest = Place {
+    x: nearest_in(place.x, @low.x, @high.x),
+    y: nearest_in(place.y, @low.y, @high.y),
+    height: nearest_in(place.height, @low.height, @high.height),
+    land_fraction: nearest_in(place.land_fraction, @low.land_fraction, @high.land_fraction),
+  }
+
+  // The last factor is a margin for rounding.
+  strength_of(scales.correlation(place, nearest), @least_noise) * 1.000_001
 }
 
 inline fn nearest_in(value: F64, low: F64, high: F64) -> F64 {
@@ -279,29 +448,28 @@ inline fn strengths<lanes>(
   scales: Scales,
 ) -> [F64; lanes] {
   claim every lane in 0..lanes {
-    result[lane] == 0.0 or scales.reaches(places.at(lane), site.place)
+    identical(result[lane], wanted.merit(site, places.at(lane), scales))
   }
 
   var row = [0.0; lanes]
-  for lane in 0..lanes {
-    correlation = scales.correlation(places.at(lane), site.place)
-    strength = strength_of(correlation, site.noise)
-    is_wanted = scales.reaches(places.at(lane), site.place)
-      & (correlation >= wanted.least_correlation)
-      & (strength > wanted.stronger_than)
-    row[lane] = if is_wanted { strength } else { 0.0 }
-  }
-
+  for lane in 0..lanes { row[lane] = wanted.merit(site, places.at(lane), scales) }
   row
 }
 
 // Puts a site in its position in every lane at once, and moves the weaker ones down.
 inline fn insert<lanes>(edit ranking: List<Rank<lanes>>, entry: Rank<lanes>, limit: Int) {
-  claim every rank in ranking { rank.comes_from(entry, old ranking) }
+  claim is_insertion(ranking, old ranking, entry, limit)
 
   var moving = copy entry
   for at in 0..ranking.size {
-    invariant moving.comes_from(entry, old ranking)
+    invariant every later in at..ranking.size { identical(ranking[later], (old ranking)[later]) }
+    invariant every lane in 0..lanes {
+      if is_in_order(old ranking, lane) and entry.strength[lane] >= 0.0 {
+        moving.matches(displaced(old ranking, entry, at, lane), lane) and every done in 0..at {
+          ranking[done].matches(after_insert(old ranking, entry, done, lane), lane)
+        }
+      }
+    }
 
     (ranking[at], moving) = stronger_and_weaker(moving, ranking[at])
   }
@@ -310,8 +478,13 @@ inline fn insert<lanes>(edit ranking: List<Rank<lanes>>, entry: Rank<lanes>, lim
 }
 
 inline fn stronger_and_weaker<lanes>(a: Rank<lanes>, b: Rank<lanes>) -> (Rank<lanes>, Rank<lanes>) {
-  claim every lane in 0..lanes { result.0.matches(a, lane) or result.0.matches(b, lane) }
-  claim every lane in 0..lanes { result.1.matches(a, lane) or result.1.matches(b, lane) }
+  claim every lane in 0..lanes {
+    if a.beats(b, lane) {
+      result.0.matches(a, lane) and result.1.matches(b, lane)
+    } else {
+      result.0.matches(b, lane) and result.1.matches(a, lane)
+    }
+  }
 
   var stronger = copy a, weaker = copy b
   for lane in 0..lanes {
@@ -328,6 +501,8 @@ inline fn stronger_and_weaker<lanes>(a: Rank<lanes>, b: Rank<lanes>) -> (Rank<la
 }
 
 inline fn any_meets<lanes>(values: [F64; lanes], needed: [F64; lanes]) -> Bool {
+  claim result or every lane in 0..lanes { not values[lane] >= needed[lane] }
+
   var found: u32 = 0
   for lane in 0..lanes {
     found |= if values[lane] >= needed[lane] { u32(1) << lane } else { 0 }

@@ -62,3 +62,27 @@ test "a precise station outranks a nearer one that's noisy" {
       .map(neighbor => neighbor.site)
     == [1]
 }
+
+// The proof of the search supposes this. Sites that are an ulp apart, or just inside the reach, are
+// where rounding could break it.
+test "no site is stronger than the bound of a node that it's in" (seed: u32) {
+  var rng = random.new(seed)
+  spread = 10.0.powi(rng.below(18) - 12)
+  sites = List.filled_by(40, station => {
+    (x, y, height) = (spread * rng.normal(), spread * rng.normal(), spread * rng.float() / 100.0)
+    place = Place { x, y, height, land_fraction: min(spread, 1.0) * rng.float() }
+    Site { station, place, departure: 0.0, noise: 10.0.powi(3 * rng.below(3) - 6) }
+  })
+
+  scales = Scales.of(Settings { height_scale: F32(10.0.powi(rng.below(12) - 8)) })
+  network = Network.new(sites, scales)
+  for x in [0.0, 1e-4, 60_000.0 * rng.float(), 60_000.0 - spread, 60_000.0] {
+    place = Place { x, y: 0.0, height: 0.0, land_fraction: rng.float() }
+    for node in network.nodes {
+      for site in network.order[node.start..node.end] {
+        strength = strength_of(scales.correlation(place, sites[site].place), sites[site].noise)
+        expect strength < F64.smallest_normal() or strength <= node.bound(place, scales)
+      }
+    }
+  }
+}
