@@ -2,9 +2,9 @@
 
 import ./core/analysis { Outcome, analyze }
 import ./core/grid { Forecast, Layout }
-import ./core/report { Report, accepted, review }
+import ./core/report { Report, accepted, reports_the_sites, review }
 import ./core/settings { BadSetting, Settings }
-import ./core/station { Station, Status, is_alone, site_of }
+import ./core/station { Station, Status, is_alone, site_of, sites_of }
 
 // Why a call was refused. A bad station never causes one, and only gets a status.
 pub type Problem = bad_setting(BadSetting) | bad_layout | wrong_size | impossible_cell(Size)
@@ -36,8 +36,16 @@ export fn blend(
   // Each observation gets one report.
   claim if succeeds { result.size == stations.size }
 
-  // The grids are worked out from the accepted stations alone.
+  // A station that can't be used is told why. Any other is judged, unless it's a duplicate.
   spec before = Forecast { layout, temperatures: old temperatures, heights, land_fractions }
+  spec sites = sites_of(stations, before, settings)
+  claim if succeeds {
+    reports_the_sites(result, sites) and every at, station in stations {
+      if site_of(station, before, settings) fails fault { result[at].status == fault }
+    }
+  }
+
+  // The grids are worked out from the accepted stations alone.
   claim if succeeds and analyze(before, accepted(stations, result), settings) returns cells {
     every cell in 0..temperatures.size {
       identical(
@@ -53,7 +61,7 @@ export fn blend(
   // A station with no other in reach is accepted, unless its own values or its cells are unusable.
   claim if succeeds {
     every at, station in stations {
-      if is_alone(stations, at, settings) and site_of(station, at, before, settings) succeeds {
+      if is_alone(stations, at, settings) and site_of(station, before, settings) succeeds {
         result[at].status is :isolated and result[at].status.is_accepted
       }
     }

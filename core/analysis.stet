@@ -35,7 +35,13 @@ pub fn analyze(forecast: Forecast, accepted: [Station], settings: Settings) -> L
     }
   }
 
-  network = Network.new(screen(accepted, forecast, settings).sites, Scales.of(settings))
+  screened = screen(accepted, forecast, settings)
+  prove every at, site in screened.sites {
+    station = accepted[screened.origins[at]]
+    identical(site.place.x, station.x) and identical(site.place.y, station.y)
+  }
+
+  network = Network.new(screened.sites, Scales.of(settings))
   parallel.filled_by(forecast.layout.rows, row => analyze_row(forecast, row, network, settings))
 }
 

@@ -6,7 +6,7 @@ import ./station { Site }
 const origin = Place { x: 0.0, y: 0.0, height: 0.0, land_fraction: 1.0 }
 
 fn site_at(x: F64, departure: F64, noise: F64) -> Site {
-  Site { station: 0, place: Place { ..origin, x }, departure, noise }
+  Site { place: Place { ..origin, x }, departure, noise }
 }
 
 fn strongest(network: Network, limit: Int) -> List<Neighbor> {

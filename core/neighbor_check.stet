@@ -40,6 +40,8 @@ pub spec fn spares_the_isolated(verdicts: [Verdict], network: Network) -> Bool {
 // - A site that's accepted stays accepted.
 // - What's accepted next depends only on those that already are, and on those that come in with it.
 pub fn check(network: Network, settings: Settings) -> List<Verdict> {
+  claim result.size == network.sites.size
+  claim every verdict in result { verdict.status.is_verdict() or verdict.status is :duplicate }
   claim spares_the_isolated(result, network)
 
   // Unless it's a copy, a station is only rejected on the word of two or more, all accepted.
@@ -154,6 +156,7 @@ fn has_copy_in(site: Size, is_in: [Bool], network: Network) -> Bool {
 
 // Judges one site by the others that `is_heard` allows.
 fn judge(site: Size, is_heard: fn(Size) -> Bool, network: Network, settings: Settings) -> Verdict {
+  claim result.status.is_verdict()
   claim result.status is :isolated or has_neighbor(network, site)
 
   own = network.sites[site]

@@ -3,7 +3,7 @@ import ./station { Site }
 
 fn site_at(east_km: F64, north_km: F64, departure: F64, height: F64 = 0.0) -> Site {
   place = Place { x: east_km * 1000.0, y: north_km * 1000.0, height, land_fraction: 1.0 }
-  Site { station: 0, place, departure, noise: 0.0625 }
+  Site { place, departure, noise: 0.0625 }
 }
 
 // Eight stations in a square around the origin, 5 km apart.

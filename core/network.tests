@@ -27,9 +27,9 @@ fn plain_strongest(sites: [Site], scales: Scales, place: Place, wanted: Wanted) 
 
 test "the tree finds what a search of every site does" (seed: u32, count: u8, extra: u8) {
   var rng = random.new(seed), sites = List<Site>()
-  for station in 0..Int(count) * 2 {
+  for _ in 0..Int(count) * 2 {
     noise = F64(rng.below(3)) + 0.25
-    sites.push(Site { station, place: random_place(edit rng), departure: 0.0, noise })
+    sites.push(Site { place: random_place(edit rng), departure: 0.0, noise })
   }
 
   scales = Scales.of(Settings {})
@@ -55,8 +55,8 @@ test "the tree finds what a search of every site does" (seed: u32, count: u8, ex
 
 test "a precise station outranks a nearer one that's noisy" {
   place = Place { x: 0.0, y: 0.0, height: 0.0, land_fraction: 1.0 }
-  noisy = Site { station: 0, place, departure: 0.0, noise: 4.0 }
-  precise = Site { station: 1, place: Place { ..place, x: 5000.0 }, departure: 0.0, noise: 0.1 }
+  noisy = Site { place, departure: 0.0, noise: 4.0 }
+  precise = Site { place: Place { ..place, x: 5000.0 }, departure: 0.0, noise: 0.1 }
   network = Network.new([noisy, precise], Scales.of(Settings {}))
   expect network.strongest<1>([place], Wanted { limit: 1 }, _ => true)[0]
       .map(neighbor => neighbor.site)
@@ -68,10 +68,10 @@ test "a precise station outranks a nearer one that's noisy" {
 test "no site is stronger than the bound of a node that it's in" (seed: u32) {
   var rng = random.new(seed)
   spread = 10.0.powi(rng.below(18) - 12)
-  sites = List.filled_by(40, station => {
+  sites = List.filled_by(40, _ => {
     (x, y, height) = (spread * rng.normal(), spread * rng.normal(), spread * rng.float() / 100.0)
     place = Place { x, y, height, land_fraction: min(spread, 1.0) * rng.float() }
-    Site { station, place, departure: 0.0, noise: 10.0.powi(3 * rng.below(3) - 6) }
+    Site { place, departure: 0.0, noise: 10.0.powi(3 * rng.below(3) - 6) }
   })
 
   scales = Scales.of(Settings { height_scale: F32(10.0.powi(rng.below(12) - 8)) })

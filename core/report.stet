@@ -2,10 +2,12 @@
 
 import ./correlation { Scales }
 import ./grid { Forecast }
-import ./neighbor_check
+import ./neighbor_check { Verdict }
 import ./network { Network }
 import ./settings { Settings }
-import ./station { Station, Status, is_alone, screen, site_of }
+import ./station {
+  Screened, Site, Station, Status, are_placed, is_alone, screen, site_of, sites_of,
+}
 
 pub data Report {
   status: Status,
@@ -22,36 +24,126 @@ pub data Report {
 pub fn review(stations: [Station], forecast: Forecast, settings: Settings) -> List<Report> {
   claim result.size == stations.size
   claim every at, station in stations {
-    if is_alone(stations, at, settings) and site_of(station, at, forecast, settings) succeeds {
+    if is_alone(stations, at, settings) and site_of(station, forecast, settings) succeeds {
       result[at].status is :isolated
     }
   }
 
+  claim every at, station in stations {
+    if site_of(station, forecast, settings) fails fault { result[at].status == fault }
+  }
+
+  spec given = sites_of(stations, forecast, settings)
+  claim reports_the_sites(result, given)
+
   screened = screen(stations, forecast, settings)
-  verdicts = neighbor_check.check(Network.new(screened.sites, Scales.of(settings)), settings)
+  network = Network.new(screened.sites, Scales.of(settings))
+  verdicts = neighbor_check.check(network, settings)
+  reports = reports_of(screened, verdicts)
+  prove every at in 0..stations.size {
+    if is_alone(stations, at, settings) and given[at] is not none {
+      reports[at].status is :isolated
+    }
+  } by {
+    lone_station_is_isolated(stations, at, given, screened, network, verdicts, reports, settings)
+  }
+
+  reports
+}
+
+proof fn lone_station_is_isolated(
+  stations: [Station],
+  at: Int,
+  given: [Site?],
+  screened: Screened,
+  network: Network,
+  verdicts: [Verdict],
+  reports: [Report],
+  settings: Settings,
+) {
+  require 0 <= at < stations.size,
+    is_alone(stations, at, settings),
+    are_placed(given, stations),
+    given[at] is not none
+  require screened.covers(given), are_copied(reports, screened, verdicts)
+  require identical(network.sites, screened.sites), identical(network.scales, Scales.of(settings))
+  require neighbor_check.spares_the_isolated(verdicts, network)
+  claim reports[at].status is :isolated
+
+  prove every other, site in screened.sites {
+    station = stations[screened.origins[other]]
+    identical(site.place.x, station.x) and identical(site.place.y, station.y)
+  }
+
+  prove screened.faults[at] is none
+
+  if screened.origins.find(Size(at)) is some(own) {
+    prove not neighbor_check.has_neighbor(network, own)
+  }
+}
+
+// Whether a station that can be used is accepted or contradicted, and has its own departure, unless
+// it's a duplicate. One that can't be used has a fault.
+pub spec fn reports_the_sites(reports: [Report], given: [Site?]) -> Bool {
+  reports.size == given.size and every at, report in reports {
+    if given[at] is some(site) {
+      report.status is :duplicate
+        or (report.status.is_verdict() and identical(report.departure, site.departure))
+    } else {
+      report.status.is_fault()
+    }
+  }
+}
+
+fn reports_of(screened: Screened, verdicts: [Verdict]) -> List<Report> {
+  proved require screened.origins.all_distinct(origin => origin)
+  proved require screened.origins.size == screened.sites.size == verdicts.size
+  proved require every origin in screened.origins {
+    origin < screened.faults.size and screened.faults[origin] is none
+  }
+
+  claim are_copied(result, screened, verdicts)
 
   var reports = screened.faults.map(fault => {
     fault.map(status => Report { status, departure: F64.nan(), score: F64.nan(), neighbors: 0 })
   })
 
-  for at, site in screened.sites {
-    invariant every index, station in stations {
-      if is_alone(stations, index, settings)
-          and site_of(station, index, forecast, settings) succeeds {
-        reports[index] is none or reports[index]?.status == :isolated
-      }
+  for at, origin in screened.origins {
+    invariant every done in 0..at {
+      identical(
+        reports[screened.origins[done]],
+        some(report_of(screened.sites[done], verdicts[done])),
+      )
     }
 
-    verdict = verdicts[at]
-    reports[site.station] = Report {
-      status: verdict.status,
-      departure: if verdict.status is :duplicate { F64.nan() } else { site.departure },
-      score: verdict.score else F64.nan(),
-      neighbors: verdict.witnesses.size,
+    invariant every index, fault in screened.faults {
+      fault is none or reports[index]?.status == fault
     }
+
+    reports[origin] = report_of(screened.sites[at], verdicts[at])
   }
 
   reports.map(report => report else panic("a station has either a fault or a site"))
+}
+
+// Whether each station's report has its own fault, or its own site's verdict.
+spec fn are_copied(reports: [Report], screened: Screened, verdicts: [Verdict]) -> Bool {
+  reports.size == screened.faults.size
+    and screened.origins.size == screened.sites.size == verdicts.size
+    and (every index, fault in screened.faults { fault is none or fault == reports[index].status })
+    and every at, origin in screened.origins {
+      origin < reports.size
+        and identical(reports[origin], report_of(screened.sites[at], verdicts[at]))
+    }
+}
+
+fn report_of(site: Site, verdict: Verdict) -> Report {
+  Report {
+    status: verdict.status,
+    departure: if verdict.status is :duplicate { F64.nan() } else { site.departure },
+    score: verdict.score else F64.nan(),
+    neighbors: verdict.witnesses.size,
+  }
 }
 
 // Returns the stations whose reports accept them.

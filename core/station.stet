@@ -34,10 +34,9 @@ pub table Status  | is_accepted: Bool | reason: Str {
   no_forecast     | false             | "the cells around it are missing"
 }
 
-// A station that can be used, as the local systems see it.
+// A station that can be used, as the local systems see it. It doesn't say where in the caller's
+// list it came from, so nothing that's worked out from sites can depend on that.
 pub data Site {
-  // Its index in the list that it came from.
-  station: Size,
   place: Place,
   // The reading minus the forecast for the station's own height.
   departure: F64,
@@ -50,11 +49,8 @@ pub fn Site.repeats(self, other: Site) -> Bool {
   @place == other.place and @departure == other.departure
 }
 
-pub spec fn Site.is_from(self, stations: [Station]) -> Bool {
-  @station < stations.size
-    and identical(@place.x, stations[@station].x)
-    and identical(@place.y, stations[@station].y)
-}
+// Whether two sites are copies that state the same error too.
+pub fn Site.equals(self, other: Site) -> Bool { @repeats(other) and @noise == other.noise }
 
 pub spec fn Station.reaches(self, x: F64, y: F64, settings: Settings) -> Bool {
   (x - @x) * (x - @x) + (y - @y) * (y - @y) < F64(settings.reach) * F64(settings.reach)
@@ -71,10 +67,14 @@ pub spec fn is_alone(stations: [Station], at: Int, settings: Settings) -> Bool {
   }
 }
 
-spec fn has_no_repeats(sites: [Site]) -> Bool {
-  every i in 0..sites.size {
-    every j in 0..sites.size { i == j or sites[i].station != sites[j].station }
-  }
+// Whether a status is one that a station gets for its own values, whatever the others are.
+pub spec fn Status.is_fault(self) -> Bool {
+  self is :bad_position | :bad_height | :bad_temperature | :bad_error | :outside_grid | :no_forecast
+}
+
+// Whether a status is one that a station gets from being judged by its neighbors.
+pub spec fn Status.is_verdict(self) -> Bool {
+  self is :consistent | :isolated | :disputed | :contradicted
 }
 
 // Two stations at one place with no noise would make a system singular. This is far above the
@@ -82,13 +82,12 @@ spec fn has_no_repeats(sites: [Site]) -> Bool {
 const min_noise = 1e-6
 
 // Fails with the reason if the station can't be used.
-pub fn site_of(station: Station, index: Size, forecast: Forecast, settings: Settings) -> Site
-    fails Status {
+pub fn site_of(station: Station, forecast: Forecast, settings: Settings) -> Site fails Status {
   claim if succeeds {
-    result.station == index
-      and identical(result.place.x, station.x)
-      and identical(result.place.y, station.y)
+    identical(result.place.x, station.x) and identical(result.place.y, station.y)
   }
+
+  claim if fails fault { fault.is_fault() }
 
   if not (station.x.is_finite() and station.y.is_finite()) { fail :bad_position }
   if not is_possible_height(station.height) { fail :bad_height }
@@ -101,10 +100,32 @@ pub fn site_of(station: Station, index: Size, forecast: Forecast, settings: Sett
   expected = sample.temperature - F64(settings.lapse_rate) * (height - sample.height)
   relative_error = F64(station.error) / F64(settings.forecast_error)
   Site {
-    station: index,
     place: Place { x: station.x, y: station.y, height, land_fraction: sample.land_fraction },
     departure: F64(station.temperature) - expected,
     noise: max(relative_error * relative_error, min_noise),
+  }
+}
+
+// Each station's site, or none if it can't be used.
+pub spec fn sites_of(stations: [Station], forecast: Forecast, settings: Settings) -> [Site?] {
+  opaque
+
+  claim result.size == stations.size and are_placed(result, stations)
+
+  stations.map(station => site_if_usable(station, forecast, settings))
+}
+
+fn site_if_usable(station: Station, forecast: Forecast, settings: Settings) -> Site? {
+  site_of(station, forecast, settings) catch _ { return none }
+}
+
+pub spec fn are_placed(given: [Site?], stations: [Station]) -> Bool {
+  given.size == stations.size and every at, station in stations {
+    if given[at] is some(site) {
+      identical(site.place.x, station.x) and identical(site.place.y, station.y)
+    } else {
+      true
+    }
   }
 }
 
@@ -113,51 +134,107 @@ pub data Screened {
   // broken in the same way whatever order they came in. Copies of a reading are together, with the
   // most precise first.
   sites: List<Site>,
+  // For each site, the index of its station.
+  origins: List<Size>,
   // For each station, why it can't be used, or none if it can.
   faults: List<Status?>,
 }
 
-pub fn screen(stations: [Station], forecast: Forecast, settings: Settings) -> Screened {
-  claim result.faults.size == stations.size
-  claim every site in result.sites { site.is_from(stations) }
-  claim has_no_repeats(result.sites)
-  claim every at, station in stations {
-    if is_alone(stations, at, settings) and site_of(station, at, forecast, settings) succeeds {
-      result.faults[at] is none
+// Whether each site is a different station's, and each station has a site or a fault, but not both.
+pub spec fn Screened.covers(self, given: [Site?]) -> Bool {
+  @faults.size == given.size
+    and @origins.size == @sites.size
+    and @origins.all_distinct(origin => origin)
+    and (every at, origin in @origins {
+      origin < given.size and @faults[origin] is none and identical(given[origin], some(@sites[at]))
+    })
+    and every index, fault in @faults {
+      match fault {
+        none => @origins.has(Size(index))
+        some(:duplicate) => given[index] is some(own) and any site in @sites { site.equals(own) }
+        some(status) => given[index] is none and status.is_fault()
+      }
     }
+}
+
+pub fn screen(stations: [Station], forecast: Forecast, settings: Settings) -> Screened {
+  spec given = sites_of(stations, forecast, settings)
+  claim result.covers(given)
+  claim every at, station in stations {
+    if site_of(station, forecast, settings) fails fault { result.faults[at] == fault }
   }
 
-  var usable = List<Site>(), faults = List<Status?>.filled(stations.size, none)
+  var usable = List<(Site, Size)>(), faults = List<Status?>.filled(stations.size, none)
   for index, station in stations {
-    invariant every site in usable { site.is_from(stations) and site.station < index }
-    invariant has_no_repeats(usable)
+    invariant every entry in usable { entry.1 < index and identical(given[entry.1], some(entry.0)) }
+    invariant usable.all_distinct(entry => entry.1)
+    invariant every done in 0..stations.size {
+      if done < index and given[done] is none {
+        faults[done] is some(fault)
+          and fault.is_fault()
+          and site_of(stations[done], forecast, settings) fails fault
+      } else {
+        faults[done] is none and (done >= index or any entry in usable { entry.1 == done })
+      }
+    }
 
-    site = site_of(station, index, forecast, settings) catch fault {
+    site = site_of(station, forecast, settings) catch fault {
       faults[index] = fault
       continue
     }
 
-    usable.push(site)
+    usable.push((site, index))
   }
 
   usable.sort_by(
-    site => (site.place.y, site.place.x, site.place.height, site.departure, site.noise)
+    ((site, _)) => (site.place.y, site.place.x, site.place.height, site.departure, site.noise)
   )
+  without_exact_copies(usable, faults)
+}
 
-  // A copy that states a larger error is left for the neighbor check, which may accept it where it
-  // rejects the first.
-  var sites = List<Site>()
-  for next, site in usable {
-    invariant every kept in sites {
-      every later in usable[next..] { kept.station != later.station }
-    }
-
-    if sites.last() is some(last) and last.repeats(site) and last.noise == site.noise {
-      faults[site.station] = :duplicate
-    } else {
-      sites.push(site)
+// A copy that states a larger error is left for the neighbor check, which may accept it where it
+// rejects the first.
+fn without_exact_copies(usable: [(Site, Size)], take faults: List<Status?>) -> Screened {
+  proved require usable.all_distinct(entry => entry.1)
+  proved require every entry in usable { entry.1 < faults.size and faults[entry.1] is none }
+  claim result.faults.size == (old faults).size and result.origins.size == result.sites.size
+  claim result.origins.all_distinct(origin => origin)
+  claim every at, origin in result.origins {
+    any entry in usable {
+      entry.1 == origin and identical(entry.0, result.sites[at]) and result.faults[origin] is none
     }
   }
 
-  Screened { sites, faults }
+  claim every entry in usable {
+    result.origins.has(entry.1)
+      or (result.faults[entry.1] == :duplicate
+        and any site in result.sites { site.equals(entry.0) })
+  }
+
+  claim every index, fault in old faults { fault is none or result.faults[index] == fault }
+
+  var sites = List<Site>(), origins = List<Size>()
+  for next, (site, index) in usable {
+    invariant origins.size == sites.size and origins.all_distinct(origin => origin)
+    invariant every entry in usable[next..] { faults[entry.1] is none and not origins.has(entry.1) }
+    invariant every at, origin in origins {
+      any entry in usable {
+        entry.1 == origin and identical(entry.0, sites[at]) and faults[origin] is none
+      }
+    }
+
+    invariant every entry in usable[..next] {
+      origins.has(entry.1)
+        or (faults[entry.1] == :duplicate and any kept in sites { kept.equals(entry.0) })
+    }
+
+    if sites.last() is some(last) and last.equals(site) {
+      faults[index] = :duplicate
+    } else {
+      sites.push(site)
+      origins.push(index)
+    }
+  }
+
+  Screened { sites, origins, faults }
 }

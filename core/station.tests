@@ -45,7 +45,7 @@ test "of exact copies the first is kept, and one with a larger error comes next"
   precise = Station { ..good, error: 0.2 }
   result = screened([good, Station { ..good, temperature: 4.5 }, precise, precise])
   expect result.faults == [none, none, none, :duplicate]
-  expect result.sites.map(site => site.station) == [2, 0, 1]
+  expect result.origins == [2, 0, 1]
 }
 
 expect Set.of(Status.all.map(status => status.reason)).size == Status.all.size
