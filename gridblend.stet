@@ -1,8 +1,8 @@
 // Corrects a forecast temperature grid with station readings, by optimal interpolation.
 
-import ./core/analysis { Outcome, analyze }
+import ./core/analysis { Outcome, analyze, is_beyond, network_of, place_of }
 import ./core/grid { Forecast, Layout }
-import ./core/report { Report, accepted, reports_the_sites, review }
+import ./core/report { Report, accepted, accepted_sites, reports_the_sites, review }
 import ./core/settings { BadSetting, Settings }
 import ./core/station { Station, Status, is_alone, site_of, sites_of }
 
@@ -55,6 +55,22 @@ export fn blend(
           settings,
         ),
       )
+    }
+  }
+
+  // Every accepted station is used: a cell that it informs is corrected.
+  claim if succeeds and analyze(before, accepted(stations, result), settings) returns cells {
+    network = network_of(accepted(stations, result), before, settings)
+    every row, outcomes in cells {
+      every column, outcome in outcomes {
+        outcome is :corrected(_)
+          or is_beyond(
+            accepted_sites(sites, result),
+            place_of(before, row, column),
+            network,
+            settings,
+          )
+      }
     }
   }
 

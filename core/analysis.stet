@@ -6,7 +6,7 @@ import ./grid { Forecast }
 import ./local_system
 import ./network { Neighbor, Network, Wanted }
 import ./settings { Settings }
-import ./station { Station, screen }
+import ./station { Site, Station, sites_of, sorted_sites }
 
 pub data Correction { change: F32, uncertainty: F32 }
 pub type Outcome = missing | out_of_reach | corrected(Correction)
@@ -35,14 +35,55 @@ pub fn analyze(forecast: Forecast, accepted: [Station], settings: Settings) -> L
     }
   }
 
-  screened = screen(accepted, forecast, settings)
-  prove every at, site in screened.sites {
-    station = accepted[screened.origins[at]]
-    identical(site.place.x, station.x) and identical(site.place.y, station.y)
+  // No cell is passed over while one of the stations has something to say about it.
+  claim every row, outcomes in result {
+    every column, outcome in outcomes {
+      outcome is :corrected(_)
+        or is_beyond(
+          sites_of(accepted, forecast, settings),
+          place_of(forecast, row, column),
+          network_of(accepted, forecast, settings),
+          settings,
+        )
+    }
   }
 
-  network = Network.new(screened.sites, Scales.of(settings))
+  network = network_of(accepted, forecast, settings)
   parallel.filled_by(forecast.layout.rows, row => analyze_row(forecast, row, network, settings))
+}
+
+// Returns a network with every one of the stations that can be used, and nothing else.
+pub fn network_of(accepted: [Station], forecast: Forecast, settings: Settings) -> Network {
+  spec given = sites_of(accepted, forecast, settings)
+  claim identical(result.scales, Scales.of(settings))
+  claim every site in result.sites {
+    any slot in given { identical(slot, some(site)) }
+  }
+
+  claim every slot in given {
+    slot is none or any site in result.sites { identical(slot, some(site)) }
+  }
+
+  Network.new(sorted_sites(accepted, forecast, settings), Scales.of(settings))
+}
+
+// Whether a site is in reach of a place, and its strength there isn't too small for a float.
+pub spec fn informs(site: Site, place: Place, scales: Scales) -> Bool {
+  Wanted { limit: 1 }.merit(site, place, scales) > 0.0
+}
+
+// Whether none of the sites informs a cell, supposing that the tree's bounds hold there.
+pub spec fn is_beyond(sites: [Site?], cell: Place?, network: Network, settings: Settings) -> Bool {
+  place = cell else return true
+  not network.has_sound_bounds(place) or every slot in sites {
+    not (slot is some(site) and informs(site, place, Scales.of(settings)))
+  }
+}
+
+spec fn is_uninformed(cell: Place?, network: Network) -> Bool {
+  place = cell else return true
+  not network.has_sound_bounds(place)
+    or every site in network.sites { not informs(site, place, network.scales) }
 }
 
 spec fn is_reached(network: Network, x: F64, y: F64) -> Bool {
@@ -66,6 +107,8 @@ fn analyze_row(
   claim every column, outcome in result {
     if outcome is :corrected(_) {
       is_reached(network, forecast.layout.x_of(column), forecast.layout.y_of(row))
+    } else {
+      is_uninformed(place_of(forecast, row, column), network)
     }
   }
 
@@ -82,7 +125,7 @@ fn analyze_row(
 }
 
 // Returns none for a missing cell.
-fn place_of(forecast: Forecast, row: Int, column: Int) -> Place? {
+pub fn place_of(forecast: Forecast, row: Int, column: Int) -> Place? {
   cell = try forecast.cell(row * forecast.layout.columns + column)
   Place {
     x: forecast.layout.x_of(column),
@@ -97,6 +140,19 @@ fn analyze_run(places: [Place?], network: Network, settings: Settings) -> List<O
   claim every lane, outcome in result {
     if outcome is :corrected(_) {
       places[lane] is some(place) and is_reached(network, place.x, place.y)
+    } else {
+      is_uninformed(places[lane], network)
+    }
+  }
+
+  // A cell's system leaves out no site but those that stronger ones crowd out.
+  claim before local_system.solve(_, chosen) {
+    chosen.size == places.size and every lane, system in chosen {
+      if places[lane] is some(place) and network.has_sound_bounds(place) {
+        every site in 0..network.sites.size {
+          network.accounts_for(site, system, place, Wanted { limit: settings.max_stations })
+        }
+      }
     }
   }
 

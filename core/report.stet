@@ -154,10 +154,38 @@ pub fn accepted(stations: [Station], reports: [Report]) -> List<Station> {
     }
   }
 
+  // None is left out, or given twice.
+  claim every at, station in stations {
+    if reports[at].status.is_accepted {
+      any kept in result { identical(kept, station) }
+    }
+  }
+
+  claim result.size == reports[..stations.size].count(report => report.status.is_accepted)
+
   var kept = List<Station>()
   for at, station in stations {
     if reports[at].status.is_accepted { kept.push(station) }
   }
 
   kept
+}
+
+// Each station's site if it's accepted, and otherwise none.
+pub spec fn accepted_sites(given: [Site?], reports: [Report]) -> [Site?] {
+  claim result.size == given.size
+  claim every at, slot in result {
+    identical(
+      slot,
+      if at < reports.size and reports[at].status.is_accepted { given[at] } else { none },
+    )
+  }
+
+  range_list(0, given.size).map(at => {
+    if 0 <= at < min(given.size, reports.size) and reports[at].status.is_accepted {
+      given[at]
+    } else {
+      none
+    }
+  })
 }

@@ -49,6 +49,10 @@ pub fn Site.repeats(self, other: Site) -> Bool {
   @place == other.place and @departure == other.departure
 }
 
+fn Site.sort_key(self) -> (F64, F64, F64, F64, F64) {
+  (@place.y, @place.x, @place.height, @departure, @noise)
+}
+
 // Whether two sites are copies that state the same error too.
 pub fn Site.equals(self, other: Site) -> Bool { @repeats(other) and @noise == other.noise }
 
@@ -111,6 +115,9 @@ pub spec fn sites_of(stations: [Station], forecast: Forecast, settings: Settings
   opaque
 
   claim result.size == stations.size and are_placed(result, stations)
+  claim every at, station in stations {
+    identical(result[at], site_if_usable(station, forecast, settings))
+  }
 
   stations.map(station => site_if_usable(station, forecast, settings))
 }
@@ -127,6 +134,22 @@ pub spec fn are_placed(given: [Site?], stations: [Station]) -> Bool {
       true
     }
   }
+}
+
+// Returns the sites of all the stations that can be used, sorted by their values.
+pub fn sorted_sites(stations: [Station], forecast: Forecast, settings: Settings) -> List<Site> {
+  spec given = sites_of(stations, forecast, settings)
+  claim every site in result {
+    any slot in given { identical(slot, some(site)) }
+  }
+
+  claim every slot in given {
+    slot is none or any site in result { identical(slot, some(site)) }
+  }
+
+  stations
+    .filter_map(station => site_if_usable(station, forecast, settings))
+    .sorted_by(site => site.sort_key())
 }
 
 pub data Screened {
@@ -186,9 +209,7 @@ pub fn screen(stations: [Station], forecast: Forecast, settings: Settings) -> Sc
     usable.push((site, index))
   }
 
-  usable.sort_by(
-    ((site, _)) => (site.place.y, site.place.x, site.place.height, site.departure, site.noise)
-  )
+  usable.sort_by(((site, _)) => site.sort_key())
   without_exact_copies(usable, faults)
 }
 
