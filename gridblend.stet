@@ -1,6 +1,6 @@
 // Corrects a forecast temperature grid with station readings, by optimal interpolation.
 
-import ./core/analysis { Outcome, analyze, is_beyond, network_of, place_of }
+import ./core/analysis { Outcome, analyze, are_modest, is_in_range, network_of, use_all }
 import ./core/grid { Forecast, Layout }
 import ./core/report { Report, accepted, accepted_sites, reports_the_sites, review }
 import ./core/settings { BadSetting, Settings }
@@ -58,20 +58,18 @@ export fn blend(
     }
   }
 
-  // Every accepted station is used: a cell that it informs is corrected.
+  // Every accepted station is used, and no cell is corrected by more than one that reaches it
+  // departs from the forecast.
   claim if succeeds and analyze(before, accepted(stations, result), settings) returns cells {
+    blended = accepted_sites(sites, result)
     network = network_of(accepted(stations, result), before, settings)
-    every row, outcomes in cells {
-      every column, outcome in outcomes {
-        outcome is :corrected(_)
-          or is_beyond(
-            accepted_sites(sites, result),
-            place_of(before, row, column),
-            network,
-            settings,
-          )
-      }
-    }
+    use_all(cells, before, blended, network, settings)
+      and are_modest(cells, before, blended, settings)
+  }
+
+  // No cell is less certain than the forecast.
+  claim if succeeds {
+    every uncertainty in uncertainties { is_in_range(uncertainty, settings) }
   }
 
   // A station with no other in reach is accepted, unless its own values or its cells are unusable.
@@ -106,7 +104,34 @@ export fn blend(
   if forecast.find_impossible_cell(settings.unit) is some(index) { fail :impossible_cell(index) }
 
   reports = review(stations, forecast, settings)
-  outcomes = analyze(forecast, accepted(stations, reports), settings)
+  kept = accepted(stations, reports)
+  outcomes = analyze(forecast, kept, settings)
+
+  spec used = accepted_sites(sites, reports)
+  proof report.accepted_keep_their_sites(stations, reports, kept, before, settings)
+  proof analysis.same_sites_will_do(
+    outcomes,
+    before,
+    sites_of(kept, before, settings),
+    used,
+    network_of(kept, before, settings),
+    settings,
+  )
+  prove every cell in 0..temperatures.size {
+    if outcomes[cell / layout.columns][cell % layout.columns] is :corrected(correction) {
+      is_in_range(correction.uncertainty, settings) and any at, station in stations {
+        reports[at].status.is_accepted
+          and station.reaches(
+            layout.x_of(cell % layout.columns),
+            layout.y_of(cell / layout.columns),
+            settings,
+          )
+      }
+    }
+  } by {
+    analysis.cell_is_modest(cell, outcomes, before, stations, used, settings)
+  }
+
   write(outcomes, layout.columns, settings, edit temperatures, edit uncertainties)
   reports
 }

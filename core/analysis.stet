@@ -1,12 +1,14 @@
 // Spreads the accepted stations' departures over the grid.
 
+part proofs/analysis
+
 import parallel
 import ./correlation { Place, Scales }
 import ./grid { Forecast }
 import ./local_system
 import ./network { Neighbor, Network, Wanted }
 import ./settings { Settings }
-import ./station { Site, Station, sites_of, sorted_sites }
+import ./station { Site, Station, are_placed, sites_of, sorted_sites }
 
 pub data Correction { change: F32, uncertainty: F32 }
 pub type Outcome = missing | out_of_reach | corrected(Correction)
@@ -20,36 +22,92 @@ pub spec fn Outcome.applied_to(self, temperature: F32, settings: Settings) -> (F
   }
 }
 
-// Returns each cell's outcome, by row and then by column.
-pub fn analyze(forecast: Forecast, accepted: [Station], settings: Settings) -> List<List<Outcome>> {
-  proved require forecast.layout.columns >= 0
-  claim result.size == forecast.layout.rows
-  claim every outcomes in result { outcomes.size == forecast.layout.columns }
-  claim every row, outcomes in result {
+// Whether an uncertainty is within the forecast's. That it's only NaN if its cell is missing is
+// left to tests.
+pub spec fn is_in_range(uncertainty: F32, settings: Settings) -> Bool {
+  uncertainty.is_nan() or 0.0 <= uncertainty <= settings.forecast_error
+}
+
+// Whether a site reaches the place, and the change is between zero and such a site's departure.
+spec fn is_limited(change: F32, place: Place, sites: [Site?], scales: Scales) -> Bool {
+  any slot in sites {
+    slot is some(site)
+      and scales.reaches(place, site.place)
+      and not (change > 0.0 and change > F32(site.departure))
+      and not (change < 0.0 and change < F32(site.departure))
+  }
+}
+
+// Whether an outcome keeps to those limits, and is missing just if its cell is.
+pub spec fn Outcome.is_modest(
+  self,
+  cell: Place?,
+  sites: [Site?],
+  scales: Scales,
+  settings: Settings,
+) -> Bool {
+  opaque
+
+  place = cell else return self is :missing
+  :corrected(correction) = self else return self is :out_of_reach
+  is_limited(correction.change, place, sites, scales)
+    and is_in_range(correction.uncertainty, settings)
+}
+
+pub spec fn are_modest(
+  cells: [List<Outcome>],
+  forecast: Forecast,
+  sites: [Site?],
+  settings: Settings,
+) -> Bool {
+  opaque
+
+  every row, outcomes in cells {
     every column, outcome in outcomes {
-      if outcome is :corrected(_) {
-        any station in accepted {
-          station.reaches(forecast.layout.x_of(column), forecast.layout.y_of(row), settings)
-        }
-      }
+      outcome.is_modest(place_of(forecast, row, column), sites, Scales.of(settings), settings)
     }
   }
+}
 
-  // No cell is passed over while one of the stations has something to say about it.
-  claim every row, outcomes in result {
+// Whether no cell is passed over while one of the sites has something to say about it.
+pub spec fn use_all(
+  cells: [List<Outcome>],
+  forecast: Forecast,
+  sites: [Site?],
+  network: Network,
+  settings: Settings,
+) -> Bool {
+  opaque
+
+  every row, outcomes in cells {
     every column, outcome in outcomes {
       outcome is :corrected(_)
-        or is_beyond(
-          sites_of(accepted, forecast, settings),
-          place_of(forecast, row, column),
-          network_of(accepted, forecast, settings),
-          settings,
-        )
+        or is_beyond(sites, place_of(forecast, row, column), network, settings)
     }
   }
+}
+
+// Returns each cell's outcome, by row and then by column.
+pub fn analyze(forecast: Forecast, accepted: [Station], settings: Settings) -> List<List<Outcome>> {
+  proved require forecast.layout.columns >= 0 and settings.find_bad() is none
+  claim result.size == forecast.layout.rows
+  claim every outcomes in result { outcomes.size == forecast.layout.columns }
+  spec sites = sites_of(accepted, forecast, settings)
+  claim are_modest(result, forecast, sites, settings)
+  claim use_all(result, forecast, sites, network_of(accepted, forecast, settings), settings)
 
   network = network_of(accepted, forecast, settings)
-  parallel.filled_by(forecast.layout.rows, row => analyze_row(forecast, row, network, settings))
+  cells =
+    parallel.filled_by(forecast.layout.rows, row => analyze_row(forecast, row, network, settings))
+  proof same_sites_will_do(
+    cells,
+    forecast,
+    network.sites.map(site => some(site)),
+    sites,
+    network,
+    settings,
+  )
+  cells
 }
 
 // Returns a network with every one of the stations that can be used, and nothing else.
@@ -86,13 +144,6 @@ spec fn is_uninformed(cell: Place?, network: Network) -> Bool {
     or every site in network.sites { not informs(site, place, network.scales) }
 }
 
-spec fn is_reached(network: Network, x: F64, y: F64) -> Bool {
-  any site in network.sites {
-    (x - site.place.x) * (x - site.place.x) + (y - site.place.y) * (y - site.place.y)
-      < network.scales.reach_squared
-  }
-}
-
 // How many cells are worked on side by side.
 const lanes = 8
 
@@ -102,14 +153,19 @@ fn analyze_row(
   network: Network,
   settings: Settings,
 ) -> List<Outcome> {
-  proved require forecast.layout.columns >= 0
+  proved require forecast.layout.columns >= 0 and settings.find_bad() is none
   claim result.size == forecast.layout.columns
   claim every column, outcome in result {
-    if outcome is :corrected(_) {
-      is_reached(network, forecast.layout.x_of(column), forecast.layout.y_of(row))
-    } else {
-      is_uninformed(place_of(forecast, row, column), network)
-    }
+    outcome is :corrected(_) or is_uninformed(place_of(forecast, row, column), network)
+  }
+
+  claim every column, outcome in result {
+    outcome.is_modest(
+      place_of(forecast, row, column),
+      network.sites.map(site => some(site)),
+      network.scales,
+      settings,
+    )
   }
 
   columns = forecast.layout.columns
@@ -136,13 +192,14 @@ pub fn place_of(forecast: Forecast, row: Int, column: Int) -> Place? {
 }
 
 fn analyze_run(places: [Place?], network: Network, settings: Settings) -> List<Outcome> {
+  proved require settings.find_bad() is none
   claim result.size == places.size
   claim every lane, outcome in result {
-    if outcome is :corrected(_) {
-      places[lane] is some(place) and is_reached(network, place.x, place.y)
-    } else {
-      is_uninformed(places[lane], network)
-    }
+    outcome.is_modest(places[lane], network.sites.map(site => some(site)), network.scales, settings)
+  }
+
+  claim every lane, outcome in result {
+    outcome is :corrected(_) or is_uninformed(places[lane], network)
   }
 
   // A cell's system leaves out no site but those that stronger ones crowd out.
@@ -164,21 +221,39 @@ fn analyze_run(places: [Place?], network: Network, settings: Settings) -> List<O
 
     prediction = solutions[lane].trusting_forecast()
     :corrected(Correction {
-      change: F32(without_overshoot(prediction.departure, systems[lane], network)),
-      uncertainty: F32(F64(settings.forecast_error) * prediction.variance.sqrt()),
+      change: without_overshoot(prediction.departure, systems[lane], network),
+      uncertainty: uncertainty_of(prediction.variance, settings),
     })
   })
+}
+
+fn uncertainty_of(variance: F64, settings: Settings) -> F32 {
+  proved require settings.find_bad() is none
+  claim if variance.is_nan() or 0.0 <= variance <= 1.0 { is_in_range(result, settings) }
+
+  share = variance.sqrt()
+  prove if 0.0 <= variance <= 1.0 { 0.0 <= share <= 1.0 }
+  prove if 0.0 <= share <= 1.0 {
+    0.0 <= F64(settings.forecast_error) * share <= F64(settings.forecast_error)
+  }
+
+  F32(F64(settings.forecast_error) * share)
 }
 
 // Two precise stations that are close together and disagree look like a steep slope, which optimal
 // interpolation would carry on to tens of degrees. So a change stays between zero and the
 // departures that it came from.
-fn without_overshoot(change: F64, neighbors: [Neighbor], network: Network) -> F64 {
+fn without_overshoot(change: F64, neighbors: [Neighbor], network: Network) -> F32 {
+  claim not result > 0.0
+    or any neighbor in neighbors { not result > F32(network.sites[neighbor.site].departure) }
+  claim not result < 0.0
+    or any neighbor in neighbors { not result < F32(network.sites[neighbor.site].departure) }
+
   var low = 0.0, high = 0.0
   for neighbor in neighbors {
     low = min(low, network.sites[neighbor.site].departure)
     high = max(high, network.sites[neighbor.site].departure)
   }
 
-  change.clamp(low, high)
+  F32(change.clamp(low, high))
 }

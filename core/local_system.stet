@@ -9,9 +9,12 @@ pub data Prediction { departure: F64, variance: F64 }
 // With A the neighbors' correlations with each other plus their noise, each field is u' A⁻¹ v for
 // two of these vectors: their correlations with the place (c), their departures (d), and ones (1).
 pub type Solution { c_c: F64, c_d: F64, c_1: F64, d_1: F64, one_1: F64 }
+  claim not @c_c < 0.0
 
 // Optimal interpolation, which falls back on the forecast where the neighbors say little.
 pub fn Solution.trusting_forecast(self) -> Prediction {
+  claim result.variance.is_nan() or 0.0 <= result.variance <= 1.0
+
   // Rounding could take the variance just below zero.
   Prediction { departure: @c_d, variance: max(1.0 - @c_c, 0.0) }
 }
@@ -107,6 +110,9 @@ inline fn factor<lanes>(edit rows: [[F64; lanes]], size: Int) {
 
 inline fn dot<lanes>(a: [[F64; lanes]], b: [[F64; lanes]]) -> [F64; lanes] {
   require a.size == b.size
+  claim if identical(a, b) {
+    every lane in 0..lanes { not result[lane] < 0.0 }
+  }
 
   var sum = [0.0; lanes]
   for i in 0..a.size {

@@ -1,5 +1,6 @@
 // Gives each observation its one status.
 
+import ./analysis { are_among }
 import ./correlation { Scales }
 import ./grid { Forecast }
 import ./neighbor_check { Verdict }
@@ -188,4 +189,30 @@ pub spec fn accepted_sites(given: [Site?], reports: [Report]) -> [Site?] {
       none
     }
   })
+}
+
+pub proof fn accepted_keep_their_sites(
+  stations: [Station],
+  reports: [Report],
+  kept: [Station],
+  forecast: Forecast,
+  settings: Settings,
+) {
+  require reports.size == stations.size
+  require every station in kept {
+    any at in 0..stations.size {
+      reports[at].status.is_accepted and identical(stations[at], station)
+    }
+  }
+
+  require every at, station in stations {
+    if reports[at].status.is_accepted {
+      any one in kept { identical(one, station) }
+    }
+  }
+
+  spec used = accepted_sites(sites_of(stations, forecast, settings), reports)
+  claim are_placed(used, stations)
+  claim are_among(used, sites_of(kept, forecast, settings))
+  claim are_among(sites_of(kept, forecast, settings), used)
 }

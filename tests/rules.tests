@@ -111,6 +111,19 @@ test "the stations' order doesn't matter" (seed: u32) {
   expect scene.blend().has_same_grids(shuffled.blend())
 }
 
+// The proved limits on a correction and an uncertainty don't rule out a NaN.
+fn expect_only_missing_cells_are_nan(scene: Scene, blended: Blended) {
+  expect blended.temperatures.map(x => x.is_finite()) == scene.temperatures.map(x => x.is_finite())
+  for cell, uncertainty in blended.uncertainties {
+    expect uncertainty.is_nan()
+      == (scene.temperatures[cell].is_nan() or scene.heights[cell].is_nan())
+  }
+
+  expect blended.reports.all(
+    report => not report.status.is_accepted or report.departure.is_finite()
+  )
+}
+
 test "any values at all get one report each, and leave the grid finite" (
   seed: u32,
   odd: List<Station>,
@@ -118,7 +131,7 @@ test "any values at all get one report each, and leave the grid finite" (
   scene = Scene.random(seed)
   blended = Scene { ..scene, stations: scene.stations + odd }.blend()
   expect blended.reports.size == scene.stations.size + odd.size
-  expect blended.temperatures.map(x => x.is_finite()) == scene.temperatures.map(x => x.is_finite())
+  expect_only_missing_cells_are_nan(scene, blended)
 }
 
 test "extreme settings leave the grid finite" {
@@ -133,8 +146,21 @@ test "extreme settings leave the grid finite" {
     else => scene.settings.max_stations = Int.max_value()
   }
 
-  expect scene.blend().temperatures.map(x => x.is_finite())
-    == scene.temperatures.map(x => x.is_finite())
+  expect_only_missing_cells_are_nan(scene, scene.blend())
+}
+
+test "a crowd of stations with extreme errors leaves the grid finite" (seed: u32) {
+  var rng = random.new(seed), scene = Scene.strip([])
+  scene.settings.max_stations = 30
+  scene.settings.forecast_error = [F32.from_bits(1), 2.0, F32.max_value()][rng.below(3)]
+  spread = 10.0.powi(rng.below(8) - 5)
+  for _ in 0..30 {
+    error = [F32.from_bits(1), F32.from_bits(1), 0.5, F32.max_value()][rng.below(4)]
+    (x, temperature) = (5000.0 + spread * rng.float(), F32(rng.normal()))
+    scene.stations.push(Station { x, y: 0.0, height: 0.0, temperature, error })
+  }
+
+  expect_only_missing_cells_are_nan(scene, scene.blend())
 }
 
 test "stations that reject each other in a circle have no influence either" {
