@@ -2,7 +2,8 @@
 
 import ./core/analysis { Outcome, analyze, are_modest, is_in_range, network_of, use_all }
 import ./core/grid { Forecast, Layout }
-import ./core/report { Report, accepted, accepted_sites, reports_the_sites, review }
+import ./core/report { Report, accepted, accepted_sites, reports_the_sites, review, statuses_of }
+import ./core/rules { have_witnesses }
 import ./core/settings { BadSetting, Settings }
 import ./core/station { Station, Status, is_alone, site_of, sites_of }
 
@@ -44,6 +45,10 @@ export fn blend(
       if site_of(station, before, settings) fails fault { result[at].status == fault }
     }
   }
+
+  // A station is only checked if it has two accepted neighbors, and is only contradicted if two
+  // object to it.
+  claim if succeeds { have_witnesses(sites, statuses_of(result), settings) }
 
   // The grids are worked out from the accepted stations alone.
   claim if succeeds and analyze(before, accepted(stations, result), settings) returns cells {

@@ -203,7 +203,7 @@ fn analyze_run(places: [Place?], network: Network, settings: Settings) -> List<O
   }
 
   // A cell's system leaves out no site but those that stronger ones crowd out.
-  claim before local_system.solve(_, chosen) {
+  claim before local_system.solve(_, _, chosen) {
     chosen.size == places.size and every lane, system in chosen {
       if places[lane] is some(place) and network.has_sound_bounds(place) {
         every site in 0..network.sites.size {
@@ -214,7 +214,7 @@ fn analyze_run(places: [Place?], network: Network, settings: Settings) -> List<O
   }
 
   systems = network.strongest<lanes>(places, Wanted { limit: settings.max_stations }, _ => true)
-  solutions = local_system.solve<lanes>(network, systems)
+  solutions = local_system.solve<lanes>(network.sites, network.scales, systems)
   List.filled_by(places.size, lane => {
     if places[lane] is none { return Outcome.missing }
     if systems[lane].is_empty() { return :out_of_reach }

@@ -1,7 +1,8 @@
 // Solves the small linear system that weighs a place's neighbors against each other.
 
 import ./correlation { Places, Scales }
-import ./network { Neighbor, Network }
+import ./network { Neighbor }
+import ./station { Site }
 
 // A departure from the forecast. Its variance is a share of the forecast's.
 pub data Prediction { departure: F64, variance: F64 }
@@ -35,7 +36,11 @@ pub fn Solution.trusting_neighbors(self) -> Prediction {
 // same steps turn each v into L⁻¹ v, and then every field of the solution is a dot product. A
 // smaller system is padded with ones on the diagonal and zeros elsewhere, which change none of its
 // bits.
-pub simd fn solve<lanes>(network: Network, systems: [List<Neighbor>]) -> List<Solution> {
+pub simd fn solve<lanes>(
+  sites: [Site],
+  scales: Scales,
+  systems: [List<Neighbor>],
+) -> List<Solution> {
   require systems.size <= lanes
 
   var size = 0
@@ -47,7 +52,7 @@ pub simd fn solve<lanes>(network: Network, systems: [List<Neighbor>]) -> List<So
   for j in 0..size { rows[j * size + j] = [1.0; lanes] }
   for lane, neighbors in systems {
     for j, neighbor in neighbors {
-      site = network.sites[neighbor.site]
+      site = sites[neighbor.site]
       places[j].put(lane, site.place)
       rows[j * size + j][lane] += site.noise
       rows[c + j][lane] = neighbor.correlation
@@ -59,7 +64,7 @@ pub simd fn solve<lanes>(network: Network, systems: [List<Neighbor>]) -> List<So
   for i in 1..size {
     is_present = rows[ones + i]
     for j in 0..i {
-      rows[i * size + j] = correlations(places[i], places[j], is_present, network.scales)
+      rows[i * size + j] = correlations(places[i], places[j], is_present, scales)
     }
   }
 

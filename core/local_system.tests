@@ -1,7 +1,6 @@
 import ./correlation { Place, Scales }
-import ./network { Wanted }
+import ./network { Network, Wanted }
 import ./settings { Settings }
-import ./station { Site }
 
 const origin = Place { x: 0.0, y: 0.0, height: 0.0, land_fraction: 1.0 }
 
@@ -15,7 +14,7 @@ fn strongest(network: Network, limit: Int) -> List<Neighbor> {
 
 fn solved(sites: [Site]) -> Solution {
   network = Network.new(sites, Scales.of(Settings {}))
-  solve<1>(network, [strongest(network, 100)])[0]
+  solve<1>(sites, network.scales, [strongest(network, 100)])[0]
 }
 
 fn Prediction.is_near(self, departure: F64, variance: F64) -> Bool {
@@ -46,5 +45,6 @@ test "a system's answer doesn't depend on those beside it" {
   sites = List.filled_by(9, i => site_at(F64(i * i) * 500.0, F64(i % 4), 0.1))
   network = Network.new(sites, Scales.of(Settings {}))
   systems = [3, 9, 1, 6].map(limit => strongest(network, limit))
-  expect solve<8>(network, systems) == systems.map(system => solve<1>(network, [system])[0])
+  expect solve<8>(sites, network.scales, systems)
+    == systems.map(system => solve<1>(sites, network.scales, [system])[0])
 }

@@ -1,11 +1,15 @@
 // Checks each station against what its neighbors predict for it.
 
+part proofs/neighbor_check
+
 import parallel
 import ./groups
-import ./local_system
+import ./assessment { Assessment, assess }
 import ./network { Neighbor, Network, Wanted }
+import ./correlation { Scales }
+import ./rules { both_object, have_witnesses, is_neighbor }
 import ./settings { Settings }
-import ./station { Status }
+import ./station { Site, Status }
 
 pub data Verdict {
   status: Status,
@@ -16,9 +20,6 @@ pub data Verdict {
   // How many degrees it's above their prediction, or above the forecast if there are none.
   miss: F64,
 }
-
-// When just two stations disagree, nothing says which is wrong.
-const min_witnesses = 2
 
 pub spec fn has_neighbor(network: Network, site: Int) -> Bool {
   0 <= site < network.sites.size and any other in 0..network.sites.size {
@@ -40,7 +41,13 @@ pub spec fn spares_the_isolated(verdicts: [Verdict], network: Network) -> Bool {
 // - A site that's accepted stays accepted.
 // - What's accepted next depends only on those that already are, and on those that come in with it.
 pub fn check(network: Network, settings: Settings) -> List<Verdict> {
+  proved require identical(network.scales, Scales.of(settings))
   claim result.size == network.sites.size
+  claim have_witnesses(
+    network.sites.map(site => some(site)),
+    result.map(verdict => verdict.status),
+    settings,
+  )
   claim every verdict in result { verdict.status.is_verdict() or verdict.status is :duplicate }
   claim spares_the_isolated(result, network)
 
@@ -57,17 +64,26 @@ pub fn check(network: Network, settings: Settings) -> List<Verdict> {
   while accept_singles(edit is_in, network, settings)
     or accept_pairs(edit is_in, network, settings) {}
 
-  parallel.filled_by(is_in.size, site => {
-    if not is_in[site] and (network.is_later_copy(site) or has_copy_in(site, is_in, network)) {
-      return Verdict { status: :duplicate, witnesses: [], score: none, miss: 0.0 }
-    }
+  verdicts = parallel.filled_by(is_in.size, site => verdict_of(site, is_in, network, settings))
+  proof verdicts_have_witnesses(verdicts, is_in, network, settings)
+  verdicts
+}
 
-    verdict = judge(site, other => is_in[other], network, settings)
+fn verdict_of(site: Size, is_in: [Bool], network: Network, settings: Settings) -> Verdict {
+  proved require identical(network.scales, Scales.of(settings))
+    and site < is_in.size == network.sites.size
+  claim result.is_final(site, is_in, network, settings)
+  claim result.status is :isolated or has_neighbor(network, site)
 
-    // Rejecting it now would undo the choices that it has had a say in.
-    is_doubtful = is_in[site] and verdict.status is :contradicted
-    if is_doubtful { Verdict { ..verdict, status: :disputed } } else { verdict }
-  })
+  if not is_in[site] and (network.is_later_copy(site) or has_copy_in(site, is_in, network)) {
+    return Verdict { status: :duplicate, witnesses: [], score: none, miss: 0.0 }
+  }
+
+  verdict = judge(site, other => is_in[other], network, settings)
+
+  // Rejecting it now would undo the choices that it has had a say in.
+  is_doubtful = is_in[site] and verdict.status is :contradicted
+  if is_doubtful { Verdict { ..verdict, status: :disputed } } else { verdict }
 }
 
 // Accepts the waiting sites that aren't contradicted, and returns whether there were any. Those
@@ -157,41 +173,18 @@ fn has_copy_in(site: Size, is_in: [Bool], network: Network) -> Bool {
 // Judges one site by the others that `is_heard` allows.
 fn judge(site: Size, is_heard: fn(Size) -> Bool, network: Network, settings: Settings) -> Verdict {
   claim result.status.is_verdict()
+  claim every witness in result.witnesses { is_heard(witness.site) }
+  claim if identical(network.scales, Scales.of(settings)) {
+    result.is_founded(site, network, settings)
+  }
+
   claim result.status is :isolated or has_neighbor(network, site)
 
   own = network.sites[site]
   wanted = Wanted.neighbors(settings)
   witnesses =
     network.strongest<1>([own.place], wanted, other => other != site and is_heard(other))[0]
-  if witnesses.is_empty() {
-    return Verdict { status: :isolated, witnesses, score: none, miss: own.departure }
-  }
-
-  // The prediction doesn't lean on the forecast, or stations that all agree that it's far wrong
-  // would all stand out.
-  prediction = local_system.solve<1>(network, [witnesses])[0].trusting_neighbors()
-  miss = own.departure - prediction.departure
-  if witnesses.size < min_witnesses {
-    return Verdict { status: :isolated, witnesses, score: none, miss }
-  }
-
-  score = settings.standardize(miss, prediction.variance + own.noise)
-  threshold = F64(settings.rejection_threshold)
-  if score.abs() <= threshold {
-    return Verdict { status: :consistent, witnesses, score, miss }
-  }
-
-  // One bad neighbor can drag the prediction a long way, so several have to object by themselves.
-  objections = witnesses.count(witness => {
-    other = network.sites[witness.site]
-    variance = 2.0 * (1.0 - witness.correlation) + own.noise + other.noise
-    settings.standardize(own.departure - other.departure, variance) * score.sign() > threshold / 2.0
-  })
-
-  Verdict {
-    status: if objections >= min_witnesses { :contradicted } else { :disputed },
-    witnesses,
-    score,
-    miss,
-  }
+  heard = witnesses.map(witness => network.sites[witness.site])
+  Assessment { status, score, miss } = assess(own, heard, network.scales, settings)
+  Verdict { status, witnesses, score, miss }
 }

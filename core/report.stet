@@ -1,10 +1,13 @@
 // Gives each observation its one status.
 
+part proofs/report
+
 import ./analysis { are_among }
 import ./correlation { Scales }
 import ./grid { Forecast }
 import ./neighbor_check { Verdict }
 import ./network { Network }
+import ./rules { are_witnesses, have_witnesses }
 import ./settings { Settings }
 import ./station {
   Screened, Site, Station, Status, are_placed, is_alone, screen, site_of, sites_of,
@@ -21,6 +24,8 @@ pub data Report {
   neighbors: Size,
 }
 
+pub spec fn statuses_of(reports: [Report]) -> [Status] { reports.map(report => report.status) }
+
 // Returns a report for each station, in the stations' order.
 pub fn review(stations: [Station], forecast: Forecast, settings: Settings) -> List<Report> {
   claim result.size == stations.size
@@ -36,11 +41,13 @@ pub fn review(stations: [Station], forecast: Forecast, settings: Settings) -> Li
 
   spec given = sites_of(stations, forecast, settings)
   claim reports_the_sites(result, given)
+  claim have_witnesses(given, statuses_of(result), settings)
 
   screened = screen(stations, forecast, settings)
   network = Network.new(screened.sites, Scales.of(settings))
   verdicts = neighbor_check.check(network, settings)
   reports = reports_of(screened, verdicts)
+  proof witnesses_are_reported(given, screened, verdicts, reports, settings)
   prove every at in 0..stations.size {
     if is_alone(stations, at, settings) and given[at] is not none {
       reports[at].status is :isolated
@@ -50,37 +57,6 @@ pub fn review(stations: [Station], forecast: Forecast, settings: Settings) -> Li
   }
 
   reports
-}
-
-proof fn lone_station_is_isolated(
-  stations: [Station],
-  at: Int,
-  given: [Site?],
-  screened: Screened,
-  network: Network,
-  verdicts: [Verdict],
-  reports: [Report],
-  settings: Settings,
-) {
-  require 0 <= at < stations.size,
-    is_alone(stations, at, settings),
-    are_placed(given, stations),
-    given[at] is not none
-  require screened.covers(given), are_copied(reports, screened, verdicts)
-  require identical(network.sites, screened.sites), identical(network.scales, Scales.of(settings))
-  require neighbor_check.spares_the_isolated(verdicts, network)
-  claim reports[at].status is :isolated
-
-  prove every other, site in screened.sites {
-    station = stations[screened.origins[other]]
-    identical(site.place.x, station.x) and identical(site.place.y, station.y)
-  }
-
-  prove screened.faults[at] is none
-
-  if screened.origins.find(Size(at)) is some(own) {
-    prove not neighbor_check.has_neighbor(network, own)
-  }
 }
 
 // Whether a station that can be used is accepted or contradicted, and has its own departure, unless
@@ -189,30 +165,4 @@ pub spec fn accepted_sites(given: [Site?], reports: [Report]) -> [Site?] {
       none
     }
   })
-}
-
-pub proof fn accepted_keep_their_sites(
-  stations: [Station],
-  reports: [Report],
-  kept: [Station],
-  forecast: Forecast,
-  settings: Settings,
-) {
-  require reports.size == stations.size
-  require every station in kept {
-    any at in 0..stations.size {
-      reports[at].status.is_accepted and identical(stations[at], station)
-    }
-  }
-
-  require every at, station in stations {
-    if reports[at].status.is_accepted {
-      any one in kept { identical(one, station) }
-    }
-  }
-
-  spec used = accepted_sites(sites_of(stations, forecast, settings), reports)
-  claim are_placed(used, stations)
-  claim are_among(used, sites_of(kept, forecast, settings))
-  claim are_among(sites_of(kept, forecast, settings), used)
 }

@@ -1,0 +1,88 @@
+// Lemmas that carry what's known of the sites over to the stations.
+
+part of report
+
+proof fn lone_station_is_isolated(
+  stations: [Station],
+  at: Int,
+  given: [Site?],
+  screened: Screened,
+  network: Network,
+  verdicts: [Verdict],
+  reports: [Report],
+  settings: Settings,
+) {
+  require 0 <= at < stations.size,
+    is_alone(stations, at, settings),
+    are_placed(given, stations),
+    given[at] is not none
+  require screened.covers(given), are_copied(reports, screened, verdicts)
+  require identical(network.sites, screened.sites), identical(network.scales, Scales.of(settings))
+  require neighbor_check.spares_the_isolated(verdicts, network)
+  claim reports[at].status is :isolated
+
+  prove every other, site in screened.sites {
+    station = stations[screened.origins[other]]
+    identical(site.place.x, station.x) and identical(site.place.y, station.y)
+  }
+
+  prove screened.faults[at] is none
+
+  if screened.origins.find(Size(at)) is some(own) {
+    prove not neighbor_check.has_neighbor(network, own)
+  }
+}
+
+pub proof fn accepted_keep_their_sites(
+  stations: [Station],
+  reports: [Report],
+  kept: [Station],
+  forecast: Forecast,
+  settings: Settings,
+) {
+  require reports.size == stations.size
+  require every station in kept {
+    any at in 0..stations.size {
+      reports[at].status.is_accepted and identical(stations[at], station)
+    }
+  }
+
+  require every at, station in stations {
+    if reports[at].status.is_accepted {
+      any one in kept { identical(one, station) }
+    }
+  }
+
+  spec used = accepted_sites(sites_of(stations, forecast, settings), reports)
+  claim are_placed(used, stations)
+  claim are_among(used, sites_of(kept, forecast, settings))
+  claim are_among(sites_of(kept, forecast, settings), used)
+}
+
+proof fn witnesses_are_reported(
+  given: [Site?],
+  screened: Screened,
+  verdicts: [Verdict],
+  reports: [Report],
+  settings: Settings,
+) {
+  spec sites = screened.sites.map(site => some(site))
+  spec statuses = verdicts.map(verdict => verdict.status)
+
+  require screened.covers(given),
+    are_copied(reports, screened, verdicts),
+    have_witnesses(sites, statuses, settings)
+
+  claim have_witnesses(given, statuses_of(reports), settings)
+
+  origins = screened.origins
+  prove every at in 0..sites.size {
+    every a in 0..sites.size {
+      every b in 0..sites.size {
+        if are_witnesses(a, b, at, sites, statuses, settings) {
+          are_witnesses(origins[a], origins[b], origins[at], given, statuses_of(reports), settings)
+        }
+      }
+    }
+  }
+}

@@ -1,0 +1,72 @@
+// What it takes to justify a station's status, in terms of the other stations and their statuses.
+// Only claims use these. `sites` has none for a station that can't be used.
+
+import ./correlation { Scales }
+import ./settings { Settings }
+import ./station { Site, Status }
+
+// Whether `other` is in reach of `own`, and on terrain that's like enough to check it.
+pub spec fn is_neighbor(own: Site, other: Site, settings: Settings) -> Bool {
+  opaque
+
+  scales = Scales.of(settings)
+  scales.reaches(own.place, other.place)
+    and scales.correlation(own.place, other.place) >= F64(settings.neighbor_correlation)
+}
+
+// How many standard deviations the departure of `own` is above that of `other`.
+pub spec fn gap(own: Site, other: Site, settings: Settings) -> F64 {
+  opaque
+
+  correlation = Scales.of(settings).correlation(own.place, other.place)
+  variance = 2.0 * (1.0 - correlation) + own.noise + other.noise
+  (own.departure - other.departure) / (F64(settings.forecast_error) * variance.sqrt())
+}
+
+// Whether two sites each differ from `own`, on the same side, by over half the threshold.
+pub spec fn both_object(own: Site, a: Site, b: Site, settings: Settings) -> Bool {
+  half = F64(settings.rejection_threshold) / 2.0
+  (gap(own, a, settings) > half and gap(own, b, settings) > half)
+    or (-gap(own, a, settings) > half and -gap(own, b, settings) > half)
+}
+
+// Whether the stations at `a` and `b` are two accepted neighbors of the one at `at`, and object to
+// it if it's contradicted.
+pub spec fn are_witnesses(
+  a: Int,
+  b: Int,
+  at: Int,
+  sites: [Site?],
+  statuses: [Status],
+  settings: Settings,
+) -> Bool {
+  sites.size == statuses.size
+    and 0 <= a < sites.size
+    and 0 <= b < sites.size
+    and 0 <= at < sites.size
+    and a != b
+    and a != at
+    and b != at
+    and statuses[a].is_accepted
+    and statuses[b].is_accepted
+    and sites[at] is some(own)
+    and sites[a] is some(first)
+    and sites[b] is some(second)
+    and is_neighbor(own, first, settings)
+    and is_neighbor(own, second, settings)
+    and (statuses[at] is not :contradicted or both_object(own, first, second, settings))
+}
+
+// Whether every station that was checked has two such witnesses. So one that has fewer than two
+// accepted neighbors is `isolated`, unless it has a fault or is a duplicate.
+pub spec fn have_witnesses(sites: [Site?], statuses: [Status], settings: Settings) -> Bool {
+  opaque
+
+  every at, status in statuses {
+    if status is :consistent | :disputed | :contradicted {
+      any a in 0..sites.size {
+        any b in 0..sites.size { are_witnesses(a, b, at, sites, statuses, settings) }
+      }
+    }
+  }
+}
