@@ -3,7 +3,7 @@
 import ./core/analysis { Outcome, analyze, are_modest, is_in_range, network_of, use_all }
 import ./core/grid { Forecast, Layout }
 import ./core/report { Report, accepted, accepted_sites, reports_the_sites, review, statuses_of }
-import ./core/rules { have_witnesses }
+import ./core/rules { accept_one_copy, duplicates_have_originals, have_witnesses }
 import ./core/settings { BadSetting, Settings }
 import ./core/station { Station, Status, is_alone, site_of, sites_of }
 
@@ -49,6 +49,12 @@ export fn blend(
   // A station is only checked if it has two accepted neighbors, and is only contradicted if two
   // object to it.
   claim if succeeds { have_witnesses(sites, statuses_of(result), settings) }
+
+  // A duplicate has a copy that was judged, and no reading is accepted twice.
+  claim if succeeds {
+    duplicates_have_originals(sites, statuses_of(result))
+      and accept_one_copy(sites, statuses_of(result))
+  }
 
   // The grids are worked out from the accepted stations alone.
   claim if succeeds and analyze(before, accepted(stations, result), settings) returns cells {

@@ -9,12 +9,18 @@ import ./station { Site }
 // about the leader's place.
 data Group { leader: Size, backers: List<Size>, support: F64 }
 
+pub spec fn are_first_copies(is_in: [Bool], network: Network) -> Bool {
+  every site in 0..min(is_in.size, network.sites.size) {
+    not (is_in[site] and network.is_later_copy(site))
+  }
+}
+
 // Returns, for each site, whether it was accepted as part of a group.
 //
 // Those that agree closely go first, so that a slightly wrong reading meets accepted neighbors
 // before a distant leader can bring it in.
 pub fn accept_groups(network: Network, settings: Settings) -> List<Bool> {
-  claim result.size == network.sites.size
+  claim result.size == network.sites.size and are_first_copies(result, network)
 
   var is_in = List.filled(network.sites.size, false)
   threshold = F64(settings.rejection_threshold)
@@ -30,6 +36,9 @@ pub fn accept_groups(network: Network, settings: Settings) -> List<Bool> {
 // Each winner is accepted whole, so a site that's rejected in the end only ever backed losers.
 // Without it they'd be no better, and the same groups would win.
 fn accept_best_first(edit is_in: [Bool], tolerance: F64, network: Network, settings: Settings) {
+  proved require is_in.size == network.sites.size
+  claim if are_first_copies(old is_in, network) { are_first_copies(is_in, network) }
+
   groups =
     parallel.filled_by(is_in.size, site => group_of(site, is_in, tolerance, network, settings))
   var queue = Heap.of(groups.filter_map(group => group), goes_before)
@@ -59,6 +68,16 @@ fn group_of(
   network: Network,
   settings: Settings,
 ) -> Group? {
+  proved require is_in.size == network.sites.size
+  claim if result is some(group) {
+    group.leader == leader
+      and leader < is_in.size
+      and not network.is_later_copy(leader)
+      and every backer in group.backers {
+        backer < is_in.size and not network.is_later_copy(backer)
+      }
+  }
+
   // A reading mustn't back itself or count twice, so its most precise copy stands for it. No other
   // copy would do any better in its place.
   if is_in[leader] or network.is_later_copy(leader) { return none }

@@ -7,9 +7,11 @@ import ./groups
 import ./assessment { Assessment, assess }
 import ./network { Neighbor, Network, Wanted }
 import ./correlation { Scales }
-import ./rules { both_object, have_witnesses, is_neighbor }
+import ./rules {
+  accept_one_copy, both_object, duplicates_have_originals, have_witnesses, is_neighbor,
+}
 import ./settings { Settings }
-import ./station { Site, Status }
+import ./station { Site, Status, has_copies_together }
 
 pub data Verdict {
   status: Status,
@@ -20,6 +22,8 @@ pub data Verdict {
   // How many degrees it's above their prediction, or above the forecast if there are none.
   miss: F64,
 }
+
+pub spec fn statuses_of(verdicts: [Verdict]) -> [Status] { verdicts.map(verdict => verdict.status) }
 
 pub spec fn has_neighbor(network: Network, site: Int) -> Bool {
   0 <= site < network.sites.size and any other in 0..network.sites.size {
@@ -42,12 +46,12 @@ pub spec fn spares_the_isolated(verdicts: [Verdict], network: Network) -> Bool {
 // - What's accepted next depends only on those that already are, and on those that come in with it.
 pub fn check(network: Network, settings: Settings) -> List<Verdict> {
   proved require identical(network.scales, Scales.of(settings))
+    and has_copies_together(network.sites)
   claim result.size == network.sites.size
-  claim have_witnesses(
-    network.sites.map(site => some(site)),
-    result.map(verdict => verdict.status),
-    settings,
-  )
+  spec sites = network.sites.map(site => some(site))
+  claim have_witnesses(sites, statuses_of(result), settings)
+  claim duplicates_have_originals(sites, statuses_of(result))
+  claim accept_one_copy(sites, statuses_of(result))
   claim every verdict in result { verdict.status.is_verdict() or verdict.status is :duplicate }
   claim spares_the_isolated(result, network)
 
@@ -60,26 +64,42 @@ pub fn check(network: Network, settings: Settings) -> List<Verdict> {
       })
   }
 
-  var is_in = groups.accept_groups(network, settings)
-  while accept_singles(edit is_in, network, settings)
-    or accept_pairs(edit is_in, network, settings) {}
-
+  is_in = choose(network, settings)
   verdicts = parallel.filled_by(is_in.size, site => verdict_of(site, is_in, network, settings))
   proof verdicts_have_witnesses(verdicts, is_in, network, settings)
+  proof verdicts_keep_one_copy(verdicts, is_in, network)
   verdicts
+}
+
+// Returns, for each site, whether it's accepted.
+fn choose(network: Network, settings: Settings) -> List<Bool> {
+  proved require has_copies_together(network.sites)
+  claim has_no_copies_in(result, network.sites)
+  claim every site in 0..result.size { not can_join(site, site, result, network, settings) }
+
+  var is_in = groups.accept_groups(network, settings)
+  loop {
+    invariant has_no_copies_in(is_in, network.sites)
+
+    if accept_singles(edit is_in, network, settings) { continue }
+    if not accept_pairs(edit is_in, network, settings) { return is_in }
+  }
 }
 
 fn verdict_of(site: Size, is_in: [Bool], network: Network, settings: Settings) -> Verdict {
   proved require identical(network.scales, Scales.of(settings))
     and site < is_in.size == network.sites.size
+  proved require has_copies_together(network.sites)
   claim result.is_final(site, is_in, network, settings)
+  claim (result.status is :duplicate) == is_spare(site, is_in, network)
+  claim result.status.is_accepted == is_in[site] or can_join(site, site, is_in, network, settings)
   claim result.status is :isolated or has_neighbor(network, site)
 
   if not is_in[site] and (network.is_later_copy(site) or has_copy_in(site, is_in, network)) {
     return Verdict { status: :duplicate, witnesses: [], score: none, miss: 0.0 }
   }
 
-  verdict = judge(site, other => is_in[other], network, settings)
+  verdict = judge(site, site, is_in, network, settings)
 
   // Rejecting it now would undo the choices that it has had a say in.
   is_doubtful = is_in[site] and verdict.status is :contradicted
@@ -89,65 +109,121 @@ fn verdict_of(site: Size, is_in: [Bool], network: Network, settings: Settings) -
 // Accepts the waiting sites that aren't contradicted, and returns whether there were any. Those
 // that fit best go first, so that they're there to check the rest.
 fn accept_singles(edit is_in: [Bool], network: Network, settings: Settings) -> Bool {
-  misses = parallel.filled_by(is_in.size, site => {
-    if not is_waiting(site, is_in, network) { return none }
-    verdict = judge(site, other => is_in[other], network, settings)
-    if verdict.status is :contradicted { none } else { some((verdict.miss.abs(), site)) }
-  })
+  proved require has_copies_together(network.sites) and has_no_copies_in(is_in, network.sites)
+  claim has_no_copies_in(is_in, network.sites)
+  claim result
+    or (is_in == old is_in
+      and every site in 0..is_in.size { not can_join(site, site, is_in, network, settings) })
 
+  misses = parallel.filled_by(is_in.size, site => miss_of(site, is_in, network, settings))
   queue = misses.filter_map(entry => entry).sorted_by(entry => entry)
   for (_, site) in queue {
-    if can_join([site], is_in, network, settings) { is_in[site] = true }
+    invariant has_no_copies_in(is_in, network.sites)
+    invariant not queue.is_empty() or is_in == old is_in
+
+    _ = join(site, site, edit is_in, network, settings)
   }
 
   not queue.is_empty()
+}
+
+// Returns how far a site is from what's predicted for it, or none if it can't come in alone.
+fn miss_of(site: Size, is_in: [Bool], network: Network, settings: Settings) -> (F64, Size)? {
+  proved require site < is_in.size == network.sites.size
+  claim (result is not none) == can_join(site, site, is_in, network, settings)
+  claim if result is some(entry) { entry.1 == site }
+
+  if not is_waiting(site, is_in, network) { return none }
+  verdict = judge(site, site, is_in, network, settings)
+  if verdict.status is :contradicted { none } else { (verdict.miss.abs(), site) }
 }
 
 // Accepts pairs that bear each other out, such as two stations in a cold hollow beside a town, and
 // returns whether there were any.
 fn accept_pairs(edit is_in: [Bool], network: Network, settings: Settings) -> Bool {
-  pairs = parallel.filled_by(is_in.size, site => {
-    pairs_with(site, is_in, network, settings)
-      .filter(pair => can_join(pair, is_in, network, settings))
-  })
+  proved require has_copies_together(network.sites) and has_no_copies_in(is_in, network.sites)
+  claim has_no_copies_in(is_in, network.sites)
+  claim result or is_in == old is_in
 
-  queue = pairs.flat_map(found => found)
-  for pair in queue {
-    if can_join(pair, is_in, network, settings) {
-      for site in pair { is_in[site] = true }
+  partners = parallel.filled_by(is_in.size, site => partners_of(site, is_in, network, settings))
+  var has_joined = false
+  for site, found in partners {
+    invariant has_no_copies_in(is_in, network.sites) and (has_joined or is_in == old is_in)
+
+    for partner in found {
+      invariant has_no_copies_in(is_in, network.sites) and (has_joined or is_in == old is_in)
+
+      if join(site, partner.site, edit is_in, network, settings) { has_joined = true }
     }
   }
 
-  not queue.is_empty()
+  has_joined
 }
 
-// Pairs a waiting site with each waiting one that agrees with it, and says more about its place
-// than any accepted one does. There's no limit, or one that's rejected could crowd out another. But
-// there are few, since many would have made a group.
-fn pairs_with(site: Size, is_in: [Bool], network: Network, settings: Settings) -> List<[Size; 2]> {
+// Returns the waiting sites that agree with this one, say more about its place than any accepted
+// one does, and could come in with it. There's no limit, or one that's rejected could crowd out
+// another. But there are few, since many would have made a group.
+fn partners_of(site: Size, is_in: [Bool], network: Network, settings: Settings) -> List<Neighbor> {
+  proved require site < is_in.size == network.sites.size
+  claim every partner in result {
+    partner.site < is_in.size and not network.sites[site].repeats(network.sites[partner.site])
+  }
+
   if not is_waiting(site, is_in, network) { return [] }
 
   own = network.sites[site]
   wanted = Wanted.neighbors(settings)
-  witnesses = network.strongest<1>([own.place], wanted, other => is_in[other])[0]
-  strongest = witnesses.first() else return []
+  strongest = witnesses_of(site, site, is_in, network, settings).first() else return []
   stronger = Wanted { ..wanted, limit: Int.max_value(), stronger_than: network.strength(strongest) }
-  partners = network.strongest<1>([own.place], stronger, other => {
+  network.strongest<1>([own.place], stronger, other => {
     not own.repeats(network.sites[other])
       and groups.disagreement(own, network.sites[other], network, settings)
         <= F64(settings.rejection_threshold) / 2.0
+      and can_join(site, other, is_in, network, settings)
   })[0]
-
-  partners.map(partner => [site, partner.site])
 }
 
-// Whether these sites are all waiting, and none would be contradicted if they came in together.
-fn can_join(party: [Size], is_in: [Bool], network: Network, settings: Settings) -> Bool {
-  party.all(site => {
-    is_waiting(site, is_in, network)
-      and judge(site, other => is_in[other] or party.has(other), network, settings).status
-        is not :contradicted
-  })
+// Accepts a site and its partner if they can come in, and returns whether they did. Here and below,
+// a site that comes alone is its own partner.
+fn join(
+  site: Size,
+  partner: Size,
+  edit is_in: [Bool],
+  network: Network,
+  settings: Settings,
+) -> Bool {
+  proved require has_copies_together(network.sites) and has_no_copies_in(is_in, network.sites)
+  proved require site < is_in.size and partner < is_in.size
+  proved require site == partner or not network.sites[site].repeats(network.sites[partner])
+  claim has_no_copies_in(is_in, network.sites)
+  claim result or is_in == old is_in
+
+  if not can_join(site, partner, is_in, network, settings) { return false }
+  (is_in[site], is_in[partner]) = (true, true)
+  true
+}
+
+// Whether both are waiting, and neither would be contradicted if they came in together.
+fn can_join(
+  site: Size,
+  partner: Size,
+  is_in: [Bool],
+  network: Network,
+  settings: Settings,
+) -> Bool {
+  is_borne_out(site, partner, is_in, network, settings)
+    and (site == partner or is_borne_out(partner, site, is_in, network, settings))
+}
+
+fn is_borne_out(
+  site: Size,
+  partner: Size,
+  is_in: [Bool],
+  network: Network,
+  settings: Settings,
+) -> Bool {
+  is_waiting(site, is_in, network)
+    and judge(site, partner, is_in, network, settings).status is not :contradicted
 }
 
 // Whether a site may still be accepted. A reading that came by two feeds would vouch for itself, so
@@ -157,34 +233,70 @@ fn is_waiting(site: Size, is_in: [Bool], network: Network) -> Bool {
 }
 
 fn has_copy_in(site: Size, is_in: [Bool], network: Network) -> Bool {
-  claim if result { has_neighbor(network, site) }
+  claim if result { is_copied_in(site, is_in, network.sites) }
+  claim if has_copies_together(network.sites) and is_in.size == network.sites.size {
+    result == is_copied_in(site, is_in, network.sites)
+  }
 
-  for step in [-1, 1] {
-    var other = site + step
-    while 0 <= other < network.sites.size and network.sites[other].repeats(network.sites[site]) {
-      if is_in[other] { return true }
-      other += step
-    }
+  own = network.sites[site]
+  for other in reverse 0..site {
+    if not network.sites[other].repeats(own) { break }
+    if is_in[other] { return true }
+  }
+
+  for other in site + 1..network.sites.size {
+    if not network.sites[other].repeats(own) { break }
+    if is_in[other] { return true }
   }
 
   false
 }
 
-// Judges one site by the others that `is_heard` allows.
-fn judge(site: Size, is_heard: fn(Size) -> Bool, network: Network, settings: Settings) -> Verdict {
+// Judges one site by its partner and the accepted ones.
+fn judge(
+  site: Size,
+  partner: Size,
+  is_in: [Bool],
+  network: Network,
+  settings: Settings,
+) -> Verdict {
+  require site < is_in.size == network.sites.size
   claim result.status.is_verdict()
-  claim every witness in result.witnesses { is_heard(witness.site) }
+  claim every witness in result.witnesses {
+    witness.site < is_in.size and (witness.site == partner or is_in[witness.site])
+  }
+
   claim if identical(network.scales, Scales.of(settings)) {
     result.is_founded(site, network, settings)
   }
 
   claim result.status is :isolated or has_neighbor(network, site)
 
-  own = network.sites[site]
-  wanted = Wanted.neighbors(settings)
-  witnesses =
-    network.strongest<1>([own.place], wanted, other => other != site and is_heard(other))[0]
+  witnesses = witnesses_of(site, partner, is_in, network, settings)
   heard = witnesses.map(witness => network.sites[witness.site])
-  Assessment { status, score, miss } = assess(own, heard, network.scales, settings)
+  Assessment { status, score, miss } = assess(network.sites[site], heard, network.scales, settings)
   Verdict { status, witnesses, score, miss }
+}
+
+fn witnesses_of(
+  site: Size,
+  partner: Size,
+  is_in: [Bool],
+  network: Network,
+  settings: Settings,
+) -> List<Neighbor> {
+  require site < is_in.size == network.sites.size
+  claim every witness in result {
+    witness.site != site
+      and network.is_in_reach(witness.site, network.sites[site].place)
+      and (witness.site == partner or is_in[witness.site])
+  }
+
+  claim if identical(network.scales, Scales.of(settings)) {
+    are_heard_by(network.sites[site], result, network, settings)
+  }
+
+  network.strongest<1>([network.sites[site].place], Wanted.neighbors(settings), other => {
+    other != site and (is_in[other] or other == partner)
+  })[0]
 }

@@ -7,7 +7,9 @@ import ./correlation { Scales }
 import ./grid { Forecast }
 import ./neighbor_check { Verdict }
 import ./network { Network }
-import ./rules { are_witnesses, have_witnesses }
+import ./rules {
+  accept_one_copy, are_witnesses, duplicates_have_originals, have_witnesses, stands_for,
+}
 import ./settings { Settings }
 import ./station {
   Screened, Site, Station, Status, are_placed, is_alone, screen, site_of, sites_of,
@@ -28,6 +30,7 @@ pub spec fn statuses_of(reports: [Report]) -> [Status] { reports.map(report => r
 
 // Returns a report for each station, in the stations' order.
 pub fn review(stations: [Station], forecast: Forecast, settings: Settings) -> List<Report> {
+  proved require settings.find_bad() is none
   claim result.size == stations.size
   claim every at, station in stations {
     if is_alone(stations, at, settings) and site_of(station, forecast, settings) succeeds {
@@ -42,12 +45,15 @@ pub fn review(stations: [Station], forecast: Forecast, settings: Settings) -> Li
   spec given = sites_of(stations, forecast, settings)
   claim reports_the_sites(result, given)
   claim have_witnesses(given, statuses_of(result), settings)
+  claim duplicates_have_originals(given, statuses_of(result))
+  claim accept_one_copy(given, statuses_of(result))
 
   screened = screen(stations, forecast, settings)
   network = Network.new(screened.sites, Scales.of(settings))
   verdicts = neighbor_check.check(network, settings)
   reports = reports_of(screened, verdicts)
   proof witnesses_are_reported(given, screened, verdicts, reports, settings)
+  proof copies_are_reported(given, screened, verdicts, reports)
   prove every at in 0..stations.size {
     if is_alone(stations, at, settings) and given[at] is not none {
       reports[at].status is :isolated

@@ -70,3 +70,39 @@ pub spec fn have_witnesses(sites: [Site?], statuses: [Status], settings: Setting
     }
   }
 }
+
+// Whether the station at `other` has the same place and departure as the one at `at`, and wasn't
+// itself set aside as a duplicate.
+pub spec fn stands_for(other: Int, at: Int, sites: [Site?], statuses: [Status]) -> Bool {
+  sites.size == statuses.size
+    and 0 <= other < sites.size
+    and 0 <= at < sites.size
+    and statuses[other].is_verdict()
+    and sites[at] is some(own)
+    and sites[other] is some(original)
+    and original.repeats(own)
+}
+
+// Whether every duplicate has a copy that was judged.
+pub spec fn duplicates_have_originals(sites: [Site?], statuses: [Status]) -> Bool {
+  opaque
+
+  every at, status in statuses {
+    if status is :duplicate {
+      any other in 0..sites.size { stands_for(other, at, sites, statuses) }
+    }
+  }
+}
+
+// Whether no reading is accepted twice.
+pub spec fn accept_one_copy(sites: [Site?], statuses: [Status]) -> Bool {
+  opaque
+
+  sites.size == statuses.size and every b in 0..sites.size {
+    every a in 0..sites.size {
+      if a != b and statuses[a].is_accepted and statuses[b].is_accepted {
+        sites[a] is some(first) and sites[b] is some(second) and not first.repeats(second)
+      }
+    }
+  }
+}

@@ -49,8 +49,8 @@ pub fn Site.repeats(self, other: Site) -> Bool {
   @place == other.place and @departure == other.departure
 }
 
-fn Site.sort_key(self) -> (F64, F64, F64, F64, F64) {
-  (@place.y, @place.x, @place.height, @departure, @noise)
+fn Site.sort_key(self) -> (F64, F64, F64, F64, F64, F64) {
+  (@place.y, @place.x, @place.height, @place.land_fraction, @departure, @noise)
 }
 
 // Whether two sites are copies that state the same error too.
@@ -91,6 +91,7 @@ pub fn site_of(station: Station, forecast: Forecast, settings: Settings) -> Site
     identical(result.place.x, station.x) and identical(result.place.y, station.y)
   }
 
+  claim if succeeds and settings.find_bad() is none { result.noise >= min_noise }
   claim if fails fault { fault.is_fault() }
 
   if not (station.x.is_finite() and station.y.is_finite()) { fail :bad_position }
@@ -152,6 +153,58 @@ pub fn sorted_sites(stations: [Station], forecast: Forecast, settings: Settings)
     .sorted_by(site => site.sort_key())
 }
 
+// Whether the copies of each reading are side by side, with the most precise first.
+pub spec fn has_copies_together(sites: [Site]) -> Bool {
+  opaque
+
+  every c in 0..sites.size {
+    every a in 0..c {
+      if sites[a].repeats(sites[c]) {
+        sites[a].noise <= sites[c].noise and every b in a..c { sites[b].repeats(sites[c]) }
+      }
+    }
+  }
+}
+
+// Whether the sites are in the order of their keys. One with a NaN in its key goes last.
+spec fn is_ascending(sites: [Site]) -> Bool {
+  every b in 0..sites.size {
+    every a in 0..b { sites[a].may_precede(sites[b]) }
+  }
+}
+
+spec fn Site.may_precede(self, other: Site) -> Bool {
+  opaque
+
+  not other.equals(other) or (@equals(self) and @sort_key() <= other.sort_key())
+}
+
+proof fn sorting_brings_copies_together(sites: [Site]) {
+  require is_ascending(sites), every site in sites { not site.noise.is_nan() }
+  claim has_copies_together(sites)
+
+  prove every c in 0..sites.size {
+    every a in 0..c {
+      every b in a..c {
+        if sites[a].repeats(sites[c]) {
+          sites[a].noise <= sites[c].noise and sites[b].repeats(sites[c])
+        }
+      }
+    }
+  } by {
+    if a < b {
+      between_copies(sites[a], sites[b], sites[c])
+    } else {
+      between_copies(sites[a], sites[c], sites[c])
+    }
+  }
+}
+
+proof fn between_copies(a: Site, b: Site, c: Site) {
+  require a.repeats(c), not c.noise.is_nan(), a.may_precede(b), b.may_precede(c) or identical(b, c)
+  claim a.noise <= c.noise and b.repeats(c)
+}
+
 pub data Screened {
   // The stations that can be used. They're sorted by their values, so that ties between them are
   // broken in the same way whatever order they came in. Copies of a reading are together, with the
@@ -183,6 +236,7 @@ pub spec fn Screened.covers(self, given: [Site?]) -> Bool {
 pub fn screen(stations: [Station], forecast: Forecast, settings: Settings) -> Screened {
   spec given = sites_of(stations, forecast, settings)
   claim result.covers(given)
+  claim if settings.find_bad() is none { has_copies_together(result.sites) }
   claim every at, station in stations {
     if site_of(station, forecast, settings) fails fault { result.faults[at] == fault }
   }
@@ -191,6 +245,10 @@ pub fn screen(stations: [Station], forecast: Forecast, settings: Settings) -> Sc
   for index, station in stations {
     invariant every entry in usable { entry.1 < index and identical(given[entry.1], some(entry.0)) }
     invariant usable.all_distinct(entry => entry.1)
+    invariant if settings.find_bad() is none {
+      every entry in usable { entry.0.noise >= min_noise }
+    }
+
     invariant every done in 0..stations.size {
       if done < index and given[done] is none {
         faults[done] is some(fault)
@@ -210,7 +268,16 @@ pub fn screen(stations: [Station], forecast: Forecast, settings: Settings) -> Sc
   }
 
   usable.sort_by(((site, _)) => site.sort_key())
-  without_exact_copies(usable, faults)
+  prove every b in 0..usable.size {
+    every a in 0..b { usable[a].0.may_precede(usable[b].0) }
+  }
+
+  screened = without_exact_copies(usable, faults)
+  prove if settings.find_bad() is none { has_copies_together(screened.sites) } by {
+    sorting_brings_copies_together(screened.sites)
+  }
+
+  screened
 }
 
 // A copy that states a larger error is left for the neighbor check, which may accept it where it
@@ -219,6 +286,12 @@ fn without_exact_copies(usable: [(Site, Size)], take faults: List<Status?>) -> S
   proved require usable.all_distinct(entry => entry.1)
   proved require every entry in usable { entry.1 < faults.size and faults[entry.1] is none }
   claim result.faults.size == (old faults).size and result.origins.size == result.sites.size
+  claim if every b in 0..usable.size {
+    every a in 0..b { usable[a].0.may_precede(usable[b].0) }
+  } {
+    is_ascending(result.sites)
+  }
+
   claim result.origins.all_distinct(origin => origin)
   claim every at, origin in result.origins {
     any entry in usable {
@@ -236,6 +309,14 @@ fn without_exact_copies(usable: [(Site, Size)], take faults: List<Status?>) -> S
 
   var sites = List<Site>(), origins = List<Size>()
   for next, (site, index) in usable {
+    invariant if every b in 0..usable.size {
+      every a in 0..b { usable[a].0.may_precede(usable[b].0) }
+    } {
+      is_ascending(sites) and every kept in sites {
+        every later in usable[next..] { kept.may_precede(later.0) }
+      }
+    }
+
     invariant origins.size == sites.size and origins.all_distinct(origin => origin)
     invariant every entry in usable[next..] { faults[entry.1] is none and not origins.has(entry.1) }
     invariant every at, origin in origins {

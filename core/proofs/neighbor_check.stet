@@ -93,3 +93,65 @@ proof fn verdicts_have_witnesses(
     }
   }
 }
+
+spec fn has_no_copies_in(is_in: [Bool], sites: [Site]) -> Bool {
+  is_in.size == sites.size
+    and every site in 0..sites.size { not (is_in[site] and is_copied_in(site, is_in, sites)) }
+}
+
+spec fn is_copied_in(site: Int, is_in: [Bool], sites: [Site]) -> Bool {
+  0 <= site < sites.size and any other in 0..min(is_in.size, sites.size) {
+    other != site and is_in[other] and sites[other].repeats(sites[site])
+  }
+}
+
+// Whether a site is a copy that isn't needed.
+spec fn is_spare(site: Int, is_in: [Bool], network: Network) -> Bool {
+  0 <= site < min(is_in.size, network.sites.size)
+    and not is_in[site]
+    and ((site > 0 and network.sites[site - 1].repeats(network.sites[site]))
+      or is_copied_in(site, is_in, network.sites))
+}
+
+proof fn verdicts_keep_one_copy(verdicts: [Verdict], is_in: [Bool], network: Network) {
+  require verdicts.size == network.sites.size, has_no_copies_in(is_in, network.sites)
+  require every site, verdict in verdicts {
+    verdict.status.is_accepted == is_in[site]
+      and if is_spare(site, is_in, network) {
+        verdict.status is :duplicate
+      } else {
+        verdict.status.is_verdict()
+      }
+  }
+
+  spec sites = network.sites.map(site => some(site))
+  claim accept_one_copy(sites, statuses_of(verdicts))
+  claim duplicates_have_originals(sites, statuses_of(verdicts))
+
+  prove every site, verdict in verdicts {
+    if verdict.status is :duplicate {
+      any other in 0..sites.size { rules.stands_for(other, site, sites, statuses_of(verdicts)) }
+    }
+  } by {
+    prove rules.stands_for(original_of(site, is_in, network), site, sites, statuses_of(verdicts))
+  }
+}
+
+// A copy of a spare site that isn't spare itself.
+spec fn original_of(site: Int, is_in: [Bool], network: Network) -> Int {
+  decreases site
+  claim if is_spare(site, is_in, network) {
+    0 <= result < network.sites.size
+      and not is_spare(result, is_in, network)
+      and network.sites[result].repeats(network.sites[site])
+  } else {
+    result == site
+  }
+
+  if not is_spare(site, is_in, network) { return site }
+  for other in 0..min(is_in.size, network.sites.size) {
+    if is_in[other] and network.sites[other].repeats(network.sites[site]) { return other }
+  }
+
+  original_of(site - 1, is_in, network)
+}

@@ -86,3 +86,33 @@ proof fn witnesses_are_reported(
     }
   }
 }
+
+proof fn copies_are_reported(
+  given: [Site?],
+  screened: Screened,
+  verdicts: [Verdict],
+  reports: [Report],
+) {
+  spec sites = screened.sites.map(site => some(site))
+  spec statuses = neighbor_check.statuses_of(verdicts)
+
+  require screened.covers(given), are_copied(reports, screened, verdicts)
+  require every status in statuses { status.is_verdict() or status is :duplicate }
+  require duplicates_have_originals(sites, statuses), accept_one_copy(sites, statuses)
+
+  claim duplicates_have_originals(given, statuses_of(reports))
+  claim accept_one_copy(given, statuses_of(reports))
+
+  prove every at, site in screened.sites {
+    every other in 0..sites.size {
+      every index in 0..given.size {
+        if given[index] is some(own)
+            and site.repeats(own)
+            and (stands_for(other, at, sites, statuses)
+              or (other == at and statuses[at].is_verdict())) {
+          stands_for(screened.origins[other], index, given, statuses_of(reports))
+        }
+      }
+    }
+  }
+}
