@@ -1,17 +1,44 @@
 // A slow, plain version of the method. It shares no code with the library: it searches every
-// station, and finds the weights themselves by Gaussian elimination.
+// station, and finds the weights themselves by Gaussian elimination. It also chooses for itself
+// which stations to accept, by the steps in README.md.
 
+import random
 import ../core/settings { Settings }
 import ../core/station { Station, Status }
-import ./scenes { Blended, Scene }
+import ./scenes { Scene }
 
-data Point { x: F64, y: F64, height: F64, land: F64, departure: F64 = 0.0, error: F64 = 0.0 }
+data Point {
+  x: F64,
+  y: F64,
+  height: F64,
+  land: F64,
+  departure: F64 = 0.0,
+  error: F64 = 0.0,
+  station: Int = 0,
+}
 
 fn is_missing(scene: Scene, cell: Int) -> Bool {
   [scene.temperatures[cell], scene.heights[cell], scene.land_fractions[cell]].any(x => x.is_nan())
 }
 
-fn point_of(scene: Scene, station: Station) -> Point {
+fn fault_of(scene: Scene, at: Int) -> Status? {
+  Station { x, y, height, temperature, error } = scene.stations[at]
+  if not (x.is_finite() and y.is_finite()) { return :bad_position }
+  if not -500.0 <= height <= 9000.0 { return :bad_height }
+  if not -100.0 <= temperature <= 70.0 { return :bad_temperature }
+  if not 0.0 < error < F32.infinity() { return :bad_error }
+
+  is_covered = List.filled_by(scene.temperatures.size, cell => scene.center(cell)).any(center => {
+    (center.0 - x).abs() <= scene.layout.step_x.abs() / 2.0
+      and (center.1 - y).abs() <= scene.layout.step_y.abs() / 2.0
+  })
+
+  if not is_covered { return :outside_grid }
+  if point_of(scene, at).departure.is_nan() { :no_forecast } else { none }
+}
+
+fn point_of(scene: Scene, at: Int) -> Point {
+  station = scene.stations[at]
   var total = 0.0, expected = 0.0, land = 0.0
   for cell, temperature in scene.temperatures {
     (x, y) = scene.center(cell)
@@ -31,6 +58,7 @@ fn point_of(scene: Scene, station: Station) -> Point {
     land: land / total,
     departure: F64(station.temperature) - expected / total,
     error: F64(station.error),
+    station: at,
   }
 }
 
@@ -42,13 +70,31 @@ fn covariance(a: Point, b: Point, settings: Settings) -> F64 {
     * (1.0 + q / 8.0).pow(-4.0)
 }
 
-fn most_telling(points: [Point], target: Point, settings: Settings) -> List<Point> {
-  ranked = points.filter(point => covariance(point, target, settings) > 0.0).sorted_by(point => {
-    own_variance = covariance(point, point, settings) + point.error.powi(2)
-    (-covariance(point, target, settings).powi(2) / own_variance, point.departure)
-  })
+// How much of the variance at the target a point would remove by itself.
+fn strength(point: Point, target: Point, settings: Settings) -> F64 {
+  covariance(point, target, settings).powi(2)
+    / (covariance(point, point, settings) + point.error.powi(2))
+}
 
-  copy ranked.first_items(settings.max_stations)
+// Of two that tie, the earlier in this order goes first.
+fn Point.key(self) -> (F64, F64, F64, F64, F64, Int) {
+  (@y, @x, @height, @departure, @error, @station)
+}
+
+fn ranked(points: [Point], target: Point, settings: Settings) -> List<Point> {
+  points
+    .filter(point => covariance(point, target, settings) > 0.0)
+    .sorted_by(point => (-strength(point, target, settings), point.key()))
+}
+
+fn most_telling(points: [Point], target: Point, settings: Settings) -> List<Point> {
+  all = ranked(points, target, settings)
+  copy all.first_items(settings.max_stations)
+}
+
+fn neighbors(points: [Point], own: Point, settings: Settings) -> List<Point> {
+  least = covariance(own, own, settings) * F64(settings.neighbor_correlation)
+  points.filter(other => other != own and covariance(other, own, settings) >= least)
 }
 
 fn covariances(points: [Point], settings: Settings) -> List<List<F64>> {
@@ -88,13 +134,21 @@ fn interpolate(points: [Point], target: Point, settings: Settings) -> (F64, F64)
   (dot(weights, departures).clamp(low, high), variance.sqrt())
 }
 
-// Returns a station's status and its score, as the others see it.
-fn judge(others: [Point], own: Point, settings: Settings) -> (Status, F64?) {
+data Opinion { status: Status, score: F64?, miss: F64, count: Int }
+
+// Returns what the others make of a station.
+fn judge(others: [Point], own: Point, settings: Settings) -> Opinion {
   variance = covariance(own, own, settings)
-  least = variance * F64(settings.neighbor_correlation)
-  near =
-    most_telling(others.filter(other => covariance(other, own, settings) >= least), own, settings)
-  if near.size < 2 { return (:isolated, none) }
+  near = most_telling(neighbors(others, own, settings), own, settings)
+  count = near.size
+  if count < 2 {
+    return Opinion {
+      status: :isolated,
+      score: none,
+      miss: own.departure - (near.first()?.departure else 0.0),
+      count,
+    }
+  }
 
   // The last row and column make the weights add up to one.
   var matrix = covariances(near, settings)
@@ -105,7 +159,7 @@ fn judge(others: [Point], own: Point, settings: Settings) -> (Status, F64?) {
   miss = own.departure - dot(near.map(other => other.departure), weights)
   score = miss / (variance + own.error.powi(2) - dot(weights, right)).sqrt()
   threshold = F64(settings.rejection_threshold)
-  if score.abs() <= threshold { return (:consistent, score) }
+  if score.abs() <= threshold { return Opinion { status: :consistent, score, miss, count } }
 
   objectors = near.count(other => {
     gap = own.departure - other.departure
@@ -114,24 +168,103 @@ fn judge(others: [Point], own: Point, settings: Settings) -> (Status, F64?) {
     gap * miss > 0.0 and gap.abs() > threshold / 2.0 * spread.sqrt()
   })
 
-  (if objectors >= 2 { :contradicted } else { :disputed }, score)
+  Opinion { status: if objectors >= 2 { :contradicted } else { :disputed }, score, miss, count }
 }
 
-fn accepted_points(scene: Scene, blended: Blended, except: Int? = none) -> List<Point> {
-  var points = List<Point>()
-  for at, report in blended.reports {
-    if report.status.is_accepted and at != except {
-      points.push(point_of(scene, scene.stations[at]))
+fn Point.is_copy_of(self, other: Point) -> Bool {
+  (@x, @y, @height, @departure) == (other.x, other.y, other.height, other.departure)
+}
+
+// Whether two stations are within this share of the threshold of each other.
+fn agree(a: Point, b: Point, share: F64, settings: Settings) -> Bool {
+  error = F64(settings.forecast_error) / 4.0
+  variance = 2.0 * (covariance(a, a, settings) - covariance(a, b, settings) + error.powi(2))
+  (a.departure - b.departure).abs() <= share * F64(settings.rejection_threshold) * variance.sqrt()
+}
+
+// The stations that can be used, in the order of their keys, and those that are accepted so far.
+data Choice { points: List<Point>, settings: Settings, accepted: List<Point> = [] }
+
+fn Choice.waiting(self) -> List<Point> {
+  @points.filter(point => not @accepted.any(other => other.is_copy_of(point)))
+}
+
+fn Choice.is_first_copy(self, point: Point) -> Bool {
+  @points.first_where(other => other.is_copy_of(point)) == point
+}
+
+// Returns the best group, which is found afresh each time.
+fn Choice.best_group(self, share: F64) -> List<Point>? {
+  waiting = @waiting().filter(point => @is_first_copy(point))
+  var best: List<Point>? = none, best_rank = (0, 0.0)
+  for leader in waiting {
+    heard = waiting.filter(other => agree(leader, other, share, @settings)) + @accepted
+    around = most_telling(neighbors(heard, leader, @settings), leader, @settings)
+    backers = around.filter(other => not @accepted.has(other))
+    var support = 0.0
+    for backer in backers { support += strength(backer, leader, @settings) }
+    if 2 * backers.size >= around.size and (backers.size, support) > best_rank {
+      best_rank = (backers.size, support)
+      best = backers + [leader]
     }
   }
 
-  points
+  best
 }
 
-test "the grid is the plain version's" (seed: u32) {
-  scene = Scene.random(seed)
+fn Choice.can_take(self, party: List<Point>) -> Bool {
+  party.all(point => {
+    not @accepted.any(other => other.is_copy_of(point))
+      and judge(@accepted + party, point, @settings).status != :contradicted
+  })
+}
+
+// Gives a turn to each party that could come in now, and returns whether there were any.
+fn Choice.take_turns(edit self, parties: [List<Point>]) -> Bool {
+  queue = parties.filter(party => @can_take(party))
+  for party in queue {
+    if @can_take(party) { @accepted.extend(party) }
+  }
+
+  not queue.is_empty()
+}
+
+fn Choice.singles(self) -> List<List<Point>> {
+  @waiting().sorted_by(point => judge(@accepted, point, @settings).miss.abs()).map(point => [point])
+}
+
+fn Choice.pairs(self) -> List<List<Point>> {
+  var pairs = List<List<Point>>()
+  for own in @waiting() {
+    best = neighbors(@accepted, own, @settings).map(other => strength(other, own, @settings)).max()
+      else continue
+    for partner in ranked(neighbors(@waiting(), own, @settings), own, @settings) {
+      if strength(partner, own, @settings) > best
+          and agree(own, partner, 0.5, @settings)
+          and not partner.is_copy_of(own) {
+        pairs.push([own, partner])
+      }
+    }
+  }
+
+  pairs
+}
+
+fn choose(scene: Scene) -> Choice {
+  usable = List.filled_by(scene.stations.size, at => at).filter(at => fault_of(scene, at) is none)
+  points = usable.map(at => point_of(scene, at)).sorted_by(point => point.key())
+  var choice = Choice { points, settings: scene.settings }
+  for share in [0.25, 0.5] {
+    while choice.best_group(share) is some(group) { choice.accepted.extend(group) }
+  }
+
+  while choice.take_turns(choice.singles()) or choice.take_turns(choice.pairs()) {}
+  choice
+}
+
+fn expect_the_plain_grid(scene: Scene) {
   blended = scene.blend()
-  points = accepted_points(scene, blended)
+  points = choose(scene).accepted
   for cell, before in scene.temperatures {
     if is_missing(scene, cell) {
       expect blended.temperatures[cell].bits() == before.bits()
@@ -147,16 +280,25 @@ test "the grid is the plain version's" (seed: u32) {
   }
 }
 
-test "each accepted station's report is what the other accepted stations make of it" (seed: u32) {
-  scene = Scene.random(seed)
-  blended = scene.blend()
-  for at, report in blended.reports {
-    if not report.status.is_accepted { continue }
-    own = point_of(scene, scene.stations[at])
-    (status, score) = judge(accepted_points(scene, blended, except: at), own, scene.settings)
+fn expect_the_plain_reports(scene: Scene) {
+  choice = choose(scene)
+  for at, report in scene.blend().reports {
+    if fault_of(scene, at) is some(fault) {
+      expect report.status == fault
+      continue
+    }
 
-    // One that they contradict is kept in doubt.
-    expect report.status == if status is :contradicted { :disputed } else { status }
+    own = point_of(scene, at)
+    is_accepted = choice.accepted.has(own)
+    if not (is_accepted or (choice.waiting().has(own) and choice.is_first_copy(own))) {
+      expect report.status == :duplicate
+      continue
+    }
+
+    // One that's contradicted after it was accepted is kept in doubt.
+    Opinion { status, score, count, .. } = judge(choice.accepted, own, scene.settings)
+    expect report.status == if is_accepted and status is :contradicted { :disputed } else { status }
+    expect report.status.is_accepted == is_accepted and report.neighbors == count
     expect report.departure.is_near(own.departure, 1e-9)
     expect if score is some(value) {
       report.score.is_near(value, 1e-6)
@@ -166,12 +308,42 @@ test "each accepted station's report is what the other accepted stations make of
   }
 }
 
+// Whole degrees give misses that tie in exact arithmetic, which each version would round its own
+// way. This keeps the ties in distance, which round alike.
+fn with_uneven_readings(take scene: Scene, seed: u32) -> Scene {
+  var rng = random.new(seed)
+  for edit station in scene.stations { station.temperature += F32(rng.float() / 2.0) }
+  scene
+}
+
+test "the grid is the plain version's" (seed: u32) { expect_the_plain_grid(Scene.random(seed)) }
+
+test "the reports are the plain version's" (seed: u32) {
+  expect_the_plain_reports(Scene.random(seed))
+}
+
+test "so are those of a strip with several camps, and with copies" (seed: u32) {
+  strip = with_uneven_readings(Scene.random_strip(seed), seed)
+  for scene in [strip, strip.with_copies(seed)] {
+    expect_the_plain_reports(scene)
+    expect_the_plain_grid(scene)
+  }
+}
+
+test "so are those of a town with hollows, where stations come in by pairs" (seed: u32) {
+  town = Scene.town_with_hollows(seed)
+  for scene in [town, town.with_copies(seed)] { expect_the_plain_reports(scene) }
+}
+
 fn expect_rejected_are_contradicted(scene: Scene) {
   blended = scene.blend()
-  points = accepted_points(scene, blended)
+  kept = List
+    .filled_by(scene.stations.size, at => at)
+    .filter(at => blended.reports[at].status.is_accepted)
+  points = kept.map(at => point_of(scene, at))
   for at, report in blended.reports {
     if report.status is :contradicted | :unsettled {
-      expect judge(points, point_of(scene, scene.stations[at]), scene.settings).0 == :contradicted
+      expect judge(points, point_of(scene, at), scene.settings).status == :contradicted
     }
   }
 }
@@ -183,4 +355,5 @@ test "a station that its neighbors reject is contradicted by those that are acce
 
 test "that holds where stations contradict each other in a circle" {
   expect_rejected_are_contradicted(Scene.random(4000))
+  expect_the_plain_reports(Scene.random(4000))
 }

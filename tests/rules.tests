@@ -47,6 +47,10 @@ test "blacklisting a few rejected stations at a time changes nothing" (seed: u32
   expect_blacklisting_changes_nothing(Scene.random(seed), seed)
 }
 
+test "blacklisting changes nothing where stations come in by pairs" (seed: u32) {
+  expect_blacklisting_changes_nothing(Scene.town_with_hollows(seed).with_copies(seed), seed)
+}
+
 test "blacklisting changes nothing when readings come by several feeds" (seed: u32) {
   for scene in [Scene.random_strip(seed), Scene.random(seed)] {
     expect_blacklisting_changes_nothing(scene.with_copies(seed), seed)

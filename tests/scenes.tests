@@ -139,6 +139,33 @@ pub fn Scene.winter_night(seed: u32) -> Scene {
   }
 }
 
+// Stations that agree with the forecast, and a few small clusters that don't.
+pub fn Scene.town_with_hollows(seed: u32) -> Scene {
+  var rng = random.new(seed), scene = Scene.strip([])
+  scene.layout.step_y = 40_000.0
+  scene.settings.max_stations = 3 + rng.below(8)
+  for cluster in 0..3 + rng.below(4) {
+    (x, y) = (4e3 + 12e3 * rng.float(), 8e3 * rng.normal())
+    (count, spread, cold) = if cluster == 0 {
+      (8, 4e3, 0.0)
+    } else {
+      (2 + rng.below(3), 1.5e3, 14.0 * rng.float())
+    }
+
+    for _ in 0..count {
+      scene.stations.push(Station {
+        x: x + spread * rng.normal(),
+        y: y / 2.0 + spread * rng.normal(),
+        height: 0.0,
+        temperature: F32(0.9 * rng.normal() - cold),
+        error: F32(0.2 + 0.6 * rng.float()),
+      })
+    }
+  }
+
+  scene
+}
+
 pub fn Scene.random(seed: u32) -> Scene {
   var rng = random.new(seed)
   layout = Layout {
