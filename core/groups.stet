@@ -1,7 +1,13 @@
 // Chooses the first stations to accept, before there are any to check the others against.
 
+part proofs/groups
+
 import parallel
-import ./network { Network, Wanted }
+import ./correlation { Scales }
+import ./method { Method, Party }
+import ./network { Neighbor, Network, Wanted, found_is_top, sites_in }
+import ./proofs/parties
+import ./ranking { top }
 import ./settings { Settings }
 import ./station { Site }
 
@@ -21,13 +27,15 @@ pub spec fn are_first_copies(is_in: [Bool], network: Network) -> Bool {
 // before a distant leader can bring it in.
 pub fn accept_groups(network: Network, settings: Settings) -> List<Bool> {
   claim result.size == network.sites.size and are_first_copies(result, network)
-
-  var is_in = List.filled(network.sites.size, false)
-  threshold = F64(settings.rejection_threshold)
-  for tolerance in [threshold / 4.0, threshold / 2.0] {
-    accept_best_first(edit is_in, tolerance, network, settings)
+  claim if network.is_sound(settings) {
+    result == Method { sites: network.sites, settings }.after_groups()
   }
 
+  var is_in = List.filled(network.sites.size, false)
+  prove is_in == network.sites.map(_ => false)
+  threshold = F64(settings.rejection_threshold)
+  accept_best_first(edit is_in, threshold / 4.0, network, settings)
+  accept_best_first(edit is_in, threshold / 2.0, network, settings)
   is_in
 }
 
@@ -36,21 +44,94 @@ pub fn accept_groups(network: Network, settings: Settings) -> List<Bool> {
 // Each winner is accepted whole, so a site that's rejected in the end only ever backed losers.
 // Without it they'd be no better, and the same groups would win.
 fn accept_best_first(edit is_in: [Bool], tolerance: F64, network: Network, settings: Settings) {
+  spec plain = Method { sites: network.sites, settings }
   proved require is_in.size == network.sites.size
   claim if are_first_copies(old is_in, network) { are_first_copies(is_in, network) }
+  claim if network.is_sound(settings) { is_in == plain.after_parties(old is_in, tolerance) }
+
+  var queue = queue_of(is_in, tolerance, network, settings)
+  loop {
+    invariant if are_first_copies(old is_in, network) { are_first_copies(is_in, network) }
+    invariant if network.is_sound(settings) {
+      plain.after_parties(is_in, tolerance) == plain.after_parties(old is_in, tolerance)
+        and is_queue(queue.items())
+        and is_hopeful(queue.items(), is_in, tolerance, plain)
+    }
+
+    spec items = queue.items()
+    queued = take_best(edit queue) else {
+      proof none_is_left(items, is_in, tolerance, plain)
+      return
+    }
+
+    // Accepting others can only weaken a group, so one that's as good as it was is the best.
+    spec rest = queue.items()
+    current = group_of(queued.leader, is_in, tolerance, network, settings)
+    if current is some(group) {
+      if not goes_before(queued, group) {
+        proof best_is_accepted(group, queued, items, rest, is_in, tolerance, plain)
+        accept(group, edit is_in)
+        continue
+      }
+
+      put_back(group, edit queue)
+    }
+
+    proof hope_is_renewed(current, queued, items, rest, queue.items(), is_in, tolerance, plain)
+  }
+}
+
+fn queue_of(is_in: [Bool], tolerance: F64, network: Network, settings: Settings) -> Heap<Group> {
+  spec plain = Method { sites: network.sites, settings }
+  proved require is_in.size == network.sites.size
+  claim if network.is_sound(settings) {
+    is_queue(result.items()) and is_hopeful(result.items(), is_in, tolerance, plain)
+  }
 
   groups =
     parallel.filled_by(is_in.size, site => group_of(site, is_in, tolerance, network, settings))
-  var queue = Heap.of(groups.filter_map(group => group), goes_before)
-  while queue.pop(goes_before) is some(queued) {
-    // Accepting others can only weaken a group, so one that's as good as it was is the best.
-    group = group_of(queued.leader, is_in, tolerance, network, settings) else continue
-    if goes_before(queued, group) {
-      queue.push(group, goes_before)
-    } else {
-      is_in[group.leader] = true
-      for backer in group.backers { is_in[backer] = true }
+  found = groups.filter_map(group => group)
+  proof groups_are_ordered(found)
+  prove if network.is_sound(settings) {
+    (every group in found { group.support >= 0.0 }) and is_hopeful(found, is_in, tolerance, plain)
+  }
+
+  Heap.of(found, goes_before)
+}
+
+fn take_best(edit queue: Heap<Group>) -> Group? {
+  claim if is_queue((old queue).items()) {
+    is_queue(queue.items())
+      and if result is some(best) {
+        was_best(best, (old queue).items(), queue.items())
+      } else {
+        (old queue).items().is_empty()
+      }
+  }
+
+  proof groups_are_ordered(queue.items())
+  queue.pop(goes_before)
+}
+
+fn put_back(group: Group, edit queue: Heap<Group>) {
+  claim if is_queue((old queue).items()) and group.support >= 0.0 { is_queue(queue.items()) }
+  claim is_within((old queue).items() + [group], queue.items())
+
+  proof groups_are_ordered(queue.items() + [group])
+  queue.push(group, goes_before)
+}
+
+fn accept(group: Group, edit is_in: [Bool]) {
+  claim is_in == group.party().added_to(old is_in)
+
+  is_in[group.leader] = true
+  for at, backer in group.backers {
+    invariant every site in 0..is_in.size {
+      is_in[site]
+        == ((old is_in)[site] or site == group.leader or group.party().backers[..at].has(site))
     }
+
+    is_in[backer] = true
   }
 }
 
@@ -78,26 +159,69 @@ fn group_of(
       }
   }
 
+  spec plain = Method { sites: network.sites, settings }
+  claim if network.is_sound(settings) { is_party(result, plain.party(leader, is_in, tolerance)) }
+
   // A reading mustn't back itself or count twice, so its most precise copy stands for it. No other
   // copy would do any better in its place.
   if is_in[leader] or network.is_later_copy(leader) { return none }
 
-  own = network.sites[leader]
-  around = network.strongest<1>([own.place], Wanted.neighbors(settings), other => {
-    if is_in[other] { return true }
-    other != leader
-      and not network.is_later_copy(other)
-      and disagreement(own, network.sites[other], network, settings) <= tolerance
-  })[0]
-
+  around = heard_by(leader, is_in, tolerance, network, settings)
+  spec scores = plain.group_scores(leader, is_in, tolerance)
   backers = around.filter(neighbor => not is_in[neighbor.site])
+  proof waiting_are_among(around, is_in)
+  prove sites_in(backers) == method.among(sites_in(around), is_in, false)
   if backers.is_empty() or backers.size < around.size - backers.size { return none }
 
   // This adds what they were ranked by, in that order, so even with rounding, it can't rise when
   // one of them is taken away.
   var support = 0.0
-  for backer in backers { support += network.strength(backer) }
+  for at, backer in backers {
+    invariant if network.is_sound(settings) {
+      identical(support, method.support_of(sites_in(backers), scores, at))
+    }
+
+    support += network.strength(backer)
+  }
+
   Group { leader, backers: backers.map(backer => backer.site), support }
+}
+
+// Returns the strongest of the accepted sites, and of the waiting ones that agree with the leader.
+fn heard_by(
+  leader: Size,
+  is_in: [Bool],
+  tolerance: F64,
+  network: Network,
+  settings: Settings,
+) -> List<Neighbor> {
+  spec scores = Method { sites: network.sites, settings }.group_scores(leader, is_in, tolerance)
+  proved require leader < is_in.size == network.sites.size
+  claim every neighbor in result {
+    neighbor.site < is_in.size
+      and (is_in[neighbor.site] or not network.is_later_copy(neighbor.site))
+  }
+
+  claim if network.is_sound(settings) {
+    sites_in(result) == top(scores, settings.max_stations) and every neighbor in result {
+      identical(network.strength(neighbor), scores[neighbor.site]) and scores[neighbor.site] > 0.0
+    }
+  }
+
+  own = network.sites[leader]
+  wanted = Wanted.neighbors(settings)
+  around = network.strongest<1>([own.place], wanted, other => {
+    if is_in[other] { return true }
+    other != leader
+      and not network.is_later_copy(other)
+      and disagreement(own, network.sites[other], network.scales, settings) <= tolerance
+  })[0]
+
+  proof {
+    if network.is_sound(settings) { found_is_top(around, scores, network, own.place, wanted) }
+  }
+
+  around
 }
 
 // The noise of two stations whose errors are each a quarter of the forecast's.
@@ -105,7 +229,7 @@ const usual_noise = 0.125
 
 // Returns how many standard deviations apart two departures are. It ignores the sites' own errors,
 // or a very noisy one would agree with everything, and bring in good and bad readings alike.
-pub fn disagreement(a: Site, b: Site, network: Network, settings: Settings) -> F64 {
-  variance = 2.0 * (1.0 - network.scales.correlation(a.place, b.place)) + usual_noise
+pub fn disagreement(a: Site, b: Site, scales: Scales, settings: Settings) -> F64 {
+  variance = 2.0 * (1.0 - scales.correlation(a.place, b.place)) + usual_noise
   settings.standardize((a.departure - b.departure).abs(), variance)
 }

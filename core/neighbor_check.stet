@@ -177,7 +177,7 @@ fn partners_of(site: Size, is_in: [Bool], network: Network, settings: Settings) 
   stronger = Wanted { ..wanted, limit: Int.max_value(), stronger_than: network.strength(strongest) }
   network.strongest<1>([own.place], stronger, other => {
     not own.repeats(network.sites[other])
-      and groups.disagreement(own, network.sites[other], network, settings)
+      and groups.disagreement(own, network.sites[other], network.scales, settings)
         <= F64(settings.rejection_threshold) / 2.0
       and can_join(site, other, is_in, network, settings)
   })[0]

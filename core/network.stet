@@ -3,6 +3,7 @@
 part proofs/network
 
 import ./correlation { Place, Places, Scales }
+import ./ranking { is_candidate, is_top, top, top_is_unique }
 import ./settings { Settings }
 import ./station { Site }
 
@@ -199,6 +200,13 @@ pub spec fn Network.has_sound_bounds(self, place: Place) -> Bool {
       if strength >= F64.smallest_normal() { strength <= node.bound(place, @scales) } else { true }
     }
   }
+}
+
+// Whether the network has these settings' scales, and its bounds hold at each of its sites.
+pub spec fn Network.is_sound(self, settings: Settings) -> Bool {
+  opaque
+
+  identical(@scales, Scales.of(settings)) and every site in @sites { @has_sound_bounds(site.place) }
 }
 
 // Returns the neighbors of up to `lanes` places, strongest first, from the sites that `admits`

@@ -360,3 +360,31 @@ proof fn weak_node_is_settled<lanes>(
     }
   }
 }
+
+pub spec fn sites_in(neighbors: [Neighbor]) -> [Int] {
+  neighbors.map(neighbor => Int(neighbor.site))
+}
+
+// A search's answer is the plain ranking of `scores`, if those are the admitted sites' merits.
+pub proof fn found_is_top(
+  neighbors: [Neighbor],
+  scores: [F64],
+  network: Network,
+  place: Place,
+  wanted: Wanted,
+) {
+  require network.are_ranked(neighbors, place, wanted), scores.size == network.sites.size
+  require every neighbor in neighbors { is_candidate(scores, neighbor.site) }
+  require every site in 0..scores.size {
+    if is_candidate(scores, site) {
+      scores[site] > 0.0
+        and identical(scores[site], network.merit(site, place, wanted))
+        and network.accounts_for(site, neighbors, place, wanted)
+    }
+  }
+
+  claim sites_in(neighbors) == top(scores, wanted.limit)
+  claim every neighbor in neighbors { identical(network.strength(neighbor), scores[neighbor.site]) }
+
+  top_is_unique(sites_in(neighbors), scores, wanted.limit)
+}

@@ -1,0 +1,121 @@
+// Why a queue that's out of date still gives the best group.
+
+part of groups
+
+spec fn Group.party(self) -> Party {
+  Party { leader: @leader, backers: @backers.map(backer => Int(backer)), support: @support }
+}
+
+spec fn is_party(group: Group?, party: Party?) -> Bool {
+  if group is some(found) { identical(party, some(found.party())) } else { party is none }
+}
+
+spec fn is_queue(items: [Group]) -> Bool {
+  opaque
+
+  is_heap(items, goes_before) and every item in items { item.support >= 0.0 }
+}
+
+// Whether every leader that has a party is in the queue, with one that's at least as good.
+spec fn is_hopeful(items: [Group], is_in: [Bool], tolerance: F64, plain: Method) -> Bool {
+  opaque
+
+  every leader in 0..plain.sites.size {
+    if plain.party(leader, is_in, tolerance) is some(party) {
+      any item in items { item.leader == leader and party.is_at_most(item.party()) }
+    }
+  }
+}
+
+proof fn groups_are_ordered(items: [Group]) {
+  claim if every item in items { item.support >= 0.0 } { is_strict_weak_order(items, goes_before) }
+}
+
+spec fn is_within(items: [Group], others: [Group]) -> Bool {
+  every item in items {
+    any other in others { identical(item, other) }
+  }
+}
+
+// Whether `best` was the first of `items`, and the others are in `rest`.
+spec fn was_best(best: Group, items: [Group], rest: [Group]) -> Bool {
+  opaque
+
+  best.support >= 0.0 and every item in items {
+    item.support >= 0.0
+      and not goes_before(item, best)
+      and (identical(item, best) or any other in rest { identical(item, other) })
+  }
+}
+
+proof fn none_is_left(items: [Group], is_in: [Bool], tolerance: F64, plain: Method) {
+  claim if items.is_empty() and is_hopeful(items, is_in, tolerance, plain) {
+    plain.after_parties(is_in, tolerance) == is_in
+  }
+}
+
+// `current` is what the leader of `queued` has now. If it's a group, it has gone back in the queue.
+proof fn hope_is_renewed(
+  current: Group?,
+  queued: Group,
+  items: [Group],
+  rest: [Group],
+  renewed: [Group],
+  is_in: [Bool],
+  tolerance: F64,
+  plain: Method,
+) {
+  require if current is some(group) {
+    is_within(rest + [group], renewed)
+  } else {
+    identical(rest, renewed)
+  }
+
+  claim if is_hopeful(items, is_in, tolerance, plain)
+      and was_best(queued, items, rest)
+      and is_party(current, plain.party(queued.leader, is_in, tolerance)) {
+    is_hopeful(renewed, is_in, tolerance, plain)
+  }
+
+  if current is some(group) { prove identical((rest + [group])[rest.size], group) }
+}
+
+proof fn best_is_accepted(
+  group: Group,
+  queued: Group,
+  items: [Group],
+  rest: [Group],
+  is_in: [Bool],
+  tolerance: F64,
+  plain: Method,
+) {
+  require is_in.size == plain.sites.size, not goes_before(queued, group)
+
+  spec after = group.party().added_to(is_in)
+  spec is_best = is_hopeful(items, is_in, tolerance, plain)
+    and was_best(queued, items, rest)
+    and is_party(group, plain.party(queued.leader, is_in, tolerance))
+  claim if is_best {
+    plain.after_parties(after, tolerance) == plain.after_parties(is_in, tolerance)
+  }
+
+  claim if is_best { is_hopeful(rest, after, tolerance, plain) }
+
+  if not is_best { return }
+  prove identical(plain.best_party(is_in, tolerance, plain.sites.size), some(group.party()))
+  prove every leader in 0..plain.sites.size {
+    if plain.party(leader, after, tolerance) is some(party) {
+      plain.party(leader, is_in, tolerance) is some(was) and party.is_at_most(was)
+    }
+  } by {
+    parties.accepting_weakens(plain, leader, is_in, after, tolerance)
+  }
+}
+
+proof fn waiting_are_among(around: [Neighbor], is_in: [Bool]) {
+  decreases around.size
+  claim sites_in(around.filter(neighbor => not method.has(is_in, neighbor.site)))
+    == method.among(sites_in(around), is_in, false)
+
+  if around.size > 0 { waiting_are_among(around[..around.size - 1], is_in) }
+}
