@@ -94,3 +94,8 @@ fn count_objections(
 
   count
 }
+
+// Returns how large a miss is. A NaN counts as the largest, so that any misses can be put in order.
+pub fn size_of(miss: F64) -> F64 {
+  if miss.is_nan() { F64.infinity() } else { miss.abs() }
+}

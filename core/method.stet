@@ -1,12 +1,13 @@
 // Which stations are accepted, as README.md describes it. Only claims use this. It has no tree and
 // no queue, and finds each best choice afresh. It shares the library's arithmetic.
 
-import ./correlation { Scales }
+import ./assessment { Assessment, assess, size_of }
+import ./correlation { Place, Scales }
 import ./groups { disagreement }
 import ./network { Wanted }
-import ./ranking { absent, is_ranked, top }
+import ./ranking { absent, ranked, top }
 import ./settings { Settings }
-import ./station { Site }
+import ./station { Site, Status }
 
 // The usable stations' sites, sorted by their values.
 pub spec data Method { sites: [Site], settings: Settings }
@@ -176,6 +177,225 @@ pub spec fn Method.after_groups(self) -> [Bool] {
   threshold = F64(@settings.rejection_threshold)
   nobody = @sites.map(_ => false)
   @after_parties(@after_parties(nobody, threshold / 4.0), threshold / 2.0)
+}
+
+// 2. Single stations. Here a site that comes alone is its own partner.
+
+pub spec fn Method.witness_score(self, site: Int, partner: Int, other: Int, is_in: [Bool]) -> F64 {
+  is_heard = 0 <= site < @sites.size
+    and 0 <= other < @sites.size
+    and other != site
+    and (has(is_in, other) or other == partner)
+  if is_heard { merit(@sites[site], @sites[other], @settings) } else { absent }
+}
+
+pub spec fn Method.witness_scores(self, site: Int, partner: Int, is_in: [Bool]) -> [F64] {
+  opaque
+
+  claim result.size == @sites.size
+  claim every other, score in result {
+    identical(score, @witness_score(site, partner, other, is_in))
+  }
+
+  range_list(0, @sites.size).map(other => @witness_score(site, partner, other, is_in))
+}
+
+pub spec fn Method.witnesses(self, site: Int, partner: Int, is_in: [Bool]) -> [Site] {
+  opaque
+  spec best = top(@witness_scores(site, partner, is_in), @settings.max_stations)
+  claim result.size == best.size
+    and every at, witness in result { identical(witness, @sites[best[at]]) }
+
+  top(@witness_scores(site, partner, is_in), @settings.max_stations)
+    .map(other => @sites.get(other) else nowhere)
+}
+
+// Stands in for a site that's out of range, which no ranking has.
+const nowhere = Site {
+  place: Place { x: 0.0, y: 0.0, height: 0.0, land_fraction: 0.0 },
+  departure: 0.0,
+  noise: 0.0,
+}
+
+// What the accepted sites and its partner make of a site.
+pub spec fn Method.opinion(self, site: Int, partner: Int, is_in: [Bool]) -> Assessment? {
+  opaque
+
+  witnesses = @witnesses(site, partner, is_in)
+  if not (0 <= site < @sites.size and witnesses.size <= 1 << 48) { return none }
+  assessed(@sites[site], witnesses, @settings)
+}
+
+// To a proof, this is none if `assess` doesn't return.
+pub fn assessed(own: Site, witnesses: [Site], settings: Settings) -> Assessment? {
+  assess(own, witnesses, Scales.of(settings), settings)
+}
+
+// Whether neither the site nor a copy of it is accepted.
+pub spec fn Method.is_waiting(self, site: Int, is_in: [Bool]) -> Bool {
+  0 <= site < min(@sites.size, is_in.size)
+    and not is_in[site]
+    and every other, rival in @sites { not (has(is_in, other) and rival.repeats(@sites[site])) }
+}
+
+pub spec fn Method.is_borne_out(self, site: Int, partner: Int, is_in: [Bool]) -> Bool {
+  @is_waiting(site, is_in)
+    and @opinion(site, partner, is_in) is some(opinion)
+    and opinion.status is not :contradicted
+}
+
+pub spec fn Method.can_join(self, site: Int, partner: Int, is_in: [Bool]) -> Bool {
+  opaque
+
+  claim if result {
+    0 <= site < is_in.size and 0 <= partner < is_in.size and not is_in[site] and not is_in[partner]
+  }
+
+  @is_borne_out(site, partner, is_in) and @is_borne_out(partner, site, is_in)
+}
+
+pub spec fn Method.after_turn(self, site: Int, partner: Int, is_in: [Bool]) -> [Bool] {
+  opaque
+
+  claim result.size == is_in.size
+  claim every other in 0..is_in.size {
+    result[other]
+      == (is_in[other] or (@can_join(site, partner, is_in) and (other == site or other == partner)))
+  }
+
+  if @can_join(site, partner, is_in) {
+    is_in.with_item_at(site, true).with_item_at(partner, true)
+  } else {
+    is_in
+  }
+}
+
+// Each site in the queue has its turn, with the leader if there is one, and otherwise alone.
+pub spec fn Method.after_turns(self, leader: Int?, queue: [Int], is_in: [Bool]) -> [Bool] {
+  opaque
+
+  decreases queue.size
+  claim grows(is_in, result)
+
+  next = queue.first() else return is_in
+  @after_turns(leader, queue[1..], @after_turn(leader else next, next, is_in))
+}
+
+// The smaller the miss, the earlier a site's turn.
+pub spec fn Method.single_score(self, site: Int, is_in: [Bool]) -> F64 {
+  if @can_join(site, site, is_in) and @opinion(site, site, is_in) is some(opinion) {
+    -size_of(opinion.miss)
+  } else {
+    absent
+  }
+}
+
+pub spec fn Method.single_scores(self, is_in: [Bool]) -> [F64] {
+  opaque
+
+  claim result.size == @sites.size
+  claim every site, score in result { identical(score, @single_score(site, is_in)) }
+
+  range_list(0, @sites.size).map(site => @single_score(site, is_in))
+}
+
+pub spec fn Method.after_singles(self, is_in: [Bool]) -> [Bool] {
+  @after_turns(none, ranked(@single_scores(is_in)), is_in)
+}
+
+// 3. Pairs.
+
+// The merit of a site's strongest accepted neighbor.
+pub spec fn Method.best_merit(self, site: Int, is_in: [Bool]) -> F64 {
+  opaque
+
+  strongest = @witnesses(site, site, is_in).first() else return absent
+  if 0 <= site < @sites.size { merit(@sites[site], strongest, @settings) } else { absent }
+}
+
+// A suitor agrees with the site, and tells it more than any accepted neighbor does.
+pub spec fn Method.suitor_score(self, site: Int, suitor: Int, is_in: [Bool]) -> F64 {
+  if not (0 <= site < @sites.size and 0 <= suitor < @sites.size) { return absent }
+  (own, other) = (@sites[site], @sites[suitor])
+  is_suitor = merit(own, other, @settings) > @best_merit(site, is_in)
+    and not own.repeats(other)
+    and agree(own, other, F64(@settings.rejection_threshold) / 2.0, @settings)
+  if is_suitor { merit(own, other, @settings) } else { absent }
+}
+
+pub spec fn Method.suitor_scores(self, site: Int, is_in: [Bool]) -> [F64] {
+  opaque
+
+  claim result.size == @sites.size
+  claim every suitor, score in result { identical(score, @suitor_score(site, suitor, is_in)) }
+
+  range_list(0, @sites.size).map(suitor => @suitor_score(site, suitor, is_in))
+}
+
+// A partner is a suitor that could come in with the site.
+pub spec fn Method.partner_score(self, site: Int, partner: Int, is_in: [Bool]) -> F64 {
+  if @can_join(site, partner, is_in) {
+    @suitor_scores(site, is_in).get(partner) else absent
+  } else {
+    absent
+  }
+}
+
+pub spec fn Method.partner_scores(self, site: Int, is_in: [Bool]) -> [F64] {
+  opaque
+
+  claim result.size == @sites.size
+  claim every partner, score in result { identical(score, @partner_score(site, partner, is_in)) }
+
+  range_list(0, @sites.size).map(partner => @partner_score(site, partner, is_in))
+}
+
+// Each site from this one on tries the partners that it had at the `start` of the round.
+pub spec fn Method.after_pairs(self, site: Int, start: [Bool], is_in: [Bool]) -> [Bool] {
+  opaque
+
+  decreases @sites.size - site
+  claim grows(is_in, result)
+
+  if site >= @sites.size { return is_in }
+  @after_pairs(site + 1, start, @after_turns(site, ranked(@partner_scores(site, start)), is_in))
+}
+
+// Pairs only get a round when no single site can come in.
+pub spec fn Method.after_round(self, is_in: [Bool]) -> [Bool] {
+  claim grows(is_in, result)
+
+  if @after_singles(is_in) != is_in { @after_singles(is_in) } else { @after_pairs(0, is_in, is_in) }
+}
+
+pub spec fn Method.after_rounds(self, is_in: [Bool]) -> [Bool] {
+  opaque
+
+  decreases waiting_count(is_in)
+  claim grows(is_in, result)
+
+  next = @after_round(is_in)
+  if next == is_in { return is_in }
+  proof fewer_wait(is_in, next)
+  @after_rounds(next)
+}
+
+// For each site, whether it's accepted in the end.
+pub spec fn Method.accepted(self) -> [Bool] {
+  opaque
+
+  claim result.size == @sites.size
+
+  @after_rounds(@after_groups())
+}
+
+// The status of a site that's accepted, or none if it's rejected.
+pub spec fn Method.outcome(self, site: Int) -> Status? {
+  opaque
+
+  if not has(@accepted(), site) { return none }
+  opinion = @opinion(site, site, @accepted()) else return none
+  if opinion.status is :contradicted { Status.disputed } else { opinion.status }
 }
 
 pub proof fn fewer_wait(before: [Bool], after: [Bool]) {

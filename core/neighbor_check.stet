@@ -4,8 +4,10 @@ part proofs/neighbor_check
 
 import parallel
 import ./groups
-import ./assessment { Assessment, assess }
-import ./network { Neighbor, Network, Wanted }
+import ./assessment { Assessment, assess, size_of }
+import ./method { Method }
+import ./network { Neighbor, Network, Wanted, found_is_top, sites_in }
+import ./ranking { is_candidate, ranked, top }
 import ./correlation { Scales }
 import ./rules {
   accept_one_copy, both_object, duplicates_have_originals, have_witnesses, is_neighbor,
@@ -24,6 +26,13 @@ pub data Verdict {
 }
 
 pub spec fn statuses_of(verdicts: [Verdict]) -> [Status] { verdicts.map(verdict => verdict.status) }
+
+pub spec fn follow_the_method(verdicts: [Verdict], plain: Method) -> Bool {
+  every site, verdict in verdicts {
+    verdict.status.is_accepted == method.has(plain.accepted(), site)
+      and (not verdict.status.is_accepted or plain.outcome(site) == verdict.status)
+  }
+}
 
 pub spec fn has_neighbor(network: Network, site: Int) -> Bool {
   0 <= site < network.sites.size and any other in 0..network.sites.size {
@@ -55,6 +64,11 @@ pub fn check(network: Network, settings: Settings) -> List<Verdict> {
   claim every verdict in result { verdict.status.is_verdict() or verdict.status is :duplicate }
   claim spares_the_isolated(result, network)
 
+  // It accepts the sites that the plain method does, with the same statuses.
+  claim if network.is_sound(settings) {
+    follow_the_method(result, Method { sites: network.sites, settings })
+  }
+
   // Unless it's a copy, a station is only rejected on the word of two or more, all accepted.
   claim every verdict in result {
     verdict.status.is_accepted
@@ -73,13 +87,16 @@ pub fn check(network: Network, settings: Settings) -> List<Verdict> {
 
 // Returns, for each site, whether it's accepted.
 fn choose(network: Network, settings: Settings) -> List<Bool> {
+  spec plain = Method { sites: network.sites, settings }
   proved require has_copies_together(network.sites)
   claim has_no_copies_in(result, network.sites)
   claim every site in 0..result.size { not can_join(site, site, result, network, settings) }
+  claim if network.is_sound(settings) { result == plain.accepted() }
 
   var is_in = groups.accept_groups(network, settings)
   loop {
     invariant has_no_copies_in(is_in, network.sites)
+    invariant if network.is_sound(settings) { plain.after_rounds(is_in) == plain.accepted() }
 
     if accept_singles(edit is_in, network, settings) { continue }
     if not accept_pairs(edit is_in, network, settings) { return is_in }
@@ -90,6 +107,11 @@ fn verdict_of(site: Size, is_in: [Bool], network: Network, settings: Settings) -
   proved require identical(network.scales, Scales.of(settings))
     and site < is_in.size == network.sites.size
   proved require has_copies_together(network.sites)
+  spec plain = Method { sites: network.sites, settings }
+  claim if network.is_sound(settings) and is_in == plain.accepted() and is_in[site] {
+    plain.outcome(site) == result.status
+  }
+
   claim result.is_final(site, is_in, network, settings)
   claim (result.status is :duplicate) == is_spare(site, is_in, network)
   claim result.status.is_accepted == is_in[site] or can_join(site, site, is_in, network, settings)
@@ -109,78 +131,213 @@ fn verdict_of(site: Size, is_in: [Bool], network: Network, settings: Settings) -
 // Accepts the waiting sites that aren't contradicted, and returns whether there were any. Those
 // that fit best go first, so that they're there to check the rest.
 fn accept_singles(edit is_in: [Bool], network: Network, settings: Settings) -> Bool {
+  spec plain = Method { sites: network.sites, settings }
   proved require has_copies_together(network.sites) and has_no_copies_in(is_in, network.sites)
-  claim has_no_copies_in(is_in, network.sites)
-  claim result
-    or (is_in == old is_in
-      and every site in 0..is_in.size { not can_join(site, site, is_in, network, settings) })
+  claim has_no_copies_in(is_in, network.sites) and result == (is_in != old is_in)
+  claim result or every site in 0..is_in.size { not can_join(site, site, is_in, network, settings) }
+  claim if network.is_sound(settings) { is_in == plain.after_singles(old is_in) }
 
-  misses = parallel.filled_by(is_in.size, site => miss_of(site, is_in, network, settings))
-  queue = misses.filter_map(entry => entry).sorted_by(entry => entry)
-  for (_, site) in queue {
-    invariant has_no_copies_in(is_in, network.sites)
-    invariant not queue.is_empty() or is_in == old is_in
+  take_turns(none, singles_in_order(is_in, network, settings), edit is_in, network, settings)
+}
 
-    _ = join(site, site, edit is_in, network, settings)
+fn singles_in_order(is_in: [Bool], network: Network, settings: Settings) -> List<Size> {
+  spec plain = Method { sites: network.sites, settings }
+  proved require has_copies_together(network.sites) and is_in.size == network.sites.size
+  claim every site in result { site < is_in.size }
+  claim every site in 0..is_in.size {
+    not can_join(site, site, is_in, network, settings) or result.has(site)
   }
 
-  not queue.is_empty()
+  claim if network.is_sound(settings) { as_ints(result) == ranked(plain.single_scores(is_in)) }
+
+  misses = parallel.filled_by(is_in.size, site => miss_of(site, is_in, network, settings))
+  queue = smallest_first(misses)
+  proof {
+    if network.is_sound(settings) { queue_is_ranked(queue, misses, plain.single_scores(is_in)) }
+  }
+
+  queue
+}
+
+// Returns the indexes that have a miss.
+fn smallest_first(misses: [F64?]) -> List<Size> {
+  proved require every miss in misses { miss is none or miss == miss }
+  claim is_queue_for(result, misses)
+
+  var queue = List<(F64, Size)>()
+  for site, slot in misses {
+    invariant queue.all_distinct(entry => entry.1)
+    invariant every entry in queue { entry.1 < site and identical(misses[entry.1], some(entry.0)) }
+    invariant every done in 0..site {
+      misses[done] is none or any entry in queue { entry.1 == done }
+    }
+
+    if slot is some(miss) { queue.push((miss, site)) }
+  }
+
+  queue.sort_by(entry => entry)
+  queue.map(entry => entry.1)
 }
 
 // Returns how far a site is from what's predicted for it, or none if it can't come in alone.
-fn miss_of(site: Size, is_in: [Bool], network: Network, settings: Settings) -> (F64, Size)? {
-  proved require site < is_in.size == network.sites.size
+fn miss_of(site: Size, is_in: [Bool], network: Network, settings: Settings) -> F64? {
+  spec plain = Method { sites: network.sites, settings }
+  proved require has_copies_together(network.sites) and site < is_in.size == network.sites.size
   claim (result is not none) == can_join(site, site, is_in, network, settings)
-  claim if result is some(entry) { entry.1 == site }
+  claim result is none or result == result
+  claim if network.is_sound(settings) { is_score_for(plain.single_score(site, is_in), result) }
 
   if not is_waiting(site, is_in, network) { return none }
   verdict = judge(site, site, is_in, network, settings)
-  if verdict.status is :contradicted { none } else { (verdict.miss.abs(), site) }
+  if verdict.status is :contradicted { none } else { size_of(verdict.miss) }
 }
 
 // Accepts pairs that bear each other out, such as two stations in a cold hollow beside a town, and
 // returns whether there were any.
 fn accept_pairs(edit is_in: [Bool], network: Network, settings: Settings) -> Bool {
+  spec plain = Method { sites: network.sites, settings }
+  spec start = old is_in
   proved require has_copies_together(network.sites) and has_no_copies_in(is_in, network.sites)
-  claim has_no_copies_in(is_in, network.sites)
-  claim result or is_in == old is_in
+  claim has_no_copies_in(is_in, network.sites) and result == (is_in != start)
+  claim if network.is_sound(settings) { is_in == plain.after_pairs(0, start, start) }
 
   partners = parallel.filled_by(is_in.size, site => partners_of(site, is_in, network, settings))
   var has_joined = false
-  for site, found in partners {
-    invariant has_no_copies_in(is_in, network.sites) and (has_joined or is_in == old is_in)
-
-    for partner in found {
-      invariant has_no_copies_in(is_in, network.sites) and (has_joined or is_in == old is_in)
-
-      if join(site, partner.site, edit is_in, network, settings) { has_joined = true }
+  for site, queue in partners {
+    invariant has_no_copies_in(is_in, network.sites)
+      and method.grows(start, is_in)
+      and has_joined == (is_in != start)
+    invariant if network.is_sound(settings) {
+      plain.after_pairs(site, start, is_in) == plain.after_pairs(0, start, start)
     }
+
+    if take_turns(site, queue, edit is_in, network, settings) { has_joined = true }
   }
 
   has_joined
 }
 
-// Returns the waiting sites that agree with this one, say more about its place than any accepted
-// one does, and could come in with it. There's no limit, or one that's rejected could crowd out
-// another. But there are few, since many would have made a group.
-fn partners_of(site: Size, is_in: [Bool], network: Network, settings: Settings) -> List<Neighbor> {
-  proved require site < is_in.size == network.sites.size
+// Returns the suitors that could come in with a site now, strongest first.
+fn partners_of(site: Size, is_in: [Bool], network: Network, settings: Settings) -> List<Size> {
+  spec plain = Method { sites: network.sites, settings }
+  spec scores = plain.partner_scores(site, is_in)
+  proved require has_copies_together(network.sites) and site < is_in.size == network.sites.size
   claim every partner in result {
-    partner.site < is_in.size and not network.sites[site].repeats(network.sites[partner.site])
+    partner < is_in.size and not network.sites[site].repeats(network.sites[partner])
   }
 
-  if not is_waiting(site, is_in, network) { return [] }
+  claim if network.is_sound(settings) { as_ints(result) == ranked(scores) }
+
+  suitors = if is_waiting(site, is_in, network) {
+    suitors_of(site, is_in, network, settings)
+  } else {
+    List<Neighbor>()
+  }
+
+  var partners = List<Size>()
+  for at, suitor in suitors {
+    invariant every partner in partners {
+      any done in 0..at { suitors[done].site == partner }
+    }
+
+    invariant if network.is_sound(settings) {
+      ranking.is_ranked(as_ints(partners), scores) and every done in 0..at {
+        not is_candidate(scores, suitors[done].site) or partners.has(suitors[done].site)
+      }
+    }
+
+    if can_join(site, suitor.site, is_in, network, settings) { partners.push(suitor.site) }
+  }
+
+  proof {
+    if network.is_sound(settings) { ranking.ranked_is_unique(as_ints(partners), scores) }
+  }
+
+  partners
+}
+
+// Returns the sites that agree with this one, and say more about its place than any accepted one
+// does. There's no limit, or one that's rejected could crowd out another. But there are few, since
+// many would have made a group.
+fn suitors_of(site: Size, is_in: [Bool], network: Network, settings: Settings) -> List<Neighbor> {
+  spec plain = Method { sites: network.sites, settings }
+  proved require site < is_in.size == network.sites.size
+  claim every suitor in result {
+    suitor.site < is_in.size and not network.sites[site].repeats(network.sites[suitor.site])
+  }
+
+  claim if network.is_sound(settings) {
+    ranking.is_whole_ranking(sites_in(result), plain.suitor_scores(site, is_in))
+  }
 
   own = network.sites[site]
   wanted = Wanted.neighbors(settings)
   strongest = witnesses_of(site, site, is_in, network, settings).first() else return []
   stronger = Wanted { ..wanted, limit: Int.max_value(), stronger_than: network.strength(strongest) }
-  network.strongest<1>([own.place], stronger, other => {
+  suitors = network.strongest<1>([own.place], stronger, other => {
     not own.repeats(network.sites[other])
       and groups.disagreement(own, network.sites[other], network.scales, settings)
         <= F64(settings.rejection_threshold) / 2.0
-      and can_join(site, other, is_in, network, settings)
   })[0]
+
+  proof {
+    if network.is_sound(settings) {
+      suitors_are_ranked(suitors, site, is_in, stronger, network, settings)
+    }
+  }
+
+  suitors
+}
+
+// Accepts each site in the queue that can come in at its turn, with the leader if there is one.
+// Returns whether any did.
+fn take_turns(
+  leader: Size?,
+  queue: [Size],
+  edit is_in: [Bool],
+  network: Network,
+  settings: Settings,
+) -> Bool {
+  spec plain = Method { sites: network.sites, settings }
+  spec lead = if leader is some(site) { some(Int(site)) } else { none }
+  proved require has_copies_together(network.sites) and has_no_copies_in(is_in, network.sites)
+  proved require every next in queue {
+    next < is_in.size
+      and (leader is none
+        or (leader is some(site)
+          and site < is_in.size
+          and not network.sites[site].repeats(network.sites[next])))
+  }
+
+  claim has_no_copies_in(is_in, network.sites)
+    and method.grows(old is_in, is_in)
+    and result == (is_in != old is_in)
+  claim result or every next in queue {
+    not can_join(leader else next, next, is_in, network, settings)
+  }
+
+  claim if network.is_sound(settings) {
+    is_in == plain.after_turns(lead, as_ints(queue), old is_in)
+  }
+
+  var has_joined = false
+  for at, next in queue {
+    invariant has_no_copies_in(is_in, network.sites)
+      and method.grows(old is_in, is_in)
+      and has_joined == (is_in != old is_in)
+    invariant has_joined or every done in queue[..at] {
+      not can_join(leader else done, done, old is_in, network, settings)
+    }
+
+    invariant if network.is_sound(settings) {
+      plain.after_turns(lead, as_ints(queue)[at..], is_in)
+        == plain.after_turns(lead, as_ints(queue), old is_in)
+    }
+
+    if join(leader else next, next, edit is_in, network, settings) { has_joined = true }
+  }
+
+  has_joined
 }
 
 // Accepts a site and its partner if they can come in, and returns whether they did. Here and below,
@@ -192,11 +349,14 @@ fn join(
   network: Network,
   settings: Settings,
 ) -> Bool {
+  spec plain = Method { sites: network.sites, settings }
   proved require has_copies_together(network.sites) and has_no_copies_in(is_in, network.sites)
   proved require site < is_in.size and partner < is_in.size
   proved require site == partner or not network.sites[site].repeats(network.sites[partner])
-  claim has_no_copies_in(is_in, network.sites)
-  claim result or is_in == old is_in
+  claim has_no_copies_in(is_in, network.sites) and method.grows(old is_in, is_in)
+  claim result == can_join(site, partner, old is_in, network, settings)
+  claim if result { is_in[site] and not (old is_in)[site] } else { is_in == old is_in }
+  claim if network.is_sound(settings) { is_in == plain.after_turn(site, partner, old is_in) }
 
   if not can_join(site, partner, is_in, network, settings) { return false }
   (is_in[site], is_in[partner]) = (true, true)
@@ -211,6 +371,13 @@ fn can_join(
   network: Network,
   settings: Settings,
 ) -> Bool {
+  spec plain = Method { sites: network.sites, settings }
+  claim if network.is_sound(settings)
+      and has_copies_together(network.sites)
+      and is_in.size == network.sites.size {
+    result == plain.can_join(site, partner, is_in)
+  }
+
   is_borne_out(site, partner, is_in, network, settings)
     and (site == partner or is_borne_out(partner, site, is_in, network, settings))
 }
@@ -261,6 +428,14 @@ fn judge(
   settings: Settings,
 ) -> Verdict {
   require site < is_in.size == network.sites.size
+  spec plain = Method { sites: network.sites, settings }
+  claim if network.is_sound(settings) {
+    identical(
+      plain.opinion(site, partner, is_in),
+      some(Assessment { status: result.status, score: result.score, miss: result.miss }),
+    )
+  }
+
   claim result.status.is_verdict()
   claim every witness in result.witnesses {
     witness.site < is_in.size and (witness.site == partner or is_in[witness.site])
@@ -274,6 +449,7 @@ fn judge(
 
   witnesses = witnesses_of(site, partner, is_in, network, settings)
   heard = witnesses.map(witness => network.sites[witness.site])
+  prove if network.is_sound(settings) { identical(plain.witnesses(site, partner, is_in), heard) }
   Assessment { status, score, miss } = assess(network.sites[site], heard, network.scales, settings)
   Verdict { status, witnesses, score, miss }
 }
@@ -286,6 +462,13 @@ fn witnesses_of(
   settings: Settings,
 ) -> List<Neighbor> {
   require site < is_in.size == network.sites.size
+  spec plain = Method { sites: network.sites, settings }
+  spec scores = plain.witness_scores(site, partner, is_in)
+  claim if network.is_sound(settings) {
+    sites_in(result) == top(scores, settings.max_stations)
+      and every witness in result { identical(network.strength(witness), scores[witness.site]) }
+  }
+
   claim every witness in result {
     witness.site != site
       and network.is_in_reach(witness.site, network.sites[site].place)
@@ -296,7 +479,15 @@ fn witnesses_of(
     are_heard_by(network.sites[site], result, network, settings)
   }
 
-  network.strongest<1>([network.sites[site].place], Wanted.neighbors(settings), other => {
-    other != site and (is_in[other] or other == partner)
-  })[0]
+  (place, wanted) = (network.sites[site].place, Wanted.neighbors(settings))
+  witnesses = network.strongest<1>(
+    [place],
+    wanted,
+    other => other != site and (is_in[other] or other == partner),
+  )[0]
+  proof {
+    if network.is_sound(settings) { found_is_top(witnesses, scores, network, place, wanted) }
+  }
+
+  witnesses
 }

@@ -122,3 +122,28 @@ pub proof fn top_is_unique(found: [Int], scores: [F64], limit: Int) {
   prove every x in found { itself[x] == x and is_intact(x, scores, scores, itself) }
   losers_dont_matter(found, scores, best, scores, itself, limit, max(found.size, best.size))
 }
+
+pub spec fn is_whole_ranking(found: [Int], scores: [F64]) -> Bool {
+  is_ranked(found, scores)
+    and every at in 0..scores.size { not is_candidate(scores, at) or found.has(at) }
+}
+
+// All the candidates, best first.
+pub spec fn ranked(scores: [F64]) -> [Int] {
+  opaque
+
+  claim is_whole_ranking(result, scores)
+
+  found = top(scores, scores.size + 1)
+  proof pigeonhole_in_range(found, at => at, 0, scores.size)
+  found
+}
+
+pub proof fn ranked_is_unique(found: [Int], scores: [F64]) {
+  require is_whole_ranking(found, scores)
+  claim found == ranked(scores)
+
+  limit = max(found.size, ranked(scores).size)
+  top_is_unique(found, scores, limit)
+  top_is_unique(ranked(scores), scores, limit)
+}

@@ -155,3 +155,69 @@ spec fn original_of(site: Int, is_in: [Bool], network: Network) -> Int {
 
   original_of(site - 1, is_in, network)
 }
+
+spec fn as_ints(sites: [Size]) -> [Int] { sites.map(site => Int(site)) }
+
+spec fn is_score_for(score: F64, miss: F64?) -> Bool {
+  if miss is some(size) { score == -size } else { score.is_nan() }
+}
+
+spec fn is_queue_for(queue: [Size], misses: [F64?]) -> Bool {
+  (every site, miss in misses { miss is none or queue.has(Size(site)) })
+    and (every site in queue { site < misses.size and misses[site] is not none })
+    and every j in 0..queue.size {
+      every i in 0..j {
+        misses.get(queue[i]) is some(some(a))
+          and misses.get(queue[j]) is some(some(b))
+          and (a < b or (a == b and queue[i] < queue[j]))
+      }
+    }
+}
+
+proof fn queue_is_ranked(queue: [Size], misses: [F64?], scores: [F64]) {
+  require is_queue_for(queue, misses), misses.size == scores.size
+  require every site, miss in misses { is_score_for(scores[site], miss) }
+  claim as_ints(queue) == ranked(scores)
+
+  ranking.ranked_is_unique(as_ints(queue), scores)
+}
+
+proof fn suitors_are_ranked(
+  suitors: [Neighbor],
+  site: Size,
+  is_in: [Bool],
+  stronger: Wanted,
+  network: Network,
+  settings: Settings,
+) {
+  spec plain = Method { sites: network.sites, settings }
+  spec scores = plain.suitor_scores(site, is_in)
+
+  require site < network.sites.size, network.is_sound(settings), suitors.size < stronger.limit
+
+  spec own = network.sites[site]
+
+  require identical(stronger.least_correlation, F64(settings.neighbor_correlation))
+  require stronger.stronger_than == plain.best_merit(site, is_in)
+  require network.are_ranked(suitors, own.place, stronger)
+  require every other, candidate in network.sites {
+    if not own.repeats(candidate)
+        and method.agree(own, candidate, F64(settings.rejection_threshold) / 2.0, settings) {
+      network.accounts_for(other, suitors, own.place, stronger)
+    } else {
+      every suitor in suitors { suitor.site != other }
+    }
+  }
+
+  claim ranking.is_whole_ranking(sites_in(suitors), scores)
+
+  prove every other, candidate in network.sites {
+    merit = method.merit(own, candidate, settings)
+    identical(
+      network.merit(other, own.place, stronger),
+      if merit > stronger.stronger_than { merit } else { 0.0 },
+    )
+  }
+
+  found_is_top(suitors, scores, network, own.place, stronger)
+}
