@@ -111,7 +111,7 @@ fn Node.widest_axis(self, scales: Scales) -> Axis {
 }
 
 // The share of the forecast's variance at a place that one station would remove by itself.
-fn strength_of(correlation: F64, noise: F64) -> F64 {
+pub fn strength_of(correlation: F64, noise: F64) -> F64 {
   correlation * correlation * (1.0 / (1.0 + noise))
 }
 

@@ -160,7 +160,7 @@ pub spec fn has_copies_together(sites: [Site]) -> Bool {
   every c in 0..sites.size {
     every a in 0..c {
       if sites[a].repeats(sites[c]) {
-        sites[a].noise <= sites[c].noise and every b in a..c { sites[b].repeats(sites[c]) }
+        0.0 <= sites[a].noise <= sites[c].noise and every b in a..c { sites[b].repeats(sites[c]) }
       }
     }
   }
@@ -180,7 +180,7 @@ spec fn Site.may_precede(self, other: Site) -> Bool {
 }
 
 proof fn sorting_brings_copies_together(sites: [Site]) {
-  require is_ascending(sites), every site in sites { not site.noise.is_nan() }
+  require is_ascending(sites), every site in sites { site.noise >= 0.0 }
   claim has_copies_together(sites)
 
   prove every c in 0..sites.size {

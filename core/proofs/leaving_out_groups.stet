@@ -1,0 +1,453 @@
+// Why the same groups win when some rejected sites are left out. The winner is accepted whole, so
+// it loses nobody, and no other party gets better. If a reading's first copy is left out, the next
+// one takes its place, but is no stronger.
+
+import ../correlation { Place, Scales, distance_squared }
+import ../method { Method, Party, agree, among, has, merit }
+import ../network { strength_of }
+import ../ranking { is_candidate, is_intact, is_weaker, losers_dont_matter, top }
+import ../settings { Settings }
+import ../station { Site, has_copies_together }
+import ./leaving_out { Runs, same_rounds }
+import ./parties { View, is_harder, party_is_no_better, support_is_no_more }
+
+// Equal floats can still differ in the sign of a zero.
+proof fn equals_are_alike(a: F64, b: F64, other: F64) {
+  require a == b
+  claim identical((other - a) * (other - a), (other - b) * (other - b))
+  claim identical((a - other) * (a - other), (b - other) * (b - other))
+  claim identical((a - other).abs(), (b - other).abs())
+    and identical((other - a).abs(), (other - b).abs())
+}
+
+proof fn equal_places_are_alike(a: Place, b: Place, other: Place, scales: Scales) {
+  require a == b
+  claim identical(scales.correlation(a, other), scales.correlation(b, other))
+    and scales.reaches(a, other) == scales.reaches(b, other)
+  claim identical(scales.correlation(other, a), scales.correlation(other, b))
+    and scales.reaches(other, a) == scales.reaches(other, b)
+
+  equals_are_alike(a.x, b.x, other.x)
+  equals_are_alike(a.y, b.y, other.y)
+  equals_are_alike(a.height, b.height, other.height)
+  equals_are_alike(a.land_fraction, b.land_fraction, other.land_fraction)
+}
+
+proof fn noise_weakens(correlation: F64, less: F64, more: F64) {
+  require 0.0 <= less <= more
+  claim if strength_of(correlation, more) > 0.0 {
+    strength_of(correlation, more) <= strength_of(correlation, less)
+  }
+
+  prove 1.0 <= 1.0 + less <= 1.0 + more
+  prove 0.0 <= 1.0 / (1.0 + more) <= 1.0 / (1.0 + less) <= 1.0
+}
+
+spec fn is_no_better(later: Site, first: Site) -> Bool {
+  identical(later, first) or (first.repeats(later) and 0.0 <= first.noise <= later.noise)
+}
+
+proof fn copy_is_no_better(
+  later: Site,
+  first: Site,
+  other: Site,
+  tolerance: F64,
+  settings: Settings,
+) {
+  require is_no_better(later, first)
+  claim agree(later, other, tolerance, settings) == agree(first, other, tolerance, settings)
+  claim agree(other, later, tolerance, settings) == agree(other, first, tolerance, settings)
+  claim identical(merit(later, other, settings), merit(first, other, settings))
+  claim merit(other, later, settings).is_nan()
+    or merit(other, later, settings) <= merit(other, first, settings)
+
+  if identical(later, first) { return }
+  scales = Scales.of(settings)
+  equal_places_are_alike(later.place, first.place, other.place, scales)
+  equals_are_alike(later.departure, first.departure, other.departure)
+  noise_weakens(scales.correlation(other.place, first.place), first.noise, later.noise)
+}
+
+spec fn first_copy(sites: [Site], site: Int) -> Int {
+  opaque
+
+  decreases site
+  claim if 0 <= site < sites.size {
+    0 <= result <= site
+      and (result == 0 or not sites[result - 1].repeats(sites[result]))
+      and (result == site or every between in result..=site { sites[between].repeats(sites[site]) })
+  }
+
+  if 0 < site < sites.size and sites[site - 1].repeats(sites[site]) {
+    first_copy(sites, site - 1)
+  } else {
+    site
+  }
+}
+
+// Whether `firsts` has, for each site of the part, the first copy of its reading in the whole.
+spec fn are_firsts(firsts: [Int], runs: Runs) -> Bool {
+  firsts.size == runs.kept.size and runs.are_aligned() and every site, first in firsts {
+    runs.whole.is_first_copy(first)
+      and is_no_better(runs.part.sites[site], runs.whole.sites[first])
+      and (not runs.whole.is_first_copy(runs.kept[site])
+        or (first == runs.kept[site] and runs.part.is_first_copy(site)))
+      and every earlier in 0..site {
+        firsts[earlier] < first or (firsts[earlier] == first and not runs.part.is_first_copy(site))
+      }
+  }
+}
+
+spec fn firsts_of(runs: Runs) -> [Int] {
+  opaque
+
+  claim if runs.are_aligned() and has_copies_together(runs.whole.sites) { are_firsts(result, runs) }
+
+  firsts = runs.kept.map(was => first_copy(runs.whole.sites, was))
+  proof {
+    if runs.are_aligned() and has_copies_together(runs.whole.sites) {
+      prove every site, first in firsts {
+        every earlier in 0..site {
+          firsts[earlier] < first
+            or (firsts[earlier] == first and not runs.part.is_first_copy(site))
+        }
+      } by {
+        firsts_are_in_order(
+          runs.whole.sites,
+          runs.kept[earlier],
+          runs.kept[site - 1],
+          runs.kept[site],
+        )
+      }
+    }
+  }
+
+  firsts
+}
+
+proof fn firsts_are_in_order(sites: [Site], a: Int, b: Int, c: Int) {
+  require 0 <= a <= b < c < sites.size
+  claim first_copy(sites, a) < first_copy(sites, c)
+    or (first_copy(sites, a) == first_copy(sites, c) and sites[b].repeats(sites[c]))
+
+  (low, high) = (first_copy(sites, a), first_copy(sites, c))
+  if high < low {
+    prove sites[low - 1].repeats(sites[c]) and sites[low].repeats(sites[c])
+  }
+
+  if high <= a and low < high {
+    prove sites[high - 1].repeats(sites[a]) and sites[high].repeats(sites[a])
+  }
+}
+
+// The state of both runs while groups are accepted, when only first copies are.
+spec fn are_grouping(runs: Runs, firsts: [Int], in_whole: [Bool], in_part: [Bool]) -> Bool {
+  runs.agree(in_whole, in_part)
+    and are_firsts(firsts, runs)
+    and every site, is_in in in_whole { not is_in or runs.whole.is_first_copy(site) }
+}
+
+proof fn firsts_wait_alike(
+  runs: Runs,
+  firsts: [Int],
+  site: Int,
+  in_whole: [Bool],
+  in_part: [Bool],
+) {
+  require are_grouping(runs, firsts, in_whole, in_part), 0 <= site < firsts.size
+  claim if in_part[site] {
+    runs.part.is_first_copy(site) and firsts[site] == runs.kept[site]
+  }
+
+  claim if runs.part.is_first_copy(site) { in_part[site] == in_whole[firsts[site]] }
+
+  if runs.kept.find(firsts[site]) is some(other) {
+    prove firsts[other] == firsts[site] and runs.part.is_first_copy(other)
+  }
+}
+
+proof fn score_is_no_higher(
+  runs: Runs,
+  firsts: [Int],
+  leader: Int,
+  other: Int,
+  in_whole: [Bool],
+  in_part: [Bool],
+  tolerance: F64,
+) {
+  require are_grouping(runs, firsts, in_whole, in_part),
+    runs.part.is_first_copy(leader),
+    0 <= other < firsts.size
+
+  spec score = runs.part.group_score(leader, other, in_part, tolerance)
+  spec before = runs.whole.group_score(firsts[leader], firsts[other], in_whole, tolerance)
+  claim score.is_nan()
+    or (score <= before
+      and runs.part.is_first_copy(other)
+      and in_part[other] == in_whole[firsts[other]])
+  claim if firsts[other] == runs.kept[other] { identical(score, before) }
+
+  settings = runs.whole.settings
+  (own, first) = (runs.part.sites[leader], runs.whole.sites[firsts[leader]])
+  firsts_wait_alike(runs, firsts, other, in_whole, in_part)
+  copy_is_no_better(own, first, runs.part.sites[other], tolerance, settings)
+  copy_is_no_better(
+    runs.part.sites[other],
+    runs.whole.sites[firsts[other]],
+    first,
+    tolerance,
+    settings,
+  )
+  prove not runs.part.is_first_copy(other) or (other == leader) == (firsts[other] == firsts[leader])
+}
+
+proof fn view_is_harder(
+  runs: Runs,
+  firsts: [Int],
+  leader: Int,
+  in_whole: [Bool],
+  in_part: [Bool],
+  tolerance: F64,
+) {
+  require are_grouping(runs, firsts, in_whole, in_part), runs.part.is_first_copy(leader)
+
+  spec few = runs.part.group_scores(leader, in_part, tolerance)
+  spec many = runs.whole.group_scores(firsts[leader], in_whole, tolerance)
+  claim is_weaker(few, many, firsts)
+  claim every other, was in runs.kept {
+    if runs.whole.is_first_copy(was) { firsts[other] == was and identical(few[other], many[was]) }
+  }
+
+  claim every other in 0..few.size {
+    not is_candidate(few, other) or in_part[other] == in_whole[firsts[other]]
+  }
+
+  claim is_harder(
+    View { scores: few, is_in: in_part },
+    View { scores: many, is_in: in_whole },
+    firsts,
+  )
+
+  prove every other in 0..firsts.size {
+    score = runs.part.group_score(leader, other, in_part, tolerance)
+    before = runs.whole.group_score(firsts[leader], firsts[other], in_whole, tolerance)
+    (score.is_nan()
+        or (score <= before
+          and runs.part.is_first_copy(other)
+          and in_part[other] == in_whole[firsts[other]]))
+      and (firsts[other] != runs.kept[other] or identical(score, before))
+  } by {
+    score_is_no_higher(runs, firsts, leader, other, in_whole, in_part, tolerance)
+  }
+}
+
+proof fn rival_is_no_better(
+  runs: Runs,
+  firsts: [Int],
+  leader: Int,
+  in_whole: [Bool],
+  in_part: [Bool],
+  tolerance: F64,
+) {
+  require are_grouping(runs, firsts, in_whole, in_part), 0 <= leader < firsts.size
+  claim if runs.part.party(leader, in_part, tolerance) is some(party) {
+    runs.whole.party(firsts[leader], in_whole, tolerance) is some(was) and party.is_at_most(was)
+  }
+
+  if not runs.part.is_first_copy(leader) { return }
+  firsts_wait_alike(runs, firsts, leader, in_whole, in_part)
+  view_is_harder(runs, firsts, leader, in_whole, in_part, tolerance)
+  now = View { scores: runs.part.group_scores(leader, in_part, tolerance), is_in: in_part }
+  before = View {
+    scores: runs.whole.group_scores(firsts[leader], in_whole, tolerance),
+    is_in: in_whole,
+  }
+
+  party_is_no_better(leader, now, firsts[leader], before, firsts, runs.whole.settings.max_stations)
+}
+
+// Whether the two lists name the same sites, with the same scores.
+spec fn correspond(ys: [Int], few: [F64], xs: [Int], many: [F64], kept: [Int]) -> Bool {
+  xs.size == ys.size and every at, site in ys {
+    0 <= site < min(kept.size, few.size)
+      and 0 <= xs[at] < many.size
+      and kept[site] == xs[at]
+      and few[site] == many[xs[at]]
+  }
+}
+
+proof fn same_backers(
+  ys: [Int],
+  few: [F64],
+  xs: [Int],
+  many: [F64],
+  kept: [Int],
+  in_whole: [Bool],
+  in_part: [Bool],
+) {
+  require correspond(ys, few, xs, many, kept),
+    every site, was in kept { has(in_part, site) == has(in_whole, was) }
+  decreases ys.size
+  claim correspond(among(ys, in_part, false), few, among(xs, in_whole, false), many, kept)
+
+  if ys.size > 0 {
+    same_backers(ys[..ys.size - 1], few, xs[..xs.size - 1], many, kept, in_whole, in_part)
+  }
+}
+
+proof fn party_has_first_copies(method: Method, leader: Int, is_in: [Bool], tolerance: F64) {
+  spec around = top(method.group_scores(leader, is_in, tolerance), method.settings.max_stations)
+  claim if method.party(leader, is_in, tolerance) is some(party) {
+    (every backer in party.backers { method.is_first_copy(backer) })
+      and every site in around { has(is_in, site) or party.backers.has(site) }
+  }
+
+  scores = method.group_scores(leader, is_in, tolerance)
+  parties.ranked_is_split(top(scores, method.settings.max_stations), View { scores, is_in })
+}
+
+proof fn winner_is_intact(
+  runs: Runs,
+  firsts: [Int],
+  winner: Party,
+  leader: Int,
+  in_whole: [Bool],
+  in_part: [Bool],
+  tolerance: F64,
+) {
+  require are_grouping(runs, firsts, in_whole, in_part), runs.kept.get(leader) == winner.leader
+  require identical(runs.whole.party(winner.leader, in_whole, tolerance), some(winner)),
+    runs.keep(winner.added_to(in_whole))
+  claim runs.part.party(leader, in_part, tolerance) is some(party)
+    and winner.is_at_most(party)
+    and runs.agree(winner.added_to(in_whole), party.added_to(in_part))
+
+  limit = runs.whole.settings.max_stations
+  (few, many) = (
+    runs.part.group_scores(leader, in_part, tolerance),
+    runs.whole.group_scores(winner.leader, in_whole, tolerance),
+  )
+  (xs, ys) = (top(many, limit), top(few, limit))
+  view_is_harder(runs, firsts, leader, in_whole, in_part, tolerance)
+  party_has_first_copies(runs.whole, winner.leader, in_whole, tolerance)
+  prove every x in xs {
+    winner.added_to(in_whole)[x] and runs.whole.is_first_copy(x) and runs.kept.has(x)
+  }
+
+  prove every x in xs { is_intact(x, few, many, firsts) }
+  losers_dont_matter(xs, many, ys, few, firsts, limit, max(xs.size, ys.size))
+  prove every at, site in ys { runs.kept[site] == xs[at] } by {
+    if runs.kept.find(xs[at]) is some(other) {
+      prove is_candidate(few, other) and firsts[other] == firsts[site]
+    }
+  }
+
+  same_backers(ys, few, xs, many, runs.kept, in_whole, in_part)
+  backers = among(ys, in_part, false)
+  support_is_no_more(winner.backers, many, backers, few, backers.size)
+  same_additions(
+    runs,
+    winner,
+    Party { leader, backers, support: method.support_of(backers, few, backers.size) },
+    in_whole,
+    in_part,
+  )
+}
+
+proof fn same_additions(
+  runs: Runs,
+  winner: Party,
+  party: Party,
+  in_whole: [Bool],
+  in_part: [Bool],
+) {
+  require runs.agree(in_whole, in_part),
+    runs.kept.get(party.leader) == winner.leader,
+    party.backers.size == winner.backers.size
+  require every at, backer in party.backers { runs.kept.get(backer) == winner.backers[at] }
+  claim runs.agree(winner.added_to(in_whole), party.added_to(in_part))
+}
+
+proof fn same_winner(runs: Runs, firsts: [Int], in_whole: [Bool], in_part: [Bool], tolerance: F64) {
+  require are_grouping(runs, firsts, in_whole, in_part)
+
+  spec best = runs.part.best_party(in_part, tolerance, runs.part.sites.size)
+  claim if runs.whole.best_party(in_whole, tolerance, runs.whole.sites.size) is some(winner) {
+    not runs.keep(winner.added_to(in_whole))
+      or (best is some(party)
+        and are_grouping(runs, firsts, winner.added_to(in_whole), party.added_to(in_part)))
+  } else {
+    best is none
+  }
+
+  rival = runs.part.best_party(in_part, tolerance, runs.part.sites.size)
+  if rival is some(party) {
+    rival_is_no_better(runs, firsts, party.leader, in_whole, in_part, tolerance)
+  }
+
+  winner = runs.whole.best_party(in_whole, tolerance, runs.whole.sites.size) else return
+  if not runs.keep(winner.added_to(in_whole)) { return }
+  prove winner.added_to(in_whole)[winner.leader]
+  if runs.kept.find(winner.leader) is some(leader) {
+    winner_is_intact(runs, firsts, winner, leader, in_whole, in_part, tolerance)
+    party_has_first_copies(runs.whole, winner.leader, in_whole, tolerance)
+    prove firsts[leader] == winner.leader
+    prove rival is some(party) and party.leader == leader
+  }
+}
+
+proof fn same_parties(
+  runs: Runs,
+  firsts: [Int],
+  in_whole: [Bool],
+  in_part: [Bool],
+  tolerance: F64,
+) {
+  require are_grouping(runs, firsts, in_whole, in_part),
+    runs.keep(runs.whole.after_parties(in_whole, tolerance))
+  decreases method.waiting_count(in_whole)
+  claim are_grouping(
+    runs,
+    firsts,
+    runs.whole.after_parties(in_whole, tolerance),
+    runs.part.after_parties(in_part, tolerance),
+  )
+
+  same_winner(runs, firsts, in_whole, in_part, tolerance)
+  winner = runs.whole.best_party(in_whole, tolerance, runs.whole.sites.size) else return
+  then = winner.added_to(in_whole)
+  prove runs.whole.after_parties(in_whole, tolerance) == runs.whole.after_parties(then, tolerance)
+  prove runs.keep(then)
+  if runs.part.best_party(in_part, tolerance, runs.part.sites.size) is some(party) {
+    method.fewer_wait(in_whole, then)
+    same_parties(runs, firsts, then, party.added_to(in_part), tolerance)
+  }
+}
+
+// If only rejected sites are left out, the same ones are accepted, with the same statuses.
+pub proof fn rejected_sites_have_no_say(runs: Runs) {
+  require runs.are_aligned(),
+    has_copies_together(runs.whole.sites),
+    runs.keep(runs.whole.accepted())
+  claim runs.agree(runs.whole.accepted(), runs.part.accepted())
+  claim every site, was in runs.kept { runs.part.outcome(site) == runs.whole.outcome(was) }
+
+  (whole, part, firsts) = (runs.whole, runs.part, firsts_of(runs))
+  threshold = F64(whole.settings.rejection_threshold)
+  (close, loose) = (threshold / 4.0, threshold / 2.0)
+  (in_whole, in_part) = (whole.sites.map(_ => false), part.sites.map(_ => false))
+  prove method.grows(whole.after_groups(), whole.accepted())
+  prove runs.keep(whole.after_groups())
+  same_parties(runs, firsts, in_whole, in_part, close)
+  same_parties(
+    runs,
+    firsts,
+    whole.after_parties(in_whole, close),
+    part.after_parties(in_part, close),
+    loose,
+  )
+  same_rounds(runs, whole.after_groups(), part.after_groups())
+  prove every site, was in runs.kept { part.outcome(site) == whole.outcome(was) } by {
+    leaving_out.same_opinion(runs, site, site, whole.accepted(), part.accepted())
+  }
+}
