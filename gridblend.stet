@@ -34,17 +34,30 @@ export fn blend(
     identical(temperatures, old temperatures) and identical(uncertainties, old uncertainties)
   }
 
+  // It's refused just if a setting, the layout, a size or a cell is bad.
+  spec before = Forecast { layout, temperatures: old temperatures, heights, land_fractions }
+  claim succeeds
+    == (settings.find_bad() is none
+      and layout.is_valid()
+      and layout.has_size(heights.size)
+      and layout.has_size(land_fractions.size)
+      and layout.has_size(temperatures.size)
+      and layout.has_size(uncertainties.size)
+      and before.find_impossible_cell(settings.unit) is none)
+
   // Each observation gets one report.
   claim if succeeds { result.size == stations.size }
 
   // A station that can't be used is told why. Any other is judged, unless it's a duplicate.
-  spec before = Forecast { layout, temperatures: old temperatures, heights, land_fractions }
   spec sites = sites_of(stations, before, settings)
   claim if succeeds {
     reports_the_sites(result, sites) and every at, station in stations {
       if site_of(station, before, settings) fails fault { result[at].status == fault }
     }
   }
+
+  // The reports are those of `review`, which proved.stet shows that a rejected station can't sway.
+  claim if succeeds { identical(result, review(stations, before, settings)) }
 
   // A station is only checked if it has two accepted neighbors, and is only contradicted if two
   // object to it.

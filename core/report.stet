@@ -6,6 +6,7 @@ import ./analysis { are_among }
 import ./correlation { Scales }
 import ./grid { Forecast }
 import ./neighbor_check { Verdict }
+import ./method { Method }
 import ./network { Network }
 import ./rules {
   accept_one_copy, are_witnesses, duplicates_have_originals, have_witnesses, stands_for,
@@ -48,6 +49,11 @@ pub fn review(stations: [Station], forecast: Forecast, settings: Settings) -> Li
   claim duplicates_have_originals(given, statuses_of(result))
   claim accept_one_copy(given, statuses_of(result))
 
+  claim if screen(stations, forecast, settings) returns screened
+      and Network.new(screened.sites, Scales.of(settings)).is_sound(settings) {
+    follow_the_method(statuses_of(result), screened, settings)
+  }
+
   screened = screen(stations, forecast, settings)
   network = Network.new(screened.sites, Scales.of(settings))
   verdicts = neighbor_check.check(network, settings)
@@ -76,6 +82,20 @@ pub spec fn reports_the_sites(reports: [Report], given: [Site?]) -> Bool {
       report.status.is_fault()
     }
   }
+}
+
+// Whether the stations that are accepted, and their statuses, are those of the plain method.
+pub spec fn follow_the_method(statuses: [Status], screened: Screened, settings: Settings) -> Bool {
+  opaque
+
+  plain = Method { sites: screened.sites, settings }
+  statuses.size == screened.faults.size
+    and (every at, status in statuses { not status.is_accepted or screened.faults[at] is none })
+    and every site, origin in screened.origins {
+      origin < statuses.size
+        and statuses[origin].is_accepted == method.has(plain.accepted(), site)
+        and (not statuses[origin].is_accepted or plain.outcome(site) == statuses[origin])
+    }
 }
 
 fn reports_of(screened: Screened, verdicts: [Verdict]) -> List<Report> {
@@ -137,6 +157,10 @@ pub fn accepted(stations: [Station], reports: [Report]) -> List<Station> {
     }
   }
 
+  claim if reports.size == stations.size {
+    identical(result, accepted_among(stations, statuses_of(reports), stations.size))
+  }
+
   // None is left out, or given twice.
   claim every at, station in stations {
     if reports[at].status.is_accepted {
@@ -148,10 +172,23 @@ pub fn accepted(stations: [Station], reports: [Report]) -> List<Station> {
 
   var kept = List<Station>()
   for at, station in stations {
+    invariant if reports.size == stations.size {
+      identical(kept, accepted_among(stations, statuses_of(reports), at))
+    }
+
     if reports[at].status.is_accepted { kept.push(station) }
   }
 
   kept
+}
+
+// Those of the first `count` stations that are accepted, in order.
+pub spec fn accepted_among(stations: [Station], statuses: [Status], count: Int) -> [Station] {
+  decreases count
+
+  if not 0 < count <= min(stations.size, statuses.size) { return [] }
+  before = accepted_among(stations, statuses, count - 1)
+  if statuses[count - 1].is_accepted { before + [stations[count - 1]] } else { before }
 }
 
 // Each station's site if it's accepted, and otherwise none.

@@ -1,5 +1,7 @@
 // An observation, what can become of it, and the checks that need no other station.
 
+part proofs/station
+
 import ./correlation { Place }
 import ./grid { Forecast }
 import ./settings { Settings, is_possible_height }
@@ -167,42 +169,16 @@ pub spec fn has_copies_together(sites: [Site]) -> Bool {
 }
 
 // Whether the sites are in the order of their keys. One with a NaN in its key goes last.
-spec fn is_ascending(sites: [Site]) -> Bool {
+pub spec fn is_ascending(sites: [Site]) -> Bool {
   every b in 0..sites.size {
     every a in 0..b { sites[a].may_precede(sites[b]) }
   }
 }
 
-spec fn Site.may_precede(self, other: Site) -> Bool {
+pub spec fn Site.may_precede(self, other: Site) -> Bool {
   opaque
 
   not other.equals(other) or (@equals(self) and @sort_key() <= other.sort_key())
-}
-
-proof fn sorting_brings_copies_together(sites: [Site]) {
-  require is_ascending(sites), every site in sites { site.noise >= 0.0 }
-  claim has_copies_together(sites)
-
-  prove every c in 0..sites.size {
-    every a in 0..c {
-      every b in a..c {
-        if sites[a].repeats(sites[c]) {
-          sites[a].noise <= sites[c].noise and sites[b].repeats(sites[c])
-        }
-      }
-    }
-  } by {
-    if a < b {
-      between_copies(sites[a], sites[b], sites[c])
-    } else {
-      between_copies(sites[a], sites[c], sites[c])
-    }
-  }
-}
-
-proof fn between_copies(a: Site, b: Site, c: Site) {
-  require a.repeats(c), not c.noise.is_nan(), a.may_precede(b), b.may_precede(c) or identical(b, c)
-  claim a.noise <= c.noise and b.repeats(c)
 }
 
 pub data Screened {
@@ -233,9 +209,20 @@ pub spec fn Screened.covers(self, given: [Site?]) -> Bool {
     }
 }
 
+// Whether each site is that of the first station to give it.
+pub spec fn Screened.has_first_copies(self, given: [Site?]) -> Bool {
+  opaque
+
+  @origins.size == @sites.size and every at, site in @sites {
+    every index, slot in given {
+      not (slot is some(other) and other.equals(site)) or @origins[at] <= index
+    }
+  }
+}
+
 pub fn screen(stations: [Station], forecast: Forecast, settings: Settings) -> Screened {
   spec given = sites_of(stations, forecast, settings)
-  claim result.covers(given)
+  claim result.covers(given) and is_ascending(result.sites) and result.has_first_copies(given)
   claim if settings.find_bad() is none { has_copies_together(result.sites) }
   claim every at, station in stations {
     if site_of(station, forecast, settings) fails fault { result.faults[at] == fault }
@@ -244,7 +231,10 @@ pub fn screen(stations: [Station], forecast: Forecast, settings: Settings) -> Sc
   var usable = List<(Site, Size)>(), faults = List<Status?>.filled(stations.size, none)
   for index, station in stations {
     invariant every entry in usable { entry.1 < index and identical(given[entry.1], some(entry.0)) }
-    invariant usable.all_distinct(entry => entry.1)
+    invariant every b in 0..usable.size {
+      every a in 0..b { usable[a].1 < usable[b].1 }
+    }
+
     invariant if settings.find_bad() is none {
       every entry in usable { entry.0.noise >= min_noise }
     }
@@ -268,9 +258,7 @@ pub fn screen(stations: [Station], forecast: Forecast, settings: Settings) -> Sc
   }
 
   usable.sort_by(((site, _)) => site.sort_key())
-  prove every b in 0..usable.size {
-    every a in 0..b { usable[a].0.may_precede(usable[b].0) }
-  }
+  prove is_sorted(usable)
 
   screened = without_exact_copies(usable, faults)
   prove if settings.find_bad() is none { has_copies_together(screened.sites) } by {
@@ -286,10 +274,12 @@ fn without_exact_copies(usable: [(Site, Size)], take faults: List<Status?>) -> S
   proved require usable.all_distinct(entry => entry.1)
   proved require every entry in usable { entry.1 < faults.size and faults[entry.1] is none }
   claim result.faults.size == (old faults).size and result.origins.size == result.sites.size
-  claim if every b in 0..usable.size {
-    every a in 0..b { usable[a].0.may_precede(usable[b].0) }
-  } {
-    is_ascending(result.sites)
+  proved require is_sorted(usable)
+  claim is_ascending(result.sites)
+  claim every at, site in result.sites {
+    every entry in usable {
+      not entry.0.equals(site) or (result.origins.get(at) is some(origin) and origin <= entry.1)
+    }
   }
 
   claim result.origins.all_distinct(origin => origin)
@@ -309,11 +299,13 @@ fn without_exact_copies(usable: [(Site, Size)], take faults: List<Status?>) -> S
 
   var sites = List<Site>(), origins = List<Size>()
   for next, (site, index) in usable {
-    invariant if every b in 0..usable.size {
-      every a in 0..b { usable[a].0.may_precede(usable[b].0) }
-    } {
-      is_ascending(sites) and every kept in sites {
-        every later in usable[next..] { kept.may_precede(later.0) }
+    invariant is_ascending(sites) and every kept in sites {
+      every later in usable[next..] { kept.may_precede(later.0) }
+    }
+
+    invariant every at, kept in sites {
+      every entry in usable {
+        not entry.0.equals(kept) or (origins.get(at) is some(origin) and origin <= entry.1)
       }
     }
 
@@ -333,6 +325,13 @@ fn without_exact_copies(usable: [(Site, Size)], take faults: List<Status?>) -> S
     if sites.last() is some(last) and last.equals(site) {
       faults[index] = :duplicate
     } else {
+      prove every kept in sites { not kept.equals(site) } by {
+        if kept.equals(site) and not identical(kept, sites[sites.size - 1]) {
+          between_equals(kept, sites[sites.size - 1], site)
+        }
+      }
+
+      prove every entry in usable[..next] { not entry.0.equals(site) }
       sites.push(site)
       origins.push(index)
     }

@@ -1,0 +1,218 @@
+// Leaving out rejected stations comes down to leaving out rejected sites. A copy that was set aside
+// may take a station's place, but then it gives the same site.
+
+import ../method { Method }
+import ../report { accepted_among, follow_the_method }
+import ../settings { Settings }
+import ../station {
+  Screened, Site, Station, Status, has_copies_together, is_ascending, only_equals_tie,
+}
+import ./leaving_out { Runs }
+import ./leaving_out_groups { rejected_sites_have_no_say }
+
+// Whether `fewer` has the items at the indexes in `kept`, which are in order.
+pub spec fn is_selection<T: Exact>(kept: [Int], fewer: [T], all: [T]) -> Bool {
+  kept.size == fewer.size and every at, was in kept {
+    0 <= was < all.size
+      and identical(fewer[at], all[was])
+      and every earlier in 0..at { kept[earlier] < was }
+  }
+}
+
+pub spec fn leaves_out_only_rejected(kept: [Int], statuses: [Status]) -> Bool {
+  every at, status in statuses { not status.is_accepted or kept.has(at) }
+}
+
+// Whether each station that's kept is rejected both times, or accepted with the same status.
+pub spec fn are_alike(kept: [Int], part: [Status], whole: [Status]) -> Bool {
+  part.size == kept.size and every at, was in kept {
+    0 <= was < whole.size
+      and (part[at] == whole[was] or not (part[at].is_accepted or whole[was].is_accepted))
+  }
+}
+
+// Whether no site has a NaN, and no two differ only in the sign of a zero.
+pub spec fn are_tidy(given: [Site?]) -> Bool {
+  every slot in given {
+    every other in given {
+      if slot is some(a) and other is some(b) { a.equals(b) == identical(a, b) }
+    }
+  }
+}
+
+pub spec fn is_screening(screened: Screened, given: [Site?]) -> Bool {
+  screened.covers(given) and is_ascending(screened.sites) and screened.has_first_copies(given)
+}
+
+// Where a site is among `sites`, if it's there.
+spec fn position(site: Site, sites: [Site], count: Int) -> Int {
+  opaque
+
+  decreases count
+  claim if any at in 0..min(count, sites.size) { identical(sites[at], site) } {
+    0 <= result < sites.size and identical(sites[result], site)
+  }
+
+  if count <= 0 or (count <= sites.size and identical(sites[count - 1], site)) {
+    count - 1
+  } else {
+    position(site, sites, count - 1)
+  }
+}
+
+proof fn has_its_site(screened: Screened, given: [Site?], index: Int) {
+  require is_screening(screened, given), are_tidy(given), 0 <= index < given.size
+  claim if given[index] is some(own) {
+    any at, site in screened.sites { identical(site, own) and screened.origins[at] <= index }
+  }
+}
+
+proof fn sites_differ(screened: Screened, given: [Site?]) {
+  require is_screening(screened, given), are_tidy(given)
+  claim every b, site in screened.sites {
+    site.equals(site) and every a in 0..b { not screened.sites[a].equals(site) }
+  }
+
+  prove every at, site in screened.sites { identical(given[screened.origins[at]], some(site)) }
+}
+
+proof fn sites_are_selected(
+  kept: [Int],
+  some_given: [Site?],
+  few: Screened,
+  given: [Site?],
+  many: Screened,
+) {
+  require is_selection(kept, some_given, given),
+    are_tidy(given),
+    is_screening(few, some_given),
+    is_screening(many, given)
+
+  spec positions = few.sites.map(site => position(site, many.sites, many.sites.size))
+  claim are_tidy(some_given) and is_selection(positions, few.sites, many.sites)
+
+  prove are_tidy(some_given)
+  sites_differ(few, some_given)
+  prove every at, own in few.sites {
+    any site in many.sites { identical(site, own) }
+  } by {
+    has_its_site(many, given, kept[few.origins[at]])
+  }
+
+  prove every b in 0..few.sites.size {
+    every a in 0..b {
+      position(few.sites[a], many.sites, many.sites.size)
+        < position(few.sites[b], many.sites, many.sites.size)
+    }
+  } by {
+    only_equals_tie(few.sites[a], few.sites[b])
+  }
+}
+
+// A station that gave a site, and is kept, gives it again.
+proof fn origin_is_kept(
+  was: Int,
+  at: Int,
+  positions: [Int],
+  kept: [Int],
+  some_given: [Site?],
+  few: Screened,
+  given: [Site?],
+  many: Screened,
+) {
+  require is_selection(kept, some_given, given),
+    are_tidy(given),
+    are_tidy(some_given),
+    is_screening(few, some_given),
+    is_screening(many, given)
+  require is_selection(positions, few.sites, many.sites),
+    0 <= was < many.sites.size,
+    0 <= at < kept.size,
+    kept[at] == many.origins[was]
+  claim any site, index in positions { index == was and few.origins[site] == at }
+
+  has_its_site(few, some_given, at)
+  sites_differ(many, given)
+  prove every site, own in few.sites {
+    if identical(own, many.sites[was]) and few.origins[site] <= at {
+      positions[site] == was and few.origins[site] == at
+    }
+  } by {
+    prove identical(given[kept[few.origins[site]]], some(own))
+  }
+}
+
+pub proof fn same_stations_are_accepted(
+  kept: [Int],
+  some_given: [Site?],
+  few: Screened,
+  part: [Status],
+  given: [Site?],
+  many: Screened,
+  whole: [Status],
+  settings: Settings,
+) {
+  require is_selection(kept, some_given, given),
+    are_tidy(given),
+    is_screening(few, some_given),
+    is_screening(many, given)
+  require has_copies_together(many.sites), leaves_out_only_rejected(kept, whole)
+  require follow_the_method(part, few, settings), follow_the_method(whole, many, settings)
+  claim are_alike(kept, part, whole)
+
+  positions = few.sites.map(site => position(site, many.sites, many.sites.size))
+  sites_are_selected(kept, some_given, few, given, many)
+  runs = Runs {
+    whole: Method { sites: many.sites, settings },
+    part: Method { sites: few.sites, settings },
+    kept: positions,
+  }
+
+  prove every was, origin in many.origins {
+    if method.has(runs.whole.accepted(), was) {
+      any site, index in positions { index == was and kept.get(few.origins[site]) == origin }
+    }
+  } by {
+    prove kept.has(origin)
+    if kept.find(origin) is some(at) {
+      origin_is_kept(was, at, positions, kept, some_given, few, given, many)
+    }
+  }
+
+  rejected_sites_have_no_say(runs)
+  prove every at, was in kept {
+    if whole[was].is_accepted { part[at] == whole[was] }
+  }
+
+  prove every at, was in kept {
+    if part[at].is_accepted { whole[was].is_accepted }
+  }
+}
+
+// `count` is how many of the first `old_count` stations are kept.
+pub proof fn same_list(
+  kept: [Int],
+  fewer: [Station],
+  part: [Status],
+  stations: [Station],
+  whole: [Status],
+  count: Int,
+  old_count: Int,
+) {
+  require is_selection(kept, fewer, stations), whole.size == stations.size
+  require are_alike(kept, part, whole), leaves_out_only_rejected(kept, whole)
+  require 0 <= count <= kept.size,
+    0 <= old_count <= stations.size,
+    every at, was in kept { (at < count) == (was < old_count) }
+  decreases old_count
+  claim identical(accepted_among(fewer, part, count), accepted_among(stations, whole, old_count))
+
+  if old_count == 0 {
+    prove count == 0 or kept[0] < old_count
+  } else if count > 0 and kept[count - 1] == old_count - 1 {
+    same_list(kept, fewer, part, stations, whole, count - 1, old_count - 1)
+  } else {
+    prove not kept.has(old_count - 1)
+    same_list(kept, fewer, part, stations, whole, count, old_count - 1)
+  }
+}

@@ -1,0 +1,111 @@
+// The rule that compares two calls of `blend`: a rejected station has no influence.
+
+import ./core/analysis { Outcome, analyze }
+import ./core/correlation { Scales }
+import ./core/grid { Forecast }
+import ./core/network { Network }
+import ./core/proofs/fewer_stations {
+  are_alike, are_tidy, is_screening, is_selection, leaves_out_only_rejected, same_list,
+  same_stations_are_accepted,
+}
+import ./core/report { Report, accepted, accepted_among, follow_the_method, review, statuses_of }
+import ./core/settings { Settings }
+import ./core/station { Screened, Station, has_copies_together, screen, sites_of }
+import ./gridblend { blend }
+
+// `fewer` has the stations at the indexes in `kept`, which include all that are accepted. Then the
+// same ones are accepted, with the same statuses, and both grids are the same.
+pub proof fn rejected_stations_have_no_influence(
+  stations: [Station],
+  fewer: [Station],
+  kept: [Int],
+  forecast: Forecast,
+  settings: Settings,
+) {
+  require is_selection(kept, fewer, stations)
+  claim if run(stations, forecast, settings) is some(whole)
+      and run(fewer, forecast, settings) is some(part)
+      and leaves_out_only_rejected(kept, statuses_of(whole.reports))
+      // These three are about floats, and are left to tests.
+      and are_tidy(sites_of(stations, forecast, settings))
+      and whole.network.is_sound(settings)
+      and part.network.is_sound(settings) {
+    are_alike(kept, statuses_of(part.reports), statuses_of(whole.reports))
+      and identical(part.temperatures, whole.temperatures)
+      and identical(part.uncertainties, whole.uncertainties)
+  }
+
+  whole = run(stations, forecast, settings) else return
+  part = run(fewer, forecast, settings) else return
+  (given, some_given) =
+    (sites_of(stations, forecast, settings), sites_of(fewer, forecast, settings))
+  (before, after) = (statuses_of(whole.reports), statuses_of(part.reports))
+  if leaves_out_only_rejected(kept, before)
+      and are_tidy(given)
+      and whole.network.is_sound(settings)
+      and part.network.is_sound(settings) {
+    same_stations_are_accepted(
+      kept, some_given, part.screened, after, given, whole.screened, before, settings,
+    )
+    same_list(kept, fewer, after, stations, before, fewer.size, stations.size)
+    prove identical(part.used, whole.used)
+    prove identical(part.cells, whole.cells)
+  }
+}
+
+// What `blend` gave, and then some of its steps again, for the proof to name.
+pub data Run {
+  reports: List<Report>,
+  temperatures: List<F32>,
+  uncertainties: List<F32>,
+  screened: Screened,
+  network: Network,
+  used: List<Station>,
+  cells: List<List<Outcome>>,
+}
+
+// Returns none if the call is refused.
+pub fn run(stations: [Station], forecast: Forecast, settings: Settings) -> Run? {
+  claim if result is some(it) {
+    it.reports.size == stations.size
+      and is_screening(it.screened, sites_of(stations, forecast, settings))
+      and has_copies_together(it.screened.sites)
+      and (not it.network.is_sound(settings)
+        or follow_the_method(statuses_of(it.reports), it.screened, settings))
+      and identical(it.used, accepted_among(stations, statuses_of(it.reports), stations.size))
+  }
+
+  claim if result is some(it) {
+    forecast.layout.columns > 0
+      and settings.find_bad() is none
+      and identical(it.cells, analyze(forecast, it.used, settings))
+      and it.temperatures.size == it.uncertainties.size == forecast.temperatures.size
+      and every cell, before in forecast.temperatures {
+        outcome = it.cells[cell / forecast.layout.columns][cell % forecast.layout.columns]
+        identical(
+          (it.temperatures[cell], it.uncertainties[cell]),
+          outcome.applied_to(before, settings),
+        )
+      }
+  }
+
+  var temperatures = copy forecast.temperatures, uncertainties = copy forecast.temperatures
+  reports = blend(
+    forecast.layout,
+    forecast.heights,
+    forecast.land_fractions,
+    stations,
+    settings,
+    edit temperatures,
+    edit uncertainties,
+  ) catch _ {
+    return none
+  }
+
+  _ = review(stations, forecast, settings)
+  screened = screen(stations, forecast, settings)
+  network = Network.new(screened.sites, Scales.of(settings))
+  used = accepted(stations, reports)
+  cells = analyze(forecast, used, settings)
+  Run { reports, temperatures, uncertainties, screened, network, used, cells }
+}
