@@ -1,6 +1,6 @@
 // Corrects a forecast temperature grid with station readings, by optimal interpolation.
 
-import ./core/analysis { Outcome, analyze, are_modest, is_in_range, network_of, use_all }
+import ./core/analysis { Outcome, analyze, are_modest, are_ordinary, is_in_range, use_all }
 import ./core/grid { Forecast, Layout }
 import ./core/report { Report, accepted, accepted_sites, reports_the_sites, review, statuses_of }
 import ./core/rules { accept_one_copy, duplicates_have_originals, have_witnesses }
@@ -86,9 +86,8 @@ export fn blend(
   // departs from the forecast.
   claim if succeeds and analyze(before, accepted(stations, result), settings) returns cells {
     blended = accepted_sites(sites, result)
-    network = network_of(accepted(stations, result), before, settings)
-    use_all(cells, before, blended, network, settings)
-      and are_modest(cells, before, blended, settings)
+    are_modest(cells, before, blended, settings)
+      and (use_all(cells, before, blended, settings) or not are_ordinary(blended, settings))
   }
 
   // No cell is less certain than the forecast.
@@ -138,7 +137,6 @@ export fn blend(
     before,
     sites_of(kept, before, settings),
     used,
-    network_of(kept, before, settings),
     settings,
   )
   prove every cell in 0..temperatures.size {

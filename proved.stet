@@ -1,9 +1,7 @@
 // The rule that compares two calls of `blend`: a rejected station has no influence.
 
-import ./core/analysis { Outcome, analyze }
-import ./core/correlation { Scales }
+import ./core/analysis { Outcome, analyze, are_ordinary }
 import ./core/grid { Forecast }
-import ./core/network { Network }
 import ./core/proofs/fewer_stations {
   are_alike, are_tidy, is_screening, is_selection, leaves_out_only_rejected, same_list,
   same_stations_are_accepted,
@@ -26,10 +24,9 @@ pub proof fn rejected_stations_have_no_influence(
   claim if run(stations, forecast, settings) is some(whole)
       and run(fewer, forecast, settings) is some(part)
       and leaves_out_only_rejected(kept, statuses_of(whole.reports))
-      // These three are about floats, and are left to tests.
-      and are_tidy(sites_of(stations, forecast, settings))
-      and whole.network.is_sound(settings)
-      and part.network.is_sound(settings) {
+      // These two are about floats, and what they leave out is only tested.
+      and are_ordinary(sites_of(stations, forecast, settings), settings)
+      and are_tidy(sites_of(stations, forecast, settings)) {
     are_alike(kept, statuses_of(part.reports), statuses_of(whole.reports))
       and identical(part.temperatures, whole.temperatures)
       and identical(part.uncertainties, whole.uncertainties)
@@ -40,10 +37,9 @@ pub proof fn rejected_stations_have_no_influence(
   (given, some_given) =
     (sites_of(stations, forecast, settings), sites_of(fewer, forecast, settings))
   (before, after) = (statuses_of(whole.reports), statuses_of(part.reports))
-  if leaves_out_only_rejected(kept, before)
-      and are_tidy(given)
-      and whole.network.is_sound(settings)
-      and part.network.is_sound(settings) {
+  if leaves_out_only_rejected(kept, before) and are_tidy(given) and are_ordinary(given, settings) {
+    prove is_selection(kept, some_given, given)
+    prove are_ordinary(some_given, settings)
     same_stations_are_accepted(
       kept, some_given, part.screened, after, given, whole.screened, before, settings,
     )
@@ -59,7 +55,6 @@ pub data Run {
   temperatures: List<F32>,
   uncertainties: List<F32>,
   screened: Screened,
-  network: Network,
   used: List<Station>,
   cells: List<List<Outcome>>,
 }
@@ -70,7 +65,7 @@ pub fn run(stations: [Station], forecast: Forecast, settings: Settings) -> Run? 
     it.reports.size == stations.size
       and is_screening(it.screened, sites_of(stations, forecast, settings))
       and has_copies_together(it.screened.sites)
-      and (not it.network.is_sound(settings)
+      and (not are_ordinary(sites_of(stations, forecast, settings), settings)
         or follow_the_method(statuses_of(it.reports), it.screened, settings))
       and identical(it.used, accepted_among(stations, statuses_of(it.reports), stations.size))
   }
@@ -104,8 +99,7 @@ pub fn run(stations: [Station], forecast: Forecast, settings: Settings) -> Run? 
 
   _ = review(stations, forecast, settings)
   screened = screen(stations, forecast, settings)
-  network = Network.new(screened.sites, Scales.of(settings))
   used = accepted(stations, reports)
   cells = analyze(forecast, used, settings)
-  Run { reports, temperatures, uncertainties, screened, network, used, cells }
+  Run { reports, temperatures, uncertainties, screened, used, cells }
 }

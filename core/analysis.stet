@@ -6,7 +6,7 @@ import parallel
 import ./correlation { Place, Scales }
 import ./grid { Forecast }
 import ./local_system
-import ./network { Neighbor, Network, Wanted }
+import ./network { Neighbor, Network, Wanted, bounds_hold }
 import ./settings { Settings }
 import ./station { Site, Station, are_placed, sites_of, sorted_sites }
 
@@ -74,15 +74,13 @@ pub spec fn use_all(
   cells: [List<Outcome>],
   forecast: Forecast,
   sites: [Site?],
-  network: Network,
   settings: Settings,
 ) -> Bool {
   opaque
 
   every row, outcomes in cells {
     every column, outcome in outcomes {
-      outcome is :corrected(_)
-        or is_beyond(sites, place_of(forecast, row, column), network, settings)
+      outcome is :corrected(_) or is_beyond(sites, place_of(forecast, row, column), settings)
     }
   }
 }
@@ -94,24 +92,22 @@ pub fn analyze(forecast: Forecast, accepted: [Station], settings: Settings) -> L
   claim every outcomes in result { outcomes.size == forecast.layout.columns }
   spec sites = sites_of(accepted, forecast, settings)
   claim are_modest(result, forecast, sites, settings)
-  claim use_all(result, forecast, sites, network_of(accepted, forecast, settings), settings)
+  claim if are_ordinary(sites, settings) { use_all(result, forecast, sites, settings) }
 
   network = network_of(accepted, forecast, settings)
   cells =
     parallel.filled_by(forecast.layout.rows, row => analyze_row(forecast, row, network, settings))
-  proof same_sites_will_do(
-    cells,
-    forecast,
-    network.sites.map(site => some(site)),
-    sites,
-    network,
-    settings,
-  )
+  spec listed = network.sites.map(site => some(site))
+  prove if are_ordinary(sites, settings) { use_all(cells, forecast, listed, settings) } by {
+    bounds_hold(network, settings)
+  }
+
+  proof same_sites_will_do(cells, forecast, listed, sites, settings)
   cells
 }
 
 // Returns a network with every one of the stations that can be used, and nothing else.
-pub fn network_of(accepted: [Station], forecast: Forecast, settings: Settings) -> Network {
+fn network_of(accepted: [Station], forecast: Forecast, settings: Settings) -> Network {
   spec given = sites_of(accepted, forecast, settings)
   claim identical(result.scales, Scales.of(settings))
   claim every site in result.sites {
@@ -130,10 +126,18 @@ pub spec fn informs(site: Site, place: Place, scales: Scales) -> Bool {
   Wanted { limit: 1 }.merit(site, place, scales) > 0.0
 }
 
-// Whether none of the sites informs a cell, supposing that the tree's bounds hold there.
-pub spec fn is_beyond(sites: [Site?], cell: Place?, network: Network, settings: Settings) -> Bool {
+// Whether the proofs about rounding cover these values.
+pub spec fn are_ordinary(sites: [Site?], settings: Settings) -> Bool {
+  settings.has_ordinary_scales() and every slot in sites {
+    if slot is some(site) { site.is_finite() }
+  }
+}
+
+// Whether none of the sites informs a cell. One that's missing or infinitely far is beyond them
+// all.
+pub spec fn is_beyond(sites: [Site?], cell: Place?, settings: Settings) -> Bool {
   place = cell else return true
-  not network.has_sound_bounds(place) or every slot in sites {
+  not place.is_finite() or every slot in sites {
     not (slot is some(site) and informs(site, place, Scales.of(settings)))
   }
 }

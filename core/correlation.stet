@@ -1,5 +1,7 @@
 // How alike the forecast's errors are at two places.
 
+part proofs/correlation
+
 import ./settings { Settings }
 
 pub data Place { x: F64, y: F64, height: F64, land_fraction: F64 }
@@ -33,8 +35,8 @@ pub fn Scales.of(settings: Settings) -> Scales {
   Scales {
     reach_squared: reach * reach,
     per_reach: 1.0 / reach,
-    height_weight: 0.125 / F64(settings.height_scale).powi(2),
-    land_weight: 0.125 / F64(settings.land_scale).powi(2),
+    height_weight: 0.125 / square(F64(settings.height_scale)),
+    land_weight: 0.125 / square(F64(settings.land_scale)),
   }
 }
 
@@ -49,16 +51,19 @@ pub fn Scales.reaches(self, a: Place, b: Place) -> Bool { distance_squared(a, b)
 // Both factors are positive definite, so their product is, and every local system can be solved.
 // A Gaussian that's cut off at the reach wouldn't be, and would leave a step in the grid there.
 pub inline fn Scales.correlation(self, a: Place, b: Place) -> F64 {
-  // Wendland's function, which falls smoothly to zero.
-  distance = distance_squared(a, b).sqrt() * @per_reach
-  taper = fourth_power(1.0 - distance) * (1.0 + 4.0 * distance)
-
-  // A rational quadratic, which is close to a Gaussian and much cheaper.
-  rise = a.height - b.height
-  land = a.land_fraction - b.land_fraction
-  unlikeness = fourth_power(1.0 + rise * rise * @height_weight + land * land * @land_weight)
-
-  if @reaches(a, b) { taper / unlikeness } else { 0.0 }
+  likeness = taper(distance_squared(a, b).sqrt() * @per_reach) / @unlikeness(a, b)
+  if @reaches(a, b) { likeness } else { 0.0 }
 }
 
+// Wendland's function, which falls smoothly to zero.
+inline fn taper(distance: F64) -> F64 { fourth_power(1.0 - distance) * (1.0 + 4.0 * distance) }
+
+// A rational quadratic, which is close to a Gaussian and much cheaper.
+inline fn Scales.unlikeness(self, a: Place, b: Place) -> F64 {
+  rise = a.height - b.height
+  land = a.land_fraction - b.land_fraction
+  fourth_power(1.0 + rise * rise * @height_weight + land * land * @land_weight)
+}
+
+fn square(x: F64) -> F64 { x * x }
 fn fourth_power(x: F64) -> F64 { (x * x) * (x * x) }

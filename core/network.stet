@@ -21,6 +21,9 @@ pub type Network {
 }
   claim lists_each_once(@order, @sites.size)
   claim is_tree(@nodes, @order.size)
+  claim if are_finite(@sites) {
+    every node in @nodes { node.holds_its_sites(@sites, @order) }
+  }
 
 // The sites in `order[start..end]` lie between the corners `low` and `high`. Unless the node is a
 // leaf, its two halves are at `children` and just after it.
@@ -38,11 +41,15 @@ pub fn Network.new(take sites: List<Site>, scales: Scales) -> Network {
   while at < nodes.size {
     invariant lists_each_once(order, sites.size)
     invariant is_tree(nodes, order.size)
+    invariant are_nested(nodes, at)
+    invariant if are_finite(sites) {
+      every node in nodes { node.holds_its_sites(sites, order) }
+    }
 
     Node { start, end, .. } = nodes[at]
     if end - start > leaf_size {
       axis = nodes[at].widest_axis(scales)
-      order[start..end].sort_by(index => axis.of(sites[index].place))
+      sort_along(axis, edit order, start, end, sites)
       middle = (start + end) / 2
       nodes[at].children = nodes.size
       nodes.push(Node.around(sites, order, start, middle))
@@ -71,10 +78,39 @@ fn Axis.of(self, place: Place) -> F64 {
   }
 }
 
+fn sort_along(axis: Axis, edit order: [Size], start: Size, end: Size, sites: [Site]) {
+  proved require lists_each_once(order, sites.size) and start <= end <= order.size
+  claim lists_each_once(order, sites.size)
+  claim every at in 0..order.size {
+    if start <= at < end {
+      any from in start..end { order[at] == (old order)[from] }
+    } else {
+      order[at] == (old order)[at]
+    }
+  }
+
+  order[start..end].sort_by(index => axis.of(sites[index].place))
+  prove order.all_distinct(site => site) and every site in order { site < sites.size }
+  proof pigeonhole_in_range(order, site => Int(site), 0, sites.size)
+}
+
 fn Node.around(sites: [Site], order: [Size], start: Size, end: Size) -> Node {
+  claim result.start == start and result.end == end and result.children is none
+  claim if are_finite(sites) { result.holds_its_sites(sites, order) }
+
   first = sites[order[start]]
   var low = first.place, high = first.place, least_noise = first.noise
-  for index in order[start..end] {
+  for at in start..end {
+    invariant if are_finite(sites) {
+      low.is_finite()
+        and high.is_finite()
+        and least_noise >= 0.0
+        and Node { start, end: Size(at), low, high, least_noise, children: none }.holds_its_sites(
+          sites, order,
+        )
+    }
+
+    index = order[at]
     low = combine(low, sites[index].place, (a, b) => min(a, b))
     high = combine(high, sites[index].place, (a, b) => max(a, b))
     least_noise = min(least_noise, sites[index].noise)
@@ -111,7 +147,7 @@ fn Node.widest_axis(self, scales: Scales) -> Axis {
 }
 
 // The share of the forecast's variance at a place that one station would remove by itself.
-pub fn strength_of(correlation: F64, noise: F64) -> F64 {
+fn strength_of(correlation: F64, noise: F64) -> F64 {
   correlation * correlation * (1.0 / (1.0 + noise))
 }
 
@@ -190,8 +226,12 @@ pub spec fn Network.accounts_for(
     })
 }
 
-// Whether no site is stronger at this place than the bound of a node that it's in. That comes down
-// to rounding in `Node.bound`, so it's tested and not proved.
+pub spec fn are_finite(sites: [Site]) -> Bool {
+  every site in sites { site.is_finite() }
+}
+
+// Whether no site is stronger at this place than the bound of a node that it's in. `bounds_hold`
+// shows that it's so unless a value or a setting is absurd.
 pub spec fn Network.has_sound_bounds(self, place: Place) -> Bool {
   every node in @nodes {
     every at in node.start..node.end {
@@ -433,15 +473,20 @@ inline fn Network.pending<lanes>(self, at: Size, places: Places<lanes>) -> Pendi
 
 // Returns a strength that none of the node's sites exceeds at this place.
 inline fn Node.bound(self, place: Place, scales: Scales) -> F64 {
-  nearest = Place {
+  nearest = @nearest_to(place)
+
+  // The margin is for rounding.
+  strength = strength_of(scales.correlation(place, nearest) + 1e-8, @least_noise)
+  if scales.reaches(place, nearest) { strength } else { 0.0 }
+}
+
+inline fn Node.nearest_to(self, place: Place) -> Place {
+  Place {
     x: nearest_in(place.x, @low.x, @high.x),
     y: nearest_in(place.y, @low.y, @high.y),
     height: nearest_in(place.height, @low.height, @high.height),
     land_fraction: nearest_in(place.land_fraction, @low.land_fraction, @high.land_fraction),
   }
-
-  // The last factor is a margin for rounding.
-  strength_of(scales.correlation(place, nearest), @least_noise) * 1.000_001
 }
 
 inline fn nearest_in(value: F64, low: F64, high: F64) -> F64 {

@@ -63,8 +63,8 @@ test "a precise station outranks a nearer one that's noisy" {
     == [1]
 }
 
-// The proof of the search supposes this. Sites that are an ulp apart, or just inside the reach, are
-// where rounding could break it.
+// `bounds_hold` leaves out the tiniest scales. Sites that are an ulp apart, or just inside the
+// reach, are where rounding could break it.
 test "no site is stronger than the bound of a node that it's in" (seed: u32) {
   var rng = random.new(seed)
   spread = 10.0.powi(rng.below(18) - 12)

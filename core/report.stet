@@ -2,12 +2,12 @@
 
 part proofs/report
 
-import ./analysis { are_among }
+import ./analysis { are_among, are_ordinary }
 import ./correlation { Scales }
 import ./grid { Forecast }
 import ./neighbor_check { Verdict }
 import ./method { Method }
-import ./network { Network }
+import ./network { Network, bounds_hold }
 import ./rules {
   accept_one_copy, are_witnesses, duplicates_have_originals, have_witnesses, stands_for,
 }
@@ -49,13 +49,16 @@ pub fn review(stations: [Station], forecast: Forecast, settings: Settings) -> Li
   claim duplicates_have_originals(given, statuses_of(result))
   claim accept_one_copy(given, statuses_of(result))
 
-  claim if screen(stations, forecast, settings) returns screened
-      and Network.new(screened.sites, Scales.of(settings)).is_sound(settings) {
+  claim if screen(stations, forecast, settings) returns screened and are_ordinary(given, settings) {
     follow_the_method(statuses_of(result), screened, settings)
   }
 
   screened = screen(stations, forecast, settings)
   network = Network.new(screened.sites, Scales.of(settings))
+  prove if are_ordinary(given, settings) { network.is_sound(settings) } by {
+    bounds_hold(network, settings)
+  }
+
   verdicts = neighbor_check.check(network, settings)
   reports = reports_of(screened, verdicts)
   proof witnesses_are_reported(given, screened, verdicts, reports, settings)

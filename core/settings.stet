@@ -55,6 +55,11 @@ pub fn Settings.find_bad(self) -> BadSetting? {
   none
 }
 
+// Whether the scales are within what the proofs about rounding cover. Any real ones are.
+pub spec fn Settings.has_ordinary_scales(self) -> Bool {
+  0.001 <= F64(@reach) <= 1e12 and @height_scale >= 1e-6 and @land_scale >= 1e-6
+}
+
 // Converts degrees to standard deviations, given a variance as a share of the forecast's.
 pub fn Settings.standardize(self, difference: F64, variance: F64) -> F64 {
   difference / (F64(@forecast_error) * variance.sqrt())

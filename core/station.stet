@@ -55,6 +55,10 @@ fn Site.sort_key(self) -> (F64, F64, F64, F64, F64, F64) {
   (@place.y, @place.x, @place.height, @place.land_fraction, @departure, @noise)
 }
 
+pub spec fn Site.is_finite(self) -> Bool {
+  @place.is_finite() and @departure.is_finite() and @noise >= 0.0
+}
+
 // Whether two sites are copies that state the same error too.
 pub fn Site.equals(self, other: Site) -> Bool { @repeats(other) and @noise == other.noise }
 

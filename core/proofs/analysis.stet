@@ -14,14 +14,11 @@ pub proof fn same_sites_will_do(
   forecast: Forecast,
   a: [Site?],
   b: [Site?],
-  network: Network,
   settings: Settings,
 ) {
   require are_among(a, b), are_among(b, a)
   claim if are_modest(cells, forecast, a, settings) { are_modest(cells, forecast, b, settings) }
-  claim if use_all(cells, forecast, a, network, settings) {
-    use_all(cells, forecast, b, network, settings)
-  }
+  claim if use_all(cells, forecast, a, settings) { use_all(cells, forecast, b, settings) }
 }
 
 // What `are_modest` says about the cell at one index.

@@ -4,7 +4,7 @@
 
 import ../correlation { Place, Scales, distance_squared }
 import ../method { Method, Party, agree, among, has, merit }
-import ../network { strength_of }
+import ../network { noise_weakens }
 import ../ranking { is_candidate, is_intact, is_weaker, losers_dont_matter, top }
 import ../settings { Settings }
 import ../station { Site, has_copies_together }
@@ -31,16 +31,6 @@ proof fn equal_places_are_alike(a: Place, b: Place, other: Place, scales: Scales
   equals_are_alike(a.y, b.y, other.y)
   equals_are_alike(a.height, b.height, other.height)
   equals_are_alike(a.land_fraction, b.land_fraction, other.land_fraction)
-}
-
-proof fn noise_weakens(correlation: F64, less: F64, more: F64) {
-  require 0.0 <= less <= more
-  claim if strength_of(correlation, more) > 0.0 {
-    strength_of(correlation, more) <= strength_of(correlation, less)
-  }
-
-  prove 1.0 <= 1.0 + less <= 1.0 + more
-  prove 0.0 <= 1.0 / (1.0 + more) <= 1.0 / (1.0 + less) <= 1.0
 }
 
 spec fn is_no_better(later: Site, first: Site) -> Bool {

@@ -388,3 +388,98 @@ pub proof fn found_is_top(
 
   top_is_unique(sites_in(neighbors), scores, wanted.limit)
 }
+
+spec fn Node.holds(self, site: Site) -> Bool {
+  place = site.place
+  @low.x <= place.x <= @high.x
+    and @low.y <= place.y <= @high.y
+    and @low.height <= place.height <= @high.height
+    and @low.land_fraction <= place.land_fraction <= @high.land_fraction
+    and 0.0 <= @least_noise <= site.noise
+}
+
+spec fn Node.holds_its_sites(self, sites: [Site], order: [Size]) -> Bool {
+  every at in @start..@end {
+    at < order.size and order[at] < sites.size and @holds(sites[order[at]])
+  }
+}
+
+// Whether each node from `next` on only overlaps earlier ones that contain it.
+spec fn are_nested(nodes: [Node], next: Int) -> Bool {
+  every inner, small in nodes {
+    every outer, large in nodes {
+      inner < next
+        or inner == outer
+        or large.end <= small.start
+        or small.end <= large.start
+        or (outer < next and large.start <= small.start and small.end <= large.end)
+    }
+  }
+}
+
+pub proof fn noise_weakens(correlation: F64, less: F64, more: F64) {
+  require 0.0 <= less <= more
+  claim if strength_of(correlation, more) > 0.0 {
+    strength_of(correlation, more) <= strength_of(correlation, less)
+  }
+
+  prove 1.0 <= 1.0 + less <= 1.0 + more
+  prove 0.0 <= 1.0 / (1.0 + more) <= 1.0 / (1.0 + less) <= 1.0
+}
+
+proof fn bound_holds(node: Node, site: Site, place: Place, settings: Settings) {
+  spec strength = strength_of(Scales.of(settings).correlation(place, site.place), site.noise)
+
+  require settings.has_ordinary_scales(),
+    place.is_finite(),
+    site.place.is_finite(),
+    node.holds(site),
+    strength > 0.0
+
+  claim strength <= node.bound(place, Scales.of(settings))
+
+  (scales, nearest) = (Scales.of(settings), node.nearest_to(place))
+  correlation.nearer_correlates_more(place, nearest, site.place, settings)
+  correlation_strengthens(
+    scales.correlation(place, site.place),
+    scales.correlation(place, nearest) + 1e-8,
+    site.noise,
+  )
+  noise_weakens(scales.correlation(place, nearest) + 1e-8, node.least_noise, site.noise)
+}
+
+proof fn correlation_strengthens(less: F64, more: F64, noise: F64) {
+  require 0.0 <= less <= more, noise >= 0.0, strength_of(less, noise) > 0.0
+  claim strength_of(less, noise) <= strength_of(more, noise)
+
+  correlation.squares_keep_order(less, more)
+  prove 0.0 < 1.0 / (1.0 + noise) <= 1.0
+}
+
+pub proof fn bounds_hold(network: Network, settings: Settings) {
+  require settings.has_ordinary_scales(),
+    are_finite(network.sites),
+    identical(network.scales, Scales.of(settings))
+  claim every place: Place { not place.is_finite() or network.has_sound_bounds(place) }
+  claim network.is_sound(settings)
+
+  prove every place: Place {
+    every node in network.nodes {
+      every at in node.start..node.end {
+        site = network.sites[network.order[at]]
+        strength = strength_of(network.scales.correlation(place, site.place), site.noise)
+        if place.is_finite() and strength > 0.0 {
+          strength <= node.bound(place, network.scales)
+        } else {
+          true
+        }
+      }
+    }
+  } by {
+    site = network.sites[network.order[at]]
+    if place.is_finite()
+        and strength_of(network.scales.correlation(place, site.place), site.noise) > 0.0 {
+      bound_holds(node, site, place, settings)
+    }
+  }
+}

@@ -1,5 +1,6 @@
 // A party gets no better when waiting sites are taken away or weakened, or more are accepted.
 
+import ../correlation { sums_keep_order }
 import ../method { Method, Party, among, grows, has, party_from, support_of }
 import ../ranking { is_candidate, is_ranked, is_top, outranks, top }
 
@@ -169,14 +170,6 @@ pub proof fn support_is_no_more(
     if score > 0.0 { score } else { 0.0 },
     if other > 0.0 { other } else { 0.0 },
   )
-}
-
-proof fn sums_keep_order(a: F64, b: F64, c: F64, d: F64) {
-  require 0.0 <= a <= b, 0.0 <= c <= d
-  claim a + c <= b + d
-
-  prove a + c <= b + c
-  prove b + c <= b + d
 }
 
 pub proof fn party_is_no_better(

@@ -1,0 +1,154 @@
+// Even with rounding, a place that's nearer on every axis correlates almost as much, or more.
+
+part of correlation
+
+pub spec fn Place.is_finite(self) -> Bool {
+  @x.is_finite() and @y.is_finite() and @height.is_finite() and @land_fraction.is_finite()
+}
+
+spec fn is_between(middle: F64, a: F64, b: F64) -> Bool { a <= middle <= b or b <= middle <= a }
+
+pub spec fn Place.is_between(self, a: Place, b: Place) -> Bool {
+  is_between(@x, a.x, b.x)
+    and is_between(@y, a.y, b.y)
+    and is_between(@height, a.height, b.height)
+    and is_between(@land_fraction, a.land_fraction, b.land_fraction)
+}
+
+pub proof fn nearer_correlates_more(place: Place, near: Place, far: Place, settings: Settings) {
+  spec scales = Scales.of(settings)
+
+  require settings.has_ordinary_scales(),
+    place.is_finite(),
+    far.is_finite(),
+    near.is_between(place, far)
+  require scales.reaches(place, far), not scales.correlation(place, far).is_nan()
+
+  claim scales.reaches(place, near)
+  claim 0.0 <= scales.correlation(place, far) <= scales.correlation(place, near) + 1e-8
+
+  own = Scales.of(settings)
+  nearer_is_less(place.x, near.x, far.x)
+  nearer_is_less(place.y, near.y, far.y)
+  sums_keep_order(
+    square(place.x - near.x),
+    square(place.x - far.x),
+    square(place.y - near.y),
+    square(place.y - far.y),
+  )
+  (low, high) = (distance_squared(place, near), distance_squared(place, far))
+  distances_keep_order(low, high, F64(settings.reach))
+  taper_falls(low.sqrt() * own.per_reach, high.sqrt() * own.per_reach)
+
+  weight_is_finite(settings.height_scale)
+  weight_is_finite(settings.land_scale)
+  prove not own.unlikeness(place, far).is_nan()
+  unlikeness_grows(place, near, far, own)
+  quotient_falls(
+    taper(high.sqrt() * own.per_reach),
+    taper(low.sqrt() * own.per_reach),
+    own.unlikeness(place, near),
+    own.unlikeness(place, far),
+  )
+}
+
+proof fn nearer_is_less(from: F64, near: F64, far: F64) {
+  require is_between(near, from, far), from.is_finite(), far.is_finite()
+  claim 0.0 <= square(from - near) <= square(from - far)
+
+  prove from - far <= from - near <= 0.0 or 0.0 <= from - near <= from - far
+  prove from - near == 0.0 or (from - near) * (from - near) <= (from - far) * (from - near)
+}
+
+pub proof fn sums_keep_order(a: F64, b: F64, c: F64, d: F64) {
+  require 0.0 <= a <= b, 0.0 <= c <= d
+  claim 0.0 <= a + c <= b + d
+
+  prove a + c <= b + c
+  prove b + c <= b + d
+}
+
+pub proof fn squares_keep_order(a: F64, b: F64) {
+  require 0.0 <= a <= b
+  claim 0.0 <= a * a <= b * b
+
+  prove a == 0.0 or a * a <= b * a
+}
+
+proof fn distances_keep_order(low: F64, high: F64, reach: F64) {
+  require 0.0 <= low <= high < reach * reach, 0.001 <= reach <= 1e12
+  claim 0.0 <= low.sqrt() * (1.0 / reach) <= high.sqrt() * (1.0 / reach) <= 1.000_001
+
+  roots_keep_order(low, high)
+}
+
+proof fn roots_keep_order(a: F64, b: F64) {
+  require 0.0 <= a <= b
+  claim a.sqrt() <= b.sqrt()
+}
+
+proof fn taper_falls(a: F64, b: F64) {
+  require 0.0 <= a <= b <= 1.000_001
+  claim 0.0 <= taper(b) <= taper(a) + 1e-9 and 0.0 <= taper(a) <= 5.1
+
+  if b <= 1.0 {
+    // In exact arithmetic, this is how far it falls.
+    (u, v) = (1.0 - a, 1.0 - b)
+    fall = (b - a) * (
+      a * (4.0 * u * u * u + 3.0 * u * u * v + 2.0 * u * v * v + v * v * v)
+        + b * (u * u * u + 2.0 * u * u * v + 3.0 * u * v * v + 4.0 * v * v * v)
+    )
+    prove fall >= 0.0
+    prove (taper(a) - taper(b) - fall).abs() <= 1e-11
+  } else {
+    prove taper(b) <= 1e-10
+    prove taper(a) >= 0.0
+  }
+}
+
+proof fn weight_is_finite(scale: F32) {
+  require scale >= 1e-6
+  claim 0.0 <= 0.125 / square(F64(scale)) <= 1e13
+
+  prove square(F64(scale)) >= 1e-13
+}
+
+proof fn unlikeness_grows(place: Place, near: Place, far: Place, scales: Scales) {
+  require place.is_finite(),
+    far.is_finite(),
+    near.is_between(place, far),
+    not scales.unlikeness(place, far).is_nan()
+  require 0.0 <= scales.height_weight <= 1e13, 0.0 <= scales.land_weight <= 1e13
+  claim 1.0 <= scales.unlikeness(place, near) <= scales.unlikeness(place, far)
+
+  nearer_is_less(place.height, near.height, far.height)
+  nearer_is_less(place.land_fraction, near.land_fraction, far.land_fraction)
+  (low_rise, high_rise) = (
+    square(place.height - near.height) * scales.height_weight,
+    square(place.height - far.height) * scales.height_weight,
+  )
+  (low_land, high_land) = (
+    square(place.land_fraction - near.land_fraction) * scales.land_weight,
+    square(place.land_fraction - far.land_fraction) * scales.land_weight,
+  )
+  prove 0.0 <= low_rise <= high_rise
+  prove 0.0 <= low_land <= high_land
+  sums_keep_order(1.0 + low_rise, 1.0 + high_rise, low_land, high_land)
+  (low, high) = (1.0 + low_rise + low_land, 1.0 + high_rise + high_land)
+  prove low >= 1.0
+  squares_keep_order(low, high)
+  prove low * low >= 1.0
+  squares_keep_order(low * low, high * high)
+}
+
+proof fn quotient_falls(a: F64, b: F64, small: F64, large: F64) {
+  require 0.0 <= a <= b + 1e-9, 0.0 <= b <= 5.1, 1.0 <= small <= large
+  claim 0.0 <= a / large <= b / small + 1e-8
+
+  if large <= 1e20 {
+    prove a / large <= b / small + 1e-8
+  } else {
+    prove a / large <= 1e-15
+    prove b / small >= 0.0
+  }
+}
