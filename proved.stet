@@ -84,6 +84,11 @@ pub fn run(stations: [Station], forecast: Forecast, settings: Settings) -> Run? 
       }
   }
 
+  // The rule's proof supposes this.
+  tested claim if result is not none and settings.has_ordinary_scales() {
+    are_ordinary(sites_of(stations, forecast, settings), settings)
+  }
+
   var temperatures = copy forecast.temperatures, uncertainties = copy forecast.temperatures
   reports = blend(
     forecast.layout,

@@ -115,6 +115,43 @@ test "the stations' order doesn't matter" (seed: u32) {
   expect scene.blend().has_same_grids(shuffled.blend())
 }
 
+test "nor does it where stations tie, or come by several feeds" (seed: u32) {
+  for plain in [Scene.random_strip(seed), Scene.town_with_hollows(seed)] {
+    scene = plain.with_copies(seed)
+    var shuffled = copy scene, rng = random.new(seed)
+    rng.shuffle(edit shuffled.stations)
+    expect scene.blend().has_same_grids(shuffled.blend())
+  }
+}
+
+// The proof that a rejected station has no influence leaves out copies like these.
+test "the sign of a zero changes nothing" (seed: u32) {
+  plain = Scene.random_strip(seed).with_copies(seed)
+  var signed = copy plain, rng = random.new(seed)
+  for edit station in signed.stations {
+    if rng.chance(0.5) { station.y = -0.0 }
+    if rng.chance(0.5) { station.height = -0.0 }
+    if rng.chance(0.5) and station.x == 0.0 { station.x = -0.0 }
+    if rng.chance(0.5) and station.temperature == 0.0 { station.temperature = -0.0 }
+  }
+
+  expect signed.blend().has_same_grids(plain.blend())
+    and signed.blend().statuses() == plain.blend().statuses()
+  expect_blacklisting_changes_nothing(signed, seed)
+}
+
+// It leaves these out too.
+test "blacklisting changes nothing at absurd scales" (seed: u32) {
+  var scene = Scene.random_strip(seed).with_copies(seed)
+  match seed % 3 {
+    0 => scene.settings.reach = F32.max_value()
+    1 => scene.settings.height_scale = F32.from_bits(1)
+    else => scene.settings.land_scale = F32.from_bits(1)
+  }
+
+  expect_blacklisting_changes_nothing(scene, seed)
+}
+
 // The proved limits on a correction and an uncertainty don't rule out a NaN.
 fn expect_only_missing_cells_are_nan(scene: Scene, blended: Blended) {
   expect blended.temperatures.map(x => x.is_finite()) == scene.temperatures.map(x => x.is_finite())
