@@ -51,6 +51,19 @@ test "a sample leaves out missing cells" {
   expect forecast.sample(0.0, 100.0) is none
 }
 
+test "a NaN in any one grid makes a cell missing" {
+  mild: List<F32> = [1.0, 1.0, 1.0, 1.0]
+  gap: List<F32> = [1.0, F32.nan(), 1.0, 1.0]
+  forecast = match each(0..3) {
+    0 => forecast_of(gap)
+    1 => Forecast { ..forecast_of(mild), heights: gap }
+    else => Forecast { ..forecast_of(mild), land_fractions: gap }
+  }
+
+  expect forecast.cell(1) is none and forecast.cell(0) is not none
+  expect forecast.find_impossible_cell(:celsius) is none
+}
+
 test "a fill value is impossible, and a NaN is only missing" {
   temperatures: List<F32> = [F32.nan(), 4.0, each(F32(-999), F32(9.97e36), F32.infinity()), 0.0]
   expect forecast_of(temperatures).find_impossible_cell(:celsius) == 2

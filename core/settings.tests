@@ -25,3 +25,19 @@ test "a temperature in the other unit is impossible" {
   expect Unit.celsius.is_possible(-51.4) and not Unit.kelvin.is_possible(20.0)
   expect Unit.kelvin.is_possible(221.75) and not Unit.celsius.is_possible(221.75)
 }
+
+test "a possible value may be at either end of its range" {
+  expect Unit.celsius.is_possible(each(F32(-100), F32(70)))
+  expect not Unit.celsius.is_possible(each(F32(-100.01), F32(70.01)))
+  expect is_possible_height(each(F32(-500), F32(9000)))
+  expect not is_possible_height(each(F32(-500.01), F32(9000.01)))
+}
+
+expect is_possible_land_fraction(each(F32(-0.01), F32(1.01)))
+expect not is_possible_land_fraction(each(F32(-0.011), F32(1.011)))
+
+test "a setting may be at either end of its range" {
+  expect Settings { lapse_rate: each(F32(-0.1), F32(0.1)), max_stations: 2 }.find_bad() is none
+  expect Settings { lapse_rate: each(F32(-0.101), F32(0.101)) }.find_bad() == :lapse_rate
+  expect Settings { neighbor_correlation: each(F32(0), F32(1)) }.find_bad() is none
+}

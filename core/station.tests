@@ -41,6 +41,27 @@ test "each bad value has its own reason" {
   expect fault_of(Station { ..good, x: 2000.0 }) == :no_forecast
 }
 
+test "a station with several faults gets the first" {
+  var station = Station { ..good, x: 2000.0 }
+  expect fault_of(station) == :no_forecast
+  station.y = 501.0
+  expect fault_of(station) == :outside_grid
+  station.error = 0.0
+  expect fault_of(station) == :bad_error
+  station.temperature = 71.0
+  expect fault_of(station) == :bad_temperature
+  station.height = 9001.0
+  expect fault_of(station) == :bad_height
+  station.x = F64.nan()
+  expect fault_of(station) == :bad_position
+  expect screened([station, station]).faults == [:bad_position, :bad_position]
+}
+
+test "an error under a thousandth of the forecast's counts as that much" {
+  expect screened([Station { ..good, error: each(F32(1e-30), F32(0.0019)) }]).sites[0].noise == 1e-6
+  expect screened([Station { ..good, error: 0.0021 }]).sites[0].noise > 1e-6
+}
+
 test "of exact copies the first is kept, and one with a larger error comes next" {
   precise = Station { ..good, error: 0.2 }
   result = screened([good, Station { ..good, temperature: 4.5 }, precise, precise])
