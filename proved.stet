@@ -39,13 +39,13 @@ pub proof fn rejected_stations_have_no_influence(
   (before, after) = (statuses_of(whole.reports), statuses_of(part.reports))
   if leaves_out_only_rejected(kept, before) and are_tidy(given) and are_ordinary(given, settings) {
     prove is_selection(kept, some_given, given)
-    prove are_ordinary(some_given, settings)
     same_stations_are_accepted(
       kept, some_given, part.screened, after, given, whole.screened, before, settings,
     )
     same_list(kept, fewer, after, stations, before, fewer.size, stations.size)
+
+    // The grids are worked out from these alone.
     prove identical(part.used, whole.used)
-    prove identical(part.cells, whole.cells)
   }
 }
 

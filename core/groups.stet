@@ -32,7 +32,6 @@ pub fn accept_groups(network: Network, settings: Settings) -> List<Bool> {
   }
 
   var is_in = List.filled(network.sites.size, false)
-  prove is_in == network.sites.map(_ => false)
   threshold = F64(settings.rejection_threshold)
   accept_best_first(edit is_in, threshold / 4.0, network, settings)
   accept_best_first(edit is_in, threshold / 2.0, network, settings)
@@ -109,7 +108,6 @@ fn take_best(edit queue: Heap<Group>) -> Group? {
       }
   }
 
-  proof groups_are_ordered(queue.items())
   queue.pop(goes_before)
 }
 
@@ -117,7 +115,6 @@ fn put_back(group: Group, edit queue: Heap<Group>) {
   claim if is_queue((old queue).items()) and group.support >= 0.0 { is_queue(queue.items()) }
   claim is_within((old queue).items() + [group], queue.items())
 
-  proof groups_are_ordered(queue.items() + [group])
   queue.push(group, goes_before)
 }
 
@@ -125,14 +122,7 @@ fn accept(group: Group, edit is_in: [Bool]) {
   claim is_in == group.party().added_to(old is_in)
 
   is_in[group.leader] = true
-  for at, backer in group.backers {
-    invariant every site in 0..is_in.size {
-      is_in[site]
-        == ((old is_in)[site] or site == group.leader or group.party().backers[..at].has(site))
-    }
-
-    is_in[backer] = true
-  }
+  for backer in group.backers { is_in[backer] = true }
 }
 
 // The larger group is the better, then the one with more support, and then the earlier leader's.

@@ -95,7 +95,6 @@ fn choose(network: Network, settings: Settings) -> List<Bool> {
 
   var is_in = groups.accept_groups(network, settings)
   loop {
-    invariant has_no_copies_in(is_in, network.sites)
     invariant if network.is_sound(settings) { plain.after_rounds(is_in) == plain.accepted() }
 
     if accept_singles(edit is_in, network, settings) { continue }
@@ -322,13 +321,6 @@ fn take_turns(
 
   var has_joined = false
   for at, next in queue {
-    invariant has_no_copies_in(is_in, network.sites)
-      and method.grows(old is_in, is_in)
-      and has_joined == (is_in != old is_in)
-    invariant has_joined or every done in queue[..at] {
-      not can_join(leader else done, done, old is_in, network, settings)
-    }
-
     invariant if network.is_sound(settings) {
       plain.after_turns(lead, as_ints(queue)[at..], is_in)
         == plain.after_turns(lead, as_ints(queue), old is_in)

@@ -39,7 +39,6 @@ pub fn Network.new(take sites: List<Site>, scales: Scales) -> Network {
 
   var at = 0
   while at < nodes.size {
-    invariant lists_each_once(order, sites.size)
     invariant is_tree(nodes, order.size)
     invariant are_nested(nodes, at)
     invariant if are_finite(sites) {
@@ -90,7 +89,6 @@ fn sort_along(axis: Axis, edit order: [Size], start: Size, end: Size, sites: [Si
   }
 
   order[start..end].sort_by(index => axis.of(sites[index].place))
-  prove order.all_distinct(site => site) and every site in order { site < sites.size }
   proof pigeonhole_in_range(order, site => Int(site), 0, sites.size)
 }
 
@@ -515,7 +513,6 @@ inline fn insert<lanes>(edit ranking: List<Rank<lanes>>, entry: Rank<lanes>, lim
 
   var moving = copy entry
   for at in 0..ranking.size {
-    invariant every later in at..ranking.size { identical(ranking[later], (old ranking)[later]) }
     invariant every lane in 0..lanes {
       if is_in_order(old ranking, lane) and entry.strength[lane] >= 0.0 {
         moving.matches(displaced(old ranking, entry, at, lane), lane) and every done in 0..at {

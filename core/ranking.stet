@@ -97,20 +97,6 @@ pub proof fn losers_dont_matter(
   if count <= 0 { return }
   at = count - 1
   losers_dont_matter(xs, many, ys, few, counterpart, limit, at)
-  if at < ys.size {
-    prove every i in 0..at { xs[i] != counterpart[ys[at]] }
-    prove at < xs.size
-      and (xs[at] == counterpart[ys[at]] or outranks(many, xs[at], counterpart[ys[at]]))
-  }
-
-  if at < xs.size {
-    prove every b in 0..few.size {
-      if counterpart[b] == xs[at] and few[b] == many[xs[at]] { at < ys.size and ys[at] == b }
-    } by {
-      prove every i in 0..at { ys[i] != b }
-      prove at < ys.size and (ys[at] == b or outranks(few, ys[at], b))
-    }
-  }
 }
 
 pub proof fn top_is_unique(found: [Int], scores: [F64], limit: Int) {
@@ -119,7 +105,6 @@ pub proof fn top_is_unique(found: [Int], scores: [F64], limit: Int) {
 
   best = top(scores, limit)
   itself = range_list(0, scores.size)
-  prove every x in found { itself[x] == x and is_intact(x, scores, scores, itself) }
   losers_dont_matter(found, scores, best, scores, itself, limit, max(found.size, best.size))
 }
 

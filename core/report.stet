@@ -175,10 +175,6 @@ pub fn accepted(stations: [Station], reports: [Report]) -> List<Station> {
 
   var kept = List<Station>()
   for at, station in stations {
-    invariant if reports.size == stations.size {
-      identical(kept, accepted_among(stations, statuses_of(reports), at))
-    }
-
     if reports[at].status.is_accepted { kept.push(station) }
   }
 

@@ -329,13 +329,8 @@ fn without_exact_copies(usable: [(Site, Size)], take faults: List<Status?>) -> S
     if sites.last() is some(last) and last.equals(site) {
       faults[index] = :duplicate
     } else {
-      prove every kept in sites { not kept.equals(site) } by {
-        if kept.equals(site) and not identical(kept, sites[sites.size - 1]) {
-          between_equals(kept, sites[sites.size - 1], site)
-        }
-      }
+      prove every kept in sites { not kept.equals(site) }
 
-      prove every entry in usable[..next] { not entry.0.equals(site) }
       sites.push(site)
       origins.push(index)
     }

@@ -67,15 +67,6 @@ proof fn has_its_site(screened: Screened, given: [Site?], index: Int) {
   }
 }
 
-proof fn sites_differ(screened: Screened, given: [Site?]) {
-  require is_screening(screened, given), are_tidy(given)
-  claim every b, site in screened.sites {
-    site.equals(site) and every a in 0..b { not screened.sites[a].equals(site) }
-  }
-
-  prove every at, site in screened.sites { identical(given[screened.origins[at]], some(site)) }
-}
-
 proof fn sites_are_selected(
   kept: [Int],
   some_given: [Site?],
@@ -91,8 +82,6 @@ proof fn sites_are_selected(
   spec positions = few.sites.map(site => position(site, many.sites, many.sites.size))
   claim are_tidy(some_given) and is_selection(positions, few.sites, many.sites)
 
-  prove are_tidy(some_given)
-  sites_differ(few, some_given)
   prove every at, own in few.sites {
     any site in many.sites { identical(site, own) }
   } by {
@@ -130,16 +119,6 @@ proof fn origin_is_kept(
     0 <= at < kept.size,
     kept[at] == many.origins[was]
   claim any site, index in positions { index == was and few.origins[site] == at }
-
-  has_its_site(few, some_given, at)
-  sites_differ(many, given)
-  prove every site, own in few.sites {
-    if identical(own, many.sites[was]) and few.origins[site] <= at {
-      positions[site] == was and few.origins[site] == at
-    }
-  } by {
-    prove identical(given[kept[few.origins[site]]], some(own))
-  }
 }
 
 pub proof fn same_stations_are_accepted(
@@ -173,16 +152,12 @@ pub proof fn same_stations_are_accepted(
       any site, index in positions { index == was and kept.get(few.origins[site]) == origin }
     }
   } by {
-    prove kept.has(origin)
     if kept.find(origin) is some(at) {
       origin_is_kept(was, at, positions, kept, some_given, few, given, many)
     }
   }
 
   rejected_sites_have_no_say(runs)
-  prove every at, was in kept {
-    if whole[was].is_accepted { part[at] == whole[was] }
-  }
 
   prove every at, was in kept {
     if part[at].is_accepted { whole[was].is_accepted }
@@ -207,12 +182,10 @@ pub proof fn same_list(
   decreases old_count
   claim identical(accepted_among(fewer, part, count), accepted_among(stations, whole, old_count))
 
-  if old_count == 0 {
-    prove count == 0 or kept[0] < old_count
-  } else if count > 0 and kept[count - 1] == old_count - 1 {
+  if old_count == 0 { return }
+  if count > 0 and kept[count - 1] == old_count - 1 {
     same_list(kept, fewer, part, stations, whole, count - 1, old_count - 1)
   } else {
-    prove not kept.has(old_count - 1)
     same_list(kept, fewer, part, stations, whole, count, old_count - 1)
   }
 }

@@ -76,8 +76,6 @@ proof fn hope_is_renewed(
       and is_party(current, plain.party(queued.leader, is_in, tolerance)) {
     is_hopeful(renewed, is_in, tolerance, plain)
   }
-
-  if current is some(group) { prove identical((rest + [group])[rest.size], group) }
 }
 
 proof fn best_is_accepted(

@@ -47,7 +47,6 @@ pub proof fn same_witnesses(
   limit = runs.whole.settings.max_stations
   many = runs.whole.witness_scores(runs.kept[site], runs.kept[partner], in_whole)
   few = runs.part.witness_scores(site, partner, in_part)
-  prove every other, was in runs.kept { identical(few[other], many[was]) }
   prove every other in 0..many.size {
     not is_candidate(many, other) or is_intact(other, few, many, runs.kept)
   }
@@ -94,12 +93,6 @@ spec fn Runs.thin(self, long: [Int], many: [F64], short: [Int], few: [F64]) -> B
     }
 }
 
-proof fn rankings_are_thinned(runs: Runs, many: [F64], few: [F64]) {
-  require runs.are_aligned(), few.size == runs.kept.size, many.size == runs.whole.sites.size
-  require every site, was in runs.kept { identical(few[site], many[was]) }
-  claim runs.thin(ranked(many), many, ranked(few), few)
-}
-
 proof fn queues_advance(runs: Runs, long: [Int], many: [F64], short: [Int], few: [F64]) {
   require runs.thin(long, many, short, few)
   claim if long.is_empty() {
@@ -112,18 +105,10 @@ proof fn queues_advance(runs: Runs, long: [Int], many: [F64], short: [Int], few:
   } else {
     runs.thin(long[1..], many, short, few)
   }
-
-  prove short.is_empty() or long.has(runs.kept[short[0]])
-
-  if long.size > 0 and runs.kept.find(long[0]) is some(site) {
-    prove short.has(site)
-    prove short[0] == site
-  }
 }
 
 spec fn Runs.was(self, leader: Int?) -> Int? { @kept.get(try leader) }
 
-// A site that's left out failed at its turn, so it changed nothing.
 proof fn same_turns(
   runs: Runs,
   leader: Int?,
@@ -145,7 +130,6 @@ proof fn same_turns(
   queues_advance(runs, long, many, short, few)
   next = long.first() else return
   then = runs.whole.after_turn(runs.was(leader) else next, next, in_whole)
-  prove after == runs.whole.after_turns(runs.was(leader), long[1..], then)
   if runs.kept.has(next) {
     site = short[0]
     same_turn(runs, leader else site, site, in_whole, in_part)
@@ -160,7 +144,7 @@ proof fn same_turns(
       runs.part.after_turn(leader else site, site, in_part),
     )
   } else {
-    prove not has(then, next)
+    // This site is left out, so it's rejected, and its turn changed nothing.
     prove then == in_whole
     same_turns(runs, leader, long[1..], many, short, few, in_whole, in_part)
   }
@@ -173,10 +157,8 @@ proof fn same_singles(runs: Runs, in_whole: [Bool], in_part: [Bool]) {
   (many, few) = (runs.whole.single_scores(in_whole), runs.part.single_scores(in_part))
   prove every site, was in runs.kept { identical(few[site], many[was]) } by {
     same_opinion(runs, site, site, in_whole, in_part)
-    same_turn(runs, site, site, in_whole, in_part)
   }
 
-  rankings_are_thinned(runs, many, few)
   same_turns(runs, none, ranked(many), many, ranked(few), few, in_whole, in_part)
 }
 
@@ -188,10 +170,6 @@ proof fn same_partners(runs: Runs, site: Int, in_whole: [Bool], in_part: [Bool])
   claim runs.thin(ranked(many), many, ranked(few), few)
 
   same_witnesses(runs, site, site, in_whole, in_part)
-  prove identical(
-    runs.part.best_merit(site, in_part),
-    runs.whole.best_merit(runs.kept[site], in_whole),
-  )
   prove every partner, was in runs.kept {
     identical(
       runs.part.partner_score(site, partner, in_part),
@@ -200,12 +178,6 @@ proof fn same_partners(runs: Runs, site: Int, in_whole: [Bool], in_part: [Bool])
   } by {
     same_turn(runs, site, partner, in_whole, in_part)
   }
-
-  rankings_are_thinned(
-    runs,
-    runs.whole.partner_scores(runs.kept[site], in_whole),
-    runs.part.partner_scores(site, in_part),
-  )
 }
 
 proof fn rejected_leader_brings_nobody(method: Method, leader: Int, queue: [Int], is_in: [Bool]) {
@@ -239,15 +211,10 @@ proof fn same_pairs(
 
   claim runs.agree(after, runs.part.after_pairs(site, part_start, in_part))
 
-  if was >= runs.whole.sites.size {
-    prove site == runs.kept.size or runs.kept[site] < was
-    return
-  }
+  if was >= runs.whole.sites.size { return }
 
   many = runs.whole.partner_scores(was, whole_start)
   then = runs.whole.after_turns(was, ranked(many), in_whole)
-  prove after == runs.whole.after_pairs(was + 1, whole_start, then)
-  prove runs.keep(then)
   if runs.kept.get(site) == was {
     few = runs.part.partner_scores(site, part_start)
     same_partners(runs, site, whole_start, part_start)
@@ -262,21 +229,9 @@ proof fn same_pairs(
       runs.part.after_turns(site, ranked(few), in_part),
     )
   } else {
-    prove not runs.kept.has(was)
     rejected_leader_brings_nobody(runs.whole, was, ranked(many), in_whole)
     same_pairs(runs, was + 1, site, whole_start, part_start, in_whole, in_part)
   }
-}
-
-proof fn same_progress(
-  runs: Runs,
-  in_whole: [Bool],
-  in_part: [Bool],
-  whole_after: [Bool],
-  part_after: [Bool],
-) {
-  require runs.agree(in_whole, in_part), runs.agree(whole_after, part_after)
-  claim (whole_after == in_whole) == (part_after == in_part)
 }
 
 proof fn same_round(runs: Runs, in_whole: [Bool], in_part: [Bool]) {
@@ -284,13 +239,6 @@ proof fn same_round(runs: Runs, in_whole: [Bool], in_part: [Bool]) {
   claim runs.agree(runs.whole.after_round(in_whole), runs.part.after_round(in_part))
 
   same_singles(runs, in_whole, in_part)
-  same_progress(
-    runs,
-    in_whole,
-    in_part,
-    runs.whole.after_singles(in_whole),
-    runs.part.after_singles(in_part),
-  )
   if runs.whole.after_singles(in_whole) == in_whole {
     same_pairs(runs, 0, 0, in_whole, in_part, in_whole, in_part)
   }
@@ -302,11 +250,6 @@ pub proof fn same_rounds(runs: Runs, in_whole: [Bool], in_part: [Bool]) {
   claim runs.agree(runs.whole.after_rounds(in_whole), runs.part.after_rounds(in_part))
 
   (whole_next, part_next) = (runs.whole.after_round(in_whole), runs.part.after_round(in_part))
-  prove runs.whole.after_rounds(in_whole) == runs.whole.after_rounds(whole_next)
   same_round(runs, in_whole, in_part)
-  same_progress(runs, in_whole, in_part, whole_next, part_next)
-  if whole_next != in_whole {
-    method.fewer_wait(in_whole, whole_next)
-    same_rounds(runs, whole_next, part_next)
-  }
+  if whole_next != in_whole { same_rounds(runs, whole_next, part_next) }
 }

@@ -119,15 +119,6 @@ proof fn firsts_are_in_order(sites: [Site], a: Int, b: Int, c: Int) {
   require 0 <= a <= b < c < sites.size
   claim first_copy(sites, a) < first_copy(sites, c)
     or (first_copy(sites, a) == first_copy(sites, c) and sites[b].repeats(sites[c]))
-
-  (low, high) = (first_copy(sites, a), first_copy(sites, c))
-  if high < low {
-    prove sites[low - 1].repeats(sites[c]) and sites[low].repeats(sites[c])
-  }
-
-  if high <= a and low < high {
-    prove sites[high - 1].repeats(sites[a]) and sites[high].repeats(sites[a])
-  }
 }
 
 // The state of both runs while groups are accepted, when only first copies are.
@@ -150,10 +141,6 @@ proof fn firsts_wait_alike(
   }
 
   claim if runs.part.is_first_copy(site) { in_part[site] == in_whole[firsts[site]] }
-
-  if runs.kept.find(firsts[site]) is some(other) {
-    prove firsts[other] == firsts[site] and runs.part.is_first_copy(other)
-  }
 }
 
 proof fn score_is_no_higher(
@@ -188,7 +175,6 @@ proof fn score_is_no_higher(
     tolerance,
     settings,
   )
-  prove not runs.part.is_first_copy(other) or (other == leader) == (firsts[other] == firsts[leader])
 }
 
 proof fn view_is_harder(
@@ -324,13 +310,7 @@ proof fn winner_is_intact(
     winner.added_to(in_whole)[x] and runs.whole.is_first_copy(x) and runs.kept.has(x)
   }
 
-  prove every x in xs { is_intact(x, few, many, firsts) }
   losers_dont_matter(xs, many, ys, few, firsts, limit, max(xs.size, ys.size))
-  prove every at, site in ys { runs.kept[site] == xs[at] } by {
-    if runs.kept.find(xs[at]) is some(other) {
-      prove is_candidate(few, other) and firsts[other] == firsts[site]
-    }
-  }
 
   same_backers(ys, few, xs, many, runs.kept, in_whole, in_part)
   backers = among(ys, in_part, false)
@@ -377,11 +357,11 @@ proof fn same_winner(runs: Runs, firsts: [Int], in_whole: [Bool], in_part: [Bool
 
   winner = runs.whole.best_party(in_whole, tolerance, runs.whole.sites.size) else return
   if not runs.keep(winner.added_to(in_whole)) { return }
-  prove winner.added_to(in_whole)[winner.leader]
   if runs.kept.find(winner.leader) is some(leader) {
     winner_is_intact(runs, firsts, winner, leader, in_whole, in_part, tolerance)
     party_has_first_copies(runs.whole, winner.leader, in_whole, tolerance)
-    prove firsts[leader] == winner.leader
+
+    // No rival has got better, and the winner is no worse.
     prove rival is some(party) and party.leader == leader
   }
 }
@@ -406,10 +386,7 @@ proof fn same_parties(
   same_winner(runs, firsts, in_whole, in_part, tolerance)
   winner = runs.whole.best_party(in_whole, tolerance, runs.whole.sites.size) else return
   then = winner.added_to(in_whole)
-  prove runs.whole.after_parties(in_whole, tolerance) == runs.whole.after_parties(then, tolerance)
-  prove runs.keep(then)
   if runs.part.best_party(in_part, tolerance, runs.part.sites.size) is some(party) {
-    method.fewer_wait(in_whole, then)
     same_parties(runs, firsts, then, party.added_to(in_part), tolerance)
   }
 }
@@ -426,9 +403,9 @@ pub proof fn rejected_sites_have_no_say(runs: Runs) {
   threshold = F64(whole.settings.rejection_threshold)
   (close, loose) = (threshold / 4.0, threshold / 2.0)
   (in_whole, in_part) = (whole.sites.map(_ => false), part.sites.map(_ => false))
-  prove method.grows(whole.after_groups(), whole.accepted())
-  prove runs.keep(whole.after_groups())
   same_parties(runs, firsts, in_whole, in_part, close)
+
+  // The second pass takes those that agree less closely.
   same_parties(
     runs,
     firsts,

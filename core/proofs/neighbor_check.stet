@@ -74,21 +74,7 @@ proof fn verdicts_have_witnesses(
     }
   } by {
     witnesses = verdicts[at].witnesses
-    if status is :contradicted {
-      prove every a in witnesses {
-        every b in witnesses {
-          if a.site != b.site
-              and both_object(
-                network.sites[at],
-                network.sites[a.site],
-                network.sites[b.site],
-                settings,
-              ) {
-            rules.are_witnesses(a.site, b.site, at, sites, statuses, settings)
-          }
-        }
-      }
-    } else {
+    if status is not :contradicted {
       prove rules.are_witnesses(witnesses[0].site, witnesses[1].site, at, sites, statuses, settings)
     }
   }

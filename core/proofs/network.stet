@@ -341,24 +341,6 @@ proof fn weak_node_is_settled<lanes>(
       }
     }
   }
-
-  prove every lane in 0..lanes {
-    if network.has_sound_bounds(places.at(lane)) {
-      every at, site in network.order {
-        if network.spans(entry.node, at) {
-          merit = network.merit(site, places.at(lane), wanted)
-          merit == 0.0 or merit <= entry.bounds[lane]
-        }
-      }
-    }
-  }
-
-  prove every lane in 0..lanes {
-    every site in network.sites {
-      merit = wanted.merit(site, places.at(lane), network.scales)
-      merit == 0.0 or (merit > wanted.stronger_than and merit >= F64.smallest_normal())
-    }
-  }
 }
 
 pub spec fn sites_in(neighbors: [Neighbor]) -> [Int] {

@@ -109,11 +109,8 @@ proof fn backers_dont_grow(
         outranks(after.scores, b, newcomer) and judges.has(b) and kept.has(counterpart[b])
       }
     }
-
-    prove are_judges_kept
   } else {
     pigeonhole(backers, site => counterpart.get(site) else -1, old_backers)
-    prove are_judges_kept or backers.size + judges.size >= limit
   }
 }
 
@@ -220,10 +217,6 @@ pub proof fn accepting_weakens(
   now = View { scores: method.group_scores(leader, after, tolerance), is_in: after }
   earlier = View { scores: method.group_scores(leader, before, tolerance), is_in: before }
   itself = range_list(0, method.sites.size)
-  prove every at in 0..method.sites.size {
-    itself[at] == at
-      and if is_candidate(earlier.scores, at) { now.scores[at] == earlier.scores[at] }
-  }
 
   party_is_no_better(leader, now, leader, earlier, itself, method.settings.max_stations)
 }

@@ -25,12 +25,6 @@ proof fn lone_station_is_isolated(
     station = stations[screened.origins[other]]
     identical(site.place.x, station.x) and identical(site.place.y, station.y)
   }
-
-  prove screened.faults[at] is none
-
-  if screened.origins.find(Size(at)) is some(own) {
-    prove not neighbor_check.has_neighbor(network, own)
-  }
 }
 
 pub proof fn accepted_keep_their_sites(
