@@ -1,5 +1,8 @@
 // Which stations are accepted, as README.md describes it. Only claims use this. It has no tree and
 // no queue, and finds each best choice afresh. It shares the library's arithmetic.
+//
+// The check is proved to follow this, and this to give a rejected site no say. So to change the
+// method, change it here too, and mend proofs/leaving_out.stet and proofs/leaving_out_groups.stet.
 
 import ./assessment { Assessment, assess, size_of }
 import ./correlation { Place, Scales }

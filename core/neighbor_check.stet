@@ -3,12 +3,12 @@
 part proofs/neighbor_check
 
 import parallel
-import ./groups
 import ./assessment { Assessment, assess, size_of }
+import ./correlation { Scales }
+import ./groups
 import ./method { Method }
 import ./network { Neighbor, Network, Wanted, found_is_top, sites_in }
 import ./ranking { is_candidate, ranked, top }
-import ./correlation { Scales }
 import ./rules {
   accept_one_copy, both_object, duplicates_have_originals, have_witnesses, is_neighbor,
 }

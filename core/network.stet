@@ -3,7 +3,7 @@
 part proofs/network
 
 import ./correlation { Place, Places, Scales }
-import ./ranking { is_candidate, is_top, top, top_is_unique }
+import ./ranking { is_candidate, top, top_is_unique }
 import ./settings { Settings }
 import ./station { Site }
 

@@ -5,8 +5,8 @@ part proofs/report
 import ./analysis { are_among, are_ordinary }
 import ./correlation { Scales }
 import ./grid { Forecast }
-import ./neighbor_check { Verdict }
 import ./method { Method }
+import ./neighbor_check { Verdict }
 import ./network { Network, bounds_hold }
 import ./rules {
   accept_one_copy, are_witnesses, duplicates_have_originals, have_witnesses, stands_for,

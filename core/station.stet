@@ -275,10 +275,9 @@ pub fn screen(stations: [Station], forecast: Forecast, settings: Settings) -> Sc
 // A copy that states a larger error is left for the neighbor check, which may accept it where it
 // rejects the first.
 fn without_exact_copies(usable: [(Site, Size)], take faults: List<Status?>) -> Screened {
-  proved require usable.all_distinct(entry => entry.1)
+  proved require is_sorted(usable) and usable.all_distinct(entry => entry.1)
   proved require every entry in usable { entry.1 < faults.size and faults[entry.1] is none }
   claim result.faults.size == (old faults).size and result.origins.size == result.sites.size
-  proved require is_sorted(usable)
   claim is_ascending(result.sites)
   claim every at, site in result.sites {
     every entry in usable {

@@ -1,8 +1,8 @@
 // Why the plain method makes the same choices when some of the sites that it rejects are left out.
 // The two runs are followed step by step. Each accepts the same sites as the other.
 
-import ../method { Method, grows, has }
-import ../ranking { is_candidate, is_intact, is_ranked, is_weaker, losers_dont_matter, ranked, top }
+import ../method { Method, has }
+import ../ranking { is_candidate, is_intact, is_ranked, losers_dont_matter, ranked, top }
 
 // `part` has some of the sites of `whole`, and `kept` has the index that each had there.
 pub spec data Runs { whole: Method, part: Method, kept: [Int] }

@@ -2,10 +2,10 @@
 // it loses nobody, and no other party gets better. If a reading's first copy is left out, the next
 // one takes its place, but is no stronger.
 
-import ../correlation { Place, Scales, distance_squared }
+import ../correlation { Place, Scales }
 import ../method { Method, Party, agree, among, has, merit }
 import ../network { noise_weakens }
-import ../ranking { is_candidate, is_intact, is_weaker, losers_dont_matter, top }
+import ../ranking { is_candidate, is_weaker, losers_dont_matter, top }
 import ../settings { Settings }
 import ../station { Site, has_copies_together }
 import ./leaving_out { Runs, same_rounds }

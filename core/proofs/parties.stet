@@ -1,8 +1,8 @@
 // A party gets no better when waiting sites are taken away or weakened, or more are accepted.
 
 import ../correlation { sums_keep_order }
-import ../method { Method, Party, among, grows, has, party_from, support_of }
-import ../ranking { is_candidate, is_ranked, is_top, outranks, top }
+import ../method { Method, among, grows, has, party_from, support_of }
+import ../ranking { is_candidate, is_ranked, outranks, top }
 
 // The scores that one leader gives, and which of those sites are accepted.
 pub spec data View { scores: [F64], is_in: [Bool] }
