@@ -8,13 +8,19 @@
 ## Rules that must always hold
 1. A rejected station has no influence on the grid. Leaving out one, several or all of them gives both
    grids bit for bit, and the same statuses for the accepted ones.
-2. A station is never rejected just for being isolated.
+2. A station is never rejected just for being isolated, which is having fewer than two accepted
+   neighbors on similar terrain.
 3. A cell beyond the reach of every accepted station stays exactly as it was.
 4. Each observation gets exactly one status, with its reason.
-5. No cell is corrected by more than a station departs from the forecast.
+5. No cell is corrected by more than an accepted station that reaches it departs from the forecast.
+   Its uncertainty is from zero to `forecast_error`.
 6. A call that's refused writes nothing.
-7. A station is only contradicted by stations that were accepted, and it takes at least two.
+7. A station is only contradicted by stations that were accepted, and it takes at least two, which
+   both object on the same side.
 8. The stations' order doesn't change the grids.
+9. Every accepted station is used, in each cell that it reaches, unless `max_stations` others tell that
+   cell more.
+10. A station is only a `duplicate` if a copy of it was judged.
 
 ## Other rules
 - Possible values are -100 to 70 °C, heights of -500 to 9,000 m, and land fractions of -0.01 to 1.01.

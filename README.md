@@ -111,24 +111,49 @@ The limits:
 
 ## What's proved
 
-These hold for every call of `blend` that returns:
+These hold for every call of `blend` that returns. They're claims on it in gridblend.stet, apart from
+the first, which is in proved.stet, and the second, which is on `review` in core/report.stet.
 
-- Both grids are worked out from the forecast and the accepted stations alone. That a rejected station
-  doesn't sway which others are accepted is only tested, by leaving out one, several or all of them
-  and comparing every bit.
-- Duplicates aside, the neighbor check only rejects a station that it has checked against two or more
-  neighbors, all of which it accepts. That they're different stations, that two of them object, and
-  copying the check's verdicts to the reports are only tested.
-- A cell's temperature only changes if an accepted station is within reach of it. Working out a cell's
-  position, and that a NaN keeps its bits, are only tested.
-- A station with no other in reach is accepted, if it passes the checks of its own values and its
-  place on the grid. Those checks are only tested, and so is sparing a station whose neighbors are too
-  few or on other terrain.
-- There are exactly as many reports as observations, each with one status. That it's the right one is
-  otherwise only tested.
-- A call that's refused writes nothing. Which calls are refused is only tested.
+- **A rejected station has no influence.** If you leave out any of the rejected stations, the same ones
+  are accepted, with the same statuses, and both grids are the same. This is for ordinary values (see
+  below), and stations of which no two differ only in the sign of a zero.
+- **The accepted stations are those of the groups, singles and pairs above,** for ordinary values.
+  core/method.stet states those steps plainly. It shares the library's formulas for how much one station
+  tells another, whether two agree, and what its neighbors make of one.
+- **A station is only `contradicted` if two different accepted neighbors object to it,** both on the same
+  side, and each by over half the threshold.
+- **An isolated station is spared.** One with fewer than two accepted neighbors on similar terrain is
+  `isolated`, unless it's a duplicate or fails the checks of its own values and its place on the grid.
+- **A `duplicate` has a copy that was judged,** with the same place and departure, and which is accepted
+  or `contradicted`. No reading is accepted twice. That the most precise copy goes first is only tested.
+- **Each observation gets one report.** If it fails one of its own checks, that's its status. Otherwise
+  it's a duplicate, or it's accepted or `contradicted`, and has its own departure.
+- **Both grids are worked out from the accepted stations, and no others.** For ordinary values, none of
+  them is passed over. A cell that's in reach of one is corrected, unless it's missing or the station's
+  weight is too small for a float. Its system has the `max_stations` that tell it the most. The weight
+  that each then gets is only tested.
+- **A cell's temperature only changes if an accepted station is within reach of it.** That a NaN keeps
+  its bits is only tested.
+- **A correction is between zero and the departure of an accepted station that reaches the cell,** as a
+  `float`. **An uncertainty is from zero to `forecast_error`.** Neither proof rules out a NaN. That only
+  a missing cell gets one is tested.
+- **A call is refused just if a check of its settings, layout, sizes or cells fails,** and then it writes
+  nothing.
 
-The arithmetic is only tested: by worked examples, against a plain version on random landscapes, and
-from C at full size against a made-up truth. So are the limit on a correction, and that neither the
-stations' order nor the number of threads changes the grids. Indexes are checked at run time where
-they aren't proved. The default settings haven't been tuned on real observations.
+Values are *ordinary* if `reach` is from 0.001 to 1e12, `height_scale` and `land_scale` are at least
+1e-6, and what's worked out for each usable station and cell is finite, such as a departure or a
+position. That it always is finite is only tested. Leaving out stations is also tested with scales
+outside those ranges, and with signed zeros.
+
+## What's only tested
+
+- The formulas, which the proofs take as they are: a cell's position, a station's departure, the
+  correlation and the local systems. They're tested by worked examples, against a plain version that
+  shares no code with the library and chooses its own stations, and from C at full size against a
+  made-up truth.
+- What the checks of a station's own values and of a call's arguments let through.
+- A report's score and its count of neighbors, and the line between `consistent` and `disputed`.
+- That neither the stations' order nor the number of threads changes the grids.
+- That a call ends, and doesn't panic. Indexes are checked at run time where they aren't proved.
+
+The default settings haven't been tuned on real observations.
