@@ -69,3 +69,16 @@ test "copies of a wrong reading don't vouch for each other" {
 
   expect scene.blend().statuses()[2..] == [:duplicate, :duplicate, :duplicate, :contradicted]
 }
+
+test "a crowd at one position gives its cell the middle of its readings, and loses none" {
+  var scene = Scene.strip(List.filled(121, (5, 0)))
+  for step in 0..121 {
+    scene.stations[step].temperature = F32(1.5 + F64(step) / 40.0)
+  }
+
+  blended = scene.blend()
+
+  // The readings run from 1.5 to 4.5, and the mean of any 20 is 3, give or take 0.2.
+  expect blended.temperatures[5].is_near(3.0, 0.4)
+  expect blended.rejected().is_empty()
+}
