@@ -124,6 +124,43 @@ test "nor does it where stations tie, or come by several feeds" (seed: u32) {
   }
 }
 
+test "turning every temperature around turns the grid around, and changes no status" (seed: u32) {
+  for drawn in [Scene.random(seed), Scene.town_with_hollows(seed), Scene.crowd(seed, 4.0)] {
+    // A reading is possible from -100 to 70, so only these can be turned around.
+    scene = Scene { ..drawn, stations: drawn.stations.filter(s => not s.temperature.abs() > 70.0) }
+    mirrored = Scene {
+      ..scene,
+      temperatures: scene.temperatures.map(x => -x),
+      stations: scene.stations.map(s => Station { ..s, temperature: -s.temperature }),
+      settings: Settings { ..scene.settings, lapse_rate: -scene.settings.lapse_rate },
+    }
+
+    (a, b) = (scene.blend(), mirrored.blend())
+    expect a.statuses() == b.statuses()
+    for cell, temperature in a.temperatures {
+      expect temperature.is_nan() or b.temperatures[cell] == -temperature
+    }
+  }
+}
+
+// Favoring the readings nearest to zero, or to the forecast, would pass the test above.
+test "crowds of sound stations give the truth on average, and are hardly ever rejected" {
+  (truth, forecast) = each((-15.0, -11.0), (-2.0, -6.0), (1.0, 1.0), (20.0, 20.5))
+  var total = 0.0, stations = 0, rejected = 0
+  for seed in 0..40 {
+    var scene = Scene.crowd(u32(seed), truth)
+    scene.temperatures.fill(F32(forecast))
+    blended = scene.blend()
+    total += F64(blended.temperatures[5])
+    stations += scene.stations.size
+    rejected += blended.rejected().size
+  }
+
+  // Each is the mean of 20 readings, so the mean of them all is off by about 0.02.
+  expect (total / 40.0).is_near(truth, 0.07)
+  expect rejected * 1000 <= stations
+}
+
 // The proof that a rejected station has no influence leaves out copies like these.
 test "the sign of a zero changes nothing" (seed: u32) {
   plain = Scene.random_strip(seed).with_copies(seed)

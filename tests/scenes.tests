@@ -166,6 +166,14 @@ pub fn Scene.town_with_hollows(seed: u32) -> Scene {
   scene
 }
 
+// A crowd at one position, as a feed that rounds its positions gives. They're all sound, and their
+// readings are scattered around the truth by their stated error.
+pub fn Scene.crowd(seed: u32, truth: F64) -> Scene {
+  var rng = random.new(seed), scene = Scene.strip(List.filled(30 + rng.below(60), (5, 0)))
+  for edit station in scene.stations { station.temperature = F32(truth + 0.5 * rng.normal()) }
+  scene
+}
+
 pub fn Scene.random(seed: u32) -> Scene {
   var rng = random.new(seed)
   layout = Layout {
