@@ -33,6 +33,8 @@
   `forecast_error` counts as that much.
 - A station with several faults gets the first of them, in the order of the statuses in README.md.
   Duplicates are only looked for among stations with no fault.
+- Where stations with the same position, height and error compete for a place in a system, they're
+  taken by a lot that each reading draws. It favors neither cold nor warm, and is the same in every call.
 - At most one copy of a reading is accepted. The one with the smallest error is tried first, and of
   equal ones the first. If it's contradicted at its turn, one with a larger error may get in, as it
   would if it had come alone. The rest are `duplicate`, except that if none gets in, the first to be

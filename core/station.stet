@@ -2,9 +2,10 @@
 
 part proofs/station
 
+import random
 import ./correlation { Place }
 import ./grid { Forecast }
-import ./settings { Settings, is_possible_height }
+import ./settings { Settings, Unit, is_possible_height }
 
 // One reading. Any values are safe to pass, since a bad one only gets this station rejected.
 pub data Station {
@@ -44,15 +45,19 @@ pub data Site {
   departure: F64,
   // The variance of the reading's error, as a share of the forecast's.
   noise: F64,
+  // Of two sites at one place that tie, the one with the lower lot goes first.
+  lot: Int = 0,
 }
 
 // Whether two sites are copies of one reading, whatever errors they state.
 pub fn Site.repeats(self, other: Site) -> Bool {
-  @place == other.place and @departure == other.departure
+  @place == other.place and @lot == other.lot and @departure == other.departure
 }
 
-fn Site.sort_key(self) -> (F64, F64, F64, F64, F64, F64) {
-  (@place.y, @place.x, @place.height, @place.land_fraction, @departure, @noise)
+// Readings that are all but equal share a lot, and then the one nearer to the forecast goes first.
+fn Site.sort_key(self) -> (F64, F64, F64, F64, Int, F64, F64, F64) {
+  Place { x, y, height, land_fraction } = @place
+  (y, x, height, land_fraction, @lot, @departure.abs(), @departure, @noise)
 }
 
 pub spec fn Site.is_finite(self) -> Bool {
@@ -114,7 +119,17 @@ pub fn site_of(station: Station, forecast: Forecast, settings: Settings) -> Site
     place: Place { x: station.x, y: station.y, height, land_fraction: sample.land_fraction },
     departure: F64(station.temperature) - expected,
     noise: max(relative_error * relative_error, min_noise),
+    lot: lot_of(station.temperature, settings.unit),
   }
+}
+
+// Where more stations share a place than a system holds, those that it takes have to be a fair
+// sample, and not the coldest. A reading always draws the same lot, so the choice owes nothing to
+// the stations' order or the forecast. It's rounded first, as a float in kelvin is coarser.
+fn lot_of(temperature: F32, unit: Unit) -> Int {
+  celsius = F64(temperature) - unit.freezing_point
+  var rng = random.new((1000.0 * celsius.abs()).round().to_int_clamped())
+  rng.below(1 << 32)
 }
 
 // Each station's site, or none if it can't be used.

@@ -14,6 +14,7 @@ data Point {
   land: F64,
   departure: F64 = 0.0,
   error: F64 = 0.0,
+  lot: Int = 0,
   station: Int = 0,
 }
 
@@ -51,6 +52,7 @@ fn point_of(scene: Scene, at: Int) -> Point {
     land += weight * F64(scene.land_fractions[cell])
   }
 
+  var lots = random.new((F64(station.temperature) * 1000.0).round().to_int_clamped().abs())
   Point {
     x: station.x,
     y: station.y,
@@ -58,6 +60,7 @@ fn point_of(scene: Scene, at: Int) -> Point {
     land: land / total,
     departure: F64(station.temperature) - expected / total,
     error: F64(station.error),
+    lot: lots.below(1 << 32),
     station: at,
   }
 }
@@ -77,8 +80,8 @@ fn strength(point: Point, target: Point, settings: Settings) -> F64 {
 }
 
 // Of two that tie, the earlier in this order goes first.
-fn Point.key(self) -> (F64, F64, F64, F64, F64, Int) {
-  (@y, @x, @height, @departure, @error, @station)
+fn Point.key(self) -> (F64, F64, F64, Int, F64, F64, F64, Int) {
+  (@y, @x, @height, @lot, @departure.abs(), @departure, @error, @station)
 }
 
 fn ranked(points: [Point], target: Point, settings: Settings) -> List<Point> {
@@ -328,6 +331,12 @@ test "so are those of a strip with several camps, and with copies" (seed: u32) {
     expect_the_plain_reports(scene)
     expect_the_plain_grid(scene)
   }
+}
+
+test "so are those of a crowd at one position" {
+  scene = Scene.crowd(u32(each(0..5)), 4.0)
+  expect_the_plain_reports(scene)
+  expect_the_plain_grid(scene)
 }
 
 test "so are those of a town with hollows, where stations come in by pairs" (seed: u32) {

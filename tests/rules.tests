@@ -161,6 +161,12 @@ test "crowds of sound stations give the truth on average, and are hardly ever re
   expect rejected * 1000 <= stations
 }
 
+test "a slight change in the forecast doesn't change which of a crowd are heard" (seed: u32) {
+  scene = Scene.crowd(seed, 4.0)
+  warmer = Scene { ..scene, temperatures: scene.temperatures.map(x => x + 0.01) }
+  expect warmer.blend().temperatures[5].is_near(scene.blend().temperatures[5], 0.001)
+}
+
 // The proof that a rejected station has no influence leaves out copies like these.
 test "the sign of a zero changes nothing" (seed: u32) {
   plain = Scene.random_strip(seed).with_copies(seed)
@@ -250,7 +256,8 @@ test "stations that reject each other in a circle have no influence either" {
 }
 
 test "kelvin gives the same answers as Celsius" {
-  celsius = Scene.random(each(u32(1), u32(2), u32(3)))
+  seed = each(u32(1), u32(2), u32(3))
+  celsius = each(Scene.random(seed), Scene.crowd(seed, 4.0))
   kelvin = Scene {
     ..celsius,
     temperatures: celsius.temperatures.map(x => x + 273.15),
