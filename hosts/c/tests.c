@@ -30,10 +30,10 @@ static void test_rejected_stations_have_no_influence(size_t every) {
 }
 
 // Every neighbor ties here, which must not make the check try every pair of them.
-static void test_thousands_of_stations_may_share_a_position(void) {
-  Country country = make_country(20, 20, 3000);
+static void test_thousands_of_stations_may_share_a_position(size_t count, double scatter) {
+  Country country = make_country(20, 20, count);
   for (size_t i = 0; i < country.station_count; i++) {
-    country.stations[i] = (gridblend_Station){.temperature = 3 * normal(), .error = 0.5f};
+    country.stations[i] = (gridblend_Station){.temperature = scatter * normal(), .error = 0.5f};
   }
 
   alarm(60);  // It takes about a second.
@@ -126,7 +126,8 @@ static void test_no_stations_may_be_a_null_pointer(void) {
 int main(void) {
   test_rejected_stations_have_no_influence(1);
   test_rejected_stations_have_no_influence(3);
-  test_thousands_of_stations_may_share_a_position();
+  test_thousands_of_stations_may_share_a_position(3000, 3);
+  test_thousands_of_stations_may_share_a_position(30000, 0.5);
   test_untouched_cells_keep_their_bytes();
   test_a_refused_call_writes_nothing();
   test_no_stations_may_be_a_null_pointer();
