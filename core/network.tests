@@ -86,3 +86,29 @@ test "no site is stronger than the bound of a node that it's in" (seed: u32) {
     }
   }
 }
+
+// A search that looked at every site that ties would make the check quadratic.
+test "a search passes over most of a crowd that ties" (seed: u32) {
+  var rng = random.new(seed), sites = List<Site>()
+  for _ in 0..1 + rng.below(4) {
+    (place, kinds) = (random_place(edit rng), 1 + rng.below(3))
+    for _ in 0..2000 {
+      sites.push(Site { place, departure: 0.0, noise: F64(rng.below(kinds)) + 0.25 })
+    }
+  }
+
+  network = Network.new(sites, Scales.of(Settings {}))
+  wanted = Wanted { limit: 1 + rng.below(20) }
+  places: List<Place?> = [sites[0].place, random_place(edit rng), none]
+  var looked_at = 0
+  found = network.strongest<8>(places, wanted, site => {
+    looked_at += 1
+    site % 5 != 0
+  })
+
+  expect looked_at < sites.size / 4
+  for lane, slot in places {
+    plain = slot.map(place => plain_strongest(sites, network.scales, place, wanted)) else []
+    expect found[lane].map(neighbor => neighbor.site) == plain
+  }
+}
