@@ -27,7 +27,15 @@ pub type Network {
 
 // The sites in `order[start..end]` lie between the corners `low` and `high`. Unless the node is a
 // leaf, its two halves are at `children` and just after it.
-data Node { start: Size, end: Size, low: Place, high: Place, least_noise: F64, children: Size? }
+data Node {
+  start: Size,
+  end: Size,
+  low: Place,
+  high: Place,
+  least_noise: F64,
+  earliest_site: Size,
+  children: Size? = none,
+}
 
 const leaf_size = 8
 
@@ -98,12 +106,13 @@ fn Node.around(sites: [Site], order: [Size], start: Size, end: Size) -> Node {
 
   first = sites[order[start]]
   var low = first.place, high = first.place, least_noise = first.noise
+  var earliest_site = order[start]
   for at in start..end {
     invariant if are_finite(sites) {
       low.is_finite()
         and high.is_finite()
         and least_noise >= 0.0
-        and Node { start, end: Size(at), low, high, least_noise, children: none }.holds_its_sites(
+        and Node { start, end: Size(at), low, high, least_noise, earliest_site }.holds_its_sites(
           sites, order,
         )
     }
@@ -112,9 +121,10 @@ fn Node.around(sites: [Site], order: [Size], start: Size, end: Size) -> Node {
     low = combine(low, sites[index].place, (a, b) => min(a, b))
     high = combine(high, sites[index].place, (a, b) => max(a, b))
     least_noise = min(least_noise, sites[index].noise)
+    earliest_site = min(earliest_site, index)
   }
 
-  Node { start, end, low, high, least_noise, children: none }
+  Node { start, end, low, high, least_noise, earliest_site }
 }
 
 fn combine(a: Place, b: Place, choose: fn(F64, F64) -> F64) -> Place {
@@ -228,14 +238,15 @@ pub spec fn are_finite(sites: [Site]) -> Bool {
   every site in sites { site.is_finite() }
 }
 
-// Whether no site is stronger at this place than the bound of a node that it's in. `bounds_hold`
-// shows that it's so unless a value or a setting is absurd.
+// Whether no site is stronger at this place than the bound of a node that it's in, or comes before
+// the node's earliest. `bounds_hold` shows that it's so unless a value or a setting is absurd.
 pub spec fn Network.has_sound_bounds(self, place: Place) -> Bool {
   every node in @nodes {
     every at in node.start..node.end {
       site = @sites[@order[at]]
       strength = strength_of(@scales.correlation(place, site.place), site.noise)
-      if strength >= F64.smallest_normal() { strength <= node.bound(place, @scales) } else { true }
+      node.earliest_site <= @order[at]
+        and (not strength >= F64.smallest_normal() or strength <= node.bound(place, @scales))
     }
   }
 }
@@ -365,18 +376,20 @@ simd fn Network.search<lanes>(
       }
     }
 
-    if not any_meets(next.bounds, needed) {
+    node = @nodes[next.node]
+    if not any_meets(next.bounds, needed)
+        or loses_every_tie(next.bounds, node.earliest_site, needed, ranking, wanted) {
       proof weak_node_is_settled(self, next, needed, ranking, places, wanted)
       continue
     }
 
-    node = @nodes[next.node]
     if node.children is some(first) {
-      // The more promising half is searched first, so that the other can often be passed over.
+      // The more promising half is searched first, so that the other can often be passed over. If
+      // they tie, that's the first, as it has the earlier sites.
       (a, b) = (@pending(first, places), @pending(first + 1, places))
       pending.push(a)
       pending.push(b)
-      if total(a.bounds) > total(b.bounds) { pending.swap(pending.size - 2, pending.size - 1) }
+      if total(a.bounds) >= total(b.bounds) { pending.swap(pending.size - 2, pending.size - 1) }
       continue
     }
 
@@ -384,6 +397,31 @@ simd fn Network.search<lanes>(
   }
 
   ranking
+}
+
+// Whether a node's sites can at best tie with the weakest in a full ranking, and all come after it.
+// Without this, a search would look at every one of a crowd at one place.
+inline fn loses_every_tie<lanes>(
+  bounds: [F64; lanes],
+  earliest_site: Size,
+  needed: [F64; lanes],
+  ranking: [Rank<lanes>],
+  wanted: Wanted,
+) -> Bool {
+  claim if result {
+    every lane in 0..lanes {
+      is_of_no_use(bounds[lane], earliest_site, needed, ranking, lane, wanted)
+    }
+  }
+
+  if ranking.size != wanted.limit { return false }
+  weakest = ranking[ranking.size - 1]
+  for lane in 0..lanes {
+    is_beaten = bounds[lane] <= weakest.strength[lane] and weakest.site[lane] < earliest_site
+    if bounds[lane] >= needed[lane] and not is_beaten { return false }
+  }
+
+  true
 }
 
 // Ranks those of a leaf's sites that are strong enough in some lane.
@@ -473,8 +511,9 @@ inline fn Network.pending<lanes>(self, at: Size, places: Places<lanes>) -> Pendi
 inline fn Node.bound(self, place: Place, scales: Scales) -> F64 {
   nearest = @nearest_to(place)
 
-  // The margin is for rounding.
-  strength = strength_of(scales.correlation(place, nearest) + 1e-8, @least_noise)
+  // The margin is for rounding. Sites at one place need none, and it would hide that they tie.
+  margin = if @low == @high { 0.0 } else { 1e-8 }
+  strength = strength_of(scales.correlation(place, nearest) + margin, @least_noise)
   if scales.reaches(place, nearest) { strength } else { 0.0 }
 }
 

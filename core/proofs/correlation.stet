@@ -52,6 +52,23 @@ pub proof fn nearer_correlates_more(place: Place, near: Place, far: Place, setti
   )
 }
 
+// They may still differ in the sign of a zero.
+pub proof fn equal_places_correlate_alike(place: Place, a: Place, b: Place, scales: Scales) {
+  require a == b
+  claim scales.reaches(place, a) == scales.reaches(place, b)
+  claim identical(scales.correlation(place, a), scales.correlation(place, b))
+
+  equals_are_as_far(place.x, a.x, b.x)
+  equals_are_as_far(place.y, a.y, b.y)
+  equals_are_as_far(place.height, a.height, b.height)
+  equals_are_as_far(place.land_fraction, a.land_fraction, b.land_fraction)
+}
+
+proof fn equals_are_as_far(from: F64, a: F64, b: F64) {
+  require a == b
+  claim identical(square(from - a), square(from - b))
+}
+
 proof fn nearer_is_less(from: F64, near: F64, far: F64) {
   require is_between(near, from, far), from.is_finite(), far.is_finite()
   claim 0.0 <= square(from - near) <= square(from - far)

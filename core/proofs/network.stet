@@ -320,6 +320,23 @@ proof fn entry_has_a_position<lanes>(
   }
 }
 
+// Whether a lane would have no use for a site that's no stronger and no earlier than this.
+spec fn is_of_no_use<lanes>(
+  strength: F64,
+  site: Int,
+  needed: [F64; lanes],
+  ranking: [Rank<lanes>],
+  lane: Int,
+  wanted: Wanted,
+) -> Bool {
+  require 0 <= lane < lanes
+
+  not strength >= needed[lane]
+    or (ranking.size == wanted.limit
+      and strength <= ranking[ranking.size - 1].strength[lane]
+      and ranking[ranking.size - 1].site[lane] < site)
+}
+
 proof fn weak_node_is_settled<lanes>(
   network: Network,
   entry: Pending<lanes>,
@@ -331,7 +348,14 @@ proof fn weak_node_is_settled<lanes>(
   require entry.node < network.nodes.size, is_needed(needed, ranking, wanted)
   require every lane in 0..lanes {
     identical(entry.bounds[lane], network.nodes[entry.node].bound(places.at(lane), network.scales))
-      and not entry.bounds[lane] >= needed[lane]
+      and is_of_no_use(
+        entry.bounds[lane],
+        network.nodes[entry.node].earliest_site,
+        needed,
+        ranking,
+        lane,
+        wanted,
+      )
   }
 
   claim every lane in 0..lanes {
@@ -382,7 +406,7 @@ spec fn Node.holds(self, site: Site) -> Bool {
 
 spec fn Node.holds_its_sites(self, sites: [Site], order: [Size]) -> Bool {
   every at in @start..@end {
-    at < order.size and order[at] < sites.size and @holds(sites[order[at]])
+    at < order.size and @earliest_site <= order[at] < sites.size and @holds(sites[order[at]])
   }
 }
 
@@ -421,6 +445,12 @@ proof fn bound_holds(node: Node, site: Site, place: Place, settings: Settings) {
   claim strength <= node.bound(place, Scales.of(settings))
 
   (scales, nearest) = (Scales.of(settings), node.nearest_to(place))
+  if node.low == node.high {
+    correlation.equal_places_correlate_alike(place, nearest, site.place, scales)
+    noise_weakens(scales.correlation(place, nearest) + 0.0, node.least_noise, site.noise)
+    return
+  }
+
   correlation.nearer_correlates_more(place, nearest, site.place, settings)
   correlation_strengthens(
     scales.correlation(place, site.place),
