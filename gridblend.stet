@@ -3,7 +3,9 @@
 import ./core/analysis { Outcome, analyze, are_modest, are_ordinary, is_in_range, use_all }
 import ./core/grid { Forecast, Layout }
 import ./core/report { Report, accepted, accepted_sites, reports_the_sites, review, statuses_of }
-import ./core/rules { accept_one_copy, duplicates_have_originals, have_witnesses }
+import ./core/rules {
+  accept_no_reading_twice, accept_one_copy, duplicates_have_originals, have_witnesses,
+}
 import ./core/settings { BadSetting, Settings }
 import ./core/station { Station, Status, is_alone, site_of, sites_of }
 
@@ -69,6 +71,11 @@ export fn blend(
       and accept_one_copy(sites, statuses_of(result))
   }
 
+  // Copies are known by what the caller gave, whatever errors they state.
+  claim if succeeds and are_ordinary(sites, settings) {
+    accept_no_reading_twice(stations, statuses_of(result))
+  }
+
   // The grids are worked out from the accepted stations alone.
   claim if succeeds and analyze(before, accepted(stations, result), settings) returns cells {
     every cell in 0..temperatures.size {
@@ -130,6 +137,7 @@ export fn blend(
   kept = accepted(stations, reports)
   outcomes = analyze(forecast, kept, settings)
 
+  proof report.copies_are_the_callers(stations, statuses_of(reports), before, settings)
   spec used = accepted_sites(sites, reports)
   proof report.accepted_keep_their_sites(stations, reports, kept, before, settings)
   proof analysis.same_sites_will_do(

@@ -9,7 +9,8 @@ import ./method { Method }
 import ./neighbor_check { Verdict }
 import ./network { Network, bounds_hold }
 import ./rules {
-  accept_one_copy, are_witnesses, duplicates_have_originals, have_witnesses, stands_for,
+  accept_no_reading_twice, accept_one_copy, are_witnesses, duplicates_have_originals,
+  have_witnesses, stands_for,
 }
 import ./settings { Settings }
 import ./station {

@@ -3,7 +3,7 @@
 
 import ./correlation { Scales }
 import ./settings { Settings }
-import ./station { Site, Status }
+import ./station { Site, Station, Status }
 
 // Whether `other` is in reach of `own`, and on terrain that's like enough to check it.
 pub spec fn is_neighbor(own: Site, other: Site, settings: Settings) -> Bool {
@@ -103,6 +103,19 @@ pub spec fn accept_one_copy(sites: [Site?], statuses: [Status]) -> Bool {
       if a != b and statuses[a].is_accepted and statuses[b].is_accepted {
         sites[a] is some(first) and sites[b] is some(second) and not first.repeats(second)
       }
+    }
+  }
+}
+
+// The same, in terms of what the caller gave.
+pub spec fn accept_no_reading_twice(stations: [Station], statuses: [Status]) -> Bool {
+  opaque
+
+  stations.size == statuses.size and every b in 0..stations.size {
+    every a in 0..b {
+      not (statuses[a].is_accepted
+        and statuses[b].is_accepted
+        and stations[a].is_same_reading(stations[b]))
     }
   }
 }

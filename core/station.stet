@@ -71,6 +71,10 @@ pub spec fn Station.reaches(self, x: F64, y: F64, settings: Settings) -> Bool {
   (x - @x) * (x - @x) + (y - @y) * (y - @y) < F64(settings.reach) * F64(settings.reach)
 }
 
+pub spec fn Station.is_same_reading(self, other: Station) -> Bool {
+  identical((@x, @y, @height, @temperature), (other.x, other.y, other.height, other.temperature))
+}
+
 // Whether no other station is within reach of this one, or at its position.
 pub spec fn is_alone(stations: [Station], at: Int, settings: Settings) -> Bool {
   require 0 <= at < stations.size

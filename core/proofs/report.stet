@@ -110,3 +110,29 @@ proof fn copies_are_reported(
     }
   }
 }
+
+pub proof fn copies_are_the_callers(
+  stations: [Station],
+  statuses: [Status],
+  forecast: Forecast,
+  settings: Settings,
+) {
+  spec given = sites_of(stations, forecast, settings)
+
+  require accept_one_copy(given, statuses)
+
+  claim if are_ordinary(given, settings) { accept_no_reading_twice(stations, statuses) }
+
+  prove every b in 0..stations.size {
+    every a in 0..b {
+      if stations[a].is_same_reading(stations[b])
+          and given[a] is some(first)
+          and given[b] is some(second)
+          and first.is_finite() {
+        first.repeats(second)
+      }
+    }
+  } by {
+    station.same_readings_repeat(stations[a], stations[b], forecast, settings)
+  }
+}

@@ -20,3 +20,13 @@ proof fn sorting_brings_copies_together(sites: [Site]) {
 pub proof fn only_equals_tie(a: Site, b: Site) {
   claim if a.may_precede(b) and b.may_precede(a) and a.equals(a) { a.equals(b) }
 }
+
+// A station's stated error has no part in whether its site is a copy.
+pub proof fn same_readings_repeat(a: Station, b: Station, forecast: Forecast, settings: Settings) {
+  claim if a.is_same_reading(b)
+      and site_if_usable(a, forecast, settings) is some(first)
+      and site_if_usable(b, forecast, settings) is some(second)
+      and first.is_finite() {
+    first.repeats(second)
+  }
+}
