@@ -75,6 +75,8 @@ int main(void) {
    correction is kept between zero and their departures, so a steep local slope isn't extrapolated.
    Its uncertainty is that system's standard deviation, or `forecast_error` if no station reaches it.
 
+Stations at one place that tell a cell, or a neighbor, equally much are chosen by a fixed lot.
+
 ## Which stations are accepted
 
 Every station starts out waiting, and one that's accepted stays accepted.
@@ -98,21 +100,25 @@ The limits:
 - A station that came in with a group, or before its neighbors, is kept even if the accepted stations
   end up contradicting it. It's then `disputed`, and it does move the grid. That's common along the
   edge of a cold pool, and it can happen where some other choice would have suited every station.
-- A reading that's only a few degrees off can come in with a distant station's group, however small
-  its stated error. With errors of 0.1, about one in seven faults of 1 to 3 degrees is kept.
+- A wrong reading, however far off, can come in with one distant station that agrees with it and has
+  few other neighbors. Neither station's stated error matters to that.
+- Small faults often get in. On the made-up country with errors of 0.1, nearly half of those of 1 to 3
+  degrees are kept.
 - Stations that are wrong in the same way can win by numbers. A few that are right, but are close to
   more that disagree with them on the same terrain, can lose.
 - A lone station is believed, and two that only disagree with each other are both kept. Of three that
   all disagree, the one furthest from the forecast may be rejected.
 - If a reading comes twice with different errors, and the more precise copy is contradicted at its
   turn, the other may be accepted.
+- Only exact copies are duplicates, so a station that two feeds place a meter apart vouches for itself.
+  And stations whose positions and readings are rounded to the same values count as one.
 - The promise is for the same readings, forecast and settings. Leaving out an accepted station, even a
   `disputed` one, can change which others are accepted.
 
 ## What's proved
 
-These hold for every call of `blend` that returns. They're claims on it in gridblend.stet, apart from
-the first, which is in proved.stet, and the second, which is on `review` in core/report.stet.
+These hold for every call of `blend` that returns. Most are claims on it in gridblend.stet. The first is
+in proved.stet, and the second is on `review` in core/report.stet.
 
 - **A rejected station has no influence.** If you leave out any of the rejected stations, the same ones
   are accepted, with the same statuses, and both grids are the same. This is for ordinary values (see
@@ -125,7 +131,8 @@ the first, which is in proved.stet, and the second, which is on `review` in core
 - **An isolated station is spared.** One with fewer than two accepted neighbors on similar terrain is
   `isolated`, unless it's a duplicate or fails the checks of its own values and its place on the grid.
 - **A `duplicate` has a copy that was judged,** with the same place and departure, and which is accepted
-  or `contradicted`. No reading is accepted twice. That the most precise copy goes first is only tested.
+  or `contradicted`. For ordinary values, no two accepted stations have the same position, height and
+  reading. That the most precise copy goes first is only tested.
 - **Each observation gets one report.** If it fails one of its own checks, that's its status. Otherwise
   it's a duplicate, or it's accepted or `contradicted`, and has its own departure.
 - **Both grids are worked out from the accepted stations, and no others.** For ordinary values, none of
@@ -151,6 +158,9 @@ outside those ranges, and with signed zeros.
   correlation and the local systems. They're tested by worked examples, against a plain version that
   shares no code with the library and chooses its own stations, and from C at full size against a
   made-up truth.
+- That a wrong reading is rejected. The proofs limit when a station may be, and would still hold if
+  the formulas never found fault with one.
+- That the stations heard from a crowd at one position are a fair sample, and are found quickly.
 - What the checks of a station's own values and of a call's arguments let through.
 - A report's score and its count of neighbors, and the line between `consistent` and `disputed`.
 - That neither the stations' order nor the number of threads changes the grids.

@@ -256,8 +256,8 @@ fn partners_of(site: Size, is_in: [Bool], network: Network, settings: Settings) 
 }
 
 // Returns the sites that agree with this one, and say more about its place than any accepted one
-// does. There's no limit, or one that's rejected could crowd out another. But there are few, since
-// many would have made a group.
+// does. There's no limit, or one that's rejected could crowd out another. But apart from copies
+// there are few, since many would have made a group.
 fn suitors_of(site: Size, is_in: [Bool], network: Network, settings: Settings) -> List<Neighbor> {
   spec plain = Method { sites: network.sites, settings }
   proved require site < is_in.size == network.sites.size

@@ -36,7 +36,7 @@ static void test_thousands_of_stations_may_share_a_position(size_t count, double
     country.stations[i] = (gridblend_Station){.temperature = scatter * normal(), .error = 0.5f};
   }
 
-  alarm(60);  // It takes about a second.
+  alarm(60);  // It takes under a second.
   Blended blended = blend(&country);
   alarm(0);
   free_blended(&blended);
