@@ -58,6 +58,7 @@ pub proof fn equal_places_correlate_alike(place: Place, a: Place, b: Place, scal
   claim scales.reaches(place, a) == scales.reaches(place, b)
   claim identical(scales.correlation(place, a), scales.correlation(place, b))
 
+  // A correlation only sees each axis through the square of a difference.
   equals_are_as_far(place.x, a.x, b.x)
   equals_are_as_far(place.y, a.y, b.y)
   equals_are_as_far(place.height, a.height, b.height)
@@ -114,7 +115,7 @@ proof fn taper_falls(a: F64, b: F64) {
       a * (4.0 * u * u * u + 3.0 * u * u * v + 2.0 * u * v * v + v * v * v)
         + b * (u * u * u + 2.0 * u * u * v + 3.0 * u * v * v + 4.0 * v * v * v)
     )
-    prove fall >= 0.0
+    prove fall >= 0.0  // None of its terms is negative.
 
     // Rounding changes that by far less than the margin.
     prove (taper(a) - taper(b) - fall).abs() <= 1e-11
