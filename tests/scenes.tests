@@ -70,21 +70,21 @@ pub fn Scene.center(self, cell: Int) -> (F64, F64) {
   (x, y)
 }
 
-// A flat row of 21 cells, 1 km apart, with a forecast of zero. Each station is a kilometer and a
+// A flat row of cells, 1 km apart, with a forecast of zero. Each station is a kilometer and a
 // reading.
-pub fn Scene.strip(readings: [(Int, Int)]) -> Scene {
+pub fn Scene.strip(readings: [(Int, Int)], cells: Size = 21) -> Scene {
   Scene {
     layout: Layout {
-      columns: 21,
+      columns: cells,
       rows: 1,
       first_x: 0.0,
       first_y: 0.0,
       step_x: 1000.0,
       step_y: 1000.0,
     },
-    temperatures: List.filled(21, F32(0)),
-    heights: List.filled(21, F32(0)),
-    land_fractions: List.filled(21, F32(1)),
+    temperatures: List.filled(cells, F32(0)),
+    heights: List.filled(cells, F32(0)),
+    land_fractions: List.filled(cells, F32(1)),
     stations: readings.map(((km, reading)) => {
       Station { x: F64(km) * 1000.0, y: 0.0, height: 0.0, temperature: F32(reading), error: 0.5 }
     }),

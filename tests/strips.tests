@@ -1,6 +1,6 @@
 // Worked cases, each with a few stations along a flat strip.
 
-import ../core/station { Station }
+import ../core/station { Station, Status }
 import ./scenes { Scene }
 
 test "three cold stations aren't thrown out on the word of two" {
@@ -81,4 +81,57 @@ test "a crowd at one position gives its cell the middle of its readings, and los
   // The readings run from 1.5 to 4.5, and the mean of any 20 is 3, give or take 0.2.
   expect blended.temperatures[5].is_near(3.0, 0.4)
   expect blended.rejected().is_empty()
+}
+
+// Six stations at 0 to 5 km that read 0, and then these.
+fn town_and(readings: [(Int, Int)]) -> Scene {
+  Scene.strip(List.filled_by(6, km => (km, 0)) + readings, cells: 41)
+}
+
+const sound_town = List.filled(6, Status.consistent)
+
+test "a distant station doesn't let in a reading that the town contradicts" {
+  blended = town_and([(8, 20), (27, 20)]).blend()
+  expect blended.statuses() == sound_town + [:contradicted, :isolated]
+  expect blended.temperatures[8].is_near(2.69, 0.01) and blended.uncertainties[8].is_near(0.5, 0.01)
+  expect blended.temperatures[27].is_near(18.55, 0.01)
+  expect blended.has_same_grids(town_and([(27, 20)]).blend())
+}
+
+test "nor does one that says it knows nothing" {
+  var scene = town_and([(8, 20), (27, 20)])
+  scene.stations[7].error = 100.0
+  blended = scene.blend()
+  expect blended.statuses() == sound_town + [:contradicted, :isolated]
+  expect blended.temperatures[8].is_near(0.0, 0.01) and blended.uncertainties[8].is_near(0.56, 0.01)
+}
+
+test "two distant stations don't let in a reading that's too cold" {
+  blended = town_and([(8, -20), (26, -20), (27, -20)]).blend()
+  expect blended.rejected() == [6]
+  expect blended.temperatures[8].is_near(-2.91, 0.01)
+  expect blended.temperatures[27].is_near(-19.4, 0.01)
+}
+
+test "three distant stations don't let in one that's too warm" {
+  blended = town_and([(8, 20), (25, 20), (26, 20), (27, 20)]).blend()
+  expect blended.rejected() == [6] and blended.temperatures[8].is_near(3.11, 0.01)
+}
+
+test "two stations in a hollow beside the town bear each other out" {
+  blended = town_and([(13, -10), (14, -10)]).blend()
+  expect blended.statuses() == sound_town + [:consistent, :consistent]
+  expect blended.temperatures[14].is_near(-9.3, 0.01)
+}
+
+test "so do three that are nearer to it" {
+  blended = town_and([(10, -8), (11, -8), (12, -8)]).blend()
+  expect blended.rejected().is_empty() and blended.statuses()[5] == :disputed
+  expect blended.temperatures[11].is_near(-7.12, 0.01)
+}
+
+test "with no town, two distant stations that agree are both believed" {
+  blended = Scene.strip([(8, 20), (27, 20)], cells: 41).blend()
+  expect blended.statuses() == [:isolated, :isolated]
+  expect blended.temperatures[8].is_near(19.2, 0.01)
 }
