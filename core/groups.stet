@@ -5,9 +5,10 @@ part proofs/groups
 import parallel
 import ./correlation { Scales }
 import ./method { Method, Party }
-import ./network { Neighbor, Network, Wanted, found_is_top, sites_in }
+import ./network { Neighbor, Network, Wanted, are_finite, found_is_top, sites_in }
 import ./proofs/parties
 import ./ranking { top }
+import ./rules { is_weaker }
 import ./settings { Settings }
 import ./station { Site }
 
@@ -47,6 +48,16 @@ fn accept_best_first(edit is_in: [Bool], tolerance: F64, network: Network, setti
   proved require is_in.size == network.sites.size
   claim if are_first_copies(old is_in, network) { are_first_copies(is_in, network) }
   claim if network.is_sound(settings) { is_in == plain.after_parties(old is_in, tolerance) }
+
+  // No reading leads or backs a group on the word of a weaker station.
+  spec is_ordinary =
+    network.is_sound(settings) and are_finite(network.sites) and settings.find_bad() is none
+  claim before accept(group, accepted) {
+    not is_ordinary or every backer in group.backers {
+      not is_weaker(backer, group.leader, network.sites, accepted, settings)
+        and not is_weaker(group.leader, backer, network.sites, accepted, settings)
+    }
+  }
 
   var queue = queue_of(is_in, tolerance, network, settings)
   loop {

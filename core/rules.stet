@@ -2,6 +2,7 @@
 // Only claims use these. `sites` has none for a station that can't be used.
 
 import ./correlation { Scales }
+import ./method { has, merit }
 import ./settings { Settings }
 import ./station { Site, Station, Status }
 
@@ -28,6 +29,33 @@ pub spec fn both_object(own: Site, a: Site, b: Site, settings: Settings) -> Bool
   half = F64(settings.rejection_threshold) / 2.0
   (gap(own, a, settings) > half and gap(own, b, settings) > half)
     or (-gap(own, a, settings) > half and -gap(own, b, settings) > half)
+}
+
+// Whether two accepted neighbors object to the site at `at`, on the same side, and each tells it
+// more than the one at `fellow` does. Here every site can be used.
+pub spec fn is_weaker(
+  fellow: Int,
+  at: Int,
+  sites: [Site],
+  is_in: [Bool],
+  settings: Settings,
+) -> Bool {
+  opaque
+
+  0 <= fellow < sites.size and 0 <= at < sites.size and any b in 0..sites.size {
+    any a in 0..b {
+      has(is_in, a)
+        and has(is_in, b)
+        and both_object(sites[at], sites[a], sites[b], settings)
+        and tells_more(sites[a], sites[fellow], sites[at], settings)
+        and tells_more(sites[b], sites[fellow], sites[at], settings)
+    }
+  }
+}
+
+// One that isn't a neighbor of `own` has no merit, and tells it nothing.
+pub spec fn tells_more(one: Site, other: Site, own: Site, settings: Settings) -> Bool {
+  merit(own, one, settings) > 0.0 and not merit(own, other, settings) >= merit(own, one, settings)
 }
 
 // Whether the stations at `a` and `b` are two accepted neighbors of the one at `at`, and object to

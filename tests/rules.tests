@@ -57,6 +57,13 @@ test "blacklisting changes nothing when readings come by several feeds" (seed: u
   }
 }
 
+test "weaker stations don't let in a reading that a town contradicts" (seed: u32) {
+  scene = Scene.town_with_wrong_reading(seed)
+  blended = scene.blend()
+  expect blended.reports[0].status == :contradicted
+  scene.expect_no_change_without([0], blended)
+}
+
 test "a reading is accepted at most once" (seed: u32) {
   for plain in [Scene.random_strip(seed), Scene.random(seed)] {
     scene = plain.with_copies(seed)

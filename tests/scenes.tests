@@ -166,6 +166,40 @@ pub fn Scene.town_with_hollows(seed: u32) -> Scene {
   scene
 }
 
+// A town with one wrong reading beside it, which is the first station. Others agree with that
+// reading, but are further from it than the whole town, or state a huge error. The town makes the
+// best group, since it's the larger camp, or fills a system and is the closer.
+pub fn Scene.town_with_wrong_reading(seed: u32) -> Scene {
+  var rng = random.new(seed), scene = Scene.strip([], cells: 41)
+  scene.layout.step_y = 60_000.0
+  wrong = (if rng.chance(0.5) { 1.0 } else { -1.0 }) * (15.0 + 15.0 * rng.float())
+  scene.add(6e3 + 2e3 * rng.float(), 0.0, wrong, 0.1 + 0.7 * rng.float())
+
+  town = 4 + rng.below(24)
+  for _ in 0..town {
+    (x, y) = (3e3 + 2e3 * rng.float(), 2e3 * rng.float() - 1e3)
+    scene.add(x, y, 0.4 * rng.float(), 0.2 + 0.3 * rng.float())
+  }
+
+  for _ in 0..1 + rng.below(if town > scene.settings.max_stations { 40 } else { town - 2 }) {
+    (km, error) = if rng.chance(0.8) {
+      (12.0 + 9.0 * rng.float(), 0.5)
+    } else {
+      (21.0 * rng.float(), 100.0)
+    }
+
+    angle = rng.float() - 0.5
+    (x, y) = (scene.stations[0].x + 1e3 * km * angle.cos(), 1e3 * km * angle.sin())
+    scene.add(x, y, wrong + rng.float(), error)
+  }
+
+  scene
+}
+
+fn Scene.add(edit self, x: F64, y: F64, temperature: F64, error: F64) {
+  @stations.push(Station { x, y, height: 0.0, temperature: F32(temperature), error: F32(error) })
+}
+
 // A crowd at one position, as a feed that rounds its positions gives. They're all sound, and their
 // readings are scattered around the truth by their stated error.
 pub fn Scene.crowd(seed: u32, truth: F64) -> Scene {
