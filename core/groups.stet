@@ -3,6 +3,7 @@
 part proofs/groups
 
 import parallel
+import ./bars { bar_of, clear_each_other }
 import ./correlation { Scales }
 import ./method { Method, Party }
 import ./network { Neighbor, Network, Wanted, are_finite, found_is_top, sites_in }
@@ -59,7 +60,9 @@ fn accept_best_first(edit is_in: [Bool], tolerance: F64, network: Network, setti
     }
   }
 
-  var queue = queue_of(is_in, tolerance, network, settings)
+  // Bars are slow to find, so these may be out of date, and then they're too low.
+  var bars = List.filled(is_in.size, 0.0)
+  var queue = queue_of(is_in, bars, tolerance, network, settings)
   loop {
     invariant if are_first_copies(old is_in, network) { are_first_copies(is_in, network) }
     invariant if network.is_sound(settings) {
@@ -74,11 +77,12 @@ fn accept_best_first(edit is_in: [Bool], tolerance: F64, network: Network, setti
       return
     }
 
-    // Accepting others can only weaken a group, so one that's as good as it was is the best.
+    // Accepting others or raising bars can only weaken a group. So one that's as good as it was,
+    // and clears its members' true bars, is the best.
     spec rest = queue.items()
-    current = group_of(queued.leader, is_in, tolerance, network, settings)
+    current = group_of(queued.leader, is_in, bars, tolerance, network, settings)
     if current is some(group) {
-      if not goes_before(queued, group) {
+      if not goes_before(queued, group) and holds_up(group, is_in, edit bars, network, settings) {
         proof best_is_accepted(group, queued, items, rest, is_in, tolerance, plain)
         accept(group, edit is_in)
         continue
@@ -91,15 +95,23 @@ fn accept_best_first(edit is_in: [Bool], tolerance: F64, network: Network, setti
   }
 }
 
-fn queue_of(is_in: [Bool], tolerance: F64, network: Network, settings: Settings) -> Heap<Group> {
+fn queue_of(
+  is_in: [Bool],
+  bars: [F64],
+  tolerance: F64,
+  network: Network,
+  settings: Settings,
+) -> Heap<Group> {
   spec plain = Method { sites: network.sites, settings }
   proved require is_in.size == network.sites.size
   claim if network.is_sound(settings) {
     is_queue(result.items()) and is_hopeful(result.items(), is_in, tolerance, plain)
   }
 
-  groups =
-    parallel.filled_by(is_in.size, site => group_of(site, is_in, tolerance, network, settings))
+  groups = parallel.filled_by(
+    is_in.size,
+    site => group_of(site, is_in, bars, tolerance, network, settings),
+  )
   found = groups.filter_map(group => group)
   proof groups_are_ordered(found)
   prove if network.is_sound(settings) {
@@ -129,6 +141,19 @@ fn put_back(group: Group, edit queue: Heap<Group>) {
   queue.push(group, goes_before)
 }
 
+// Brings the bars of a group's members up to date, and returns whether it still clears them.
+fn holds_up(
+  group: Group,
+  is_in: [Bool],
+  edit bars: [F64],
+  network: Network,
+  settings: Settings,
+) -> Bool {
+  bars[group.leader] = bar_of(group.leader, is_in, network, settings)
+  for backer in group.backers { bars[backer] = bar_of(backer, is_in, network, settings) }
+  group.backers.all(backer => clear_each_other(group.leader, backer, bars, network, settings))
+}
+
 fn accept(group: Group, edit is_in: [Bool]) {
   claim is_in == group.party().added_to(old is_in)
 
@@ -146,6 +171,7 @@ fn goes_before(a: Group, b: Group) -> Bool {
 fn group_of(
   leader: Size,
   is_in: [Bool],
+  bars: [F64],
   tolerance: F64,
   network: Network,
   settings: Settings,
@@ -161,14 +187,16 @@ fn group_of(
   }
 
   spec plain = Method { sites: network.sites, settings }
-  claim if network.is_sound(settings) { is_party(result, plain.party(leader, is_in, tolerance)) }
+  claim if network.is_sound(settings) {
+    is_party(result, plain.party_given(leader, is_in, bars, tolerance))
+  }
 
   // A reading mustn't back itself or count twice, so its most precise copy stands for it. No other
   // copy would do any better in its place.
   if is_in[leader] or network.is_later_copy(leader) { return none }
 
-  around = heard_by(leader, is_in, tolerance, network, settings)
-  spec scores = plain.group_scores(leader, is_in, tolerance)
+  around = heard_by(leader, is_in, bars, tolerance, network, settings)
+  spec scores = plain.group_scores(leader, is_in, bars, tolerance)
   backers = around.filter(neighbor => not is_in[neighbor.site])
   proof waiting_are_among(around, is_in)
   prove sites_in(backers) == method.among(sites_in(around), is_in, false)
@@ -188,15 +216,17 @@ fn group_of(
   Group { leader, backers: backers.map(backer => backer.site), support }
 }
 
-// Returns the strongest of the accepted sites, and of the waiting ones that agree with the leader.
+// Returns the strongest of the accepted sites, and of the waiting ones that could back the leader.
 fn heard_by(
   leader: Size,
   is_in: [Bool],
+  bars: [F64],
   tolerance: F64,
   network: Network,
   settings: Settings,
 ) -> List<Neighbor> {
-  spec scores = Method { sites: network.sites, settings }.group_scores(leader, is_in, tolerance)
+  spec scores =
+    Method { sites: network.sites, settings }.group_scores(leader, is_in, bars, tolerance)
   proved require leader < is_in.size == network.sites.size
   claim every neighbor in result {
     neighbor.site < is_in.size
@@ -216,6 +246,7 @@ fn heard_by(
     other != leader
       and not network.is_later_copy(other)
       and disagreement(own, network.sites[other], network.scales, settings) <= tolerance
+      and clear_each_other(leader, other, bars, network, settings)
   })[0]
 
   proof {

@@ -5,6 +5,7 @@
 // method, change it here too, and mend proofs/leaving_out.stet and proofs/leaving_out_groups.stet.
 
 import ./assessment { Assessment, assess, size_of }
+import ./bars { objection_to }
 import ./correlation { Place, Scales }
 import ./groups { disagreement }
 import ./network { Wanted }
@@ -73,31 +74,108 @@ pub spec fn Method.is_first_copy(self, site: Int) -> Bool {
   0 <= site < @sites.size and (site == 0 or not @sites[site - 1].repeats(@sites[site]))
 }
 
-// A leader hears the accepted sites, and the waiting ones that agree with it.
+// Whether two sites object to a reading on the same side, if it's taken to have no error.
+pub spec fn object_alike(own: Site, a: Site, b: Site, settings: Settings) -> Bool {
+  opaque
+
+  objection = objection_to(own, a, Scales.of(settings), settings)
+  objection is not none and objection == objection_to(own, b, Scales.of(settings), settings)
+}
+
+// Whether a witness is the last that a system has room for, or objects as a stronger one does.
+pub spec fn sets_bar(own: Site, witnesses: [Site], at: Int, settings: Settings) -> Bool {
+  0 <= at < witnesses.size
+    and (at + 1 == settings.max_stations or any earlier in 0..at {
+      object_alike(own, witnesses[earlier], witnesses[at], settings)
+    })
+}
+
+// The highest bar that one of the first `count` witnesses sets, or zero.
+pub spec fn bar_among(own: Site, witnesses: [Site], count: Int, settings: Settings) -> F64 {
+  opaque
+
+  decreases count
+  claim result == 0.0 or any at in 0..count {
+    sets_bar(own, witnesses, at, settings) and merit(own, witnesses[at], settings) == result
+  }
+
+  claim every at in 0..count {
+    not (sets_bar(own, witnesses, at, settings) and merit(own, witnesses[at], settings) > result)
+  }
+
+  if count <= 0 { return 0.0 }
+  (bar, last) = (bar_among(own, witnesses, count - 1, settings), count - 1)
+  if sets_bar(own, witnesses, last, settings) and merit(own, witnesses[last], settings) > bar {
+    merit(own, witnesses[last], settings)
+  } else {
+    bar
+  }
+}
+
+// How much another site has to tell this one, for either to back the other.
+pub spec fn Method.bar(self, site: Int, is_in: [Bool]) -> F64 {
+  opaque
+
+  claim result >= 0.0
+
+  own = @sites.get(site) else return 0.0
+  witnesses = @witnesses(site, site, is_in)
+  bar_among(own, witnesses, witnesses.size, @settings)
+}
+
+pub spec fn Method.bars(self, is_in: [Bool]) -> [F64] {
+  opaque
+
+  claim result.size == @sites.size
+  claim every site, bar in result { identical(bar, @bar(site, is_in)) }
+
+  range_list(0, @sites.size).map(site => @bar(site, is_in))
+}
+
+pub spec fn Method.clears(self, other: Int, site: Int, bars: [F64]) -> Bool {
+  0 <= other < @sites.size
+    and 0 <= site < min(@sites.size, bars.size)
+    and (bars[site] <= 0.0 or merit(@sites[site], @sites[other], @settings) >= bars[site])
+}
+
+pub spec fn Method.clear_each_other(self, a: Int, b: Int, bars: [F64]) -> Bool {
+  @clears(b, a, bars) and @clears(a, b, bars)
+}
+
+// A leader hears the accepted sites, and the waiting ones that agree with it, if each of the two
+// clears the other's bar.
 pub spec fn Method.group_score(
   self,
   leader: Int,
   other: Int,
   is_in: [Bool],
+  bars: [F64],
   tolerance: F64,
 ) -> F64 {
   if not (0 <= leader < @sites.size and 0 <= other < @sites.size) { return absent }
   is_heard = has(is_in, other)
     or (other != leader
       and @is_first_copy(other)
-      and agree(@sites[leader], @sites[other], tolerance, @settings))
+      and agree(@sites[leader], @sites[other], tolerance, @settings)
+      and @clear_each_other(leader, other, bars))
   if is_heard { merit(@sites[leader], @sites[other], @settings) } else { absent }
 }
 
-pub spec fn Method.group_scores(self, leader: Int, is_in: [Bool], tolerance: F64) -> [F64] {
+pub spec fn Method.group_scores(
+  self,
+  leader: Int,
+  is_in: [Bool],
+  bars: [F64],
+  tolerance: F64,
+) -> [F64] {
   opaque
 
   claim result.size == @sites.size
   claim every other, score in result {
-    identical(score, @group_score(leader, other, is_in, tolerance))
+    identical(score, @group_score(leader, other, is_in, bars, tolerance))
   }
 
-  range_list(0, @sites.size).map(other => @group_score(leader, other, is_in, tolerance))
+  range_list(0, @sites.size).map(other => @group_score(leader, other, is_in, bars, tolerance))
 }
 
 // The sum of the first `count` backers' scores.
@@ -129,7 +207,14 @@ pub spec fn party_from(leader: Int, scores: [F64], is_in: [Bool], limit: Int) ->
   Party { leader, backers, support: support_of(backers, scores, backers.size) }
 }
 
-pub spec fn Method.party(self, leader: Int, is_in: [Bool], tolerance: F64) -> Party? {
+// The party that a site would lead if these were the bars.
+pub spec fn Method.party_given(
+  self,
+  leader: Int,
+  is_in: [Bool],
+  bars: [F64],
+  tolerance: F64,
+) -> Party? {
   opaque
 
   claim if result is some(party) {
@@ -141,7 +226,11 @@ pub spec fn Method.party(self, leader: Int, is_in: [Bool], tolerance: F64) -> Pa
   }
 
   if not (@is_first_copy(leader) and leader < is_in.size and not is_in[leader]) { return none }
-  party_from(leader, @group_scores(leader, is_in, tolerance), is_in, @settings.max_stations)
+  party_from(leader, @group_scores(leader, is_in, bars, tolerance), is_in, @settings.max_stations)
+}
+
+pub spec fn Method.party(self, leader: Int, is_in: [Bool], tolerance: F64) -> Party? {
+  @party_given(leader, is_in, @bars(is_in), tolerance)
 }
 
 // The best of the parties that the first `count` sites lead.

@@ -446,7 +446,8 @@ fn judge(
   Verdict { status, witnesses, score, miss }
 }
 
-fn witnesses_of(
+// Returns the strongest of a site's neighbors that are accepted or are its partner.
+pub fn witnesses_of(
   site: Size,
   partner: Size,
   is_in: [Bool],

@@ -164,14 +164,17 @@ fn judge(others: [Point], own: Point, settings: Settings) -> Opinion {
   threshold = F64(settings.rejection_threshold)
   if score.abs() <= threshold { return Opinion { status: :consistent, score, miss, count } }
 
-  objectors = near.count(other => {
-    gap = own.departure - other.departure
-    spread =
-      2.0 * (variance - covariance(own, other, settings)) + own.error.powi(2) + other.error.powi(2)
-    gap * miss > 0.0 and gap.abs() > threshold / 2.0 * spread.sqrt()
-  })
-
+  objectors = near.count(other => objects(other, own, miss, settings))
   Opinion { status: if objectors >= 2 { :contradicted } else { :disputed }, score, miss, count }
+}
+
+// Whether `own` differs from `other` by over half the threshold, with the sign of `side`.
+fn objects(other: Point, own: Point, side: F64, settings: Settings) -> Bool {
+  gap = own.departure - other.departure
+  spread = 2.0 * (covariance(own, own, settings) - covariance(own, other, settings))
+    + own.error.powi(2)
+    + other.error.powi(2)
+  gap * side > 0.0 and gap.abs() > F64(settings.rejection_threshold) / 2.0 * spread.sqrt()
 }
 
 fn Point.is_copy_of(self, other: Point) -> Bool {
@@ -196,13 +199,27 @@ fn Choice.is_first_copy(self, point: Point) -> Bool {
   @points.first_where(other => other.is_copy_of(point)) == point
 }
 
+// Whether the accepted neighbors that tell a reading more than `other` does fill a system, or
+// include two that would object to it on the same side if it had no error.
+fn Choice.overrules(self, other: Point, own: Point) -> Bool {
+  stronger = neighbors(@accepted, own, @settings)
+    .filter(point => strength(point, own, @settings) > strength(other, own, @settings))
+  exact = Point { ..own, error: 0.0 }
+  stronger.size >= @settings.max_stations
+    or [1.0, -1.0].any(side => stronger.count(point => objects(point, exact, side, @settings)) >= 2)
+}
+
 // Returns the best group, which is found afresh each time.
 fn Choice.best_group(self, share: F64) -> List<Point>? {
   waiting = @waiting().filter(point => @is_first_copy(point))
   var best: List<Point>? = none, best_rank = (0, 0.0)
   for leader in waiting {
-    heard = waiting.filter(other => agree(leader, other, share, @settings)) + @accepted
-    around = most_telling(neighbors(heard, leader, @settings), leader, @settings)
+    willing = waiting.filter(other => {
+      agree(leader, other, share, @settings)
+        and not (@overrules(other, leader) or @overrules(leader, other))
+    })
+
+    around = most_telling(neighbors(willing + @accepted, leader, @settings), leader, @settings)
     backers = around.filter(other => not @accepted.has(other))
     var support = 0.0
     for backer in backers { support += strength(backer, leader, @settings) }
@@ -342,6 +359,11 @@ test "so are those of a crowd at one position" {
 test "so are those of a town with hollows, where stations come in by pairs" (seed: u32) {
   town = Scene.town_with_hollows(seed)
   for scene in [town, town.with_copies(seed)] { expect_the_plain_reports(scene) }
+}
+
+test "so are those of a town with a wrong reading, which weaker stations agree with" {
+  seed = u32(each(0..20))
+  expect_the_plain_reports(Scene.town_with_wrong_reading(seed).with_copies(seed))
 }
 
 fn expect_rejected_are_contradicted(scene: Scene) {

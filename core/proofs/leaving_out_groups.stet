@@ -156,8 +156,14 @@ proof fn score_is_no_higher(
     runs.part.is_first_copy(leader),
     0 <= other < firsts.size
 
-  spec score = runs.part.group_score(leader, other, in_part, tolerance)
-  spec before = runs.whole.group_score(firsts[leader], firsts[other], in_whole, tolerance)
+  spec score = runs.part.group_score(leader, other, in_part, runs.part.bars(in_part), tolerance)
+  spec before = runs.whole.group_score(
+    firsts[leader],
+    firsts[other],
+    in_whole,
+    runs.whole.bars(in_whole),
+    tolerance,
+  )
   claim score.is_nan()
     or (score <= before
       and runs.part.is_first_copy(other)
@@ -187,8 +193,9 @@ proof fn view_is_harder(
 ) {
   require are_grouping(runs, firsts, in_whole, in_part), runs.part.is_first_copy(leader)
 
-  spec few = runs.part.group_scores(leader, in_part, tolerance)
-  spec many = runs.whole.group_scores(firsts[leader], in_whole, tolerance)
+  spec few = runs.part.group_scores(leader, in_part, runs.part.bars(in_part), tolerance)
+  spec many =
+    runs.whole.group_scores(firsts[leader], in_whole, runs.whole.bars(in_whole), tolerance)
   claim is_weaker(few, many, firsts)
   claim every other, was in runs.kept {
     if runs.whole.is_first_copy(was) { firsts[other] == was and identical(few[other], many[was]) }
@@ -205,8 +212,14 @@ proof fn view_is_harder(
   )
 
   prove every other in 0..firsts.size {
-    score = runs.part.group_score(leader, other, in_part, tolerance)
-    before = runs.whole.group_score(firsts[leader], firsts[other], in_whole, tolerance)
+    score = runs.part.group_score(leader, other, in_part, runs.part.bars(in_part), tolerance)
+    before = runs.whole.group_score(
+      firsts[leader],
+      firsts[other],
+      in_whole,
+      runs.whole.bars(in_whole),
+      tolerance,
+    )
     (score.is_nan()
         or (score <= before
           and runs.part.is_first_copy(other)
@@ -233,9 +246,13 @@ proof fn rival_is_no_better(
   if not runs.part.is_first_copy(leader) { return }
   firsts_wait_alike(runs, firsts, leader, in_whole, in_part)
   view_is_harder(runs, firsts, leader, in_whole, in_part, tolerance)
-  now = View { scores: runs.part.group_scores(leader, in_part, tolerance), is_in: in_part }
+  now = View {
+    scores: runs.part.group_scores(leader, in_part, runs.part.bars(in_part), tolerance),
+    is_in: in_part,
+  }
+
   before = View {
-    scores: runs.whole.group_scores(firsts[leader], in_whole, tolerance),
+    scores: runs.whole.group_scores(firsts[leader], in_whole, runs.whole.bars(in_whole), tolerance),
     is_in: in_whole,
   }
 
@@ -272,13 +289,16 @@ proof fn same_backers(
 }
 
 proof fn party_has_first_copies(method: Method, leader: Int, is_in: [Bool], tolerance: F64) {
-  spec around = top(method.group_scores(leader, is_in, tolerance), method.settings.max_stations)
+  spec around = top(
+    method.group_scores(leader, is_in, method.bars(is_in), tolerance),
+    method.settings.max_stations,
+  )
   claim if method.party(leader, is_in, tolerance) is some(party) {
     (every backer in party.backers { method.is_first_copy(backer) })
       and every site in around { has(is_in, site) or party.backers.has(site) }
   }
 
-  scores = method.group_scores(leader, is_in, tolerance)
+  scores = method.group_scores(leader, is_in, method.bars(is_in), tolerance)
   parties.ranked_is_split(top(scores, method.settings.max_stations), View { scores, is_in })
 }
 
@@ -300,8 +320,8 @@ proof fn winner_is_intact(
 
   limit = runs.whole.settings.max_stations
   (few, many) = (
-    runs.part.group_scores(leader, in_part, tolerance),
-    runs.whole.group_scores(winner.leader, in_whole, tolerance),
+    runs.part.group_scores(leader, in_part, runs.part.bars(in_part), tolerance),
+    runs.whole.group_scores(winner.leader, in_whole, runs.whole.bars(in_whole), tolerance),
   )
   (xs, ys) = (top(many, limit), top(few, limit))
   view_is_harder(runs, firsts, leader, in_whole, in_part, tolerance)

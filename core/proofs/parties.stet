@@ -214,8 +214,16 @@ pub proof fn accepting_weakens(
     method.party(leader, before, tolerance) is some(was) and party.is_at_most(was)
   }
 
-  now = View { scores: method.group_scores(leader, after, tolerance), is_in: after }
-  earlier = View { scores: method.group_scores(leader, before, tolerance), is_in: before }
+  now = View {
+    scores: method.group_scores(leader, after, method.bars(after), tolerance),
+    is_in: after,
+  }
+
+  earlier = View {
+    scores: method.group_scores(leader, before, method.bars(before), tolerance),
+    is_in: before,
+  }
+
   itself = range_list(0, method.sites.size)
 
   party_is_no_better(leader, now, leader, earlier, itself, method.settings.max_stations)

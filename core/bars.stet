@@ -1,0 +1,63 @@
+// Keeps a reading that the accepted sites object to from coming in on the word of weaker ones.
+//
+// A waiting site's bar is how much another has to tell it, for one of them to back the other. It
+// rests on the accepted sites alone, and can only rise as more are accepted.
+
+import ./correlation { Scales }
+import ./method { Method }
+import ./neighbor_check { witnesses_of }
+import ./network { Network, Wanted }
+import ./settings { Settings }
+import ./station { Site }
+
+// Goes through a site's accepted neighbors, strongest first, and returns the strength of the second
+// to object on one side, or of the last that a system has room for. It's zero if they run out.
+pub fn bar_of(site: Size, is_in: [Bool], network: Network, settings: Settings) -> F64 {
+  proved require site < is_in.size == network.sites.size
+  claim if network.is_sound(settings) {
+    result == Method { sites: network.sites, settings }.bar(site, is_in)
+  }
+
+  var too_warm = 0, too_cold = 0
+  for at, witness in witnesses_of(site, site, is_in, network, settings) {
+    objection =
+      objection_to(network.sites[site], network.sites[witness.site], network.scales, settings)
+    if objection is :too_warm { too_warm += 1 }
+    if objection is :too_cold { too_cold += 1 }
+    if too_warm == 2 or too_cold == 2 or at + 1 == settings.max_stations {
+      return network.strength(witness)
+    }
+  }
+
+  0.0
+}
+
+pub type Objection = too_warm | too_cold
+
+// Returns what `other` has against a reading. The reading's own error is taken as zero, or a
+// noisier copy would have a lower bar, and could get into a group once the first copy was left out.
+pub fn objection_to(own: Site, other: Site, scales: Scales, settings: Settings) -> Objection? {
+  variance = 2.0 * (1.0 - scales.correlation(own.place, other.place)) + other.noise
+  difference = own.departure - other.departure
+  if settings.standardize(difference, variance).abs() <= F64(settings.rejection_threshold) / 2.0 {
+    return none
+  }
+
+  if difference > 0.0 { :too_warm } else { :too_cold }
+}
+
+// Whether each of two sites tells the other as much as its bar asks.
+pub fn clear_each_other(
+  a: Size,
+  b: Size,
+  bars: [F64],
+  network: Network,
+  settings: Settings,
+) -> Bool {
+  clears(b, a, bars[a], network, settings) and clears(a, b, bars[b], network, settings)
+}
+
+fn clears(other: Size, site: Size, bar: F64, network: Network, settings: Settings) -> Bool {
+  place = network.sites[site].place
+  bar <= 0.0 or Wanted.neighbors(settings).merit(network.sites[other], place, network.scales) >= bar
+}

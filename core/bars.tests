@@ -1,0 +1,30 @@
+import ./correlation { Place }
+
+fn site_at(km: Int, departure: Int) -> Site {
+  place = Place { x: F64(km) * 1000.0, y: 0.0, height: 0.0, land_fraction: 1.0 }
+  Site { place, departure: F64(departure), noise: 0.0625 }
+}
+
+// A reading of 0 is at 0 km, and each accepted site is a kilometer and a reading. Returns the
+// kilometers, up to 6, from which another site would clear its bar.
+fn heard_from(accepted: [(Int, Int)], settings: Settings = Settings {}) -> List<Int> {
+  waiting = List.filled_by(7, km => site_at(-km, 0))
+  sites = waiting + accepted.map(((km, reading)) => site_at(km, reading))
+  is_in = List.filled_by(sites.size, site => site >= waiting.size)
+  network = Network.new(sites, Scales.of(settings))
+  bar = bar_of(0, is_in, network, settings)
+  [1, 2, 3, 4, 5, 6].filter(km => clears(Size(km), 0, bar, network, settings))
+}
+
+test "the second neighbor to object sets the bar, and a tie clears it" {
+  far_off = each(-10, 10)
+  expect heard_from([(1, far_off), (2, 0), (3, far_off), (5, far_off)]) == [1, 2, 3]
+}
+
+test "one that objects isn't enough, and nor is one on each side" {
+  expect heard_from([(1, 10), (2, each(0, -10))]) == [1, 2, 3, 4, 5, 6]
+}
+
+test "a full system of accepted neighbors sets it too" {
+  expect heard_from([(1, 0), (2, 0), (4, 0), (5, 0)], Settings { max_stations: 3 }) == [1, 2, 3, 4]
+}
