@@ -3,25 +3,36 @@
 // A waiting site's bar is how much another has to tell it, for one of them to back the other. It
 // rests on the accepted sites alone, and can only rise as more are accepted.
 
+part proofs/bars
+
 import ./correlation { Scales }
-import ./method { Method }
+import ./method { Method, grows, has, object_alike, sets_bar }
 import ./neighbor_check { witnesses_of }
-import ./network { Network, Wanted }
+import ./network { Network, Wanted, are_finite }
+import ./ranking { is_candidate, top }
+import ./rules { both_object, gap, is_weaker }
 import ./settings { Settings }
 import ./station { Site }
 
 // Goes through a site's accepted neighbors, strongest first, and returns the strength of the second
 // to object on one side, or of the last that a system has room for. It's zero if they run out.
 pub fn bar_of(site: Size, is_in: [Bool], network: Network, settings: Settings) -> F64 {
+  spec plain = Method { sites: network.sites, settings }
   proved require site < is_in.size == network.sites.size
-  claim if network.is_sound(settings) {
-    result == Method { sites: network.sites, settings }.bar(site, is_in)
-  }
+  claim if network.is_sound(settings) { result == plain.bar(site, is_in) }
 
+  own = network.sites[site]
+  spec heard = plain.witnesses(site, site, is_in)
   var too_warm = 0, too_cold = 0
   for at, witness in witnesses_of(site, site, is_in, network, settings) {
-    objection =
-      objection_to(network.sites[site], network.sites[witness.site], network.scales, settings)
+    invariant too_warm < 2 and too_cold < 2
+    invariant if network.is_sound(settings) {
+      (too_warm == 1) == is_raised(:too_warm, own, heard, at, settings)
+        and (too_cold == 1) == is_raised(:too_cold, own, heard, at, settings)
+        and every done in 0..at { not sets_bar(own, heard, done, settings) }
+    }
+
+    objection = objection_to(own, network.sites[witness.site], network.scales, settings)
     if objection is :too_warm { too_warm += 1 }
     if objection is :too_cold { too_cold += 1 }
     if too_warm == 2 or too_cold == 2 or at + 1 == settings.max_stations {
@@ -54,6 +65,9 @@ pub fn clear_each_other(
   network: Network,
   settings: Settings,
 ) -> Bool {
+  spec plain = Method { sites: network.sites, settings }
+  claim if network.is_sound(settings) { result == plain.clear_each_other(a, b, bars) }
+
   clears(b, a, bars[a], network, settings) and clears(a, b, bars[b], network, settings)
 }
 

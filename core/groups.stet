@@ -3,7 +3,7 @@
 part proofs/groups
 
 import parallel
-import ./bars { bar_of, clear_each_other }
+import ./bars { are_at_most, bar_of, clear_each_other }
 import ./correlation { Scales }
 import ./method { Method, Party }
 import ./network { Neighbor, Network, Wanted, are_finite, found_is_top, sites_in }
@@ -69,6 +69,7 @@ fn accept_best_first(edit is_in: [Bool], tolerance: F64, network: Network, setti
       plain.after_parties(is_in, tolerance) == plain.after_parties(old is_in, tolerance)
         and is_queue(queue.items())
         and is_hopeful(queue.items(), is_in, tolerance, plain)
+        and are_at_most(bars, plain.bars(is_in))
     }
 
     spec items = queue.items()
@@ -81,9 +82,11 @@ fn accept_best_first(edit is_in: [Bool], tolerance: F64, network: Network, setti
     // and clears its members' true bars, is the best.
     spec rest = queue.items()
     current = group_of(queued.leader, is_in, bars, tolerance, network, settings)
+    proof old_bars_flatter(current, queued.leader, is_in, bars, tolerance, plain)
     if current is some(group) {
       if not goes_before(queued, group) and holds_up(group, is_in, edit bars, network, settings) {
         proof best_is_accepted(group, queued, items, rest, is_in, tolerance, plain)
+        proof no_member_is_weaker(group, is_in, plain)
         accept(group, edit is_in)
         continue
       }
@@ -103,8 +106,8 @@ fn queue_of(
   settings: Settings,
 ) -> Heap<Group> {
   spec plain = Method { sites: network.sites, settings }
-  proved require is_in.size == network.sites.size
-  claim if network.is_sound(settings) {
+  proved require is_in.size == bars.size == network.sites.size
+  claim if network.is_sound(settings) and are_at_most(bars, plain.bars(is_in)) {
     is_queue(result.items()) and is_hopeful(result.items(), is_in, tolerance, plain)
   }
 
@@ -114,7 +117,14 @@ fn queue_of(
   )
   found = groups.filter_map(group => group)
   proof groups_are_ordered(found)
-  prove if network.is_sound(settings) {
+  prove every site, group in groups {
+    not (network.is_sound(settings) and are_at_most(bars, plain.bars(is_in)))
+      or is_no_worse(group, plain.party(site, is_in, tolerance))
+  } by {
+    old_bars_flatter(group, Size(site), is_in, bars, tolerance, plain)
+  }
+
+  prove if network.is_sound(settings) and are_at_most(bars, plain.bars(is_in)) {
     (every group in found { group.support >= 0.0 }) and is_hopeful(found, is_in, tolerance, plain)
   }
 
@@ -149,8 +159,25 @@ fn holds_up(
   network: Network,
   settings: Settings,
 ) -> Bool {
+  spec plain = Method { sites: network.sites, settings }
+  spec fresh = plain.bars(is_in)
+  proved require group.leader < is_in.size == network.sites.size and bars.size == is_in.size
+  proved require every backer in group.backers { backer < is_in.size }
+  claim if network.is_sound(settings) and are_at_most(old bars, fresh) {
+    are_at_most(bars, fresh) and result == group.clears(fresh, plain)
+  }
+
   bars[group.leader] = bar_of(group.leader, is_in, network, settings)
-  for backer in group.backers { bars[backer] = bar_of(backer, is_in, network, settings) }
+  for at, backer in group.backers {
+    invariant if network.is_sound(settings) and are_at_most(old bars, fresh) {
+      are_at_most(bars, fresh)
+        and bars[group.leader] == fresh[group.leader]
+        and every done in group.backers[..at] { bars[done] == fresh[done] }
+    }
+
+    bars[backer] = bar_of(backer, is_in, network, settings)
+  }
+
   group.backers.all(backer => clear_each_other(group.leader, backer, bars, network, settings))
 }
 
@@ -176,10 +203,11 @@ fn group_of(
   network: Network,
   settings: Settings,
 ) -> Group? {
-  proved require is_in.size == network.sites.size
+  proved require is_in.size == bars.size == network.sites.size
   claim if result is some(group) {
     group.leader == leader
       and leader < is_in.size
+      and group.is_waiting(is_in)
       and not network.is_later_copy(leader)
       and every backer in group.backers {
         backer < is_in.size and not network.is_later_copy(backer)
@@ -227,7 +255,7 @@ fn heard_by(
 ) -> List<Neighbor> {
   spec scores =
     Method { sites: network.sites, settings }.group_scores(leader, is_in, bars, tolerance)
-  proved require leader < is_in.size == network.sites.size
+  proved require leader < is_in.size == network.sites.size and bars.size == is_in.size
   claim every neighbor in result {
     neighbor.site < is_in.size
       and (is_in[neighbor.site] or not network.is_later_copy(neighbor.site))

@@ -6,8 +6,25 @@ spec fn Group.party(self) -> Party {
   Party { leader: @leader, backers: @backers.map(backer => Int(backer)), support: @support }
 }
 
+spec fn Group.is_waiting(self, is_in: [Bool]) -> Bool {
+  not method.has(is_in, @leader) and every backer in @backers { not method.has(is_in, backer) }
+}
+
+spec fn Group.clears(self, bars: [F64], plain: Method) -> Bool {
+  every backer in @backers { plain.clear_each_other(@leader, backer, bars) }
+}
+
 spec fn is_party(group: Group?, party: Party?) -> Bool {
   if group is some(found) { identical(party, some(found.party())) } else { party is none }
+}
+
+// Whether the group is at least as good as the party, if there is one.
+spec fn is_no_worse(group: Group?, party: Party?) -> Bool {
+  if party is some(real) {
+    group is some(found) and found.leader == real.leader and real.is_at_most(found.party())
+  } else {
+    true
+  }
 }
 
 spec fn is_queue(items: [Group]) -> Bool {
@@ -73,7 +90,7 @@ proof fn hope_is_renewed(
 
   claim if is_hopeful(items, is_in, tolerance, plain)
       and was_best(queued, items, rest)
-      and is_party(current, plain.party(queued.leader, is_in, tolerance)) {
+      and is_no_worse(current, plain.party(queued.leader, is_in, tolerance)) {
     is_hopeful(renewed, is_in, tolerance, plain)
   }
 }
@@ -98,7 +115,9 @@ proof fn best_is_accepted(
   }
 
   claim if is_best { is_hopeful(rest, after, tolerance, plain) }
+  claim are_at_most(plain.bars(is_in), plain.bars(after))
 
+  bars.bars_rise(plain, is_in, after)
   if not is_best { return }
   prove identical(plain.best_party(is_in, tolerance, plain.sites.size), some(group.party()))
   prove every leader in 0..plain.sites.size {
@@ -106,7 +125,65 @@ proof fn best_is_accepted(
       plain.party(leader, is_in, tolerance) is some(was) and party.is_at_most(was)
     }
   } by {
-    parties.accepting_weakens(plain, leader, is_in, after, tolerance)
+    parties.accepting_weakens(
+      plain,
+      leader,
+      is_in,
+      plain.bars(is_in),
+      after,
+      plain.bars(after),
+      tolerance,
+    )
+  }
+}
+
+// A group that was found by bars that may be too low is the leader's true party, or better.
+proof fn old_bars_flatter(
+  group: Group?,
+  leader: Size,
+  is_in: [Bool],
+  low: [F64],
+  tolerance: F64,
+  plain: Method,
+) {
+  spec party = plain.party(leader, is_in, tolerance)
+  spec is_found = are_at_most(low, plain.bars(is_in))
+    and is_party(group, plain.party_given(leader, is_in, low, tolerance))
+  claim if is_found { is_no_worse(group, party) }
+  claim if is_found and group is some(found) and found.clears(plain.bars(is_in), plain) {
+    is_party(group, party)
+  }
+
+  if not is_found { return }
+  parties.accepting_weakens(plain, leader, is_in, low, is_in, plain.bars(is_in), tolerance)
+  if group is some(found) and found.clears(plain.bars(is_in), plain) {
+    parties.party_stands(plain, found.party(), is_in, low, plain.bars(is_in), tolerance)
+  }
+}
+
+proof fn no_member_is_weaker(group: Group, is_in: [Bool], plain: Method) {
+  spec settings = plain.settings
+  claim if settings.find_bad() is none
+      and are_finite(plain.sites)
+      and group.is_waiting(is_in)
+      and group.clears(plain.bars(is_in), plain) {
+    every backer in group.backers {
+      not is_weaker(backer, group.leader, plain.sites, is_in, settings)
+        and not is_weaker(group.leader, backer, plain.sites, is_in, settings)
+    }
+  }
+
+  if settings.find_bad() is none
+      and are_finite(plain.sites)
+      and group.is_waiting(is_in)
+      and group.clears(plain.bars(is_in), plain) {
+    prove every backer in group.backers {
+      not is_weaker(backer, group.leader, plain.sites, is_in, settings)
+        and not is_weaker(group.leader, backer, plain.sites, is_in, settings)
+    } by {
+      bars.weaker_fails_the_bar(plain, backer, group.leader, is_in)
+      bars.weaker_fails_the_bar(plain, group.leader, backer, is_in)
+    }
   }
 }
 

@@ -2,8 +2,9 @@
 // it loses nobody, and no other party gets better. If a reading's first copy is left out, the next
 // one takes its place, but is no stronger.
 
+import ../bars { objection_to }
 import ../correlation { Place, Scales }
-import ../method { Method, Party, agree, among, has, merit }
+import ../method { Method, Party, agree, among, bar_among, has, merit, object_alike, sets_bar }
 import ../network { noise_weakens }
 import ../ranking { is_candidate, is_weaker, losers_dont_matter, top }
 import ../settings { Settings }
@@ -143,6 +144,76 @@ proof fn firsts_wait_alike(
   claim if runs.part.is_first_copy(site) { in_part[site] == in_whole[firsts[site]] }
 }
 
+proof fn copies_meet_the_same_objection(later: Site, first: Site, other: Site, settings: Settings) {
+  require is_no_better(later, first)
+
+  spec scales = Scales.of(settings)
+  claim objection_to(later, other, scales, settings) == objection_to(first, other, scales, settings)
+
+  if identical(later, first) { return }
+  equal_places_are_alike(later.place, first.place, other.place, scales)
+}
+
+proof fn copies_have_one_bar(
+  later: Site,
+  first: Site,
+  witnesses: [Site],
+  count: Int,
+  settings: Settings,
+) {
+  require is_no_better(later, first), count <= witnesses.size
+  decreases count
+  claim bar_among(later, witnesses, count, settings) == bar_among(first, witnesses, count, settings)
+
+  if count <= 0 { return }
+  copies_have_one_bar(later, first, witnesses, count - 1, settings)
+  last = witnesses[count - 1]
+  copy_is_no_better(later, first, last, 0.0, settings)
+  prove every other in witnesses {
+    object_alike(later, other, last, settings) == object_alike(first, other, last, settings)
+  } by {
+    copies_meet_the_same_objection(later, first, other, settings)
+    copies_meet_the_same_objection(later, first, last, settings)
+  }
+
+  prove sets_bar(later, witnesses, count - 1, settings)
+    == sets_bar(first, witnesses, count - 1, settings)
+}
+
+// A copy that takes the first one's place has the same witnesses, and so the same bar.
+proof fn same_bar(runs: Runs, firsts: [Int], site: Int, in_whole: [Bool], in_part: [Bool]) {
+  require are_grouping(runs, firsts, in_whole, in_part),
+    runs.part.is_first_copy(site),
+    not in_part[site]
+  claim runs.part.bar(site, in_part) == runs.whole.bar(firsts[site], in_whole)
+
+  (whole, was, first) = (runs.whole, runs.kept[site], firsts[site])
+  firsts_wait_alike(runs, firsts, site, in_whole, in_part)
+  leaving_out.same_witnesses(runs, site, site, in_whole, in_part)
+  prove every other in 0..whole.sites.size {
+    identical(
+      whole.witness_score(was, was, other, in_whole),
+      whole.witness_score(first, first, other, in_whole),
+    )
+  } by {
+    copy_is_no_better(whole.sites[was], whole.sites[first], whole.sites[other], 0.0, whole.settings)
+  }
+
+  prove identical(
+    whole.witness_scores(was, was, in_whole),
+    whole.witness_scores(first, first, in_whole),
+  )
+  witnesses = whole.witnesses(first, first, in_whole)
+  prove identical(whole.witnesses(was, was, in_whole), witnesses)
+  copies_have_one_bar(
+    whole.sites[was],
+    whole.sites[first],
+    witnesses,
+    witnesses.size,
+    whole.settings,
+  )
+}
+
 proof fn score_is_no_higher(
   runs: Runs,
   firsts: [Int],
@@ -154,6 +225,7 @@ proof fn score_is_no_higher(
 ) {
   require are_grouping(runs, firsts, in_whole, in_part),
     runs.part.is_first_copy(leader),
+    not in_part[leader],
     0 <= other < firsts.size
 
   spec score = runs.part.group_score(leader, other, in_part, runs.part.bars(in_part), tolerance)
@@ -168,7 +240,10 @@ proof fn score_is_no_higher(
     or (score <= before
       and runs.part.is_first_copy(other)
       and in_part[other] == in_whole[firsts[other]])
-  claim if firsts[other] == runs.kept[other] { identical(score, before) }
+  claim if firsts[other] == runs.kept[other]
+      and (in_part[other] or firsts[leader] == runs.kept[leader]) {
+    identical(score, before)
+  }
 
   settings = runs.whole.settings
   (own, first) = (runs.part.sites[leader], runs.whole.sites[firsts[leader]])
@@ -181,6 +256,19 @@ proof fn score_is_no_higher(
     tolerance,
     settings,
   )
+
+  if runs.part.is_first_copy(other) and not in_part[other] {
+    same_bar(runs, firsts, leader, in_whole, in_part)
+    same_bar(runs, firsts, other, in_whole, in_part)
+    copy_is_no_better(
+      runs.part.sites[other],
+      runs.whole.sites[firsts[other]],
+      own,
+      tolerance,
+      settings,
+    )
+    copy_is_no_better(own, first, runs.whole.sites[firsts[other]], tolerance, settings)
+  }
 }
 
 proof fn view_is_harder(
@@ -191,14 +279,18 @@ proof fn view_is_harder(
   in_part: [Bool],
   tolerance: F64,
 ) {
-  require are_grouping(runs, firsts, in_whole, in_part), runs.part.is_first_copy(leader)
+  require are_grouping(runs, firsts, in_whole, in_part),
+    runs.part.is_first_copy(leader),
+    not in_part[leader]
 
   spec few = runs.part.group_scores(leader, in_part, runs.part.bars(in_part), tolerance)
   spec many =
     runs.whole.group_scores(firsts[leader], in_whole, runs.whole.bars(in_whole), tolerance)
   claim is_weaker(few, many, firsts)
   claim every other, was in runs.kept {
-    if runs.whole.is_first_copy(was) { firsts[other] == was and identical(few[other], many[was]) }
+    if runs.whole.is_first_copy(was) and firsts[leader] == runs.kept[leader] {
+      firsts[other] == was and identical(few[other], many[was])
+    }
   }
 
   claim every other in 0..few.size {
@@ -224,7 +316,9 @@ proof fn view_is_harder(
         or (score <= before
           and runs.part.is_first_copy(other)
           and in_part[other] == in_whole[firsts[other]]))
-      and (firsts[other] != runs.kept[other] or identical(score, before))
+      and (firsts[other] != runs.kept[other]
+        or not (in_part[other] or firsts[leader] == runs.kept[leader])
+        or identical(score, before))
   } by {
     score_is_no_higher(runs, firsts, leader, other, in_whole, in_part, tolerance)
   }
@@ -243,7 +337,7 @@ proof fn rival_is_no_better(
     runs.whole.party(firsts[leader], in_whole, tolerance) is some(was) and party.is_at_most(was)
   }
 
-  if not runs.part.is_first_copy(leader) { return }
+  if not runs.part.is_first_copy(leader) or in_part[leader] { return }
   firsts_wait_alike(runs, firsts, leader, in_whole, in_part)
   view_is_harder(runs, firsts, leader, in_whole, in_part, tolerance)
   now = View {

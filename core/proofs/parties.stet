@@ -1,8 +1,10 @@
-// A party gets no better when waiting sites are taken away or weakened, or more are accepted.
+// A party gets no better when waiting sites are taken away or weakened, more are accepted, or
+// bars rise.
 
+import ../bars { are_at_most }
 import ../correlation { sums_keep_order }
-import ../method { Method, among, grows, has, party_from, support_of }
-import ../ranking { is_candidate, is_ranked, outranks, top }
+import ../method { Method, Party, among, grows, has, party_from, support_of }
+import ../ranking { is_candidate, is_ranked, outranks, top, top_is_unique }
 
 // The scores that one leader gives, and which of those sites are accepted.
 pub spec data View { scores: [F64], is_in: [Bool] }
@@ -201,30 +203,57 @@ pub proof fn party_is_no_better(
   support_is_no_more(backers, after.scores, old_backers, before.scores, backers.size)
 }
 
-// This is what lets a queue of parties be out of date.
+// This is what lets a queue of parties, and the bars that it goes by, be out of date.
 pub proof fn accepting_weakens(
   method: Method,
   leader: Int,
   before: [Bool],
+  low: [F64],
   after: [Bool],
+  high: [F64],
   tolerance: F64,
 ) {
-  require grows(before, after)
-  claim if method.party(leader, after, tolerance) is some(party) {
-    method.party(leader, before, tolerance) is some(was) and party.is_at_most(was)
+  require grows(before, after), are_at_most(low, high)
+  claim if method.party_given(leader, after, high, tolerance) is some(party) {
+    method.party_given(leader, before, low, tolerance) is some(was) and party.is_at_most(was)
   }
 
-  now = View {
-    scores: method.group_scores(leader, after, method.bars(after), tolerance),
-    is_in: after,
-  }
-
-  earlier = View {
-    scores: method.group_scores(leader, before, method.bars(before), tolerance),
-    is_in: before,
-  }
-
+  now = View { scores: method.group_scores(leader, after, high, tolerance), is_in: after }
+  earlier = View { scores: method.group_scores(leader, before, low, tolerance), is_in: before }
   itself = range_list(0, method.sites.size)
 
   party_is_no_better(leader, now, leader, earlier, itself, method.settings.max_stations)
+}
+
+proof fn same_support(backers: [Int], scores: [F64], others: [F64], count: Int) {
+  require every backer in backers { identical(scores.get(backer), others.get(backer)) }
+  decreases count
+  claim identical(support_of(backers, scores, count), support_of(backers, others, count))
+
+  if count > 0 { same_support(backers, scores, others, count - 1) }
+}
+
+// Higher bars change nothing if they only keep out sites that weren't among the best.
+pub proof fn party_stands(
+  method: Method,
+  party: Party,
+  is_in: [Bool],
+  low: [F64],
+  high: [F64],
+  tolerance: F64,
+) {
+  require are_at_most(low, high),
+    identical(method.party_given(party.leader, is_in, low, tolerance), some(party))
+  require every backer in party.backers { method.clear_each_other(party.leader, backer, high) }
+  claim identical(method.party_given(party.leader, is_in, high, tolerance), some(party))
+
+  many = method.group_scores(party.leader, is_in, low, tolerance)
+  few = method.group_scores(party.leader, is_in, high, tolerance)
+  around = top(many, method.settings.max_stations)
+  ranked_is_split(around, View { scores: many, is_in })
+  prove party.backers == among(around, is_in, false)
+  prove every site in around { identical(few[site], many[site]) }
+  prove every site in 0..few.size { few[site].is_nan() or identical(few[site], many[site]) }
+  top_is_unique(around, few, method.settings.max_stations)
+  same_support(party.backers, few, many, party.backers.size)
 }
