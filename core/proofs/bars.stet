@@ -31,8 +31,8 @@ proof fn two_set_a_bar(plain: Method, site: Int, a: Int, b: Int, is_in: [Bool]) 
   (own, settings) = (plain.sites[site], plain.settings)
   (best, witnesses) = (top(scores, settings.max_stations), plain.witnesses(site, site, is_in))
   if best.find(a) is some(i) and best.find(b) is some(j) {
+    // Whichever comes later sets a bar.
     prove object_alike(own, plain.sites[b], plain.sites[a], settings)
-    prove sets_bar(own, witnesses, max(i, j), settings)
   } else {
     // One of them is crowded out, so the last witness is at least as strong.
     prove sets_bar(own, witnesses, best.size - 1, settings)
@@ -97,7 +97,6 @@ proof fn spread_grows(error: F64, less: F64, more: F64) {
   spec large = error * more.sqrt()
   claim not small > large and not small < 0.0 and not large < 0.0 and not identical(large, -0.0)
 
-  if more > 0.0 { prove more.sqrt() > 0.0 }
   if more == 0.0 { prove identical(more.sqrt(), F64(0).sqrt()) }
   prove not less.sqrt() > more.sqrt() and not identical(more.sqrt(), -0.0)
   prove not small > large

@@ -182,6 +182,8 @@ proof fn no_member_is_weaker(group: Group, is_in: [Bool], plain: Method) {
         and not is_weaker(group.leader, backer, plain.sites, is_in, settings)
     } by {
       bars.weaker_fails_the_bar(plain, backer, group.leader, is_in)
+
+      // It goes both ways, so the reading may lead the group or back it.
       bars.weaker_fails_the_bar(plain, group.leader, backer, is_in)
     }
   }

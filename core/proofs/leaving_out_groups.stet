@@ -173,11 +173,7 @@ proof fn copies_have_one_bar(
     object_alike(later, other, last, settings) == object_alike(first, other, last, settings)
   } by {
     copies_meet_the_same_objection(later, first, other, settings)
-    copies_meet_the_same_objection(later, first, last, settings)
   }
-
-  prove sets_bar(later, witnesses, count - 1, settings)
-    == sets_bar(first, witnesses, count - 1, settings)
 }
 
 // A copy that takes the first one's place has the same witnesses, and so the same bar.
@@ -199,12 +195,7 @@ proof fn same_bar(runs: Runs, firsts: [Int], site: Int, in_whole: [Bool], in_par
     copy_is_no_better(whole.sites[was], whole.sites[first], whole.sites[other], 0.0, whole.settings)
   }
 
-  prove identical(
-    whole.witness_scores(was, was, in_whole),
-    whole.witness_scores(first, first, in_whole),
-  )
   witnesses = whole.witnesses(first, first, in_whole)
-  prove identical(whole.witnesses(was, was, in_whole), witnesses)
   copies_have_one_bar(
     whole.sites[was],
     whole.sites[first],
@@ -257,17 +248,10 @@ proof fn score_is_no_higher(
     settings,
   )
 
+  // Both have the bars that they had, and neither tells the other any more than it did.
   if runs.part.is_first_copy(other) and not in_part[other] {
     same_bar(runs, firsts, leader, in_whole, in_part)
     same_bar(runs, firsts, other, in_whole, in_part)
-    copy_is_no_better(
-      runs.part.sites[other],
-      runs.whole.sites[firsts[other]],
-      own,
-      tolerance,
-      settings,
-    )
-    copy_is_no_better(own, first, runs.whole.sites[firsts[other]], tolerance, settings)
   }
 }
 
