@@ -135,3 +135,8 @@ test "with no town, two distant stations that agree are both believed" {
   expect blended.statuses() == [:isolated, :isolated]
   expect blended.temperatures[8].is_near(19.2, 0.01)
 }
+
+test "a reading whose group goes before the town's is kept, as disputed" {
+  scene = town_and([(8, 20)] + List.filled_by(6, at => (22 + at, 20)))
+  expect scene.blend().statuses()[6] == :disputed
+}
