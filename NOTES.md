@@ -1,24 +1,12 @@
 # Notes
 
 ## Open questions
-- **Must a doubtful station be rejected whenever some other choice would suit every station?** It
-  isn't. No search is made for such a choice, since which ones exist depends on the rejected stations,
-  and rule 1 comes first. The station is kept as `disputed`. That can be a gross error. On a flat strip,
-  stations at 0 to 5 km read 0, and one at 8 km reads 20 and is rejected. Add one at 27 km that reads 20,
-  and the two come in as a group, which moves the cell at 8 km by 11 degrees. A group could be barred
-  from bringing in a station that accepted ones contradict, at the price of the edges of cold pools.
-- **Should a station with a huge stated error have a full vote in a group?** It has. The one at 27 km
-  above does the same with an error of 100. The alternative is a limit on the error of a group's members.
-- **What makes two observations the same one?** Today it's exactly the same position, height and reading.
-  The alternative is a station id, which would change the C interface. Today's rule errs both ways:
-  - If two feeds put one station a meter apart, it vouches for itself. With 25,000 of the made-up country's
-    stations each sent twice like that, 33% of the faulty ones are kept, against 15% for exact copies.
-  - If a feed rounds both positions and readings, many sound stations count as one, and the faulty ones
-    can outvote them. At 10 km and whole degrees, some of that country's towns are over 7 degrees off.
-    At 1 km and whole degrees, or 10 km and tenths, they aren't harmed.
-- **Must hundreds of copies of a rejected reading, each with another error, be quick?** They aren't.
-  Rule 1 gives each copy its own try with each partner, so two such readings side by side take 2 s with
-  400 copies each, and 13 s with 800. Judging a pair without its stated errors would avoid that.
+- **Is rule 11 worth what it costs in cold pools?** A station at a pool's sharp edge looks just like a
+  wrong reading that distant ones agree with. On a plain with stations 6 km apart, and pools 8 degrees
+  cold and 8 to 28 km wide, 69% of the pools' stations are rejected, against 38% without the rule. With
+  them 2 km apart, it's 25% against 12%. It's no better if the rule only applies to readings that are
+  strictly contradicted. Letting a backer in on the word of another backer, and not just the leader's,
+  might win some back, but it hasn't been tried, and rule 1 would need a new proof.
 
 ## Rules that must always hold
 1. A rejected station has no influence on the grid. Leaving out one, several or all of them gives both
@@ -36,6 +24,9 @@
 9. Every accepted station is used, in each cell that it reaches, unless `max_stations` others tell that
    cell more.
 10. A station is only a `duplicate` if a copy of it was judged.
+11. A reading that the stations already accepted contradict doesn't come in with a group on the word of
+    weaker stations, as its leader or as a backer. A station is weaker if two accepted neighbors object
+    to the reading, on the same side, and each tells it more than that station does.
 
 ## Other rules
 - Possible values are -100 to 70 °C, heights of -500 to 9,000 m, and land fractions of -0.01 to 1.01.

@@ -45,7 +45,7 @@ int main(void) {
 - The two grids that are written mustn't overlap another argument. That, an unknown `unit` or running
   out of memory aborts the process, unless the call is inside `gridblend_TRY`.
 - Calls share no state. Each uses every core, unless you call `gridblend_limit_threads`. A grid of
-  1800 by 2300 cells with 50,000 stations takes about 3 s on four cores, and 60 MB of its own.
+  1800 by 2300 cells with 50,000 stations takes 3 to 4 s on four cores, and 60 MB of its own.
 
 ## Statuses
 
@@ -81,9 +81,10 @@ Stations at one place that tell a cell, or a neighbor, equally much are chosen b
 
 Every station starts out waiting, and one that's accepted stays accepted.
 
-1. **Groups** go first. A station's backers are the waiting neighbors that agree with it. It's accepted
-   together with them, unless they're outnumbered by accepted stations among the `max_stations` of
-   both kinds that tell it the most. The largest group goes first, and of equal ones the closest.
+1. **Groups** go first. A station's backers are the waiting neighbors that agree with it, where neither
+   of the two is too weak for the other (see below). It's accepted together with them, unless they're
+   outnumbered by accepted stations among the `max_stations` of both kinds that tell it the most. The
+   largest group goes first, and of equal ones the closest.
    This is done twice: agreeing first means being within a quarter of `rejection_threshold` standard
    deviations, and then within half. Here each error is taken as a quarter of `forecast_error`.
 2. **Single stations** follow, unless the accepted ones contradict them. Those nearest to what their
@@ -91,17 +92,26 @@ Every station starts out waiting, and one that's accepted stays accepted.
 3. **Pairs** come last. A station's partner agrees with it, and tells it more than any accepted
    neighbor does. The two are accepted if neither is contradicted once the other is heard.
 
+A station is **too weak** for a reading if, of the reading's accepted neighbors that tell it more than
+that station does, two object to it on the same side, or there are `max_stations` or more. Here the
+reading's own error is taken as zero, and it needn't be contradicted. One station tells another
+`c² / (1 + (error / forecast_error)²)`, where `c` is their correlation and `error` is its own. A reading
+that's kept out of groups in this way may still come in singly or in a pair.
+
 Steps 2 and 3 are repeated until they accept no more, and the rest are `contradicted`, each by at least
 two accepted neighbors. No choice rests on a station that isn't accepted, so **you can leave out any of
 the rejected stations**, and get both grids bit for bit, and the same statuses for the accepted ones.
-On the made-up country in hosts/c, this rejects 96% of the faulty stations and 0.004% of the sound ones.
+On the made-up country in hosts/c, this rejects 96% of the faulty stations and 0.002% of the sound ones.
 
 The limits:
 - A station that came in with a group, or before its neighbors, is kept even if the accepted stations
-  end up contradicting it. It's then `disputed`, and it does move the grid. That's common along the
-  edge of a cold pool, and it can happen where some other choice would have suited every station.
-- A wrong reading, however far off, can come in with one distant station that agrees with it and has
-  few other neighbors. Neither station's stated error matters to that.
+  end up contradicting it. It's then `disputed`, and it does move the grid. No search is made for some
+  other choice that would have suited every station.
+- So a wrong reading, however far off, still comes in with distant stations if their group goes before
+  that of its close neighbors, as a larger one does. There's no limit on the stated error of a group's
+  members, and each counts as one toward its size.
+- Sound stations along the sharp edge of a cold pool are often rejected, and so is much of a pool that
+  has only a few stations, if they're no nearer to each other than to those outside it.
 - Small faults often get in. On the made-up country with errors of 0.1, nearly half of those of 1 to 3
   degrees are kept.
 - Stations that are wrong in the same way can win by numbers. A few that are right, but are close to
@@ -111,21 +121,30 @@ The limits:
 - If a reading comes twice with different errors, and the more precise copy is contradicted at its
   turn, the other may be accepted.
 - Only exact copies are duplicates, so a station that two feeds place a meter apart vouches for itself.
-  And stations whose positions and readings are rounded to the same values count as one.
+  And stations whose positions and readings are rounded to the same values count as one, so faulty ones
+  can outvote them.
+- Copies of a rejected reading that each state another error take cubic time. Two such readings side by
+  side take 2 s with 400 copies each, and 11 s with 800.
+- Stations at one place that each state another error take quadratic time. 48,000 take about 20 s, against
+  1 s if their errors are the same.
 - The promise is for the same readings, forecast and settings. Leaving out an accepted station, even a
   `disputed` one, can change which others are accepted.
 
 ## What's proved
 
 These hold for every call of `blend` that returns. Most are claims on it in gridblend.stet. The first is
-in proved.stet, and the second is on `review` in core/report.stet.
+in proved.stet, the second is on `review` in core/report.stet, and the third is in core/groups.stet.
 
 - **A rejected station has no influence.** If you leave out any of the rejected stations, the same ones
   are accepted, with the same statuses, and both grids are the same. This is for ordinary values (see
   below), and stations of which no two differ only in the sign of a zero.
 - **The accepted stations are those of the groups, singles and pairs above,** for ordinary values.
   core/method.stet states those steps plainly. It shares the library's formulas for how much one station
-  tells another, whether two agree, and what its neighbors make of one.
+  tells another, whether two agree or one objects, and what its neighbors make of one.
+- **No reading comes in with a group on the word of a weaker station,** for ordinary values. When a group
+  is accepted, no backer is weaker for its leader, nor the leader for a backer. Weaker means that two
+  neighbors that are already accepted object to the reading, on the same side and by the stated errors,
+  and each tells it more. That the reading is then rejected, and that a hollow still gets in, is only tested.
 - **A station is only `contradicted` if two different accepted neighbors object to it,** both on the same
   side, and each by over half the threshold.
 - **An isolated station is spared.** One with fewer than two accepted neighbors on similar terrain is
