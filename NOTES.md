@@ -1,18 +1,13 @@
 # Notes
 
 ## Open questions
-- **Is rule 11 worth what it costs in cold pools?** A station at a pool's sharp edge looks just like a
-  wrong reading that distant ones agree with. On a plain with stations 6 km apart, and pools 8 degrees
-  cold and 8 to 28 km wide, 69% of the pools' stations are rejected, against 38% without the rule. With
-  them 2 km apart, it's 25% against 12%. It's no better if the rule only applies to readings that are
-  strictly contradicted. Letting a backer in on the word of another backer, and not just the leader's,
-  might win some back, but it hasn't been tried, and rule 1 would need a new proof.
+None.
 
 ## Rules that must always hold
 1. A rejected station has no influence on the grid. Leaving out one, several or all of them gives both
    grids bit for bit, and the same statuses for the accepted ones.
 2. A station is never rejected just for being isolated, which is having fewer than two accepted
-   neighbors on similar terrain.
+   neighbors on similar terrain. The limits apply to it as to any other.
 3. A cell beyond the reach of every accepted station stays exactly as it was.
 4. Each observation gets exactly one status, with its reason.
 5. No cell is corrected by more than an accepted station that reaches it departs from the forecast.
@@ -27,6 +22,10 @@
 11. A reading that the stations already accepted contradict doesn't come in with a group on the word of
     weaker stations, as its leader or as a backer. A station is weaker if two accepted neighbors object
     to the reading, on the same side, and each tells it more than that station does.
+12. A usable trusted reading is always accepted, once. No other reading beyond the limits ever is.
+13. Trusted stations can widen what the limits allow, and never narrow it.
+14. With no trusted station and no limits, every answer is what it was before those were added, bit for
+    bit. Statuses and refusals keep their numbers.
 
 ## Other rules
 - Possible values are -100 to 70 °C, heights of -500 to 9,000 m, and land fractions of -0.01 to 1.01.
@@ -37,12 +36,16 @@
   One that's exactly at a missing cell's center, or on the line between two such, has no forecast.
 - A station needs its own height. The grid's isn't used in place of a missing one.
 - An expected error of zero is rejected, since feeds use it for "unknown". One under a thousandth of
-  `forecast_error` counts as that much.
+  `forecast_error` counts as that much, also when copies are compared.
 - A station with several faults gets the first of them, in the order of the statuses in README.md.
-  Duplicates are only looked for among stations with no fault.
+  Duplicates are only looked for among stations with no fault, and only those are held to the limits.
+- A limit is compared with the departure as it's reported, and the trusted correction as a `float`,
+  with no allowance for rounding.
 - The lot that chooses among stations at one place is drawn from the reading alone. It favors neither
-  cold nor warm, and doesn't change with the forecast.
-- At most one copy of a reading is accepted. The one with the smallest error is tried first, and of
-  equal ones the first. If it's contradicted at its turn, one with a larger error may get in, as it
-  would if it had come alone. The rest are `duplicate`, except that if none gets in, the first to be
-  tried is `contradicted`.
+  cold nor warm, nor a trusted station, and doesn't change with the forecast.
+- At most one copy of a reading is accepted. If it has usable trusted copies, that's the one of those
+  with the smallest error, and of equal ones the first. Every other usable copy is a `duplicate`.
+- If it has none and is beyond the limits, each copy is `too_warm` or `too_cold`.
+- Otherwise the copy with the smallest error is tried first, and of equal ones the first. If it's
+  contradicted at its turn, one with a larger error may get in, as it would if it had come alone. The
+  rest are `duplicate`, except that if none gets in, the first to be tried is `contradicted`.

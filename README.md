@@ -111,7 +111,10 @@ The limits:
   that of its close neighbors, as a larger one does. There's no limit on the stated error of a group's
   members, and each counts as one toward its size.
 - Sound stations along the sharp edge of a cold pool are often rejected, and so is much of a pool that
-  has only a few stations, if they're no nearer to each other than to those outside it.
+  has only a few stations, if they're no nearer to each other than to those outside it. Keeping weaker
+  stations out of groups adds to that. On a plain with stations 6 km apart, and pools 8 degrees cold and
+  8 to 28 km wide, 69% of the pools' stations are rejected, against 38% without that rule. With them
+  2 km apart, it's 25% against 12%.
 - Small faults often get in. On the made-up country with errors of 0.1, nearly half of those of 1 to 3
   degrees are kept.
 - Stations that are wrong in the same way can win by numbers. A few that are right, but are close to
