@@ -8,7 +8,8 @@ import ./core/proofs/fewer_stations {
 }
 import ./core/report { Report, accepted, accepted_among, follow_the_method, review, statuses_of }
 import ./core/settings { Settings }
-import ./core/station { Screened, Station, has_copies_together, screen, sites_of }
+import ./core/station { Screened, Station, has_copies_together, screen, site_if_usable, sites_of }
+import ./core/trust { exclusions_of }
 import ./gridblend { blend }
 
 // `fewer` has the stations at the indexes in `kept`, which include all that are accepted. Then the
@@ -103,7 +104,8 @@ pub fn run(stations: [Station], forecast: Forecast, settings: Settings) -> Run? 
   }
 
   _ = review(stations, forecast, settings)
-  screened = screen(stations, forecast, settings)
+  sites = stations.map(station => site_if_usable(station, forecast, settings))
+  screened = screen(stations, exclusions_of(sites), forecast, settings)
   used = accepted(stations, reports)
   cells = analyze(forecast, used, settings)
   Run { reports, temperatures, uncertainties, screened, used, cells }

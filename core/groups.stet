@@ -1,4 +1,4 @@
-// Chooses the first stations to accept, before there are any to check the others against.
+// Chooses the first stations to accept, before there are enough to check the others against.
 
 part proofs/groups
 
@@ -23,7 +23,7 @@ pub spec fn are_first_copies(is_in: [Bool], network: Network) -> Bool {
   }
 }
 
-// Returns, for each site, whether it was accepted as part of a group.
+// Returns, for each site, whether it's trusted or was accepted as part of a group.
 //
 // Those that agree closely go first, so that a slightly wrong reading meets accepted neighbors
 // before a distant leader can bring it in.
@@ -33,7 +33,7 @@ pub fn accept_groups(network: Network, settings: Settings) -> List<Bool> {
     result == Method { sites: network.sites, settings }.after_groups()
   }
 
-  var is_in = List.filled(network.sites.size, false)
+  var is_in = network.sites.map(site => site.is_trusted)
   threshold = F64(settings.rejection_threshold)
   accept_best_first(edit is_in, threshold / 4.0, network, settings)
   accept_best_first(edit is_in, threshold / 2.0, network, settings)

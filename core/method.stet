@@ -13,7 +13,7 @@ import ./ranking { absent, ranked, top }
 import ./settings { Settings }
 import ./station { Site, Status }
 
-// The usable stations' sites, sorted by their values.
+// The sites that `screen` lets through, sorted by their values.
 pub spec data Method { sites: [Site], settings: Settings }
 
 // How much another site says about the place of `own`, if it's a neighbor.
@@ -265,10 +265,12 @@ pub spec fn Method.after_parties(self, is_in: [Bool], tolerance: F64) -> [Bool] 
   @after_parties(best.added_to(is_in), tolerance)
 }
 
+// These are accepted from the start.
+pub spec fn Method.trusted(self) -> [Bool] { @sites.map(site => site.is_trusted) }
+
 pub spec fn Method.after_groups(self) -> [Bool] {
   threshold = F64(@settings.rejection_threshold)
-  nobody = @sites.map(_ => false)
-  @after_parties(@after_parties(nobody, threshold / 4.0), threshold / 2.0)
+  @after_parties(@after_parties(@trusted(), threshold / 4.0), threshold / 2.0)
 }
 
 // 2. Single stations. Here a site that comes alone is its own partner.

@@ -49,8 +49,8 @@ pub spec fn spares_the_isolated(verdicts: [Verdict], network: Network) -> Bool {
 
 // Returns a verdict for each of the network's sites.
 //
-// Every site starts out waiting, and those that are still waiting at the end are rejected. That
-// they have no influence rests on two things, which any change has to keep:
+// Every site but the trusted ones starts out waiting, and those that still wait at the end are
+// rejected. That they have no influence rests on two things, which any change has to keep:
 // - A site that's accepted stays accepted.
 // - What's accepted next depends only on those that already are, and on those that come in with it.
 pub fn check(network: Network, settings: Settings) -> List<Verdict> {

@@ -14,8 +14,9 @@ import ./rules {
 }
 import ./settings { Settings }
 import ./station {
-  Screened, Site, Station, Status, are_placed, is_alone, screen, site_of, sites_of,
+  Screened, Site, Station, Status, are_placed, is_alone, screen, site_if_usable, site_of, sites_of,
 }
+import ./trust { exclusions_of }
 
 pub data Report {
   status: Status,
@@ -50,11 +51,13 @@ pub fn review(stations: [Station], forecast: Forecast, settings: Settings) -> Li
   claim duplicates_have_originals(given, statuses_of(result))
   claim accept_one_copy(given, statuses_of(result))
 
-  claim if screen(stations, forecast, settings) returns screened and are_ordinary(given, settings) {
+  claim if screen(stations, exclusions_of(given), forecast, settings) returns screened
+      and are_ordinary(given, settings) {
     follow_the_method(statuses_of(result), screened, settings)
   }
 
-  screened = screen(stations, forecast, settings)
+  sites = stations.map(station => site_if_usable(station, forecast, settings))
+  screened = screen(stations, exclusions_of(sites), forecast, settings)
   network = Network.new(screened.sites, Scales.of(settings))
   prove if are_ordinary(given, settings) { network.is_sound(settings) } by {
     bounds_hold(network, settings)

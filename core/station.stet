@@ -18,6 +18,8 @@ pub data Station {
   // The standard deviation of the reading's error, in degrees. It should include how far the
   // station may differ from the rest of its cell, and not only the thermometer's accuracy.
   error: F32,
+  // A trusted station is accepted whatever the others read, if its own values can be used.
+  trusted: Bool = false,
 }
 
 // What became of an observation. The first three are accepted, and the rest are rejected.
@@ -47,25 +49,32 @@ pub data Site {
   noise: F64,
   // Of two sites at one place that tie, the one with the lower lot goes first.
   lot: Int = 0,
+  is_trusted: Bool = false,
 }
 
-// Whether two sites are copies of one reading, whatever errors they state.
+// Whether two sites are copies of one reading, whatever errors they state or trust they have.
 pub fn Site.repeats(self, other: Site) -> Bool {
   @place == other.place and @lot == other.lot and @departure == other.departure
 }
 
 // Readings that are all but equal share a lot, and then the one nearer to the forecast goes first.
-fn Site.sort_key(self) -> (F64, F64, F64, F64, Int, F64, F64, F64) {
+pub fn Site.reading_key(self) -> ReadingKey {
   Place { x, y, height, land_fraction } = @place
-  (y, x, height, land_fraction, @lot, @departure.abs(), @departure, @noise)
+  (y, x, height, land_fraction, @lot, @departure.abs(), @departure)
 }
+
+pub type ReadingKey = (F64, F64, F64, F64, Int, F64, F64)
+
+pub fn Site.sort_key(self) -> (ReadingKey, F64, Bool) { (@reading_key(), @noise, @is_trusted) }
 
 pub spec fn Site.is_finite(self) -> Bool {
   @place.is_finite() and @departure.is_finite() and @noise >= 0.0
 }
 
-// Whether two sites are copies that state the same error too.
-pub fn Site.equals(self, other: Site) -> Bool { @repeats(other) and @noise == other.noise }
+// Whether two sites are copies that state the same error too, and are trusted alike.
+pub fn Site.equals(self, other: Site) -> Bool {
+  @repeats(other) and @noise == other.noise and @is_trusted == other.is_trusted
+}
 
 pub spec fn Station.reaches(self, x: F64, y: F64, settings: Settings) -> Bool {
   (x - @x) * (x - @x) + (y - @y) * (y - @y) < F64(settings.reach) * F64(settings.reach)
@@ -124,6 +133,7 @@ pub fn site_of(station: Station, forecast: Forecast, settings: Settings) -> Site
     departure: F64(station.temperature) - expected,
     noise: max(relative_error * relative_error, min_noise),
     lot: lot_of(station.temperature, settings.unit),
+    is_trusted: station.trusted,
   }
 }
 
@@ -148,8 +158,21 @@ pub spec fn sites_of(stations: [Station], forecast: Forecast, settings: Settings
   stations.map(station => site_if_usable(station, forecast, settings))
 }
 
-fn site_if_usable(station: Station, forecast: Forecast, settings: Settings) -> Site? {
+pub fn site_if_usable(station: Station, forecast: Forecast, settings: Settings) -> Site? {
   site_of(station, forecast, settings) catch _ { return none }
+}
+
+// The sites that go on to the neighbor check.
+pub spec fn admitted(given: [Site?], exclusions: [Status?]) -> [Site?] {
+  opaque
+
+  claim result.size == given.size
+  claim every at, slot in result {
+    identical(slot, if exclusions.get(at) is some(some(_)) { none } else { given[at] })
+  }
+
+  range_list(0, given.size)
+    .map(at => if exclusions.get(at) is some(some(_)) { none } else { given.get(at) else none })
 }
 
 pub spec fn are_placed(given: [Site?], stations: [Station]) -> Bool {
@@ -211,7 +234,7 @@ pub data Screened {
   sites: List<Site>,
   // For each site, the index of its station.
   origins: List<Size>,
-  // For each station, why it can't be used, or none if it can.
+  // For each station, why it has no site here, or none if it has one.
   faults: List<Status?>,
 }
 
@@ -243,8 +266,15 @@ pub spec fn Screened.has_first_copies(self, given: [Site?]) -> Bool {
   }
 }
 
-pub fn screen(stations: [Station], forecast: Forecast, settings: Settings) -> Screened {
-  spec given = sites_of(stations, forecast, settings)
+// Leaves out the stations that can't be used, those that have an exclusion, and exact copies.
+pub fn screen(
+  stations: [Station],
+  exclusions: [Status?],
+  forecast: Forecast,
+  settings: Settings,
+) -> Screened {
+  proved require exclusions.size == stations.size
+  spec given = admitted(sites_of(stations, forecast, settings), exclusions)
   claim result.covers(given) and is_ascending(result.sites) and result.has_first_copies(given)
   claim if settings.find_bad() is none { has_copies_together(result.sites) }
   claim every at, station in stations {
@@ -277,7 +307,8 @@ pub fn screen(stations: [Station], forecast: Forecast, settings: Settings) -> Sc
       continue
     }
 
-    usable.push((site, index))
+    faults[index] = exclusions[index]
+    if exclusions[index] is none { usable.push((site, index)) }
   }
 
   usable.sort_by(((site, _)) => site.sort_key())

@@ -16,7 +16,8 @@ fn screened(stations: [Station]) -> Screened {
   temperatures: List<F32> = [5.0, 7.0, F32.nan()]
   heights: List<F32> = [300.0, 300.0, 300.0]
   land_fractions: List<F32> = [1.0, 0.0, 0.0]
-  screen(stations, Forecast { layout, temperatures, heights, land_fractions }, Settings {})
+  forecast = Forecast { layout, temperatures, heights, land_fractions }
+  screen(stations, List<Status?>.filled(stations.size, none), forecast, Settings {})
 }
 
 fn fault_of(station: Station) -> Status? { screened([station]).faults[0] }

@@ -23,7 +23,7 @@ fn is_missing(scene: Scene, cell: Int) -> Bool {
 }
 
 fn fault_of(scene: Scene, at: Int) -> Status? {
-  Station { x, y, height, temperature, error } = scene.stations[at]
+  Station { x, y, height, temperature, error, .. } = scene.stations[at]
   if not (x.is_finite() and y.is_finite()) { return :bad_position }
   if not -500.0 <= height <= 9000.0 { return :bad_height }
   if not -100.0 <= temperature <= 70.0 { return :bad_temperature }
@@ -274,6 +274,12 @@ fn choose(scene: Scene) -> Choice {
   usable = List.filled_by(scene.stations.size, at => at).filter(at => fault_of(scene, at) is none)
   points = usable.map(at => point_of(scene, at)).sorted_by(point => point.key())
   var choice = Choice { points, settings: scene.settings }
+
+  // The keys put the smallest error first among copies, and then the first station.
+  for point in points.filter(point => scene.stations[point.station].trusted) {
+    if choice.waiting().has(point) { choice.accepted.push(point) }
+  }
+
   for share in [0.25, 0.5] {
     while choice.best_group(share) is some(group) { choice.accepted.extend(group) }
   }
@@ -364,6 +370,15 @@ test "so are those of a town with hollows, where stations come in by pairs" (see
 test "so are those of a town with a wrong reading, which weaker stations agree with" {
   seed = u32(each(0..20))
   expect_the_plain_reports(Scene.town_with_wrong_reading(seed).with_copies(seed))
+}
+
+test "so are those of scenes with trusted stations, some of them wrong or copies" (seed: u32) {
+  strip = with_uneven_readings(Scene.random_strip(seed), seed)
+  for plain in [strip.with_copies(seed), Scene.random(seed), Scene.town_with_hollows(seed)] {
+    scene = plain.with_trust(seed)
+    expect_the_plain_reports(scene)
+    expect_the_plain_grid(scene)
+  }
 }
 
 fn expect_rejected_are_contradicted(scene: Scene) {

@@ -57,6 +57,41 @@ test "blacklisting changes nothing when readings come by several feeds" (seed: u
   }
 }
 
+fn scenes_with_trust(seed: u32) -> List<Scene> {
+  [Scene.random_strip(seed), Scene.random(seed), Scene.town_with_hollows(seed)].map(
+    scene => scene.with_copies(seed).with_trust(seed)
+  )
+}
+
+test "blacklisting changes nothing where some are trusted" (seed: u32) {
+  for scene in scenes_with_trust(seed) { expect_blacklisting_changes_nothing(scene, seed) }
+}
+
+test "a usable trusted reading is accepted once, whatever the order" (seed: u32) {
+  for scene in scenes_with_trust(seed) {
+    blended = scene.blend()
+    kept = accepted_stations(scene, blended)
+    for own in scene.stations.filter(station => station.trusted) {
+      is_usable = Scene { ..scene, stations: [own] }.blend().rejected().is_empty()
+      copies = kept.filter(other => Station { ..other, error: own.error, trusted: true } == own)
+      expect copies.size == if is_usable { 1 } else { 0 }
+      expect copies.all(other => other.trusted and other.error <= own.error)
+    }
+
+    var shuffled = copy scene, rng = random.new(seed)
+    rng.shuffle(edit shuffled.stations)
+    expect blended.has_same_grids(shuffled.blend())
+  }
+}
+
+test "trusting just the stations that are accepted anyway changes no weight" (seed: u32) {
+  for scene in [Scene.random(seed), Scene.crowd(seed, 4.0)] {
+    blended = scene.blend()
+    stations = accepted_stations(scene, blended).map(s => Station { ..s, trusted: true })
+    expect blended.has_same_grids(Scene { ..scene, stations }.blend())
+  }
+}
+
 test "weaker stations don't let in a reading that a town contradicts" (seed: u32) {
   scene = Scene.town_with_wrong_reading(seed)
   blended = scene.blend()

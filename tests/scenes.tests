@@ -117,6 +117,14 @@ pub fn Scene.with_copies(self, seed: u32) -> Scene {
   Scene { ..self, stations }
 }
 
+// Trusts a few stations or many, whether they're sound or not.
+pub fn Scene.with_trust(self, seed: u32) -> Scene {
+  var rng = random.new(seed ^ 0x5eed), scene = copy self
+  share = [0.1, 0.3, 0.7][rng.below(3)]
+  for edit station in scene.stations { station.trusted = rng.chance(share) }
+  scene
+}
+
 // 275 stations on a plain that's 100 km wide, with pools of cold air that the forecast has missed.
 pub fn Scene.winter_night(seed: u32) -> Scene {
   var rng = random.new(seed)

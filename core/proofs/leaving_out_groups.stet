@@ -500,7 +500,7 @@ pub proof fn rejected_sites_have_no_say(runs: Runs) {
   (whole, part, firsts) = (runs.whole, runs.part, firsts_of(runs))
   threshold = F64(whole.settings.rejection_threshold)
   (close, loose) = (threshold / 4.0, threshold / 2.0)
-  (in_whole, in_part) = (whole.sites.map(_ => false), part.sites.map(_ => false))
+  (in_whole, in_part) = (whole.trusted(), part.trusted())
   same_parties(runs, firsts, in_whole, in_part, close)
 
   // The second pass takes those that agree less closely.
