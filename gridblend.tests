@@ -100,6 +100,14 @@ test "a call that's refused says why, and writes nothing" {
     == "cell 26 has an impossible temperature, height or land fraction"
 }
 
+test "a limit that isn't above zero is refused by name" {
+  bad = each(F32(0), F32(-1), F32.nan())
+  expect refusal(small, level(0.0), Settings { warm_limit: bad })
+    == "the setting warm_limit is out of range"
+  expect refusal(small, level(0.0), Settings { cold_limit: bad })
+    == "the setting cold_limit is out of range"
+}
+
 test "a status has a name and a reason" {
   expect status_name(:contradicted) == "contradicted"
   expect status_reason(:contradicted) == "its neighbors contradict it"

@@ -105,7 +105,7 @@ pub fn run(stations: [Station], forecast: Forecast, settings: Settings) -> Run? 
 
   _ = review(stations, forecast, settings)
   sites = stations.map(station => site_if_usable(station, forecast, settings))
-  screened = screen(stations, exclusions_of(sites), forecast, settings)
+  screened = screen(stations, exclusions_of(sites, settings), forecast, settings)
   used = accepted(stations, reports)
   cells = analyze(forecast, used, settings)
   Run { reports, temperatures, uncertainties, screened, used, cells }

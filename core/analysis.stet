@@ -195,6 +195,16 @@ pub fn place_of(forecast: Forecast, row: Int, column: Int) -> Place? {
   }
 }
 
+// Returns the change that a cell at this place would get.
+pub fn correction_at(place: Place, network: Network, settings: Settings) -> F32 {
+  proved require settings.find_bad() is none
+
+  match analyze_run([place], network, settings)[0] {
+    :corrected(correction) => correction.change
+    :out_of_reach | :missing => 0.0
+  }
+}
+
 fn analyze_run(places: [Place?], network: Network, settings: Settings) -> List<Outcome> {
   proved require settings.find_bad() is none
   claim result.size == places.size

@@ -51,20 +51,20 @@ pub fn review(stations: [Station], forecast: Forecast, settings: Settings) -> Li
   claim duplicates_have_originals(given, statuses_of(result))
   claim accept_one_copy(given, statuses_of(result))
 
-  claim if screen(stations, exclusions_of(given), forecast, settings) returns screened
+  claim if screen(stations, exclusions_of(given, settings), forecast, settings) returns screened
       and are_ordinary(given, settings) {
     follow_the_method(statuses_of(result), screened, settings)
   }
 
   sites = stations.map(station => site_if_usable(station, forecast, settings))
-  screened = screen(stations, exclusions_of(sites), forecast, settings)
+  screened = screen(stations, exclusions_of(sites, settings), forecast, settings)
   network = Network.new(screened.sites, Scales.of(settings))
   prove if are_ordinary(given, settings) { network.is_sound(settings) } by {
     bounds_hold(network, settings)
   }
 
   verdicts = neighbor_check.check(network, settings)
-  reports = reports_of(screened, verdicts)
+  reports = reports_of(sites, screened, verdicts)
   proof witnesses_are_reported(given, screened, verdicts, reports, settings)
   proof copies_are_reported(given, screened, verdicts, reports)
   prove every at in 0..stations.size {
@@ -105,7 +105,7 @@ pub spec fn follow_the_method(statuses: [Status], screened: Screened, settings: 
     }
 }
 
-fn reports_of(screened: Screened, verdicts: [Verdict]) -> List<Report> {
+fn reports_of(given: [Site?], screened: Screened, verdicts: [Verdict]) -> List<Report> {
   proved require screened.origins.all_distinct(origin => origin)
   proved require screened.origins.size == screened.sites.size == verdicts.size
   proved require every origin in screened.origins {
@@ -114,8 +114,8 @@ fn reports_of(screened: Screened, verdicts: [Verdict]) -> List<Report> {
 
   claim are_copied(result, screened, verdicts)
 
-  var reports = screened.faults.map(fault => {
-    fault.map(status => Report { status, departure: F64.nan(), score: F64.nan(), neighbors: 0 })
+  var reports = List.filled_by(given.size, at => {
+    screened.faults[at].map(status => unchecked_report(given[at], status))
   })
 
   for at, origin in screened.origins {
@@ -145,6 +145,16 @@ spec fn are_copied(reports: [Report], screened: Screened, verdicts: [Verdict]) -
       origin < reports.size
         and identical(reports[origin], report_of(screened.sites[at], verdicts[at]))
     }
+}
+
+fn unchecked_report(slot: Site?, status: Status) -> Report {
+  departure = if slot is some(site) and status is not :duplicate {
+    site.departure
+  } else {
+    F64.nan()
+  }
+
+  Report { status, departure, score: F64.nan(), neighbors: 0 }
 }
 
 fn report_of(site: Site, verdict: Verdict) -> Report {

@@ -27,6 +27,11 @@ pub data Settings {
   // A station stands out if it's more than this many standard deviations from what its neighbors
   // predict. Infinity turns the check off.
   rejection_threshold: F32 = 4.0,
+  // An untrusted station is rejected if its departure from the forecast is more than this many
+  // degrees above both zero and the trusted stations' correction there. Infinity means no limit.
+  warm_limit: F32 = F32.infinity(),
+  // The same for a departure below both. It's a positive number too.
+  cold_limit: F32 = F32.infinity(),
 }
 
 // Names the setting that's out of range.
@@ -39,6 +44,8 @@ pub type BadSetting =
   | max_stations
   | neighbor_correlation
   | rejection_threshold
+  | warm_limit
+  | cold_limit
 
 // Each test is written so that a NaN fails it.
 pub fn Settings.find_bad(self) -> BadSetting? {
@@ -52,6 +59,8 @@ pub fn Settings.find_bad(self) -> BadSetting? {
   if @max_stations < 2 { return :max_stations }
   if not 0.0 <= @neighbor_correlation <= 1.0 { return :neighbor_correlation }
   if not @rejection_threshold > 0.0 { return :rejection_threshold }
+  if not @warm_limit > 0.0 { return :warm_limit }
+  if not @cold_limit > 0.0 { return :cold_limit }
   none
 }
 

@@ -9,6 +9,13 @@ test "a scale has to be above zero" {
   expect Settings { rejection_threshold: bad }.find_bad() == :rejection_threshold
 }
 
+test "so has a limit, and by default there's none" {
+  bad = each(F32(0), F32(-1), F32.nan())
+  expect Settings { warm_limit: bad }.find_bad() == :warm_limit
+  expect Settings { cold_limit: bad }.find_bad() == :cold_limit
+  expect Settings {}.warm_limit == F32.infinity() and Settings {}.cold_limit == F32.infinity()
+}
+
 test "only a terrain scale may be infinite" {
   expect Settings { height_scale: F32.infinity(), land_scale: F32.infinity() }.find_bad() is none
   expect Settings { reach: F32.infinity() }.find_bad() == :reach

@@ -37,6 +37,8 @@ pub table Status  | is_accepted: Bool | reason: Str {
   bad_error       | false             | "its expected error isn't a finite number above zero"
   outside_grid    | false             | "it's outside the grid"
   no_forecast     | false             | "the cells around it are missing"
+  too_warm        | false             | "it's further above the forecast than the warm limit allows"
+  too_cold        | false             | "it's further below the forecast than the cold limit allows"
 }
 
 // A station that can be used, as the local systems see it. It doesn't say where in the caller's

@@ -1,4 +1,4 @@
-// Worked cases with trusted stations, along a flat strip.
+// Worked cases with trusted stations and limits, along a flat strip.
 
 import ../core/station { Station, Status }
 import ./scenes { Scene }
@@ -65,4 +65,98 @@ test "a trusted station that can't be used counts for nothing" {
   scene.stations[0].error = 0.0
   expect scene.blend().statuses() == [:bad_error, :outside_grid, :isolated]
   scene.expect_rejected_have_no_influence()
+}
+
+fn limited(take scene: Scene, warm: F32, cold: F32 = F32.infinity()) -> Scene {
+  (scene.settings.warm_limit, scene.settings.cold_limit) = (warm, cold)
+  scene
+}
+
+test "a limit rejects stations indoors that agree, even with the neighbor check off" {
+  var scene = strip([], [(20, 21), (21, 22), (22, 20)])
+  scene.settings.rejection_threshold = each(F32(4), F32.infinity())
+  blended = limited(scene, 10.0).blend()
+  expect blended.statuses() == [:too_warm, :too_warm, :too_warm]
+  expect blended.reports.map(report => report.departure) == [21.0, 22.0, 20.0]
+  expect blended.reports.all(report => report.score.is_nan() and report.neighbors == 0)
+  expect blended.temperatures.all(x => x.bits() == 0) and blended.uncertainties.all(x => x == 2.0)
+
+  unlimited = scene.blend()
+  expect unlimited.statuses() == [:consistent, :consistent, :consistent]
+  expect unlimited.temperatures[21].is_near(20.61, 0.01)
+}
+
+test "a lone station passes exactly at a limit, and not beyond it" {
+  (reading, status, cell) = each(
+    (10.0, Status.isolated, 9.41),
+    (10.5, Status.too_warm, 0.0),
+    (-25.0, Status.isolated, -23.53),
+    (-25.5, Status.too_cold, 0.0),
+  )
+
+  var scene = limited(strip([], [(10, 0)]), 10.0, 25.0)
+  scene.stations[0].temperature = F32(reading)
+  blended = scene.blend()
+  expect blended.statuses() == [status] and blended.reports[0].departure == reading
+  expect blended.temperatures[10].is_near(F32(cell), 0.01)
+}
+
+test "a trusted station widens the limit near it" {
+  (sign, status) = each((1, Status.too_warm), (-1, Status.too_cold))
+  blended = limited(strip([(0, 10 * sign)], [(2, 12 * sign), (40, 12 * sign)]), 6.0, 6.0).blend()
+  expect blended.statuses() == [:isolated, :isolated, status]
+  expect blended.temperatures[2].is_near(F32(sign) * 10.81, 0.01)
+  expect blended.temperatures[40].is_near(F32(sign) * 0.84, 0.01)
+}
+
+test "exactly at a widened limit passes too" {
+  (sign, status) = each((1, Status.too_warm), (-1, Status.too_cold))
+  var scene = limited(strip([(0, 8 * sign)], [(0, 10 * sign)]), 6.0, 6.0)
+  scene.stations[0].error = 2.0  // So its correction is half of its departure.
+  expect scene.blend().statuses() == [:isolated, :isolated]
+  scene.stations[1].temperature *= 1.000001
+  expect scene.blend().statuses() == [:isolated, status]
+}
+
+test "a trusted station never narrows a limit" {
+  sign = each(1, -1)
+  blended = limited(strip([(0, -12 * sign)], [(15, 5 * sign)]), 6.0, 6.0).blend()
+  expect blended.statuses() == [:isolated, :isolated]
+  expect blended.temperatures[15].is_near(F32(sign) * 3.89, 0.01)
+}
+
+test "it doesn't widen one for a station far above it" {
+  var scene = limited(strip([(0, 10)], [(2, 12)]), 6.0)
+  (scene.settings.lapse_rate, scene.stations[1].height) = (0.0, 800.0)
+  expect scene.blend().statuses() == [:isolated, :too_warm]
+}
+
+test "its copies don't widen one any further" {
+  var scene = limited(strip(List.filled(3, (0, 8)), [(0, 11)]), 6.0)
+  for at, error in [2.0, 2.0, 2.5] { scene.stations[at].error = F32(error) }
+  expect scene.blend().statuses() == [:isolated, :duplicate, :duplicate, :too_warm]
+}
+
+test "a trusted reading's copies are duplicates, even beyond the limit" {
+  var scene = limited(strip([], List.filled(3, (10, 12))), each(F32(6), F32(0.1)))
+  (scene.stations[0].error, scene.stations[1].error) = (0.2, 1.0)
+  (scene.stations[1].trusted, scene.stations[2].trusted) = (true, true)
+  blended = scene.blend()
+  expect blended.statuses() == [:duplicate, :duplicate, :isolated]
+  expect blended.temperatures[10].is_near(11.29, 0.01)
+}
+
+test "if the trusted copy can't be used, each of the others is too warm" {
+  var scene = limited(strip([(10, 12)], [(10, 12), (10, 12)]), 6.0)
+  scene.stations[0].error = 0.0
+  blended = scene.blend()
+  expect blended.statuses() == [:bad_error, :too_warm, :too_warm]
+  expect blended.reports[1..].all(report => report.departure == 12.0)
+  expect blended.temperatures.all(x => x.bits() == 0)
+}
+
+test "a station beyond a limit is nobody's neighbor" {
+  blended = limited(strip([], [(1, 12), (2, 0), (3, 12), (4, 12)]), 10.0).blend()
+  expect blended.statuses() == [:too_warm, :isolated, :too_warm, :too_warm]
+  expect blended.reports[1].neighbors == 0
 }
