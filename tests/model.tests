@@ -188,7 +188,15 @@ fn agree(a: Point, b: Point, share: F64, settings: Settings) -> Bool {
   (a.departure - b.departure).abs() <= share * F64(settings.rejection_threshold) * variance.sqrt()
 }
 
-// The stations that can be used, in the order of their keys, and those that are accepted so far.
+// Returns the limit that a reading is beyond, given the accepted trusted stations.
+fn breach(own: Point, trusted: [Point], settings: Settings) -> Status? {
+  if trusted.any(other => other.is_copy_of(own)) { return none }
+  (correction, _) = interpolate(trusted, own, settings)
+  if own.departure > max(correction, 0.0) + F64(settings.warm_limit) { return :too_warm }
+  if own.departure < min(correction, 0.0) - F64(settings.cold_limit) { :too_cold } else { none }
+}
+
+// The stations that take part, in the order of their keys, and those that are accepted so far.
 data Choice { points: List<Point>, settings: Settings, accepted: List<Point> = [] }
 
 fn Choice.waiting(self) -> List<Point> {
@@ -280,6 +288,7 @@ fn choose(scene: Scene) -> Choice {
     if choice.waiting().has(point) { choice.accepted.push(point) }
   }
 
+  choice.points = points.filter(point => breach(point, choice.accepted, scene.settings) is none)
   for share in [0.25, 0.5] {
     while choice.best_group(share) is some(group) { choice.accepted.extend(group) }
   }
@@ -308,6 +317,7 @@ fn expect_the_plain_grid(scene: Scene) {
 
 fn expect_the_plain_reports(scene: Scene) {
   choice = choose(scene)
+  trusted = choice.accepted.filter(point => scene.stations[point.station].trusted)
   for at, report in scene.blend().reports {
     if fault_of(scene, at) is some(fault) {
       expect report.status == fault
@@ -315,6 +325,12 @@ fn expect_the_plain_reports(scene: Scene) {
     }
 
     own = point_of(scene, at)
+    if breach(own, trusted, scene.settings) is some(status) {
+      expect report.status == status and report.departure.is_near(own.departure, 1e-9)
+      expect report.score.is_nan() and report.neighbors == 0
+      continue
+    }
+
     is_accepted = choice.accepted.has(own)
     if not (is_accepted or (choice.waiting().has(own) and choice.is_first_copy(own))) {
       expect report.status == :duplicate
@@ -376,6 +392,15 @@ test "so are those of scenes with trusted stations, some of them wrong or copies
   strip = with_uneven_readings(Scene.random_strip(seed), seed)
   for plain in [strip.with_copies(seed), Scene.random(seed), Scene.town_with_hollows(seed)] {
     scene = plain.with_trust(seed)
+    expect_the_plain_reports(scene)
+    expect_the_plain_grid(scene)
+  }
+}
+
+test "so are those of scenes with limits, with trusted stations or without" (seed: u32) {
+  strip = with_uneven_readings(Scene.random_strip(seed), seed).with_copies(seed)
+  for plain in [strip, strip.with_trust(seed), Scene.random(seed).with_trust(seed)] {
+    scene = plain.with_limits(seed)
     expect_the_plain_reports(scene)
     expect_the_plain_grid(scene)
   }

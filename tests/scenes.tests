@@ -125,6 +125,14 @@ pub fn Scene.with_trust(self, seed: u32) -> Scene {
   scene
 }
 
+// Sets limits that some of the stations are likely to be beyond.
+pub fn Scene.with_limits(self, seed: u32) -> Scene {
+  var rng = random.new(seed ^ 0x11417), scene = copy self
+  if rng.chance(0.8) { scene.settings.warm_limit = F32(0.1 + 8.0 * rng.float()) }
+  if rng.chance(0.8) { scene.settings.cold_limit = F32(0.1 + 8.0 * rng.float()) }
+  scene
+}
+
 // 275 stations on a plain that's 100 km wide, with pools of cold air that the forecast has missed.
 pub fn Scene.winter_night(seed: u32) -> Scene {
   var rng = random.new(seed)
