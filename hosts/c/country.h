@@ -16,6 +16,7 @@
 
 typedef struct {
   gridblend_Layout layout;
+  gridblend_Settings settings;
   size_t cells, station_count;
   float *heights, *land_fractions, *forecast, *truth;
   gridblend_Station *stations;
@@ -57,6 +58,7 @@ static Country make_country(int columns, int rows, size_t station_count) {
   size_t cells = (size_t)columns * rows;
   Country country = {
     .layout = {.columns = columns, .rows = rows, .step_x = 1000, .step_y = 1000},
+    .settings = gridblend_default_settings(),
     .cells = cells,
     .station_count = station_count,
     .heights = allocate(cells, sizeof(float)),
@@ -89,6 +91,17 @@ static Country make_country(int columns, int rows, size_t station_count) {
   return country;
 }
 
+// Trusts every fiftieth sound station, and sets limits for the others.
+static void add_trust_and_limits(Country *country) {
+  size_t sound = 0;
+  for (size_t i = 0; i < country->station_count; i++) {
+    country->stations[i].trusted = !country->is_faulty[i] && sound++ % 50 == 0;
+  }
+
+  country->settings.warm_limit = 10;
+  country->settings.cold_limit = 25;
+}
+
 static void free_country(Country *country) {
   free(country->heights);
   free(country->land_fractions);
@@ -104,11 +117,10 @@ static Blended blend(const Country *country) {
                      .uncertainties = allocate(cells, sizeof(float))};
   memcpy(blended.temperatures, country->forecast, cells * sizeof(float));
 
-  gridblend_Settings settings = gridblend_default_settings();
   gridblend_ReportListOrProblem result = gridblend_blend(
     &country->layout, (gridblend_F32Slice){country->heights, cells},
     (gridblend_F32Slice){country->land_fractions, cells},
-    (gridblend_StationSlice){country->stations, country->station_count}, &settings,
+    (gridblend_StationSlice){country->stations, country->station_count}, &country->settings,
     (gridblend_MutableF32Slice){blended.temperatures, cells},
     (gridblend_MutableF32Slice){blended.uncertainties, cells});
   EXPECT(result.kind == gridblend_ReportListOrProblem_ok);

@@ -1,5 +1,6 @@
 // A winter morning on a coast with a valley behind it. The forecast has missed the cold air on the
-// valley floor, and one station in town is hanging beside a warm wall.
+// valley floor, where only the official station is trusted. One station in town is hanging beside a
+// warm wall, and one in a lone cabin is indoors.
 #include <math.h>
 #include <stdio.h>
 #include "gridblend.h"
@@ -47,14 +48,18 @@ int main(void) {
                              .step_x = 1000, .step_y = -2000};
   make_forecast(&layout);
 
-  const char *names[] = {"harbor", "school", "balcony", "farm", "plateau", "valley", "broken"};
+  const char *names[] = {"harbor", "school", "balcony", "farm", "plateau", "valley", "broken",
+                         "cabin"};
   gridblend_Station stations[] = {
     station_at(13, 14, -0.8f), station_at(17, 19, -1.2f), station_at(16, 13, 9.5f),
     station_at(19, 9, -1.4f),  station_at(48, 24, -6.6f), station_at(50, 10, -12.0f),
-    station_at(30, 4, -999.0f),
+    station_at(30, 4, -999.0f), station_at(60, 2, 19.0f),
   };
+  stations[5].trusted = true;  // The valley's. The others' flags were left at zero.
 
   gridblend_Settings settings = gridblend_default_settings();
+  settings.warm_limit = 12;
+  settings.cold_limit = 25;
   gridblend_ReportListOrProblem result = gridblend_blend(
     &layout, (gridblend_F32Slice){heights, CELLS}, (gridblend_F32Slice){land_fractions, CELLS},
     (gridblend_StationSlice){stations, sizeof stations / sizeof *stations}, &settings,

@@ -27,17 +27,16 @@ static double share_rejected(const Country *country, const Blended *blended, boo
   return rejected / total;
 }
 
-int main(void) {
-  Country country = make_country(1800, 2300, 50000);
+static void measure(const Country *country) {
   double start = now();
-  Blended blended = blend(&country);
-  printf("%zu cells and %zu stations took %.2f s.\n", country.cells, country.station_count,
+  Blended blended = blend(country);
+  printf("%zu cells and %zu stations took %.2f s.\n", country->cells, country->station_count,
          now() - start);
 
-  double before = error_of(&country, country.forecast);
-  double after = error_of(&country, blended.temperatures);
-  double caught = share_rejected(&country, &blended, true);
-  double lost = share_rejected(&country, &blended, false);
+  double before = error_of(country, country->forecast);
+  double after = error_of(country, blended.temperatures);
+  double caught = share_rejected(country, &blended, true);
+  double lost = share_rejected(country, &blended, false);
   printf("The RMS error went from %.2f to %.2f degrees.\n", before, after);
   printf("It rejected %.1f%% of the faulty stations, and %.3f%% of the sound ones.\n", 100 * caught,
          100 * lost);
@@ -46,5 +45,14 @@ int main(void) {
   EXPECT(lost <= 0.0005);
 
   free_blended(&blended);
+}
+
+int main(void) {
+  Country country = make_country(1800, 2300, 50000);
+  measure(&country);
+
+  puts("With trusted stations and limits:");
+  add_trust_and_limits(&country);
+  measure(&country);
   free_country(&country);
 }

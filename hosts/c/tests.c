@@ -3,6 +3,12 @@
 #include <unistd.h>
 #include "country.h"
 
+// Callers keep these numbers, so new ones go at the end.
+_Static_assert(gridblend_Status_no_forecast == 11 && gridblend_Status_too_warm == 12 &&
+               gridblend_Status_too_cold == 13, "the statuses' numbers");
+_Static_assert(gridblend_BadSetting_rejection_threshold == 7 && gridblend_BadSetting_warm_limit == 8 &&
+               gridblend_BadSetting_cold_limit == 9, "the settings' numbers");
+
 static bool has_same_grids(const Country *country, const Blended *a, const Blended *b) {
   size_t bytes = country->cells * sizeof(float);
   return !memcmp(a->temperatures, b->temperatures, bytes) &&
@@ -10,8 +16,9 @@ static bool has_same_grids(const Country *country, const Blended *a, const Blend
 }
 
 // Leaves out one in `every` of the rejected stations.
-static void test_rejected_stations_have_no_influence(size_t every) {
+static void test_rejected_stations_have_no_influence(size_t every, bool has_trust) {
   Country country = make_country(200, 150, 3000);
+  if (has_trust) add_trust_and_limits(&country);
   Blended whole = blend(&country);
 
   size_t kept = 0, rejected = 0;
@@ -124,8 +131,10 @@ static void test_no_stations_may_be_a_null_pointer(void) {
 }
 
 int main(void) {
-  test_rejected_stations_have_no_influence(1);
-  test_rejected_stations_have_no_influence(3);
+  test_rejected_stations_have_no_influence(1, false);
+  test_rejected_stations_have_no_influence(3, false);
+  test_rejected_stations_have_no_influence(1, true);
+  test_rejected_stations_have_no_influence(3, true);
   test_thousands_of_stations_may_share_a_position(3000, 3);
   test_thousands_of_stations_may_share_a_position(30000, 0.5);
   test_untouched_cells_keep_their_bytes();
