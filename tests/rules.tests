@@ -1,6 +1,7 @@
 // The rules in NOTES.md, on random scenes.
 
 import random
+import ../core/report { Report }
 import ../core/settings { Settings }
 import ../core/station { Station }
 import ./scenes { Blended, Scene }
@@ -58,9 +59,9 @@ test "blacklisting changes nothing when readings come by several feeds" (seed: u
 }
 
 fn scenes_with_trust(seed: u32) -> List<Scene> {
-  [Scene.random_strip(seed), Scene.random(seed), Scene.town_with_hollows(seed)].map(
-    scene => scene.with_copies(seed).with_trust(seed)
-  )
+  [Scene.random_strip(seed), Scene.random(seed), Scene.town_with_hollows(seed)]
+    .map(scene => scene.with_copies(seed).with_trust(seed))
+    .flat_map(scene => [scene, scene.with_limits(seed)])
 }
 
 test "blacklisting changes nothing where some are trusted" (seed: u32) {
@@ -81,6 +82,27 @@ test "a usable trusted reading is accepted once, whatever the order" (seed: u32)
     var shuffled = copy scene, rng = random.new(seed)
     rng.shuffle(edit shuffled.stations)
     expect blended.has_same_grids(shuffled.blend())
+  }
+}
+
+test "trusted stations only widen the limits, and by no more than they depart" (seed: u32) {
+  scene = Scene.random(seed).with_trust(seed).with_limits(seed)
+  reports = scene.blend().reports
+  for at, own in scene.stations {
+    var low = 0.0, high = 0.0
+    for other, station in scene.stations {
+      if station.trusted
+          and reports[other].status.is_accepted
+          and is_in_reach(scene, station, own.x, own.y) {
+        (low, high) = (min(low, reports[other].departure), max(high, reports[other].departure))
+      }
+    }
+
+    (warm, cold) = (F64(scene.settings.warm_limit), F64(scene.settings.cold_limit))
+    Report { status, departure, .. } = reports[at]
+    if status.is_accepted { expect low - cold - 1e-5 <= departure <= high + warm + 1e-5 }
+    if status is :too_warm { expect departure > warm }
+    if status is :too_cold { expect departure < -cold }
   }
 }
 
@@ -211,7 +233,13 @@ test "a slight change in the forecast doesn't change which of a crowd are heard"
 
 // The proof that a rejected station has no influence leaves out copies like these.
 test "the sign of a zero changes nothing" (seed: u32) {
-  plain = Scene.random_strip(seed).with_copies(seed)
+  strip = Scene.random_strip(seed).with_copies(seed)
+  for scene in [strip, strip.with_trust(seed).with_limits(seed)] {
+    expect_signs_change_nothing(scene, seed)
+  }
+}
+
+fn expect_signs_change_nothing(plain: Scene, seed: u32) {
   var signed = copy plain, rng = random.new(seed)
   for edit station in signed.stations {
     if rng.chance(0.5) { station.y = -0.0 }
@@ -235,6 +263,7 @@ test "blacklisting changes nothing at absurd scales" (seed: u32) {
   }
 
   expect_blacklisting_changes_nothing(scene, seed)
+  expect_blacklisting_changes_nothing(scene.with_trust(seed).with_limits(seed), seed)
 }
 
 // The proved limits on a correction and an uncertainty don't rule out a NaN.
@@ -273,6 +302,7 @@ test "extreme settings leave the grid finite" {
   }
 
   expect_only_missing_cells_are_nan(scene, scene.blend())
+  expect_only_missing_cells_are_nan(scene, scene.with_trust(1).with_limits(1).blend())
 }
 
 test "a crowd of stations with extreme errors leaves the grid finite" (seed: u32) {
@@ -287,6 +317,7 @@ test "a crowd of stations with extreme errors leaves the grid finite" (seed: u32
   }
 
   expect_only_missing_cells_are_nan(scene, scene.blend())
+  expect_only_missing_cells_are_nan(scene, scene.with_trust(seed).with_limits(seed).blend())
 }
 
 test "stations that reject each other in a circle have no influence either" {
