@@ -1,13 +1,18 @@
 // Corrects a forecast temperature grid with station readings, by optimal interpolation.
 
-import ./core/analysis { Outcome, analyze, are_modest, are_ordinary, is_in_range, use_all }
+import ./core/analysis {
+  Outcome, analyze, are_modest, are_ordinary, correction_at, is_in_range, use_all,
+}
 import ./core/grid { Forecast, Layout }
 import ./core/report { Report, accepted, accepted_sites, reports_the_sites, review, statuses_of }
 import ./core/rules {
-  accept_no_reading_twice, accept_one_copy, duplicates_have_originals, have_witnesses,
+  accept_no_reading_twice, accept_one_copy, accept_the_trusted, are_accepted_and_trusted,
+  duplicates_have_originals, has_trust, have_witnesses, is_too_cold, is_too_warm,
+  respect_the_limits, spare_the_lone,
 }
 import ./core/settings { BadSetting, Settings }
-import ./core/station { Station, Status, is_alone, site_of, sites_of }
+import ./core/station { Station, Status, site_of, sites_of }
+import ./core/trust { trusted_network }
 
 // Why a call was refused. A bad station never causes one, and only gets a status.
 pub type Problem = bad_setting(BadSetting) | bad_layout | wrong_size | impossible_cell(Size)
@@ -50,7 +55,8 @@ export fn blend(
   // Each observation gets one report.
   claim if succeeds { result.size == stations.size }
 
-  // A station that can't be used is told why. Any other is judged, unless it's a duplicate.
+  // A station that can't be used is told why. Any other is judged, unless it's a duplicate or is
+  // beyond a limit.
   spec sites = sites_of(stations, before, settings)
   claim if succeeds {
     reports_the_sites(result, sites) and every at, station in stations {
@@ -75,6 +81,25 @@ export fn blend(
   claim if succeeds and are_ordinary(sites, settings) {
     accept_no_reading_twice(stations, statuses_of(result))
   }
+
+  // A usable trusted reading is accepted, as its most precise trusted copy.
+  claim if succeeds { accept_the_trusted(sites, statuses_of(result)) }
+
+  // Any other is too warm or too cold just if it's beyond the limit from both zero and the accepted
+  // trusted stations' correction.
+  claim if succeeds and trusted_network(sites, settings) returns trusted {
+    are_accepted_and_trusted(trusted.sites, sites, statuses_of(result))
+      and every at, slot in sites {
+        if slot is some(own) and not has_trust(own, sites) {
+          correction = correction_at(own.place, trusted, settings)
+          (result[at].status is :too_warm) == is_too_warm(own.departure, correction, settings)
+            and (result[at].status is :too_cold) == is_too_cold(own.departure, correction, settings)
+        }
+      }
+  }
+
+  // Trusted stations never narrow a limit, nor widen it by more than one in reach departs.
+  claim if succeeds { respect_the_limits(sites, statuses_of(result), settings) }
 
   // The grids are worked out from the accepted stations alone.
   claim if succeeds and analyze(before, accepted(stations, result), settings) returns cells {
@@ -102,13 +127,10 @@ export fn blend(
     every uncertainty in uncertainties { is_in_range(uncertainty, settings) }
   }
 
-  // A station with no other in reach is accepted, unless its own values or its cells are unusable.
+  // A station with no other in reach is accepted, unless its own values or its cells are unusable,
+  // or it's beyond a limit.
   claim if succeeds {
-    every at, station in stations {
-      if is_alone(stations, at, settings) and site_of(station, before, settings) succeeds {
-        result[at].status is :isolated and result[at].status.is_accepted
-      }
-    }
+    spare_the_lone(stations, sites, statuses_of(result), settings) and Status.isolated.is_accepted
   }
 
   // A cell only changes if an accepted station reaches it.

@@ -1,15 +1,20 @@
 // The rule that compares two calls of `blend`: a rejected station has no influence.
 
 import ./core/analysis { Outcome, analyze, are_ordinary }
+import ./core/correlation { Scales }
 import ./core/grid { Forecast }
+import ./core/network { Network }
 import ./core/proofs/fewer_stations {
   are_alike, are_tidy, is_screening, is_selection, leaves_out_only_rejected, same_list,
-  same_stations_are_accepted,
+  same_stations_are_accepted, same_trusted,
 }
 import ./core/report { Report, accepted, accepted_among, follow_the_method, review, statuses_of }
+import ./core/rules { are_accepted_and_trusted }
 import ./core/settings { Settings }
-import ./core/station { Screened, Station, has_copies_together, screen, site_if_usable, sites_of }
-import ./core/trust { exclusions_of }
+import ./core/station {
+  Screened, Station, Status, admitted, has_copies_together, screen, site_if_usable, sites_of,
+}
+import ./core/trust { are_the_trusted, exclusion_of, exclusions_of, is_ready, trusted_network }
 import ./gridblend { blend }
 
 // `fewer` has the stations at the indexes in `kept`, which include all that are accepted. Then the
@@ -40,8 +45,20 @@ pub proof fn rejected_stations_have_no_influence(
   (before, after) = (statuses_of(whole.reports), statuses_of(part.reports))
   if leaves_out_only_rejected(kept, before) and are_tidy(given) and are_ordinary(given, settings) {
     prove is_selection(kept, some_given, given)
+
+    // The trusted stations are all kept, so the limits are the same for each station.
+    same_trusted(kept, some_given, part.trusted.sites, given, whole.trusted.sites, before)
+    prove identical(part.trusted, whole.trusted)
+    prove every at, was in kept { part.exclusions[at] == whole.exclusions[was] }
     same_stations_are_accepted(
-      kept, some_given, part.screened, after, given, whole.screened, before, settings,
+      kept,
+      admitted(some_given, part.exclusions),
+      part.screened,
+      after,
+      admitted(given, whole.exclusions),
+      whole.screened,
+      before,
+      settings,
     )
     same_list(kept, fewer, after, stations, before, fewer.size, stations.size)
 
@@ -55,6 +72,8 @@ pub data Run {
   reports: List<Report>,
   temperatures: List<F32>,
   uncertainties: List<F32>,
+  trusted: Network,
+  exclusions: List<Status?>,
   screened: Screened,
   used: List<Station>,
   cells: List<List<Outcome>>,
@@ -62,9 +81,22 @@ pub data Run {
 
 // Returns none if the call is refused.
 pub fn run(stations: [Station], forecast: Forecast, settings: Settings) -> Run? {
+  spec given = sites_of(stations, forecast, settings)
+  claim if result is some(it) {
+    are_the_trusted(it.trusted.sites, given)
+      and are_accepted_and_trusted(it.trusted.sites, given, statuses_of(it.reports))
+      and is_ready(it.trusted, settings)
+      and identical(it.trusted, Network.new(it.trusted.sites, Scales.of(settings)))
+      and it.exclusions.size == given.size
+      and every at, slot in given {
+        it.exclusions[at]
+          == if slot is some(site) { exclusion_of(site, it.trusted, settings) } else { none }
+      }
+  }
+
   claim if result is some(it) {
     it.reports.size == stations.size
-      and is_screening(it.screened, sites_of(stations, forecast, settings))
+      and is_screening(it.screened, admitted(given, it.exclusions))
       and has_copies_together(it.screened.sites)
       and (not are_ordinary(sites_of(stations, forecast, settings), settings)
         or follow_the_method(statuses_of(it.reports), it.screened, settings))
@@ -105,8 +137,12 @@ pub fn run(stations: [Station], forecast: Forecast, settings: Settings) -> Run? 
 
   _ = review(stations, forecast, settings)
   sites = stations.map(station => site_if_usable(station, forecast, settings))
-  screened = screen(stations, exclusions_of(sites, settings), forecast, settings)
+  prove identical(sites, given)
+  trusted = trusted_network(sites, settings)
+  exclusions = exclusions_of(sites, trusted, settings)
+  proof trust.rivals_are_excluded(exclusions, given, trusted.sites, settings)
+  screened = screen(stations, exclusions, forecast, settings)
   used = accepted(stations, reports)
   cells = analyze(forecast, used, settings)
-  Run { reports, temperatures, uncertainties, screened, used, cells }
+  Run { reports, temperatures, uncertainties, trusted, exclusions, screened, used, cells }
 }

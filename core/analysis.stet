@@ -29,7 +29,7 @@ pub spec fn is_in_range(uncertainty: F32, settings: Settings) -> Bool {
 }
 
 // Whether a site reaches the place, and the change is between zero and such a site's departure.
-spec fn is_limited(change: F32, place: Place, sites: [Site?], scales: Scales) -> Bool {
+pub spec fn is_limited(change: F32, place: Place, sites: [Site?], scales: Scales) -> Bool {
   any slot in sites {
     slot is some(site)
       and scales.reaches(place, site.place)
@@ -198,6 +198,8 @@ pub fn place_of(forecast: Forecast, row: Int, column: Int) -> Place? {
 // Returns the change that a cell at this place would get.
 pub fn correction_at(place: Place, network: Network, settings: Settings) -> F32 {
   proved require settings.find_bad() is none
+  claim result == 0.0
+    or is_limited(result, place, network.sites.map(site => some(site)), network.scales)
 
   match analyze_run([place], network, settings)[0] {
     :corrected(correction) => correction.change

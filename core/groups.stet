@@ -11,7 +11,7 @@ import ./proofs/parties
 import ./ranking { top }
 import ./rules { is_weaker }
 import ./settings { Settings }
-import ./station { Site }
+import ./station { Site, has_copies_together }
 
 // A waiting site, and the waiting neighbors that agree with it. Their support is how much they say
 // about the leader's place.
@@ -23,12 +23,18 @@ pub spec fn are_first_copies(is_in: [Bool], network: Network) -> Bool {
   }
 }
 
+pub spec fn are_trusted_in(is_in: [Bool], sites: [Site]) -> Bool {
+  every at, site in sites { not site.is_trusted or method.has(is_in, at) }
+}
+
 // Returns, for each site, whether it's trusted or was accepted as part of a group.
 //
 // Those that agree closely go first, so that a slightly wrong reading meets accepted neighbors
 // before a distant leader can bring it in.
 pub fn accept_groups(network: Network, settings: Settings) -> List<Bool> {
+  proved require has_copies_together(network.sites)
   claim result.size == network.sites.size and are_first_copies(result, network)
+  claim are_trusted_in(result, network.sites)
   claim if network.is_sound(settings) {
     result == Method { sites: network.sites, settings }.after_groups()
   }
@@ -47,6 +53,7 @@ pub fn accept_groups(network: Network, settings: Settings) -> List<Bool> {
 fn accept_best_first(edit is_in: [Bool], tolerance: F64, network: Network, settings: Settings) {
   spec plain = Method { sites: network.sites, settings }
   proved require is_in.size == network.sites.size
+  claim method.grows(old is_in, is_in)
   claim if are_first_copies(old is_in, network) { are_first_copies(is_in, network) }
   claim if network.is_sound(settings) { is_in == plain.after_parties(old is_in, tolerance) }
 
@@ -64,6 +71,7 @@ fn accept_best_first(edit is_in: [Bool], tolerance: F64, network: Network, setti
   var bars = List.filled(is_in.size, 0.0)
   var queue = queue_of(is_in, bars, tolerance, network, settings)
   loop {
+    invariant method.grows(old is_in, is_in)
     invariant if are_first_copies(old is_in, network) { are_first_copies(is_in, network) }
     invariant if network.is_sound(settings) {
       plain.after_parties(is_in, tolerance) == plain.after_parties(old is_in, tolerance)

@@ -63,6 +63,7 @@ pub fn check(network: Network, settings: Settings) -> List<Verdict> {
   claim accept_one_copy(sites, statuses_of(result))
   claim every verdict in result { verdict.status.is_verdict() or verdict.status is :duplicate }
   claim spares_the_isolated(result, network)
+  claim every at, site in network.sites { not site.is_trusted or result[at].status.is_accepted }
 
   // It accepts the sites that the plain method does, with the same statuses.
   claim if network.is_sound(settings) {
@@ -89,12 +90,13 @@ pub fn check(network: Network, settings: Settings) -> List<Verdict> {
 fn choose(network: Network, settings: Settings) -> List<Bool> {
   spec plain = Method { sites: network.sites, settings }
   proved require has_copies_together(network.sites)
-  claim has_no_copies_in(result, network.sites)
+  claim has_no_copies_in(result, network.sites) and groups.are_trusted_in(result, network.sites)
   claim every site in 0..result.size { not can_join(site, site, result, network, settings) }
   claim if network.is_sound(settings) { result == plain.accepted() }
 
   var is_in = groups.accept_groups(network, settings)
   loop {
+    invariant groups.are_trusted_in(is_in, network.sites)
     invariant if network.is_sound(settings) { plain.after_rounds(is_in) == plain.accepted() }
 
     if accept_singles(edit is_in, network, settings) { continue }
@@ -133,6 +135,7 @@ fn accept_singles(edit is_in: [Bool], network: Network, settings: Settings) -> B
   spec plain = Method { sites: network.sites, settings }
   proved require has_copies_together(network.sites) and has_no_copies_in(is_in, network.sites)
   claim has_no_copies_in(is_in, network.sites) and result == (is_in != old is_in)
+  claim method.grows(old is_in, is_in)
   claim result or every site in 0..is_in.size { not can_join(site, site, is_in, network, settings) }
   claim if network.is_sound(settings) { is_in == plain.after_singles(old is_in) }
 
@@ -198,6 +201,7 @@ fn accept_pairs(edit is_in: [Bool], network: Network, settings: Settings) -> Boo
   spec start = old is_in
   proved require has_copies_together(network.sites) and has_no_copies_in(is_in, network.sites)
   claim has_no_copies_in(is_in, network.sites) and result == (is_in != start)
+  claim method.grows(start, is_in)
   claim if network.is_sound(settings) { is_in == plain.after_pairs(0, start, start) }
 
   partners = parallel.filled_by(is_in.size, site => partners_of(site, is_in, network, settings))

@@ -2,21 +2,23 @@
 
 part proofs/report
 
-import ./analysis { are_among, are_ordinary }
+import ./analysis { are_among, are_ordinary, correction_at }
 import ./correlation { Scales }
 import ./grid { Forecast }
 import ./method { Method }
 import ./neighbor_check { Verdict }
 import ./network { Network, bounds_hold }
 import ./rules {
-  accept_no_reading_twice, accept_one_copy, are_witnesses, duplicates_have_originals,
-  have_witnesses, stands_for,
+  accept_no_reading_twice, accept_one_copy, accept_the_trusted, are_accepted_and_trusted,
+  are_witnesses, duplicates_have_originals, has_trust, have_witnesses, is_best_copy, is_too_cold,
+  is_too_warm, respect_the_limits, spare_the_lone, stands_for,
 }
 import ./settings { Settings }
 import ./station {
-  Screened, Site, Station, Status, are_placed, is_alone, screen, site_if_usable, site_of, sites_of,
+  Screened, Site, Station, Status, admitted, are_placed, has_no_rivals, is_alone, screen,
+  site_if_usable, site_of, sites_of,
 }
-import ./trust { exclusions_of }
+import ./trust { exclusions_of, trusted_network }
 
 pub data Report {
   status: Status,
@@ -36,12 +38,6 @@ pub fn review(stations: [Station], forecast: Forecast, settings: Settings) -> Li
   proved require settings.find_bad() is none
   claim result.size == stations.size
   claim every at, station in stations {
-    if is_alone(stations, at, settings) and site_of(station, forecast, settings) succeeds {
-      result[at].status is :isolated
-    }
-  }
-
-  claim every at, station in stations {
     if site_of(station, forecast, settings) fails fault { result[at].status == fault }
   }
 
@@ -50,41 +46,109 @@ pub fn review(stations: [Station], forecast: Forecast, settings: Settings) -> Li
   claim have_witnesses(given, statuses_of(result), settings)
   claim duplicates_have_originals(given, statuses_of(result))
   claim accept_one_copy(given, statuses_of(result))
+  claim accept_the_trusted(given, statuses_of(result))
+  claim respect_the_limits(given, statuses_of(result), settings)
+  claim spare_the_lone(stations, given, statuses_of(result), settings)
+  claim if trusted_network(given, settings) returns trusted {
+    are_accepted_and_trusted(trusted.sites, given, statuses_of(result))
+      and every at, slot in given {
+        if slot is some(own) and not has_trust(own, given) {
+          correction = correction_at(own.place, trusted, settings)
+          (result[at].status is :too_warm) == is_too_warm(own.departure, correction, settings)
+            and (result[at].status is :too_cold) == is_too_cold(own.departure, correction, settings)
+        }
+      }
+  }
 
-  claim if screen(stations, exclusions_of(given, settings), forecast, settings) returns screened
+  claim if trusted_network(given, settings) returns trusted
+      and exclusions_of(given, trusted, settings) returns exclusions
+      and screen(stations, exclusions, forecast, settings) returns screened
       and are_ordinary(given, settings) {
     follow_the_method(statuses_of(result), screened, settings)
   }
 
   sites = stations.map(station => site_if_usable(station, forecast, settings))
-  screened = screen(stations, exclusions_of(sites, settings), forecast, settings)
+  prove identical(sites, given)
+  trusted = trusted_network(sites, settings)
+  exclusions = exclusions_of(sites, trusted, settings)
+  proof trust.rivals_are_excluded(exclusions, given, trusted.sites, settings)
+  reports = check_admitted(stations, sites, exclusions, forecast, settings)
+
+  spec statuses = statuses_of(reports)
+  proof trust.exclusions_keep_the_rules(statuses, exclusions, given, trusted.sites, settings)
+  proof trust.lone_stations_are_spared(
+    stations, statuses, exclusions, given, trusted.sites, settings,
+  )
+  reports
+}
+
+// Runs the neighbor check on the stations that were admitted to it, and reports on them all.
+fn check_admitted(
+  stations: [Station],
+  given: [Site?],
+  exclusions: [Status?],
+  forecast: Forecast,
+  settings: Settings,
+) -> List<Report> {
+  spec entered = admitted(given, exclusions)
+  proved require settings.find_bad() is none
+    and identical(given, sites_of(stations, forecast, settings))
+  proved require exclusions.size == given.size and has_no_rivals(entered)
+  proved require every exclusion in exclusions {
+    exclusion is none | some(:duplicate | :too_warm | :too_cold)
+  }
+
+  claim reports_the_sites(result, given) and trust.obey(statuses_of(result), exclusions, given)
+  claim every at, station in stations {
+    if site_of(station, forecast, settings) fails fault { result[at].status == fault }
+  }
+
+  claim have_witnesses(entered, statuses_of(result), settings)
+  claim trust.copies_have_originals(entered, statuses_of(result))
+  claim accept_one_copy(entered, statuses_of(result))
+  claim accept_the_trusted(entered, statuses_of(result))
+  claim every at, slot in entered {
+    slot is none or not is_alone(stations, at, settings) or result[at].status is :isolated
+  }
+
+  claim if screen(stations, exclusions, forecast, settings) returns screened
+      and are_ordinary(given, settings) {
+    follow_the_method(statuses_of(result), screened, settings)
+  }
+
+  screened = screen(stations, exclusions, forecast, settings)
   network = Network.new(screened.sites, Scales.of(settings))
   prove if are_ordinary(given, settings) { network.is_sound(settings) } by {
     bounds_hold(network, settings)
   }
 
   verdicts = neighbor_check.check(network, settings)
-  reports = reports_of(sites, screened, verdicts)
-  proof witnesses_are_reported(given, screened, verdicts, reports, settings)
-  proof copies_are_reported(given, screened, verdicts, reports)
+  reports = reports_of(given, screened, verdicts)
+  proof witnesses_are_reported(entered, screened, verdicts, reports, settings)
+  proof copies_are_reported(entered, screened, verdicts, reports)
+  proof trusted_are_reported(entered, screened, verdicts, reports)
   prove every at in 0..stations.size {
-    if is_alone(stations, at, settings) and given[at] is not none {
+    if is_alone(stations, at, settings) and entered[at] is not none {
       reports[at].status is :isolated
     }
   } by {
-    lone_station_is_isolated(stations, at, given, screened, network, verdicts, reports, settings)
+    lone_station_is_isolated(stations, at, entered, screened, network, verdicts, reports, settings)
   }
 
   reports
 }
 
-// Whether a station that can be used is accepted or contradicted, and has its own departure, unless
-// it's a duplicate. One that can't be used has a fault.
+// Whether a station that can be used is accepted, contradicted or beyond a limit, and has its own
+// departure, unless it's a duplicate. One that can't be used has a fault.
 pub spec fn reports_the_sites(reports: [Report], given: [Site?]) -> Bool {
   reports.size == given.size and every at, report in reports {
     if given[at] is some(site) {
       report.status is :duplicate
         or (report.status.is_verdict() and identical(report.departure, site.departure))
+        or (report.status.is_breach()
+          and identical(report.departure, site.departure)
+          and report.score.is_nan()
+          and report.neighbors == 0)
     } else {
       report.status.is_fault()
     }
@@ -112,7 +176,11 @@ fn reports_of(given: [Site?], screened: Screened, verdicts: [Verdict]) -> List<R
     origin < screened.faults.size and screened.faults[origin] is none
   }
 
+  proved require given.size == screened.faults.size
   claim are_copied(result, screened, verdicts)
+  claim every at, fault in screened.faults {
+    if fault is some(status) { identical(result[at], unchecked_report(given[at], status)) }
+  }
 
   var reports = List.filled_by(given.size, at => {
     screened.faults[at].map(status => unchecked_report(given[at], status))
@@ -127,7 +195,9 @@ fn reports_of(given: [Site?], screened: Screened, verdicts: [Verdict]) -> List<R
     }
 
     invariant every index, fault in screened.faults {
-      fault is none or reports[index]?.status == fault
+      if fault is some(status) {
+        identical(reports[index], some(unchecked_report(given[index], status)))
+      }
     }
 
     reports[origin] = report_of(screened.sites[at], verdicts[at])

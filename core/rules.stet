@@ -4,7 +4,7 @@
 import ./correlation { Scales }
 import ./method { has, merit }
 import ./settings { Settings }
-import ./station { Site, Station, Status }
+import ./station { Site, Station, Status, is_alone }
 
 // Whether `other` is in reach of `own`, and on terrain that's like enough to check it.
 pub spec fn is_neighbor(own: Site, other: Site, settings: Settings) -> Bool {
@@ -144,6 +144,128 @@ pub spec fn accept_no_reading_twice(stations: [Station], statuses: [Status]) -> 
       not (statuses[a].is_accepted
         and statuses[b].is_accepted
         and stations[a].is_same_reading(stations[b]))
+    }
+  }
+}
+
+// Whether the station at `best` is trusted and accepted, and is the one at `at` or a better copy.
+pub spec fn is_best_copy(best: Int, at: Int, sites: [Site?], statuses: [Status]) -> Bool {
+  sites.size == statuses.size
+    and 0 <= best < sites.size
+    and 0 <= at < sites.size
+    and statuses[best].is_accepted
+    and sites[at] is some(own)
+    and sites[best] is some(kept)
+    and kept.is_trusted
+    and (best == at
+      or (kept.repeats(own)
+        and statuses[at] is :duplicate
+        and (not own.is_trusted
+          or kept.noise < own.noise
+          or (kept.noise == own.noise and best < at))))
+}
+
+// Whether a reading is trusted, or has a usable copy that is.
+pub spec fn has_trust(own: Site, sites: [Site?]) -> Bool {
+  own.is_trusted or any slot in sites {
+    slot is some(other) and other.is_trusted and other.repeats(own)
+  }
+}
+
+// Whether each such reading is accepted as its most precise trusted copy, and of equal ones the
+// first. Its other copies are duplicates.
+pub spec fn accept_the_trusted(sites: [Site?], statuses: [Status]) -> Bool {
+  opaque
+
+  sites.size == statuses.size and every at, slot in sites {
+    if slot is some(own) and has_trust(own, sites) {
+      any best in 0..sites.size { is_best_copy(best, at, sites, statuses) }
+    }
+  }
+}
+
+// Whether a departure is more than the limit above both zero and a correction. A correction that's
+// NaN would save no station.
+pub spec fn is_too_warm(departure: F64, correction: F32, settings: Settings) -> Bool {
+  limit = F64(settings.warm_limit)
+  departure > limit and not departure - F64(correction) <= limit
+}
+
+pub spec fn is_too_cold(departure: F64, correction: F32, settings: Settings) -> Bool {
+  limit = F64(settings.cold_limit)
+  -departure > limit and not -(departure - F64(correction)) <= limit
+}
+
+// Whether `other` is in reach, and departs so far that `own` is within the limit of it.
+pub spec fn is_vouched_for(own: Site, other: Site, settings: Settings) -> Bool {
+  excess = own.departure - F64(F32(other.departure))
+  Scales.of(settings).reaches(own.place, other.place)
+    and not (own.departure > 0.0 and excess > F64(settings.warm_limit))
+    and not (own.departure < 0.0 and -excess > F64(settings.cold_limit))
+}
+
+// Whether a departure is beyond a limit where no trusted station reaches.
+pub spec fn is_extreme(departure: F64, settings: Settings) -> Bool {
+  departure > F64(settings.warm_limit) or -departure > F64(settings.cold_limit)
+}
+
+// Whether only an extreme reading is beyond the limits, and an untrusted one that's extreme is only
+// accepted near a trusted one that's nearly as extreme. This doesn't rest on any correction.
+pub spec fn respect_the_limits(sites: [Site?], statuses: [Status], settings: Settings) -> Bool {
+  opaque
+
+  sites.size == statuses.size and every at, slot in sites {
+    if slot is some(own) {
+      if own.is_trusted or not is_extreme(own.departure, settings) {
+        not statuses[at].is_breach()
+      } else {
+        not statuses[at].is_accepted or any index, other in sites {
+          other is some(it)
+            and it.is_trusted
+            and statuses[index].is_accepted
+            and is_vouched_for(own, it, settings)
+        }
+      }
+    }
+  }
+}
+
+// Whether `trusted` has the sites of the accepted trusted stations, once each, and no others.
+pub spec fn are_accepted_and_trusted(trusted: [Site], sites: [Site?], statuses: [Status]) -> Bool {
+  opaque
+
+  sites.size == statuses.size
+    and (every b in 0..trusted.size {
+      every a in 0..b { not trusted[a].repeats(trusted[b]) }
+    })
+    and (every site in trusted {
+      site.is_trusted and any at, slot in sites {
+        statuses[at].is_accepted
+          and slot is some(own)
+          and (identical(own, site) or own.equals(site))
+      }
+    })
+    and every at, slot in sites {
+      if slot is some(own) and own.is_trusted and statuses[at].is_accepted {
+        any site in trusted { identical(own, site) or own.equals(site) }
+      }
+    }
+}
+
+// Whether a usable station with no other in reach is `isolated`, unless it's untrusted and extreme.
+pub spec fn spare_the_lone(
+  stations: [Station],
+  sites: [Site?],
+  statuses: [Status],
+  settings: Settings,
+) -> Bool {
+  opaque
+
+  stations.size == sites.size == statuses.size and every at, slot in sites {
+    if slot is some(own)
+        and is_alone(stations, at, settings)
+        and (own.is_trusted or not is_extreme(own.departure, settings)) {
+      statuses[at] is :isolated
     }
   }
 }

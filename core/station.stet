@@ -102,6 +102,9 @@ pub spec fn Status.is_fault(self) -> Bool {
   self is :bad_position | :bad_height | :bad_temperature | :bad_error | :outside_grid | :no_forecast
 }
 
+// Whether a status is one that a station gets for being beyond a limit.
+pub spec fn Status.is_breach(self) -> Bool { self is :too_warm | :too_cold }
+
 // Whether a status is one that a station gets from being judged by its neighbors.
 pub spec fn Status.is_verdict(self) -> Bool {
   self is :consistent | :isolated | :disputed | :contradicted
@@ -203,15 +206,29 @@ pub fn sorted_sites(stations: [Station], forecast: Forecast, settings: Settings)
     .sorted_by(site => site.sort_key())
 }
 
-// Whether the copies of each reading are side by side, with the most precise first.
+// Whether the copies of each reading are side by side, with the most precise first. A trusted site
+// has none.
 pub spec fn has_copies_together(sites: [Site]) -> Bool {
   opaque
 
   every c in 0..sites.size {
     every a in 0..c {
       if sites[a].repeats(sites[c]) {
-        0.0 <= sites[a].noise <= sites[c].noise and every b in a..c { sites[b].repeats(sites[c]) }
+        not sites[c].is_trusted
+          and 0.0 <= sites[a].noise <= sites[c].noise
+          and every b in a..c { sites[b].repeats(sites[c]) }
       }
+    }
+  }
+}
+
+// Whether a trusted site has no copies but exact ones.
+pub spec fn has_no_rivals(given: [Site?]) -> Bool {
+  opaque
+
+  every slot in given {
+    every other in given {
+      if slot is some(a) and other is some(b) and b.is_trusted and a.repeats(b) { a.equals(b) }
     }
   }
 }
@@ -251,8 +268,11 @@ pub spec fn Screened.covers(self, given: [Site?]) -> Bool {
     and every index, fault in @faults {
       match fault {
         none => @origins.has(Size(index))
-        some(:duplicate) => given[index] is some(own) and any site in @sites { site.equals(own) }
-        some(status) => given[index] is none and status.is_fault()
+        some(status) => if given[index] is some(own) {
+          status is :duplicate and any site in @sites { site.equals(own) }
+        } else {
+          not status.is_verdict()
+        }
       }
     }
 }
@@ -276,11 +296,27 @@ pub fn screen(
   settings: Settings,
 ) -> Screened {
   proved require exclusions.size == stations.size
+  proved require every exclusion in exclusions {
+    if exclusion is some(it) { not it.is_verdict() }
+  }
+
   spec given = admitted(sites_of(stations, forecast, settings), exclusions)
   claim result.covers(given) and is_ascending(result.sites) and result.has_first_copies(given)
-  claim if settings.find_bad() is none { has_copies_together(result.sites) }
+  claim if settings.find_bad() is none and has_no_rivals(given) {
+    has_copies_together(result.sites)
+  }
+
   claim every at, station in stations {
     if site_of(station, forecast, settings) fails fault { result.faults[at] == fault }
+  }
+
+  spec sites = sites_of(stations, forecast, settings)
+  claim every at, exclusion in exclusions {
+    if sites[at] is none {
+      result.faults[at] is some(fault) and fault.is_fault()
+    } else {
+      exclusion is none or result.faults[at] == exclusion
+    }
   }
 
   var usable = List<(Site, Size)>(), faults = List<Status?>.filled(stations.size, none)
@@ -295,10 +331,12 @@ pub fn screen(
     }
 
     invariant every done in 0..stations.size {
-      if done < index and given[done] is none {
+      if done < index and sites[done] is none {
         faults[done] is some(fault)
           and fault.is_fault()
           and site_of(stations[done], forecast, settings) fails fault
+      } else if done < index and exclusions[done] is not none {
+        faults[done] == exclusions[done]
       } else {
         faults[done] is none and (done >= index or any entry in usable { entry.1 == done })
       }
@@ -317,7 +355,10 @@ pub fn screen(
   prove is_sorted(usable)
 
   screened = without_exact_copies(usable, faults)
-  prove if settings.find_bad() is none { has_copies_together(screened.sites) } by {
+  prove if settings.find_bad() is none and has_no_rivals(given) {
+    has_copies_together(screened.sites)
+  } by {
+    trusted_have_no_copies(screened, given)
     sorting_brings_copies_together(screened.sites)
   }
 

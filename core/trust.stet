@@ -1,35 +1,97 @@
 // What the trusted stations and the limits settle before the neighbor check begins.
 
+part proofs/trust
+
 import parallel
-import ./analysis { correction_at }
-import ./correlation { Scales }
+import ./analysis { correction_at, is_limited }
+import ./correlation { Scales, equal_places_correlate_alike }
 import ./network { Network }
+import ./rules {
+  accept_one_copy, accept_the_trusted, are_accepted_and_trusted, are_witnesses,
+  duplicates_have_originals, has_trust, have_witnesses, is_best_copy, is_extreme, is_too_cold,
+  is_too_warm, is_vouched_for, respect_the_limits, spare_the_lone, stands_for,
+}
 import ./settings { Settings }
-import ./station { Site, Status }
+import ./station {
+  Site, Station, Status, admitted, are_placed, has_no_rivals, is_alone, is_ascending,
+}
 
-// Returns, for each station, why it's kept out of the neighbor check, or none if it isn't. `given`
-// has none for a station that can't be used.
-pub fn exclusions_of(given: [Site?], settings: Settings) -> List<Status?> {
-  proved require settings.find_bad() is none
+// Returns the trusted sites that will be accepted, which are the most precise trusted copy of each
+// reading. Here and below, `given` has none for a station that can't be used.
+pub fn trusted_network(given: [Site?], settings: Settings) -> Network {
+  proved require have_noise(given)
+  claim are_the_trusted(result.sites, given) and identical(result.scales, Scales.of(settings))
 
-  trusted = Network.new(trusted_among(given), Scales.of(settings))
+  Network.new(first_copies(sorted_trusted(given)), Scales.of(settings))
+}
+
+// Returns, for each station, why it's kept out of the neighbor check, or none if it isn't.
+pub fn exclusions_of(given: [Site?], trusted: Network, settings: Settings) -> List<Status?> {
+  proved require is_ready(trusted, settings)
+  claim are_exclusions(result, given, trusted.sites, settings)
+  claim every at, slot in given {
+    if slot is some(site) { result[at] == exclusion_of(site, trusted, settings) }
+  }
+
+  claim every at, slot in given {
+    if slot is some(site) and not site.is_trusted and result[at] is not some(:duplicate) {
+      is_breach_for(result[at], site, correction_at(site.place, trusted, settings), settings)
+    }
+  }
+
   parallel.filled_by(given.size, at => exclusion_of(try given[at], trusted, settings))
 }
 
-// Returns the most precise trusted copy of each reading that has one, sorted by their values.
-pub fn trusted_among(given: [Site?]) -> List<Site> {
-  copies = given.filter_map(slot => slot).filter(site => site.is_trusted)
-  var trusted = List<Site>()
-  for site in copies.sorted_by(site => site.sort_key()) {
-    if not (trusted.last() is some(last) and last.repeats(site)) { trusted.push(site) }
+fn sorted_trusted(given: [Site?]) -> List<Site> {
+  claim is_ascending(result)
+  claim every site in result {
+    site.is_trusted and any slot in given { identical(slot, some(site)) }
   }
 
-  trusted
+  claim every slot in given {
+    if slot is some(own) and own.is_trusted {
+      any site in result { identical(site, own) }
+    }
+  }
+
+  given.filter_map(slot => slot).filter(site => site.is_trusted).sorted_by(site => site.sort_key())
+}
+
+fn first_copies(sorted: [Site]) -> List<Site> {
+  proved require is_ascending(sorted) and every site in sorted { site.noise >= 0.0 }
+  claim are_distinct(result)
+  claim every first in result {
+    any site in sorted { identical(site, first) }
+  }
+
+  claim every site in sorted {
+    any first in result { stands_in(first, site) }
+  }
+
+  var firsts = List<Site>()
+  for at, site in sorted {
+    invariant are_distinct(firsts)
+    invariant every first in firsts {
+      any done in 0..at { identical(sorted[done], first) }
+    }
+
+    invariant every done in 0..at {
+      any first in firsts { stands_in(first, sorted[done]) }
+    }
+
+    if not (firsts.last() is some(last) and last.repeats(site)) { firsts.push(site) }
+  }
+
+  firsts
 }
 
 // Of the trusted copies that state the same error, `screen` goes on to keep the first.
-fn exclusion_of(site: Site, trusted: Network, settings: Settings) -> Status? {
-  proved require settings.find_bad() is none
+pub fn exclusion_of(site: Site, trusted: Network, settings: Settings) -> Status? {
+  proved require is_ready(trusted, settings)
+  claim is_exclusion(result, site, trusted.sites, settings)
+  claim if not site.is_trusted and result is not some(:duplicate) {
+    is_breach_for(result, site, correction_at(site.place, trusted, settings), settings)
+  }
 
   if copy_among(trusted.sites, site) is some(best) and not best.equals(site) { return :duplicate }
   if site.is_trusted { none } else { breach_of(site, trusted, settings) }
@@ -37,20 +99,39 @@ fn exclusion_of(site: Site, trusted: Network, settings: Settings) -> Status? {
 
 // The trusted correction is slow to find, so it's only asked for where it could save a station.
 fn breach_of(site: Site, trusted: Network, settings: Settings) -> Status? {
-  proved require settings.find_bad() is none
+  proved require is_ready(trusted, settings)
+  claim is_fair_breach(result, site, trusted.sites, settings)
+  claim is_breach_for(result, site, correction_at(site.place, trusted, settings), settings)
 
   (warm_limit, cold_limit) = (F64(settings.warm_limit), F64(settings.cold_limit))
   if not (site.departure > warm_limit or -site.departure > cold_limit) { return none }
 
-  excess = site.departure - F64(correction_at(site.place, trusted, settings))
-  if site.departure > 0.0 {
+  correction = correction_at(site.place, trusted, settings)
+  excess = site.departure - F64(correction)
+  breach: Status? = if site.departure > 0.0 {
     if excess <= warm_limit { none } else { :too_warm }
   } else {
     if -excess <= cold_limit { none } else { :too_cold }
   }
+
+  proof breach_is_fair(breach, site, correction, trusted.sites, settings)
+  breach
 }
 
 fn copy_among(sorted: [Site], site: Site) -> Site? {
-  found = try sorted.get(sorted.partition_point(other => other.reading_key() < site.reading_key()))
+  proved require is_ascending(sorted) and every other in sorted { other.noise >= 0.0 }
+  claim if result is some(found) {
+    found.repeats(site) and any other in sorted { identical(other, found) }
+  }
+
+  claim if result is none {
+    every other in sorted { not other.repeats(site) }
+  }
+
+  // A site with a NaN is sorted last, whatever the rest of its key is.
+  at = sorted.partition_point(
+    other => other.equals(other) and other.reading_key() < site.reading_key()
+  )
+  found = try sorted.get(at)
   if found.repeats(site) { found } else { none }
 }

@@ -3,10 +3,12 @@
 
 import ../method { Method }
 import ../report { accepted_among, follow_the_method }
+import ../rules { are_accepted_and_trusted }
 import ../settings { Settings }
 import ../station {
   Screened, Site, Station, Status, has_copies_together, is_ascending, only_equals_tie,
 }
+import ../trust { are_distinct, are_the_trusted }
 import ./leaving_out { Runs }
 import ./leaving_out_groups { rejected_sites_have_no_say }
 
@@ -162,6 +164,54 @@ pub proof fn same_stations_are_accepted(
   prove every at, was in kept {
     if part[at].is_accepted { whole[was].is_accepted }
   }
+}
+
+spec fn is_within(sites: [Site], others: [Site]) -> Bool {
+  every site in sites {
+    any other in others { identical(site, other) }
+  }
+}
+
+proof fn order_is_fixed(a: [Site], b: [Site], count: Int) {
+  require are_distinct(a), are_distinct(b), is_within(a, b), is_within(b, a)
+  require every site in a { site.equals(site) }
+  decreases count
+  claim min(a.size, count) == min(b.size, count)
+  claim every at in 0..min(a.size, b.size) { at >= count or identical(a[at], b[at]) }
+
+  if count <= 0 { return }
+  at = count - 1
+  order_is_fixed(a, b, at)
+  if at < min(a.size, b.size) { only_equals_tie(a[at], b[at]) }
+}
+
+pub proof fn same_trusted(
+  kept: [Int],
+  some_given: [Site?],
+  few: [Site],
+  given: [Site?],
+  many: [Site],
+  whole: [Status],
+) {
+  require is_selection(kept, some_given, given),
+    are_tidy(given),
+    leaves_out_only_rejected(kept, whole)
+  require are_the_trusted(few, some_given), are_the_trusted(many, given)
+  require are_accepted_and_trusted(many, given, whole)
+  claim identical(few, many)
+
+  prove every site in many {
+    any slot in some_given { identical(slot, some(site)) }
+  }
+
+  prove every site in few {
+    any slot in given { identical(slot, some(site)) }
+  }
+
+  prove is_within(many, few)
+  prove is_within(few, many)
+
+  order_is_fixed(few, many, max(few.size, many.size))
 }
 
 // `count` is how many of the first `old_count` stations are kept.

@@ -94,7 +94,7 @@ proof fn copies_are_reported(
   require every status in statuses { status.is_verdict() or status is :duplicate }
   require duplicates_have_originals(sites, statuses), accept_one_copy(sites, statuses)
 
-  claim duplicates_have_originals(given, statuses_of(reports))
+  claim trust.copies_have_originals(given, statuses_of(reports))
   claim accept_one_copy(given, statuses_of(reports))
 
   prove every at, site in screened.sites {
@@ -106,6 +106,31 @@ proof fn copies_are_reported(
               or (other == at and statuses[at].is_verdict())) {
           stands_for(screened.origins[other], index, given, statuses_of(reports))
         }
+      }
+    }
+  }
+}
+
+proof fn trusted_are_reported(
+  given: [Site?],
+  screened: Screened,
+  verdicts: [Verdict],
+  reports: [Report],
+) {
+  require screened.covers(given), screened.has_first_copies(given), has_no_rivals(given)
+  require are_copied(reports, screened, verdicts)
+  require every at, site in screened.sites {
+    not site.is_trusted or verdicts[at].status.is_accepted
+  }
+
+  claim accept_the_trusted(given, statuses_of(reports))
+
+  prove every index, slot in given {
+    every at, site in screened.sites {
+      if slot is some(own)
+          and own.is_trusted
+          and (screened.origins[at] == index or site.equals(own)) {
+        is_best_copy(screened.origins[at], index, given, statuses_of(reports))
       }
     }
   }

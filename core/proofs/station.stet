@@ -14,7 +14,19 @@ spec fn is_sorted(usable: [(Site, Size)]) -> Bool {
 
 proof fn sorting_brings_copies_together(sites: [Site]) {
   require is_ascending(sites), every site in sites { site.noise >= 0.0 }
+  require are_trusted_first(sites)
   claim has_copies_together(sites)
+}
+
+spec fn are_trusted_first(sites: [Site]) -> Bool {
+  every b in 0..sites.size {
+    every a in 0..b { not (sites[b].is_trusted and sites[a].repeats(sites[b])) }
+  }
+}
+
+proof fn trusted_have_no_copies(screened: Screened, given: [Site?]) {
+  require screened.covers(given), screened.has_first_copies(given), has_no_rivals(given)
+  claim are_trusted_first(screened.sites)
 }
 
 pub proof fn only_equals_tie(a: Site, b: Site) {
