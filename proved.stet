@@ -44,8 +44,6 @@ pub proof fn rejected_stations_have_no_influence(
     (sites_of(stations, forecast, settings), sites_of(fewer, forecast, settings))
   (before, after) = (statuses_of(whole.reports), statuses_of(part.reports))
   if leaves_out_only_rejected(kept, before) and are_tidy(given) and are_ordinary(given, settings) {
-    prove is_selection(kept, some_given, given)
-
     // The trusted stations are all kept, so the limits are the same for each station.
     same_trusted(kept, some_given, part.trusted.sites, given, whole.trusted.sites, before)
     prove identical(part.trusted, whole.trusted)

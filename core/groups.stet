@@ -71,7 +71,6 @@ fn accept_best_first(edit is_in: [Bool], tolerance: F64, network: Network, setti
   var bars = List.filled(is_in.size, 0.0)
   var queue = queue_of(is_in, bars, tolerance, network, settings)
   loop {
-    invariant method.grows(old is_in, is_in)
     invariant if are_first_copies(old is_in, network) { are_first_copies(is_in, network) }
     invariant if network.is_sound(settings) {
       plain.after_parties(is_in, tolerance) == plain.after_parties(old is_in, tolerance)

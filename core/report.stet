@@ -10,8 +10,8 @@ import ./neighbor_check { Verdict }
 import ./network { Network, bounds_hold }
 import ./rules {
   accept_no_reading_twice, accept_one_copy, accept_the_trusted, are_accepted_and_trusted,
-  are_witnesses, duplicates_have_originals, has_trust, have_witnesses, is_best_copy, is_too_cold,
-  is_too_warm, respect_the_limits, spare_the_lone, stands_for,
+  are_witnesses, duplicates_have_originals, has_trust, have_witnesses, is_too_cold, is_too_warm,
+  respect_the_limits, spare_the_lone, stands_for,
 }
 import ./settings { Settings }
 import ./station {
@@ -71,6 +71,8 @@ pub fn review(stations: [Station], forecast: Forecast, settings: Settings) -> Li
   prove identical(sites, given)
   trusted = trusted_network(sites, settings)
   exclusions = exclusions_of(sites, trusted, settings)
+
+  // So a trusted site has no copy in the check, and can be accepted from the start.
   proof trust.rivals_are_excluded(exclusions, given, trusted.sites, settings)
   reports = check_admitted(stations, sites, exclusions, forecast, settings)
 
@@ -187,19 +189,6 @@ fn reports_of(given: [Site?], screened: Screened, verdicts: [Verdict]) -> List<R
   })
 
   for at, origin in screened.origins {
-    invariant every done in 0..at {
-      identical(
-        reports[screened.origins[done]],
-        some(report_of(screened.sites[done], verdicts[done])),
-      )
-    }
-
-    invariant every index, fault in screened.faults {
-      if fault is some(status) {
-        identical(reports[index], some(unchecked_report(given[index], status)))
-      }
-    }
-
     reports[origin] = report_of(screened.sites[at], verdicts[at])
   }
 

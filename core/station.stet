@@ -358,7 +358,6 @@ pub fn screen(
   prove if settings.find_bad() is none and has_no_rivals(given) {
     has_copies_together(screened.sites)
   } by {
-    trusted_have_no_copies(screened, given)
     sorting_brings_copies_together(screened.sites)
   }
 
@@ -397,12 +396,6 @@ fn without_exact_copies(usable: [(Site, Size)], take faults: List<Status?>) -> S
   for next, (site, index) in usable {
     invariant is_ascending(sites) and every kept in sites {
       every later in usable[next..] { kept.may_precede(later.0) }
-    }
-
-    invariant every at, kept in sites {
-      every entry in usable {
-        not entry.0.equals(kept) or (origins.get(at) is some(origin) and origin <= entry.1)
-      }
     }
 
     invariant origins.size == sites.size and origins.all_distinct(origin => origin)

@@ -204,12 +204,7 @@ pub proof fn same_trusted(
     any slot in some_given { identical(slot, some(site)) }
   }
 
-  prove every site in few {
-    any slot in given { identical(slot, some(site)) }
-  }
-
   prove is_within(many, few)
-  prove is_within(few, many)
 
   order_is_fixed(few, many, max(few.size, many.size))
 }

@@ -124,16 +124,6 @@ proof fn trusted_are_reported(
   }
 
   claim accept_the_trusted(given, statuses_of(reports))
-
-  prove every index, slot in given {
-    every at, site in screened.sites {
-      if slot is some(own)
-          and own.is_trusted
-          and (screened.origins[at] == index or site.equals(own)) {
-        is_best_copy(screened.origins[at], index, given, statuses_of(reports))
-      }
-    }
-  }
 }
 
 pub proof fn copies_are_the_callers(

@@ -24,11 +24,6 @@ spec fn are_trusted_first(sites: [Site]) -> Bool {
   }
 }
 
-proof fn trusted_have_no_copies(screened: Screened, given: [Site?]) {
-  require screened.covers(given), screened.has_first_copies(given), has_no_rivals(given)
-  claim are_trusted_first(screened.sites)
-}
-
 pub proof fn only_equals_tie(a: Site, b: Site) {
   claim if a.may_precede(b) and b.may_precede(a) and a.equals(a) { a.equals(b) }
 }

@@ -136,9 +136,6 @@ proof fn widening_keeps_order(a: F32, b: F32) {
   claim if a <= b { F64(a) <= F64(b) }
 
   prove if a.is_finite() and b.is_finite() and a <= b { F64(a) <= F64(b) }
-  prove if a == -F32.infinity() { F64(a) == -F64.infinity() }
-  prove if b == F32.infinity() { F64(b) == F64.infinity() }
-  prove a.is_nan() == F64(a).is_nan() and b.is_nan() == F64(b).is_nan()
 }
 
 // Even with rounding, a correction leaves no less of a departure than a larger one does.
