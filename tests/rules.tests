@@ -347,3 +347,28 @@ test "kelvin gives the same answers as Celsius" {
     expect temperature.is_nan() or b.temperatures[cell].is_near(temperature + 273.15, 0.001)
   }
 }
+
+// The number is from the library as it was before it had either. Work it out again from that
+// version if you change how these scenes are drawn.
+test "with no trusted station and no limits, every answer is as it was, bit for bit" {
+  var digest = u64(0)
+  for seed in 0..u32(60) {
+    for scene in [Scene.random(seed), Scene.town_with_hollows(seed).with_copies(seed)] {
+      blended = scene.blend()
+      var words = (blended.temperatures + blended.uncertainties).map(x => bits_of(F64(x)))
+      for report in blended.reports {
+        words.extend([u64(Int(report.status)), u64(report.neighbors)])
+        words.extend([bits_of(report.departure), bits_of(report.score)])
+      }
+
+      for word in words { digest = (digest ^ word ^ (digest >> 32)) *% 0x100_0000_01b3 }
+    }
+  }
+
+  expect digest == 5295179734449401259
+}
+
+// A NaN's bits may differ from one processor to another.
+fn bits_of(x: F64) -> u64 {
+  if x.is_nan() { u64.max_value() } else { x.bits() }
+}
