@@ -10,7 +10,8 @@ interpolation, and writes each cell's uncertainty.
     cc -O2 -iquote out hosts/c/demo.c out/libgridblend.a -pthread -lm -o out/demo
     out/demo
 
-[The demo](hosts/c/demo.c) finds a cold valley and rejects a station on a warm balcony.
+[The demo](hosts/c/demo.c) finds a cold valley with a trusted station, rejects a station on a warm
+balcony, and has a limit that rejects one indoors.
 `out/gridblend.h` documents each type and setting. This is the smallest caller:
 
 ```c
@@ -21,8 +22,10 @@ int main(void) {
   gridblend_Layout layout = {.columns = 3, .rows = 1, .step_x = 1000, .step_y = 1000};
   float heights[] = {100, 150, 900}, land[] = {1, 1, 1};
   float temperatures[] = {-2, -2, -7}, uncertainties[3];
-  gridblend_Station station = {.x = 0, .y = 0, .height = 100, .temperature = -12, .error = 0.5f};
+  gridblend_Station station = {.x = 0, .y = 0, .height = 100, .temperature = -12, .error = 0.5f,
+                               .trusted = true};
   gridblend_Settings settings = gridblend_default_settings();
+  settings.cold_limit = 8;  // If the station weren't trusted, this would make it too_cold.
 
   gridblend_ReportListOrProblem result = gridblend_blend(
     &layout, (gridblend_F32Slice){heights, 3}, (gridblend_F32Slice){land, 3},
@@ -42,6 +45,8 @@ int main(void) {
 - A NaN in any grid marks a missing cell, which is left alone and gets a NaN for its uncertainty.
 - A bad setting, layout or size, or a cell with an impossible value such as -999, refuses the call.
   A bad station only gets a status.
+- Zero each station before you fill it in, as an initializer does, so that `trusted` is false unless you
+  set it. A byte there that's neither 0 nor 1 isn't checked for.
 - The two grids that are written mustn't overlap another argument. That, an unknown `unit` or running
   out of memory aborts the process, unless the call is inside `gridblend_TRY`.
 - Calls share no state. Each uses every core, unless you call `gridblend_limit_threads`. A grid of
@@ -53,12 +58,13 @@ int main(void) {
 |-|-|-|
 | `consistent` | yes | Its neighbors bear it out. |
 | `isolated` | yes | It has fewer than two neighbors on similar terrain, so it wasn't checked. |
-| `disputed` | yes | It stands out, but fewer than two neighbors object, or it was accepted before they could. |
+| `disputed` | yes | It stands out, but fewer than two neighbors object, or it's trusted, or it was accepted before they could. |
 | `contradicted` | no | The accepted stations around it contradict it. |
 | `unsettled` | no | Never given. It keeps the numbers of the statuses below as callers know them. |
 | `duplicate` | no | Another observation has the same position, height and reading. |
 | `bad_position`, `bad_height`, `bad_temperature`, `bad_error` | no | That value is missing or impossible. |
 | `outside_grid`, `no_forecast` | no | There's no forecast to compare it with. |
+| `too_warm`, `too_cold` | no | It's untrusted, and beyond `warm_limit` or `cold_limit`. |
 
 ## The method
 
@@ -77,9 +83,30 @@ int main(void) {
 
 Stations at one place that tell a cell, or a neighbor, equally much are chosen by a fixed lot.
 
+## Trusted stations and limits
+
+A **trusted** station is accepted whatever the others read, if it passes the checks of its own values
+and its place on the grid. It's reported like any accepted station, so watch for one that's `disputed`.
+Its weight comes from its stated error alone. Of a reading's usable trusted copies, the one with the
+smallest error is accepted, and of equal ones the first. Every other usable copy is a `duplicate`.
+
+`warm_limit` and `cold_limit` are in degrees, and above zero. The default is infinity, which is no limit.
+They apply to every other usable station, alone or in a crowd, and also with the neighbor check off.
+
+- Its **trusted correction** is what a cell with its position, height and land fraction would get from
+  the accepted trusted stations alone, or zero if none reaches it.
+- It's `too_warm` if its departure is more than `warm_limit` above both zero and that correction, and
+  `too_cold` if it's more than `cold_limit` below both. So trusted stations can only widen what's allowed.
+- Each copy of such a reading gets that status, with its departure, no score and no neighbors. It takes
+  no part in the neighbor check.
+
+For example, take a warm limit of 6 and a trusted station that departs by 10. A station that departs by
+12 passes if it's 2 km away, where the trusted correction is 9.3, and is `too_warm` at 40 km, where it's 0.4.
+
 ## Which stations are accepted
 
-Every station starts out waiting, and one that's accepted stays accepted.
+The trusted stations start out accepted, and the others that are within the limits start out waiting.
+One that's accepted stays accepted.
 
 1. **Groups** go first. A station's backers are the waiting neighbors that agree with it, where neither
    of the two is too weak for the other (see below). It's accepted together with them, unless they're
@@ -102,12 +129,19 @@ Steps 2 and 3 are repeated until they accept no more, and the rest are `contradi
 two accepted neighbors. No choice rests on a station that isn't accepted, so **you can leave out any of
 the rejected stations**, and get both grids bit for bit, and the same statuses for the accepted ones.
 On the made-up country in hosts/c, this rejects 96% of the faulty stations and 0.002% of the sound ones.
+With every fiftieth sound station trusted, and limits of 10 warm and 25 cold, it's 98% and 0.002%, and
+the call takes about as long.
 
-The limits:
+The method has limits of its own:
+- A trusted station that's wrong moves the grid, and widens the limits around it. Two can get their sound
+  neighbors rejected. One by itself can't contradict a reading, so a group of wrong stations beside it
+  can still be accepted, if it's within `warm_limit` and `cold_limit`.
+- Where the forecast is off by more than a limit, and no trusted station is near, sound stations are
+  rejected too.
 - A station that came in with a group, or before its neighbors, is kept even if the accepted stations
   end up contradicting it. It's then `disputed`, and it does move the grid. No search is made for some
   other choice that would have suited every station.
-- So a wrong reading, however far off, still comes in with distant stations if their group goes before
+- So a wrong reading that's within the limits still comes in with distant stations if their group goes before
   that of its close neighbors, as a larger one does. There's no limit on the stated error of a group's
   members, and each counts as one toward its size.
 - Sound stations along the sharp edge of a cold pool are often rejected, and so is much of a pool that
@@ -119,7 +153,7 @@ The limits:
   degrees are kept.
 - Stations that are wrong in the same way can win by numbers. A few that are right, but are close to
   more that disagree with them on the same terrain, can lose.
-- A lone station is believed, and two that only disagree with each other are both kept. Of three that
+- A lone station is believed if it's within the limits, and two that only disagree with each other are both kept. Of three that
   all disagree, the one furthest from the forecast may be rejected.
 - If a reading comes twice with different errors, and the more precise copy is contradicted at its
   turn, the other may be accepted.
@@ -130,6 +164,8 @@ The limits:
   side take 2 s with 400 copies each, and 11 s with 800.
 - Stations at one place that each state another error take quadratic time. 48,000 take about 20 s, against
   1 s if their errors are the same.
+- So does a dense crowd that's contradicted by fewer than `max_stations` trusted stations that are more
+  precise. At one position, 3,000 take 1 s and 30,000 take about 2 minutes. Within 10 km, 30,000 take 40 s.
 - The promise is for the same readings, forecast and settings. Leaving out an accepted station, even a
   `disputed` one, can change which others are accepted.
 
@@ -141,22 +177,33 @@ in proved.stet, the second is on `review` in core/report.stet, and the third is 
 - **A rejected station has no influence.** If you leave out any of the rejected stations, the same ones
   are accepted, with the same statuses, and both grids are the same. This is for ordinary values (see
   below), and stations of which no two differ only in the sign of a zero.
-- **The accepted stations are those of the groups, singles and pairs above,** for ordinary values.
+- **The accepted stations are the trusted ones, and those of the groups, singles and pairs above,** for
+  ordinary values.
   core/method.stet states those steps plainly. It shares the library's formulas for how much one station
   tells another, whether two agree or one objects, and what its neighbors make of one.
 - **No reading comes in with a group on the word of a weaker station,** for ordinary values. When a group
   is accepted, no backer is weaker for its leader, nor the leader for a backer. Weaker means that two
   neighbors that are already accepted object to the reading, on the same side and by the stated errors,
   and each tells it more. That the reading is then rejected, and that a hollow still gets in, is only tested.
+- **A usable trusted reading is accepted, once,** as its most precise trusted copy, and of equal ones the
+  first. Its other usable copies are duplicates.
+- **Any other usable station is `too_warm` or `too_cold` just if it's beyond that limit,** from both zero
+  and a correction that's worked out from the accepted trusted stations, each once, and no others. That
+  this correction is the one that a cell would get is only tested.
+- **Whatever that correction is, it never narrows a limit, and can only widen one so far.** A station that's
+  within the limits of the forecast is never `too_warm` or `too_cold`. An untrusted one that isn't is only
+  accepted if an accepted trusted station reaches it, and it's at most the limit beyond that one's
+  departure, as a `float`.
 - **A station is only `contradicted` if two different accepted neighbors object to it,** both on the same
   side, and each by over half the threshold.
 - **An isolated station is spared.** One with fewer than two accepted neighbors on similar terrain is
-  `isolated`, unless it's a duplicate or fails the checks of its own values and its place on the grid.
+  `isolated`, unless it's a duplicate, is beyond a limit, or fails the checks of its own values and its
+  place on the grid.
 - **A `duplicate` has a copy that was judged,** with the same place and departure, and which is accepted
   or `contradicted`. For ordinary values, no two accepted stations have the same position, height and
-  reading. That the most precise copy goes first is only tested.
+  reading. That the most precise untrusted copy goes first is only tested.
 - **Each observation gets one report.** If it fails one of its own checks, that's its status. Otherwise
-  it's a duplicate, or it's accepted or `contradicted`, and has its own departure.
+  it's a duplicate, or it's accepted, `contradicted` or beyond a limit, and has its own departure.
 - **Both grids are worked out from the accepted stations, and no others.** For ordinary values, none of
   them is passed over. A cell that's in reach of one is corrected, unless it's missing or the station's
   weight is too small for a float. Its system has the `max_stations` that tell it the most. The weight
@@ -185,6 +232,8 @@ outside those ranges, and with signed zeros.
 - That the stations heard from a crowd at one position are a fair sample, and are found quickly.
 - What the checks of a station's own values and of a call's arguments let through.
 - A report's score and its count of neighbors, and the line between `consistent` and `disputed`.
+- That with no trusted station and no limits, the answers are those from before there were any.
+- That trust doesn't change a station's weight.
 - That neither the stations' order nor the number of threads changes the grids.
 - That a call ends, and doesn't panic. Indexes are checked at run time where they aren't proved.
 

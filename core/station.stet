@@ -7,7 +7,7 @@ import ./correlation { Place }
 import ./grid { Forecast }
 import ./settings { Settings, Unit, is_possible_height }
 
-// One reading. Any values are safe to pass, since a bad one only gets this station rejected.
+// One reading. Any numbers are safe to pass, since a bad one only gets this station rejected.
 pub data Station {
   // In meters, in the grid's projection.
   x: F64,
@@ -18,7 +18,8 @@ pub data Station {
   // The standard deviation of the reading's error, in degrees. It should include how far the
   // station may differ from the rest of its cell, and not only the thermometer's accuracy.
   error: F32,
-  // A trusted station is accepted whatever the others read, if its own values can be used.
+  // A trusted station is accepted whatever the others read, if its own values can be used. Leave
+  // it at zero for any other. Like any bool, it has to be 0 or 1.
   trusted: Bool = false,
 }
 
