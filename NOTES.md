@@ -1,11 +1,16 @@
 # Notes
 
 ## Open questions
-None.
+- **Should stations on trial be able to bear each other out?** The ticket has them checked "like any
+  other", but they're never accepted, so rules 1 and 7 give them no say in which others are accepted or
+  contradicted. For now they have no say at all: each is judged alone, by the accepted stations. So two
+  in a cold hollow beside a town are `contradicted`, where without the flag they'd get in as a pair.
+  Letting them back each other would also let a network that's wrong throughout vouch for itself.
 
 ## Rules that must always hold
 1. A rejected station has no influence on the grid. Leaving out one, several or all of them gives both
-   grids bit for bit, and the same statuses for the accepted ones.
+   grids bit for bit, and the same statuses for the accepted ones. Any that isn't accepted counts as
+   rejected here, so that includes one that's `on_trial`.
 2. A station is never rejected just for being isolated, which is having fewer than two accepted
    neighbors on similar terrain. The limits apply to it as to any other.
 3. A cell beyond the reach of every accepted station stays exactly as it was.
@@ -26,6 +31,8 @@ None.
 13. Trusted stations can widen what the limits allow, and never narrow it.
 14. With no trusted station and no limits, every answer is what it was before those were added, bit for
     bit. Statuses and refusals keep their numbers.
+15. An untrusted station on trial is never accepted.
+16. With no station on trial, every answer is what it was before trials were added, bit for bit.
 
 ## Other rules
 - Possible values are -100 to 70 °C, heights of -500 to 9,000 m, and land fractions of -0.01 to 1.01.
@@ -49,3 +56,7 @@ None.
 - Otherwise the copy with the smallest error is tried first, and of equal ones the first. If it's
   contradicted at its turn, one with a larger error may get in, as it would if it had come alone. The
   rest are `duplicate`, except that if none gets in, the first to be tried is `contradicted`.
+- Copies on trial are tried after all the others, whatever errors they state, and change nothing for
+  those. If another copy is accepted, they're `duplicate`. Otherwise the most precise that passes is
+  `on_trial`, and the rest are `duplicate`, except that the first to be tried is `contradicted` if none
+  passes and every copy is on trial.
