@@ -354,18 +354,32 @@ test "with no trusted station and no limits, every answer is as it was, bit for 
   var digest = u64(0)
   for seed in 0..u32(60) {
     for scene in [Scene.random(seed), Scene.town_with_hollows(seed).with_copies(seed)] {
-      blended = scene.blend()
-      var words = (blended.temperatures + blended.uncertainties).map(x => bits_of(F64(x)))
-      for report in blended.reports {
-        words.extend([u64(Int(report.status)), u64(report.neighbors)])
-        words.extend([bits_of(report.departure), bits_of(report.score)])
-      }
-
-      for word in words { digest = (digest ^ word ^ (digest >> 32)) *% 0x100_0000_01b3 }
+      add_answers(scene, edit digest)
     }
   }
 
   expect digest == 5295179734449401259
+}
+
+// This one is from the library as it was before it had trials.
+test "with no station on trial, every answer is as it was, bit for bit" {
+  var digest = u64(0)
+  for seed in 0..u32(30) {
+    for scene in scenes_with_trust(seed) { add_answers(scene, edit digest) }
+  }
+
+  expect digest == 1539864488556434706
+}
+
+fn add_answers(scene: Scene, edit digest: u64) {
+  blended = scene.blend()
+  var words = (blended.temperatures + blended.uncertainties).map(x => bits_of(F64(x)))
+  for report in blended.reports {
+    words.extend([u64(Int(report.status)), u64(report.neighbors)])
+    words.extend([bits_of(report.departure), bits_of(report.score)])
+  }
+
+  for word in words { digest = (digest ^ word ^ (digest >> 32)) *% 0x100_0000_01b3 }
 }
 
 // A NaN's bits may differ from one processor to another.
