@@ -111,5 +111,7 @@ test "a limit that isn't above zero is refused by name" {
 test "a status has a name and a reason" {
   expect status_name(:contradicted) == "contradicted"
   expect status_reason(:contradicted) == "its neighbors contradict it"
+  expect status_name(:on_trial) == "on_trial"
+  expect status_reason(:on_trial) == "it passed the checks, but is on trial"
   expect Status.all.filter(status => is_accepted(status)) == [:consistent, :isolated, :disputed]
 }

@@ -18,6 +18,7 @@ import ./station {
   Screened, Site, Station, Status, admitted, are_placed, has_no_rivals, is_alone, screen,
   site_if_usable, site_of, sites_of,
 }
+import ./trial { judge_trials, with_trials }
 import ./trust { exclusions_of, trusted_network }
 
 pub data Report {
@@ -74,7 +75,8 @@ pub fn review(stations: [Station], forecast: Forecast, settings: Settings) -> Li
 
   // So a trusted site has no copy in the check, and can be accepted from the start.
   proof trust.rivals_are_excluded(exclusions, given, trusted.sites, settings)
-  reports = check_admitted(stations, sites, exclusions, forecast, settings)
+  settled = check_admitted(stations, sites, with_trials(exclusions, stations), forecast, settings)
+  reports = judge_trials(settled, sites, settings)
 
   spec statuses = statuses_of(reports)
   proof trust.exclusions_keep_the_rules(statuses, exclusions, given, trusted.sites, settings)

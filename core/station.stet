@@ -21,7 +21,12 @@ pub data Station {
   // A trusted station is accepted whatever the others read, if its own values can be used. Leave
   // it at zero for any other. Like any bool, it has to be 0 or 1.
   trusted: Bool = false,
+  // A station on trial is checked and reported, but is never accepted, and has no say in what
+  // becomes of those that aren't. Leave it at zero for any other. It's ignored if `trusted` is set.
+  on_trial: Bool = false,
 }
+
+pub fn Station.is_on_trial(self) -> Bool { @on_trial and not @trusted }
 
 // What became of an observation. The first three are accepted, and the rest are rejected.
 // No station gets `unsettled`, which only keeps the later statuses' numbers the same for callers.
@@ -40,6 +45,7 @@ pub table Status  | is_accepted: Bool | reason: Str {
   no_forecast     | false             | "the cells around it are missing"
   too_warm        | false             | "it's further above the forecast than the warm limit allows"
   too_cold        | false             | "it's further below the forecast than the cold limit allows"
+  on_trial        | false             | "it passed the checks, but is on trial"
 }
 
 // A station that can be used, as the local systems see it. It doesn't say where in the caller's
