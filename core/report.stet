@@ -208,7 +208,7 @@ spec fn are_copied(reports: [Report], screened: Screened, verdicts: [Verdict]) -
     }
 }
 
-fn unchecked_report(slot: Site?, status: Status) -> Report {
+pub fn unchecked_report(slot: Site?, status: Status) -> Report {
   departure = if slot is some(site) and status is not :duplicate {
     site.departure
   } else {

@@ -7,7 +7,7 @@ import parallel
 import ./assessment { Assessment, assess }
 import ./correlation { Scales }
 import ./network { Network, Wanted }
-import ./report { Report }
+import ./report { Report, unchecked_report }
 import ./settings { Settings }
 import ./station { Site, Station, Status }
 
@@ -25,13 +25,16 @@ pub fn judge_trials(settled: [Report], given: [Site?], settings: Settings) -> Li
   accepted = entries_of(given, settled, status => status.is_accepted)
     .sorted_by(entry => entry.site.sort_key())
   network = Network.new(accepted.map(entry => entry.site), Scales.of(settings))
-  parallel.filled_by(settled.size, at => {
+  var reports = parallel.filled_by(settled.size, at => {
     if settled[at].status is :on_trial and given[at] is some(own) {
       judge(own, network, settings)
     } else {
       settled[at]
     }
   })
+
+  mark_duplicates(edit reports, settled, given)
+  reports
 }
 
 data Entry { site: Site, station: Size }
@@ -56,5 +59,28 @@ fn judge(own: Site, accepted: Network, settings: Settings) -> Report {
     departure: own.departure,
     score: score else F64.nan(),
     neighbors: witnesses.size,
+  }
+}
+
+// Makes a duplicate of each station on trial that has a better copy. One that passed is better than
+// one that didn't. Next is one that isn't on trial, and then the more precise and the earlier.
+fn mark_duplicates(edit reports: [Report], settled: [Report], given: [Site?]) {
+  entries = entries_of(given, reports, status => {
+    status.is_accepted or status is :contradicted | :on_trial
+  })
+    .sorted_by(
+      entry => (
+        entry.site.reading_key(),
+        reports[entry.station].status is :contradicted,
+        settled[entry.station].status is :on_trial,
+        entry.site.noise,
+      )
+    )
+
+  for at in 1..entries.size {
+    Entry { site, station } = entries[at]
+    if settled[station].status is :on_trial and entries[at - 1].site.repeats(site) {
+      reports[station] = unchecked_report(site, :duplicate)
+    }
   }
 }

@@ -106,3 +106,40 @@ test "a network on trial that reads warm doesn't hide it by agreeing with itself
   blended = strip(four, [(4, 2), (5, 2), (6, 2)]).blend()
   expect blended.reports[5].score.is_near(3.48, 0.01) and blended.reports[5].neighbors == 4
 }
+
+test "a copy on trial never takes an accepted reading's place, however precise it is" {
+  var scene = strip([(10, -8)], [(10, -8)])
+  scene.stations[0].trusted = each(false, true)
+  scene.stations[1].error = each(F32(1), F32(0.5), F32(0.1))
+  blended = scene.blend()
+  expect blended.statuses() == [:isolated, :duplicate]
+  expect blended.reports[1].departure.is_nan() and blended.reports[1].neighbors == 0
+  expect blended.temperatures[10].is_near(-7.53, 0.01)
+
+  scene.stations.reverse()
+  expect scene.blend().statuses() == [:duplicate, :isolated]
+}
+
+// Returns the statuses of copies of a reading that the four contradict, unless its error is large.
+// Each has an error, and may be on trial.
+fn statuses_of_copies(copies: [(F64, Bool)]) -> List<Status> {
+  var scene = strip(four[..] + List.filled(copies.size, (5, 12)), [])
+  for at, (error, on_trial) in copies {
+    (scene.stations[4 + at].error, scene.stations[4 + at].on_trial) = (F32(error), on_trial)
+  }
+
+  copy scene.blend().statuses()[4..]
+}
+
+test "of copies on trial, the most precise that passes stands, and then the first" {
+  expect statuses_of_copies([(8.0, true), (0.5, true), (5.0, true), (5.0, true)])
+    == [:duplicate, :duplicate, :on_trial, :duplicate]
+  expect statuses_of_copies([(1.0, true), (0.5, true), (0.5, true)])
+    == [:duplicate, :contradicted, :duplicate]
+}
+
+test "a copy on trial is tried after one that isn't, and changes nothing for it" {
+  expect statuses_of_copies([(0.2, true), (0.5, false)]) == [:duplicate, :contradicted]
+  expect statuses_of_copies([(5.0, true), (0.5, false)]) == [:on_trial, :contradicted]
+  expect statuses_of_copies([(0.5, true), (5.0, false)]) == [:duplicate, :consistent]
+}
