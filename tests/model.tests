@@ -278,9 +278,26 @@ fn Choice.pairs(self) -> List<List<Point>> {
   pairs
 }
 
-fn choose(scene: Scene) -> Choice {
+fn usable_points(scene: Scene) -> List<Point> {
   usable = List.filled_by(scene.stations.size, at => at).filter(at => fault_of(scene, at) is none)
-  points = usable.map(at => point_of(scene, at)).sorted_by(point => point.key())
+  usable.map(at => point_of(scene, at)).sorted_by(point => point.key())
+}
+
+fn is_on_trial(scene: Scene, point: Point) -> Bool {
+  scene.stations[point.station].on_trial and not scene.stations[point.station].trusted
+}
+
+// Whether a station on trial is the copy of its reading that gets a verdict.
+fn Choice.stands(self, own: Point, on_trial: [Point]) -> Bool {
+  if @accepted.any(other => other.is_copy_of(own)) { return false }
+  copies = on_trial.filter(other => other.is_copy_of(own))
+  passed = copies.filter(other => judge(@accepted, other, @settings).status != :contradicted)
+  if passed.first() is some(best) { return best == own }
+  copies[0] == own and not @points.any(other => other.is_copy_of(own))
+}
+
+fn choose(scene: Scene) -> Choice {
+  points = usable_points(scene).filter(point => not is_on_trial(scene, point))
   var choice = Choice { points, settings: scene.settings }
 
   // The keys put the smallest error first among copies, and then the first station.
@@ -318,6 +335,7 @@ fn expect_the_plain_grid(scene: Scene) {
 fn expect_the_plain_reports(scene: Scene) {
   choice = choose(scene)
   trusted = choice.accepted.filter(point => scene.stations[point.station].trusted)
+  on_trial = usable_points(scene).filter(point => is_on_trial(scene, point))
   for at, report in scene.blend().reports {
     if fault_of(scene, at) is some(fault) {
       expect report.status == fault
@@ -332,14 +350,24 @@ fn expect_the_plain_reports(scene: Scene) {
     }
 
     is_accepted = choice.accepted.has(own)
-    if not (is_accepted or (choice.waiting().has(own) and choice.is_first_copy(own))) {
+    is_judged = if on_trial.has(own) {
+      choice.stands(own, on_trial)
+    } else {
+      is_accepted or (choice.waiting().has(own) and choice.is_first_copy(own))
+    }
+
+    if not is_judged {
       expect report.status == :duplicate
       continue
     }
 
     // One that's contradicted after it was accepted is kept in doubt.
     Opinion { status, score, count, .. } = judge(choice.accepted, own, scene.settings)
-    expect report.status == if is_accepted and status is :contradicted { :disputed } else { status }
+    expect report.status == match status {
+      :contradicted => if is_accepted { Status.disputed } else { status }
+      else => if on_trial.has(own) { Status.on_trial } else { status }
+    }
+
     expect report.status.is_accepted == is_accepted and report.neighbors == count
     expect report.departure.is_near(own.departure, 1e-9)
     expect if score is some(value) {
@@ -401,6 +429,16 @@ test "so are those of scenes with limits, with trusted stations or without" (see
   strip = with_uneven_readings(Scene.random_strip(seed), seed).with_copies(seed)
   for plain in [strip, strip.with_trust(seed), Scene.random(seed).with_trust(seed)] {
     scene = plain.with_limits(seed)
+    expect_the_plain_reports(scene)
+    expect_the_plain_grid(scene)
+  }
+}
+
+test "so are those of scenes with stations on trial, some of them copies or trusted" (seed: u32) {
+  strip = with_uneven_readings(Scene.random_strip(seed), seed).with_copies(seed)
+  limited = Scene.random(seed).with_trust(seed).with_limits(seed)
+  for plain in [strip, strip.with_trust(seed), limited, Scene.town_with_hollows(seed)] {
+    scene = plain.with_trials(seed)
     expect_the_plain_reports(scene)
     expect_the_plain_grid(scene)
   }

@@ -114,6 +114,50 @@ test "trusting just the stations that are accepted anyway changes no weight" (se
   }
 }
 
+fn scenes_with_trials(seed: u32) -> List<Scene> {
+  [Scene.random_strip(seed), Scene.random(seed), Scene.town_with_hollows(seed)]
+    .map(scene => scene.with_copies(seed).with_trials(seed))
+    .flat_map(scene => [scene, scene.with_trust(seed).with_limits(seed)])
+}
+
+test "stations on trial are never accepted, and change no grid and no other report" (seed: u32) {
+  for scene in scenes_with_trials(seed) {
+    whole = scene.blend()
+    var others = List<Station>(), reports = List<Report>()
+    for at, station in scene.stations {
+      if station.on_trial and not station.trusted {
+        expect not whole.reports[at].status.is_accepted
+      } else {
+        others.push(Station { ..station, on_trial: false })
+        reports.push(whole.reports[at])
+      }
+    }
+
+    without = Scene { ..scene, stations: others }.blend()
+    expect whole.has_same_grids(without)
+    expect reports.flat_map(report => words_of(report))
+      == without.reports.flat_map(report => words_of(report))
+  }
+}
+
+test "blacklisting changes nothing where some are on trial" (seed: u32) {
+  for scene in scenes_with_trials(seed) { expect_blacklisting_changes_nothing(scene, seed) }
+}
+
+test "a trial gives the usual report, where the station would have swayed no other" (seed: u32) {
+  scene = Scene.random(seed)
+  usual = scene.blend()
+  for at, report in usual.reports.first_items(8) {
+    var flagged = copy scene
+    flagged.stations[at].on_trial = true
+    tried = flagged.blend()
+    if report.status is :consistent | :isolated
+        and tried.rejected() == (usual.rejected() + [at]).sorted() {
+      expect words_of(tried.reports[at]) == words_of(Report { ..report, status: :on_trial })
+    }
+  }
+}
+
 test "weaker stations don't let in a reading that a town contradicts" (seed: u32) {
   scene = Scene.town_with_wrong_reading(seed)
   blended = scene.blend()
@@ -234,7 +278,7 @@ test "a slight change in the forecast doesn't change which of a crowd are heard"
 // The proof that a rejected station has no influence leaves out copies like these.
 test "the sign of a zero changes nothing" (seed: u32) {
   strip = Scene.random_strip(seed).with_copies(seed)
-  for scene in [strip, strip.with_trust(seed).with_limits(seed)] {
+  for scene in [strip, strip.with_trust(seed).with_limits(seed), strip.with_trials(seed)] {
     expect_signs_change_nothing(scene, seed)
   }
 }
@@ -264,6 +308,7 @@ test "blacklisting changes nothing at absurd scales" (seed: u32) {
 
   expect_blacklisting_changes_nothing(scene, seed)
   expect_blacklisting_changes_nothing(scene.with_trust(seed).with_limits(seed), seed)
+  expect_blacklisting_changes_nothing(scene.with_trials(seed), seed)
 }
 
 // The proved limits on a correction and an uncertainty don't rule out a NaN.
@@ -303,6 +348,7 @@ test "extreme settings leave the grid finite" {
 
   expect_only_missing_cells_are_nan(scene, scene.blend())
   expect_only_missing_cells_are_nan(scene, scene.with_trust(1).with_limits(1).blend())
+  expect_only_missing_cells_are_nan(scene, scene.with_trials(1).blend())
 }
 
 test "a crowd of stations with extreme errors leaves the grid finite" (seed: u32) {
@@ -374,12 +420,12 @@ test "with no station on trial, every answer is as it was, bit for bit" {
 fn add_answers(scene: Scene, edit digest: u64) {
   blended = scene.blend()
   var words = (blended.temperatures + blended.uncertainties).map(x => bits_of(F64(x)))
-  for report in blended.reports {
-    words.extend([u64(Int(report.status)), u64(report.neighbors)])
-    words.extend([bits_of(report.departure), bits_of(report.score)])
-  }
-
+  for report in blended.reports { words.extend(words_of(report)) }
   for word in words { digest = (digest ^ word ^ (digest >> 32)) *% 0x100_0000_01b3 }
+}
+
+fn words_of(report: Report) -> List<u64> {
+  [u64(Int(report.status)), u64(report.neighbors), bits_of(report.departure), bits_of(report.score)]
 }
 
 // A NaN's bits may differ from one processor to another.

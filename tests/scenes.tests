@@ -125,6 +125,14 @@ pub fn Scene.with_trust(self, seed: u32) -> Scene {
   scene
 }
 
+// Puts a few stations on trial or many, whether they're trusted or not.
+pub fn Scene.with_trials(self, seed: u32) -> Scene {
+  var rng = random.new(seed ^ 0x7e57), scene = copy self
+  share = [0.1, 0.3, 0.7][rng.below(3)]
+  for edit station in scene.stations { station.on_trial = rng.chance(share) }
+  scene
+}
+
 // Sets limits that some of the stations are likely to be beyond.
 pub fn Scene.with_limits(self, seed: u32) -> Scene {
   var rng = random.new(seed ^ 0x11417), scene = copy self
