@@ -102,6 +102,10 @@ static void add_trust_and_limits(Country *country) {
   country->settings.cold_limit = 25;
 }
 
+static void put_every_tenth_on_trial(Country *country) {
+  for (size_t i = 0; i < country->station_count; i++) country->stations[i].on_trial = i % 10 == 0;
+}
+
 static void free_country(Country *country) {
   free(country->heights);
   free(country->land_fractions);

@@ -1,6 +1,6 @@
 // A winter morning on a coast with a valley behind it. The forecast has missed the cold air on the
 // valley floor, where only the official station is trusted. One station in town is hanging beside a
-// warm wall, and one in a lone cabin is indoors.
+// warm wall, and one in a lone cabin is indoors. A new one in a garden is on trial.
 #include <math.h>
 #include <stdio.h>
 #include "gridblend.h"
@@ -49,13 +49,14 @@ int main(void) {
   make_forecast(&layout);
 
   const char *names[] = {"harbor", "school", "balcony", "farm", "plateau", "valley", "broken",
-                         "cabin"};
+                         "cabin", "garden"};
   gridblend_Station stations[] = {
     station_at(13, 14, -0.8f), station_at(17, 19, -1.2f), station_at(16, 13, 9.5f),
     station_at(19, 9, -1.4f),  station_at(48, 24, -6.6f), station_at(50, 10, -12.0f),
-    station_at(30, 4, -999.0f), station_at(60, 2, 19.0f),
+    station_at(30, 4, -999.0f), station_at(60, 2, 19.0f), station_at(15, 16, 0.6f),
   };
-  stations[5].trusted = true;  // The valley's. The others' flags were left at zero.
+  stations[5].trusted = true;   // The valley's.
+  stations[8].on_trial = true;  // The garden's. The other flags were left at zero.
 
   gridblend_Settings settings = gridblend_default_settings();
   settings.warm_limit = 12;

@@ -6,6 +6,7 @@ plateau    -6.6  accepted: it has too few neighbors on similar terrain to be che
 valley    -12.0  accepted: it has too few neighbors on similar terrain to be checked
 broken   -999.0  rejected: its temperature is missing or impossible
 cabin      19.0  rejected: it's further above the forecast than the warm limit allows
+garden      0.6  rejected: it passed the checks, but is on trial
 
 The valley's cell goes from -1.9 to -11.4, give or take 0.5.
 

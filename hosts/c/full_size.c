@@ -16,20 +16,24 @@ static double error_of(const Country *country, const float *temperatures) {
   return sqrt(sum / country->cells);
 }
 
-// Returns the share of the faulty stations, or of the sound ones, that were rejected.
+// Returns the share of the faulty stations, or of the sound ones, that failed a check.
 static double share_rejected(const Country *country, const Blended *blended, bool is_faulty) {
   double total = 0, rejected = 0;
   for (size_t i = 0; i < country->station_count; i++) {
     if (country->is_faulty[i] != is_faulty) continue;
     total++;
-    rejected += !gridblend_is_accepted(blended->reports.data[i].status);
+    gridblend_Status status = blended->reports.data[i].status;
+    rejected += !gridblend_is_accepted(status) && status != gridblend_Status_on_trial;
   }
   return rejected / total;
 }
 
-static void measure(const Country *country) {
+// Returns the processor time that the call took, which other work on the machine hardly changes.
+static double measure(const Country *country) {
   double start = now();
+  clock_t first_tick = clock();
   Blended blended = blend(country);
+  double ticks = clock() - first_tick;
   printf("%zu cells and %zu stations took %.2f s.\n", country->cells, country->station_count,
          now() - start);
 
@@ -45,14 +49,21 @@ static void measure(const Country *country) {
   EXPECT(lost <= 0.0005);
 
   free_blended(&blended);
+  return ticks;
 }
 
 int main(void) {
   Country country = make_country(1800, 2300, 50000);
-  measure(&country);
+  double usual_time = measure(&country);
 
   puts("With trusted stations and limits:");
   add_trust_and_limits(&country);
   measure(&country);
+  free_country(&country);
+
+  puts("With every tenth station on trial:");
+  country = make_country(1800, 2300, 50000);
+  put_every_tenth_on_trial(&country);
+  EXPECT(measure(&country) <= 2 * usual_time);
   free_country(&country);
 }

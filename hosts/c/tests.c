@@ -5,7 +5,8 @@
 
 // Callers keep these numbers, so new ones go at the end.
 _Static_assert(gridblend_Status_no_forecast == 11 && gridblend_Status_too_warm == 12 &&
-               gridblend_Status_too_cold == 13, "the statuses' numbers");
+               gridblend_Status_too_cold == 13 && gridblend_Status_on_trial == 14,
+               "the statuses' numbers");
 _Static_assert(gridblend_BadSetting_rejection_threshold == 7 && gridblend_BadSetting_warm_limit == 8 &&
                gridblend_BadSetting_cold_limit == 9, "the settings' numbers");
 
@@ -36,11 +37,43 @@ static void test_rejected_stations_have_no_influence(size_t every, bool has_trus
   free_country(&country);
 }
 
+static void test_a_warm_network_on_trial_shows_in_its_scores_and_not_in_the_grid(void) {
+  Country country = make_country(200, 150, 3000);
+  put_every_tenth_on_trial(&country);
+  for (size_t i = 0; i < country.station_count; i += 10) country.stations[i].temperature += 2;
+  Blended whole = blend(&country);
+
+  size_t kept = 0, scored = 0;
+  double total_score = 0;
+  for (size_t i = 0; i < country.station_count; i++) {
+    gridblend_Report report = whole.reports.data[i];
+    if (!country.stations[i].on_trial) {
+      country.stations[kept++] = country.stations[i];
+      continue;
+    }
+
+    EXPECT(!gridblend_is_accepted(report.status));
+    if (report.status != gridblend_Status_on_trial || isnan(report.score)) continue;
+    scored++;
+    total_score += report.score;
+  }
+  EXPECT(scored > 100 && total_score / scored > 2);
+  country.station_count = kept;
+
+  Blended without = blend(&country);
+  EXPECT(has_same_grids(&country, &whole, &without));
+  free_blended(&whole);
+  free_blended(&without);
+  free_country(&country);
+}
+
 // Every neighbor ties here, which must not make the check try every pair of them.
-static void test_thousands_of_stations_may_share_a_position(size_t count, double scatter) {
+static void test_thousands_of_stations_may_share_a_position(size_t count, double scatter,
+                                                           size_t on_trial) {
   Country country = make_country(20, 20, count);
   for (size_t i = 0; i < country.station_count; i++) {
-    country.stations[i] = (gridblend_Station){.temperature = scatter * normal(), .error = 0.5f};
+    country.stations[i] = (gridblend_Station){.temperature = scatter * normal(), .error = 0.5f,
+                                              .on_trial = i < on_trial};
   }
 
   alarm(60);  // It takes under a second.
@@ -135,8 +168,11 @@ int main(void) {
   test_rejected_stations_have_no_influence(3, false);
   test_rejected_stations_have_no_influence(1, true);
   test_rejected_stations_have_no_influence(3, true);
-  test_thousands_of_stations_may_share_a_position(3000, 3);
-  test_thousands_of_stations_may_share_a_position(30000, 0.5);
+  test_a_warm_network_on_trial_shows_in_its_scores_and_not_in_the_grid();
+  test_thousands_of_stations_may_share_a_position(3000, 3, 0);
+  test_thousands_of_stations_may_share_a_position(30000, 0.5, 0);
+  test_thousands_of_stations_may_share_a_position(30000, 0.5, 15000);
+  test_thousands_of_stations_may_share_a_position(30000, 0.5, 30000);
   test_untouched_cells_keep_their_bytes();
   test_a_refused_call_writes_nothing();
   test_no_stations_may_be_a_null_pointer();
