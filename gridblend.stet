@@ -7,7 +7,7 @@ import ./core/grid { Forecast, Layout }
 import ./core/report { Report, accepted, accepted_sites, reports_the_sites, review, statuses_of }
 import ./core/rules {
   accept_no_reading_twice, accept_one_copy, accept_the_trusted, are_accepted_and_trusted,
-  duplicates_have_originals, has_trust, have_witnesses, is_too_cold, is_too_warm,
+  duplicates_have_originals, has_trust, have_witnesses, is_too_cold, is_too_warm, keep_trials_out,
   respect_the_limits, spare_the_lone,
 }
 import ./core/settings { BadSetting, Settings }
@@ -101,6 +101,9 @@ export fn blend(
   // Trusted stations never narrow a limit, nor widen it by more than one in reach departs.
   claim if succeeds { respect_the_limits(sites, statuses_of(result), settings) }
 
+  // An untrusted station on trial is never accepted, and only such a station is `on_trial`.
+  claim if succeeds { keep_trials_out(stations, statuses_of(result)) }
+
   // The grids are worked out from the accepted stations alone.
   claim if succeeds and analyze(before, accepted(stations, result), settings) returns cells {
     every cell in 0..temperatures.size {
@@ -128,7 +131,7 @@ export fn blend(
   }
 
   // A station with no other in reach is accepted, unless its own values or its cells are unusable,
-  // or it's beyond a limit.
+  // or it's beyond a limit. If it's on trial, it passes.
   claim if succeeds {
     spare_the_lone(stations, sites, statuses_of(result), settings) and Status.isolated.is_accepted
   }

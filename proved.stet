@@ -14,6 +14,7 @@ import ./core/settings { Settings }
 import ./core/station {
   Screened, Station, Status, admitted, has_copies_together, screen, site_if_usable, sites_of,
 }
+import ./core/trial { are_kept_out, with_trials }
 import ./core/trust { are_the_trusted, exclusion_of, exclusions_of, is_ready, trusted_network }
 import ./gridblend { blend }
 
@@ -48,12 +49,13 @@ pub proof fn rejected_stations_have_no_influence(
     same_trusted(kept, some_given, part.trusted.sites, given, whole.trusted.sites, before)
     prove identical(part.trusted, whole.trusted)
     prove every at, was in kept { part.exclusions[at] == whole.exclusions[was] }
+    prove every at, was in kept { part.kept_out[at] == whole.kept_out[was] }
     same_stations_are_accepted(
       kept,
-      admitted(some_given, part.exclusions),
+      admitted(some_given, part.kept_out),
       part.screened,
       after,
-      admitted(given, whole.exclusions),
+      admitted(given, whole.kept_out),
       whole.screened,
       before,
       settings,
@@ -72,6 +74,8 @@ pub data Run {
   uncertainties: List<F32>,
   trusted: Network,
   exclusions: List<Status?>,
+  // The exclusions, with those for being on trial.
+  kept_out: List<Status?>,
   screened: Screened,
   used: List<Station>,
   cells: List<List<Outcome>>,
@@ -94,7 +98,8 @@ pub fn run(stations: [Station], forecast: Forecast, settings: Settings) -> Run? 
 
   claim if result is some(it) {
     it.reports.size == stations.size
-      and is_screening(it.screened, admitted(given, it.exclusions))
+      and are_kept_out(it.kept_out, it.exclusions, stations)
+      and is_screening(it.screened, admitted(given, it.kept_out))
       and has_copies_together(it.screened.sites)
       and (not are_ordinary(sites_of(stations, forecast, settings), settings)
         or follow_the_method(statuses_of(it.reports), it.screened, settings))
@@ -139,8 +144,10 @@ pub fn run(stations: [Station], forecast: Forecast, settings: Settings) -> Run? 
   trusted = trusted_network(sites, settings)
   exclusions = exclusions_of(sites, trusted, settings)
   proof trust.rivals_are_excluded(exclusions, given, trusted.sites, settings)
-  screened = screen(stations, exclusions, forecast, settings)
+  kept_out = with_trials(exclusions, stations)
+  proof trial.no_rivals_are_added(kept_out, exclusions, stations, given)
+  screened = screen(stations, kept_out, forecast, settings)
   used = accepted(stations, reports)
   cells = analyze(forecast, used, settings)
-  Run { reports, temperatures, uncertainties, trusted, exclusions, screened, used, cells }
+  Run { reports, temperatures, uncertainties, trusted, exclusions, kept_out, screened, used, cells }
 }

@@ -11,7 +11,7 @@ import ./network { Network, bounds_hold }
 import ./rules {
   accept_no_reading_twice, accept_one_copy, accept_the_trusted, are_accepted_and_trusted,
   are_witnesses, duplicates_have_originals, has_trust, have_witnesses, is_too_cold, is_too_warm,
-  respect_the_limits, spare_the_lone, stands_for,
+  keep_trials_out, respect_the_limits, spare_the_lone, stands_for,
 }
 import ./settings { Settings }
 import ./station {
@@ -50,6 +50,7 @@ pub fn review(stations: [Station], forecast: Forecast, settings: Settings) -> Li
   claim accept_the_trusted(given, statuses_of(result))
   claim respect_the_limits(given, statuses_of(result), settings)
   claim spare_the_lone(stations, given, statuses_of(result), settings)
+  claim keep_trials_out(stations, statuses_of(result))
   claim if trusted_network(given, settings) returns trusted {
     are_accepted_and_trusted(trusted.sites, given, statuses_of(result))
       and every at, slot in given {
@@ -63,7 +64,8 @@ pub fn review(stations: [Station], forecast: Forecast, settings: Settings) -> Li
 
   claim if trusted_network(given, settings) returns trusted
       and exclusions_of(given, trusted, settings) returns exclusions
-      and screen(stations, exclusions, forecast, settings) returns screened
+      and with_trials(exclusions, stations) returns kept_out
+      and screen(stations, kept_out, forecast, settings) returns screened
       and are_ordinary(given, settings) {
     follow_the_method(statuses_of(result), screened, settings)
   }
@@ -75,10 +77,31 @@ pub fn review(stations: [Station], forecast: Forecast, settings: Settings) -> Li
 
   // So a trusted site has no copy in the check, and can be accepted from the start.
   proof trust.rivals_are_excluded(exclusions, given, trusted.sites, settings)
-  settled = check_admitted(stations, sites, with_trials(exclusions, stations), forecast, settings)
+  kept_out = with_trials(exclusions, stations)
+  settled = check_admitted(stations, sites, kept_out, forecast, settings)
   reports = judge_trials(settled, sites, settings)
 
   spec statuses = statuses_of(reports)
+  prove every at, slot in given {
+    if slot is some(own) { own.is_trusted == stations[at].trusted }
+  }
+
+  proof trial.trials_keep_the_rules(
+    stations,
+    statuses,
+    statuses_of(settled),
+    kept_out,
+    exclusions,
+    given,
+    settings,
+  )
+  prove every at, slot in given {
+    if slot is not none {
+      (reports[at].status is :too_warm) == (exclusions[at] == :too_warm)
+        and (reports[at].status is :too_cold) == (exclusions[at] == :too_cold)
+    }
+  }
+
   proof trust.exclusions_keep_the_rules(statuses, exclusions, given, trusted.sites, settings)
   proof trust.lone_stations_are_spared(
     stations, statuses, exclusions, given, trusted.sites, settings,
@@ -99,10 +122,14 @@ fn check_admitted(
     and identical(given, sites_of(stations, forecast, settings))
   proved require exclusions.size == given.size and has_no_rivals(entered)
   proved require every exclusion in exclusions {
-    exclusion is none | some(:duplicate | :too_warm | :too_cold)
+    exclusion is none | some(:duplicate | :too_warm | :too_cold | :on_trial)
   }
 
   claim reports_the_sites(result, given) and trust.obey(statuses_of(result), exclusions, given)
+  claim every at, report in result {
+    report.status is not :on_trial or exclusions[at] == :on_trial
+  }
+
   claim every at, station in stations {
     if site_of(station, forecast, settings) fails fault { result[at].status == fault }
   }
@@ -142,13 +169,13 @@ fn check_admitted(
   reports
 }
 
-// Whether a station that can be used is accepted, contradicted or beyond a limit, and has its own
-// departure, unless it's a duplicate. One that can't be used has a fault.
+// Whether a station that can be used is accepted, on trial, contradicted or beyond a limit, and has
+// its own departure, unless it's a duplicate. One that can't be used has a fault.
 pub spec fn reports_the_sites(reports: [Report], given: [Site?]) -> Bool {
   reports.size == given.size and every at, report in reports {
     if given[at] is some(site) {
       report.status is :duplicate
-        or (report.status.is_verdict() and identical(report.departure, site.departure))
+        or (report.status.is_judged() and identical(report.departure, site.departure))
         or (report.status.is_breach()
           and identical(report.departure, site.departure)
           and report.score.is_nan()

@@ -86,7 +86,7 @@ pub spec fn are_witnesses(
 }
 
 // Whether every station that was checked has two such witnesses. So one that has fewer than two
-// accepted neighbors is `isolated`, unless it has a fault or is a duplicate.
+// accepted neighbors is `isolated`, unless it has a fault, is a duplicate or is on trial.
 pub spec fn have_witnesses(sites: [Site?], statuses: [Status], settings: Settings) -> Bool {
   opaque
 
@@ -105,7 +105,7 @@ pub spec fn stands_for(other: Int, at: Int, sites: [Site?], statuses: [Status]) 
   sites.size == statuses.size
     and 0 <= other < sites.size
     and 0 <= at < sites.size
-    and statuses[other].is_verdict()
+    and statuses[other].is_judged()
     and sites[at] is some(own)
     and sites[other] is some(original)
     and original.repeats(own)
@@ -253,6 +253,7 @@ pub spec fn are_accepted_and_trusted(trusted: [Site], sites: [Site?], statuses: 
 }
 
 // Whether a usable station with no other in reach is `isolated`, unless it's untrusted and extreme.
+// One that's on trial passes too.
 pub spec fn spare_the_lone(
   stations: [Station],
   sites: [Site?],
@@ -265,7 +266,22 @@ pub spec fn spare_the_lone(
     if slot is some(own)
         and is_alone(stations, at, settings)
         and (own.is_trusted or not is_extreme(own.departure, settings)) {
-      statuses[at] is :isolated
+      statuses[at] == lone_status(stations[at])
+    }
+  }
+}
+
+pub spec fn lone_status(station: Station) -> Status {
+  if station.on_trial and not station.trusted { :on_trial } else { :isolated }
+}
+
+// Whether no untrusted station on trial is accepted, and no other station has the status for one.
+pub spec fn keep_trials_out(stations: [Station], statuses: [Status]) -> Bool {
+  stations.size == statuses.size and every at, station in stations {
+    if station.on_trial and not station.trusted {
+      not statuses[at].is_accepted
+    } else {
+      statuses[at] is not :on_trial
     }
   }
 }

@@ -117,6 +117,9 @@ pub spec fn Status.is_verdict(self) -> Bool {
   self is :consistent | :isolated | :disputed | :contradicted
 }
 
+// The same, or the status that a station on trial gets in place of one that would accept it.
+pub spec fn Status.is_judged(self) -> Bool { @is_verdict() or self is :on_trial }
+
 // Two stations at one place with no noise would make a system singular. This is far above the
 // rounding errors of solving one, and stands for a thousandth of the forecast's error.
 const min_noise = 1e-6

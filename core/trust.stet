@@ -9,7 +9,7 @@ import ./network { Network }
 import ./rules {
   accept_one_copy, accept_the_trusted, are_accepted_and_trusted, are_witnesses,
   duplicates_have_originals, has_trust, have_witnesses, is_best_copy, is_extreme, is_too_cold,
-  is_too_warm, is_vouched_for, respect_the_limits, spare_the_lone, stands_for,
+  is_too_warm, is_vouched_for, lone_status, respect_the_limits, spare_the_lone, stands_for,
 }
 import ./settings { Settings }
 import ./station {

@@ -114,7 +114,7 @@ pub spec fn obey(statuses: [Status], exclusions: [Status?], given: [Site?]) -> B
     if given[at] is none {
       status.is_fault()
     } else if exclusions[at] is none {
-      status.is_verdict() or status is :duplicate
+      status.is_judged() or status is :duplicate
     } else {
       exclusions[at] == status
     }
@@ -224,7 +224,9 @@ pub proof fn lone_stations_are_spared(
   require have_noise(given), are_placed(given, stations), statuses.size == stations.size
   require are_the_trusted(trusted, given), are_exclusions(exclusions, given, trusted, settings)
   require every at, slot in admitted(given, exclusions) {
-    slot is none or not is_alone(stations, at, settings) or statuses[at] is :isolated
+    slot is none
+      or not is_alone(stations, at, settings)
+      or statuses[at] == lone_status(stations[at])
   }
 
   claim spare_the_lone(stations, given, statuses, settings)

@@ -1,0 +1,173 @@
+// What holds without the stations on trial still holds once they're judged.
+
+part of trial
+
+pub spec fn are_kept_out(kept_out: [Status?], exclusions: [Status?], stations: [Station]) -> Bool {
+  kept_out.size == exclusions.size == stations.size and every at, station in stations {
+    if exclusions[at] is none and station.on_trial and not station.trusted {
+      kept_out[at] == :on_trial
+    } else {
+      kept_out[at] == exclusions[at]
+    }
+  }
+}
+
+pub proof fn no_rivals_are_added(
+  kept_out: [Status?],
+  exclusions: [Status?],
+  stations: [Station],
+  given: [Site?],
+) {
+  require are_kept_out(kept_out, exclusions, stations), given.size == stations.size
+  require has_no_rivals(admitted(given, exclusions))
+  claim has_no_rivals(admitted(given, kept_out))
+}
+
+spec fn Entry.is_among(self, given: [Site?]) -> Bool {
+  @station < given.size and identical(given[@station], some(@site))
+}
+
+spec fn two_neighbors_object(own: Site, sites: [Site], settings: Settings) -> Bool {
+  any a in 0..sites.size {
+    any b in 0..sites.size {
+      a != b
+        and is_neighbor(own, sites[a], settings)
+        and is_neighbor(own, sites[b], settings)
+        and both_object(own, sites[a], sites[b], settings)
+    }
+  }
+}
+
+// Whether each station on trial passes, unless it has a copy that was judged or two accepted
+// neighbors object to it, and no other station's status has changed.
+pub spec fn are_fair(
+  statuses: [Status],
+  settled: [Status],
+  given: [Site?],
+  settings: Settings,
+) -> Bool {
+  statuses.size == settled.size == given.size and every at, status in statuses {
+    if settled[at] is not :on_trial or given[at] is none {
+      status == settled[at]
+    } else if status is :contradicted {
+      any a in 0..given.size {
+        any b in 0..given.size { are_witnesses(a, b, at, given, statuses, settings) }
+      }
+    } else if status is :duplicate {
+      any other in 0..given.size { stands_for(other, at, given, statuses) }
+    } else {
+      status is :on_trial
+    }
+  }
+}
+
+pub proof fn trials_keep_the_rules(
+  stations: [Station],
+  statuses: [Status],
+  settled: [Status],
+  kept_out: [Status?],
+  exclusions: [Status?],
+  given: [Site?],
+  settings: Settings,
+) {
+  spec checked = admitted(given, kept_out)
+  spec entered = admitted(given, exclusions)
+
+  require are_kept_out(kept_out, exclusions, stations), are_placed(given, stations)
+  require every at, slot in given {
+    if slot is some(own) { own.is_trusted == stations[at].trusted }
+  }
+
+  require every exclusion in exclusions {
+    exclusion is none | some(:duplicate | :too_warm | :too_cold)
+  }
+
+  require every at, status in settled {
+    status is not :on_trial or kept_out.get(at) is some(some(:on_trial))
+  }
+
+  require every at, slot in given {
+    every other in given {
+      if slot is some(own)
+          and other is some(it)
+          and it.is_trusted
+          and it.repeats(own)
+          and not own.is_trusted {
+        exclusions[at] is not none
+      }
+    }
+  }
+
+  require obey(settled, kept_out, given), are_fair(statuses, settled, given, settings)
+  require have_witnesses(checked, settled, settings), accept_the_trusted(checked, settled)
+  require copies_have_originals(checked, settled), accept_one_copy(checked, settled)
+  require every at, slot in checked {
+    slot is none or not is_alone(stations, at, settings) or settled[at] is :isolated
+  }
+
+  claim keep_trials_out(stations, statuses) and obey(statuses, exclusions, given)
+  claim have_witnesses(entered, statuses, settings)
+  claim accept_the_trusted(entered, statuses)
+  claim copies_have_originals(entered, statuses)
+  claim accept_one_copy(entered, statuses)
+  claim every at, slot in entered {
+    slot is none
+      or not is_alone(stations, at, settings)
+      or statuses[at] == lone_status(stations[at])
+  }
+
+  prove every at, slot in entered {
+    if slot is some(own) and own.is_trusted { identical(checked[at], slot) }
+  }
+
+  prove every at in 0..given.size {
+    every best in 0..given.size {
+      if is_best_copy(best, at, checked, settled) { is_best_copy(best, at, entered, statuses) }
+    }
+  }
+
+  prove every at in 0..given.size {
+    every other in 0..given.size {
+      if entered[at] is not none
+          and (stands_for(other, at, checked, settled) or stands_for(other, at, given, statuses)) {
+        stands_for(other, at, entered, statuses)
+      }
+    }
+  }
+}
+
+proof fn objectors_are_witnesses(
+  at: Int,
+  accepted: [Entry],
+  statuses: [Status],
+  given: [Site?],
+  settings: Settings,
+) {
+  require 0 <= at < given.size,
+    statuses.size == given.size,
+    accepted.all_distinct(entry => entry.station)
+  require every entry in accepted {
+    entry.is_among(given) and statuses[entry.station].is_accepted
+  }
+
+  claim if statuses[at] is :contradicted
+      and given[at] is some(own)
+      and two_neighbors_object(own, accepted.map(entry => entry.site), settings) {
+    any a in 0..given.size {
+      any b in 0..given.size { are_witnesses(a, b, at, given, statuses, settings) }
+    }
+  }
+
+  prove every a, first in accepted {
+    every b, second in accepted {
+      if a != b
+          and statuses[at] is :contradicted
+          and given[at] is some(own)
+          and is_neighbor(own, first.site, settings)
+          and is_neighbor(own, second.site, settings)
+          and both_object(own, first.site, second.site, settings) {
+        are_witnesses(first.station, second.station, at, given, statuses, settings)
+      }
+    }
+  }
+}
