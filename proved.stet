@@ -49,6 +49,8 @@ pub proof fn rejected_stations_have_no_influence(
     same_trusted(kept, some_given, part.trusted.sites, given, whole.trusted.sites, before)
     prove identical(part.trusted, whole.trusted)
     prove every at, was in kept { part.exclusions[at] == whole.exclusions[was] }
+
+    // Being on trial depends on no other station.
     prove every at, was in kept { part.kept_out[at] == whole.kept_out[was] }
     same_stations_are_accepted(
       kept,

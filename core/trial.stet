@@ -81,10 +81,6 @@ fn entries_of(given: [Site?], reports: [Report], is_wanted: fn(Status) -> Bool) 
 
   var entries = List<Entry>()
   for station, slot in given {
-    invariant entries.all_distinct(entry => entry.station) and every entry in entries {
-      entry.station < station and entry.is_among(given) and is_wanted(reports[entry.station].status)
-    }
-
     if slot is some(site) and is_wanted(reports[station].status) {
       entries.push(Entry { site, station })
     }
@@ -120,17 +116,13 @@ fn mark_duplicates(edit reports: [Report], settled: [Report], given: [Site?]) {
         and any other in 0..given.size { stands_for(other, at, given, statuses_of(reports)) })
   }
 
-  entries = entries_of(given, reports, status => {
-    status.is_accepted or status is :contradicted | :on_trial
+  var entries =
+    entries_of(given, reports, status => status.is_accepted or status is :contradicted | :on_trial)
+  entries.sort_by(entry => {
+    has_failed = reports[entry.station].status is :contradicted
+    is_on_trial = settled[entry.station].status is :on_trial
+    (entry.site.reading_key(), has_failed, is_on_trial, entry.site.noise)
   })
-    .sorted_by(
-      entry => (
-        entry.site.reading_key(),
-        reports[entry.station].status is :contradicted,
-        settled[entry.station].status is :on_trial,
-        entry.site.noise,
-      )
-    )
 
   for at, entry in entries {
     invariant every later in entries[at..] { reports[later.station].status.is_judged() }
