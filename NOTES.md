@@ -4,8 +4,9 @@
 - **Should stations on trial be able to bear each other out?** The ticket has them checked "like any
   other", but they're never accepted, so rules 1 and 7 give them no say in which others are accepted or
   contradicted. For now they have no say at all: each is judged alone, by the accepted stations. So two
-  in a cold hollow beside a town are `contradicted`, where without the flag they'd get in as a pair.
-  Letting them back each other would also let a network that's wrong throughout vouch for itself.
+  in a cold hollow beside a town are `contradicted`, where without the flag they'd get in as a pair, and
+  so is one that would only have been kept, as `disputed`, for coming in early. Letting them back each
+  other would also let a network that's wrong throughout vouch for itself.
 
 ## Rules that must always hold
 1. A rejected station has no influence on the grid. Leaving out one, several or all of them gives both

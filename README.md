@@ -11,7 +11,7 @@ interpolation, and writes each cell's uncertainty.
     out/demo
 
 [The demo](hosts/c/demo.c) finds a cold valley with a trusted station, rejects a station on a warm
-balcony, and has a limit that rejects one indoors.
+balcony, has a limit that rejects one indoors, and keeps a new one on trial.
 `out/gridblend.h` documents each type and setting. This is the smallest caller:
 
 ```c
@@ -45,8 +45,8 @@ int main(void) {
 - A NaN in any grid marks a missing cell, which is left alone and gets a NaN for its uncertainty.
 - A bad setting, layout or size, or a cell with an impossible value such as -999, refuses the call.
   A bad station only gets a status.
-- Zero each station before you fill it in, as an initializer does, so that `trusted` is false unless you
-  set it. A byte there that's neither 0 nor 1 isn't checked for.
+- Zero each station before you fill it in, as an initializer does, so that `trusted` and `on_trial` are
+  false unless you set them. A byte there that's neither 0 nor 1 isn't checked for.
 - The two grids that are written mustn't overlap another argument. That, an unknown `unit` or running
   out of memory aborts the process, unless the call is inside `gridblend_TRY`.
 - Calls share no state. Each uses every core, unless you call `gridblend_limit_threads`. A grid of
@@ -65,6 +65,9 @@ int main(void) {
 | `bad_position`, `bad_height`, `bad_temperature`, `bad_error` | no | That value is missing or impossible. |
 | `outside_grid`, `no_forecast` | no | There's no forecast to compare it with. |
 | `too_warm`, `too_cold` | no | It's untrusted, and beyond `warm_limit` or `cold_limit`. |
+| `on_trial` | no | It passed the checks, but is on trial. |
+
+On this page, any station that isn't accepted counts as rejected.
 
 ## The method
 
@@ -103,10 +106,28 @@ They apply to every other usable station, alone or in a crowd, and also with the
 For example, take a warm limit of 6 and a trusted station that departs by 10. A station that departs by
 12 passes if it's 2 km away, where the trusted correction is 9.3, and is `too_warm` at 40 km, where it's 0.4.
 
+## Stations on trial
+
+Set a station's `on_trial` flag to watch it without blending it. It's never accepted, and changes neither
+grid, nor the report of any station that isn't on trial. On a trusted station, the flag is ignored.
+
+- It goes through the checks of its own values, the limits and the neighbor check. If it fails one, it gets
+  the usual status. If it passes, it's `on_trial`, in place of `consistent`, `isolated` or `disputed`.
+- Its report has its departure, its score and its count of neighbors, as usual.
+- It's judged last and alone, by the accepted stations. Others on trial aren't its neighbors, so a network
+  that reads warm throughout can't vouch for itself. With fewer than two accepted neighbors, it has no score.
+- It's in no group or pair (see below). So it's `contradicted` whenever the accepted stations contradict it,
+  even in a cold hollow where it would have come in with others.
+- If a copy of its reading is accepted, it's a `duplicate`, even if it's the more precise.
+
+For example, stations at 1, 3, 7 and 9 km depart by 0, and one on trial at 5 km departs by 2. It's
+`on_trial`, with a score of 3.48 and 4 neighbors, and its cell isn't moved. With every tenth station of the
+made-up country on trial, a call takes about as long as with none.
+
 ## Which stations are accepted
 
-The trusted stations start out accepted, and the others that are within the limits start out waiting.
-One that's accepted stays accepted.
+The trusted stations start out accepted, and the others start out waiting, unless they're beyond a limit
+or on trial. One that's accepted stays accepted.
 
 1. **Groups** go first. A station's backers are the waiting neighbors that agree with it, where neither
    of the two is too weak for the other (see below). It's accepted together with them, unless they're
@@ -185,6 +206,9 @@ in proved.stet, the second is on `review` in core/report.stet, and the third is 
   is accepted, no backer is weaker for its leader, nor the leader for a backer. Weaker means that two
   neighbors that are already accepted object to the reading, on the same side and by the stated errors,
   and each tells it more. That the reading is then rejected, and that a hollow still gets in, is only tested.
+- **An untrusted station on trial is never accepted,** and no other station is `on_trial`. So it's a rejected
+  station, and the first rule covers it. If it's usable, it's `on_trial` unless it's a `duplicate`,
+  `contradicted` or beyond a limit, each by the rules below.
 - **A usable trusted reading is accepted, once,** as its most precise trusted copy, and of equal ones the
   first. Its other usable copies are duplicates.
 - **Any other usable station is `too_warm` or `too_cold` just if it's beyond that limit,** from both zero
@@ -197,13 +221,13 @@ in proved.stet, the second is on `review` in core/report.stet, and the third is 
 - **A station is only `contradicted` if two different accepted neighbors object to it,** both on the same
   side, and each by over half the threshold.
 - **An isolated station is spared.** One with fewer than two accepted neighbors on similar terrain is
-  `isolated`, unless it's a duplicate, is beyond a limit, or fails the checks of its own values and its
-  place on the grid.
-- **A `duplicate` has a copy that was judged,** with the same place and departure, and which is accepted
-  or `contradicted`. For ordinary values, no two accepted stations have the same position, height and
-  reading. That the most precise untrusted copy goes first is only tested.
+  `isolated`, or `on_trial` if it's on trial, unless it's a duplicate, is beyond a limit, or fails the
+  checks of its own values and its place on the grid.
+- **A `duplicate` has a copy that was judged,** with the same place and departure, and which is accepted,
+  `on_trial` or `contradicted`. For ordinary values, no two accepted stations have the same position, height
+  and reading. Which untrusted copy goes first, and that a spare one on trial is a `duplicate`, is only tested.
 - **Each observation gets one report.** If it fails one of its own checks, that's its status. Otherwise
-  it's a duplicate, or it's accepted, `contradicted` or beyond a limit, and has its own departure.
+  it's a duplicate, or it's accepted, `on_trial`, `contradicted` or beyond a limit, and has its own departure.
 - **Both grids are worked out from the accepted stations, and no others.** For ordinary values, none of
   them is passed over. A cell that's in reach of one is corrected, unless it's missing or the station's
   weight is too small for a float. Its system has the `max_stations` that tell it the most. The weight
@@ -233,6 +257,9 @@ outside those ranges, and with signed zeros.
 - What the checks of a station's own values and of a call's arguments let through.
 - A report's score and its count of neighbors, and the line between `consistent` and `disputed`.
 - That with no trusted station and no limits, the answers are those from before there were any.
+- That with no station on trial, the answers are those from before there were trials.
+- That stations on trial change nothing in the others' reports, apart from which are accepted and with
+  what status, which is proved.
 - That trust doesn't change a station's weight.
 - That neither the stations' order nor the number of threads changes the grids.
 - That a call ends, and doesn't panic. Indexes are checked at run time where they aren't proved.
