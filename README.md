@@ -192,74 +192,76 @@ The method has limits of its own:
 
 ## What's proved
 
-These hold for every call of `blend` that returns. Most are claims on it in gridblend.stet. The first is
-in proved.stet, the second is on `review` in core/report.stet, and the third is in core/groups.stet.
+These hold for every call of `blend` that returns. A station is *usable* if it passes the checks of its own
+values and its place on the grid. A rule marked † is proved for ordinary values, as described after the list.
 
-- **A rejected station has no influence.** If you leave out any of the rejected stations, the same ones
-  are accepted, with the same statuses, and both grids are the same. This is for ordinary values (see
-  below), and stations of which no two differ only in the sign of a zero.
-- **The accepted stations are the trusted ones, and those of the groups, singles and pairs above,** for
-  ordinary values.
-  core/method.stet states those steps plainly. It shares the library's formulas for how much one station
-  tells another, whether two agree or one objects, and what its neighbors make of one.
-- **No reading comes in with a group on the word of a weaker station,** for ordinary values. When a group
-  is accepted, no backer is weaker for its leader, nor the leader for a backer. Weaker means that two
-  neighbors that are already accepted object to the reading, on the same side and by the stated errors,
-  and each tells it more. That the reading is then rejected, and that a hollow still gets in, is only tested.
-- **An untrusted station on trial is never accepted,** and no other station is `on_trial`. So it's a rejected
-  station, and the first rule covers it. If it's usable, it's `on_trial` unless it's a `duplicate`,
-  `contradicted` or beyond a limit, each by the rules below.
+- **A rejected station has no influence.** † If you leave out any of the rejected stations, the same ones
+  are accepted, with the same statuses, and both grids are the same. The proof leaves out calls in which
+  two stations differ only in the sign of a zero.
+- **The accepted stations are the trusted ones, and those of the groups, singles and pairs above.** †
+- **No reading comes in with a group on the word of a weaker station.** † This holds both ways between a
+  group's leader and each backer. A station is weaker if two neighbors that are already accepted object to
+  the reading, on the same side and by the stated errors, and each tells it more than that station does.
+  The reading may still come in singly or in a pair.
+- **An untrusted station on trial is never accepted,** so the first rule covers it. If it's usable, it's
+  `on_trial`, a `duplicate`, `contradicted` or beyond a limit. No other station is `on_trial`.
 - **A usable trusted reading is accepted, once,** as its most precise trusted copy, and of equal ones the
   first. Its other usable copies are duplicates.
-- **Any other usable station is `too_warm` or `too_cold` just if it's beyond that limit,** from both zero
-  and a correction that's worked out from the accepted trusted stations, each once, and no others. That
-  this correction is the one that a cell would get is only tested.
-- **Whatever that correction is, it never narrows a limit, and can only widen one so far.** A station that's
-  within the limits of the forecast is never `too_warm` or `too_cold`. An untrusted one that isn't is only
-  accepted if an accepted trusted station reaches it, and it's at most the limit beyond that one's
-  departure, as a `float`.
+- **Any other usable station is `too_warm` or `too_cold` exactly when it's beyond that limit,** from both
+  zero and its trusted correction. That correction is worked out from the accepted trusted stations alone,
+  each once. That it's the one that a cell would get is only tested.
+- **Trusted stations never narrow a limit, and only widen one by as much as they depart.** A station that's
+  within the limits of the forecast is never `too_warm` or `too_cold`. An untrusted one that's further out
+  is only accepted if it's at most the limit beyond the departure of an accepted trusted station in reach.
 - **A station is only `contradicted` if two different accepted neighbors object to it,** both on the same
   side, and each by over half the threshold.
-- **An isolated station is spared.** One with fewer than two accepted neighbors on similar terrain is
-  `isolated`, or `on_trial` if it's on trial, unless it's a duplicate, is beyond a limit, or fails the
-  checks of its own values and its place on the grid.
-- **A `duplicate` has a copy that was judged,** with the same place and departure, and which is accepted,
-  `on_trial` or `contradicted`. For ordinary values, no two accepted stations have the same position, height
-  and reading. Which untrusted copy goes first, and that a spare one on trial is a `duplicate`, is only tested.
-- **Each observation gets one report.** If it fails one of its own checks, that's its status. Otherwise
-  it's a duplicate, or it's accepted, `on_trial`, `contradicted` or beyond a limit, and has its own departure.
-- **Both grids are worked out from the accepted stations, and no others.** For ordinary values, none of
-  them is passed over. A cell that's in reach of one is corrected, unless it's missing or the station's
-  weight is too small for a float. Its system has the `max_stations` that tell it the most. The weight
-  that each then gets is only tested.
+- **An isolated station is spared.** A usable one with fewer than two accepted neighbors on similar terrain
+  is `isolated`, or `on_trial` if it's on trial, unless it's a duplicate or is beyond a limit.
+- **A `duplicate` has a copy that was judged.** That copy has the same place and departure, and is accepted,
+  `on_trial` or `contradicted`. Which untrusted copy goes first, and that a spare one on trial is a
+  `duplicate`, is only tested.
+- **No two accepted stations have the same position, height and reading.** †
+- **Each observation gets one report.** If it isn't usable, its status is the check that it failed. Otherwise
+  it's a duplicate, or it has its own departure and is accepted, `on_trial`, `contradicted` or beyond a limit.
+- **Both grids are worked out from the accepted stations, and no others.**
+- **No accepted station is passed over.** † Each cell that isn't missing is worked out from the
+  `max_stations` in reach that tell it the most, leaving out any whose weight is too small for a float.
+  The weight that each then gets is only tested.
 - **A cell's temperature only changes if an accepted station is within reach of it.** That a NaN keeps
   its bits is only tested.
-- **A correction is between zero and the departure of an accepted station that reaches the cell,** as a
-  `float`. **An uncertainty is from zero to `forecast_error`.** Neither proof rules out a NaN. That only
+- **A correction is between zero and the departure of an accepted station that reaches the cell.**
+  **An uncertainty is from zero to `forecast_error`.** Neither proof rules out a NaN. That only
   a missing cell gets one is tested.
-- **A call is refused just if a check of its settings, layout, sizes or cells fails,** and then it writes
-  nothing.
+- **A call is refused exactly when a check of its settings, layout, sizes or cells fails,** and then it
+  writes nothing.
 
-Values are *ordinary* if `reach` is from 0.001 to 1e12, `height_scale` and `land_scale` are at least
+† Values are *ordinary* if `reach` is from 0.001 to 1e12, `height_scale` and `land_scale` are at least
 1e-6, and what's worked out for each usable station and cell is finite, such as a departure or a
 position. That it always is finite is only tested. Leaving out stations is also tested with scales
 outside those ranges, and with signed zeros.
 
+Where a departure bounds a correction or a limit, it's first rounded to a `float`.
+
+Most of the rules are claims on `blend` in gridblend.stet. The first is in proved.stet, the second is on
+`review` in core/report.stet, with its steps in core/method.stet, and the third is in core/groups.stet.
+
 ## What's only tested
 
 - The formulas, which the proofs take as they are: a cell's position, a station's departure, the
-  correlation and the local systems. They're tested by worked examples, against a plain version that
+  correlation, the local systems, how much one station tells another, whether two agree or one objects,
+  and what its neighbors make of one. They're tested by worked examples, against a plain version that
   shares no code with the library and chooses its own stations, and from C at full size against a
   made-up truth.
-- That a wrong reading is rejected. The proofs limit when a station may be, and would still hold if
-  the formulas never found fault with one.
+- That the neighbor check rejects a wrong reading, and lets in a cold hollow. The proofs limit when a
+  station may be rejected, and would still hold if the formulas never found fault with one.
+- The verdict on a station on trial. It's proved that it takes two objecting neighbors to contradict one,
+  but not that it's judged by the right neighbors, or that it passes if its score is within the threshold.
 - That the stations heard from a crowd at one position are a fair sample, and are found quickly.
 - What the checks of a station's own values and of a call's arguments let through.
 - A report's score and its count of neighbors, and the line between `consistent` and `disputed`.
 - That with no trusted station and no limits, the answers are those from before there were any.
 - That with no station on trial, the answers are those from before there were trials.
-- That stations on trial change nothing in the others' reports, apart from which are accepted and with
-  what status, which is proved.
+- That stations on trial don't change the others' scores or counts of neighbors, or why one is rejected.
 - That trust doesn't change a station's weight.
 - That neither the stations' order nor the number of threads changes the grids.
 - That a call ends, and doesn't panic. Indexes are checked at run time where they aren't proved.
