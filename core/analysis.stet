@@ -5,7 +5,7 @@ part proofs/analysis
 import parallel
 import ./correlation { Place, Scales }
 import ./grid { Forecast }
-import ./local_system
+import ./local_system { predicted_by }
 import ./network { Neighbor, Network, Wanted, bounds_hold }
 import ./settings { Settings }
 import ./station { Site, Station, are_placed, sites_of, sorted_sites }
@@ -36,6 +36,15 @@ pub spec fn is_limited(change: F32, place: Place, sites: [Site?], scales: Scales
       and not (change > 0.0 and change > F32(site.departure))
       and not (change < 0.0 and change < F32(site.departure))
   }
+}
+
+// Whether a change is within what these neighbors would do one at a time, added up on each side.
+spec fn is_within_sums(change: F32, neighbors: [Neighbor], sites: [Site]) -> Bool {
+  require every neighbor in neighbors { neighbor.site < sites.size }
+
+  warming = neighbors.sum(it => max(predicted_by(sites[it.site], it.correlation), 0.0))
+  cooling = neighbors.sum(it => min(predicted_by(sites[it.site], it.correlation), 0.0))
+  not change > F32(warming) and not change < F32(cooling)
 }
 
 // Whether an outcome keeps to those limits, and is missing just if its cell is.
@@ -216,6 +225,16 @@ fn analyze_run(places: [Place?], network: Network, settings: Settings) -> List<O
 
   claim every lane, outcome in result {
     outcome is :corrected(_) or is_uninformed(places[lane], network)
+  }
+
+  // No cell is warmed, or cooled, by more than its stations would do one at a time.
+  claim every lane, outcome in result {
+    if outcome is :corrected(correction) and places[lane] is some(place) {
+      any system: List<Neighbor> {
+        network.are_ranked(system, place, Wanted { limit: settings.max_stations })
+          and is_within_sums(correction.change, system, network.sites)
+      }
+    }
   }
 
   // A cell's system leaves out no site but those that stronger ones crowd out.

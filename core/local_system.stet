@@ -30,6 +30,13 @@ pub fn Solution.trusting_neighbors(self) -> Prediction {
   }
 }
 
+// Returns the departure that optimal interpolation predicts from one site alone. It rounds as
+// `solve` does.
+pub fn predicted_by(site: Site, correlation: F64) -> F64 {
+  per_pivot = 1.0 / (1.0 + site.noise).sqrt()
+  (correlation * per_pivot) * (site.departure * per_pivot)
+}
+
 // Solves up to `lanes` systems side by side, and returns their solutions in order.
 //
 // It factors A as L L' by Cholesky's method. The three vectors are extra rows below A, where the

@@ -48,3 +48,9 @@ test "a system's answer doesn't depend on those beside it" {
   expect solve<8>(sites, network.scales, systems)
     == systems.map(system => solve<1>(sites, network.scales, [system])[0])
 }
+
+test "one site alone predicts just what its system does" (km: u8, departure: i16, noise: u16) {
+  site = site_at(F64(km) * 230.0, F64(departure) / 300.0, (1.0 + F64(noise)) / 4096.0)
+  correlation = Scales.of(Settings {}).correlation(origin, site.place)
+  expect predicted_by(site, correlation) == solved([site]).trusting_forecast().departure
+}

@@ -131,8 +131,12 @@ fn interpolate(points: [Point], target: Point, settings: Settings) -> (F64, F64)
   right = near.map(point => covariance(point, target, settings))
   weights = solve(covariances(near, settings), right)
   departures = near.map(point => point.departure)
-  low = min(departures.min() else 0.0, 0.0)
-  high = max(departures.max() else 0.0, 0.0)
+  alone = near.map(point => {
+    point.departure * covariance(point, target, settings) / covariances([point], settings)[0][0]
+  })
+
+  low = max(min(departures.min() else 0.0, 0.0), alone.filter(change => change < 0.0).sum())
+  high = min(max(departures.max() else 0.0, 0.0), alone.filter(change => change > 0.0).sum())
   variance = covariance(target, target, settings) - dot(weights, right)
   (dot(weights, departures).clamp(low, high), variance.sqrt())
 }

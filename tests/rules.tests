@@ -216,6 +216,19 @@ test "no cell moves further than a station departs, or gets less certain" (seed:
   }
 }
 
+test "no cell moves further than its stations would move it one at a time" (seed: u32) {
+  for drawn in [Scene.random(seed), Scene.random_strip(seed), Scene.town_with_hollows(seed)] {
+    scene = Scene { ..drawn, temperatures: List.filled(drawn.temperatures.size, F32(0)) }
+    blended = scene.blend()
+    alone = accepted_stations(scene, blended).map(own => Scene { ..scene, stations: [own] }.blend())
+    for cell, change in blended.temperatures {
+      warming = alone.sum(one => max(one.temperatures[cell], 0.0))
+      cooling = alone.sum(one => min(one.temperatures[cell], 0.0))
+      expect cooling * 1.00001 <= change <= warming * 1.00001
+    }
+  }
+}
+
 test "the stations' order doesn't matter" (seed: u32) {
   scene = Scene.random(seed)
   var shuffled = copy scene, rng = random.new(seed)
