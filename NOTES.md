@@ -31,9 +31,13 @@
 12. A usable trusted reading is always accepted, once. No other reading beyond the limits ever is.
 13. Trusted stations can widen what the limits allow, and never narrow it.
 14. With no trusted station and no limits, every answer is what it was before those were added, bit for
-    bit. Statuses and refusals keep their numbers.
+    bit, except where rule 17 changes it. Statuses and refusals keep their numbers.
 15. An untrusted station on trial is never accepted.
-16. With no station on trial, every answer is what it was before trials were added, bit for bit.
+16. With no station on trial, every answer is what it was before trials were added, bit for bit, with
+    the same exceptions.
+17. No cell is warmed, or cooled, by more than the stations that it's worked out from would do one at a
+    time, added up on that side. The same goes for a trusted correction. A correction that's within this
+    and rule 5 isn't cut, and no uncertainty changes with a cut.
 
 ## Other rules
 - Possible values are -100 to 70 °C, heights of -500 to 9,000 m, and land fractions of -0.01 to 1.01.

@@ -255,8 +255,9 @@ fn analyze_run(places: [Place?], network: Network, settings: Settings) -> List<O
     if systems[lane].is_empty() { return :out_of_reach }
 
     prediction = solutions[lane].trusting_forecast()
+    change = without_overshoot(prediction.departure, systems[lane], network)
     :corrected(Correction {
-      change: without_overshoot(prediction.departure, systems[lane], network),
+      change: cut_to_sums(change, systems[lane], network.sites),
       uncertainty: uncertainty_of(prediction.variance, settings),
     })
   })
@@ -291,4 +292,16 @@ fn without_overshoot(change: F64, neighbors: [Neighbor], network: Network) -> F3
   }
 
   F32(change.clamp(low, high))
+}
+
+// A far station can widen that range while it tells the cell almost nothing. So a change also stays
+// within what the stations would do one at a time.
+fn cut_to_sums(change: F32, neighbors: [Neighbor], sites: [Site]) -> F32 {
+  claim is_within_sums(result, neighbors, sites)
+  claim (not result > 0.0 or result <= change) and (not result < 0.0 or result >= change)
+
+  cooling = neighbors.sum(it => min(predicted_by(sites[it.site], it.correlation), 0.0))
+  warming = neighbors.sum(it => max(predicted_by(sites[it.site], it.correlation), 0.0))
+  prove not cooling > 0.0 and not warming < 0.0
+  change.clamp(F32(cooling), F32(warming))
 }

@@ -407,8 +407,9 @@ test "kelvin gives the same answers as Celsius" {
   }
 }
 
-// The number is from the library as it was before it had either. Work it out again from that
-// version if you change how these scenes are drawn.
+// The number is from the library as it was before it had either, apart from the answers that rule
+// 14 excepts. If you change how these scenes are drawn, work it out again before you change the
+// code.
 test "with no trusted station and no limits, every answer is as it was, bit for bit" {
   var digest = u64(0)
   for seed in 0..u32(60) {
@@ -417,17 +418,17 @@ test "with no trusted station and no limits, every answer is as it was, bit for 
     }
   }
 
-  expect digest == 5295179734449401259
+  expect digest == 15943170997388041651
 }
 
-// This one is from the library as it was before it had trials.
+// The same for the library as it was before it had trials, and rule 16.
 test "with no station on trial, every answer is as it was, bit for bit" {
   var digest = u64(0)
   for seed in 0..u32(30) {
     for scene in scenes_with_trust(seed) { add_answers(scene, edit digest) }
   }
 
-  expect digest == 1539864488556434706
+  expect digest == 5004567171816087338
 }
 
 fn add_answers(scene: Scene, edit digest: u64) {
