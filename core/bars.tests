@@ -28,3 +28,11 @@ test "one that objects isn't enough, and nor is one on each side" {
 test "a full system of accepted neighbors sets it too" {
   expect heard_from([(1, 0), (2, 0), (4, 0), (5, 0)], Settings { max_stations: 3 }) == [1, 2, 3, 4]
 }
+
+test "stations far above a reading set its bar if it's warm, but not if it's cold" {
+  (departure, is_barred) = each((-20, true), (20, false))
+  var sites = [site_at(0, 0), site_at(1, departure), site_at(2, departure)]
+  for edit site in sites[1..] { site.place.height = 150.0 }
+  network = Network.new(sites, Scales.of(Settings {}))
+  expect (bar_of(0, [false, true, true], network, Settings {}) > 0.0) == is_barred
+}

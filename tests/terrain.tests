@@ -52,3 +52,63 @@ test "a far station on the plain warms a cell by no more than it would alone" {
   expect cell.is_near(F32(change), 0.01)
   expect cell == Scene { ..scene, stations: [scene.stations[2]] }.blend().temperatures[km]
 }
+
+// Six stations on high ground read 0. The last is at 20 km, on the floor of a valley, and reads -8.
+fn valley(depth: F32) -> Scene {
+  var scene = Scene.strip([14, 16, 18, 22, 24, 26].map(km => (km, 0)) + [(20, -8)], cells: 41)
+  scene.heights.fill(depth)
+  scene.heights[20] = 0.0
+  for edit station in scene.stations[..6] { station.height = depth }
+  scene
+}
+
+test "hilltops don't outvote a cold valley, but still count in its score" {
+  blended = valley(200.0).blend()
+  expect blended.statuses() == List.filled(6, Status.consistent) + [:disputed]
+  expect blended.reports[6].neighbors == 6 and blended.reports[6].score < -4.0
+  expect blended.temperatures[20].is_near(-7.26, 0.01)
+  expect blended.temperatures[19].is_near(-0.13, 0.01)
+}
+
+test "they can't from three quarters of the height scale up" {
+  (depth, status, cell) = each((150.0, Status.disputed, -6.98), (149.0, Status.contradicted, 0.0))
+  blended = valley(F32(depth)).blend()
+  expect blended.statuses()[6] == status and blended.temperatures[20].is_near(F32(cell), 0.01)
+}
+
+fn expect_kept_out(valley: Scene, status: Status) {
+  blended = valley.blend()
+  expect blended.statuses()[6] == status and blended.temperatures[20].is_near(0.0, 0.01)
+}
+
+test "they still object to a warm reading" {
+  var scene = valley(200.0)
+  scene.stations[6].temperature = 8.0
+  expect_kept_out(scene, :contradicted)
+}
+
+test "and to a cold one if height is ignored" {
+  var scene = valley(200.0)
+  scene.settings.height_scale = F32.infinity()
+  expect_kept_out(scene, :contradicted)
+}
+
+test "two others on the floor can contradict it, and one can't" {
+  var scene = valley(200.0)
+  scene.stations.push(Station { ..scene.stations[6], y: 100.0, temperature: 0.0 })
+  expect scene.blend().statuses()[6] == :disputed
+  scene.stations.push(Station { ..scene.stations[7], y: -100.0 })
+  expect_kept_out(scene, :contradicted)
+}
+
+test "the cold limit applies in a valley" {
+  var scene = valley(200.0)
+  scene.settings.cold_limit = 6.0
+  expect_kept_out(scene, :too_cold)
+}
+
+test "a valley station passes its trial" {
+  var scene = valley(200.0)
+  scene.stations[6].on_trial = true
+  expect_kept_out(scene, :on_trial)
+}
