@@ -3,7 +3,7 @@
 import ./correlation { Scales }
 import ./local_system
 import ./network { Neighbor }
-import ./rules { both_object, gap }
+import ./rules { objects_to_cold, objects_to_warmth }
 import ./settings { Settings }
 import ./station { Site, Status }
 
@@ -18,9 +18,20 @@ pub data Assessment {
 // When just two stations disagree, nothing says which is wrong.
 const min_witnesses = 2
 
-pub spec fn two_object(own: Site, witnesses: [Site], settings: Settings) -> Bool {
+// Whether `other` objects to `own` on the side of this score.
+pub spec fn objects(own: Site, other: Site, score: F64, settings: Settings) -> Bool {
+  if score > 0.0 {
+    objects_to_warmth(own, other, settings)
+  } else {
+    objects_to_cold(own, other, settings)
+  }
+}
+
+pub spec fn two_object(own: Site, witnesses: [Site], score: F64, settings: Settings) -> Bool {
   any b in 0..witnesses.size {
-    any a in 0..b { both_object(own, witnesses[a], witnesses[b], settings) }
+    any a in 0..b {
+      objects(own, witnesses[a], score, settings) and objects(own, witnesses[b], score, settings)
+    }
   }
 }
 
@@ -28,9 +39,9 @@ pub fn assess(own: Site, witnesses: [Site], scales: Scales, settings: Settings) 
   claim result.status.is_verdict()
   claim (result.status is :isolated) == (witnesses.size < 2)
   claim if result.status is :contradicted and identical(scales, Scales.of(settings)) {
-    two_object(own, witnesses, settings)
-      and result.score is some(score)
+    result.score is some(score)
       and score.abs() > F64(settings.rejection_threshold)
+      and two_object(own, witnesses, score, settings)
   }
 
   if witnesses.is_empty() {
@@ -70,7 +81,7 @@ fn count_objections(
 ) -> Int {
   claim if result >= 2 { not score.is_nan() }
   claim if result >= 2 and identical(scales, Scales.of(settings)) {
-    two_object(own, witnesses, settings)
+    two_object(own, witnesses, score, settings)
   }
 
   half = F64(settings.rejection_threshold) / 2.0
@@ -78,13 +89,8 @@ fn count_objections(
   for at, other in witnesses {
     invariant if count > 0 { not score.is_nan() }
     invariant if identical(scales, Scales.of(settings)) {
-      (count == 0 or any a in 0..at {
-        if score > 0.0 {
-          gap(own, witnesses[a], settings) > half
-        } else {
-          -gap(own, witnesses[a], settings) > half
-        }
-      }) and (count < 2 or two_object(own, witnesses, settings))
+      (count == 0 or any a in 0..at { objects(own, witnesses[a], score, settings) })
+        and (count < 2 or two_object(own, witnesses, score, settings))
     }
 
     variance = 2.0 * (1.0 - scales.correlation(own.place, other.place)) + own.noise + other.noise

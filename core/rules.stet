@@ -24,11 +24,22 @@ pub spec fn gap(own: Site, other: Site, settings: Settings) -> F64 {
   (own.departure - other.departure) / (F64(settings.forecast_error) * variance.sqrt())
 }
 
-// Whether two sites each differ from `own`, on the same side, by over half the threshold.
+// Whether `own` is above `other` by over half the threshold.
+pub spec fn objects_to_warmth(own: Site, other: Site, settings: Settings) -> Bool {
+  gap(own, other, settings) > F64(settings.rejection_threshold) / 2.0
+}
+
+// Whether it's that far below, and `other` doesn't stand three quarters of the height scale or more
+// above it.
+pub spec fn objects_to_cold(own: Site, other: Site, settings: Settings) -> Bool {
+  -gap(own, other, settings) > F64(settings.rejection_threshold) / 2.0
+    and not other.place.height - own.place.height >= 0.75 * F64(settings.height_scale)
+}
+
+// Whether two sites object to `own` on the same side.
 pub spec fn both_object(own: Site, a: Site, b: Site, settings: Settings) -> Bool {
-  half = F64(settings.rejection_threshold) / 2.0
-  (gap(own, a, settings) > half and gap(own, b, settings) > half)
-    or (-gap(own, a, settings) > half and -gap(own, b, settings) > half)
+  (objects_to_warmth(own, a, settings) and objects_to_warmth(own, b, settings))
+    or (objects_to_cold(own, a, settings) and objects_to_cold(own, b, settings))
 }
 
 // Whether two accepted neighbors object to the site at `at`, on the same side, and each tells it

@@ -127,7 +127,9 @@ const min_noise = 1e-6
 // Fails with the reason if the station can't be used.
 pub fn site_of(station: Station, forecast: Forecast, settings: Settings) -> Site fails Status {
   claim if succeeds {
-    identical(result.place.x, station.x) and identical(result.place.y, station.y)
+    identical(result.place.x, station.x)
+      and identical(result.place.y, station.y)
+      and identical(result.place.height, F64(station.height))
   }
 
   claim if succeeds and settings.find_bad() is none { result.noise >= min_noise }

@@ -172,8 +172,13 @@ fn judge(others: [Point], own: Point, settings: Settings) -> Opinion {
   Opinion { status: if objectors >= 2 { :contradicted } else { :disputed }, score, miss, count }
 }
 
-// Whether `own` differs from `other` by over half the threshold, with the sign of `side`.
+// Whether `own` differs from `other` by over half the threshold, with the sign of `side`. A station
+// never objects to the cold far below it.
 fn objects(other: Point, own: Point, side: F64, settings: Settings) -> Bool {
+  if side < 0.0 and 4.0 * (other.height - own.height) >= 3.0 * F64(settings.height_scale) {
+    return false
+  }
+
   gap = own.departure - other.departure
   spread = 2.0 * (covariance(own, own, settings) - covariance(own, other, settings))
     + own.error.powi(2)
@@ -413,6 +418,14 @@ test "so are those of a crowd at one position" {
 test "so are those of a town with hollows, where stations come in by pairs" (seed: u32) {
   town = Scene.town_with_hollows(seed)
   for scene in [town, town.with_copies(seed)] { expect_the_plain_reports(scene) }
+}
+
+test "so are those of towns on hills, where the higher stations can't object to cold" (seed: u32) {
+  town = Scene.town_with_hollows(seed).with_hills(seed)
+  strip = with_uneven_readings(Scene.random_strip(seed), seed).with_hills(seed)
+  for scene in [town, town.with_trials(seed), strip.with_copies(seed).with_trust(seed)] {
+    expect_the_plain_reports(scene)
+  }
 }
 
 test "so are those of a town with a wrong reading, which weaker stations agree with" {

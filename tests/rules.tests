@@ -188,6 +188,35 @@ test "its neighbors only reject a station if two of them are in reach" (seed: u3
   }
 }
 
+test "a cold reading is only contradicted by two warmer ones that aren't far above it" (seed: u32) {
+  for plain in [Scene.random(seed), Scene.random_strip(seed), Scene.town_with_hollows(seed)] {
+    scene = plain.with_hills(seed)
+    for tried in [scene, scene.with_trials(seed), scene.with_trust(seed)] {
+      expect_cold_is_judged_from_its_own_level(tried)
+    }
+
+    expect_blacklisting_changes_nothing(scene.with_copies(seed), seed)
+  }
+}
+
+fn expect_cold_is_judged_from_its_own_level(scene: Scene) {
+  reports = scene.blend().reports
+  for at, own in scene.stations {
+    if not (reports[at].status is :contradicted and reports[at].score < 0.0) { continue }
+    var warmer = 0
+    for other, station in scene.stations {
+      if reports[other].status.is_accepted
+          and reports[other].departure > reports[at].departure
+          and is_in_reach(scene, station, own.x, own.y)
+          and station.height - own.height < 0.75 * scene.settings.height_scale {
+        warmer += 1
+      }
+    }
+
+    expect warmer >= 2
+  }
+}
+
 test "a cell beyond every accepted station's reach is unchanged" (seed: u32) {
   scene = Scene.random(seed)
   blended = scene.blend()

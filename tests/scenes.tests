@@ -133,6 +133,19 @@ pub fn Scene.with_trials(self, seed: u32) -> Scene {
   scene
 }
 
+// Puts the stations at heights around the one from which they can't object to cold. Their
+// departures stay as they were.
+pub fn Scene.with_hills(self, seed: u32) -> Scene {
+  var rng = random.new(seed ^ 0x4111), scene = copy self
+  scene.settings.lapse_rate = 0.0
+  levels: List<F32> = [0.0, 0.0, 0.74, 0.75, 0.75, 1.0]
+  for edit station in scene.stations {
+    station.height = levels[rng.below(levels.size)] * scene.settings.height_scale
+  }
+
+  scene
+}
+
 // Sets limits that some of the stations are likely to be beyond.
 pub fn Scene.with_limits(self, seed: u32) -> Scene {
   var rng = random.new(seed ^ 0x11417), scene = copy self
