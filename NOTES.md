@@ -31,13 +31,16 @@
 12. A usable trusted reading is always accepted, once. No other reading beyond the limits ever is.
 13. Trusted stations can widen what the limits allow, and never narrow it.
 14. With no trusted station and no limits, every answer is what it was before those were added, bit for
-    bit, except where rule 17 changes it. Statuses and refusals keep their numbers.
+    bit, except where rules 17 and 18 change it. Statuses and refusals keep their numbers.
 15. An untrusted station on trial is never accepted.
 16. With no station on trial, every answer is what it was before trials were added, bit for bit, with
     the same exceptions.
 17. No cell is warmed, or cooled, by more than the stations that it's worked out from would do one at a
     time, added up on that side. The same goes for a trusted correction. A correction that's within this
     and rule 5 isn't cut, and no uncertainty changes with a cut.
+18. A station never objects to a reading for being too cold if it stands three quarters of `height_scale`
+    or more above it, by their stated heights. That holds in rules 7 and 11, and on trial. It's still a
+    neighbor, counts in the score, and may object to a warm reading.
 
 ## Other rules
 - Possible values are -100 to 70 °C, heights of -500 to 9,000 m, and land fractions of -0.01 to 1.01.

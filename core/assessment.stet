@@ -71,7 +71,7 @@ fn predict(own: Site, witnesses: [Site], scales: Scales) -> local_system.Predict
   local_system.solve<1>(witnesses, scales, [system])[0].trusting_neighbors()
 }
 
-// Counts the witnesses that a site differs from by over half the threshold, on its score's side.
+// Counts the witnesses that object to a site on its score's side.
 fn count_objections(
   own: Site,
   witnesses: [Site],
@@ -95,10 +95,17 @@ fn count_objections(
 
     variance = 2.0 * (1.0 - scales.correlation(own.place, other.place)) + own.noise + other.noise
     above = settings.standardize(own.departure - other.departure, variance)
-    if (score > 0.0 and above > half) or (score < 0.0 and -above > half) { count += 1 }
+    is_too_cold = -above > half and not is_far_above(other, own, settings)
+    if (score > 0.0 and above > half) or (score < 0.0 and is_too_cold) { count += 1 }
   }
 
   count
+}
+
+// Cold air pools in a valley, and the readings can't tell that from a broken sensor. So a station
+// that stands this far above another never objects to it for being too cold.
+pub fn is_far_above(other: Site, own: Site, settings: Settings) -> Bool {
+  other.place.height - own.place.height >= 0.75 * F64(settings.height_scale)
 }
 
 // Returns how large a miss is. A NaN counts as the largest, so that any misses can be put in order.

@@ -5,12 +5,13 @@
 
 part proofs/bars
 
+import ./assessment { is_far_above }
 import ./correlation { Scales }
 import ./method { Method, grows, has, object_alike, sets_bar }
 import ./neighbor_check { witnesses_of }
 import ./network { Network, Wanted, are_finite }
 import ./ranking { is_candidate, top }
-import ./rules { both_object, gap, is_weaker }
+import ./rules { both_object, is_weaker, objects_to_cold, objects_to_warmth }
 import ./settings { Settings }
 import ./station { Site }
 
@@ -54,7 +55,8 @@ pub fn objection_to(own: Site, other: Site, scales: Scales, settings: Settings) 
     return none
   }
 
-  if difference > 0.0 { :too_warm } else { :too_cold }
+  if difference > 0.0 { return :too_warm }
+  if is_far_above(other, own, settings) { none } else { :too_cold }
 }
 
 // Whether each of two sites tells the other as much as its bar asks.

@@ -12,6 +12,7 @@ pub data Settings {
   // The distance in meters at which a station's influence has fallen to nothing.
   reach: F32 = 60_000.0,
   // The difference in height, in meters, that cuts a correlation to about 0.6. Infinity ignores it.
+  // A station that's three quarters of this above another never objects to it for being too cold.
   height_scale: F32 = 200.0,
   // The same for a difference in land fraction.
   land_scale: F32 = 0.5,
@@ -22,7 +23,7 @@ pub data Settings {
   // The most stations in one local system, at least 2. Time grows with up to the cube of this.
   max_stations: Int = 20,
   // A station is only checked by neighbors whose correlation with it is at least this, from 0 to 1.
-  // That keeps the hilltops from outvoting a cold valley.
+  // That keeps stations on other terrain from outvoting it.
   neighbor_correlation: F32 = 0.4,
   // A station stands out if it's more than this many standard deviations from what its neighbors
   // predict. Infinity turns the check off.

@@ -480,6 +480,7 @@ test "a station that its neighbors reject is contradicted by those that are acce
 }
 
 test "that holds where stations contradict each other in a circle" {
-  expect_rejected_are_contradicted(Scene.random(4000))
-  expect_the_plain_reports(Scene.random(4000))
+  scene = each(Scene.random(4000), Scene.random(4000).mirrored())
+  expect_rejected_are_contradicted(scene)
+  expect_the_plain_reports(scene)
 }

@@ -133,6 +133,16 @@ pub fn Scene.with_trials(self, seed: u32) -> Scene {
   scene
 }
 
+// Turns every departure around.
+pub fn Scene.mirrored(self) -> Scene {
+  Scene {
+    ..self,
+    temperatures: @temperatures.map(x => -x),
+    stations: @stations.map(station => Station { ..station, temperature: -station.temperature }),
+    settings: Settings { ..@settings, lapse_rate: -@settings.lapse_rate },
+  }
+}
+
 // Puts the stations at heights around the one from which they can't object to cold. Their
 // departures stay as they were.
 pub fn Scene.with_hills(self, seed: u32) -> Scene {

@@ -119,8 +119,8 @@ proof fn objection_stands(own: Site, other: Site, settings: Settings) {
 
   spec half = F64(settings.rejection_threshold) / 2.0
   spec objection = objection_to(own, other, Scales.of(settings), settings)
-  claim if gap(own, other, settings) > half { objection is :too_warm }
-  claim if -gap(own, other, settings) > half { objection is :too_cold }
+  claim if objects_to_warmth(own, other, settings) { objection is :too_warm }
+  claim if objects_to_cold(own, other, settings) { objection is :too_cold }
 
   correlation = Scales.of(settings).correlation(own.place, other.place)
   apart = 2.0 * (1.0 - correlation)
