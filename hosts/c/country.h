@@ -92,7 +92,7 @@ static Country make_country(int columns, int rows, size_t station_count) {
 }
 
 // Trusts every fiftieth sound station, and sets limits for the others.
-static void add_trust_and_limits(Country *country) {
+static inline void add_trust_and_limits(Country *country) {
   size_t sound = 0;
   for (size_t i = 0; i < country->station_count; i++) {
     country->stations[i].trusted = !country->is_faulty[i] && sound++ % 50 == 0;
@@ -102,7 +102,7 @@ static void add_trust_and_limits(Country *country) {
   country->settings.cold_limit = 25;
 }
 
-static void put_every_tenth_on_trial(Country *country) {
+static inline void put_every_tenth_on_trial(Country *country) {
   for (size_t i = 0; i < country->station_count; i++) country->stations[i].on_trial = i % 10 == 0;
 }
 

@@ -1,0 +1,65 @@
+// One odd feed mustn't make the map late. This times odd crowds against an ordinary town.
+#include <time.h>
+#include <unistd.h>
+#include "country.h"
+
+static const double middle = 100e3;
+
+// 200 by 200 flat cells with a forecast of zero, and stations that are all in the middle.
+static Country make_plain(size_t station_count) {
+  Country plain = make_country(200, 200, station_count);
+  for (size_t cell = 0; cell < plain.cells; cell++) {
+    plain.heights[cell] = plain.forecast[cell] = 0;
+    plain.land_fractions[cell] = 1;
+  }
+
+  for (size_t i = 0; i < station_count; i++) {
+    plain.stations[i] = (gridblend_Station){.x = middle, .y = middle, .error = 0.5f};
+  }
+  return plain;
+}
+
+// Thirty precise stations read zero, and the crowd reads `warmth`. All are within 10 km.
+static Country make_town(size_t crowd, double warmth) {
+  Country town = make_plain(30 + crowd);
+  for (size_t i = 0; i < town.station_count; i++) {
+    gridblend_Station *station = &town.stations[i];
+    double distance = 10e3 * sqrt(uniform()), angle = 2 * M_PI * uniform();
+    station->x += distance * cos(angle);
+    station->y += distance * sin(angle);
+    station->temperature = i < 30 ? 0.1 * normal() : warmth + 0.5 * normal();
+    station->error = i < 30 ? 0.1f : 1;
+  }
+  return town;
+}
+
+// The crowd is at one position with different heights, which are ignored.
+static Country make_mast(size_t crowd) {
+  Country mast = make_plain(crowd);
+  mast.settings.height_scale = INFINITY;
+  for (size_t i = 0; i < crowd; i++) {
+    mast.stations[i].height = 100 * uniform();
+    mast.stations[i].temperature = 0.5 * normal();
+  }
+  return mast;
+}
+
+// Returns the processor time that the call took, which other work on the machine hardly changes.
+static double measure(const char *name, Country country) {
+  alarm(120);
+  clock_t start = clock();
+  Blended blended = blend(&country);
+  double seconds = (double)(clock() - start) / CLOCKS_PER_SEC;
+  printf("%s: %zu stations took %.2f s of processor time.\n", name, country.station_count, seconds);
+  fflush(stdout);
+  free_blended(&blended);
+  free_country(&country);
+  return seconds;
+}
+
+int main(void) {
+  for (size_t crowd = 10000; crowd <= 30000; crowd += 20000) {
+    double limit = 3 * measure("A town that agrees", make_town(crowd, 0));
+    EXPECT(measure("One position, with height ignored", make_mast(crowd)) <= limit);
+  }
+}
