@@ -112,3 +112,38 @@ test "a search passes over most of a crowd that ties" (seed: u32) {
     expect found[lane].map(neighbor => neighbor.site) == plain
   }
 }
+
+// Counts the sites in the leaves whose bounds don't rule them out, even once these have been found.
+fn Network.count_unruled(self, place: Place, found: [Neighbor]) -> Int {
+  weakest = found[found.size - 1]
+  @nodes.filter(node => node.children is none).sum(leaf => {
+    (bound, needed) = (leaf.bound(place, @scales), @strength(weakest))
+    is_beaten = bound < needed or (bound == needed and weakest.site < leaf.earliest_site)
+    if is_beaten { 0 } else { leaf.end - leaf.start }
+  })
+}
+
+test "the bounds rule out most of a crowd, however little its places differ" (seed: u32) {
+  var rng = random.new(seed)
+  scale = [F32.infinity(), F32(10.0.powi(rng.below(12)))][rng.below(2)]
+  (rise, land) = (100.0 * F64(rng.below(2)), F64(rng.below(2)))
+  sites = List
+    .filled_by(2000, _ => {
+      place = Place {
+        x: 1e5,
+        y: 1e5,
+        height: rise * rng.float(),
+        land_fraction: land * rng.float(),
+      }
+
+      Site { place, departure: 0.0, noise: 0.0625 }
+    })
+    .sorted_by(site => site.sort_key())
+
+  network = Network.new(sites, Scales.of(Settings { height_scale: scale, land_scale: scale }))
+  (place, wanted) = (sites[rng.below(sites.size)].place, Wanted { limit: 1 + rng.below(20) })
+  found = network.strongest<1>([place], wanted, site => site % 5 != 0)[0]
+  expect found.map(neighbor => neighbor.site)
+    == plain_strongest(sites, network.scales, place, wanted)
+  expect network.count_unruled(place, found) < sites.size / 4
+}
