@@ -511,8 +511,9 @@ inline fn Network.pending<lanes>(self, at: Size, places: Places<lanes>) -> Pendi
 inline fn Node.bound(self, place: Place, scales: Scales) -> F64 {
   nearest = @nearest_to(place)
 
-  // The margin is for rounding. Sites at one place need none, and it would hide that they tie.
-  margin = if @low == @high { 0.0 } else { 1e-8 }
+  // Only distances round out of order. So sites at one position need no margin, whatever their
+  // terrain, and it would hide that they tie.
+  margin = if @low.x == @high.x and @low.y == @high.y { 0.0 } else { 1e-8 }
   strength = strength_of(scales.correlation(place, nearest) + margin, @least_noise)
   if scales.reaches(place, nearest) { strength } else { 0.0 }
 }

@@ -77,19 +77,6 @@ pub proof fn bars_rise(plain: Method, before: [Bool], after: [Bool]) {
   }
 }
 
-// Even with rounding, a smaller divisor makes a quotient no smaller.
-proof fn quotient_rises(difference: F64, small: F64, large: F64, half: F64) {
-  require half >= 0.0,
-    not small > large,
-    not small < 0.0,
-    not large < 0.0,
-    not identical(large, -0.0)
-  claim if difference / large > half { difference > 0.0 and not (difference / small).abs() <= half }
-  claim if -(difference / large) > half {
-    difference < 0.0 and not (difference / small).abs() <= half
-  }
-}
-
 proof fn spread_grows(error: F64, less: F64, more: F64) {
   require error > 0.0, not less > more, not identical(more, -0.0)
 
@@ -122,13 +109,18 @@ proof fn objection_stands(own: Site, other: Site, settings: Settings) {
   claim if objects_to_warmth(own, other, settings) { objection is :too_warm }
   claim if objects_to_cold(own, other, settings) { objection is :too_cold }
 
-  correlation = Scales.of(settings).correlation(own.place, other.place)
-  apart = 2.0 * (1.0 - correlation)
+  likeness = Scales.of(settings).correlation(own.place, other.place)
+  apart = 2.0 * (1.0 - likeness)
   (error, less, more) =
     (F64(settings.forecast_error), apart + other.noise, apart + own.noise + other.noise)
-  noise_adds(correlation, own.noise, other.noise)
+  noise_adds(likeness, own.noise, other.noise)
   spread_grows(error, less, more)
-  quotient_rises(own.departure - other.departure, error * less.sqrt(), error * more.sqrt(), half)
+  correlation.quotient_rises(
+    own.departure - other.departure,
+    error * less.sqrt(),
+    error * more.sqrt(),
+    half,
+  )
 }
 
 pub proof fn weaker_fails_the_bar(plain: Method, fellow: Int, site: Int, is_in: [Bool]) {

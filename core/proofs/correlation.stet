@@ -26,6 +26,9 @@ pub proof fn nearer_correlates_more(place: Place, near: Place, far: Place, setti
 
   claim scales.reaches(place, near)
   claim 0.0 <= scales.correlation(place, far) <= scales.correlation(place, near) + 1e-8
+  claim if near.x == far.x and near.y == far.y {
+    scales.correlation(place, far) <= scales.correlation(place, near) + 0.0
+  }
 
   own = Scales.of(settings)
   nearer_is_less(place.x, near.x, far.x)
@@ -37,6 +40,12 @@ pub proof fn nearer_correlates_more(place: Place, near: Place, far: Place, setti
     square(place.y - far.y),
   )
   (low, high) = (distance_squared(place, near), distance_squared(place, far))
+  if near.x == far.x and near.y == far.y {
+    equals_are_as_far(place.x, near.x, far.x)
+    equals_are_as_far(place.y, near.y, far.y)
+    prove identical(low, high)
+  }
+
   distances_keep_order(low, high, F64(settings.reach))
   taper_falls(low.sqrt() * own.per_reach, high.sqrt() * own.per_reach)
 
@@ -160,11 +169,29 @@ proof fn unlikeness_grows(place: Place, near: Place, far: Place, scales: Scales)
 proof fn quotient_falls(a: F64, b: F64, small: F64, large: F64) {
   require 0.0 <= a <= b + 1e-9, 0.0 <= b <= 5.1, 1.0 <= small <= large
   claim 0.0 <= a / large <= b / small + 1e-8
+  claim if a <= b { a / large <= b / small + 0.0 }
 
+  prove b / small >= 0.0 and b / large >= 0.0
+
+  quotient_rises(b, small, large, b / small)
+  prove if a <= b { a / large <= b / large <= b / small }
   if large <= 1e20 {
     prove a / large <= b / small + 1e-8
   } else {
     prove a / large <= 1e-15
     prove b / small >= 0.0
+  }
+}
+
+// Even with rounding, a smaller divisor makes a quotient no smaller.
+pub proof fn quotient_rises(difference: F64, small: F64, large: F64, half: F64) {
+  require half >= 0.0,
+    not small > large,
+    not small < 0.0,
+    not large < 0.0,
+    not identical(large, -0.0)
+  claim if difference / large > half { difference > 0.0 and not (difference / small).abs() <= half }
+  claim if -(difference / large) > half {
+    difference < 0.0 and not (difference / small).abs() <= half
   }
 }

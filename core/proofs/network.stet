@@ -445,19 +445,14 @@ proof fn bound_holds(node: Node, site: Site, place: Place, settings: Settings) {
   claim strength <= node.bound(place, Scales.of(settings))
 
   (scales, nearest) = (Scales.of(settings), node.nearest_to(place))
-  if node.low == node.high {
-    correlation.equal_places_correlate_alike(place, nearest, site.place, scales)
-    noise_weakens(scales.correlation(place, nearest) + 0.0, node.least_noise, site.noise)
-    return
-  }
-
+  margin = if node.low.x == node.high.x and node.low.y == node.high.y { 0.0 } else { 1e-8 }
   correlation.nearer_correlates_more(place, nearest, site.place, settings)
   correlation_strengthens(
     scales.correlation(place, site.place),
-    scales.correlation(place, nearest) + 1e-8,
+    scales.correlation(place, nearest) + margin,
     site.noise,
   )
-  noise_weakens(scales.correlation(place, nearest) + 1e-8, node.least_noise, site.noise)
+  noise_weakens(scales.correlation(place, nearest) + margin, node.least_noise, site.noise)
 }
 
 proof fn correlation_strengthens(less: F64, more: F64, noise: F64) {
