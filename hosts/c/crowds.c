@@ -44,6 +44,17 @@ static Country make_mast(size_t crowd) {
   return mast;
 }
 
+// The crowd is in a square that's this many meters wide.
+static Country make_huddle(size_t crowd, double width) {
+  Country huddle = make_plain(crowd);
+  for (size_t i = 0; i < crowd; i++) {
+    huddle.stations[i].x += width * (uniform() - 0.5);
+    huddle.stations[i].y += width * (uniform() - 0.5);
+    huddle.stations[i].temperature = normal();
+  }
+  return huddle;
+}
+
 // Returns the processor time that the call took, which other work on the machine hardly changes.
 static double measure(const char *name, Country country) {
   alarm(120);
@@ -61,5 +72,7 @@ int main(void) {
   for (size_t crowd = 10000; crowd <= 30000; crowd += 20000) {
     double limit = 3 * measure("A town that agrees", make_town(crowd, 0));
     EXPECT(measure("One position, with height ignored", make_mast(crowd)) <= limit);
+    EXPECT(measure("Within 10 cm", make_huddle(crowd, 0.1)) <= limit);
+    EXPECT(measure("Within 1 mm", make_huddle(crowd, 0.001)) <= limit);
   }
 }
