@@ -127,11 +127,12 @@ test "the bounds rule out most of a crowd, however little its places differ" (se
   var rng = random.new(seed)
   scale = [F32.infinity(), F32(10.0.powi(rng.below(12)))][rng.below(2)]
   (rise, land) = (100.0 * F64(rng.below(2)), F64(rng.below(2)))
+  width = if rng.chance(0.2) { 0.0 } else { 10.0.pow(2.0 - 14.0 * rng.float()) }
   sites = List
     .filled_by(2000, _ => {
       place = Place {
-        x: 1e5,
-        y: 1e5,
+        x: 1e5 + width * rng.float(),
+        y: 1e5 + width * rng.float(),
         height: rise * rng.float(),
         land_fraction: land * rng.float(),
       }
