@@ -55,8 +55,29 @@ pub inline fn Scales.correlation(self, a: Place, b: Place) -> F64 {
   if @reaches(a, b) { likeness } else { 0.0 }
 }
 
-// Wendland's function, which falls smoothly to zero.
-inline fn taper(distance: F64) -> F64 { fourth_power(1.0 - distance) * (1.0 + 4.0 * distance) }
+// Rounding can leave Wendland's function this much higher at a greater distance. A search can't
+// pass over the stations that are within this of its best, so it has to be small.
+pub const taper_margin = 4e-15
+
+// Returns the most that `place` correlates with any place that's as far as `nearest` on every axis.
+// The margin is `taper_margin`, or zero if they're all at the position of `nearest`.
+pub inline fn Scales.most_correlation(self, place: Place, nearest: Place, margin: F64) -> F64 {
+  distance = distance_squared(place, nearest).sqrt() * @per_reach
+  lesser(wendland(distance) + margin, ceiling(distance)) / @unlikeness(place, nearest)
+}
+
+inline fn taper(distance: F64) -> F64 { lesser(wendland(distance), ceiling(distance)) }
+
+// This falls smoothly to zero.
+inline fn wendland(distance: F64) -> F64 { fourth_power(1.0 - distance) * (1.0 + 4.0 * distance) }
+
+// Within a few millimeters, Wendland's function falls by less than the margin, and a crowd there
+// needs a closer bound. This one never rises, and near zero it's the highest float that rounding
+// gives, so it shows where stations can only tie. It changes no value, which is only tested. The
+// taper is held to it so that a search is right either way.
+inline fn ceiling(distance: F64) -> F64 {
+  1.0 + (1.527e-16 - 6.0 * lesser(distance * distance, 0.01))
+}
 
 // A rational quadratic, which is close to a Gaussian and much cheaper.
 inline fn Scales.unlikeness(self, a: Place, b: Place) -> F64 {
@@ -67,3 +88,8 @@ inline fn Scales.unlikeness(self, a: Place, b: Place) -> F64 {
 
 fn square(x: F64) -> F64 { x * x }
 fn fourth_power(x: F64) -> F64 { (x * x) * (x * x) }
+
+// Unlike `min`, this is one instruction.
+inline fn lesser(a: F64, b: F64) -> F64 {
+  if a < b { a } else { b }
+}

@@ -1,3 +1,5 @@
+import random
+
 const here = Place { x: 1000.0, y: -2000.0, height: 50.0, land_fraction: 1.0 }
 
 fn correlation_with(other: Place) -> F64 { Scales.of(Settings {}).correlation(here, other) }
@@ -18,4 +20,14 @@ test "one scale of height, or of land, cuts it to about 0.6" {
 test "infinite scales ignore the terrain" {
   scales = Scales.of(Settings { height_scale: F32.infinity(), land_scale: F32.infinity() })
   expect scales.correlation(here, Place { ..here, height: 2000.0, land_fraction: 0.0 }) == 1.0
+}
+
+test "the ceiling changes no value" (seed: u32) {
+  var rng = random.new(seed)
+  for _ in 0..1000 {
+    // It's only close under 3e-8.
+    for distance in [3e-8 * rng.float(), 10.0.pow(-12.0 * rng.float())] {
+      expect taper(distance) == wendland(distance)
+    }
+  }
 }

@@ -2,7 +2,7 @@
 
 part proofs/network
 
-import ./correlation { Place, Places, Scales }
+import ./correlation { Place, Places, Scales, taper_margin }
 import ./ranking { is_candidate, top, top_is_unique }
 import ./settings { Settings }
 import ./station { Site }
@@ -138,7 +138,8 @@ fn combine(a: Place, b: Place, choose: fn(F64, F64) -> F64) -> Place {
 
 // Returns the axis along which correlation falls the most from one side of the node to the other.
 fn Node.widest_axis(self, scales: Scales) -> Axis {
-  var widest = Axis.x, greatest_fall = 0.0
+  // If the fall is lost in rounding on every axis, the sites tie, and are best kept in their order.
+  var widest = if @low.y < @high.y { Axis.y } else { Axis.x }, greatest_fall = F64.epsilon()
   for axis in Axis.all {
     // This is the slope of the correlation against the squared difference, near zero.
     slope = match axis {
@@ -384,12 +385,10 @@ simd fn Network.search<lanes>(
     }
 
     if node.children is some(first) {
-      // The more promising half is searched first, so that the other can often be passed over. If
-      // they tie, that's the first, as it has the earlier sites.
       (a, b) = (@pending(first, places), @pending(first + 1, places))
       pending.push(a)
       pending.push(b)
-      if total(a.bounds) >= total(b.bounds) { pending.swap(pending.size - 2, pending.size - 1) }
+      if @goes_first(a, b) { pending.swap(pending.size - 2, pending.size - 1) }
       continue
     }
 
@@ -397,6 +396,17 @@ simd fn Network.search<lanes>(
   }
 
   ranking
+}
+
+// The more promising half of a node is searched first, so that the other can often be passed over.
+// If they tie, that's the one with the earliest site.
+inline fn Network.goes_first<lanes>(self, a: Pending<lanes>, b: Pending<lanes>) -> Bool {
+  (first, second) = (total(a.bounds), total(b.bounds))
+  if first == second {
+    @nodes[a.node].earliest_site < @nodes[b.node].earliest_site
+  } else {
+    first > second
+  }
 }
 
 // Whether a node's sites can at best tie with the weakest in a full ranking, and all come after it.
@@ -513,8 +523,8 @@ inline fn Node.bound(self, place: Place, scales: Scales) -> F64 {
 
   // Only distances round out of order. So sites at one position need no margin, whatever their
   // terrain, and it would hide that they tie.
-  margin = if @low.x == @high.x and @low.y == @high.y { 0.0 } else { 1e-8 }
-  strength = strength_of(scales.correlation(place, nearest) + margin, @least_noise)
+  margin = if @low.x == @high.x and @low.y == @high.y { 0.0 } else { taper_margin }
+  strength = strength_of(scales.most_correlation(place, nearest, margin), @least_noise)
   if scales.reaches(place, nearest) { strength } else { 0.0 }
 }
 

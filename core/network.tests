@@ -123,13 +123,11 @@ fn Network.count_unruled(self, place: Place, found: [Neighbor]) -> Int {
   })
 }
 
-test "the bounds rule out most of a crowd, however little its places differ" (seed: u32) {
-  var rng = random.new(seed)
-  scale = [F32.infinity(), F32(10.0.powi(rng.below(12)))][rng.below(2)]
+// A crowd is up to `width` apart in position. Its terrain may differ too, which counts by `scale`.
+fn expect_most_are_ruled_out(width: F64, scale: F32, edit rng: random.Rng) {
   (rise, land) = (100.0 * F64(rng.below(2)), F64(rng.below(2)))
-  width = if rng.chance(0.2) { 0.0 } else { 10.0.pow(2.0 - 14.0 * rng.float()) }
   sites = List
-    .filled_by(2000, _ => {
+    .filled_by(4000, _ => {
       place = Place {
         x: 1e5 + width * rng.float(),
         y: 1e5 + width * rng.float(),
@@ -147,4 +145,16 @@ test "the bounds rule out most of a crowd, however little its places differ" (se
   expect found.map(neighbor => neighbor.site)
     == plain_strongest(sites, network.scales, place, wanted)
   expect network.count_unruled(place, found) < sites.size / 4
+}
+
+test "the bounds rule out most of a crowd, however little its places differ" (seed: u32) {
+  var rng = random.new(seed)
+  scale = [F32.infinity(), F32(10.0.powi(rng.below(12)))][rng.below(2)]
+  width = if rng.chance(0.2) { 0.0 } else { 10.0.pow(2.0 - 14.0 * rng.float()) }
+  expect_most_are_ruled_out(width, scale, edit rng)
+}
+
+test "so they do if positions are an ulp apart, and terrain counts for almost nothing" {
+  var rng = random.new(u32(each(0..8)))
+  expect_most_are_ruled_out(2e-11, 1e11, edit rng)
 }

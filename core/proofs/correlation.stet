@@ -1,4 +1,5 @@
-// Even with rounding, a place that's nearer on every axis correlates almost as much, or more.
+// Even with rounding, a place that's nearer on every axis bounds the correlation of one that's
+// further.
 
 part of correlation
 
@@ -15,7 +16,13 @@ pub spec fn Place.is_between(self, a: Place, b: Place) -> Bool {
     and is_between(@land_fraction, a.land_fraction, b.land_fraction)
 }
 
-pub proof fn nearer_correlates_more(place: Place, near: Place, far: Place, settings: Settings) {
+pub proof fn nearer_correlates_more(
+  place: Place,
+  near: Place,
+  far: Place,
+  margin: F64,
+  settings: Settings,
+) {
   spec scales = Scales.of(settings)
 
   require settings.has_ordinary_scales(),
@@ -23,12 +30,10 @@ pub proof fn nearer_correlates_more(place: Place, near: Place, far: Place, setti
     far.is_finite(),
     near.is_between(place, far)
   require scales.reaches(place, far), not scales.correlation(place, far).is_nan()
+  require margin == taper_margin or (margin == 0.0 and near.x == far.x and near.y == far.y)
 
   claim scales.reaches(place, near)
-  claim 0.0 <= scales.correlation(place, far) <= scales.correlation(place, near) + 1e-8
-  claim if near.x == far.x and near.y == far.y {
-    scales.correlation(place, far) <= scales.correlation(place, near) + 0.0
-  }
+  claim 0.0 <= scales.correlation(place, far) <= scales.most_correlation(place, near, margin)
 
   own = Scales.of(settings)
   nearer_is_less(place.x, near.x, far.x)
@@ -47,15 +52,17 @@ pub proof fn nearer_correlates_more(place: Place, near: Place, far: Place, setti
   }
 
   distances_keep_order(low, high, F64(settings.reach))
-  taper_falls(low.sqrt() * own.per_reach, high.sqrt() * own.per_reach)
+  (a, b) = (low.sqrt() * own.per_reach, high.sqrt() * own.per_reach)
+  wendland_falls(a, b)
+  ceiling_falls(a, b)
 
   weight_is_finite(settings.height_scale)
   weight_is_finite(settings.land_scale)
-  prove not own.unlikeness(place, far).is_nan()
+  nan_spreads(taper(b), own.unlikeness(place, far))
   unlikeness_grows(place, near, far, own)
   quotient_falls(
-    taper(high.sqrt() * own.per_reach),
-    taper(low.sqrt() * own.per_reach),
+    taper(b),
+    lesser(wendland(a) + margin, ceiling(a)),
     own.unlikeness(place, near),
     own.unlikeness(place, far),
   )
@@ -113,9 +120,9 @@ proof fn roots_keep_order(a: F64, b: F64) {
   claim a.sqrt() <= b.sqrt()
 }
 
-proof fn taper_falls(a: F64, b: F64) {
+proof fn wendland_falls(a: F64, b: F64) {
   require 0.0 <= a <= b <= 1.000_001
-  claim 0.0 <= taper(b) <= taper(a) + 1e-9 and 0.0 <= taper(a) <= 5.1
+  claim 0.0 <= wendland(b) <= wendland(a) + taper_margin and 0.0 <= wendland(a) <= 5.1
 
   if b <= 1.0 {
     // In exact arithmetic, this is how far it falls.
@@ -125,10 +132,18 @@ proof fn taper_falls(a: F64, b: F64) {
         + b * (u * u * u + 2.0 * u * u * v + 3.0 * u * v * v + 4.0 * v * v * v)
     )
     prove fall >= 0.0  // None of its terms is negative.
-
-    // Rounding changes that by far less than the margin.
-    prove (taper(a) - taper(b) - fall).abs() <= 1e-11
   }
+}
+
+proof fn ceiling_falls(a: F64, b: F64) {
+  require 0.0 <= a <= b <= 1.000_001
+  claim 0.0 <= ceiling(b) <= ceiling(a) <= 2.0
+
+  squares_keep_order(a, b)
+  (low, high) = (lesser(a * a, 0.01), lesser(b * b, 0.01))
+  prove 0.0 <= low <= high <= 0.01
+  prove 6.0 * low <= 6.0 * high
+  prove 1.527e-16 - 6.0 * high <= 1.527e-16 - 6.0 * low
 }
 
 proof fn weight_is_finite(scale: F32) {
@@ -167,20 +182,13 @@ proof fn unlikeness_grows(place: Place, near: Place, far: Place, scales: Scales)
 }
 
 proof fn quotient_falls(a: F64, b: F64, small: F64, large: F64) {
-  require 0.0 <= a <= b + 1e-9, 0.0 <= b <= 5.1, 1.0 <= small <= large
-  claim 0.0 <= a / large <= b / small + 1e-8
-  claim if a <= b { a / large <= b / small + 0.0 }
+  require 0.0 <= a <= b <= 2.0, 1.0 <= small <= large
+  claim 0.0 <= a / large <= b / small
 
   prove b / small >= 0.0 and b / large >= 0.0
 
   quotient_rises(b, small, large, b / small)
-  prove if a <= b { a / large <= b / large <= b / small }
-  if large <= 1e20 {
-    prove a / large <= b / small + 1e-8
-  } else {
-    prove a / large <= 1e-15
-    prove b / small >= 0.0
-  }
+  prove a / large <= b / large <= b / small
 }
 
 // Even with rounding, a smaller divisor makes a quotient no smaller.
@@ -194,4 +202,8 @@ pub proof fn quotient_rises(difference: F64, small: F64, large: F64, half: F64) 
   claim if -(difference / large) > half {
     difference < 0.0 and not (difference / small).abs() <= half
   }
+}
+
+proof fn nan_spreads(a: F64, b: F64) {
+  claim if b.is_nan() { (a / b).is_nan() }
 }

@@ -445,14 +445,14 @@ proof fn bound_holds(node: Node, site: Site, place: Place, settings: Settings) {
   claim strength <= node.bound(place, Scales.of(settings))
 
   (scales, nearest) = (Scales.of(settings), node.nearest_to(place))
-  margin = if node.low.x == node.high.x and node.low.y == node.high.y { 0.0 } else { 1e-8 }
-  correlation.nearer_correlates_more(place, nearest, site.place, settings)
+  margin = if node.low.x == node.high.x and node.low.y == node.high.y { 0.0 } else { taper_margin }
+  correlation.nearer_correlates_more(place, nearest, site.place, margin, settings)
   correlation_strengthens(
     scales.correlation(place, site.place),
-    scales.correlation(place, nearest) + margin,
+    scales.most_correlation(place, nearest, margin),
     site.noise,
   )
-  noise_weakens(scales.correlation(place, nearest) + margin, node.least_noise, site.noise)
+  noise_weakens(scales.most_correlation(place, nearest, margin), node.least_noise, site.noise)
 }
 
 proof fn correlation_strengthens(less: F64, more: F64, noise: F64) {
