@@ -20,7 +20,7 @@ static Country make_plain(size_t station_count) {
 }
 
 // Thirty precise stations read zero, and the crowd reads `warmth`. All are within 10 km.
-static Country make_town(size_t crowd, double warmth) {
+static Country make_town(size_t crowd, double warmth, bool has_trust) {
   Country town = make_plain(30 + crowd);
   for (size_t i = 0; i < town.station_count; i++) {
     gridblend_Station *station = &town.stations[i];
@@ -29,6 +29,7 @@ static Country make_town(size_t crowd, double warmth) {
     station->y += distance * sin(angle);
     station->temperature = i < 30 ? 0.1 * normal() : warmth + 0.5 * normal();
     station->error = i < 30 ? 0.1f : 1;
+    station->trusted = i < 30 && has_trust;
   }
   return town;
 }
@@ -70,9 +71,11 @@ static double measure(const char *name, Country country) {
 
 int main(void) {
   for (size_t crowd = 10000; crowd <= 30000; crowd += 20000) {
-    double limit = 3 * measure("A town that agrees", make_town(crowd, 0));
+    double limit = 3 * measure("A town that agrees", make_town(crowd, 0, false));
     EXPECT(measure("One position, with height ignored", make_mast(crowd)) <= limit);
     EXPECT(measure("Within 10 cm", make_huddle(crowd, 0.1)) <= limit);
     EXPECT(measure("Within 1 mm", make_huddle(crowd, 0.001)) <= limit);
+    EXPECT(measure("A warm town", make_town(crowd, 5, false)) <= limit);
+    EXPECT(measure("A warm town, with trust", make_town(crowd, 5, true)) <= limit);
   }
 }
