@@ -19,17 +19,23 @@ static Country make_plain(size_t station_count) {
   return plain;
 }
 
-// Thirty precise stations read zero, and the crowd reads `warmth`. All are within 10 km.
-static Country make_town(size_t crowd, double warmth, bool has_trust) {
-  Country town = make_plain(30 + crowd);
+// The precise stations read zero, and the crowd reads `warmth`. All are within the radius.
+typedef struct {
+  size_t precise;
+  double radius, warmth;
+  bool has_trust;
+} Town;
+
+static Country make_town(size_t crowd, Town kind) {
+  Country town = make_plain(kind.precise + crowd);
   for (size_t i = 0; i < town.station_count; i++) {
     gridblend_Station *station = &town.stations[i];
-    double distance = 10e3 * sqrt(uniform()), angle = 2 * M_PI * uniform();
+    double distance = kind.radius * sqrt(uniform()), angle = 2 * M_PI * uniform();
     station->x += distance * cos(angle);
     station->y += distance * sin(angle);
-    station->temperature = i < 30 ? 0.1 * normal() : warmth + 0.5 * normal();
-    station->error = i < 30 ? 0.1f : 1;
-    station->trusted = i < 30 && has_trust;
+    station->temperature = i < kind.precise ? 0.1 * normal() : kind.warmth + 0.5 * normal();
+    station->error = i < kind.precise ? 0.1f : 1;
+    station->trusted = i < kind.precise && kind.has_trust;
   }
   return town;
 }
@@ -69,13 +75,35 @@ static double measure(const char *name, Country country) {
   return seconds;
 }
 
-int main(void) {
-  for (size_t crowd = 10000; crowd <= 30000; crowd += 20000) {
-    double limit = 3 * measure("A town that agrees", make_town(crowd, 0, false));
-    EXPECT(measure("One position, with height ignored", make_mast(crowd)) <= limit);
-    EXPECT(measure("Within 10 cm", make_huddle(crowd, 0.1)) <= limit);
-    EXPECT(measure("Within 1 mm", make_huddle(crowd, 0.001)) <= limit);
-    EXPECT(measure("A warm town", make_town(crowd, 5, false)) <= limit);
-    EXPECT(measure("A warm town, with trust", make_town(crowd, 5, true)) <= limit);
+static void test_odd_crowds(size_t crowd, double limit) {
+  EXPECT(measure("One position, with height ignored", make_mast(crowd)) <= limit);
+  EXPECT(measure("Within 10 cm", make_huddle(crowd, 0.1)) <= limit);
+  EXPECT(measure("Within 1 mm", make_huddle(crowd, 0.001)) <= limit);
+  EXPECT(measure("A warm town", make_town(crowd, (Town){30, 10e3, 5, false})) <= limit);
+  EXPECT(measure("A warm town, with trust", make_town(crowd, (Town){30, 10e3, 5, true})) <= limit);
+}
+
+// However a few precise stations keep a crowd waiting, it takes no longer.
+static void test_towns_that_disagree(size_t crowd, double limit) {
+  unsigned short seed[3] = {1, 2, 3};
+  for (int i = 0; i < 8; i++) {
+    Town kind = {
+      .precise = 2 * pow(50, erand48(seed)),
+      .radius = i % 4 ? 15e3 * erand48(seed) : 0,
+      .warmth = (3 + 9 * erand48(seed)) * (i % 3 ? 1 : -1),
+      .has_trust = erand48(seed) < 0.7,
+    };
+    EXPECT(measure("A town that disagrees", make_town(crowd, kind)) <= limit);
   }
+}
+
+static double limit_for(size_t crowd) {
+  return 3 * measure("A town that agrees", make_town(crowd, (Town){30, 10e3, 0, false}));
+}
+
+int main(void) {
+  double limit = limit_for(10000);
+  test_towns_that_disagree(10000, limit);
+  test_odd_crowds(10000, limit);
+  test_odd_crowds(30000, limit_for(30000));
 }
