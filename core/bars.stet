@@ -9,7 +9,7 @@ import ./assessment { is_far_above }
 import ./correlation { Scales }
 import ./method { Method, grows, has, object_alike, sets_bar }
 import ./neighbor_check { witnesses_of }
-import ./network { Network, Wanted, are_finite }
+import ./network { Network, Subset, Wanted, are_finite }
 import ./ranking { is_candidate, top }
 import ./rules { both_object, is_weaker, objects_to_cold, objects_to_warmth }
 import ./settings { Settings }
@@ -17,15 +17,15 @@ import ./station { Site }
 
 // Goes through a site's accepted neighbors, strongest first, and returns the strength of the second
 // to object on one side, or of the last that a system has room for. It's zero if they run out.
-pub fn bar_of(site: Size, is_in: [Bool], network: Network, settings: Settings) -> F64 {
+pub fn bar_of(site: Size, accepted: Subset, network: Network, settings: Settings) -> F64 {
   spec plain = Method { sites: network.sites, settings }
-  proved require site < is_in.size == network.sites.size
-  claim if network.is_sound(settings) { result == plain.bar(site, is_in) }
+  proved require network.owns(accepted) and site < network.sites.size
+  claim if network.is_sound(settings) { result == plain.bar(site, accepted.is_in) }
 
   own = network.sites[site]
-  spec heard = plain.witnesses(site, site, is_in)
+  spec heard = plain.witnesses(site, site, accepted.is_in)
   var too_warm = 0, too_cold = 0
-  for at, witness in witnesses_of(site, site, is_in, network, settings) {
+  for at, witness in witnesses_of(site, site, accepted, network, settings) {
     invariant too_warm < 2 and too_cold < 2
     invariant if network.is_sound(settings) {
       (too_warm == 1) == is_raised(:too_warm, own, heard, at, settings)

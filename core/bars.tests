@@ -12,7 +12,7 @@ fn heard_from(accepted: [(Int, Int)], settings: Settings = Settings {}) -> List<
   sites = waiting + accepted.map(((km, reading)) => site_at(km, reading))
   is_in = List.filled_by(sites.size, site => site >= waiting.size)
   network = Network.new(sites, Scales.of(settings))
-  bar = bar_of(0, is_in, network, settings)
+  bar = bar_of(0, network.subset(is_in), network, settings)
   [1, 2, 3, 4, 5, 6].filter(km => clears(Size(km), 0, bar, network, settings))
 }
 
@@ -34,5 +34,5 @@ test "stations far above a reading set its bar if it's warm, but not if it's col
   var sites = [site_at(0, 0), site_at(1, departure), site_at(2, departure)]
   for edit site in sites[1..] { site.place.height = 150.0 }
   network = Network.new(sites, Scales.of(Settings {}))
-  expect (bar_of(0, [false, true, true], network, Settings {}) > 0.0) == is_barred
+  expect (bar_of(0, network.subset([false, true, true]), network, Settings {}) > 0.0) == is_barred
 }

@@ -6,7 +6,7 @@ import parallel
 import ./bars { are_at_most, bar_of, clear_each_other }
 import ./correlation { Scales }
 import ./method { Method, Party }
-import ./network { Neighbor, Network, Wanted, are_finite, found_is_top, sites_in }
+import ./network { Neighbor, Network, Subset, Wanted, are_finite, found_is_top, sites_in }
 import ./proofs/parties
 import ./ranking { top }
 import ./rules { is_weaker }
@@ -27,112 +27,133 @@ pub spec fn are_trusted_in(is_in: [Bool], sites: [Site]) -> Bool {
   every at, site in sites { not site.is_trusted or method.has(is_in, at) }
 }
 
-// Returns, for each site, whether it's trusted or was accepted as part of a group.
+// Returns the sites that are trusted, or were accepted as part of a group.
 //
 // Those that agree closely go first, so that a slightly wrong reading meets accepted neighbors
 // before a distant leader can bring it in.
-pub fn accept_groups(network: Network, settings: Settings) -> List<Bool> {
+pub fn accept_groups(network: Network, settings: Settings) -> Subset {
   proved require has_copies_together(network.sites)
-  claim result.size == network.sites.size and are_first_copies(result, network)
-  claim are_trusted_in(result, network.sites)
+  claim network.owns(result) and are_first_copies(result.is_in, network)
+  claim are_trusted_in(result.is_in, network.sites)
   claim if network.is_sound(settings) {
-    result == Method { sites: network.sites, settings }.after_groups()
+    result.is_in == Method { sites: network.sites, settings }.after_groups()
   }
 
-  var is_in = network.sites.map(site => site.is_trusted)
+  var accepted = network.subset(network.sites.map(site => site.is_trusted))
   threshold = F64(settings.rejection_threshold)
-  accept_best_first(edit is_in, threshold / 4.0, network, settings)
-  accept_best_first(edit is_in, threshold / 2.0, network, settings)
-  is_in
+  accept_best_first(edit accepted, threshold / 4.0, network, settings)
+  accept_best_first(edit accepted, threshold / 2.0, network, settings)
+  accepted
 }
 
 // Accepts the best group, again and again, until there are none.
 //
 // Each winner is accepted whole, so a site that's rejected in the end only ever backed losers.
 // Without it they'd be no better, and the same groups would win.
-fn accept_best_first(edit is_in: [Bool], tolerance: F64, network: Network, settings: Settings) {
+fn accept_best_first(edit accepted: Subset, tolerance: F64, network: Network, settings: Settings) {
   spec plain = Method { sites: network.sites, settings }
-  proved require is_in.size == network.sites.size
-  claim method.grows(old is_in, is_in)
-  claim if are_first_copies(old is_in, network) { are_first_copies(is_in, network) }
-  claim if network.is_sound(settings) { is_in == plain.after_parties(old is_in, tolerance) }
+  proved require network.owns(accepted)
+  claim network.owns(accepted) and method.grows(old accepted.is_in, accepted.is_in)
+  claim if are_first_copies(old accepted.is_in, network) {
+    are_first_copies(accepted.is_in, network)
+  }
+
+  claim if network.is_sound(settings) {
+    accepted.is_in == plain.after_parties(old accepted.is_in, tolerance)
+  }
 
   // No reading leads or backs a group on the word of a weaker station.
   spec is_ordinary =
     network.is_sound(settings) and are_finite(network.sites) and settings.find_bad() is none
-  claim before accept(group, accepted) {
+  claim before accept(group, before, _) {
     not is_ordinary or every backer in group.backers {
-      not is_weaker(backer, group.leader, network.sites, accepted, settings)
-        and not is_weaker(group.leader, backer, network.sites, accepted, settings)
+      not is_weaker(backer, group.leader, network.sites, before.is_in, settings)
+        and not is_weaker(group.leader, backer, network.sites, before.is_in, settings)
     }
   }
 
   // Bars are slow to find, so these may be out of date, and then they're too low.
-  var bars = List.filled(is_in.size, 0.0)
-  var queue = queue_of(is_in, bars, tolerance, network, settings)
+  var bars = List.filled(accepted.is_in.size, 0.0)
+  var queue = queue_of(accepted, bars, tolerance, network, settings)
   loop {
-    invariant if are_first_copies(old is_in, network) { are_first_copies(is_in, network) }
+    invariant network.owns(accepted)
+    invariant if are_first_copies(old accepted.is_in, network) {
+      are_first_copies(accepted.is_in, network)
+    }
+
     invariant if network.is_sound(settings) {
-      plain.after_parties(is_in, tolerance) == plain.after_parties(old is_in, tolerance)
+      plain.after_parties(accepted.is_in, tolerance)
+          == plain.after_parties(old accepted.is_in, tolerance)
         and is_queue(queue.items())
-        and is_hopeful(queue.items(), is_in, tolerance, plain)
-        and are_at_most(bars, plain.bars(is_in))
+        and is_hopeful(queue.items(), accepted.is_in, tolerance, plain)
+        and are_at_most(bars, plain.bars(accepted.is_in))
     }
 
     spec items = queue.items()
     queued = take_best(edit queue) else {
-      proof none_is_left(items, is_in, tolerance, plain)
+      proof none_is_left(items, accepted.is_in, tolerance, plain)
       return
     }
 
     // Accepting others or raising bars can only weaken a group. So one that's as good as it was,
     // and clears its members' true bars, is the best.
     spec rest = queue.items()
-    current = group_of(queued.leader, is_in, bars, tolerance, network, settings)
-    proof old_bars_flatter(current, queued.leader, is_in, bars, tolerance, plain)
+    current = group_of(queued.leader, accepted, bars, tolerance, network, settings)
+    proof old_bars_flatter(current, queued.leader, accepted.is_in, bars, tolerance, plain)
     if current is some(group) {
-      if not goes_before(queued, group) and holds_up(group, is_in, edit bars, network, settings) {
-        proof best_is_accepted(group, queued, items, rest, is_in, tolerance, plain)
-        proof no_member_is_weaker(group, is_in, plain)
-        accept(group, edit is_in)
+      if not goes_before(queued, group)
+          and holds_up(group, accepted, edit bars, network, settings) {
+        proof best_is_accepted(group, queued, items, rest, accepted.is_in, tolerance, plain)
+        proof no_member_is_weaker(group, accepted.is_in, plain)
+        accept(group, edit accepted, network)
         continue
       }
 
       put_back(group, edit queue)
     }
 
-    proof hope_is_renewed(current, queued, items, rest, queue.items(), is_in, tolerance, plain)
+    proof hope_is_renewed(
+      current,
+      queued,
+      items,
+      rest,
+      queue.items(),
+      accepted.is_in,
+      tolerance,
+      plain,
+    )
   }
 }
 
 fn queue_of(
-  is_in: [Bool],
+  accepted: Subset,
   bars: [F64],
   tolerance: F64,
   network: Network,
   settings: Settings,
 ) -> Heap<Group> {
   spec plain = Method { sites: network.sites, settings }
-  proved require is_in.size == bars.size == network.sites.size
-  claim if network.is_sound(settings) and are_at_most(bars, plain.bars(is_in)) {
-    is_queue(result.items()) and is_hopeful(result.items(), is_in, tolerance, plain)
+  proved require network.owns(accepted) and bars.size == network.sites.size
+  claim if network.is_sound(settings) and are_at_most(bars, plain.bars(accepted.is_in)) {
+    is_queue(result.items()) and is_hopeful(result.items(), accepted.is_in, tolerance, plain)
   }
 
   groups = parallel.filled_by(
-    is_in.size,
-    site => group_of(site, is_in, bars, tolerance, network, settings),
+    accepted.is_in.size,
+    site => group_of(site, accepted, bars, tolerance, network, settings),
   )
   found = groups.filter_map(group => group)
   proof groups_are_ordered(found)
   prove every site, group in groups {
-    not (network.is_sound(settings) and are_at_most(bars, plain.bars(is_in)))
-      or is_no_worse(group, plain.party(site, is_in, tolerance))
+    not (network.is_sound(settings) and are_at_most(bars, plain.bars(accepted.is_in)))
+      or is_no_worse(group, plain.party(site, accepted.is_in, tolerance))
   } by {
-    old_bars_flatter(group, Size(site), is_in, bars, tolerance, plain)
+    old_bars_flatter(group, Size(site), accepted.is_in, bars, tolerance, plain)
   }
 
-  prove if network.is_sound(settings) and are_at_most(bars, plain.bars(is_in)) {
-    (every group in found { group.support >= 0.0 }) and is_hopeful(found, is_in, tolerance, plain)
+  prove if network.is_sound(settings) and are_at_most(bars, plain.bars(accepted.is_in)) {
+    (every group in found { group.support >= 0.0 })
+      and is_hopeful(found, accepted.is_in, tolerance, plain)
   }
 
   Heap.of(found, goes_before)
@@ -161,20 +182,20 @@ fn put_back(group: Group, edit queue: Heap<Group>) {
 // Brings the bars of a group's members up to date, and returns whether it still clears them.
 fn holds_up(
   group: Group,
-  is_in: [Bool],
+  accepted: Subset,
   edit bars: [F64],
   network: Network,
   settings: Settings,
 ) -> Bool {
   spec plain = Method { sites: network.sites, settings }
-  spec fresh = plain.bars(is_in)
-  proved require group.leader < is_in.size == network.sites.size and bars.size == is_in.size
-  proved require every backer in group.backers { backer < is_in.size }
+  spec fresh = plain.bars(accepted.is_in)
+  proved require network.owns(accepted) and group.leader < bars.size == network.sites.size
+  proved require every backer in group.backers { backer < accepted.is_in.size }
   claim if network.is_sound(settings) and are_at_most(old bars, fresh) {
     are_at_most(bars, fresh) and result == group.clears(fresh, plain)
   }
 
-  bars[group.leader] = bar_of(group.leader, is_in, network, settings)
+  bars[group.leader] = bar_of(group.leader, accepted, network, settings)
   for at, backer in group.backers {
     invariant if network.is_sound(settings) and are_at_most(old bars, fresh) {
       are_at_most(bars, fresh)
@@ -182,17 +203,25 @@ fn holds_up(
         and every done in group.backers[..at] { bars[done] == fresh[done] }
     }
 
-    bars[backer] = bar_of(backer, is_in, network, settings)
+    bars[backer] = bar_of(backer, accepted, network, settings)
   }
 
   group.backers.all(backer => clear_each_other(group.leader, backer, bars, network, settings))
 }
 
-fn accept(group: Group, edit is_in: [Bool]) {
-  claim is_in == group.party().added_to(old is_in)
+fn accept(group: Group, edit accepted: Subset, network: Network) {
+  proved require network.owns(accepted) and group.leader < network.sites.size
+  proved require every backer in group.backers { backer < network.sites.size }
+  claim network.owns(accepted) and accepted.is_in == group.party().added_to(old accepted.is_in)
 
-  is_in[group.leader] = true
-  for backer in group.backers { is_in[backer] = true }
+  accepted.add(group.leader, network)
+  for at, backer in group.backers {
+    invariant network.owns(accepted) and every site, is_in in accepted.is_in {
+      is_in == ((old accepted.is_in)[site] or site == group.leader or group.backers[..at].has(site))
+    }
+
+    accepted.add(backer, network)
+  }
 }
 
 // The larger group is the better, then the one with more support, and then the earlier leader's.
@@ -204,37 +233,37 @@ fn goes_before(a: Group, b: Group) -> Bool {
 // backers. They're then the better judges.
 fn group_of(
   leader: Size,
-  is_in: [Bool],
+  accepted: Subset,
   bars: [F64],
   tolerance: F64,
   network: Network,
   settings: Settings,
 ) -> Group? {
-  proved require is_in.size == bars.size == network.sites.size
+  proved require network.owns(accepted) and bars.size == network.sites.size
   claim if result is some(group) {
     group.leader == leader
-      and leader < is_in.size
-      and group.is_waiting(is_in)
+      and leader < accepted.is_in.size
+      and group.is_waiting(accepted.is_in)
       and not network.is_later_copy(leader)
       and every backer in group.backers {
-        backer < is_in.size and not network.is_later_copy(backer)
+        backer < accepted.is_in.size and not network.is_later_copy(backer)
       }
   }
 
   spec plain = Method { sites: network.sites, settings }
   claim if network.is_sound(settings) {
-    is_party(result, plain.party_given(leader, is_in, bars, tolerance))
+    is_party(result, plain.party_given(leader, accepted.is_in, bars, tolerance))
   }
 
   // A reading mustn't back itself or count twice, so its most precise copy stands for it. No other
   // copy would do any better in its place.
-  if is_in[leader] or network.is_later_copy(leader) { return none }
+  if accepted.is_in[leader] or network.is_later_copy(leader) { return none }
 
-  around = heard_by(leader, is_in, bars, tolerance, network, settings)
-  spec scores = plain.group_scores(leader, is_in, bars, tolerance)
-  backers = around.filter(neighbor => not is_in[neighbor.site])
-  proof waiting_are_among(around, is_in)
-  prove sites_in(backers) == method.among(sites_in(around), is_in, false)
+  around = heard_by(leader, accepted, bars, tolerance, network, settings)
+  spec scores = plain.group_scores(leader, accepted.is_in, bars, tolerance)
+  backers = around.filter(neighbor => not accepted.is_in[neighbor.site])
+  proof waiting_are_among(around, accepted.is_in)
+  prove sites_in(backers) == method.among(sites_in(around), accepted.is_in, false)
   if backers.is_empty() or backers.size < around.size - backers.size { return none }
 
   // This adds what they were ranked by, in that order, so even with rounding, it can't rise when
@@ -254,18 +283,18 @@ fn group_of(
 // Returns the strongest of the accepted sites, and of the waiting ones that could back the leader.
 fn heard_by(
   leader: Size,
-  is_in: [Bool],
+  accepted: Subset,
   bars: [F64],
   tolerance: F64,
   network: Network,
   settings: Settings,
 ) -> List<Neighbor> {
   spec scores =
-    Method { sites: network.sites, settings }.group_scores(leader, is_in, bars, tolerance)
-  proved require leader < is_in.size == network.sites.size and bars.size == is_in.size
+    Method { sites: network.sites, settings }.group_scores(leader, accepted.is_in, bars, tolerance)
+  proved require network.owns(accepted) and leader < bars.size == network.sites.size
   claim every neighbor in result {
-    neighbor.site < is_in.size
-      and (is_in[neighbor.site] or not network.is_later_copy(neighbor.site))
+    neighbor.site < accepted.is_in.size
+      and (accepted.is_in[neighbor.site] or not network.is_later_copy(neighbor.site))
   }
 
   claim if network.is_sound(settings) {
@@ -277,12 +306,12 @@ fn heard_by(
   own = network.sites[leader]
   wanted = Wanted.neighbors(settings)
   around = network.strongest<1>([own.place], wanted, other => {
-    if is_in[other] { return true }
+    if accepted.is_in[other] { return true }
     other != leader
       and not network.is_later_copy(other)
       and disagreement(own, network.sites[other], network.scales, settings) <= tolerance
       and clear_each_other(leader, other, bars, network, settings)
-  })[0]
+  }, bars[leader], accepted)[0]
 
   proof {
     if network.is_sound(settings) { found_is_top(around, scores, network, own.place, wanted) }

@@ -7,7 +7,7 @@ import ./assessment { Assessment, assess, size_of }
 import ./correlation { Scales }
 import ./groups
 import ./method { Method }
-import ./network { Neighbor, Network, Wanted, found_is_top, sites_in }
+import ./network { Neighbor, Network, Subset, Wanted, found_is_top, sites_in }
 import ./ranking { is_candidate, ranked, top }
 import ./rules {
   accept_one_copy, both_object, duplicates_have_originals, have_witnesses, is_neighbor,
@@ -79,83 +79,101 @@ pub fn check(network: Network, settings: Settings) -> List<Verdict> {
       })
   }
 
-  is_in = choose(network, settings)
-  verdicts = parallel.filled_by(is_in.size, site => verdict_of(site, is_in, network, settings))
-  proof verdicts_have_witnesses(verdicts, is_in, network, settings)
-  proof verdicts_keep_one_copy(verdicts, is_in, network)
+  accepted = choose(network, settings)
+  verdicts =
+    parallel.filled_by(accepted.is_in.size, site => verdict_of(site, accepted, network, settings))
+  proof verdicts_have_witnesses(verdicts, accepted.is_in, network, settings)
+  proof verdicts_keep_one_copy(verdicts, accepted.is_in, network)
   verdicts
 }
 
-// Returns, for each site, whether it's accepted.
-fn choose(network: Network, settings: Settings) -> List<Bool> {
+// Returns the sites that are accepted.
+fn choose(network: Network, settings: Settings) -> Subset {
   spec plain = Method { sites: network.sites, settings }
   proved require has_copies_together(network.sites)
-  claim has_no_copies_in(result, network.sites) and groups.are_trusted_in(result, network.sites)
-  claim every site in 0..result.size { not can_join(site, site, result, network, settings) }
-  claim if network.is_sound(settings) { result == plain.accepted() }
+  claim network.owns(result) and has_no_copies_in(result.is_in, network.sites)
+  claim groups.are_trusted_in(result.is_in, network.sites)
+  claim every site in 0..network.sites.size { not can_join(site, site, result, network, settings) }
+  claim if network.is_sound(settings) { result.is_in == plain.accepted() }
 
-  var is_in = groups.accept_groups(network, settings)
+  var accepted = groups.accept_groups(network, settings)
   loop {
-    invariant groups.are_trusted_in(is_in, network.sites)
-    invariant if network.is_sound(settings) { plain.after_rounds(is_in) == plain.accepted() }
+    invariant network.owns(accepted) and groups.are_trusted_in(accepted.is_in, network.sites)
+    invariant if network.is_sound(settings) {
+      plain.after_rounds(accepted.is_in) == plain.accepted()
+    }
 
-    if accept_singles(edit is_in, network, settings) { continue }
-    if not accept_pairs(edit is_in, network, settings) { return is_in }
+    if accept_singles(edit accepted, network, settings) { continue }
+    if not accept_pairs(edit accepted, network, settings) { return accepted }
   }
 }
 
-fn verdict_of(site: Size, is_in: [Bool], network: Network, settings: Settings) -> Verdict {
-  proved require identical(network.scales, Scales.of(settings))
-    and site < is_in.size == network.sites.size
+fn verdict_of(site: Size, accepted: Subset, network: Network, settings: Settings) -> Verdict {
+  proved require network.owns(accepted)
+  proved require identical(network.scales, Scales.of(settings)) and site < network.sites.size
   proved require has_copies_together(network.sites)
   spec plain = Method { sites: network.sites, settings }
-  claim if network.is_sound(settings) and is_in == plain.accepted() and is_in[site] {
+  claim if network.is_sound(settings)
+      and accepted.is_in == plain.accepted()
+      and accepted.is_in[site] {
     plain.outcome(site) == result.status
   }
 
-  claim result.is_final(site, is_in, network, settings)
-  claim (result.status is :duplicate) == is_spare(site, is_in, network)
-  claim result.status.is_accepted == is_in[site] or can_join(site, site, is_in, network, settings)
+  claim result.is_final(site, accepted.is_in, network, settings)
+  claim (result.status is :duplicate) == is_spare(site, accepted.is_in, network)
+  claim result.status.is_accepted == accepted.is_in[site]
+    or can_join(site, site, accepted, network, settings)
   claim result.status is :isolated or has_neighbor(network, site)
 
-  if not is_in[site] and (network.is_later_copy(site) or has_copy_in(site, is_in, network)) {
+  if not accepted.is_in[site]
+      and (network.is_later_copy(site) or has_copy_in(site, accepted.is_in, network)) {
     return Verdict { status: :duplicate, witnesses: [], score: none, miss: 0.0 }
   }
 
-  verdict = judge(site, site, is_in, network, settings)
+  verdict = judge(site, site, accepted, network, settings)
 
   // Rejecting it now would undo the choices that it has had a say in.
-  is_doubtful = is_in[site] and verdict.status is :contradicted
+  is_doubtful = accepted.is_in[site] and verdict.status is :contradicted
   if is_doubtful { Verdict { ..verdict, status: :disputed } } else { verdict }
 }
 
 // Accepts the waiting sites that aren't contradicted, and returns whether there were any. Those
 // that fit best go first, so that they're there to check the rest.
-fn accept_singles(edit is_in: [Bool], network: Network, settings: Settings) -> Bool {
+fn accept_singles(edit accepted: Subset, network: Network, settings: Settings) -> Bool {
   spec plain = Method { sites: network.sites, settings }
-  proved require has_copies_together(network.sites) and has_no_copies_in(is_in, network.sites)
-  claim has_no_copies_in(is_in, network.sites) and result == (is_in != old is_in)
-  claim method.grows(old is_in, is_in)
-  claim result or every site in 0..is_in.size { not can_join(site, site, is_in, network, settings) }
-  claim if network.is_sound(settings) { is_in == plain.after_singles(old is_in) }
+  proved require network.owns(accepted) and has_copies_together(network.sites)
+  proved require has_no_copies_in(accepted.is_in, network.sites)
+  claim network.owns(accepted) and (result or identical(accepted, old accepted))
+  claim has_no_copies_in(accepted.is_in, network.sites)
+    and result == (accepted.is_in != old accepted.is_in)
+  claim method.grows(old accepted.is_in, accepted.is_in)
+  claim result
+    or every site in 0..network.sites.size { not can_join(site, site, accepted, network, settings) }
+  claim if network.is_sound(settings) { accepted.is_in == plain.after_singles(old accepted.is_in) }
 
-  take_turns(none, singles_in_order(is_in, network, settings), edit is_in, network, settings)
+  take_turns(none, singles_in_order(accepted, network, settings), edit accepted, network, settings)
 }
 
-fn singles_in_order(is_in: [Bool], network: Network, settings: Settings) -> List<Size> {
+fn singles_in_order(accepted: Subset, network: Network, settings: Settings) -> List<Size> {
   spec plain = Method { sites: network.sites, settings }
-  proved require has_copies_together(network.sites) and is_in.size == network.sites.size
-  claim every site in result { site < is_in.size }
-  claim every site in 0..is_in.size {
-    not can_join(site, site, is_in, network, settings) or result.has(site)
+  proved require network.owns(accepted)
+  proved require has_copies_together(network.sites)
+  claim every site in result { site < accepted.is_in.size }
+  claim every site in 0..network.sites.size {
+    not can_join(site, site, accepted, network, settings) or result.has(site)
   }
 
-  claim if network.is_sound(settings) { as_ints(result) == ranked(plain.single_scores(is_in)) }
+  claim if network.is_sound(settings) {
+    as_ints(result) == ranked(plain.single_scores(accepted.is_in))
+  }
 
-  misses = parallel.filled_by(is_in.size, site => miss_of(site, is_in, network, settings))
+  misses =
+    parallel.filled_by(accepted.is_in.size, site => miss_of(site, accepted, network, settings))
   queue = smallest_first(misses)
   proof {
-    if network.is_sound(settings) { queue_is_ranked(queue, misses, plain.single_scores(is_in)) }
+    if network.is_sound(settings) {
+      queue_is_ranked(queue, misses, plain.single_scores(accepted.is_in))
+    }
   }
 
   queue
@@ -182,57 +200,64 @@ fn smallest_first(misses: [F64?]) -> List<Size> {
 }
 
 // Returns how far a site is from what's predicted for it, or none if it can't come in alone.
-fn miss_of(site: Size, is_in: [Bool], network: Network, settings: Settings) -> F64? {
+fn miss_of(site: Size, accepted: Subset, network: Network, settings: Settings) -> F64? {
   spec plain = Method { sites: network.sites, settings }
-  proved require has_copies_together(network.sites) and site < is_in.size == network.sites.size
-  claim (result is not none) == can_join(site, site, is_in, network, settings)
+  proved require network.owns(accepted) and site < network.sites.size
+  proved require has_copies_together(network.sites)
+  claim (result is not none) == can_join(site, site, accepted, network, settings)
   claim result is none or result == result
-  claim if network.is_sound(settings) { is_score_for(plain.single_score(site, is_in), result) }
+  claim if network.is_sound(settings) {
+    is_score_for(plain.single_score(site, accepted.is_in), result)
+  }
 
-  if not is_waiting(site, is_in, network) { return none }
-  verdict = judge(site, site, is_in, network, settings)
+  if not is_waiting(site, accepted.is_in, network) { return none }
+  verdict = judge(site, site, accepted, network, settings)
   if verdict.status is :contradicted { none } else { size_of(verdict.miss) }
 }
 
 // Accepts pairs that bear each other out, such as two stations in a cold hollow beside a town, and
 // returns whether there were any.
-fn accept_pairs(edit is_in: [Bool], network: Network, settings: Settings) -> Bool {
+fn accept_pairs(edit accepted: Subset, network: Network, settings: Settings) -> Bool {
   spec plain = Method { sites: network.sites, settings }
-  spec start = old is_in
-  proved require has_copies_together(network.sites) and has_no_copies_in(is_in, network.sites)
-  claim has_no_copies_in(is_in, network.sites) and result == (is_in != start)
-  claim method.grows(start, is_in)
-  claim if network.is_sound(settings) { is_in == plain.after_pairs(0, start, start) }
+  spec start = old accepted.is_in
+  proved require network.owns(accepted) and has_copies_together(network.sites)
+  proved require has_no_copies_in(accepted.is_in, network.sites)
+  claim network.owns(accepted) and (result or identical(accepted, old accepted))
+  claim has_no_copies_in(accepted.is_in, network.sites) and result == (accepted.is_in != start)
+  claim method.grows(start, accepted.is_in)
+  claim if network.is_sound(settings) { accepted.is_in == plain.after_pairs(0, start, start) }
 
-  partners = parallel.filled_by(is_in.size, site => partners_of(site, is_in, network, settings))
+  partners =
+    parallel.filled_by(accepted.is_in.size, site => partners_of(site, accepted, network, settings))
   var has_joined = false
   for site, queue in partners {
-    invariant has_no_copies_in(is_in, network.sites)
-      and method.grows(start, is_in)
-      and has_joined == (is_in != start)
+    invariant has_no_copies_in(accepted.is_in, network.sites)
+      and method.grows(start, accepted.is_in)
+      and has_joined == (accepted.is_in != start)
     invariant if network.is_sound(settings) {
-      plain.after_pairs(site, start, is_in) == plain.after_pairs(0, start, start)
+      plain.after_pairs(site, start, accepted.is_in) == plain.after_pairs(0, start, start)
     }
 
-    if take_turns(site, queue, edit is_in, network, settings) { has_joined = true }
+    if take_turns(site, queue, edit accepted, network, settings) { has_joined = true }
   }
 
   has_joined
 }
 
 // Returns the suitors that could come in with a site now, strongest first.
-fn partners_of(site: Size, is_in: [Bool], network: Network, settings: Settings) -> List<Size> {
+fn partners_of(site: Size, accepted: Subset, network: Network, settings: Settings) -> List<Size> {
   spec plain = Method { sites: network.sites, settings }
-  spec scores = plain.partner_scores(site, is_in)
-  proved require has_copies_together(network.sites) and site < is_in.size == network.sites.size
+  spec scores = plain.partner_scores(site, accepted.is_in)
+  proved require network.owns(accepted) and site < network.sites.size
+  proved require has_copies_together(network.sites)
   claim every partner in result {
-    partner < is_in.size and not network.sites[site].repeats(network.sites[partner])
+    partner < accepted.is_in.size and not network.sites[site].repeats(network.sites[partner])
   }
 
   claim if network.is_sound(settings) { as_ints(result) == ranked(scores) }
 
-  suitors = if is_waiting(site, is_in, network) {
-    suitors_of(site, is_in, network, settings)
+  suitors = if is_waiting(site, accepted.is_in, network) {
+    suitors_of(site, accepted, network, settings)
   } else {
     List<Neighbor>()
   }
@@ -249,7 +274,7 @@ fn partners_of(site: Size, is_in: [Bool], network: Network, settings: Settings) 
       }
     }
 
-    if can_join(site, suitor.site, is_in, network, settings) { partners.push(suitor.site) }
+    if can_join(site, suitor.site, accepted, network, settings) { partners.push(suitor.site) }
   }
 
   proof {
@@ -262,20 +287,26 @@ fn partners_of(site: Size, is_in: [Bool], network: Network, settings: Settings) 
 // Returns the sites that agree with this one, and say more about its place than any accepted one
 // does. There's no limit, or one that's rejected could crowd out another. But apart from copies
 // there are few, since many would have made a group.
-fn suitors_of(site: Size, is_in: [Bool], network: Network, settings: Settings) -> List<Neighbor> {
+fn suitors_of(
+  site: Size,
+  accepted: Subset,
+  network: Network,
+  settings: Settings,
+) -> List<Neighbor> {
   spec plain = Method { sites: network.sites, settings }
-  proved require site < is_in.size == network.sites.size
+  proved require network.owns(accepted) and site < network.sites.size
   claim every suitor in result {
-    suitor.site < is_in.size and not network.sites[site].repeats(network.sites[suitor.site])
+    suitor.site < accepted.is_in.size
+      and not network.sites[site].repeats(network.sites[suitor.site])
   }
 
   claim if network.is_sound(settings) {
-    ranking.is_whole_ranking(sites_in(result), plain.suitor_scores(site, is_in))
+    ranking.is_whole_ranking(sites_in(result), plain.suitor_scores(site, accepted.is_in))
   }
 
   own = network.sites[site]
   wanted = Wanted.neighbors(settings)
-  strongest = witnesses_of(site, site, is_in, network, settings).first() else return []
+  strongest = witnesses_of(site, site, accepted, network, settings).first() else return []
   stronger = Wanted { ..wanted, limit: Int.max_value(), stronger_than: network.strength(strongest) }
   suitors = network.strongest<1>([own.place], stronger, other => {
     not own.repeats(network.sites[other])
@@ -285,7 +316,7 @@ fn suitors_of(site: Size, is_in: [Bool], network: Network, settings: Settings) -
 
   proof {
     if network.is_sound(settings) {
-      suitors_are_ranked(suitors, site, is_in, stronger, network, settings)
+      suitors_are_ranked(suitors, site, accepted.is_in, stronger, network, settings)
     }
   }
 
@@ -297,40 +328,42 @@ fn suitors_of(site: Size, is_in: [Bool], network: Network, settings: Settings) -
 fn take_turns(
   leader: Size?,
   queue: [Size],
-  edit is_in: [Bool],
+  edit accepted: Subset,
   network: Network,
   settings: Settings,
 ) -> Bool {
   spec plain = Method { sites: network.sites, settings }
   spec lead = if leader is some(site) { some(Int(site)) } else { none }
-  proved require has_copies_together(network.sites) and has_no_copies_in(is_in, network.sites)
+  proved require network.owns(accepted) and has_copies_together(network.sites)
+  proved require has_no_copies_in(accepted.is_in, network.sites)
   proved require every next in queue {
-    next < is_in.size
+    next < accepted.is_in.size
       and (leader is none
         or (leader is some(site)
-          and site < is_in.size
+          and site < accepted.is_in.size
           and not network.sites[site].repeats(network.sites[next])))
   }
 
-  claim has_no_copies_in(is_in, network.sites)
-    and method.grows(old is_in, is_in)
-    and result == (is_in != old is_in)
+  claim network.owns(accepted) and (result or identical(accepted, old accepted))
+  claim has_no_copies_in(accepted.is_in, network.sites)
+    and method.grows(old accepted.is_in, accepted.is_in)
+    and result == (accepted.is_in != old accepted.is_in)
   claim result or every next in queue {
-    not can_join(leader else next, next, is_in, network, settings)
+    not can_join(leader else next, next, accepted, network, settings)
   }
 
   claim if network.is_sound(settings) {
-    is_in == plain.after_turns(lead, as_ints(queue), old is_in)
+    accepted.is_in == plain.after_turns(lead, as_ints(queue), old accepted.is_in)
   }
 
   var has_joined = false
   for at, next in queue {
     invariant if network.is_sound(settings) {
-      plain.after_turns(lead, as_ints(queue)[at..], is_in)
-        == plain.after_turns(lead, as_ints(queue), old is_in)
+      plain.after_turns(lead, as_ints(queue)[at..], accepted.is_in)
+        == plain.after_turns(lead, as_ints(queue), old accepted.is_in)
     }
 
-    if join(leader else next, next, edit is_in, network, settings) { has_joined = true }
+    if join(leader else next, next, edit accepted, network, settings) { has_joined = true }
   }
 
   has_joined
@@ -341,21 +374,27 @@ fn take_turns(
 fn join(
   site: Size,
   partner: Size,
-  edit is_in: [Bool],
+  edit accepted: Subset,
   network: Network,
   settings: Settings,
 ) -> Bool {
   spec plain = Method { sites: network.sites, settings }
-  proved require has_copies_together(network.sites) and has_no_copies_in(is_in, network.sites)
-  proved require site < is_in.size and partner < is_in.size
+  proved require network.owns(accepted) and has_copies_together(network.sites)
+  proved require has_no_copies_in(accepted.is_in, network.sites)
+  proved require site < accepted.is_in.size and partner < accepted.is_in.size
   proved require site == partner or not network.sites[site].repeats(network.sites[partner])
-  claim has_no_copies_in(is_in, network.sites) and method.grows(old is_in, is_in)
-  claim result == can_join(site, partner, old is_in, network, settings)
-  claim if result { is_in[site] and not (old is_in)[site] } else { is_in == old is_in }
-  claim if network.is_sound(settings) { is_in == plain.after_turn(site, partner, old is_in) }
+  claim network.owns(accepted) and (result or identical(accepted, old accepted))
+  claim has_no_copies_in(accepted.is_in, network.sites)
+    and method.grows(old accepted.is_in, accepted.is_in)
+  claim result == can_join(site, partner, old accepted, network, settings)
+  claim if result { accepted.is_in[site] and not (old accepted.is_in)[site] }
+  claim if network.is_sound(settings) {
+    accepted.is_in == plain.after_turn(site, partner, old accepted.is_in)
+  }
 
-  if not can_join(site, partner, is_in, network, settings) { return false }
-  (is_in[site], is_in[partner]) = (true, true)
+  if not can_join(site, partner, accepted, network, settings) { return false }
+  accepted.add(site, network)
+  accepted.add(partner, network)
   true
 }
 
@@ -363,30 +402,31 @@ fn join(
 fn can_join(
   site: Size,
   partner: Size,
-  is_in: [Bool],
+  accepted: Subset,
   network: Network,
   settings: Settings,
 ) -> Bool {
   spec plain = Method { sites: network.sites, settings }
-  claim if network.is_sound(settings)
-      and has_copies_together(network.sites)
-      and is_in.size == network.sites.size {
-    result == plain.can_join(site, partner, is_in)
+  proved require network.owns(accepted)
+  claim if network.is_sound(settings) and has_copies_together(network.sites) {
+    result == plain.can_join(site, partner, accepted.is_in)
   }
 
-  is_borne_out(site, partner, is_in, network, settings)
-    and (site == partner or is_borne_out(partner, site, is_in, network, settings))
+  is_borne_out(site, partner, accepted, network, settings)
+    and (site == partner or is_borne_out(partner, site, accepted, network, settings))
 }
 
 fn is_borne_out(
   site: Size,
   partner: Size,
-  is_in: [Bool],
+  accepted: Subset,
   network: Network,
   settings: Settings,
 ) -> Bool {
-  is_waiting(site, is_in, network)
-    and judge(site, partner, is_in, network, settings).status is not :contradicted
+  proved require network.owns(accepted)
+
+  is_waiting(site, accepted.is_in, network)
+    and judge(site, partner, accepted, network, settings).status is not :contradicted
 }
 
 // Whether a site may still be accepted. A reading that came by two feeds would vouch for itself, so
@@ -419,22 +459,23 @@ fn has_copy_in(site: Size, is_in: [Bool], network: Network) -> Bool {
 fn judge(
   site: Size,
   partner: Size,
-  is_in: [Bool],
+  accepted: Subset,
   network: Network,
   settings: Settings,
 ) -> Verdict {
-  require site < is_in.size == network.sites.size
+  proved require network.owns(accepted)
+  require site < network.sites.size
   spec plain = Method { sites: network.sites, settings }
   claim if network.is_sound(settings) {
     identical(
-      plain.opinion(site, partner, is_in),
+      plain.opinion(site, partner, accepted.is_in),
       some(Assessment { status: result.status, score: result.score, miss: result.miss }),
     )
   }
 
   claim result.status.is_verdict()
   claim every witness in result.witnesses {
-    witness.site < is_in.size and (witness.site == partner or is_in[witness.site])
+    witness.site < accepted.is_in.size and (witness.site == partner or accepted.is_in[witness.site])
   }
 
   claim if identical(network.scales, Scales.of(settings)) {
@@ -443,9 +484,12 @@ fn judge(
 
   claim result.status is :isolated or has_neighbor(network, site)
 
-  witnesses = witnesses_of(site, partner, is_in, network, settings)
+  witnesses = witnesses_of(site, partner, accepted, network, settings)
   heard = witnesses.map(witness => network.sites[witness.site])
-  prove if network.is_sound(settings) { identical(plain.witnesses(site, partner, is_in), heard) }
+  prove if network.is_sound(settings) {
+    identical(plain.witnesses(site, partner, accepted.is_in), heard)
+  }
+
   Assessment { status, score, miss } = assess(network.sites[site], heard, network.scales, settings)
   Verdict { status, witnesses, score, miss }
 }
@@ -454,13 +498,14 @@ fn judge(
 pub fn witnesses_of(
   site: Size,
   partner: Size,
-  is_in: [Bool],
+  accepted: Subset,
   network: Network,
   settings: Settings,
 ) -> List<Neighbor> {
-  require site < is_in.size == network.sites.size
+  proved require network.owns(accepted)
+  require site < network.sites.size
   spec plain = Method { sites: network.sites, settings }
-  spec scores = plain.witness_scores(site, partner, is_in)
+  spec scores = plain.witness_scores(site, partner, accepted.is_in)
   claim if network.is_sound(settings) {
     sites_in(result) == top(scores, settings.max_stations)
       and every witness in result { identical(network.strength(witness), scores[witness.site]) }
@@ -469,7 +514,7 @@ pub fn witnesses_of(
   claim every witness in result {
     witness.site != site
       and network.is_in_reach(witness.site, network.sites[site].place)
-      and (witness.site == partner or is_in[witness.site])
+      and (witness.site == partner or accepted.is_in[witness.site])
   }
 
   claim if identical(network.scales, Scales.of(settings)) {
@@ -477,10 +522,20 @@ pub fn witnesses_of(
   }
 
   (place, wanted) = (network.sites[site].place, Wanted.neighbors(settings))
+
+  // No waiting site is heard but the partner, so the search can pass over any that's weaker.
+  bar = if partner == site {
+    F64.infinity()
+  } else {
+    wanted.merit(network.sites[partner], place, network.scales)
+  }
+
   witnesses = network.strongest<1>(
     [place],
     wanted,
-    other => other != site and (is_in[other] or other == partner),
+    other => other != site and (accepted.is_in[other] or other == partner),
+    bar,
+    accepted,
   )[0]
   proof {
     if network.is_sound(settings) { found_is_top(witnesses, scores, network, place, wanted) }

@@ -17,10 +17,12 @@ pub type Network {
   pub readonly scales: Scales,
   // The sites' indexes, arranged so that each node's are together.
   order: List<Size>,
+  // Where each site is in `order`.
+  positions: List<Size>,
   nodes: List<Node>,
 }
-  claim lists_each_once(@order, @sites.size)
-  claim is_tree(@nodes, @order.size)
+  claim lists_each_once(@order, @sites.size) and is_inverse(@positions, @order)
+  claim is_tree(@nodes, @order.size) and are_descending(@nodes)
   claim if are_finite(@sites) {
     every node in @nodes { node.holds_its_sites(@sites, @order) }
   }
@@ -48,7 +50,7 @@ pub fn Network.new(take sites: List<Site>, scales: Scales) -> Network {
   var at = 0
   while at < nodes.size {
     invariant is_tree(nodes, order.size)
-    invariant are_nested(nodes, at)
+    invariant are_nested(nodes, at) and are_descending(nodes)
     invariant if are_finite(sites) {
       every node in nodes { node.holds_its_sites(sites, order) }
     }
@@ -66,7 +68,59 @@ pub fn Network.new(take sites: List<Site>, scales: Scales) -> Network {
     at += 1
   }
 
-  Network { sites, scales, order, nodes }
+  Network { sites, scales, positions: inverse_of(order), order, nodes }
+}
+
+fn inverse_of(order: [Size]) -> List<Size> {
+  proved require lists_each_once(order, order.size)
+  claim is_inverse(result, order)
+
+  var positions = List<Size>.filled(order.size, 0)
+  for at, site in order {
+    invariant every done in 0..at { positions[order[done]] == done }
+
+    positions[site] = at
+  }
+
+  positions
+}
+
+// Some of a network's sites. A search for them can pass over the nodes that have none.
+pub type Subset {
+  pub readonly is_in: List<Bool> = [],
+  // For each node, whether any of its sites is in.
+  is_occupied: List<Bool> = [],
+}
+
+// Whether it's a subset of this network's sites.
+pub spec fn Network.owns(self, subset: Subset) -> Bool {
+  subset.is_in.size == @sites.size and @marks(subset.is_occupied, subset.is_in)
+}
+
+pub fn Network.subset(self, take is_in: List<Bool>) -> Subset {
+  proved require is_in.size == @sites.size
+  claim @owns(result) and result.is_in == is_in
+
+  is_occupied = @nodes.map(node => @order[node.start..node.end].any(site => is_in[site]))
+  Subset { is_in, is_occupied }
+}
+
+pub fn Subset.add(edit self, site: Size, network: Network) {
+  proved require network.owns(self) and site < network.sites.size
+  claim network.owns(self) and @is_in == (old @is_in).with_item_at(site, true)
+
+  position = network.positions[site]
+  var at: Size = 0
+  loop {
+    invariant network.owns(self) and network.spans(at, position)
+    invariant every above in 0..at { not network.spans(above, position) or @is_occupied[above] }
+
+    @is_occupied[at] = true
+    first = network.nodes[at].children else break
+    at = if position < network.nodes[first].end { first } else { first + 1 }
+  }
+
+  @is_in[site] = true
 }
 
 // Whether a site repeats a more precise one. The sites must be in the order that `screen` gives.
@@ -235,6 +289,11 @@ pub spec fn Network.accounts_for(
     })
 }
 
+// Whether a search with this bar may pass over a site.
+pub spec fn is_barred(site: Int, merit: F64, bar: F64, exempt: Subset) -> Bool {
+  merit < bar and exempt.is_in.get(site) == false
+}
+
 pub spec fn are_finite(sites: [Site]) -> Bool {
   every site in sites { site.is_finite() }
 }
@@ -263,13 +322,19 @@ pub spec fn Network.is_sound(self, settings: Settings) -> Bool {
 // allows. Of two that tie, the earlier site is the stronger. A place that's none has no neighbors.
 //
 // The places share one walk of the tree, so it's quickest if they're close together.
+//
+// If `admits` refuses every site that's weaker than some `bar`, apart from those in `exempt`, pass
+// those two as well. Otherwise the search has to ask about each site of a crowd that's refused.
 pub fn Network.strongest<lanes>(
   self,
   places: [Place?],
   wanted: Wanted,
   admits: fn(Size) -> Bool,
+  bar: F64 = 0.0,
+  exempt: Subset = Subset {},
 ) -> List<List<Neighbor>> {
   require places.size <= lanes
+  proved require bar == 0.0 or @owns(exempt)
   claim result.size == places.size
   claim every lane, neighbors in result {
     if places[lane] is some(place) {
@@ -284,7 +349,9 @@ pub fn Network.strongest<lanes>(
   claim every lane, neighbors in result {
     if places[lane] is some(place) and @has_sound_bounds(place) {
       every site in 0..@sites.size {
-        not admits(site) or @accounts_for(site, neighbors, place, wanted)
+        not admits(site)
+          or is_barred(site, @merit(site, place, wanted), bar, exempt)
+          or @accounts_for(site, neighbors, place, wanted)
       }
     }
   }
@@ -299,7 +366,7 @@ pub fn Network.strongest<lanes>(
     if slot is some(place) { side_by_side.put(lane, place) }
   }
 
-  ranking = @search(side_by_side, wanted, admits)
+  ranking = @search(side_by_side, wanted, admits, bar, exempt)
   List.filled_by(places.size, lane => {
     place = places[lane] else return List<Neighbor>()
     neighbors = @neighbors_in(ranking, lane, place)
@@ -338,7 +405,10 @@ simd fn Network.search<lanes>(
   places: Places<lanes>,
   wanted: Wanted,
   admits: fn(Size) -> Bool,
+  bar: F64,
+  exempt: Subset,
 ) -> List<Rank<lanes>> {
+  proved require bar == 0.0 or @owns(exempt)
   claim result.size <= wanted.limit
   claim @is_ranking(result, places, wanted)
   claim every site in 0..@sites.size { admits(site) or is_unranked(site, result) }
@@ -346,7 +416,9 @@ simd fn Network.search<lanes>(
   claim every lane in 0..lanes {
     if @has_sound_bounds(places.at(lane)) {
       every site in @order {
-        not admits(site) or @is_settled(site, result, places, lane, wanted)
+        not admits(site)
+          or is_barred(site, @merit(site, places.at(lane), wanted), bar, exempt)
+          or @is_settled(site, result, places, lane, wanted)
       }
     }
   }
@@ -372,6 +444,7 @@ simd fn Network.search<lanes>(
         every at, site in @order {
           @is_pending(at, pending)
             or not admits(site)
+            or is_barred(site, @merit(site, places.at(lane), wanted), bar, exempt)
             or @is_settled(site, ranking, places, lane, wanted)
         }
       }
@@ -381,6 +454,11 @@ simd fn Network.search<lanes>(
     if not any_meets(next.bounds, needed)
         or loses_every_tie(next.bounds, node.earliest_site, needed, ranking, wanted) {
       proof weak_node_is_settled(self, next, needed, ranking, places, wanted)
+      continue
+    }
+
+    if bar > 0.0 and not (exempt.is_occupied[next.node] or any_meets(next.bounds, [bar; lanes])) {
+      proof weak_node_is_barred(self, next, bar, exempt, places, wanted)
       continue
     }
 

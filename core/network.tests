@@ -158,3 +158,30 @@ test "so they do if positions are an ulp apart, and terrain counts for almost no
   var rng = random.new(u32(each(0..8)))
   expect_most_are_ruled_out(2e-11, 1e11, edit rng)
 }
+
+test "a search with a bar finds the same sites, and asks about few of those it bars" (seed: u32) {
+  var rng = random.new(seed)
+  sites = List.filled_by(2000, _ => {
+    place = Place { x: 2e4 * rng.float(), y: 2e4 * rng.float(), height: 0.0, land_fraction: 1.0 }
+    Site { place, departure: 0.0, noise: 0.25 }
+  })
+
+  network = Network.new(sites, Scales.of(Settings {}))
+  var exempt = network.subset(sites.map(_ => rng.chance(0.005)))
+  for _ in 0..rng.below(10) { exempt.add(Size(rng.below(sites.size)), network) }
+
+  (place, wanted) = (sites[0].place, Wanted { limit: 1 + rng.below(30) })
+  bar = [F64.infinity(), 0.79 + 0.01 * rng.float()][rng.below(2)]
+  is_admitted = List.filled_by(sites.size, site => {
+    exempt.is_in[site] or wanted.merit(sites[site], place, network.scales) >= bar
+  })
+
+  var asked = 0
+  found = network.strongest<1>([place], wanted, site => {
+    asked += 1
+    is_admitted[site]
+  }, bar, exempt)
+
+  expect found == network.strongest<1>([place], wanted, site => is_admitted[site])
+  expect asked < sites.size / 4
+}

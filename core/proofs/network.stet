@@ -25,6 +25,31 @@ spec fn is_tree(nodes: [Node], size: Int) -> Bool {
     }
 }
 
+// Whether the nodes that overlap an earlier one come no sooner than its halves. So a walk down to a
+// position passes every node that spans it.
+spec fn are_descending(nodes: [Node]) -> Bool {
+  every inner, small in nodes {
+    every outer in 0..inner {
+      nodes[outer].end <= small.start
+        or small.end <= nodes[outer].start
+        or (nodes[outer].children is some(first) and first <= inner)
+    }
+  }
+}
+
+spec fn is_inverse(positions: [Size], order: [Size]) -> Bool {
+  positions.size == order.size and every at, site in order { positions.get(site) == some(Size(at)) }
+}
+
+// Whether every node that has one of the sites is occupied.
+spec fn Network.marks(self, is_occupied: [Bool], is_in: [Bool]) -> Bool {
+  opaque
+
+  is_occupied.size == @nodes.size and every index, node in @nodes {
+    is_occupied[index] or every at in node.start..node.end { is_in.get(@order[at]) == false }
+  }
+}
+
 spec fn Rank.matches(self, other: Rank<lanes>, lane: Int) -> Bool {
   require 0 <= lane < lanes
 
@@ -362,6 +387,32 @@ proof fn weak_node_is_settled<lanes>(
     if network.has_sound_bounds(places.at(lane)) {
       every at, site in network.order {
         if network.spans(entry.node, at) { network.is_settled(site, ranking, places, lane, wanted) }
+      }
+    }
+  }
+}
+
+proof fn weak_node_is_barred<lanes>(
+  network: Network,
+  entry: Pending<lanes>,
+  bar: F64,
+  exempt: Subset,
+  places: Places<lanes>,
+  wanted: Wanted,
+) {
+  require entry.node < network.nodes.size, network.owns(exempt), bar > 0.0
+  require exempt.is_occupied.get(entry.node) == false
+  require every lane in 0..lanes {
+    identical(entry.bounds[lane], network.nodes[entry.node].bound(places.at(lane), network.scales))
+      and not entry.bounds[lane] >= bar
+  }
+
+  claim every lane in 0..lanes {
+    if network.has_sound_bounds(places.at(lane)) {
+      every at, site in network.order {
+        if network.spans(entry.node, at) {
+          is_barred(site, network.merit(site, places.at(lane), wanted), bar, exempt)
+        }
       }
     }
   }
