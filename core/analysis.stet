@@ -47,7 +47,26 @@ spec fn is_within_sums(change: F32, neighbors: [Neighbor], sites: [Site]) -> Boo
   not change > F32(warming) and not change < F32(cooling)
 }
 
-// Whether an outcome keeps to those limits, and is missing just if its cell is.
+// Whether a cell is warmed, or cooled, by no more than its stations would do one at a time. They're
+// those that tell it the most.
+spec fn Outcome.is_supported(self, cell: Place?, network: Network, settings: Settings) -> Bool {
+  opaque
+
+  require settings.find_bad() is none
+
+  place = cell else return true
+  :corrected(correction) = self else return true
+  wanted = Wanted { limit: settings.max_stations }
+  any system: List<Neighbor> {
+    network.are_ranked(system, place, wanted)
+      and is_within_sums(correction.change, system, network.sites)
+      and (not network.has_sound_bounds(place) or every site in 0..network.sites.size {
+        network.accounts_for(site, system, place, wanted)
+      })
+  }
+}
+
+// Whether an outcome is limited and in range, and is missing just if its cell is.
 pub spec fn Outcome.is_modest(
   self,
   cell: Place?,
@@ -102,6 +121,15 @@ pub fn analyze(forecast: Forecast, accepted: [Station], settings: Settings) -> L
   spec sites = sites_of(accepted, forecast, settings)
   claim are_modest(result, forecast, sites, settings)
   claim if are_ordinary(sites, settings) { use_all(result, forecast, sites, settings) }
+
+  // No cell is warmed, or cooled, by more than its stations would do one at a time.
+  claim if network_of(accepted, forecast, settings) returns all {
+    every row, outcomes in result {
+      every column, outcome in outcomes {
+        outcome.is_supported(place_of(forecast, row, column), all, settings)
+      }
+    }
+  }
 
   network = network_of(accepted, forecast, settings)
   cells =
@@ -173,6 +201,10 @@ fn analyze_row(
   }
 
   claim every column, outcome in result {
+    outcome.is_supported(place_of(forecast, row, column), network, settings)
+  }
+
+  claim every column, outcome in result {
     outcome.is_modest(
       place_of(forecast, row, column),
       network.sites.map(site => some(site)),
@@ -209,6 +241,10 @@ pub fn correction_at(place: Place, network: Network, settings: Settings) -> F32 
   proved require settings.find_bad() is none
   claim result == 0.0
     or is_limited(result, place, network.sites.map(site => some(site)), network.scales)
+  claim result == 0.0 or any correction: Correction {
+    identical(correction.change, result)
+      and Outcome.corrected(correction).is_supported(place, network, settings)
+  }
 
   match analyze_run([place], network, settings)[0] {
     :corrected(correction) => correction.change
@@ -227,15 +263,7 @@ fn analyze_run(places: [Place?], network: Network, settings: Settings) -> List<O
     outcome is :corrected(_) or is_uninformed(places[lane], network)
   }
 
-  // No cell is warmed, or cooled, by more than its stations would do one at a time.
-  claim every lane, outcome in result {
-    if outcome is :corrected(correction) and places[lane] is some(place) {
-      any system: List<Neighbor> {
-        network.are_ranked(system, place, Wanted { limit: settings.max_stations })
-          and is_within_sums(correction.change, system, network.sites)
-      }
-    }
-  }
+  claim every lane, outcome in result { outcome.is_supported(places[lane], network, settings) }
 
   // A cell's system leaves out no site but those that stronger ones crowd out.
   claim before local_system.solve(_, _, chosen) {
