@@ -1,12 +1,7 @@
 # Notes
 
 ## Open questions
-- **Should stations on trial be able to bear each other out?** The ticket has them checked "like any
-  other", but they're never accepted, so rules 1 and 7 give them no say in which others are accepted or
-  contradicted. For now they have no say at all: each is judged alone, by the accepted stations. So two
-  in a cold hollow beside a town are `contradicted`, where without the flag they'd get in as a pair, and
-  so is one that would only have been kept, as `disputed`, for coming in early. Letting them back each
-  other would also let a network that's wrong throughout vouch for itself.
+None.
 
 ## Rules that must always hold
 1. A rejected station has no influence on the grid. Leaving out one, several or all of them gives both
@@ -58,6 +53,8 @@
   with no allowance for rounding.
 - The lot that chooses among stations at one place is drawn from the reading alone. It favors neither
   cold nor warm, nor a trusted station, and doesn't change with the forecast.
+- Stations that tell a place equally much from different places go in order of y, x and then height. So
+  with height ignored, the lowest of a crowd at one position are heard.
 - At most one copy of a reading is accepted. If it has usable trusted copies, that's the one of those
   with the smallest error, and of equal ones the first. Every other usable copy is a `duplicate`.
 - If it has none and is beyond the limits, each copy is `too_warm` or `too_cold`.

@@ -78,11 +78,20 @@ On this page, any station that isn't accepted counts as rejected.
    height and land fraction, over `height_scale` and `land_scale`.
 3. A station's **neighbors** are the others that correlate with it by `neighbor_correlation` or more.
    They predict its departure by ordinary kriging. It's contradicted if it's more than
-   `rejection_threshold` standard deviations from that, and at least two of them each differ from it,
-   on that side, by over half as many. Only accepted neighbors are heard.
+   `rejection_threshold` standard deviations from that, and at least two of them **object**, by each
+   differing from it on that side by over half as many. Only accepted neighbors are heard.
 4. Each **cell** solves a system of the `max_stations` accepted stations that tell it the most. Its
-   correction is kept between zero and their departures, so a steep local slope isn't extrapolated.
-   Its uncertainty is that system's standard deviation, or `forecast_error` if no station reaches it.
+   correction is kept between zero and their departures. Each of them would also give it some correction
+   alone, and it's never warmed by more than the sum of the warm ones, nor cooled by more than the sum
+   of the cold ones. So a far station doesn't let a steep local slope be extrapolated. Its uncertainty is
+   that system's standard deviation, or `forecast_error` if no station reaches it.
+
+**A station never objects to a reading for being too cold if it stands three quarters of `height_scale` or
+more above it,** by their stated heights. That's 150 m by default, and never when height is ignored. It
+holds in groups and on trial too. The higher station is still a neighbor, counts in the score, and may
+object to a warm reading. So a valley station that reads -8, under six that read 0 from 200 m higher, is
+`disputed`, and its cell gets -7.3. The cost is that **a sensor that reads too cold gets in if it has only
+higher neighbors,** since the readings can't tell it from a cold valley. `cold_limit` still applies to it.
 
 Stations at one place that tell a cell, or a neighbor, equally much are chosen by a fixed lot.
 
@@ -150,7 +159,7 @@ Steps 2 and 3 are repeated until they accept no more, and the rest are `contradi
 two accepted neighbors. No choice rests on a station that isn't accepted, so **you can leave out any of
 the rejected stations**, and get both grids bit for bit, and the same statuses for the accepted ones.
 On the made-up country in hosts/c, this rejects 96% of the faulty stations and 0.002% of the sound ones.
-With every fiftieth sound station trusted, and limits of 10 warm and 25 cold, it's 98% and 0.002%, and
+With every fiftieth sound station trusted, and limits of 10 warm and 25 cold, it's 97% and 0.002%, and
 the call takes about as long.
 
 The method has limits of its own:
@@ -181,14 +190,26 @@ The method has limits of its own:
 - Only exact copies are duplicates, so a station that two feeds place a meter apart vouches for itself.
   And stations whose positions and readings are rounded to the same values count as one, so faulty ones
   can outvote them.
-- Copies of a rejected reading that each state another error take cubic time. Two such readings side by
-  side take 2 s with 400 copies each, and 11 s with 800.
-- Stations at one place that each state another error take quadratic time. 48,000 take about 20 s, against
-  1 s if their errors are the same.
-- So does a dense crowd that's contradicted by fewer than `max_stations` trusted stations that are more
-  precise. At one position, 3,000 take 1 s and 30,000 take about 2 minutes. Within 10 km, 30,000 take 40 s.
 - The promise is for the same readings, forecast and settings. Leaving out an accepted station, even a
   `disputed` one, can change which others are accepted.
+
+## Crowds
+
+On four cores, a town of 30,000 stations within 10 km takes about 4 s if they agree. These crowds are
+tested to take at most three times its processor time, with 10,000 stations and with 30,000:
+
+| 30,000 stations | Time |
+|-|-|
+| At one position with different heights, and height ignored | 0.5 s |
+| Within 10 cm | 1.5 s |
+| Within 1 mm | 6 s |
+| A town that reads warmer than 30 precise stations, trusted or not | 3 to 6 s |
+
+Two kinds are still slow:
+- Copies of a rejected reading that each state another error take cubic time. Two such readings side by
+  side take 1 s with 800 copies each, and 8 s with 1,600.
+- Stations at one place that each state another error take more than linear time. 48,000 take 8 s, against
+  1 s if their errors are the same, and 96,000 take 19 s.
 
 ## What's proved
 
@@ -214,7 +235,9 @@ values and its place on the grid. A rule marked † is proved for ordinary value
   within the limits of the forecast is never `too_warm` or `too_cold`. An untrusted one that's further out
   is only accepted if it's at most the limit beyond the departure of an accepted trusted station in reach.
 - **A station is only `contradicted` if two different accepted neighbors object to it,** both on the same
-  side, and each by over half the threshold.
+  side, and each by over half the threshold. If that's the cold side, both stand less than three quarters
+  of `height_scale` above it. That it's the side of the score in its report is proved of the function that
+  gives each verdict, and only tested of the report.
 - **An isolated station is spared.** A usable one with fewer than two accepted neighbors on similar terrain
   is `isolated`, or `on_trial` if it's on trial, unless it's a duplicate or is beyond a limit.
 - **A `duplicate` has a copy that was judged.** That copy has the same place and departure, and is accepted,
@@ -232,6 +255,9 @@ values and its place on the grid. A rule marked † is proved for ordinary value
 - **A correction is between zero and the departure of an accepted station that reaches the cell.**
   **An uncertainty is from zero to `forecast_error`.** Neither proof rules out a NaN. That only
   a missing cell gets one is tested.
+- **No cell is warmed, or cooled, by more than its stations would do one at a time,** added up on that
+  side. † The same goes for a trusted correction. What one station would do alone is a formula that's only
+  tested, and so is that a correction within these bounds isn't cut.
 - **A call is refused exactly when a check of its settings, layout, sizes or cells fails,** and then it
   writes nothing.
 
@@ -244,6 +270,7 @@ Where a departure bounds a correction or a limit, it's first rounded to a `float
 
 Most of the rules are claims on `blend` in gridblend.stet. The first is in proved.stet, the second is on
 `review` in core/report.stet, with its steps in core/method.stet, and the third is in core/groups.stet.
+The one on sums is in core/analysis.stet.
 
 ## What's only tested
 
@@ -256,11 +283,12 @@ Most of the rules are claims on `blend` in gridblend.stet. The first is in prove
   station may be rejected, and would still hold if the formulas never found fault with one.
 - The verdict on a station on trial. It's proved that it takes two objecting neighbors to contradict one,
   but not that it's judged by the right neighbors, or that it passes if its score is within the threshold.
-- That the stations heard from a crowd at one position are a fair sample, and are found quickly.
+- That the stations heard from a crowd at one position are a fair sample, and that any crowd is quick.
 - What the checks of a station's own values and of a call's arguments let through.
 - A report's score and its count of neighbors, and the line between `consistent` and `disputed`.
-- That with no trusted station and no limits, the answers are those from before there were any.
-- That with no station on trial, the answers are those from before there were trials.
+- That with no trusted station and no limits, the answers are those from before there were any, and with
+  no station on trial, those from before there were trials. Both leave out the answers that the bound by
+  sums and the rule for valleys change.
 - That stations on trial don't change the others' scores or counts of neighbors, or why one is rejected.
 - That trust doesn't change a station's weight.
 - That neither the stations' order nor the number of threads changes the grids.
