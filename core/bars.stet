@@ -37,6 +37,14 @@ pub fn bar_of(site: Size, accepted: Subset, network: Network, settings: Settings
     if objection is :too_warm { too_warm += 1 }
     if objection is :too_cold { too_cold += 1 }
     if too_warm == 2 or too_cold == 2 or at + 1 == settings.max_stations {
+      // With these two steps, the proof is much quicker.
+      prove if network.is_sound(settings) { sets_bar(own, heard, at, settings) }
+      prove if network.is_sound(settings) {
+        every later in at..heard.size {
+          method.merit(own, heard[later], settings) <= network.strength(witness)
+        }
+      }
+
       return network.strength(witness)
     }
   }

@@ -2,6 +2,7 @@
 // it loses nobody, and no other party gets better. If a reading's first copy is left out, the next
 // one takes its place, but is no stronger.
 
+import ../assessment { is_far_above }
 import ../bars { objection_to }
 import ../correlation { Place, Scales }
 import ../method { Method, Party, agree, among, bar_among, has, merit, object_alike, sets_bar }
@@ -152,6 +153,21 @@ proof fn copies_meet_the_same_objection(later: Site, first: Site, other: Site, s
 
   if identical(later, first) { return }
   equal_places_are_alike(later.place, first.place, other.place, scales)
+
+  // The copies may differ in the sign of a zero, which none of these three tests sees.
+  variance = 2.0 * (1.0 - scales.correlation(first.place, other.place)) + other.noise
+  (a, b) = (later.departure - other.departure, first.departure - other.departure)
+  same_differences(later.departure, first.departure, other.departure)
+  prove identical(settings.standardize(a, variance).abs(), settings.standardize(b, variance).abs())
+  prove (a > 0.0) == (b > 0.0)
+  same_differences(later.place.height, first.place.height, other.place.height)
+  prove is_far_above(other, later, settings) == is_far_above(other, first, settings)
+}
+
+proof fn same_differences(a: F64, b: F64, other: F64) {
+  require a == b
+  claim identical(a - other, b - other) or (a - other == 0.0 and b - other == 0.0)
+  claim identical(other - a, other - b) or (other - a == 0.0 and other - b == 0.0)
 }
 
 proof fn copies_have_one_bar(
