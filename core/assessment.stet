@@ -87,7 +87,6 @@ fn count_objections(
   half = F64(settings.rejection_threshold) / 2.0
   var count = 0
   for at, other in witnesses {
-    invariant if count > 0 { not score.is_nan() }
     invariant if identical(scales, Scales.of(settings)) {
       (count == 0 or any a in 0..at { objects(own, witnesses[a], score, settings) })
         and (count < 2 or two_object(own, witnesses, score, settings))

@@ -76,7 +76,6 @@ fn accept_best_first(edit accepted: Subset, tolerance: F64, network: Network, se
   var bars = List.filled(accepted.is_in.size, 0.0)
   var queue = queue_of(accepted, bars, tolerance, network, settings)
   loop {
-    invariant network.owns(accepted)
     invariant if are_first_copies(old accepted.is_in, network) {
       are_first_copies(accepted.is_in, network)
     }

@@ -76,11 +76,7 @@ fn inverse_of(order: [Size]) -> List<Size> {
   claim is_inverse(result, order)
 
   var positions = List<Size>.filled(order.size, 0)
-  for at, site in order {
-    invariant every done in 0..at { positions[order[done]] == done }
-
-    positions[site] = at
-  }
+  for at, site in order { positions[site] = at }
 
   positions
 }

@@ -45,11 +45,7 @@ pub proof fn nearer_correlates_more(
     square(place.y - far.y),
   )
   (low, high) = (distance_squared(place, near), distance_squared(place, far))
-  if near.x == far.x and near.y == far.y {
-    equals_are_as_far(place.x, near.x, far.x)
-    equals_are_as_far(place.y, near.y, far.y)
-    prove identical(low, high)
-  }
+  if near.x == far.x and near.y == far.y { prove identical(low, high) }
 
   distances_keep_order(low, high, F64(settings.reach))
   (a, b) = (low.sqrt() * own.per_reach, high.sqrt() * own.per_reach)
@@ -77,6 +73,8 @@ pub proof fn equal_places_correlate_alike(place: Place, a: Place, b: Place, scal
   // A correlation only sees each axis through the square of a difference.
   equals_are_as_far(place.x, a.x, b.x)
   equals_are_as_far(place.y, a.y, b.y)
+
+  // That goes for the terrain too.
   equals_are_as_far(place.height, a.height, b.height)
   equals_are_as_far(place.land_fraction, a.land_fraction, b.land_fraction)
 }
@@ -140,10 +138,6 @@ proof fn ceiling_falls(a: F64, b: F64) {
   claim 0.0 <= ceiling(b) <= ceiling(a) <= 2.0
 
   squares_keep_order(a, b)
-  (low, high) = (lesser(a * a, 0.01), lesser(b * b, 0.01))
-  prove 0.0 <= low <= high <= 0.01
-  prove 6.0 * low <= 6.0 * high
-  prove 1.527e-16 - 6.0 * high <= 1.527e-16 - 6.0 * low
 }
 
 proof fn weight_is_finite(scale: F32) {

@@ -154,13 +154,15 @@ proof fn copies_meet_the_same_objection(later: Site, first: Site, other: Site, s
   if identical(later, first) { return }
   equal_places_are_alike(later.place, first.place, other.place, scales)
 
-  // The copies may differ in the sign of a zero, which none of these three tests sees.
+  // The copies may differ in the sign of a zero, which doesn't change the size of a gap,
   variance = 2.0 * (1.0 - scales.correlation(first.place, other.place)) + other.noise
   (a, b) = (later.departure - other.departure, first.departure - other.departure)
   same_differences(later.departure, first.departure, other.departure)
   prove identical(settings.standardize(a, variance).abs(), settings.standardize(b, variance).abs())
-  prove (a > 0.0) == (b > 0.0)
+  prove (a > 0.0) == (b > 0.0)  // or its side,
   same_differences(later.place.height, first.place.height, other.place.height)
+
+  // or whether the other site is far above.
   prove is_far_above(other, later, settings) == is_far_above(other, first, settings)
 }
 
