@@ -1,4 +1,4 @@
-// Worked cases along a strip that has a summit or a valley.
+// Worked cases along a strip that has a summit, a valley or a coast.
 
 import ../core/station { Station, Status }
 import ./scenes { Scene }
@@ -51,6 +51,19 @@ test "a far station on the plain warms a cell by no more than it would alone" {
   cell = scene.blend().temperatures[km]
   expect cell.is_near(F32(change), 0.01)
   expect cell == Scene { ..scene, stations: [scene.stations[2]] }.blend().temperatures[km]
+}
+
+test "two far stations warm a cell by no more than the sum of what each would alone" {
+  var scene = Scene.strip(steep_pair[..] + [(80, 10), (82, 10)], cells: 101)
+  for edit station in scene.stations { station.error = 0.2 }
+  blended = scene.blend()
+  expect blended.statuses() == List.filled(4, Status.isolated)
+
+  alone =
+    scene.stations[2..].map(own => Scene { ..scene, stations: [own] }.blend().temperatures[40])
+  expect alone[0].is_near(0.448, 0.001) and alone[1].is_near(0.305, 0.001)
+  expect blended.temperatures[40].is_near(0.75, 0.01)
+  expect blended.temperatures[40].is_near(alone.sum(), 1e-6)
 }
 
 // Six stations on high ground read 0. The last is at 20 km, on the floor of a valley, and reads -8.
@@ -111,4 +124,38 @@ test "a valley station passes its trial" {
   var scene = valley(200.0)
   scene.stations[6].on_trial = true
   expect_kept_out(scene, :on_trial)
+}
+
+test "the height from which a station can't object to cold follows the height scale" {
+  (depth, status, cell) = each((300.0, Status.disputed, -6.98), (299.0, Status.contradicted, 0.0))
+  var scene = valley(F32(depth))
+  scene.settings.height_scale = 400.0
+  blended = scene.blend()
+  expect blended.statuses()[6] == status and blended.temperatures[20].is_near(F32(cell), 0.01)
+}
+
+test "stations on land don't outvote one at sea, unless the land fraction is ignored" {
+  var scene = Scene.strip([(1, 0), (3, 0), (7, 0), (9, 0), (5, 8)], cells: 41)
+  scene.land_fractions[5] = 0.0
+  blended = scene.blend()
+  expect blended.statuses() == List.filled(4, Status.consistent) + [:isolated]
+  expect blended.reports[4].neighbors == 0
+  expect blended.temperatures[5].is_near(7.51, 0.01) and blended.temperatures[4].is_near(0.03, 0.01)
+
+  scene.settings.land_scale = F32.infinity()
+  ignored = scene.blend()
+  report = ignored.reports[4]
+  expect report.status == :contradicted and report.score.is_near(13.94, 0.01)
+  expect report.neighbors == 4 and ignored.temperatures[5].is_near(0.0, 0.01)
+}
+
+test "with height ignored, the lowest stations at one position are heard" {
+  (readings, cell) = each(([1, 1, 2], 0.97), ([2, 1, 1], 1.45))
+  var scene = Scene.strip(readings.map(reading => (5, reading)), cells: 41)
+  for at in 0..3 { scene.stations[at].height = F32(10 * at) }
+  (scene.settings.height_scale, scene.settings.lapse_rate) = (F32.infinity(), 0.0)
+  scene.settings.max_stations = 2
+  blended = scene.blend()
+  expect blended.statuses() == List.filled(3, Status.consistent)
+  expect blended.temperatures[5].is_near(F32(cell), 0.01)
 }

@@ -109,6 +109,17 @@ test "a trusted station widens the limit near it" {
   expect blended.temperatures[40].is_near(F32(sign) * 0.84, 0.01)
 }
 
+test "a trusted station widens the limit in kelvin as it does in Celsius" {
+  var scene = limited(strip([(0, 10)], [(2, 12), (40, 12)]), 6.0)
+  scene.settings.unit = :kelvin
+  scene.temperatures.fill(273.15)
+  for edit station in scene.stations { station.temperature += 273.15 }
+  blended = scene.blend()
+  expect blended.statuses() == [:isolated, :isolated, :too_warm]
+  expect blended.temperatures[2].is_near(283.96, 0.01)
+  expect blended.temperatures[40].is_near(273.99, 0.01)
+}
+
 test "exactly at a widened limit passes too" {
   (sign, status) = each((1, Status.too_warm), (-1, Status.too_cold))
   var scene = limited(strip([(0, 8 * sign)], [(0, 10 * sign)]), 6.0, 6.0)
