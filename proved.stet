@@ -9,13 +9,11 @@ import ./core/proofs/fewer_stations {
   same_stations_are_accepted, same_trusted,
 }
 import ./core/report { Report, accepted, accepted_among, follow_the_method, review, statuses_of }
+import ./core/route { Route, bound_for_check, route_of, routes_of, sites_to_check }
 import ./core/rules { are_accepted_and_trusted }
 import ./core/settings { Settings }
-import ./core/station {
-  Screened, Station, Status, admitted, has_copies_together, screen, site_if_usable, sites_of,
-}
-import ./core/trial { are_kept_out, with_trials }
-import ./core/trust { are_the_trusted, exclusion_of, exclusions_of, is_ready, trusted_network }
+import ./core/station { Screened, Station, has_copies_together, screen, site_if_usable, sites_of }
+import ./core/trust { are_the_trusted, is_ready, trusted_network }
 import ./gridblend { blend }
 
 // `fewer` has the stations at the indexes in `kept`, which include all that are accepted. Then the
@@ -45,19 +43,16 @@ pub proof fn rejected_stations_have_no_influence(
     (sites_of(stations, forecast, settings), sites_of(fewer, forecast, settings))
   (before, after) = (statuses_of(whole.reports), statuses_of(part.reports))
   if leaves_out_only_rejected(kept, before) and are_tidy(given) and are_ordinary(given, settings) {
-    // The trusted stations are all kept, so the limits are the same for each station.
+    // The trusted stations are all kept, so each station takes the same route.
     same_trusted(kept, some_given, part.trusted.sites, given, whole.trusted.sites, before)
     prove identical(part.trusted, whole.trusted)
-    prove every at, was in kept { part.exclusions[at] == whole.exclusions[was] }
-
-    // Being on trial depends on no other station.
-    prove every at, was in kept { part.kept_out[at] == whole.kept_out[was] }
+    prove every at, was in kept { part.routes[at] == whole.routes[was] }
     same_stations_are_accepted(
       kept,
-      admitted(some_given, part.kept_out),
+      bound_for_check(some_given, part.routes),
       part.screened,
       after,
-      admitted(given, whole.kept_out),
+      bound_for_check(given, whole.routes),
       whole.screened,
       before,
       settings,
@@ -75,9 +70,7 @@ pub data Run {
   temperatures: List<F32>,
   uncertainties: List<F32>,
   trusted: Network,
-  exclusions: List<Status?>,
-  // The exclusions, with those for being on trial.
-  kept_out: List<Status?>,
+  routes: List<Route>,
   screened: Screened,
   used: List<Station>,
   cells: List<List<Outcome>>,
@@ -91,17 +84,15 @@ pub fn run(stations: [Station], forecast: Forecast, settings: Settings) -> Run? 
       and are_accepted_and_trusted(it.trusted.sites, given, statuses_of(it.reports))
       and is_ready(it.trusted, settings)
       and identical(it.trusted, Network.new(it.trusted.sites, Scales.of(settings)))
-      and it.exclusions.size == given.size
-      and every at, slot in given {
-        it.exclusions[at]
-          == if slot is some(site) { exclusion_of(site, it.trusted, settings) } else { none }
+      and it.routes.size == given.size
+      and every at, station in stations {
+        it.routes[at] == route_of(station, it.trusted, forecast, settings)
       }
   }
 
   claim if result is some(it) {
     it.reports.size == stations.size
-      and are_kept_out(it.kept_out, it.exclusions, stations)
-      and is_screening(it.screened, admitted(given, it.kept_out))
+      and is_screening(it.screened, bound_for_check(given, it.routes))
       and has_copies_together(it.screened.sites)
       and (not are_ordinary(sites_of(stations, forecast, settings), settings)
         or follow_the_method(statuses_of(it.reports), it.screened, settings))
@@ -144,12 +135,10 @@ pub fn run(stations: [Station], forecast: Forecast, settings: Settings) -> Run? 
   sites = stations.map(station => site_if_usable(station, forecast, settings))
   prove identical(sites, given)
   trusted = trusted_network(sites, settings)
-  exclusions = exclusions_of(sites, trusted, settings)
-  proof trust.rivals_are_excluded(exclusions, given, trusted.sites, settings)
-  kept_out = with_trials(exclusions, stations)
-  proof trial.no_rivals_are_added(kept_out, exclusions, stations, given)
-  screened = screen(stations, kept_out, forecast, settings)
+  routes = routes_of(stations, trusted, forecast, settings)
+  proof route.rivals_are_excluded(routes, given, trusted.sites, settings)
+  screened = screen(sites_to_check(sites, routes))
   used = accepted(stations, reports)
   cells = analyze(forecast, used, settings)
-  Run { reports, temperatures, uncertainties, trusted, exclusions, kept_out, screened, used, cells }
+  Run { reports, temperatures, uncertainties, trusted, routes, screened, used, cells }
 }

@@ -1,4 +1,4 @@
-// Gives each observation its one status.
+// Takes each station along its route, and gives it its one status.
 
 part proofs/report
 
@@ -13,13 +13,14 @@ import ./rules {
   are_witnesses, duplicates_have_originals, has_trust, have_witnesses, is_too_cold, is_too_warm,
   keep_trials_out, respect_the_limits, spare_the_lone, stands_for,
 }
+import ./route { Route, bound_for_check, copies_have_originals, routes_of, sites_to_check }
 import ./settings { Settings }
 import ./station {
-  Screened, Site, Station, Status, admitted, are_placed, has_no_rivals, is_alone, screen,
+  Screened, Site, Station, Status, are_placed, has_no_rivals, have_noise, is_alone, screen,
   site_if_usable, site_of, sites_of,
 }
-import ./trial { judge_trials, with_trials }
-import ./trust { exclusions_of, trusted_network }
+import ./trial { judge_trials }
+import ./trust { trusted_network }
 
 pub data Report {
   status: Status,
@@ -63,9 +64,8 @@ pub fn review(stations: [Station], forecast: Forecast, settings: Settings) -> Li
   }
 
   claim if trusted_network(given, settings) returns trusted
-      and exclusions_of(given, trusted, settings) returns exclusions
-      and with_trials(exclusions, stations) returns kept_out
-      and screen(stations, kept_out, forecast, settings) returns screened
+      and routes_of(stations, trusted, forecast, settings) returns routes
+      and screen(bound_for_check(given, routes)) returns screened
       and are_ordinary(given, settings) {
     follow_the_method(statuses_of(result), screened, settings)
   }
@@ -73,97 +73,72 @@ pub fn review(stations: [Station], forecast: Forecast, settings: Settings) -> Li
   sites = stations.map(station => site_if_usable(station, forecast, settings))
   prove identical(sites, given)
   trusted = trusted_network(sites, settings)
-  exclusions = exclusions_of(sites, trusted, settings)
+  routes = routes_of(stations, trusted, forecast, settings)
 
   // So a trusted site has no copy in the check, and can be accepted from the start.
-  proof trust.rivals_are_excluded(exclusions, given, trusted.sites, settings)
-  kept_out = with_trials(exclusions, stations)
-  settled = check_admitted(stations, sites, kept_out, forecast, settings)
-  reports = judge_trials(settled, sites, settings)
+  proof route.rivals_are_excluded(routes, given, trusted.sites, settings)
+  checked = run_check(stations, sites, routes, settings)
+  reports = judge_trials(checked, sites, settings)
 
   spec statuses = statuses_of(reports)
   prove every at, slot in given {
     if slot is some(own) { own.is_trusted == stations[at].trusted }
   }
 
-  proof trial.trials_keep_the_rules(
-    stations,
-    statuses,
-    statuses_of(settled),
-    kept_out,
-    exclusions,
-    given,
-    settings,
-  )
+  proof trial.trials_keep_the_rules(stations, statuses, checked, routes, given, settings)
   prove every at, slot in given {
     if slot is not none {
-      (reports[at].status is :too_warm) == (exclusions[at] == :too_warm)
-        and (reports[at].status is :too_cold) == (exclusions[at] == :too_cold)
+      (reports[at].status is :too_warm) == (routes[at].exclusion() == :too_warm)
+        and (reports[at].status is :too_cold) == (routes[at].exclusion() == :too_cold)
     }
   }
 
-  proof trust.exclusions_keep_the_rules(statuses, exclusions, given, trusted.sites, settings)
-  proof trust.lone_stations_are_spared(
-    stations, statuses, exclusions, given, trusted.sites, settings,
-  )
+  proof route.exclusions_keep_the_rules(statuses, routes, given, trusted.sites, settings)
+  proof route.lone_stations_are_spared(stations, statuses, routes, given, trusted.sites, settings)
   reports
 }
 
-// Runs the neighbor check on the stations that were admitted to it, and reports on them all.
-fn check_admitted(
+// Runs the neighbor check, and returns each station's report, or none if it still awaits its trial.
+fn run_check(
   stations: [Station],
   given: [Site?],
-  exclusions: [Status?],
-  forecast: Forecast,
+  routes: [Route],
   settings: Settings,
-) -> List<Report> {
-  spec entered = admitted(given, exclusions)
-  proved require settings.find_bad() is none
-    and identical(given, sites_of(stations, forecast, settings))
-  proved require exclusions.size == given.size and has_no_rivals(entered)
-  proved require every exclusion in exclusions {
-    exclusion is none | some(:duplicate | :too_warm | :too_cold | :on_trial)
-  }
-
-  claim reports_the_sites(result, given) and trust.obey(statuses_of(result), exclusions, given)
-  claim every at, report in result {
-    report.status is not :on_trial or exclusions[at] == :on_trial
-  }
-
-  claim every at, station in stations {
-    if site_of(station, forecast, settings) fails fault { result[at].status == fault }
-  }
-
-  claim have_witnesses(entered, statuses_of(result), settings)
-  claim trust.copies_have_originals(entered, statuses_of(result))
-  claim accept_one_copy(entered, statuses_of(result))
-  claim accept_the_trusted(entered, statuses_of(result))
+) -> List<Report?> {
+  spec entered = bound_for_check(given, routes)
+  proved require settings.find_bad() is none and are_placed(given, stations) and have_noise(given)
+  proved require routes.size == given.size
+    and has_no_rivals(entered)
+    and are_unjudged(routes, given)
+  claim follow_the_routes(result, routes, given)
+  claim have_witnesses(entered, statuses_so_far(result), settings)
+  claim copies_have_originals(entered, statuses_so_far(result))
+  claim accept_one_copy(entered, statuses_so_far(result))
+  claim accept_the_trusted(entered, statuses_so_far(result))
   claim every at, slot in entered {
-    slot is none or not is_alone(stations, at, settings) or result[at].status is :isolated
+    slot is none or not is_alone(stations, at, settings) or statuses_so_far(result)[at] is :isolated
   }
 
-  claim if screen(stations, exclusions, forecast, settings) returns screened
-      and are_ordinary(given, settings) {
-    follow_the_method(statuses_of(result), screened, settings)
+  claim if screen(entered) returns screened and are_ordinary(given, settings) {
+    follow_the_method(statuses_so_far(result), screened, settings)
   }
 
-  screened = screen(stations, exclusions, forecast, settings)
+  screened = screen(sites_to_check(given, routes))
   network = Network.new(screened.sites, Scales.of(settings))
   prove if are_ordinary(given, settings) { network.is_sound(settings) } by {
     bounds_hold(network, settings)
   }
 
   verdicts = neighbor_check.check(network, settings)
-  reports = reports_of(given, screened, verdicts)
-  proof witnesses_are_reported(entered, screened, verdicts, reports, settings)
-  proof copies_are_reported(entered, screened, verdicts, reports)
-  proof trusted_are_reported(entered, screened, verdicts, reports)
+  reports = reports_of(given, routes, screened, verdicts)
+  spec so_far = statuses_so_far(reports)
+  proof witnesses_are_reported(entered, screened, verdicts, so_far, settings)
+  proof copies_are_reported(entered, screened, verdicts, so_far)
+  proof trusted_are_reported(entered, screened, verdicts, so_far)
   prove every at in 0..stations.size {
-    if is_alone(stations, at, settings) and entered[at] is not none {
-      reports[at].status is :isolated
-    }
+    if is_alone(stations, at, settings) and entered[at] is not none { so_far[at] is :isolated }
   } by {
-    lone_station_is_isolated(stations, at, entered, screened, network, verdicts, reports, settings)
+    lone_station_is_isolated(stations, at, entered, screened, network, verdicts, so_far, settings)
   }
 
   reports
@@ -191,8 +166,7 @@ pub spec fn follow_the_method(statuses: [Status], screened: Screened, settings: 
   opaque
 
   plain = Method { sites: screened.sites, settings }
-  statuses.size == screened.faults.size
-    and (every at, status in statuses { not status.is_accepted or screened.faults[at] is none })
+  (every at, status in statuses { not status.is_accepted or screened.origins.has(Size(at)) })
     and every site, origin in screened.origins {
       origin < statuses.size
         and statuses[origin].is_accepted == method.has(plain.accepted(), site)
@@ -200,39 +174,34 @@ pub spec fn follow_the_method(statuses: [Status], screened: Screened, settings: 
     }
 }
 
-fn reports_of(given: [Site?], screened: Screened, verdicts: [Verdict]) -> List<Report> {
-  proved require screened.origins.all_distinct(origin => origin)
-  proved require screened.origins.size == screened.sites.size == verdicts.size
-  proved require every origin in screened.origins {
-    origin < screened.faults.size and screened.faults[origin] is none
+fn reports_of(
+  given: [Site?],
+  routes: [Route],
+  screened: Screened,
+  verdicts: [Verdict],
+) -> List<Report?> {
+  spec entered = bound_for_check(given, routes)
+  proved require routes.size == given.size and are_unjudged(routes, given)
+  proved require screened.covers(entered) and screened.sites.size == verdicts.size
+  proved require every verdict in verdicts {
+    verdict.status.is_verdict() or verdict.status is :duplicate
   }
 
-  proved require given.size == screened.faults.size
-  claim are_copied(result, screened, verdicts)
-  claim every at, fault in screened.faults {
-    if fault is some(status) { identical(result[at], unchecked_report(given[at], status)) }
-  }
+  claim follow_the_routes(result, routes, given)
+  claim are_copied(statuses_so_far(result), entered, screened, verdicts)
 
-  var reports = List.filled_by(given.size, at => {
-    screened.faults[at].map(status => unchecked_report(given[at], status))
+  var reports = List<Report?>.filled_by(given.size, at => match routes[at] {
+    :excluded(status) => unchecked_report(given[at], status)
+    // The only ones that get no verdict below are the exact copies that were left out.
+    :to_check => unchecked_report(given[at], :duplicate)
+    :to_trial => none
   })
 
   for at, origin in screened.origins {
     reports[origin] = report_of(screened.sites[at], verdicts[at])
   }
 
-  reports.map(report => report else panic("a station has either a fault or a site"))
-}
-
-// Whether each station's report has its own fault, or its own site's verdict.
-spec fn are_copied(reports: [Report], screened: Screened, verdicts: [Verdict]) -> Bool {
-  reports.size == screened.faults.size
-    and screened.origins.size == screened.sites.size == verdicts.size
-    and (every index, fault in screened.faults { fault is none or fault == reports[index].status })
-    and every at, origin in screened.origins {
-      origin < reports.size
-        and identical(reports[origin], report_of(screened.sites[at], verdicts[at]))
-    }
+  reports
 }
 
 pub fn unchecked_report(slot: Site?, status: Status) -> Report {

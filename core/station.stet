@@ -179,17 +179,10 @@ pub fn site_if_usable(station: Station, forecast: Forecast, settings: Settings) 
   site_of(station, forecast, settings) catch _ { return none }
 }
 
-// The sites that go on to the neighbor check.
-pub spec fn admitted(given: [Site?], exclusions: [Status?]) -> [Site?] {
-  opaque
-
-  claim result.size == given.size
-  claim every at, slot in result {
-    identical(slot, if exclusions.get(at) is some(some(_)) { none } else { given[at] })
+pub spec fn have_noise(given: [Site?]) -> Bool {
+  every slot in given {
+    if slot is some(site) { site.noise >= 0.0 }
   }
-
-  range_list(0, given.size)
-    .map(at => if exclusions.get(at) is some(some(_)) { none } else { given.get(at) else none })
 }
 
 pub spec fn are_placed(given: [Site?], stations: [Station]) -> Bool {
@@ -265,26 +258,18 @@ pub data Screened {
   sites: List<Site>,
   // For each site, the index of its station.
   origins: List<Size>,
-  // For each station, why it has no site here, or none if it has one.
-  faults: List<Status?>,
 }
 
-// Whether each site is a different station's, and each station has a site or a fault, but not both.
+// Whether each site is a different station's, and each station that's left out has an exact copy.
 pub spec fn Screened.covers(self, given: [Site?]) -> Bool {
-  @faults.size == given.size
-    and @origins.size == @sites.size
+  @origins.size == @sites.size
     and @origins.all_distinct(origin => origin)
     and (every at, origin in @origins {
-      origin < given.size and @faults[origin] is none and identical(given[origin], some(@sites[at]))
+      origin < given.size and identical(given[origin], some(@sites[at]))
     })
-    and every index, fault in @faults {
-      match fault {
-        none => @origins.has(Size(index))
-        some(status) => if given[index] is some(own) {
-          status is :duplicate and any site in @sites { site.equals(own) }
-        } else {
-          not status.is_verdict()
-        }
+    and every index, slot in given {
+      if slot is some(own) {
+        @origins.has(Size(index)) or any site in @sites { site.equals(own) }
       }
     }
 }
@@ -300,76 +285,22 @@ pub spec fn Screened.has_first_copies(self, given: [Site?]) -> Bool {
   }
 }
 
-// Leaves out the stations that can't be used, those that have an exclusion, and exact copies.
-pub fn screen(
-  stations: [Station],
-  exclusions: [Status?],
-  forecast: Forecast,
-  settings: Settings,
-) -> Screened {
-  proved require exclusions.size == stations.size
-  proved require every exclusion in exclusions {
-    if exclusion is some(it) { not it.is_verdict() }
-  }
-
-  spec given = admitted(sites_of(stations, forecast, settings), exclusions)
+// Sorts the sites, and leaves out exact copies.
+pub fn screen(given: [Site?]) -> Screened {
+  proved require have_noise(given)
   claim result.covers(given) and is_ascending(result.sites) and result.has_first_copies(given)
-  claim if settings.find_bad() is none and has_no_rivals(given) {
-    has_copies_together(result.sites)
-  }
+  claim if has_no_rivals(given) { has_copies_together(result.sites) }
 
-  claim every at, station in stations {
-    if site_of(station, forecast, settings) fails fault { result.faults[at] == fault }
-  }
-
-  spec sites = sites_of(stations, forecast, settings)
-  claim every at, exclusion in exclusions {
-    if sites[at] is none {
-      result.faults[at] is some(fault) and fault.is_fault()
-    } else {
-      exclusion is none or result.faults[at] == exclusion
-    }
-  }
-
-  var usable = List<(Site, Size)>(), faults = List<Status?>.filled(stations.size, none)
-  for index, station in stations {
-    invariant every entry in usable { entry.1 < index and identical(given[entry.1], some(entry.0)) }
-    invariant every b in 0..usable.size {
-      every a in 0..b { usable[a].1 < usable[b].1 }
-    }
-
-    invariant if settings.find_bad() is none {
-      every entry in usable { entry.0.noise >= min_noise }
-    }
-
-    invariant every done in 0..stations.size {
-      if done < index and sites[done] is none {
-        faults[done] is some(fault)
-          and fault.is_fault()
-          and site_of(stations[done], forecast, settings) fails fault
-      } else if done < index and exclusions[done] is not none {
-        faults[done] == exclusions[done]
-      } else {
-        faults[done] is none and (done >= index or any entry in usable { entry.1 == done })
-      }
-    }
-
-    site = site_of(station, forecast, settings) catch fault {
-      faults[index] = fault
-      continue
-    }
-
-    faults[index] = exclusions[index]
-    if exclusions[index] is none { usable.push((site, index)) }
+  var usable = List<(Site, Size)>()
+  for index, slot in given {
+    if slot is some(site) { usable.push((site, index)) }
   }
 
   usable.sort_by(((site, _)) => site.sort_key())
   prove is_sorted(usable)
 
-  screened = without_exact_copies(usable, faults)
-  prove if settings.find_bad() is none and has_no_rivals(given) {
-    has_copies_together(screened.sites)
-  } by {
+  screened = without_exact_copies(usable)
+  prove if has_no_rivals(given) { has_copies_together(screened.sites) } by {
     sorting_brings_copies_together(screened.sites)
   }
 
@@ -378,10 +309,9 @@ pub fn screen(
 
 // A copy that states a larger error is left for the neighbor check, which may accept it where it
 // rejects the first.
-fn without_exact_copies(usable: [(Site, Size)], take faults: List<Status?>) -> Screened {
+fn without_exact_copies(usable: [(Site, Size)]) -> Screened {
   proved require is_sorted(usable) and usable.all_distinct(entry => entry.1)
-  proved require every entry in usable { entry.1 < faults.size and faults[entry.1] is none }
-  claim result.faults.size == (old faults).size and result.origins.size == result.sites.size
+  claim result.origins.size == result.sites.size
   claim is_ascending(result.sites)
   claim every at, site in result.sites {
     every entry in usable {
@@ -391,18 +321,12 @@ fn without_exact_copies(usable: [(Site, Size)], take faults: List<Status?>) -> S
 
   claim result.origins.all_distinct(origin => origin)
   claim every at, origin in result.origins {
-    any entry in usable {
-      entry.1 == origin and identical(entry.0, result.sites[at]) and result.faults[origin] is none
-    }
+    any entry in usable { entry.1 == origin and identical(entry.0, result.sites[at]) }
   }
 
   claim every entry in usable {
-    result.origins.has(entry.1)
-      or (result.faults[entry.1] == :duplicate
-        and any site in result.sites { site.equals(entry.0) })
+    result.origins.has(entry.1) or any site in result.sites { site.equals(entry.0) }
   }
-
-  claim every index, fault in old faults { fault is none or result.faults[index] == fault }
 
   var sites = List<Site>(), origins = List<Size>()
   for next, (site, index) in usable {
@@ -411,21 +335,16 @@ fn without_exact_copies(usable: [(Site, Size)], take faults: List<Status?>) -> S
     }
 
     invariant origins.size == sites.size and origins.all_distinct(origin => origin)
-    invariant every entry in usable[next..] { faults[entry.1] is none and not origins.has(entry.1) }
+    invariant every entry in usable[next..] { not origins.has(entry.1) }
     invariant every at, origin in origins {
-      any entry in usable {
-        entry.1 == origin and identical(entry.0, sites[at]) and faults[origin] is none
-      }
+      any entry in usable { entry.1 == origin and identical(entry.0, sites[at]) }
     }
 
     invariant every entry in usable[..next] {
-      origins.has(entry.1)
-        or (faults[entry.1] == :duplicate and any kept in sites { kept.equals(entry.0) })
+      origins.has(entry.1) or any kept in sites { kept.equals(entry.0) }
     }
 
-    if sites.last() is some(last) and last.equals(site) {
-      faults[index] = :duplicate
-    } else {
+    if not (sites.last() is some(last) and last.equals(site)) {
       prove every kept in sites { not kept.equals(site) }
 
       sites.push(site)
@@ -433,5 +352,5 @@ fn without_exact_copies(usable: [(Site, Size)], take faults: List<Status?>) -> S
     }
   }
 
-  Screened { sites, origins, faults }
+  Screened { sites, origins }
 }

@@ -2,8 +2,8 @@ import ./grid { Layout }
 
 const good = Station { x: 0.0, y: 0.0, height: 300.0, temperature: 4.0, error: 0.5 }
 
-// Screens stations on a row of three cells, of which the last is missing.
-fn screened(stations: [Station]) -> Screened {
+// Returns a station's site on a row of three cells, of which the last is missing.
+fn site_on_row(station: Station) -> Site fails Status {
   layout = Layout {
     columns: 3,
     rows: 1,
@@ -17,13 +17,16 @@ fn screened(stations: [Station]) -> Screened {
   heights: List<F32> = [300.0, 300.0, 300.0]
   land_fractions: List<F32> = [1.0, 0.0, 0.0]
   forecast = Forecast { layout, temperatures, heights, land_fractions }
-  screen(stations, List<Status?>.filled(stations.size, none), forecast, Settings {})
+  site_of(station, forecast, Settings {})
 }
 
-fn fault_of(station: Station) -> Status? { screened([station]).faults[0] }
+fn fault_of(station: Station) -> Status? {
+  _ = site_on_row(station) catch fault { return fault }
+  none
+}
 
 test "a site has the station's height, and the grid's land fraction" {
-  site = screened([Station { ..good, x: 250.0, height: 100.0 }]).sites[0]
+  site = site_on_row(Station { ..good, x: 250.0, height: 100.0 })
   expect site.place == Place { x: 250.0, y: 0.0, height: 100.0, land_fraction: 0.75 }
   expect site.noise == 0.0625
 
@@ -55,19 +58,17 @@ test "a station with several faults gets the first" {
   expect fault_of(station) == :bad_height
   station.x = F64.nan()
   expect fault_of(station) == :bad_position
-  expect screened([station, station]).faults == [:bad_position, :bad_position]
 }
 
 test "an error under a thousandth of the forecast's counts as that much" {
-  expect screened([Station { ..good, error: each(F32(1e-30), F32(0.0019)) }]).sites[0].noise == 1e-6
-  expect screened([Station { ..good, error: 0.0021 }]).sites[0].noise > 1e-6
+  expect site_on_row(Station { ..good, error: each(F32(1e-30), F32(0.0019)) }).noise == 1e-6
+  expect site_on_row(Station { ..good, error: 0.0021 }).noise > 1e-6
 }
 
 test "of exact copies the first is kept, and one with a larger error comes next" {
   precise = Station { ..good, error: 0.2 }
-  result = screened([good, Station { ..good, temperature: 4.5 }, precise, precise])
-  expect result.faults == [none, none, none, :duplicate]
-  expect result.origins == [2, 0, 1]
+  stations = [good, Station { ..good, temperature: 4.5 }, precise, precise]
+  expect screen(stations.map(station => some(site_on_row(station)))).origins == [2, 0, 1]
 }
 
 expect Set.of(Status.all.map(status => status.reason)).size == Status.all.size

@@ -2,19 +2,12 @@
 
 part proofs/trust
 
-import parallel
 import ./analysis { correction_at, is_limited }
-import ./correlation { Scales, equal_places_correlate_alike }
+import ./correlation { Scales }
 import ./network { Network }
-import ./rules {
-  accept_one_copy, accept_the_trusted, are_accepted_and_trusted, are_witnesses,
-  duplicates_have_originals, has_trust, have_witnesses, is_best_copy, is_extreme, is_too_cold,
-  is_too_warm, is_vouched_for, lone_status, respect_the_limits, spare_the_lone, stands_for,
-}
+import ./rules { is_extreme, is_too_cold, is_too_warm, is_vouched_for }
 import ./settings { Settings }
-import ./station {
-  Site, Station, Status, admitted, are_placed, has_no_rivals, is_alone, is_ascending,
-}
+import ./station { Site, Status, have_noise, is_ascending }
 
 // Returns the trusted sites that will be accepted, which are the most precise trusted copy of each
 // reading. Here and below, `given` has none for a station that can't be used.
@@ -23,23 +16,6 @@ pub fn trusted_network(given: [Site?], settings: Settings) -> Network {
   claim are_the_trusted(result.sites, given) and identical(result.scales, Scales.of(settings))
 
   Network.new(first_copies(sorted_trusted(given)), Scales.of(settings))
-}
-
-// Returns, for each station, why it's kept out of the neighbor check, or none if it isn't.
-pub fn exclusions_of(given: [Site?], trusted: Network, settings: Settings) -> List<Status?> {
-  proved require is_ready(trusted, settings)
-  claim are_exclusions(result, given, trusted.sites, settings)
-  claim every at, slot in given {
-    if slot is some(site) { result[at] == exclusion_of(site, trusted, settings) }
-  }
-
-  claim every at, slot in given {
-    if slot is some(site) and not site.is_trusted and result[at] is not some(:duplicate) {
-      is_breach_for(result[at], site, correction_at(site.place, trusted, settings), settings)
-    }
-  }
-
-  parallel.filled_by(given.size, at => exclusion_of(try given[at], trusted, settings))
 }
 
 fn sorted_trusted(given: [Site?]) -> List<Site> {
@@ -85,7 +61,8 @@ fn first_copies(sorted: [Site]) -> List<Site> {
   firsts
 }
 
-// Of the trusted copies that state the same error, `screen` goes on to keep the first.
+// Returns a site's status if a trusted copy takes its place or it's beyond a limit. Trusted copies
+// that state the same error all get past this, and `screen` goes on to keep the first.
 pub fn exclusion_of(site: Site, trusted: Network, settings: Settings) -> Status? {
   proved require is_ready(trusted, settings)
   claim is_exclusion(result, site, trusted.sites, settings)

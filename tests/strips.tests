@@ -61,6 +61,12 @@ test "the most precise copy of a reading is kept, and then the first" {
   }
 }
 
+test "each copy of a station that can't be used gets its fault, and none is a duplicate" {
+  var scene = Scene.strip([(5, 0), (5, 0)])
+  for edit station in scene.stations { station.x = F64.nan() }
+  expect scene.blend().statuses() == [:bad_position, :bad_position]
+}
+
 test "copies of a wrong reading don't vouch for each other" {
   var scene = Scene.strip([(1, 0), (9, 0), (5, 12)])
   for error in [0.6, 0.7, 0.4] {

@@ -138,6 +138,7 @@ pub proof fn same_stations_are_accepted(
     is_screening(few, some_given),
     is_screening(many, given)
   require has_copies_together(many.sites), leaves_out_only_rejected(kept, whole)
+  require part.size == some_given.size, whole.size == given.size
   require follow_the_method(part, few, settings), follow_the_method(whole, many, settings)
   claim are_alike(kept, part, whole)
 

@@ -2,6 +2,57 @@
 
 part of report
 
+// The rules are about statuses, so here a station with no report yet has one that no rule mentions.
+pub spec fn statuses_so_far(reports: [Report?]) -> [Status] {
+  opaque
+
+  claim result.size == reports.size and every at, slot in reports {
+    result[at] == if slot is some(report) { report.status } else { Status.unsettled }
+  }
+
+  reports.map(slot => if slot is some(report) { report.status } else { Status.unsettled })
+}
+
+// Whether no station is excluded with a verdict, and each that isn't excluded has a site.
+pub spec fn are_unjudged(routes: [Route], given: [Site?]) -> Bool {
+  routes.size == given.size and every at, way in routes {
+    if way is :excluded(status) { not status.is_judged() } else { given[at] is not none }
+  }
+}
+
+// Whether each station has the report that its route gives it before the trials.
+pub spec fn follow_the_routes(reports: [Report?], routes: [Route], given: [Site?]) -> Bool {
+  reports.size == routes.size == given.size and every at, slot in reports {
+    match routes[at] {
+      :excluded(status) => identical(slot, some(unchecked_report(given[at], status)))
+      :to_check => slot is some(report)
+        and given[at] is some(site)
+        and (report.status is :duplicate
+          or (report.status.is_verdict() and identical(report.departure, site.departure)))
+      :to_trial => slot is none
+    }
+  }
+}
+
+// Whether each station that was checked has its own site's verdict, each exact copy is a duplicate,
+// and no other has a verdict.
+spec fn are_copied(
+  statuses: [Status],
+  given: [Site?],
+  screened: Screened,
+  verdicts: [Verdict],
+) -> Bool {
+  statuses.size == given.size
+    and screened.origins.size == screened.sites.size == verdicts.size
+    and (every at, origin in screened.origins {
+      origin < statuses.size and statuses[origin] == verdicts[at].status
+    })
+    and every index, status in statuses {
+      screened.origins.has(Size(index))
+        or if given[index] is none { not status.is_judged() } else { status is :duplicate }
+    }
+}
+
 proof fn lone_station_is_isolated(
   stations: [Station],
   at: Int,
@@ -9,17 +60,17 @@ proof fn lone_station_is_isolated(
   screened: Screened,
   network: Network,
   verdicts: [Verdict],
-  reports: [Report],
+  reported: [Status],
   settings: Settings,
 ) {
   require 0 <= at < stations.size,
     is_alone(stations, at, settings),
     are_placed(given, stations),
     given[at] is not none
-  require screened.covers(given), are_copied(reports, screened, verdicts)
+  require screened.covers(given), are_copied(reported, given, screened, verdicts)
   require identical(network.sites, screened.sites), identical(network.scales, Scales.of(settings))
   require neighbor_check.spares_the_isolated(verdicts, network)
-  claim reports[at].status is :isolated
+  claim reported[at] is :isolated
 
   prove every other, site in screened.sites {
     station = stations[screened.origins[other]]
@@ -57,24 +108,24 @@ proof fn witnesses_are_reported(
   given: [Site?],
   screened: Screened,
   verdicts: [Verdict],
-  reports: [Report],
+  reported: [Status],
   settings: Settings,
 ) {
   spec sites = screened.sites.map(site => some(site))
   spec statuses = verdicts.map(verdict => verdict.status)
 
   require screened.covers(given),
-    are_copied(reports, screened, verdicts),
+    are_copied(reported, given, screened, verdicts),
     have_witnesses(sites, statuses, settings)
 
-  claim have_witnesses(given, statuses_of(reports), settings)
+  claim have_witnesses(given, reported, settings)
 
   origins = screened.origins
   prove every at in 0..sites.size {
     every a in 0..sites.size {
       every b in 0..sites.size {
         if are_witnesses(a, b, at, sites, statuses, settings) {
-          are_witnesses(origins[a], origins[b], origins[at], given, statuses_of(reports), settings)
+          are_witnesses(origins[a], origins[b], origins[at], given, reported, settings)
         }
       }
     }
@@ -85,17 +136,17 @@ proof fn copies_are_reported(
   given: [Site?],
   screened: Screened,
   verdicts: [Verdict],
-  reports: [Report],
+  reported: [Status],
 ) {
   spec sites = screened.sites.map(site => some(site))
   spec statuses = neighbor_check.statuses_of(verdicts)
 
-  require screened.covers(given), are_copied(reports, screened, verdicts)
+  require screened.covers(given), are_copied(reported, given, screened, verdicts)
   require every status in statuses { status.is_verdict() or status is :duplicate }
   require duplicates_have_originals(sites, statuses), accept_one_copy(sites, statuses)
 
-  claim trust.copies_have_originals(given, statuses_of(reports))
-  claim accept_one_copy(given, statuses_of(reports))
+  claim copies_have_originals(given, reported)
+  claim accept_one_copy(given, reported)
 
   prove every at, site in screened.sites {
     every other in 0..sites.size {
@@ -104,7 +155,7 @@ proof fn copies_are_reported(
             and site.repeats(own)
             and (stands_for(other, at, sites, statuses)
               or (other == at and statuses[at].is_verdict())) {
-          stands_for(screened.origins[other], index, given, statuses_of(reports))
+          stands_for(screened.origins[other], index, given, reported)
         }
       }
     }
@@ -115,15 +166,15 @@ proof fn trusted_are_reported(
   given: [Site?],
   screened: Screened,
   verdicts: [Verdict],
-  reports: [Report],
+  reported: [Status],
 ) {
   require screened.covers(given), screened.has_first_copies(given), has_no_rivals(given)
-  require are_copied(reports, screened, verdicts)
+  require are_copied(reported, given, screened, verdicts)
   require every at, site in screened.sites {
     not site.is_trusted or verdicts[at].status.is_accepted
   }
 
-  claim accept_the_trusted(given, statuses_of(reports))
+  claim accept_the_trusted(given, reported)
 }
 
 pub proof fn copies_are_the_callers(

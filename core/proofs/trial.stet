@@ -2,27 +2,6 @@
 
 part of trial
 
-pub spec fn are_kept_out(kept_out: [Status?], exclusions: [Status?], stations: [Station]) -> Bool {
-  kept_out.size == exclusions.size == stations.size and every at, station in stations {
-    if exclusions[at] is none and station.on_trial and not station.trusted {
-      kept_out[at] == :on_trial
-    } else {
-      kept_out[at] == exclusions[at]
-    }
-  }
-}
-
-pub proof fn no_rivals_are_added(
-  kept_out: [Status?],
-  exclusions: [Status?],
-  stations: [Station],
-  given: [Site?],
-) {
-  require are_kept_out(kept_out, exclusions, stations), given.size == stations.size
-  require has_no_rivals(admitted(given, exclusions))
-  claim has_no_rivals(admitted(given, kept_out))
-}
-
 spec fn Entry.is_among(self, given: [Site?]) -> Bool {
   @station < given.size and identical(given[@station], some(@site))
 }
@@ -42,13 +21,13 @@ spec fn two_neighbors_object(own: Site, sites: [Site], settings: Settings) -> Bo
 // neighbors object to it, and no other station's status has changed.
 pub spec fn are_fair(
   statuses: [Status],
-  settled: [Status],
+  checked: [Report?],
   given: [Site?],
   settings: Settings,
 ) -> Bool {
-  statuses.size == settled.size == given.size and every at, status in statuses {
-    if settled[at] is not :on_trial or given[at] is none {
-      status == settled[at]
+  statuses.size == checked.size == given.size and every at, status in statuses {
+    if checked[at] is some(report) {
+      status == report.status
     } else if status is :contradicted {
       any a in 0..given.size {
         any b in 0..given.size { are_witnesses(a, b, at, given, statuses, settings) }
@@ -64,26 +43,18 @@ pub spec fn are_fair(
 pub proof fn trials_keep_the_rules(
   stations: [Station],
   statuses: [Status],
-  settled: [Status],
-  kept_out: [Status?],
-  exclusions: [Status?],
+  reports: [Report?],
+  routes: [Route],
   given: [Site?],
   settings: Settings,
 ) {
-  spec checked = admitted(given, kept_out)
-  spec entered = admitted(given, exclusions)
+  spec so_far = statuses_so_far(reports)
+  spec checked = bound_for_check(given, routes)
+  spec entered = admitted(given, routes)
 
-  require are_kept_out(kept_out, exclusions, stations), are_placed(given, stations)
+  require send_to_trial(routes, stations), are_placed(given, stations), are_unjudged(routes, given)
   require every at, slot in given {
     if slot is some(own) { own.is_trusted == stations[at].trusted }
-  }
-
-  require every exclusion in exclusions {
-    exclusion is none | some(:duplicate | :too_warm | :too_cold)
-  }
-
-  require every at, status in settled {
-    status is not :on_trial or kept_out.get(at) is some(some(:on_trial))
   }
 
   require every at, slot in given {
@@ -93,19 +64,19 @@ pub proof fn trials_keep_the_rules(
           and it.is_trusted
           and it.repeats(own)
           and not own.is_trusted {
-        exclusions[at] is not none
+        routes[at] is :excluded(_)
       }
     }
   }
 
-  require obey(settled, kept_out, given), are_fair(statuses, settled, given, settings)
-  require have_witnesses(checked, settled, settings), accept_the_trusted(checked, settled)
-  require copies_have_originals(checked, settled), accept_one_copy(checked, settled)
+  require follow_the_routes(reports, routes, given), are_fair(statuses, reports, given, settings)
+  require have_witnesses(checked, so_far, settings), accept_the_trusted(checked, so_far)
+  require copies_have_originals(checked, so_far), accept_one_copy(checked, so_far)
   require every at, slot in checked {
-    slot is none or not is_alone(stations, at, settings) or settled[at] is :isolated
+    slot is none or not is_alone(stations, at, settings) or so_far[at] is :isolated
   }
 
-  claim keep_trials_out(stations, statuses) and obey(statuses, exclusions, given)
+  claim keep_trials_out(stations, statuses) and obey(statuses, routes)
   claim have_witnesses(entered, statuses, settings)
   claim accept_the_trusted(entered, statuses)
   claim copies_have_originals(entered, statuses)
@@ -122,14 +93,14 @@ pub proof fn trials_keep_the_rules(
 
   prove every at in 0..given.size {
     every best in 0..given.size {
-      if is_best_copy(best, at, checked, settled) { is_best_copy(best, at, entered, statuses) }
+      if is_best_copy(best, at, checked, so_far) { is_best_copy(best, at, entered, statuses) }
     }
   }
 
   prove every at in 0..given.size {
     every other in 0..given.size {
       if entered[at] is not none
-          and (stands_for(other, at, checked, settled) or stands_for(other, at, given, statuses)) {
+          and (stands_for(other, at, checked, so_far) or stands_for(other, at, given, statuses)) {
         stands_for(other, at, entered, statuses)
       }
     }

@@ -2,12 +2,6 @@
 
 part of trust
 
-pub spec fn have_noise(given: [Site?]) -> Bool {
-  every slot in given {
-    if slot is some(site) { site.noise >= 0.0 }
-  }
-}
-
 // Whether the sites are in order, and none is a copy of another.
 pub spec fn are_distinct(sites: [Site]) -> Bool {
   is_ascending(sites) and every b in 0..sites.size {
@@ -39,7 +33,12 @@ pub spec fn is_ready(trusted: Network, settings: Settings) -> Bool {
     and identical(trusted.scales, Scales.of(settings))
 }
 
-spec fn is_breach_for(breach: Status?, site: Site, correction: F32, settings: Settings) -> Bool {
+pub spec fn is_breach_for(
+  breach: Status?,
+  site: Site,
+  correction: F32,
+  settings: Settings,
+) -> Bool {
   (breach == :too_warm) == is_too_warm(site.departure, correction, settings)
     and (breach == :too_cold) == is_too_cold(site.departure, correction, settings)
 }
@@ -68,68 +67,6 @@ pub spec fn is_exclusion(
   } else {
     is_fair_breach(exclusion, site, trusted, settings)
   }
-}
-
-pub spec fn are_exclusions(
-  exclusions: [Status?],
-  given: [Site?],
-  trusted: [Site],
-  settings: Settings,
-) -> Bool {
-  exclusions.size == given.size and every at, slot in given {
-    if slot is some(site) {
-      is_exclusion(exclusions[at], site, trusted, settings)
-    } else {
-      exclusions[at] is none
-    }
-  }
-}
-
-pub proof fn rivals_are_excluded(
-  exclusions: [Status?],
-  given: [Site?],
-  trusted: [Site],
-  settings: Settings,
-) {
-  require have_noise(given),
-    are_the_trusted(trusted, given),
-    are_exclusions(exclusions, given, trusted, settings)
-  claim has_no_rivals(admitted(given, exclusions))
-}
-
-// Whether every duplicate that has a site has a copy that was judged.
-pub spec fn copies_have_originals(sites: [Site?], statuses: [Status]) -> Bool {
-  opaque
-
-  every at, status in statuses {
-    if status is :duplicate and sites.get(at) is some(some(_)) {
-      any other in 0..sites.size { stands_for(other, at, sites, statuses) }
-    }
-  }
-}
-
-// Whether each usable station's status is its exclusion, or else comes from the neighbor check.
-pub spec fn obey(statuses: [Status], exclusions: [Status?], given: [Site?]) -> Bool {
-  statuses.size == exclusions.size == given.size and every at, status in statuses {
-    if given[at] is none {
-      status.is_fault()
-    } else if exclusions[at] is none {
-      status.is_judged() or status is :duplicate
-    } else {
-      exclusions[at] == status
-    }
-  }
-}
-
-// Equal floats can still differ in the sign of a zero.
-proof fn equals_vouch_alike(own: Site, a: Site, b: Site, settings: Settings) {
-  claim if a.equals(b) {
-    is_vouched_for(own, a, settings) == is_vouched_for(own, b, settings)
-  }
-
-  if not a.equals(b) { return }
-  equal_places_correlate_alike(own.place, a.place, b.place, Scales.of(settings))
-  prove F32(a.departure) == F32(b.departure)
 }
 
 proof fn widening_keeps_order(a: F32, b: F32) {
@@ -175,71 +112,5 @@ proof fn breach_is_fair(
       or is_vouched_for(site, other, settings)
   } by {
     larger_saves_too(site.departure, correction, F32(other.departure), limit)
-  }
-}
-
-// What holds among the admitted stations holds among them all.
-pub proof fn exclusions_keep_the_rules(
-  statuses: [Status],
-  exclusions: [Status?],
-  given: [Site?],
-  trusted: [Site],
-  settings: Settings,
-) {
-  spec entered = admitted(given, exclusions)
-
-  require have_noise(given), are_the_trusted(trusted, given)
-  require are_exclusions(exclusions, given, trusted, settings), obey(statuses, exclusions, given)
-  require have_witnesses(entered, statuses, settings), accept_the_trusted(entered, statuses)
-  require copies_have_originals(entered, statuses), accept_one_copy(entered, statuses)
-
-  claim have_witnesses(given, statuses, settings)
-  claim accept_one_copy(given, statuses)
-  claim are_accepted_and_trusted(trusted, given, statuses)
-  claim accept_the_trusted(given, statuses)
-  claim duplicates_have_originals(given, statuses)
-  claim respect_the_limits(given, statuses, settings)
-
-  prove every slot in given {
-    every best in trusted {
-      every other in given {
-        if slot is some(own) and other is some(it) and it.equals(best) {
-          is_vouched_for(own, it, settings) == is_vouched_for(own, best, settings)
-        }
-      }
-    }
-  } by {
-    if slot is some(own) and other is some(it) { equals_vouch_alike(own, it, best, settings) }
-  }
-}
-
-pub proof fn lone_stations_are_spared(
-  stations: [Station],
-  statuses: [Status],
-  exclusions: [Status?],
-  given: [Site?],
-  trusted: [Site],
-  settings: Settings,
-) {
-  require have_noise(given), are_placed(given, stations), statuses.size == stations.size
-  require are_the_trusted(trusted, given), are_exclusions(exclusions, given, trusted, settings)
-  require every at, slot in admitted(given, exclusions) {
-    slot is none
-      or not is_alone(stations, at, settings)
-      or statuses[at] == lone_status(stations[at])
-  }
-
-  claim spare_the_lone(stations, given, statuses, settings)
-
-  prove every at, slot in given {
-    every index, other in given {
-      if slot is some(own) and other is some(it) and it.repeats(own) and index != at {
-        not is_alone(stations, at, settings)
-      }
-    }
-  } by {
-    prove if slot is some(own) and other is some(it) and it.repeats(own) {
-      stations[index].x == stations[at].x and stations[index].y == stations[at].y
-    }
   }
 }
