@@ -1,18 +1,19 @@
 // The rule that compares two calls of `blend`: a rejected station has no influence.
 
 import ./core/analysis { Outcome, analyze, are_ordinary }
+import ./core/copies { Picked, has_copies_together, without_exact_copies }
 import ./core/correlation { Scales }
 import ./core/grid { Forecast }
 import ./core/network { Network }
 import ./core/proofs/fewer_stations {
-  are_alike, are_tidy, is_screening, is_selection, leaves_out_only_rejected, same_list,
+  are_alike, are_tidy, is_selection, leaves_out_only_rejected, same_list,
   same_stations_are_accepted, same_trusted,
 }
 import ./core/report { Report, accepted, accepted_among, follow_the_method, review, statuses_of }
 import ./core/route { Route, bound_for_check, route_of, routes_of, sites_to_check }
 import ./core/rules { are_accepted_and_trusted }
 import ./core/settings { Settings }
-import ./core/station { Screened, Station, has_copies_together, screen, site_if_usable, sites_of }
+import ./core/station { Station, site_if_usable, sites_of }
 import ./core/trust { are_the_trusted, is_ready, trusted_network }
 import ./gridblend { blend }
 
@@ -50,10 +51,10 @@ pub proof fn rejected_stations_have_no_influence(
     same_stations_are_accepted(
       kept,
       bound_for_check(some_given, part.routes),
-      part.screened,
+      part.picked,
       after,
       bound_for_check(given, whole.routes),
-      whole.screened,
+      whole.picked,
       before,
       settings,
     )
@@ -71,7 +72,7 @@ pub data Run {
   uncertainties: List<F32>,
   trusted: Network,
   routes: List<Route>,
-  screened: Screened,
+  picked: Picked,
   used: List<Station>,
   cells: List<List<Outcome>>,
 }
@@ -92,10 +93,10 @@ pub fn run(stations: [Station], forecast: Forecast, settings: Settings) -> Run? 
 
   claim if result is some(it) {
     it.reports.size == stations.size
-      and is_screening(it.screened, bound_for_check(given, it.routes))
-      and has_copies_together(it.screened.sites)
+      and it.picked.has_all_but_exact_copies(bound_for_check(given, it.routes))
+      and has_copies_together(it.picked.sites)
       and (not are_ordinary(sites_of(stations, forecast, settings), settings)
-        or follow_the_method(statuses_of(it.reports), it.screened, settings))
+        or follow_the_method(statuses_of(it.reports), it.picked, settings))
       and identical(it.used, accepted_among(stations, statuses_of(it.reports), stations.size))
   }
 
@@ -137,8 +138,8 @@ pub fn run(stations: [Station], forecast: Forecast, settings: Settings) -> Run? 
   trusted = trusted_network(sites, settings)
   routes = routes_of(stations, trusted, forecast, settings)
   proof route.rivals_are_excluded(routes, given, trusted.sites, settings)
-  screened = screen(sites_to_check(sites, routes))
+  picked = without_exact_copies(sites_to_check(sites, routes))
   used = accepted(stations, reports)
   cells = analyze(forecast, used, settings)
-  Run { reports, temperatures, uncertainties, trusted, routes, screened, used, cells }
+  Run { reports, temperatures, uncertainties, trusted, routes, picked, used, cells }
 }

@@ -3,12 +3,13 @@
 part proofs/analysis
 
 import parallel
+import ./copies { sorted_sites }
 import ./correlation { Place, Scales }
 import ./grid { Forecast }
 import ./local_system { predicted_by }
 import ./network { Neighbor, Network, Wanted, bounds_hold }
 import ./settings { Settings }
-import ./station { Site, Station, are_placed, sites_of, sorted_sites }
+import ./station { Site, Station, are_placed, site_if_usable, sites_of }
 
 pub data Correction { change: F32, uncertainty: F32 }
 pub type Outcome = missing | out_of_reach | corrected(Correction)
@@ -155,7 +156,9 @@ fn network_of(accepted: [Station], forecast: Forecast, settings: Settings) -> Ne
     slot is none or any site in result.sites { identical(slot, some(site)) }
   }
 
-  Network.new(sorted_sites(accepted, forecast, settings), Scales.of(settings))
+  sites = accepted.map(station => site_if_usable(station, forecast, settings))
+  prove identical(sites, given)
+  Network.new(sorted_sites(sites), Scales.of(settings))
 }
 
 // Whether a site is in reach of a place, and its strength there isn't too small for a float.

@@ -4,6 +4,7 @@ part proofs/groups
 
 import parallel
 import ./bars { are_at_most, bar_of, clear_each_other }
+import ./copies { has_copies_together, is_later_copy }
 import ./correlation { Scales }
 import ./method { Method, Party }
 import ./network { Neighbor, Network, Subset, Wanted, are_finite, found_is_top, sites_in }
@@ -11,7 +12,7 @@ import ./proofs/parties
 import ./ranking { top }
 import ./rules { is_weaker }
 import ./settings { Settings }
-import ./station { Site, has_copies_together }
+import ./station { Site }
 
 // A waiting site, and the waiting neighbors that agree with it. Their support is how much they say
 // about the leader's place.
@@ -19,7 +20,7 @@ data Group { leader: Size, backers: List<Size>, support: F64 }
 
 pub spec fn are_first_copies(is_in: [Bool], network: Network) -> Bool {
   every site in 0..min(is_in.size, network.sites.size) {
-    not (is_in[site] and network.is_later_copy(site))
+    not (is_in[site] and is_later_copy(site, network.sites))
   }
 }
 
@@ -243,9 +244,9 @@ fn group_of(
     group.leader == leader
       and leader < accepted.is_in.size
       and group.is_waiting(accepted.is_in)
-      and not network.is_later_copy(leader)
+      and not is_later_copy(leader, network.sites)
       and every backer in group.backers {
-        backer < accepted.is_in.size and not network.is_later_copy(backer)
+        backer < accepted.is_in.size and not is_later_copy(backer, network.sites)
       }
   }
 
@@ -256,7 +257,7 @@ fn group_of(
 
   // A reading mustn't back itself or count twice, so its most precise copy stands for it. No other
   // copy would do any better in its place.
-  if accepted.is_in[leader] or network.is_later_copy(leader) { return none }
+  if accepted.is_in[leader] or is_later_copy(leader, network.sites) { return none }
 
   around = heard_by(leader, accepted, bars, tolerance, network, settings)
   spec scores = plain.group_scores(leader, accepted.is_in, bars, tolerance)
@@ -293,7 +294,7 @@ fn heard_by(
   proved require network.owns(accepted) and leader < bars.size == network.sites.size
   claim every neighbor in result {
     neighbor.site < accepted.is_in.size
-      and (accepted.is_in[neighbor.site] or not network.is_later_copy(neighbor.site))
+      and (accepted.is_in[neighbor.site] or not is_later_copy(neighbor.site, network.sites))
   }
 
   claim if network.is_sound(settings) {
@@ -307,7 +308,7 @@ fn heard_by(
   around = network.strongest<1>([own.place], wanted, other => {
     if accepted.is_in[other] { return true }
     other != leader
-      and not network.is_later_copy(other)
+      and not is_later_copy(other, network.sites)
       and disagreement(own, network.sites[other], network.scales, settings) <= tolerance
       and clear_each_other(leader, other, bars, network, settings)
   }, bars[leader], accepted)[0]

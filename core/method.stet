@@ -13,7 +13,7 @@ import ./ranking { absent, ranked, top }
 import ./settings { Settings }
 import ./station { Site, Status }
 
-// The sites that `screen` lets through, sorted by their values.
+// The sites that take part in the neighbor check, sorted by their values.
 pub spec data Method { sites: [Site], settings: Settings }
 
 // How much another site says about the place of `own`, if it's a neighbor.

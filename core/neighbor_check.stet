@@ -4,6 +4,7 @@ part proofs/neighbor_check
 
 import parallel
 import ./assessment { Assessment, assess, size_of }
+import ./copies { has_copies_together, is_later_copy }
 import ./correlation { Scales }
 import ./groups
 import ./method { Method }
@@ -13,7 +14,7 @@ import ./rules {
   accept_one_copy, both_object, duplicates_have_originals, have_witnesses, is_neighbor,
 }
 import ./settings { Settings }
-import ./station { Site, Status, has_copies_together }
+import ./station { Site, Status }
 
 pub data Verdict {
   status: Status,
@@ -126,7 +127,7 @@ fn verdict_of(site: Size, accepted: Subset, network: Network, settings: Settings
   claim result.status is :isolated or has_neighbor(network, site)
 
   if not accepted.is_in[site]
-      and (network.is_later_copy(site) or has_copy_in(site, accepted.is_in, network)) {
+      and (is_later_copy(site, network.sites) or has_copy_in(site, accepted.is_in, network)) {
     return Verdict { status: :duplicate, witnesses: [], score: none, miss: 0.0 }
   }
 

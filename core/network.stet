@@ -119,11 +119,6 @@ pub fn Subset.add(edit self, site: Size, network: Network) {
   @is_in[site] = true
 }
 
-// Whether a site repeats a more precise one. The sites must be in the order that `screen` gives.
-pub fn Network.is_later_copy(self, site: Size) -> Bool {
-  site > 0 and @sites[site - 1].repeats(@sites[site])
-}
-
 type Axis = x | y | height | land_fraction
 
 fn Axis.of(self, place: Place) -> F64 {

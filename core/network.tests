@@ -1,4 +1,5 @@
 import random
+import ./copies { sorted_sites }
 
 // Values are drawn from a few, so that many sites tie, and some are exactly at the reach.
 fn random_place(edit rng: random.Rng) -> Place {
@@ -126,18 +127,16 @@ fn Network.count_unruled(self, place: Place, found: [Neighbor]) -> Int {
 // A crowd is up to `width` apart in position. Its terrain may differ too, which counts by `scale`.
 fn expect_most_are_ruled_out(width: F64, scale: F32, edit rng: random.Rng) {
   (rise, land) = (100.0 * F64(rng.below(2)), F64(rng.below(2)))
-  sites = List
-    .filled_by(4000, _ => {
-      place = Place {
-        x: 1e5 + width * rng.float(),
-        y: 1e5 + width * rng.float(),
-        height: rise * rng.float(),
-        land_fraction: land * rng.float(),
-      }
+  sites = sorted_sites(List<Site?>.filled_by(4000, _ => {
+    place = Place {
+      x: 1e5 + width * rng.float(),
+      y: 1e5 + width * rng.float(),
+      height: rise * rng.float(),
+      land_fraction: land * rng.float(),
+    }
 
-      Site { place, departure: 0.0, noise: 0.0625 }
-    })
-    .sorted_by(site => site.sort_key())
+    Site { place, departure: 0.0, noise: 0.0625 }
+  }))
 
   network = Network.new(sites, Scales.of(Settings { height_scale: scale, land_scale: scale }))
   (place, wanted) = (sites[rng.below(sites.size)].place, Wanted { limit: 1 + rng.below(20) })

@@ -3,6 +3,7 @@
 part proofs/report
 
 import ./analysis { are_among, are_ordinary, correction_at }
+import ./copies { Picked, has_no_rivals, without_exact_copies }
 import ./correlation { Scales }
 import ./grid { Forecast }
 import ./method { Method }
@@ -16,8 +17,7 @@ import ./rules {
 import ./route { Route, bound_for_check, copies_have_originals, routes_of, sites_to_check }
 import ./settings { Settings }
 import ./station {
-  Screened, Site, Station, Status, are_placed, has_no_rivals, have_noise, is_alone, screen,
-  site_if_usable, site_of, sites_of,
+  Site, Station, Status, are_placed, have_noise, is_alone, site_if_usable, site_of, sites_of,
 }
 import ./trial { judge_trials }
 import ./trust { trusted_network }
@@ -65,9 +65,9 @@ pub fn review(stations: [Station], forecast: Forecast, settings: Settings) -> Li
 
   claim if trusted_network(given, settings) returns trusted
       and routes_of(stations, trusted, forecast, settings) returns routes
-      and screen(bound_for_check(given, routes)) returns screened
+      and without_exact_copies(bound_for_check(given, routes)) returns picked
       and are_ordinary(given, settings) {
-    follow_the_method(statuses_of(result), screened, settings)
+    follow_the_method(statuses_of(result), picked, settings)
   }
 
   sites = stations.map(station => site_if_usable(station, forecast, settings))
@@ -119,26 +119,26 @@ fn run_check(
     slot is none or not is_alone(stations, at, settings) or statuses_so_far(result)[at] is :isolated
   }
 
-  claim if screen(entered) returns screened and are_ordinary(given, settings) {
-    follow_the_method(statuses_so_far(result), screened, settings)
+  claim if without_exact_copies(entered) returns picked and are_ordinary(given, settings) {
+    follow_the_method(statuses_so_far(result), picked, settings)
   }
 
-  screened = screen(sites_to_check(given, routes))
-  network = Network.new(screened.sites, Scales.of(settings))
+  picked = without_exact_copies(sites_to_check(given, routes))
+  network = Network.new(picked.sites, Scales.of(settings))
   prove if are_ordinary(given, settings) { network.is_sound(settings) } by {
     bounds_hold(network, settings)
   }
 
   verdicts = neighbor_check.check(network, settings)
-  reports = reports_of(given, routes, screened, verdicts)
+  reports = reports_of(given, routes, picked, verdicts)
   spec so_far = statuses_so_far(reports)
-  proof witnesses_are_reported(entered, screened, verdicts, so_far, settings)
-  proof copies_are_reported(entered, screened, verdicts, so_far)
-  proof trusted_are_reported(entered, screened, verdicts, so_far)
+  proof witnesses_are_reported(entered, picked, verdicts, so_far, settings)
+  proof copies_are_reported(entered, picked, verdicts, so_far)
+  proof trusted_are_reported(entered, picked, verdicts, so_far)
   prove every at in 0..stations.size {
     if is_alone(stations, at, settings) and entered[at] is not none { so_far[at] is :isolated }
   } by {
-    lone_station_is_isolated(stations, at, entered, screened, network, verdicts, so_far, settings)
+    lone_station_is_isolated(stations, at, entered, picked, network, verdicts, so_far, settings)
   }
 
   reports
@@ -162,12 +162,12 @@ pub spec fn reports_the_sites(reports: [Report], given: [Site?]) -> Bool {
 }
 
 // Whether the stations that are accepted, and their statuses, are those of the plain method.
-pub spec fn follow_the_method(statuses: [Status], screened: Screened, settings: Settings) -> Bool {
+pub spec fn follow_the_method(statuses: [Status], picked: Picked, settings: Settings) -> Bool {
   opaque
 
-  plain = Method { sites: screened.sites, settings }
-  (every at, status in statuses { not status.is_accepted or screened.origins.has(Size(at)) })
-    and every site, origin in screened.origins {
+  plain = Method { sites: picked.sites, settings }
+  (every at, status in statuses { not status.is_accepted or picked.origins.has(Size(at)) })
+    and every site, origin in picked.origins {
       origin < statuses.size
         and statuses[origin].is_accepted == method.has(plain.accepted(), site)
         and (not statuses[origin].is_accepted or plain.outcome(site) == statuses[origin])
@@ -177,18 +177,19 @@ pub spec fn follow_the_method(statuses: [Status], screened: Screened, settings: 
 fn reports_of(
   given: [Site?],
   routes: [Route],
-  screened: Screened,
+  picked: Picked,
   verdicts: [Verdict],
 ) -> List<Report?> {
   spec entered = bound_for_check(given, routes)
   proved require routes.size == given.size and are_unjudged(routes, given)
-  proved require screened.covers(entered) and screened.sites.size == verdicts.size
+  proved require picked.covers(entered, :same_reading_and_error)
+    and picked.sites.size == verdicts.size
   proved require every verdict in verdicts {
     verdict.status.is_verdict() or verdict.status is :duplicate
   }
 
   claim follow_the_routes(result, routes, given)
-  claim are_copied(statuses_so_far(result), entered, screened, verdicts)
+  claim are_copied(statuses_so_far(result), entered, picked, verdicts)
 
   var reports = List<Report?>.filled_by(given.size, at => match routes[at] {
     :excluded(status) => unchecked_report(given[at], status)
@@ -197,9 +198,7 @@ fn reports_of(
     :to_trial => none
   })
 
-  for at, origin in screened.origins {
-    reports[origin] = report_of(screened.sites[at], verdicts[at])
-  }
+  for at, origin in picked.origins { reports[origin] = report_of(picked.sites[at], verdicts[at]) }
 
   reports
 }

@@ -4,6 +4,7 @@ part proofs/route
 
 import parallel
 import ./analysis { correction_at }
+import ./copies { has_no_rivals, sites_where }
 import ./correlation { Scales, equal_places_correlate_alike }
 import ./grid { Forecast }
 import ./network { Network }
@@ -12,9 +13,7 @@ import ./rules {
   have_witnesses, is_vouched_for, lone_status, respect_the_limits, spare_the_lone, stands_for,
 }
 import ./settings { Settings }
-import ./station {
-  Site, Station, Status, are_placed, has_no_rivals, have_noise, is_alone, site_of, sites_of,
-}
+import ./station { Site, Station, Status, are_placed, have_noise, is_alone, site_of, sites_of }
 import ./trust { are_the_trusted, exclusion_of, is_breach_for, is_exclusion, is_ready }
 
 pub type Route =
@@ -74,5 +73,5 @@ pub fn sites_to_check(given: [Site?], routes: [Route]) -> List<Site?> {
   proved require routes.size == given.size
   claim identical(result, bound_for_check(given, routes))
 
-  List.filled_by(given.size, at => if routes[at] is :to_check { given[at] } else { none })
+  sites_where(given, at => routes[at] is :to_check)
 }

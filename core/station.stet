@@ -66,16 +66,6 @@ pub fn Site.repeats(self, other: Site) -> Bool {
   @place == other.place and @lot == other.lot and @departure == other.departure
 }
 
-// Readings that are all but equal share a lot, and then the one nearer to the forecast goes first.
-pub fn Site.reading_key(self) -> ReadingKey {
-  Place { x, y, height, land_fraction } = @place
-  (y, x, height, land_fraction, @lot, @departure.abs(), @departure)
-}
-
-pub type ReadingKey = (F64, F64, F64, F64, Int, F64, F64)
-
-pub fn Site.sort_key(self) -> (ReadingKey, F64, Bool) { (@reading_key(), @noise, @is_trusted) }
-
 pub spec fn Site.is_finite(self) -> Bool {
   @place.is_finite() and @departure.is_finite() and @noise >= 0.0
 }
@@ -113,12 +103,12 @@ pub spec fn Status.is_fault(self) -> Bool {
 pub spec fn Status.is_breach(self) -> Bool { self is :too_warm | :too_cold }
 
 // Whether a status is one that a station gets from being judged by its neighbors.
-pub spec fn Status.is_verdict(self) -> Bool {
+pub fn Status.is_verdict(self) -> Bool {
   self is :consistent | :isolated | :disputed | :contradicted
 }
 
 // The same, or the status that a station on trial gets in place of one that would accept it.
-pub spec fn Status.is_judged(self) -> Bool { @is_verdict() or self is :on_trial }
+pub fn Status.is_judged(self) -> Bool { @is_verdict() or self is :on_trial }
 
 // Two stations at one place with no noise would make a system singular. This is far above the
 // rounding errors of solving one, and stands for a thousandth of the forecast's error.
@@ -193,164 +183,4 @@ pub spec fn are_placed(given: [Site?], stations: [Station]) -> Bool {
       true
     }
   }
-}
-
-// Returns the sites of all the stations that can be used, sorted by their values.
-pub fn sorted_sites(stations: [Station], forecast: Forecast, settings: Settings) -> List<Site> {
-  spec given = sites_of(stations, forecast, settings)
-  claim every site in result {
-    any slot in given { identical(slot, some(site)) }
-  }
-
-  claim every slot in given {
-    slot is none or any site in result { identical(slot, some(site)) }
-  }
-
-  stations
-    .filter_map(station => site_if_usable(station, forecast, settings))
-    .sorted_by(site => site.sort_key())
-}
-
-// Whether the copies of each reading are side by side, with the most precise first. A trusted site
-// has none.
-pub spec fn has_copies_together(sites: [Site]) -> Bool {
-  opaque
-
-  every c in 0..sites.size {
-    every a in 0..c {
-      if sites[a].repeats(sites[c]) {
-        not sites[c].is_trusted
-          and 0.0 <= sites[a].noise <= sites[c].noise
-          and every b in a..c { sites[b].repeats(sites[c]) }
-      }
-    }
-  }
-}
-
-// Whether a trusted site has no copies but exact ones.
-pub spec fn has_no_rivals(given: [Site?]) -> Bool {
-  opaque
-
-  every slot in given {
-    every other in given {
-      if slot is some(a) and other is some(b) and b.is_trusted and a.repeats(b) { a.equals(b) }
-    }
-  }
-}
-
-// Whether the sites are in the order of their keys. One with a NaN in its key goes last.
-pub spec fn is_ascending(sites: [Site]) -> Bool {
-  every b in 0..sites.size {
-    every a in 0..b { sites[a].may_precede(sites[b]) }
-  }
-}
-
-pub spec fn Site.may_precede(self, other: Site) -> Bool {
-  opaque
-
-  not other.equals(other) or (@equals(self) and @sort_key() <= other.sort_key())
-}
-
-pub data Screened {
-  // The stations that can be used. They're sorted by their values, so that ties between them are
-  // broken in the same way whatever order they came in. Copies of a reading are together, with the
-  // most precise first.
-  sites: List<Site>,
-  // For each site, the index of its station.
-  origins: List<Size>,
-}
-
-// Whether each site is a different station's, and each station that's left out has an exact copy.
-pub spec fn Screened.covers(self, given: [Site?]) -> Bool {
-  @origins.size == @sites.size
-    and @origins.all_distinct(origin => origin)
-    and (every at, origin in @origins {
-      origin < given.size and identical(given[origin], some(@sites[at]))
-    })
-    and every index, slot in given {
-      if slot is some(own) {
-        @origins.has(Size(index)) or any site in @sites { site.equals(own) }
-      }
-    }
-}
-
-// Whether each site is that of the first station to give it.
-pub spec fn Screened.has_first_copies(self, given: [Site?]) -> Bool {
-  opaque
-
-  @origins.size == @sites.size and every at, site in @sites {
-    every index, slot in given {
-      not (slot is some(other) and other.equals(site)) or @origins[at] <= index
-    }
-  }
-}
-
-// Sorts the sites, and leaves out exact copies.
-pub fn screen(given: [Site?]) -> Screened {
-  proved require have_noise(given)
-  claim result.covers(given) and is_ascending(result.sites) and result.has_first_copies(given)
-  claim if has_no_rivals(given) { has_copies_together(result.sites) }
-
-  var usable = List<(Site, Size)>()
-  for index, slot in given {
-    if slot is some(site) { usable.push((site, index)) }
-  }
-
-  usable.sort_by(((site, _)) => site.sort_key())
-  prove is_sorted(usable)
-
-  screened = without_exact_copies(usable)
-  prove if has_no_rivals(given) { has_copies_together(screened.sites) } by {
-    sorting_brings_copies_together(screened.sites)
-  }
-
-  screened
-}
-
-// A copy that states a larger error is left for the neighbor check, which may accept it where it
-// rejects the first.
-fn without_exact_copies(usable: [(Site, Size)]) -> Screened {
-  proved require is_sorted(usable) and usable.all_distinct(entry => entry.1)
-  claim result.origins.size == result.sites.size
-  claim is_ascending(result.sites)
-  claim every at, site in result.sites {
-    every entry in usable {
-      not entry.0.equals(site) or (result.origins.get(at) is some(origin) and origin <= entry.1)
-    }
-  }
-
-  claim result.origins.all_distinct(origin => origin)
-  claim every at, origin in result.origins {
-    any entry in usable { entry.1 == origin and identical(entry.0, result.sites[at]) }
-  }
-
-  claim every entry in usable {
-    result.origins.has(entry.1) or any site in result.sites { site.equals(entry.0) }
-  }
-
-  var sites = List<Site>(), origins = List<Size>()
-  for next, (site, index) in usable {
-    invariant is_ascending(sites) and every kept in sites {
-      every later in usable[next..] { kept.may_precede(later.0) }
-    }
-
-    invariant origins.size == sites.size and origins.all_distinct(origin => origin)
-    invariant every entry in usable[next..] { not origins.has(entry.1) }
-    invariant every at, origin in origins {
-      any entry in usable { entry.1 == origin and identical(entry.0, sites[at]) }
-    }
-
-    invariant every entry in usable[..next] {
-      origins.has(entry.1) or any kept in sites { kept.equals(entry.0) }
-    }
-
-    if not (sites.last() is some(last) and last.equals(site)) {
-      prove every kept in sites { not kept.equals(site) }
-
-      sites.push(site)
-      origins.push(index)
-    }
-  }
-
-  Screened { sites, origins }
 }

@@ -65,10 +65,4 @@ test "an error under a thousandth of the forecast's counts as that much" {
   expect site_on_row(Station { ..good, error: 0.0021 }).noise > 1e-6
 }
 
-test "of exact copies the first is kept, and one with a larger error comes next" {
-  precise = Station { ..good, error: 0.2 }
-  stations = [good, Station { ..good, temperature: 4.5 }, precise, precise]
-  expect screen(stations.map(station => some(site_on_row(station)))).origins == [2, 0, 1]
-}
-
 expect Set.of(Status.all.map(status => status.reason)).size == Status.all.size

@@ -7,6 +7,7 @@ part proofs/trial
 
 import parallel
 import ./assessment { Assessment, assess }
+import ./copies { Picked, pick_first, sites_where }
 import ./correlation { Scales }
 import ./network { Network, Wanted }
 import ./report {
@@ -40,14 +41,15 @@ pub fn judge_trials(checked: [Report?], given: [Site?], settings: Settings) -> L
     return checked.map(report => report else panic("no station is on trial"))
   }
 
-  accepted = entries_of(given, at => checked[at] is some(report) and report.status.is_accepted)
-    .sorted_by(entry => entry.site.sort_key())
-  network = Network.new(accepted.map(entry => entry.site), Scales.of(settings))
-  var reports = parallel.filled_by(checked.size, at => {
+  // No reading is accepted twice, so this only sorts them.
+  accepted = pick_first(sites_where(given, at => is_accepted(checked[at])), :same_reading, _ => 0)
+  spec judges = accepted
+  network = Network.new(accepted.sites, Scales.of(settings))
+  judged = parallel.filled_by(checked.size, at => {
     checked[at] else judge(given[at] else panic("a station on trial has a site"), network, settings)
   })
 
-  mark_duplicates(edit reports, checked, given)
+  reports = with_duplicates(judged, checked, given)
   spec statuses = statuses_of(reports)
   prove every at, status in statuses {
     if checked[at] is none and status is :contradicted {
@@ -56,25 +58,13 @@ pub fn judge_trials(checked: [Report?], given: [Site?], settings: Settings) -> L
       }
     }
   } by {
-    objectors_are_witnesses(at, accepted, statuses, given, settings)
+    objectors_are_witnesses(at, judges, statuses, given, settings)
   }
 
   reports
 }
 
-data Entry { site: Site, station: Size }
-
-fn entries_of(given: [Site?], is_wanted: fn(Size) -> Bool) -> List<Entry> {
-  claim result.all_distinct(entry => entry.station)
-    and every entry in result { entry.is_among(given) and is_wanted(entry.station) }
-
-  var entries = List<Entry>()
-  for station, slot in given {
-    if slot is some(site) and is_wanted(station) { entries.push(Entry { site, station }) }
-  }
-
-  entries
-}
+fn is_accepted(report: Report?) -> Bool { report is some(it) and it.status.is_accepted }
 
 fn judge(own: Site, accepted: Network, settings: Settings) -> Report {
   proved require identical(accepted.scales, Scales.of(settings))
@@ -92,41 +82,43 @@ fn judge(own: Site, accepted: Network, settings: Settings) -> Report {
   }
 }
 
-// Makes a duplicate of each station on trial that has a better copy. One that passed is better than
-// one that didn't. Next is one that isn't on trial, and then the more precise and the earlier.
-fn mark_duplicates(edit reports: [Report], checked: [Report?], given: [Site?]) {
-  proved require reports.size == checked.size == given.size
-  claim every at, report in reports {
-    identical(report, (old reports)[at])
+// Makes a duplicate of each station on trial whose reading has a copy with an earlier turn.
+fn with_duplicates(judged: [Report], checked: [Report?], given: [Site?]) -> List<Report> {
+  proved require judged.size == checked.size == given.size
+  proved require every at, report in judged {
+    if checked[at] is some(earlier) {
+      identical(report, earlier)
+    } else {
+      report.status.is_judged() and given[at] is not none
+    }
+  }
+
+  claim result.size == judged.size and every at, report in result {
+    identical(report, judged[at])
       or (checked[at] is none
         and report.status is :duplicate
-        and any other in 0..given.size { stands_for(other, at, given, statuses_of(reports)) })
+        and any other in 0..given.size { stands_for(other, at, given, statuses_of(result)) })
   }
 
-  var entries = entries_of(
-    given,
-    at => reports[at].status.is_accepted or reports[at].status is :contradicted | :on_trial,
-  )
-  entries.sort_by(entry => {
-    has_failed = reports[entry.station].status is :contradicted
-    is_on_trial = checked[entry.station] is none
-    (entry.site.reading_key(), has_failed, is_on_trial, entry.site.noise)
+  copies = sites_where(given, at => judged[at].status.is_judged())
+  firsts = pick_first(copies, :same_reading, at => turn_of(judged[at].status, checked[at] is none))
+
+  var is_first = List.filled(given.size, false)
+  for origin in firsts.origins { is_first[origin] = true }
+
+  List.filled_by(given.size, at => {
+    if checked[at] is none and not is_first[at] {
+      unchecked_report(given[at], :duplicate)
+    } else {
+      judged[at]
+    }
   })
+}
 
-  for at, entry in entries {
-    invariant every later in entries[at..] { reports[later.station].status.is_judged() }
-    invariant every index, report in reports {
-      identical(report, (old reports)[index])
-        or (checked[index] is none and report.status is :duplicate and any done in 0..at {
-          reports[entries[done].station].status.is_judged()
-            and given[index] is some(own)
-            and entries[done].site.repeats(own)
-        })
-    }
-
-    Entry { site, station } = entry
-    if at > 0 and entries[at - 1].site.repeats(site) and checked[station] is none {
-      reports[station] = unchecked_report(site, :duplicate)
-    }
-  }
+// A copy that passed goes before one that didn't, and then one that isn't on trial goes first.
+table turn_of(status: Status, is_on_trial: Bool) -> Int {
+  :contradicted | true  => 3
+  :contradicted | false => 2
+  _             | true  => 1
+  _             | false => 0
 }

@@ -1,13 +1,12 @@
 // Leaving out rejected stations comes down to leaving out rejected sites. A copy that was set aside
 // may take a station's place, but then it gives the same site.
 
+import ../copies { Picked, has_copies_together, only_equals_tie }
 import ../method { Method }
 import ../report { accepted_among, follow_the_method }
 import ../rules { are_accepted_and_trusted }
 import ../settings { Settings }
-import ../station {
-  Screened, Site, Station, Status, has_copies_together, is_ascending, only_equals_tie,
-}
+import ../station { Site, Station, Status }
 import ../trust { are_distinct, are_the_trusted }
 import ./leaving_out { Runs }
 import ./leaving_out_groups { rejected_sites_have_no_say }
@@ -42,10 +41,6 @@ pub spec fn are_tidy(given: [Site?]) -> Bool {
   }
 }
 
-pub spec fn is_screening(screened: Screened, given: [Site?]) -> Bool {
-  screened.covers(given) and is_ascending(screened.sites) and screened.has_first_copies(given)
-}
-
 // Where a site is among `sites`, if it's there.
 spec fn position(site: Site, sites: [Site], count: Int) -> Int {
   opaque
@@ -62,24 +57,24 @@ spec fn position(site: Site, sites: [Site], count: Int) -> Int {
   }
 }
 
-proof fn has_its_site(screened: Screened, given: [Site?], index: Int) {
-  require is_screening(screened, given), are_tidy(given), 0 <= index < given.size
+proof fn has_its_site(picked: Picked, given: [Site?], index: Int) {
+  require picked.has_all_but_exact_copies(given), are_tidy(given), 0 <= index < given.size
   claim if given[index] is some(own) {
-    any at, site in screened.sites { identical(site, own) and screened.origins[at] <= index }
+    any at, site in picked.sites { identical(site, own) and picked.origins[at] <= index }
   }
 }
 
 proof fn sites_are_selected(
   kept: [Int],
   some_given: [Site?],
-  few: Screened,
+  few: Picked,
   given: [Site?],
-  many: Screened,
+  many: Picked,
 ) {
   require is_selection(kept, some_given, given),
     are_tidy(given),
-    is_screening(few, some_given),
-    is_screening(many, given)
+    few.has_all_but_exact_copies(some_given),
+    many.has_all_but_exact_copies(given)
 
   spec positions = few.sites.map(site => position(site, many.sites, many.sites.size))
   claim are_tidy(some_given) and is_selection(positions, few.sites, many.sites)
@@ -107,15 +102,15 @@ proof fn origin_is_kept(
   positions: [Int],
   kept: [Int],
   some_given: [Site?],
-  few: Screened,
+  few: Picked,
   given: [Site?],
-  many: Screened,
+  many: Picked,
 ) {
   require is_selection(kept, some_given, given),
     are_tidy(given),
     are_tidy(some_given),
-    is_screening(few, some_given),
-    is_screening(many, given)
+    few.has_all_but_exact_copies(some_given),
+    many.has_all_but_exact_copies(given)
   require is_selection(positions, few.sites, many.sites),
     0 <= was < many.sites.size,
     0 <= at < kept.size,
@@ -126,17 +121,17 @@ proof fn origin_is_kept(
 pub proof fn same_stations_are_accepted(
   kept: [Int],
   some_given: [Site?],
-  few: Screened,
+  few: Picked,
   part: [Status],
   given: [Site?],
-  many: Screened,
+  many: Picked,
   whole: [Status],
   settings: Settings,
 ) {
   require is_selection(kept, some_given, given),
     are_tidy(given),
-    is_screening(few, some_given),
-    is_screening(many, given)
+    few.has_all_but_exact_copies(some_given),
+    many.has_all_but_exact_copies(given)
   require has_copies_together(many.sites), leaves_out_only_rejected(kept, whole)
   require part.size == some_given.size, whole.size == given.size
   require follow_the_method(part, few, settings), follow_the_method(whole, many, settings)

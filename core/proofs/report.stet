@@ -39,16 +39,16 @@ pub spec fn follow_the_routes(reports: [Report?], routes: [Route], given: [Site?
 spec fn are_copied(
   statuses: [Status],
   given: [Site?],
-  screened: Screened,
+  picked: Picked,
   verdicts: [Verdict],
 ) -> Bool {
   statuses.size == given.size
-    and screened.origins.size == screened.sites.size == verdicts.size
-    and (every at, origin in screened.origins {
+    and picked.origins.size == picked.sites.size == verdicts.size
+    and (every at, origin in picked.origins {
       origin < statuses.size and statuses[origin] == verdicts[at].status
     })
     and every index, status in statuses {
-      screened.origins.has(Size(index))
+      picked.origins.has(Size(index))
         or if given[index] is none { not status.is_judged() } else { status is :duplicate }
     }
 }
@@ -57,7 +57,7 @@ proof fn lone_station_is_isolated(
   stations: [Station],
   at: Int,
   given: [Site?],
-  screened: Screened,
+  picked: Picked,
   network: Network,
   verdicts: [Verdict],
   reported: [Status],
@@ -67,13 +67,14 @@ proof fn lone_station_is_isolated(
     is_alone(stations, at, settings),
     are_placed(given, stations),
     given[at] is not none
-  require screened.covers(given), are_copied(reported, given, screened, verdicts)
-  require identical(network.sites, screened.sites), identical(network.scales, Scales.of(settings))
+  require picked.covers(given, :same_reading_and_error),
+    are_copied(reported, given, picked, verdicts)
+  require identical(network.sites, picked.sites), identical(network.scales, Scales.of(settings))
   require neighbor_check.spares_the_isolated(verdicts, network)
   claim reported[at] is :isolated
 
-  prove every other, site in screened.sites {
-    station = stations[screened.origins[other]]
+  prove every other, site in picked.sites {
+    station = stations[picked.origins[other]]
     identical(site.place.x, station.x) and identical(site.place.y, station.y)
   }
 }
@@ -106,21 +107,21 @@ pub proof fn accepted_keep_their_sites(
 
 proof fn witnesses_are_reported(
   given: [Site?],
-  screened: Screened,
+  picked: Picked,
   verdicts: [Verdict],
   reported: [Status],
   settings: Settings,
 ) {
-  spec sites = screened.sites.map(site => some(site))
+  spec sites = picked.sites.map(site => some(site))
   spec statuses = verdicts.map(verdict => verdict.status)
 
-  require screened.covers(given),
-    are_copied(reported, given, screened, verdicts),
+  require picked.covers(given, :same_reading_and_error),
+    are_copied(reported, given, picked, verdicts),
     have_witnesses(sites, statuses, settings)
 
   claim have_witnesses(given, reported, settings)
 
-  origins = screened.origins
+  origins = picked.origins
   prove every at in 0..sites.size {
     every a in 0..sites.size {
       every b in 0..sites.size {
@@ -134,28 +135,29 @@ proof fn witnesses_are_reported(
 
 proof fn copies_are_reported(
   given: [Site?],
-  screened: Screened,
+  picked: Picked,
   verdicts: [Verdict],
   reported: [Status],
 ) {
-  spec sites = screened.sites.map(site => some(site))
+  spec sites = picked.sites.map(site => some(site))
   spec statuses = neighbor_check.statuses_of(verdicts)
 
-  require screened.covers(given), are_copied(reported, given, screened, verdicts)
+  require picked.covers(given, :same_reading_and_error),
+    are_copied(reported, given, picked, verdicts)
   require every status in statuses { status.is_verdict() or status is :duplicate }
   require duplicates_have_originals(sites, statuses), accept_one_copy(sites, statuses)
 
   claim copies_have_originals(given, reported)
   claim accept_one_copy(given, reported)
 
-  prove every at, site in screened.sites {
+  prove every at, site in picked.sites {
     every other in 0..sites.size {
       every index in 0..given.size {
         if given[index] is some(own)
             and site.repeats(own)
             and (stands_for(other, at, sites, statuses)
               or (other == at and statuses[at].is_verdict())) {
-          stands_for(screened.origins[other], index, given, reported)
+          stands_for(picked.origins[other], index, given, reported)
         }
       }
     }
@@ -164,15 +166,15 @@ proof fn copies_are_reported(
 
 proof fn trusted_are_reported(
   given: [Site?],
-  screened: Screened,
+  picked: Picked,
   verdicts: [Verdict],
   reported: [Status],
 ) {
-  require screened.covers(given), screened.has_first_copies(given), has_no_rivals(given)
-  require are_copied(reported, given, screened, verdicts)
-  require every at, site in screened.sites {
-    not site.is_trusted or verdicts[at].status.is_accepted
-  }
+  require picked.covers(given, :same_reading_and_error),
+    picked.has_first_copies(given, :same_reading_and_error),
+    has_no_rivals(given)
+  require are_copied(reported, given, picked, verdicts)
+  require every at, site in picked.sites { not site.is_trusted or verdicts[at].status.is_accepted }
 
   claim accept_the_trusted(given, reported)
 }

@@ -2,10 +2,6 @@
 
 part of trial
 
-spec fn Entry.is_among(self, given: [Site?]) -> Bool {
-  @station < given.size and identical(given[@station], some(@site))
-}
-
 spec fn two_neighbors_object(own: Site, sites: [Site], settings: Settings) -> Bool {
   any a in 0..sites.size {
     any b in 0..sites.size {
@@ -109,35 +105,38 @@ pub proof fn trials_keep_the_rules(
 
 proof fn objectors_are_witnesses(
   at: Int,
-  accepted: [Entry],
+  accepted: Picked,
   statuses: [Status],
   given: [Site?],
   settings: Settings,
 ) {
   require 0 <= at < given.size,
     statuses.size == given.size,
-    accepted.all_distinct(entry => entry.station)
-  require every entry in accepted {
-    entry.is_among(given) and statuses[entry.station].is_accepted
+    accepted.origins.size == accepted.sites.size,
+    accepted.origins.all_distinct(origin => origin)
+  require every index, origin in accepted.origins {
+    origin < given.size
+      and identical(given[origin], some(accepted.sites[index]))
+      and statuses[origin].is_accepted
   }
 
   claim if statuses[at] is :contradicted
       and given[at] is some(own)
-      and two_neighbors_object(own, accepted.map(entry => entry.site), settings) {
+      and two_neighbors_object(own, accepted.sites, settings) {
     any a in 0..given.size {
       any b in 0..given.size { are_witnesses(a, b, at, given, statuses, settings) }
     }
   }
 
-  prove every a, first in accepted {
-    every b, second in accepted {
+  prove every a, first in accepted.sites {
+    every b, second in accepted.sites {
       if a != b
           and statuses[at] is :contradicted
           and given[at] is some(own)
-          and is_neighbor(own, first.site, settings)
-          and is_neighbor(own, second.site, settings)
-          and both_object(own, first.site, second.site, settings) {
-        are_witnesses(first.station, second.station, at, given, statuses, settings)
+          and is_neighbor(own, first, settings)
+          and is_neighbor(own, second, settings)
+          and both_object(own, first, second, settings) {
+        are_witnesses(accepted.origins[a], accepted.origins[b], at, given, statuses, settings)
       }
     }
   }
