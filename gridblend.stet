@@ -1,14 +1,11 @@
 // Corrects a forecast temperature grid with station readings, by optimal interpolation.
 
-import ./core/analysis {
-  Outcome, analyze, are_modest, are_ordinary, correction_at, is_in_range, use_all,
-}
+import ./core/analysis { Outcome, analyze, are_modest, are_ordinary, is_in_range, use_all }
 import ./core/grid { Forecast, Layout }
 import ./core/report { Report, accepted, accepted_sites, reports_the_sites, review, statuses_of }
 import ./core/rules {
-  accept_no_reading_twice, accept_one_copy, accept_the_trusted, are_accepted_and_trusted,
-  duplicates_have_originals, has_trust, have_witnesses, is_too_cold, is_too_warm, keep_trials_out,
-  respect_the_limits, spare_the_lone,
+  accept_no_reading_twice, accept_one_copy, accept_the_trusted, apply_the_limits,
+  duplicates_have_originals, have_witnesses, keep_trials_out, respect_the_limits, spare_the_lone,
 }
 import ./core/settings { BadSetting, Settings }
 import ./core/station { Station, Status, site_of, sites_of }
@@ -88,14 +85,7 @@ export fn blend(
   // Any other is too warm or too cold just if it's beyond the limit from both zero and the accepted
   // trusted stations' correction.
   claim if succeeds and trusted_network(sites, settings) returns trusted {
-    are_accepted_and_trusted(trusted.sites, sites, statuses_of(result))
-      and every at, slot in sites {
-        if slot is some(own) and not has_trust(own, sites) {
-          correction = correction_at(own.place, trusted, settings)
-          (result[at].status is :too_warm) == is_too_warm(own.departure, correction, settings)
-            and (result[at].status is :too_cold) == is_too_cold(own.departure, correction, settings)
-        }
-      }
+    apply_the_limits(sites, statuses_of(result), trusted, settings)
   }
 
   // Trusted stations never narrow a limit, nor widen it by more than one in reach departs.

@@ -2,7 +2,7 @@
 
 part proofs/report
 
-import ./analysis { are_among, are_ordinary, correction_at }
+import ./analysis { are_among, are_ordinary }
 import ./copies { Picked, has_no_rivals, without_exact_copies }
 import ./correlation { Scales }
 import ./grid { Forecast }
@@ -10,9 +10,9 @@ import ./method { Method }
 import ./neighbor_check { Verdict }
 import ./network { Network, bounds_hold }
 import ./rules {
-  accept_no_reading_twice, accept_one_copy, accept_the_trusted, are_accepted_and_trusted,
-  are_witnesses, duplicates_have_originals, has_trust, have_witnesses, is_too_cold, is_too_warm,
-  keep_trials_out, respect_the_limits, spare_the_lone, stands_for,
+  accept_no_reading_twice, accept_one_copy, accept_the_trusted, apply_the_limits, are_witnesses,
+  duplicates_have_originals, have_witnesses, keep_trials_out, respect_the_limits, spare_the_lone,
+  stands_for,
 }
 import ./route { Route, bound_for_check, copies_have_originals, routes_of, sites_to_check }
 import ./settings { Settings }
@@ -53,14 +53,7 @@ pub fn review(stations: [Station], forecast: Forecast, settings: Settings) -> Li
   claim spare_the_lone(stations, given, statuses_of(result), settings)
   claim keep_trials_out(stations, statuses_of(result))
   claim if trusted_network(given, settings) returns trusted {
-    are_accepted_and_trusted(trusted.sites, given, statuses_of(result))
-      and every at, slot in given {
-        if slot is some(own) and not has_trust(own, given) {
-          correction = correction_at(own.place, trusted, settings)
-          (result[at].status is :too_warm) == is_too_warm(own.departure, correction, settings)
-            and (result[at].status is :too_cold) == is_too_cold(own.departure, correction, settings)
-        }
-      }
+    apply_the_limits(given, statuses_of(result), trusted, settings)
   }
 
   claim if trusted_network(given, settings) returns trusted

@@ -1,8 +1,10 @@
 // What it takes to justify a station's status, in terms of the other stations and their statuses.
 // Only claims use these. `sites` has none for a station that can't be used.
 
+import ./analysis { correction_at }
 import ./correlation { Scales }
 import ./method { has, merit }
+import ./network { Network }
 import ./settings { Settings }
 import ./station { Site, Station, Status, is_alone }
 
@@ -205,6 +207,27 @@ pub spec fn is_too_warm(departure: F64, correction: F32, settings: Settings) -> 
 pub spec fn is_too_cold(departure: F64, correction: F32, settings: Settings) -> Bool {
   limit = F64(settings.cold_limit)
   -departure > limit and not -(departure - F64(correction)) <= limit
+}
+
+// Whether a reading with no trust is too warm or too cold just if it's beyond the limit from both
+// zero and the correction that the accepted trusted stations give it.
+pub spec fn apply_the_limits(
+  sites: [Site?],
+  statuses: [Status],
+  trusted: Network,
+  settings: Settings,
+) -> Bool {
+  require settings.find_bad() is none
+
+  are_accepted_and_trusted(trusted.sites, sites, statuses) and every at, slot in sites {
+    if slot is some(own)
+        and not has_trust(own, sites)
+        and correction_at(own.place, trusted, settings) returns correction {
+      statuses.get(at) is some(status)
+        and (status is :too_warm) == is_too_warm(own.departure, correction, settings)
+        and (status is :too_cold) == is_too_cold(own.departure, correction, settings)
+    }
+  }
 }
 
 // Whether `other` is in reach, and departs so far that `own` is within the limit of it.
