@@ -3,7 +3,8 @@
 import ./correlation { Scales }
 import ./local_system
 import ./network { Neighbor }
-import ./rules { objects_to_cold, objects_to_warmth }
+import ./objection { objection_to }
+import ./rules { objects, two_object }
 import ./settings { Settings }
 import ./station { Site, Status }
 
@@ -18,30 +19,13 @@ pub data Assessment {
 // When just two stations disagree, nothing says which is wrong.
 const min_witnesses = 2
 
-// Whether `other` objects to `own` on the side of this score.
-pub spec fn objects(own: Site, other: Site, score: F64, settings: Settings) -> Bool {
-  if score > 0.0 {
-    objects_to_warmth(own, other, settings)
-  } else {
-    objects_to_cold(own, other, settings)
-  }
-}
-
-pub spec fn two_object(own: Site, witnesses: [Site], score: F64, settings: Settings) -> Bool {
-  any b in 0..witnesses.size {
-    any a in 0..b {
-      objects(own, witnesses[a], score, settings) and objects(own, witnesses[b], score, settings)
-    }
-  }
-}
-
 pub fn assess(own: Site, witnesses: [Site], scales: Scales, settings: Settings) -> Assessment {
   claim result.status.is_verdict()
   claim (result.status is :isolated) == (witnesses.size < 2)
   claim if result.status is :contradicted and identical(scales, Scales.of(settings)) {
     result.score is some(score)
       and score.abs() > F64(settings.rejection_threshold)
-      and two_object(own, witnesses, score, settings)
+      and two_object(own, witnesses, _ => true, score, settings)
   }
 
   if witnesses.is_empty() {
@@ -81,30 +65,23 @@ fn count_objections(
 ) -> Int {
   claim if result >= 2 { not score.is_nan() }
   claim if result >= 2 and identical(scales, Scales.of(settings)) {
-    two_object(own, witnesses, score, settings)
+    two_object(own, witnesses, _ => true, score, settings)
   }
 
-  half = F64(settings.rejection_threshold) / 2.0
   var count = 0
   for at, other in witnesses {
     invariant if identical(scales, Scales.of(settings)) {
       (count == 0 or any a in 0..at { objects(own, witnesses[a], score, settings) })
-        and (count < 2 or two_object(own, witnesses, score, settings))
+        and (count < 2 or two_object(own, witnesses, _ => true, score, settings))
     }
 
-    variance = 2.0 * (1.0 - scales.correlation(own.place, other.place)) + own.noise + other.noise
-    above = settings.standardize(own.departure - other.departure, variance)
-    is_too_cold = -above > half and not is_far_above(other, own, settings)
-    if (score > 0.0 and above > half) or (score < 0.0 and is_too_cold) { count += 1 }
+    objection = objection_to(own, other, :as_stated, scales, settings)
+    if (score > 0.0 and objection is :too_warm) or (score < 0.0 and objection is :too_cold) {
+      count += 1
+    }
   }
 
   count
-}
-
-// Cold air pools in a valley, and the readings can't tell that from a broken sensor. So a station
-// that stands this far above another never objects to it for being too cold.
-pub fn is_far_above(other: Site, own: Site, settings: Settings) -> Bool {
-  other.place.height - own.place.height >= 0.75 * F64(settings.height_scale)
 }
 
 // Returns how large a miss is. A NaN counts as the largest, so that any misses can be put in order.

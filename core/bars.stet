@@ -5,11 +5,11 @@
 
 part proofs/bars
 
-import ./assessment { is_far_above }
 import ./correlation { Scales }
 import ./method { Method, grows, has, object_alike, sets_bar }
 import ./neighbor_check { witnesses_of }
 import ./network { Network, Subset, Wanted, are_finite }
+import ./objection { Objection, objection_to }
 import ./ranking { is_candidate, top }
 import ./rules { both_object, is_weaker, objects_to_cold, objects_to_warmth }
 import ./settings { Settings }
@@ -33,7 +33,8 @@ pub fn bar_of(site: Size, accepted: Subset, network: Network, settings: Settings
         and every done in 0..at { not sets_bar(own, heard, done, settings) }
     }
 
-    objection = objection_to(own, network.sites[witness.site], network.scales, settings)
+    objection =
+      objection_to(own, network.sites[witness.site], :others_only, network.scales, settings)
     if objection is :too_warm { too_warm += 1 }
     if objection is :too_cold { too_cold += 1 }
     if too_warm == 2 or too_cold == 2 or at + 1 == settings.max_stations {
@@ -50,21 +51,6 @@ pub fn bar_of(site: Size, accepted: Subset, network: Network, settings: Settings
   }
 
   0.0
-}
-
-pub type Objection = too_warm | too_cold
-
-// Returns what `other` has against a reading. The reading's own error is taken as zero, or a
-// noisier copy would have a lower bar, and could get into a group once the first copy was left out.
-pub fn objection_to(own: Site, other: Site, scales: Scales, settings: Settings) -> Objection? {
-  variance = 2.0 * (1.0 - scales.correlation(own.place, other.place)) + other.noise
-  difference = own.departure - other.departure
-  if settings.standardize(difference, variance).abs() <= F64(settings.rejection_threshold) / 2.0 {
-    return none
-  }
-
-  if difference > 0.0 { return :too_warm }
-  if is_far_above(other, own, settings) { none } else { :too_cold }
 }
 
 // Whether each of two sites tells the other as much as its bar asks.

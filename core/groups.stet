@@ -5,9 +5,9 @@ part proofs/groups
 import parallel
 import ./bars { are_at_most, bar_of, clear_each_other }
 import ./copies { has_copies_together, is_later_copy }
-import ./correlation { Scales }
 import ./method { Method, Party }
 import ./network { Neighbor, Network, Subset, Wanted, are_finite, found_is_top, sites_in }
+import ./objection { disagreement }
 import ./proofs/parties
 import ./ranking { top }
 import ./rules { is_weaker }
@@ -318,14 +318,4 @@ fn heard_by(
   }
 
   around
-}
-
-// The noise of two stations whose errors are each a quarter of the forecast's.
-const usual_noise = 0.125
-
-// Returns how many standard deviations apart two departures are. It ignores the sites' own errors,
-// or a very noisy one would agree with everything, and bring in good and bad readings alike.
-pub fn disagreement(a: Site, b: Site, scales: Scales, settings: Settings) -> F64 {
-  variance = 2.0 * (1.0 - scales.correlation(a.place, b.place)) + usual_noise
-  settings.standardize((a.departure - b.departure).abs(), variance)
 }

@@ -5,10 +5,9 @@
 // method, change it here too, and mend proofs/leaving_out.stet and proofs/leaving_out_groups.stet.
 
 import ./assessment { Assessment, assess, size_of }
-import ./bars { objection_to }
 import ./correlation { Place, Scales }
-import ./groups { disagreement }
 import ./network { Wanted }
+import ./objection { disagreement, objection_to }
 import ./ranking { absent, ranked, top }
 import ./settings { Settings }
 import ./station { Site, Status }
@@ -78,8 +77,9 @@ pub spec fn Method.is_first_copy(self, site: Int) -> Bool {
 pub spec fn object_alike(own: Site, a: Site, b: Site, settings: Settings) -> Bool {
   opaque
 
-  objection = objection_to(own, a, Scales.of(settings), settings)
-  objection is not none and objection == objection_to(own, b, Scales.of(settings), settings)
+  objection = objection_to(own, a, :others_only, Scales.of(settings), settings)
+  objection is not none
+    and objection == objection_to(own, b, :others_only, Scales.of(settings), settings)
 }
 
 // Whether a witness is the last that a system has room for, or objects as a stronger one does.
@@ -308,7 +308,7 @@ pub spec fn Method.witnesses(self, site: Int, partner: Int, is_in: [Bool]) -> [S
 const nowhere = Site {
   place: Place { x: 0.0, y: 0.0, height: 0.0, land_fraction: 0.0 },
   departure: 0.0,
-  noise: 0.0,
+  noise: 1.0,
 }
 
 // What the accepted sites and its partner make of a site.

@@ -9,9 +9,10 @@ import ./correlation { Scales }
 import ./groups
 import ./method { Method }
 import ./network { Neighbor, Network, Subset, Wanted, found_is_top, sites_in }
+import ./objection { disagreement }
 import ./ranking { is_candidate, ranked, top }
 import ./rules {
-  accept_one_copy, both_object, duplicates_have_originals, have_witnesses, is_neighbor,
+  accept_one_copy, duplicates_have_originals, have_witnesses, is_neighbor, two_object,
 }
 import ./settings { Settings }
 import ./station { Site, Status }
@@ -311,7 +312,7 @@ fn suitors_of(
   stronger = Wanted { ..wanted, limit: Int.max_value(), stronger_than: network.strength(strongest) }
   suitors = network.strongest<1>([own.place], stronger, other => {
     not own.repeats(network.sites[other])
-      and groups.disagreement(own, network.sites[other], network.scales, settings)
+      and disagreement(own, network.sites[other], network.scales, settings)
         <= F64(settings.rejection_threshold) / 2.0
   })[0]
 

@@ -38,7 +38,35 @@ pub spec fn objects_to_cold(own: Site, other: Site, settings: Settings) -> Bool 
     and not other.place.height - own.place.height >= 0.75 * F64(settings.height_scale)
 }
 
-// Whether two sites object to `own` on the same side.
+// Whether `other` objects to `own` on the side of this score.
+pub spec fn objects(own: Site, other: Site, score: F64, settings: Settings) -> Bool {
+  if score > 0.0 {
+    objects_to_warmth(own, other, settings)
+  } else {
+    objects_to_cold(own, other, settings)
+  }
+}
+
+// Whether two different sites that are heard object to `own`, both on the side of this score.
+pub spec fn two_object(
+  own: Site,
+  sites: [Site],
+  is_heard: fn(Int) -> Bool,
+  score: F64,
+  settings: Settings,
+) -> Bool {
+  any a in 0..sites.size {
+    any b in 0..sites.size {
+      a != b
+        and is_heard(a)
+        and is_heard(b)
+        and objects(own, sites[a], score, settings)
+        and objects(own, sites[b], score, settings)
+    }
+  }
+}
+
+// Whether these two sites object to `own` on the same side.
 pub spec fn both_object(own: Site, a: Site, b: Site, settings: Settings) -> Bool {
   (objects_to_warmth(own, a, settings) and objects_to_warmth(own, b, settings))
     or (objects_to_cold(own, a, settings) and objects_to_cold(own, b, settings))

@@ -55,7 +55,7 @@ pub data Site {
   // The reading minus the forecast for the station's own height.
   departure: F64,
   // The variance of the reading's error, as a share of the forecast's.
-  noise: F64,
+  noise: F64 where not it < min_noise,
   // Of two sites at one place that tie, the one with the lower lot goes first.
   lot: Int = 0,
   is_trusted: Bool = false,

@@ -16,7 +16,7 @@ import ./report {
 import ./route { Route, admitted, bound_for_check, copies_have_originals, obey, send_to_trial }
 import ./rules {
   accept_one_copy, accept_the_trusted, are_witnesses, both_object, have_witnesses, is_best_copy,
-  is_neighbor, keep_trials_out, lone_status, stands_for,
+  is_neighbor, keep_trials_out, lone_status, stands_for, two_object,
 }
 import ./settings { Settings }
 import ./station { Site, Station, Status, are_placed, is_alone }
@@ -58,7 +58,7 @@ pub fn judge_trials(checked: [Report?], given: [Site?], settings: Settings) -> L
       }
     }
   } by {
-    objectors_are_witnesses(at, judges, statuses, given, settings)
+    objectors_are_witnesses(at, judged[at].score, judges, statuses, given, settings)
   }
 
   reports
@@ -69,7 +69,15 @@ fn is_accepted(report: Report?) -> Bool { report is some(it) and it.status.is_ac
 fn judge(own: Site, accepted: Network, settings: Settings) -> Report {
   proved require identical(accepted.scales, Scales.of(settings))
   claim result.status is :on_trial | :contradicted and identical(result.departure, own.departure)
-  claim if result.status is :contradicted { two_neighbors_object(own, accepted.sites, settings) }
+  claim if result.status is :contradicted {
+    two_object(
+      own,
+      accepted.sites,
+      other => accepted.sites.get(other) is some(it) and is_neighbor(own, it, settings),
+      result.score,
+      settings,
+    )
+  }
 
   witnesses = accepted.strongest<1>([own.place], Wanted.neighbors(settings), _ => true)[0]
   heard = witnesses.map(witness => accepted.sites[witness.site])

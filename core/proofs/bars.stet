@@ -16,7 +16,7 @@ spec fn is_raised(
   settings: Settings,
 ) -> Bool {
   any at in 0..min(count, witnesses.size) {
-    objection_to(own, witnesses[at], Scales.of(settings), settings) == objection
+    objection_to(own, witnesses[at], :others_only, Scales.of(settings), settings) == objection
   }
 }
 
@@ -101,11 +101,22 @@ proof fn noise_adds(correlation: F64, own: F64, other: F64) {
   prove not identical(apart, -0.0) and not apart > apart + own
 }
 
+proof fn quotient_grows(difference: F64, small: F64, large: F64, half: F64) {
+  require half >= 0.0, not small > large, not small < 0.0, not large < 0.0
+  require not identical(small, -0.0),
+    not identical(large, -0.0),
+    large.is_nan() or not small.is_nan()
+  claim if difference / large > half { difference / small > half }
+  claim if -(difference / large) > half { -(difference / small) > half }
+
+  correlation.quotient_rises(difference, small, large, half)
+}
+
 proof fn objection_stands(own: Site, other: Site, settings: Settings) {
   require settings.find_bad() is none, own.noise >= 0.0
 
   spec half = F64(settings.rejection_threshold) / 2.0
-  spec objection = objection_to(own, other, Scales.of(settings), settings)
+  spec objection = objection_to(own, other, :others_only, Scales.of(settings), settings)
   claim if objects_to_warmth(own, other, settings) { objection is :too_warm }
   claim if objects_to_cold(own, other, settings) { objection is :too_cold }
 
@@ -115,12 +126,11 @@ proof fn objection_stands(own: Site, other: Site, settings: Settings) {
     (F64(settings.forecast_error), apart + other.noise, apart + own.noise + other.noise)
   noise_adds(likeness, own.noise, other.noise)
   spread_grows(error, less, more)
-  correlation.quotient_rises(
-    own.departure - other.departure,
-    error * less.sqrt(),
-    error * more.sqrt(),
-    half,
-  )
+
+  // The other station's noise covers what rounding can add to a correlation, so the gap is no NaN.
+  correlation.is_at_most_one(own.place, other.place, settings)
+  prove if not more.is_nan() { less > 0.0 }
+  quotient_grows(own.departure - other.departure, error * less.sqrt(), error * more.sqrt(), half)
 }
 
 pub proof fn weaker_fails_the_bar(plain: Method, fellow: Int, site: Int, is_in: [Bool]) {

@@ -64,6 +64,17 @@ pub proof fn nearer_correlates_more(
   )
 }
 
+// That's apart from rounding.
+pub proof fn is_at_most_one(a: Place, b: Place, settings: Settings) {
+  spec scales = Scales.of(settings)
+  claim not scales.correlation(a, b) > 1.0 + 1e-15
+
+  distance = distance_squared(a, b).sqrt() * scales.per_reach
+  prove not taper(distance) > 1.0 + 1e-15
+  prove not scales.height_weight < 0.0 and not scales.land_weight < 0.0
+  prove not scales.unlikeness(a, b) < 1.0
+}
+
 // They may still differ in the sign of a zero.
 pub proof fn equal_places_correlate_alike(place: Place, a: Place, b: Place, scales: Scales) {
   require a == b

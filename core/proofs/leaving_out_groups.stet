@@ -2,12 +2,11 @@
 // it loses nobody, and no other party gets better. If a reading's first copy is left out, the next
 // one takes its place, but is no stronger.
 
-import ../assessment { is_far_above }
-import ../bars { objection_to }
 import ../copies { has_copies_together }
 import ../correlation { Place, Scales }
 import ../method { Method, Party, agree, among, bar_among, has, merit, object_alike, sets_bar }
 import ../network { noise_weakens }
+import ../objection { is_far_above, objection_to }
 import ../ranking { is_candidate, is_weaker, losers_dont_matter, top }
 import ../settings { Settings }
 import ../station { Site }
@@ -150,17 +149,18 @@ proof fn copies_meet_the_same_objection(later: Site, first: Site, other: Site, s
   require is_no_better(later, first)
 
   spec scales = Scales.of(settings)
-  claim objection_to(later, other, scales, settings) == objection_to(first, other, scales, settings)
+  claim objection_to(later, other, :others_only, scales, settings)
+    == objection_to(first, other, :others_only, scales, settings)
 
   if identical(later, first) { return }
   equal_places_are_alike(later.place, first.place, other.place, scales)
 
-  // The copies may differ in the sign of a zero, which doesn't change the size of a gap,
+  // The copies may differ in the sign of a zero, which doesn't change how large a gap is,
   variance = 2.0 * (1.0 - scales.correlation(first.place, other.place)) + other.noise
   (a, b) = (later.departure - other.departure, first.departure - other.departure)
   same_differences(later.departure, first.departure, other.departure)
-  prove identical(settings.standardize(a, variance).abs(), settings.standardize(b, variance).abs())
-  prove (a > 0.0) == (b > 0.0)  // or its side,
+  (gap, first_gap) = (settings.standardize(a, variance), settings.standardize(b, variance))
+  prove gap == first_gap or (gap.is_nan() and first_gap.is_nan())
   same_differences(later.place.height, first.place.height, other.place.height)
 
   // or whether the other site is far above.

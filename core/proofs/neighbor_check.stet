@@ -19,24 +19,20 @@ spec fn are_heard_by(
   }
 }
 
-spec fn two_object(own: Site, witnesses: [Neighbor], network: Network, settings: Settings) -> Bool {
-  any a in witnesses {
-    any b in witnesses {
-      a.site != b.site
-        and a.site < network.sites.size
-        and b.site < network.sites.size
-        and both_object(own, network.sites[a.site], network.sites[b.site], settings)
-    }
-  }
-}
-
 spec fn Verdict.is_founded(self, site: Int, network: Network, settings: Settings) -> Bool {
   0 <= site < network.sites.size
     and are_heard_by(network.sites[site], @witnesses, network, settings)
     and (every witness in @witnesses { witness.site != site })
     and (@status is :isolated | :duplicate or @witnesses.size >= 2)
     and (@status is not :contradicted
-      or two_object(network.sites[site], @witnesses, network, settings))
+      or (@score is some(score)
+        and two_object(
+          network.sites[site],
+          network.sites,
+          other => any witness in @witnesses { witness.site == other },
+          score,
+          settings,
+        )))
 }
 
 spec fn Verdict.is_final(

@@ -2,17 +2,6 @@
 
 part of trial
 
-spec fn two_neighbors_object(own: Site, sites: [Site], settings: Settings) -> Bool {
-  any a in 0..sites.size {
-    any b in 0..sites.size {
-      a != b
-        and is_neighbor(own, sites[a], settings)
-        and is_neighbor(own, sites[b], settings)
-        and both_object(own, sites[a], sites[b], settings)
-    }
-  }
-}
-
 // Whether each station on trial passes, unless it has a copy that was judged or two accepted
 // neighbors object to it, and no other station's status has changed.
 pub spec fn are_fair(
@@ -105,6 +94,7 @@ pub proof fn trials_keep_the_rules(
 
 proof fn objectors_are_witnesses(
   at: Int,
+  score: F64,
   accepted: Picked,
   statuses: [Status],
   given: [Site?],
@@ -122,7 +112,13 @@ proof fn objectors_are_witnesses(
 
   claim if statuses[at] is :contradicted
       and given[at] is some(own)
-      and two_neighbors_object(own, accepted.sites, settings) {
+      and two_object(
+        own,
+        accepted.sites,
+        other => accepted.sites.get(other) is some(it) and is_neighbor(own, it, settings),
+        score,
+        settings,
+      ) {
     any a in 0..given.size {
       any b in 0..given.size { are_witnesses(a, b, at, given, statuses, settings) }
     }
