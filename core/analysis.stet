@@ -7,9 +7,10 @@ import ./copies { sorted_sites }
 import ./correlation { Place, Scales }
 import ./grid { Forecast }
 import ./local_system { predicted_by }
-import ./network { Neighbor, Network, Wanted, bounds_hold }
+import ./network { Neighbor, Network, bounds_hold }
 import ./settings { Settings }
 import ./station { Site, Station, are_placed, site_if_usable, sites_of }
+import ./wanted { Wanted }
 
 pub data Correction { change: F32, uncertainty: F32 }
 pub type Outcome = missing | out_of_reach | corrected(Correction)

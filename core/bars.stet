@@ -8,12 +8,13 @@ part proofs/bars
 import ./correlation { Scales }
 import ./method { Method, grows, has, object_alike, sets_bar }
 import ./neighbor_check { witnesses_of }
-import ./network { Network, Subset, Wanted, are_finite }
+import ./network { Network, Subset, are_finite }
 import ./objection { Objection, objection_to }
 import ./ranking { is_candidate, top }
 import ./rules { both_object, is_weaker, objects_to_cold, objects_to_warmth }
 import ./settings { Settings }
 import ./station { Site }
+import ./wanted { Wanted }
 
 // Goes through a site's accepted neighbors, strongest first, and returns the strength of the second
 // to object on one side, or of the last that a system has room for. It's zero if they run out.

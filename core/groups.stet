@@ -6,13 +6,14 @@ import parallel
 import ./bars { are_at_most, bar_of, clear_each_other }
 import ./copies { has_copies_together, is_later_copy }
 import ./method { Method, Party }
-import ./network { Neighbor, Network, Subset, Wanted, are_finite, found_is_top, sites_in }
+import ./network { Neighbor, Network, Subset, are_finite, found_is_top, sites_in }
 import ./objection { disagreement }
 import ./proofs/parties
 import ./ranking { top }
 import ./rules { is_weaker }
 import ./settings { Settings }
 import ./station { Site }
+import ./wanted { Wanted }
 
 // A waiting site, and the waiting neighbors that agree with it. Their support is how much they say
 // about the leader's place.

@@ -1,6 +1,7 @@
 import ./correlation { Place, Scales }
-import ./network { Network, Wanted }
+import ./network { Network }
 import ./settings { Settings }
+import ./wanted { Wanted }
 
 const origin = Place { x: 0.0, y: 0.0, height: 0.0, land_fraction: 1.0 }
 

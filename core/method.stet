@@ -6,11 +6,11 @@
 
 import ./assessment { Assessment, assess, size_of }
 import ./correlation { Place, Scales }
-import ./network { Wanted }
 import ./objection { disagreement, objection_to }
 import ./ranking { absent, ranked, top }
 import ./settings { Settings }
 import ./station { Site, Status }
+import ./wanted { Wanted }
 
 // The sites that take part in the neighbor check, sorted by their values.
 pub spec data Method { sites: [Site], settings: Settings }

@@ -8,7 +8,7 @@ import ./copies { has_copies_together, is_later_copy }
 import ./correlation { Scales }
 import ./groups
 import ./method { Method }
-import ./network { Neighbor, Network, Subset, Wanted, found_is_top, sites_in }
+import ./network { Neighbor, Network, Subset, found_is_top, sites_in }
 import ./objection { disagreement }
 import ./ranking { is_candidate, ranked, top }
 import ./rules {
@@ -16,6 +16,7 @@ import ./rules {
 }
 import ./settings { Settings }
 import ./station { Site, Status }
+import ./wanted { Wanted }
 
 pub data Verdict {
   status: Status,

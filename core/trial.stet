@@ -9,7 +9,7 @@ import parallel
 import ./assessment { Assessment, assess }
 import ./copies { Picked, pick_first, sites_where }
 import ./correlation { Scales }
-import ./network { Network, Wanted }
+import ./network { Network }
 import ./report {
   Report, are_unjudged, follow_the_routes, statuses_of, statuses_so_far, unchecked_report,
 }
@@ -20,6 +20,7 @@ import ./rules {
 }
 import ./settings { Settings }
 import ./station { Site, Station, Status, are_placed, is_alone }
+import ./wanted { Wanted }
 
 // Returns every station's report. Those that have none in `checked` are the ones on trial.
 pub fn judge_trials(checked: [Report?], given: [Site?], settings: Settings) -> List<Report> {

@@ -5,11 +5,11 @@
 import ../copies { has_copies_together }
 import ../correlation { Place, Scales }
 import ../method { Method, Party, agree, among, bar_among, has, merit, object_alike, sets_bar }
-import ../network { noise_weakens }
 import ../objection { is_far_above, objection_to }
 import ../ranking { is_candidate, is_weaker, losers_dont_matter, top }
 import ../settings { Settings }
 import ../station { Site }
+import ../wanted { noise_weakens }
 import ./leaving_out { Runs, same_rounds }
 import ./parties { View, is_harder, party_is_no_better, support_is_no_more }
 
