@@ -75,6 +75,17 @@ inline fn wendland(distance: F64) -> F64 { fourth_power(1.0 - distance) * (1.0 +
 // needs a closer bound. This one never rises, and near zero it's the highest float that rounding
 // gives, so it shows where stations can only tie. It changes no value, which is only tested. The
 // taper is held to it so that a search is right either way.
+//
+// Its two numbers are fitted to how `wendland` rounds, so fit them again if the taper changes, even
+// in the order of its operations. Otherwise this may cut a correlation, or slow a search of a
+// crowd.
+// - The exact function is about 1 - 10 d² here. The slope is 6, because rounding lifts some values
+//   well above that curve. Much steeper, and this would have to start higher to clear them.
+// - 1.527e-16 is the least start, rounded up, that keeps this from being below `wendland` with that
+//   slope. To find it, take each float that 1 - d rounds to for d up to 1e-7, with the largest d
+//   that gives it. Further out, this is far higher. What sets it is d = 2.634e-9, the last distance
+//   at which `wendland` rounds to more than 1.
+// - The 0.01 only keeps this above zero far away.
 inline fn ceiling(distance: F64) -> F64 {
   1.0 + (1.527e-16 - 6.0 * lesser(distance * distance, 0.01))
 }
