@@ -68,7 +68,8 @@ pub fn clear_each_other(
   clears(b, a, bars[a], network, settings) and clears(a, b, bars[b], network, settings)
 }
 
-fn clears(other: Size, site: Size, bar: F64, network: Network, settings: Settings) -> Bool {
+// Whether `other` tells `site` as much as this bar asks.
+pub fn clears(other: Size, site: Size, bar: F64, network: Network, settings: Settings) -> Bool {
   place = network.sites[site].place
   bar <= 0.0 or Wanted.neighbors(settings).merit(network.sites[other], place, network.scales) >= bar
 }

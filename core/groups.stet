@@ -3,10 +3,10 @@
 part proofs/groups
 
 import parallel
-import ./bars { are_at_most, bar_of, clear_each_other }
+import ./bars { are_at_most, bar_of, clear_each_other, clears }
 import ./copies { has_copies_together, is_later_copy }
 import ./method { Method, Party }
-import ./network { Neighbor, Network, Subset, are_finite, found_is_top, sites_in }
+import ./network { Bar, Neighbor, Network, Subset, are_finite, found_is_top, sites_in }
 import ./objection { disagreement }
 import ./proofs/parties
 import ./ranking { top }
@@ -306,13 +306,16 @@ fn heard_by(
 
   own = network.sites[leader]
   wanted = Wanted.neighbors(settings)
+
+  // The search holds the others to the leader's bar, which leaves the leader to clear theirs.
+  bar = Bar { strength: bars[leader], exempt: accepted }
   around = network.strongest<1>([own.place], wanted, other => {
     if accepted.is_in[other] { return true }
     other != leader
       and not is_later_copy(other, network.sites)
       and disagreement(own, network.sites[other], network.scales, settings) <= tolerance
-      and clear_each_other(leader, other, bars, network, settings)
-  }, bars[leader], accepted)[0]
+      and clears(leader, other, bars[other], network, settings)
+  }, bar)[0]
 
   proof {
     if network.is_sound(settings) { found_is_top(around, scores, network, own.place, wanted) }

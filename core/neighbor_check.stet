@@ -8,7 +8,7 @@ import ./copies { has_copies_together, is_later_copy }
 import ./correlation { Scales }
 import ./groups
 import ./method { Method }
-import ./network { Neighbor, Network, Subset, found_is_top, sites_in }
+import ./network { Bar, Neighbor, Network, Subset, found_is_top, sites_in }
 import ./objection { disagreement }
 import ./ranking { is_candidate, ranked, top }
 import ./rules {
@@ -527,7 +527,7 @@ pub fn witnesses_of(
   (place, wanted) = (network.sites[site].place, Wanted.neighbors(settings))
 
   // No waiting site is heard but the partner, so the search can pass over any that's weaker.
-  bar = if partner == site {
+  strength = if partner == site {
     F64.infinity()
   } else {
     wanted.merit(network.sites[partner], place, network.scales)
@@ -537,8 +537,7 @@ pub fn witnesses_of(
     [place],
     wanted,
     other => other != site and (accepted.is_in[other] or other == partner),
-    bar,
-    accepted,
+    Bar { strength, exempt: accepted },
   )[0]
   proof {
     if network.is_sound(settings) { found_is_top(witnesses, scores, network, place, wanted) }

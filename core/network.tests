@@ -158,7 +158,7 @@ test "so they do if positions are an ulp apart, and terrain counts for almost no
   expect_most_are_ruled_out(2e-11, 1e11, edit rng)
 }
 
-test "a search with a bar finds the same sites, and asks about few of those it bars" (seed: u32) {
+test "a bar keeps weaker sites out of a search, which asks about few of them" (seed: u32) {
   var rng = random.new(seed)
   sites = List.filled_by(2000, _ => {
     place = Place { x: 2e4 * rng.float(), y: 2e4 * rng.float(), height: 0.0, land_fraction: 1.0 }
@@ -176,10 +176,15 @@ test "a search with a bar finds the same sites, and asks about few of those it b
   })
 
   var asked = 0
-  found = network.strongest<1>([place], wanted, site => {
-    asked += 1
-    is_admitted[site]
-  }, bar, exempt)
+  found = network.strongest<1>(
+    [place],
+    wanted,
+    _ => {
+      asked += 1
+      true
+    },
+    Bar { strength: bar, exempt },
+  )
 
   expect found == network.strongest<1>([place], wanted, site => is_admitted[site])
   expect asked < sites.size / 4

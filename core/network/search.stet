@@ -9,28 +9,39 @@ pub fn Network.strength(self, neighbor: Neighbor) -> F64 {
   strength_of(neighbor.correlation, @sites[neighbor.site].noise)
 }
 
+// Keeps the sites that are weaker than `strength` out of a search, apart from those in `exempt`.
+// `admits` could refuse them too, but then the search would have to ask about each of a crowd.
+pub data Bar { strength: F64, exempt: read Subset }
+
+inline fn Bar.keeps_out(self, site: Size, strength: F64) -> Bool {
+  not (@exempt.is_in[site] or strength >= @strength)
+}
+
+// Whether it keeps out all of a node's sites, given their bound.
+inline fn Bar.keeps_out_all(self, node: Size, bound: F64) -> Bool {
+  @strength > 0.0 and not (@exempt.is_occupied[node] or bound >= @strength)
+}
+
 // Returns the neighbors of up to `lanes` places, strongest first, from the sites that `admits`
 // allows. Of two that tie, the earlier site is the stronger. A place that's none has no neighbors.
 //
 // The places share one walk of the tree, so it's quickest if they're close together.
-//
-// If `admits` refuses every site that's weaker than some `bar`, apart from those in `exempt`, pass
-// those two as well. Otherwise the search has to ask about each site of a crowd that's refused.
+// Only a search for one place may have a bar.
 pub fn Network.strongest<lanes>(
   self,
   places: [Place?],
   wanted: Wanted,
   admits: fn(Size) -> Bool,
-  bar: F64 = 0.0,
-  exempt: Subset = Subset {},
+  bar: Bar? = none,
 ) -> List<List<Neighbor>> {
   require places.size <= lanes
-  proved require bar == 0.0 or @owns(exempt)
+  proved require if bar is some(it) { lanes == 1 and @owns(it.exempt) }
   claim result.size == places.size
   claim every lane, neighbors in result {
     if places[lane] is some(place) {
-      @are_ranked(neighbors, place, wanted)
-        and every neighbor in neighbors { admits(neighbor.site) }
+      @are_ranked(neighbors, place, wanted) and every neighbor in neighbors {
+        admits(neighbor.site) and not @is_barred(neighbor.site, place, wanted, bar)
+      }
     } else {
       neighbors.is_empty()
     }
@@ -41,7 +52,7 @@ pub fn Network.strongest<lanes>(
     if places[lane] is some(place) and @has_sound_bounds(place) {
       every site in 0..@sites.size {
         not admits(site)
-          or is_barred(site, @merit(site, place, wanted), bar, exempt)
+          or @is_barred(site, place, wanted, bar)
           or @accounts_for(site, neighbors, place, wanted)
       }
     }
@@ -57,7 +68,7 @@ pub fn Network.strongest<lanes>(
     if slot is some(place) { side_by_side.put(lane, place) }
   }
 
-  ranking = @search(side_by_side, wanted, admits, bar, exempt)
+  ranking = @search(side_by_side, wanted, admits, bar)
   List.filled_by(places.size, lane => {
     place = places[lane] else return List<Neighbor>()
     neighbors = @neighbors_in(ranking, lane, place)
@@ -93,19 +104,20 @@ simd fn Network.search<lanes>(
   places: Places<lanes>,
   wanted: Wanted,
   admits: fn(Size) -> Bool,
-  bar: F64,
-  exempt: Subset,
+  bar: Bar?,
 ) -> List<Rank<lanes>> {
-  proved require bar == 0.0 or @owns(exempt)
+  proved require if bar is some(it) { lanes == 1 and @owns(it.exempt) }
   claim result.size <= wanted.limit
   claim @is_ranking(result, places, wanted)
-  claim every site in 0..@sites.size { admits(site) or is_unranked(site, result) }
+  claim every site in 0..@sites.size {
+    (admits(site) and not @is_barred(site, places.at(0), wanted, bar)) or is_unranked(site, result)
+  }
 
   claim every lane in 0..lanes {
     if @has_sound_bounds(places.at(lane)) {
       every site in @order {
         not admits(site)
-          or is_barred(site, @merit(site, places.at(lane), wanted), bar, exempt)
+          or @is_barred(site, places.at(0), wanted, bar)
           or @is_settled(site, result, places, lane, wanted)
       }
     }
@@ -119,7 +131,10 @@ simd fn Network.search<lanes>(
   while pending.pop() is some(next) {
     invariant ranking.size <= wanted.limit
     invariant @is_ranking(ranking, places, wanted)
-    invariant every site in 0..@sites.size { admits(site) or is_unranked(site, ranking) }
+    invariant every site in 0..@sites.size {
+      (admits(site) and not @is_barred(site, places.at(0), wanted, bar))
+        or is_unranked(site, ranking)
+    }
 
     invariant is_needed(needed, ranking, wanted)
     invariant @are_apart(pending) and @are_bounded(pending, places)
@@ -132,7 +147,7 @@ simd fn Network.search<lanes>(
         every at, site in @order {
           @is_pending(at, pending)
             or not admits(site)
-            or is_barred(site, @merit(site, places.at(lane), wanted), bar, exempt)
+            or @is_barred(site, places.at(0), wanted, bar)
             or @is_settled(site, ranking, places, lane, wanted)
         }
       }
@@ -145,8 +160,8 @@ simd fn Network.search<lanes>(
       continue
     }
 
-    if bar > 0.0 and not (exempt.is_occupied[next.node] or any_meets(next.bounds, [bar; lanes])) {
-      proof weak_node_is_barred(self, next, bar, exempt, places, wanted)
+    if bar is some(it) and it.keeps_out_all(next.node, next.bounds[0]) {
+      proof weak_node_is_barred(self, next, it, places, wanted)
       continue
     }
 
@@ -158,7 +173,7 @@ simd fn Network.search<lanes>(
       continue
     }
 
-    @rank_all(@order[node.start..node.end], places, wanted, admits, edit ranking, edit needed)
+    @rank_all(@order[node.start..node.end], places, wanted, admits, bar, edit ranking, edit needed)
   }
 
   ranking
@@ -182,9 +197,11 @@ inline fn Network.rank_all<lanes>(
   places: Places<lanes>,
   wanted: Wanted,
   admits: fn(Size) -> Bool,
+  bar: Bar?,
   edit ranking: List<Rank<lanes>>,
   edit needed: [F64; lanes],
 ) {
+  proved require if bar is some(it) { @owns(it.exempt) }
   proved require leaf.all_distinct(site => site)
   proved require every site in leaf { site < @sites.size and is_unranked(site, ranking) }
   proved require ranking.size <= wanted.limit and @is_ranking(ranking, places, wanted)
@@ -192,14 +209,18 @@ inline fn Network.rank_all<lanes>(
   claim ranking.size <= wanted.limit and @is_ranking(ranking, places, wanted)
   claim is_needed(needed, ranking, wanted)
   claim every site in 0..@sites.size {
-    if is_unranked(site, old ranking) and not (leaf.has(site) and admits(site)) {
+    if is_unranked(site, old ranking)
+        and not (leaf.has(site)
+          and admits(site)
+          and not @is_barred(site, places.at(0), wanted, bar)) {
       is_unranked(site, ranking)
     }
   }
 
   claim every site in 0..@sites.size {
     every lane in 0..lanes {
-      if @is_settled(site, old ranking, places, lane, wanted) or (leaf.has(site) and admits(site)) {
+      if @is_settled(site, old ranking, places, lane, wanted)
+          or (leaf.has(site) and admits(site) and not @is_barred(site, places.at(0), wanted, bar)) {
         @is_settled(site, ranking, places, lane, wanted)
       }
     }
@@ -209,7 +230,10 @@ inline fn Network.rank_all<lanes>(
     invariant ranking.size <= wanted.limit and @is_ranking(ranking, places, wanted)
     invariant is_needed(needed, ranking, wanted)
     invariant every other in 0..@sites.size {
-      if is_unranked(other, old ranking) and not (leaf[..at].has(other) and admits(other)) {
+      if is_unranked(other, old ranking)
+          and not (leaf[..at].has(other)
+            and admits(other)
+            and not @is_barred(other, places.at(0), wanted, bar)) {
         is_unranked(other, ranking)
       }
     }
@@ -217,7 +241,9 @@ inline fn Network.rank_all<lanes>(
     invariant every other in 0..@sites.size {
       every lane in 0..lanes {
         if @is_settled(other, old ranking, places, lane, wanted)
-            or (leaf[..at].has(other) and admits(other)) {
+            or (leaf[..at].has(other)
+              and admits(other)
+              and not @is_barred(other, places.at(0), wanted, bar)) {
           @is_settled(other, ranking, places, lane, wanted)
         }
       }
@@ -225,6 +251,7 @@ inline fn Network.rank_all<lanes>(
 
     strength = strengths(@sites[site], places, wanted, @scales)
     if not (any_meets(strength, needed) and admits(site)) { continue }
+    if bar is some(it) and it.keeps_out(site, strength[0]) { continue }
 
     entry = Rank { strength, site: [Int(site); lanes] }
     spec before = ranking

@@ -43,9 +43,11 @@ pub spec fn Network.accounts_for(
     })
 }
 
-// Whether a search with this bar may pass over a site.
-pub spec fn is_barred(site: Int, merit: F64, bar: F64, exempt: Subset) -> Bool {
-  merit < bar and exempt.is_in.get(site) == false
+// Whether there's a bar that keeps a site out at this place.
+pub spec fn Network.is_barred(self, site: Int, place: Place, wanted: Wanted, bar: Bar?) -> Bool {
+  bar is some(it)
+    and not @merit(site, place, wanted) >= it.strength
+    and it.exempt.is_in.get(site) == false
 }
 
 // Whether each lane has real sites with their merits, in order.
@@ -246,25 +248,17 @@ proof fn weak_node_is_settled<lanes>(
 proof fn weak_node_is_barred<lanes>(
   network: Network,
   entry: Pending<lanes>,
-  bar: F64,
-  exempt: Subset,
+  bar: Bar,
   places: Places<lanes>,
   wanted: Wanted,
 ) {
-  require entry.node < network.nodes.size, network.owns(exempt), bar > 0.0
-  require exempt.is_occupied.get(entry.node) == false
-  require every lane in 0..lanes {
-    identical(entry.bounds[lane], network.nodes[entry.node].bound(places.at(lane), network.scales))
-      and not entry.bounds[lane] >= bar
-  }
+  require entry.node < network.nodes.size, network.owns(bar.exempt), bar.strength > 0.0
+  require bar.exempt.is_occupied.get(entry.node) == false, not entry.bounds[0] >= bar.strength
+  require identical(entry.bounds[0], network.nodes[entry.node].bound(places.at(0), network.scales))
 
-  claim every lane in 0..lanes {
-    if network.has_sound_bounds(places.at(lane)) {
-      every at, site in network.order {
-        if network.spans(entry.node, at) {
-          is_barred(site, network.merit(site, places.at(lane), wanted), bar, exempt)
-        }
-      }
+  claim if network.has_sound_bounds(places.at(0)) {
+    every at, site in network.order {
+      if network.spans(entry.node, at) { network.is_barred(site, places.at(0), wanted, bar) }
     }
   }
 }
