@@ -5,10 +5,10 @@ part proofs/groups
 import parallel
 import ./bars { are_at_most, bar_of, clear_each_other, clears }
 import ./copies { has_copies_together, is_later_copy }
-import ./method { Method, Party }
+import ./method { Method, PlainGroup }
 import ./network { Bar, Neighbor, Network, Subset, are_finite, found_is_top, sites_in }
 import ./objection { disagreement }
-import ./proofs/parties
+import ./proofs/plain_groups
 import ./ranking { top }
 import ./rules { is_weaker }
 import ./settings { Settings }
@@ -61,7 +61,7 @@ fn accept_best_first(edit accepted: Subset, tolerance: F64, network: Network, se
   }
 
   claim if network.is_sound(settings) {
-    accepted.is_in == plain.after_parties(old accepted.is_in, tolerance)
+    accepted.is_in == plain.after_pass(old accepted.is_in, tolerance)
   }
 
   // No reading leads or backs a group on the word of a weaker station.
@@ -83,8 +83,7 @@ fn accept_best_first(edit accepted: Subset, tolerance: F64, network: Network, se
     }
 
     invariant if network.is_sound(settings) {
-      plain.after_parties(accepted.is_in, tolerance)
-          == plain.after_parties(old accepted.is_in, tolerance)
+      plain.after_pass(accepted.is_in, tolerance) == plain.after_pass(old accepted.is_in, tolerance)
         and is_queue(queue.items())
         and is_hopeful(queue.items(), accepted.is_in, tolerance, plain)
         and are_at_most(bars, plain.bars(accepted.is_in))
@@ -147,7 +146,7 @@ fn queue_of(
   proof groups_are_ordered(found)
   prove every site, group in groups {
     not (network.is_sound(settings) and are_at_most(bars, plain.bars(accepted.is_in)))
-      or is_no_worse(group, plain.party(site, accepted.is_in, tolerance))
+      or is_no_worse(group, plain.group_of(site, accepted.is_in, tolerance))
   } by {
     old_bars_flatter(group, Size(site), accepted.is_in, bars, tolerance, plain)
   }
@@ -213,7 +212,7 @@ fn holds_up(
 fn accept(group: Group, edit accepted: Subset, network: Network) {
   proved require network.owns(accepted) and group.leader < network.sites.size
   proved require every backer in group.backers { backer < network.sites.size }
-  claim network.owns(accepted) and accepted.is_in == group.party().added_to(old accepted.is_in)
+  claim network.owns(accepted) and accepted.is_in == group.plain().added_to(old accepted.is_in)
 
   accepted.add(group.leader, network)
   for at, backer in group.backers {
@@ -253,7 +252,7 @@ fn group_of(
 
   spec plain = Method { sites: network.sites, settings }
   claim if network.is_sound(settings) {
-    is_party(result, plain.party_given(leader, accepted.is_in, bars, tolerance))
+    is_same_group(result, plain.group_given(leader, accepted.is_in, bars, tolerance))
   }
 
   // A reading mustn't back itself or count twice, so its most precise copy stands for it. No other

@@ -43,22 +43,22 @@ pub spec fn grows(before: [Bool], after: [Bool]) -> Bool {
 
 // 1. Groups.
 
-// A waiting site and its backers, with how much they say about its place.
-pub spec data Party { leader: Int, backers: [Int], support: F64 }
+// A waiting site and its backers, with how much they say about its place. It stands for a `Group`.
+pub spec data PlainGroup { leader: Int, backers: [Int], support: F64 }
 
-pub spec fn Party.goes_before(self, other: Party) -> Bool {
+pub spec fn PlainGroup.goes_before(self, other: PlainGroup) -> Bool {
   @backers.size > other.backers.size
     or (@backers.size == other.backers.size
       and (@support > other.support or (@support == other.support and @leader < other.leader)))
 }
 
 // Whether it's no better, whoever leads it.
-pub spec fn Party.is_at_most(self, other: Party) -> Bool {
+pub spec fn PlainGroup.is_at_most(self, other: PlainGroup) -> Bool {
   @backers.size < other.backers.size
     or (@backers.size == other.backers.size and @support <= other.support)
 }
 
-pub spec fn Party.added_to(self, is_in: [Bool]) -> [Bool] {
+pub spec fn PlainGroup.added_to(self, is_in: [Bool]) -> [Bool] {
   opaque
 
   claim result.size == is_in.size
@@ -195,74 +195,75 @@ pub spec fn among(sites: [Int], is_in: [Bool], wanted: Bool) -> [Int] {
   sites.filter(site => has(is_in, site) == wanted)
 }
 
-// The leader's party, unless accepted sites outnumber its backers.
-pub spec fn party_from(leader: Int, scores: [F64], is_in: [Bool], limit: Int) -> Party? {
+// The leader's group, unless accepted sites outnumber its backers.
+pub spec fn group_from(leader: Int, scores: [F64], is_in: [Bool], limit: Int) -> PlainGroup? {
   opaque
 
-  claim if result is some(party) { party.leader == leader and party.support >= 0.0 }
+  claim if result is some(group) { group.leader == leader and group.support >= 0.0 }
 
   around = top(scores, limit)
   backers = among(around, is_in, false)
   if backers.is_empty() or backers.size < around.size - backers.size { return none }
-  Party { leader, backers, support: support_of(backers, scores, backers.size) }
+  PlainGroup { leader, backers, support: support_of(backers, scores, backers.size) }
 }
 
-// The party that a site would lead if these were the bars.
-pub spec fn Method.party_given(
+// The group that a site would lead if these were the bars.
+pub spec fn Method.group_given(
   self,
   leader: Int,
   is_in: [Bool],
   bars: [F64],
   tolerance: F64,
-) -> Party? {
+) -> PlainGroup? {
   opaque
 
-  claim if result is some(party) {
-    party.leader == leader
-      and party.support >= 0.0
+  claim if result is some(group) {
+    group.leader == leader
+      and group.support >= 0.0
       and @is_first_copy(leader)
       and leader < is_in.size
       and not is_in[leader]
   }
 
   if not (@is_first_copy(leader) and leader < is_in.size and not is_in[leader]) { return none }
-  party_from(leader, @group_scores(leader, is_in, bars, tolerance), is_in, @settings.max_stations)
+  group_from(leader, @group_scores(leader, is_in, bars, tolerance), is_in, @settings.max_stations)
 }
 
-pub spec fn Method.party(self, leader: Int, is_in: [Bool], tolerance: F64) -> Party? {
-  @party_given(leader, is_in, @bars(is_in), tolerance)
+pub spec fn Method.group_of(self, leader: Int, is_in: [Bool], tolerance: F64) -> PlainGroup? {
+  @group_given(leader, is_in, @bars(is_in), tolerance)
 }
 
-// The best of the parties that the first `count` sites lead.
-pub spec fn Method.best_party(self, is_in: [Bool], tolerance: F64, count: Int) -> Party? {
+// The best of the groups that the first `count` sites lead.
+pub spec fn Method.best_group(self, is_in: [Bool], tolerance: F64, count: Int) -> PlainGroup? {
   opaque
 
   decreases count
   claim if result is some(best) {
-    best.leader < count and identical(@party(best.leader, is_in, tolerance), result)
+    best.leader < count and identical(@group_of(best.leader, is_in, tolerance), result)
   }
 
   claim every leader in 0..count {
-    if @party(leader, is_in, tolerance) is some(party) {
-      result is some(best) and not party.goes_before(best)
+    if @group_of(leader, is_in, tolerance) is some(group) {
+      result is some(best) and not group.goes_before(best)
     }
   }
 
   if count <= 0 { return none }
-  best = @best_party(is_in, tolerance, count - 1)
-  party = @party(count - 1, is_in, tolerance) else return best
-  if best is some(other) and not party.goes_before(other) { other } else { party }
+  best = @best_group(is_in, tolerance, count - 1)
+  group = @group_of(count - 1, is_in, tolerance) else return best
+  if best is some(other) and not group.goes_before(other) { other } else { group }
 }
 
-pub spec fn Method.after_parties(self, is_in: [Bool], tolerance: F64) -> [Bool] {
+// One pass accepts the best group at this tolerance, again and again, until there are none.
+pub spec fn Method.after_pass(self, is_in: [Bool], tolerance: F64) -> [Bool] {
   opaque
 
   decreases waiting_count(is_in)
   claim grows(is_in, result)
 
-  best = @best_party(is_in, tolerance, @sites.size) else return is_in
+  best = @best_group(is_in, tolerance, @sites.size) else return is_in
   proof fewer_wait(is_in, best.added_to(is_in))
-  @after_parties(best.added_to(is_in), tolerance)
+  @after_pass(best.added_to(is_in), tolerance)
 }
 
 // These are accepted from the start.
@@ -270,7 +271,7 @@ pub spec fn Method.trusted(self) -> [Bool] { @sites.map(site => site.is_trusted)
 
 pub spec fn Method.after_groups(self) -> [Bool] {
   threshold = F64(@settings.rejection_threshold)
-  @after_parties(@after_parties(@trusted(), threshold / 4.0), threshold / 2.0)
+  @after_pass(@after_pass(@trusted(), threshold / 4.0), threshold / 2.0)
 }
 
 // 2. Single stations. Here a site that comes alone is its own partner.

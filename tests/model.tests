@@ -249,18 +249,19 @@ fn Choice.best_group(self, share: F64) -> List<Point>? {
   best
 }
 
-fn Choice.can_take(self, party: List<Point>) -> Bool {
-  party.all(point => {
+fn Choice.can_take(self, entrants: List<Point>) -> Bool {
+  entrants.all(point => {
     not @accepted.any(other => other.is_copy_of(point))
-      and judge(@accepted + party, point, @settings).status != :contradicted
+      and judge(@accepted + entrants, point, @settings).status != :contradicted
   })
 }
 
-// Gives a turn to each party that could come in now, and returns whether there were any.
-fn Choice.take_turns(edit self, parties: [List<Point>]) -> Bool {
-  queue = parties.filter(party => @can_take(party))
-  for party in queue {
-    if @can_take(party) { @accepted.extend(party) }
+// Gives a turn to each single station or pair that could come in now, and returns whether there
+// were any.
+fn Choice.take_turns(edit self, candidates: [List<Point>]) -> Bool {
+  queue = candidates.filter(entrants => @can_take(entrants))
+  for entrants in queue {
+    if @can_take(entrants) { @accepted.extend(entrants) }
   }
 
   not queue.is_empty()

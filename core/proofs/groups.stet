@@ -2,8 +2,8 @@
 
 part of groups
 
-spec fn Group.party(self) -> Party {
-  Party { leader: @leader, backers: @backers.map(backer => Int(backer)), support: @support }
+spec fn Group.plain(self) -> PlainGroup {
+  PlainGroup { leader: @leader, backers: @backers.map(backer => Int(backer)), support: @support }
 }
 
 spec fn Group.is_waiting(self, is_in: [Bool]) -> Bool {
@@ -14,14 +14,14 @@ spec fn Group.clears(self, bars: [F64], plain: Method) -> Bool {
   every backer in @backers { plain.clear_each_other(@leader, backer, bars) }
 }
 
-spec fn is_party(group: Group?, party: Party?) -> Bool {
-  if group is some(found) { identical(party, some(found.party())) } else { party is none }
+spec fn is_same_group(group: Group?, truth: PlainGroup?) -> Bool {
+  if group is some(found) { identical(truth, some(found.plain())) } else { truth is none }
 }
 
-// Whether the group is at least as good as the party, if there is one.
-spec fn is_no_worse(group: Group?, party: Party?) -> Bool {
-  if party is some(real) {
-    group is some(found) and found.leader == real.leader and real.is_at_most(found.party())
+// Whether the group is at least as good as the true one, if there is one.
+spec fn is_no_worse(group: Group?, truth: PlainGroup?) -> Bool {
+  if truth is some(real) {
+    group is some(found) and found.leader == real.leader and real.is_at_most(found.plain())
   } else {
     true
   }
@@ -33,13 +33,13 @@ spec fn is_queue(items: [Group]) -> Bool {
   is_heap(items, goes_before) and every item in items { item.support >= 0.0 }
 }
 
-// Whether every leader that has a party is in the queue, with one that's at least as good.
+// Whether every leader that has a group is in the queue, with one that's at least as good.
 spec fn is_hopeful(items: [Group], is_in: [Bool], tolerance: F64, plain: Method) -> Bool {
   opaque
 
   every leader in 0..plain.sites.size {
-    if plain.party(leader, is_in, tolerance) is some(party) {
-      any item in items { item.leader == leader and party.is_at_most(item.party()) }
+    if plain.group_of(leader, is_in, tolerance) is some(truth) {
+      any item in items { item.leader == leader and truth.is_at_most(item.plain()) }
     }
   }
 }
@@ -67,7 +67,7 @@ spec fn was_best(best: Group, items: [Group], rest: [Group]) -> Bool {
 
 proof fn none_is_left(items: [Group], is_in: [Bool], tolerance: F64, plain: Method) {
   claim if items.is_empty() and is_hopeful(items, is_in, tolerance, plain) {
-    plain.after_parties(is_in, tolerance) == is_in
+    plain.after_pass(is_in, tolerance) == is_in
   }
 }
 
@@ -90,7 +90,7 @@ proof fn hope_is_renewed(
 
   claim if is_hopeful(items, is_in, tolerance, plain)
       and was_best(queued, items, rest)
-      and is_no_worse(current, plain.party(queued.leader, is_in, tolerance)) {
+      and is_no_worse(current, plain.group_of(queued.leader, is_in, tolerance)) {
     is_hopeful(renewed, is_in, tolerance, plain)
   }
 }
@@ -106,12 +106,12 @@ proof fn best_is_accepted(
 ) {
   require is_in.size == plain.sites.size, not goes_before(queued, group)
 
-  spec after = group.party().added_to(is_in)
+  spec after = group.plain().added_to(is_in)
   spec is_best = is_hopeful(items, is_in, tolerance, plain)
     and was_best(queued, items, rest)
-    and is_party(group, plain.party(queued.leader, is_in, tolerance))
+    and is_same_group(group, plain.group_of(queued.leader, is_in, tolerance))
   claim if is_best {
-    plain.after_parties(after, tolerance) == plain.after_parties(is_in, tolerance)
+    plain.after_pass(after, tolerance) == plain.after_pass(is_in, tolerance)
   }
 
   claim if is_best { is_hopeful(rest, after, tolerance, plain) }
@@ -119,13 +119,13 @@ proof fn best_is_accepted(
 
   bars.bars_rise(plain, is_in, after)
   if not is_best { return }
-  prove identical(plain.best_party(is_in, tolerance, plain.sites.size), some(group.party()))
+  prove identical(plain.best_group(is_in, tolerance, plain.sites.size), some(group.plain()))
   prove every leader in 0..plain.sites.size {
-    if plain.party(leader, after, tolerance) is some(party) {
-      plain.party(leader, is_in, tolerance) is some(was) and party.is_at_most(was)
+    if plain.group_of(leader, after, tolerance) is some(truth) {
+      plain.group_of(leader, is_in, tolerance) is some(was) and truth.is_at_most(was)
     }
   } by {
-    parties.accepting_weakens(
+    plain_groups.accepting_weakens(
       plain,
       leader,
       is_in,
@@ -137,7 +137,7 @@ proof fn best_is_accepted(
   }
 }
 
-// A group that was found by bars that may be too low is the leader's true party, or better.
+// A group that was found by bars that may be too low is the leader's true one, or better.
 proof fn old_bars_flatter(
   group: Group?,
   leader: Size,
@@ -146,18 +146,18 @@ proof fn old_bars_flatter(
   tolerance: F64,
   plain: Method,
 ) {
-  spec party = plain.party(leader, is_in, tolerance)
+  spec truth = plain.group_of(leader, is_in, tolerance)
   spec is_found = are_at_most(low, plain.bars(is_in))
-    and is_party(group, plain.party_given(leader, is_in, low, tolerance))
-  claim if is_found { is_no_worse(group, party) }
+    and is_same_group(group, plain.group_given(leader, is_in, low, tolerance))
+  claim if is_found { is_no_worse(group, truth) }
   claim if is_found and group is some(found) and found.clears(plain.bars(is_in), plain) {
-    is_party(group, party)
+    is_same_group(group, truth)
   }
 
   if not is_found { return }
-  parties.accepting_weakens(plain, leader, is_in, low, is_in, plain.bars(is_in), tolerance)
+  plain_groups.accepting_weakens(plain, leader, is_in, low, is_in, plain.bars(is_in), tolerance)
   if group is some(found) and found.clears(plain.bars(is_in), plain) {
-    parties.party_stands(plain, found.party(), is_in, low, plain.bars(is_in), tolerance)
+    plain_groups.group_stands(plain, found.plain(), is_in, low, plain.bars(is_in), tolerance)
   }
 }
 

@@ -1,17 +1,17 @@
 // Why the same groups win when some rejected sites are left out. The winner is accepted whole, so
-// it loses nobody, and no other party gets better. If a reading's first copy is left out, the next
+// it loses nobody, and no other group gets better. If a reading's first copy is left out, the next
 // one takes its place, but is no stronger.
 
 import ../copies { has_copies_together }
 import ../correlation { Place, Scales }
-import ../method { Method, Party, agree, among, bar_among, has, merit, object_alike, sets_bar }
+import ../method { Method, PlainGroup, agree, among, bar_among, has, merit, object_alike, sets_bar }
 import ../objection { is_far_above, objection_to }
 import ../ranking { is_candidate, is_weaker, losers_dont_matter, top }
 import ../settings { Settings }
 import ../station { Site }
 import ../wanted { noise_weakens }
 import ./leaving_out { Runs, same_rounds }
-import ./parties { View, is_harder, party_is_no_better, support_is_no_more }
+import ./plain_groups { View, is_harder, group_is_no_better, support_is_no_more }
 
 // Equal floats can still differ in the sign of a zero.
 proof fn equals_are_alike(a: F64, b: F64, other: F64) {
@@ -336,8 +336,8 @@ proof fn rival_is_no_better(
   tolerance: F64,
 ) {
   require are_grouping(runs, firsts, in_whole, in_part), 0 <= leader < firsts.size
-  claim if runs.part.party(leader, in_part, tolerance) is some(party) {
-    runs.whole.party(firsts[leader], in_whole, tolerance) is some(was) and party.is_at_most(was)
+  claim if runs.part.group_of(leader, in_part, tolerance) is some(group) {
+    runs.whole.group_of(firsts[leader], in_whole, tolerance) is some(was) and group.is_at_most(was)
   }
 
   if not runs.part.is_first_copy(leader) or in_part[leader] { return }
@@ -353,7 +353,7 @@ proof fn rival_is_no_better(
     is_in: in_whole,
   }
 
-  party_is_no_better(leader, now, firsts[leader], before, firsts, runs.whole.settings.max_stations)
+  group_is_no_better(leader, now, firsts[leader], before, firsts, runs.whole.settings.max_stations)
 }
 
 // Whether the two lists name the same sites, with the same scores.
@@ -385,35 +385,35 @@ proof fn same_backers(
   }
 }
 
-proof fn party_has_first_copies(method: Method, leader: Int, is_in: [Bool], tolerance: F64) {
+proof fn group_has_first_copies(method: Method, leader: Int, is_in: [Bool], tolerance: F64) {
   spec around = top(
     method.group_scores(leader, is_in, method.bars(is_in), tolerance),
     method.settings.max_stations,
   )
-  claim if method.party(leader, is_in, tolerance) is some(party) {
-    (every backer in party.backers { method.is_first_copy(backer) })
-      and every site in around { has(is_in, site) or party.backers.has(site) }
+  claim if method.group_of(leader, is_in, tolerance) is some(group) {
+    (every backer in group.backers { method.is_first_copy(backer) })
+      and every site in around { has(is_in, site) or group.backers.has(site) }
   }
 
   scores = method.group_scores(leader, is_in, method.bars(is_in), tolerance)
-  parties.ranked_is_split(top(scores, method.settings.max_stations), View { scores, is_in })
+  plain_groups.ranked_is_split(top(scores, method.settings.max_stations), View { scores, is_in })
 }
 
 proof fn winner_is_intact(
   runs: Runs,
   firsts: [Int],
-  winner: Party,
+  winner: PlainGroup,
   leader: Int,
   in_whole: [Bool],
   in_part: [Bool],
   tolerance: F64,
 ) {
   require are_grouping(runs, firsts, in_whole, in_part), runs.kept.get(leader) == winner.leader
-  require identical(runs.whole.party(winner.leader, in_whole, tolerance), some(winner)),
+  require identical(runs.whole.group_of(winner.leader, in_whole, tolerance), some(winner)),
     runs.keep(winner.added_to(in_whole))
-  claim runs.part.party(leader, in_part, tolerance) is some(party)
-    and winner.is_at_most(party)
-    and runs.agree(winner.added_to(in_whole), party.added_to(in_part))
+  claim runs.part.group_of(leader, in_part, tolerance) is some(group)
+    and winner.is_at_most(group)
+    and runs.agree(winner.added_to(in_whole), group.added_to(in_part))
 
   limit = runs.whole.settings.max_stations
   (few, many) = (
@@ -422,7 +422,7 @@ proof fn winner_is_intact(
   )
   (xs, ys) = (top(many, limit), top(few, limit))
   view_is_harder(runs, firsts, leader, in_whole, in_part, tolerance)
-  party_has_first_copies(runs.whole, winner.leader, in_whole, tolerance)
+  group_has_first_copies(runs.whole, winner.leader, in_whole, tolerance)
   prove every x in xs {
     winner.added_to(in_whole)[x] and runs.whole.is_first_copy(x) and runs.kept.has(x)
   }
@@ -435,7 +435,7 @@ proof fn winner_is_intact(
   same_additions(
     runs,
     winner,
-    Party { leader, backers, support: method.support_of(backers, few, backers.size) },
+    PlainGroup { leader, backers, support: method.support_of(backers, few, backers.size) },
     in_whole,
     in_part,
   )
@@ -443,68 +443,62 @@ proof fn winner_is_intact(
 
 proof fn same_additions(
   runs: Runs,
-  winner: Party,
-  party: Party,
+  winner: PlainGroup,
+  group: PlainGroup,
   in_whole: [Bool],
   in_part: [Bool],
 ) {
   require runs.agree(in_whole, in_part),
-    runs.kept.get(party.leader) == winner.leader,
-    party.backers.size == winner.backers.size
-  require every at, backer in party.backers { runs.kept.get(backer) == winner.backers[at] }
-  claim runs.agree(winner.added_to(in_whole), party.added_to(in_part))
+    runs.kept.get(group.leader) == winner.leader,
+    group.backers.size == winner.backers.size
+  require every at, backer in group.backers { runs.kept.get(backer) == winner.backers[at] }
+  claim runs.agree(winner.added_to(in_whole), group.added_to(in_part))
 }
 
 proof fn same_winner(runs: Runs, firsts: [Int], in_whole: [Bool], in_part: [Bool], tolerance: F64) {
   require are_grouping(runs, firsts, in_whole, in_part)
 
-  spec best = runs.part.best_party(in_part, tolerance, runs.part.sites.size)
-  claim if runs.whole.best_party(in_whole, tolerance, runs.whole.sites.size) is some(winner) {
+  spec best = runs.part.best_group(in_part, tolerance, runs.part.sites.size)
+  claim if runs.whole.best_group(in_whole, tolerance, runs.whole.sites.size) is some(winner) {
     not runs.keep(winner.added_to(in_whole))
-      or (best is some(party)
-        and are_grouping(runs, firsts, winner.added_to(in_whole), party.added_to(in_part)))
+      or (best is some(group)
+        and are_grouping(runs, firsts, winner.added_to(in_whole), group.added_to(in_part)))
   } else {
     best is none
   }
 
-  rival = runs.part.best_party(in_part, tolerance, runs.part.sites.size)
-  if rival is some(party) {
-    rival_is_no_better(runs, firsts, party.leader, in_whole, in_part, tolerance)
+  rival = runs.part.best_group(in_part, tolerance, runs.part.sites.size)
+  if rival is some(group) {
+    rival_is_no_better(runs, firsts, group.leader, in_whole, in_part, tolerance)
   }
 
-  winner = runs.whole.best_party(in_whole, tolerance, runs.whole.sites.size) else return
+  winner = runs.whole.best_group(in_whole, tolerance, runs.whole.sites.size) else return
   if not runs.keep(winner.added_to(in_whole)) { return }
   if runs.kept.find(winner.leader) is some(leader) {
     winner_is_intact(runs, firsts, winner, leader, in_whole, in_part, tolerance)
-    party_has_first_copies(runs.whole, winner.leader, in_whole, tolerance)
+    group_has_first_copies(runs.whole, winner.leader, in_whole, tolerance)
 
     // No rival has got better, and the winner is no worse.
-    prove rival is some(party) and party.leader == leader
+    prove rival is some(group) and group.leader == leader
   }
 }
 
-proof fn same_parties(
-  runs: Runs,
-  firsts: [Int],
-  in_whole: [Bool],
-  in_part: [Bool],
-  tolerance: F64,
-) {
+proof fn same_pass(runs: Runs, firsts: [Int], in_whole: [Bool], in_part: [Bool], tolerance: F64) {
   require are_grouping(runs, firsts, in_whole, in_part),
-    runs.keep(runs.whole.after_parties(in_whole, tolerance))
+    runs.keep(runs.whole.after_pass(in_whole, tolerance))
   decreases method.waiting_count(in_whole)
   claim are_grouping(
     runs,
     firsts,
-    runs.whole.after_parties(in_whole, tolerance),
-    runs.part.after_parties(in_part, tolerance),
+    runs.whole.after_pass(in_whole, tolerance),
+    runs.part.after_pass(in_part, tolerance),
   )
 
   same_winner(runs, firsts, in_whole, in_part, tolerance)
-  winner = runs.whole.best_party(in_whole, tolerance, runs.whole.sites.size) else return
+  winner = runs.whole.best_group(in_whole, tolerance, runs.whole.sites.size) else return
   then = winner.added_to(in_whole)
-  if runs.part.best_party(in_part, tolerance, runs.part.sites.size) is some(party) {
-    same_parties(runs, firsts, then, party.added_to(in_part), tolerance)
+  if runs.part.best_group(in_part, tolerance, runs.part.sites.size) is some(group) {
+    same_pass(runs, firsts, then, group.added_to(in_part), tolerance)
   }
 }
 
@@ -520,16 +514,10 @@ pub proof fn rejected_sites_have_no_say(runs: Runs) {
   threshold = F64(whole.settings.rejection_threshold)
   (close, loose) = (threshold / 4.0, threshold / 2.0)
   (in_whole, in_part) = (whole.trusted(), part.trusted())
-  same_parties(runs, firsts, in_whole, in_part, close)
+  same_pass(runs, firsts, in_whole, in_part, close)
 
   // The second pass takes those that agree less closely.
-  same_parties(
-    runs,
-    firsts,
-    whole.after_parties(in_whole, close),
-    part.after_parties(in_part, close),
-    loose,
-  )
+  same_pass(runs, firsts, whole.after_pass(in_whole, close), part.after_pass(in_part, close), loose)
   same_rounds(runs, whole.after_groups(), part.after_groups())
   prove every site, was in runs.kept { part.outcome(site) == whole.outcome(was) } by {
     leaving_out.same_opinion(runs, site, site, whole.accepted(), part.accepted())

@@ -1,9 +1,9 @@
-// A party gets no better when waiting sites are taken away or weakened, more are accepted, or
+// A group gets no better when waiting sites are taken away or weakened, more are accepted, or
 // bars rise.
 
 import ../bars { are_at_most }
 import ../correlation { sums_keep_order }
-import ../method { Method, Party, among, grows, has, party_from, support_of }
+import ../method { Method, PlainGroup, among, grows, has, group_from, support_of }
 import ../ranking { is_candidate, is_ranked, outranks, top, top_is_unique }
 
 // The scores that one leader gives, and which of those sites are accepted.
@@ -171,7 +171,7 @@ pub proof fn support_is_no_more(
   )
 }
 
-pub proof fn party_is_no_better(
+pub proof fn group_is_no_better(
   leader: Int,
   after: View,
   old_leader: Int,
@@ -180,9 +180,9 @@ pub proof fn party_is_no_better(
   limit: Int,
 ) {
   require is_harder(after, before, counterpart)
-  claim if party_from(leader, after.scores, after.is_in, limit) is some(party) {
-    party_from(old_leader, before.scores, before.is_in, limit) is some(was)
-      and party.is_at_most(was)
+  claim if group_from(leader, after.scores, after.is_in, limit) is some(group) {
+    group_from(old_leader, before.scores, before.is_in, limit) is some(was)
+      and group.is_at_most(was)
   }
 
   (around, old_around) = (top(after.scores, limit), top(before.scores, limit))
@@ -203,7 +203,7 @@ pub proof fn party_is_no_better(
   support_is_no_more(backers, after.scores, old_backers, before.scores, backers.size)
 }
 
-// This is what lets a queue of parties, and the bars that it goes by, be out of date.
+// This is what lets a queue of groups, and the bars that it goes by, be out of date.
 pub proof fn accepting_weakens(
   method: Method,
   leader: Int,
@@ -214,15 +214,15 @@ pub proof fn accepting_weakens(
   tolerance: F64,
 ) {
   require grows(before, after), are_at_most(low, high)
-  claim if method.party_given(leader, after, high, tolerance) is some(party) {
-    method.party_given(leader, before, low, tolerance) is some(was) and party.is_at_most(was)
+  claim if method.group_given(leader, after, high, tolerance) is some(group) {
+    method.group_given(leader, before, low, tolerance) is some(was) and group.is_at_most(was)
   }
 
   now = View { scores: method.group_scores(leader, after, high, tolerance), is_in: after }
   earlier = View { scores: method.group_scores(leader, before, low, tolerance), is_in: before }
   itself = range_list(0, method.sites.size)
 
-  party_is_no_better(leader, now, leader, earlier, itself, method.settings.max_stations)
+  group_is_no_better(leader, now, leader, earlier, itself, method.settings.max_stations)
 }
 
 proof fn same_support(backers: [Int], scores: [F64], others: [F64], count: Int) {
@@ -234,26 +234,26 @@ proof fn same_support(backers: [Int], scores: [F64], others: [F64], count: Int) 
 }
 
 // Higher bars change nothing if they only keep out sites that weren't among the best.
-pub proof fn party_stands(
+pub proof fn group_stands(
   method: Method,
-  party: Party,
+  group: PlainGroup,
   is_in: [Bool],
   low: [F64],
   high: [F64],
   tolerance: F64,
 ) {
   require are_at_most(low, high),
-    identical(method.party_given(party.leader, is_in, low, tolerance), some(party))
-  require every backer in party.backers { method.clear_each_other(party.leader, backer, high) }
-  claim identical(method.party_given(party.leader, is_in, high, tolerance), some(party))
+    identical(method.group_given(group.leader, is_in, low, tolerance), some(group))
+  require every backer in group.backers { method.clear_each_other(group.leader, backer, high) }
+  claim identical(method.group_given(group.leader, is_in, high, tolerance), some(group))
 
-  many = method.group_scores(party.leader, is_in, low, tolerance)
-  few = method.group_scores(party.leader, is_in, high, tolerance)
+  many = method.group_scores(group.leader, is_in, low, tolerance)
+  few = method.group_scores(group.leader, is_in, high, tolerance)
   around = top(many, method.settings.max_stations)
   ranked_is_split(around, View { scores: many, is_in })
-  prove party.backers == among(around, is_in, false)
+  prove group.backers == among(around, is_in, false)
   prove every site in around { identical(few[site], many[site]) }
   prove every site in 0..few.size { few[site].is_nan() or identical(few[site], many[site]) }
   top_is_unique(around, few, method.settings.max_stations)
-  same_support(party.backers, few, many, party.backers.size)
+  same_support(group.backers, few, many, group.backers.size)
 }
