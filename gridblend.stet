@@ -1,6 +1,8 @@
 // Corrects a forecast temperature grid with station readings, by optimal interpolation.
 
-import ./core/analysis { Outcome, analyze, are_modest, are_ordinary, is_in_range, use_all }
+import ./core/analysis {
+  Outcome, analyze, are_bounded_by_departures, are_ordinary, is_in_range, use_all,
+}
 import ./core/grid { Forecast, Layout }
 import ./core/report { Report, accepted, accepted_sites, reports_the_sites, review, statuses_of }
 import ./core/rules {
@@ -111,7 +113,7 @@ export fn blend(
   // departs from the forecast.
   claim if succeeds and analyze(before, accepted(stations, result), settings) returns cells {
     blended = accepted_sites(sites, result)
-    are_modest(cells, before, blended, settings)
+    are_bounded_by_departures(cells, before, blended, settings)
       and (use_all(cells, before, blended, settings) or not are_ordinary(blended, settings))
   }
 
@@ -174,7 +176,7 @@ export fn blend(
       }
     }
   } by {
-    analysis.cell_is_modest(cell, outcomes, before, stations, used, settings)
+    analysis.cell_is_bounded_by_departures(cell, outcomes, before, stations, used, settings)
   }
 
   write(outcomes, layout.columns, settings, edit temperatures, edit uncertainties)

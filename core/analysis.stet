@@ -31,7 +31,12 @@ pub spec fn is_in_range(uncertainty: F32, settings: Settings) -> Bool {
 }
 
 // Whether a site reaches the place, and the change is between zero and such a site's departure.
-pub spec fn is_limited(change: F32, place: Place, sites: [Site?], scales: Scales) -> Bool {
+pub spec fn is_bounded_by_a_departure(
+  change: F32,
+  place: Place,
+  sites: [Site?],
+  scales: Scales,
+) -> Bool {
   any slot in sites {
     slot is some(site)
       and scales.reaches(place, site.place)
@@ -51,7 +56,12 @@ spec fn is_within_sums(change: F32, neighbors: [Neighbor], sites: [Site]) -> Boo
 
 // Whether a cell is warmed, or cooled, by no more than its stations would do one at a time. They're
 // those that tell it the most.
-spec fn Outcome.is_supported(self, cell: Place?, network: Network, settings: Settings) -> Bool {
+spec fn Outcome.is_bounded_by_sums(
+  self,
+  cell: Place?,
+  network: Network,
+  settings: Settings,
+) -> Bool {
   opaque
 
   require settings.find_bad() is none
@@ -68,8 +78,9 @@ spec fn Outcome.is_supported(self, cell: Place?, network: Network, settings: Set
   }
 }
 
-// Whether an outcome is limited and in range, and is missing just if its cell is.
-pub spec fn Outcome.is_modest(
+// Whether a change is between zero and the departure of a site in reach. Its uncertainty also has
+// to be in range, and it's missing just if its cell is.
+pub spec fn Outcome.is_bounded_by_departures(
   self,
   cell: Place?,
   sites: [Site?],
@@ -80,11 +91,11 @@ pub spec fn Outcome.is_modest(
 
   place = cell else return self is :missing
   :corrected(correction) = self else return self is :out_of_reach
-  is_limited(correction.change, place, sites, scales)
+  is_bounded_by_a_departure(correction.change, place, sites, scales)
     and is_in_range(correction.uncertainty, settings)
 }
 
-pub spec fn are_modest(
+pub spec fn are_bounded_by_departures(
   cells: [List<Outcome>],
   forecast: Forecast,
   sites: [Site?],
@@ -94,7 +105,12 @@ pub spec fn are_modest(
 
   every row, outcomes in cells {
     every column, outcome in outcomes {
-      outcome.is_modest(place_of(forecast, row, column), sites, Scales.of(settings), settings)
+      outcome.is_bounded_by_departures(
+        place_of(forecast, row, column),
+        sites,
+        Scales.of(settings),
+        settings,
+      )
     }
   }
 }
@@ -121,14 +137,14 @@ pub fn analyze(forecast: Forecast, accepted: [Station], settings: Settings) -> L
   claim result.size == forecast.layout.rows
   claim every outcomes in result { outcomes.size == forecast.layout.columns }
   spec sites = sites_of(accepted, forecast, settings)
-  claim are_modest(result, forecast, sites, settings)
+  claim are_bounded_by_departures(result, forecast, sites, settings)
   claim if are_ordinary(sites, settings) { use_all(result, forecast, sites, settings) }
 
   // No cell is warmed, or cooled, by more than its stations would do one at a time.
   claim if network_of(accepted, forecast, settings) returns all {
     every row, outcomes in result {
       every column, outcome in outcomes {
-        outcome.is_supported(place_of(forecast, row, column), all, settings)
+        outcome.is_bounded_by_sums(place_of(forecast, row, column), all, settings)
       }
     }
   }
@@ -164,7 +180,7 @@ fn network_of(accepted: [Station], forecast: Forecast, settings: Settings) -> Ne
 
 // Whether a site is in reach of a place, and its strength there isn't too small for a float.
 pub spec fn informs(site: Site, place: Place, scales: Scales) -> Bool {
-  Wanted { limit: 1 }.merit(site, place, scales) > 0.0
+  Wanted { limit: 1 }.strength_at(site, place, scales) > 0.0
 }
 
 // Whether the proofs about rounding cover these values.
@@ -205,11 +221,11 @@ fn analyze_row(
   }
 
   claim every column, outcome in result {
-    outcome.is_supported(place_of(forecast, row, column), network, settings)
+    outcome.is_bounded_by_sums(place_of(forecast, row, column), network, settings)
   }
 
   claim every column, outcome in result {
-    outcome.is_modest(
+    outcome.is_bounded_by_departures(
       place_of(forecast, row, column),
       network.sites.map(site => some(site)),
       network.scales,
@@ -244,10 +260,15 @@ pub fn place_of(forecast: Forecast, row: Int, column: Int) -> Place? {
 pub fn correction_at(place: Place, network: Network, settings: Settings) -> F32 {
   proved require settings.find_bad() is none
   claim result == 0.0
-    or is_limited(result, place, network.sites.map(site => some(site)), network.scales)
+    or is_bounded_by_a_departure(
+      result,
+      place,
+      network.sites.map(site => some(site)),
+      network.scales,
+    )
   claim result == 0.0 or any correction: Correction {
     identical(correction.change, result)
-      and Outcome.corrected(correction).is_supported(place, network, settings)
+      and Outcome.corrected(correction).is_bounded_by_sums(place, network, settings)
   }
 
   match analyze_run([place], network, settings)[0] {
@@ -260,14 +281,21 @@ fn analyze_run(places: [Place?], network: Network, settings: Settings) -> List<O
   proved require settings.find_bad() is none
   claim result.size == places.size
   claim every lane, outcome in result {
-    outcome.is_modest(places[lane], network.sites.map(site => some(site)), network.scales, settings)
+    outcome.is_bounded_by_departures(
+      places[lane],
+      network.sites.map(site => some(site)),
+      network.scales,
+      settings,
+    )
   }
 
   claim every lane, outcome in result {
     outcome is :corrected(_) or is_uninformed(places[lane], network)
   }
 
-  claim every lane, outcome in result { outcome.is_supported(places[lane], network, settings) }
+  claim every lane, outcome in result {
+    outcome.is_bounded_by_sums(places[lane], network, settings)
+  }
 
   // A cell's system leaves out no site but those that stronger ones crowd out.
   claim before local_system.solve(_, _, chosen) {

@@ -43,7 +43,7 @@ pub fn bar_of(site: Size, accepted: Subset, network: Network, settings: Settings
       prove if network.is_sound(settings) { sets_bar(own, heard, at, settings) }
       prove if network.is_sound(settings) {
         every later in at..heard.size {
-          method.merit(own, heard[later], settings) <= network.strength(witness)
+          method.neighbor_strength(own, heard[later], settings) <= network.strength(witness)
         }
       }
 
@@ -71,5 +71,6 @@ pub fn clear_each_other(
 // Whether `other` tells `site` as much as this bar asks.
 pub fn clears(other: Size, site: Size, bar: F64, network: Network, settings: Settings) -> Bool {
   place = network.sites[site].place
-  bar <= 0.0 or Wanted.neighbors(settings).merit(network.sites[other], place, network.scales) >= bar
+  bar <= 0.0
+    or Wanted.neighbors(settings).strength_at(network.sites[other], place, network.scales) >= bar
 }

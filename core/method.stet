@@ -16,13 +16,13 @@ import ./wanted { Wanted }
 pub spec data Method { sites: [Site], settings: Settings }
 
 // How much another site says about the place of `own`, if it's a neighbor.
-pub spec fn merit(own: Site, other: Site, settings: Settings) -> F64 {
+pub spec fn neighbor_strength(own: Site, other: Site, settings: Settings) -> F64 {
   opaque
 
   claim result.is_nan() or result > 0.0
 
   wanted = Wanted { limit: 1, least_correlation: F64(settings.neighbor_correlation) }
-  strength = wanted.merit(other, own.place, Scales.of(settings))
+  strength = wanted.strength_at(other, own.place, Scales.of(settings))
   if strength > 0.0 { strength } else { absent }
 }
 
@@ -96,17 +96,20 @@ pub spec fn bar_among(own: Site, witnesses: [Site], count: Int, settings: Settin
 
   decreases count
   claim result == 0.0 or any at in 0..count {
-    sets_bar(own, witnesses, at, settings) and merit(own, witnesses[at], settings) == result
+    sets_bar(own, witnesses, at, settings)
+      and neighbor_strength(own, witnesses[at], settings) == result
   }
 
   claim every at in 0..count {
-    not (sets_bar(own, witnesses, at, settings) and merit(own, witnesses[at], settings) > result)
+    not (sets_bar(own, witnesses, at, settings)
+      and neighbor_strength(own, witnesses[at], settings) > result)
   }
 
   if count <= 0 { return 0.0 }
   (bar, last) = (bar_among(own, witnesses, count - 1, settings), count - 1)
-  if sets_bar(own, witnesses, last, settings) and merit(own, witnesses[last], settings) > bar {
-    merit(own, witnesses[last], settings)
+  if sets_bar(own, witnesses, last, settings)
+      and neighbor_strength(own, witnesses[last], settings) > bar {
+    neighbor_strength(own, witnesses[last], settings)
   } else {
     bar
   }
@@ -135,7 +138,8 @@ pub spec fn Method.bars(self, is_in: [Bool]) -> [F64] {
 pub spec fn Method.clears(self, other: Int, site: Int, bars: [F64]) -> Bool {
   0 <= other < @sites.size
     and 0 <= site < min(@sites.size, bars.size)
-    and (bars[site] <= 0.0 or merit(@sites[site], @sites[other], @settings) >= bars[site])
+    and (bars[site] <= 0.0
+      or neighbor_strength(@sites[site], @sites[other], @settings) >= bars[site])
 }
 
 pub spec fn Method.clear_each_other(self, a: Int, b: Int, bars: [F64]) -> Bool {
@@ -158,7 +162,7 @@ pub spec fn Method.group_score(
       and @is_first_copy(other)
       and agree(@sites[leader], @sites[other], tolerance, @settings)
       and @clear_each_other(leader, other, bars))
-  if is_heard { merit(@sites[leader], @sites[other], @settings) } else { absent }
+  if is_heard { neighbor_strength(@sites[leader], @sites[other], @settings) } else { absent }
 }
 
 pub spec fn Method.group_scores(
@@ -281,7 +285,7 @@ pub spec fn Method.witness_score(self, site: Int, partner: Int, other: Int, is_i
     and 0 <= other < @sites.size
     and other != site
     and (has(is_in, other) or other == partner)
-  if is_heard { merit(@sites[site], @sites[other], @settings) } else { absent }
+  if is_heard { neighbor_strength(@sites[site], @sites[other], @settings) } else { absent }
 }
 
 pub spec fn Method.witness_scores(self, site: Int, partner: Int, is_in: [Bool]) -> [F64] {
@@ -400,22 +404,26 @@ pub spec fn Method.after_singles(self, is_in: [Bool]) -> [Bool] {
 
 // 3. Pairs.
 
-// The merit of a site's strongest accepted neighbor.
-pub spec fn Method.best_merit(self, site: Int, is_in: [Bool]) -> F64 {
+// The strength of a site's strongest accepted neighbor.
+pub spec fn Method.best_strength(self, site: Int, is_in: [Bool]) -> F64 {
   opaque
 
   strongest = @witnesses(site, site, is_in).first() else return absent
-  if 0 <= site < @sites.size { merit(@sites[site], strongest, @settings) } else { absent }
+  if 0 <= site < @sites.size {
+    neighbor_strength(@sites[site], strongest, @settings)
+  } else {
+    absent
+  }
 }
 
 // A suitor agrees with the site, and tells it more than any accepted neighbor does.
 pub spec fn Method.suitor_score(self, site: Int, suitor: Int, is_in: [Bool]) -> F64 {
   if not (0 <= site < @sites.size and 0 <= suitor < @sites.size) { return absent }
   (own, other) = (@sites[site], @sites[suitor])
-  is_suitor = merit(own, other, @settings) > @best_merit(site, is_in)
+  is_suitor = neighbor_strength(own, other, @settings) > @best_strength(site, is_in)
     and not own.repeats(other)
     and agree(own, other, F64(@settings.rejection_threshold) / 2.0, @settings)
-  if is_suitor { merit(own, other, @settings) } else { absent }
+  if is_suitor { neighbor_strength(own, other, @settings) } else { absent }
 }
 
 pub spec fn Method.suitor_scores(self, site: Int, is_in: [Bool]) -> [F64] {

@@ -530,7 +530,7 @@ pub fn witnesses_of(
   strength = if partner == site {
     F64.infinity()
   } else {
-    wanted.merit(network.sites[partner], place, network.scales)
+    wanted.strength_at(network.sites[partner], place, network.scales)
   }
 
   witnesses = network.strongest<1>(

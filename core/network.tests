@@ -172,7 +172,7 @@ test "a bar keeps weaker sites out of a search, which asks about few of them" (s
   (place, wanted) = (sites[0].place, Wanted { limit: 1 + rng.below(30) })
   bar = [F64.infinity(), 0.79 + 0.01 * rng.float()][rng.below(2)]
   is_admitted = List.filled_by(sites.size, site => {
-    exempt.is_in[site] or wanted.merit(sites[site], place, network.scales) >= bar
+    exempt.is_in[site] or wanted.strength_at(sites[site], place, network.scales) >= bar
   })
 
   var asked = 0

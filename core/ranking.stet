@@ -60,7 +60,7 @@ spec fn best_besides(found: [Int], scores: [F64], count: Int) -> Int? {
 
 // Whether each of the `few` candidates stands for a different one of the `many`, in the same order,
 // and scores no more than that one.
-pub spec fn is_weaker(few: [F64], many: [F64], counterpart: [Int]) -> Bool {
+pub spec fn score_no_higher(few: [F64], many: [F64], counterpart: [Int]) -> Bool {
   counterpart.size == few.size and every b in 0..few.size {
     if is_candidate(few, b) {
       is_candidate(many, counterpart[b])
@@ -86,7 +86,7 @@ pub proof fn losers_dont_matter(
   limit: Int,
   count: Int,
 ) {
-  require is_top(xs, many, limit), is_top(ys, few, limit), is_weaker(few, many, counterpart)
+  require is_top(xs, many, limit), is_top(ys, few, limit), score_no_higher(few, many, counterpart)
   require every x in xs { is_intact(x, few, many, counterpart) }
   decreases count
   claim min(xs.size, count) == min(ys.size, count)

@@ -3,7 +3,7 @@
 
 import ./analysis { correction_at }
 import ./correlation { Scales }
-import ./method { has, merit }
+import ./method { has, neighbor_strength }
 import ./network { Network }
 import ./settings { Settings }
 import ./station { Site, Station, Status, is_alone }
@@ -94,9 +94,10 @@ pub spec fn is_weaker(
   }
 }
 
-// One that isn't a neighbor of `own` has no merit, and tells it nothing.
+// One that isn't a neighbor of `own` has no strength, and tells it nothing.
 pub spec fn tells_more(one: Site, other: Site, own: Site, settings: Settings) -> Bool {
-  merit(own, one, settings) > 0.0 and not merit(own, other, settings) >= merit(own, one, settings)
+  neighbor_strength(own, one, settings) > 0.0
+    and not neighbor_strength(own, other, settings) >= neighbor_strength(own, one, settings)
 }
 
 // Whether the stations at `a` and `b` are two accepted neighbors of the one at `at`, and object to

@@ -2,7 +2,7 @@
 
 part proofs/trust
 
-import ./analysis { correction_at, is_limited }
+import ./analysis { correction_at, is_bounded_by_a_departure }
 import ./copies { copy_among, is_ascending, pick_first, sites_where }
 import ./correlation { Scales }
 import ./network { Network }

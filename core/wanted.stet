@@ -19,7 +19,7 @@ pub data Wanted {
 
 // A site's strength at a place, or zero if it isn't wanted there. A strength that has underflowed
 // is too coarse for the tree's bounds, and counts for nothing.
-pub inline fn Wanted.merit(self, site: Site, place: Place, scales: Scales) -> F64 {
+pub inline fn Wanted.strength_at(self, site: Site, place: Place, scales: Scales) -> F64 {
   correlation = scales.correlation(place, site.place)
   strength = strength_of(correlation, site.noise)
   is_wanted = scales.reaches(place, site.place)
@@ -35,8 +35,8 @@ pub fn Wanted.neighbors(settings: Settings) -> Wanted {
 }
 
 // Whether one site comes before another among a place's neighbors.
-pub spec fn beats(merit: F64, site: Int, other_merit: F64, other: Int) -> Bool {
-  merit > other_merit or (merit == other_merit and site < other)
+pub spec fn beats(strength: F64, site: Int, other_strength: F64, other: Int) -> Bool {
+  strength > other_strength or (strength == other_strength and site < other)
 }
 
 pub proof fn noise_weakens(correlation: F64, less: F64, more: F64) {

@@ -281,11 +281,14 @@ inline fn strengths<lanes>(
   scales: Scales,
 ) -> [F64; lanes] {
   claim every lane in 0..lanes {
-    identical(result[lane], wanted.merit(site, places.at(lane), scales))
+    identical(result[lane], wanted.strength_at(site, places.at(lane), scales))
   }
 
   var row = [0.0; lanes]
-  for lane in 0..lanes { row[lane] = wanted.merit(site, places.at(lane), scales) }
+  for lane in 0..lanes {
+    row[lane] = wanted.strength_at(site, places.at(lane), scales)
+  }
+
   row
 }
 

@@ -17,12 +17,15 @@ pub proof fn same_sites_will_do(
   settings: Settings,
 ) {
   require are_among(a, b), are_among(b, a)
-  claim if are_modest(cells, forecast, a, settings) { are_modest(cells, forecast, b, settings) }
+  claim if are_bounded_by_departures(cells, forecast, a, settings) {
+    are_bounded_by_departures(cells, forecast, b, settings)
+  }
+
   claim if use_all(cells, forecast, a, settings) { use_all(cells, forecast, b, settings) }
 }
 
-// What `are_modest` says about the cell at one index.
-pub proof fn cell_is_modest(
+// What `are_bounded_by_departures` says about the cell at one index.
+pub proof fn cell_is_bounded_by_departures(
   cell: Int,
   cells: [List<Outcome>],
   forecast: Forecast,
@@ -32,7 +35,7 @@ pub proof fn cell_is_modest(
 ) {
   require forecast.layout.columns > 0, 0 <= cell < cells.size * forecast.layout.columns
   require every outcomes in cells { outcomes.size == forecast.layout.columns }
-  require are_modest(cells, forecast, sites, settings), are_placed(sites, stations)
+  require are_bounded_by_departures(cells, forecast, sites, settings), are_placed(sites, stations)
 
   spec row = cell / forecast.layout.columns
   spec column = cell % forecast.layout.columns

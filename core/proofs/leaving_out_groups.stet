@@ -4,9 +4,11 @@
 
 import ../copies { has_copies_together }
 import ../correlation { Place, Scales }
-import ../method { Method, PlainGroup, agree, among, bar_among, has, merit, object_alike, sets_bar }
+import ../method {
+  Method, PlainGroup, agree, among, bar_among, has, neighbor_strength, object_alike, sets_bar,
+}
 import ../objection { is_far_above, objection_to }
-import ../ranking { is_candidate, is_weaker, losers_dont_matter, top }
+import ../ranking { is_candidate, score_no_higher, losers_dont_matter, top }
 import ../settings { Settings }
 import ../station { Site }
 import ../wanted { noise_weakens }
@@ -49,9 +51,12 @@ proof fn copy_is_no_better(
   require is_no_better(later, first)
   claim agree(later, other, tolerance, settings) == agree(first, other, tolerance, settings)
   claim agree(other, later, tolerance, settings) == agree(other, first, tolerance, settings)
-  claim identical(merit(later, other, settings), merit(first, other, settings))
-  claim merit(other, later, settings).is_nan()
-    or merit(other, later, settings) <= merit(other, first, settings)
+  claim identical(
+    neighbor_strength(later, other, settings),
+    neighbor_strength(first, other, settings),
+  )
+  claim neighbor_strength(other, later, settings).is_nan()
+    or neighbor_strength(other, later, settings) <= neighbor_strength(other, first, settings)
 
   if identical(later, first) { return }
   scales = Scales.of(settings)
@@ -289,7 +294,7 @@ proof fn view_is_harder(
   spec few = runs.part.group_scores(leader, in_part, runs.part.bars(in_part), tolerance)
   spec many =
     runs.whole.group_scores(firsts[leader], in_whole, runs.whole.bars(in_whole), tolerance)
-  claim is_weaker(few, many, firsts)
+  claim score_no_higher(few, many, firsts)
   claim every other, was in runs.kept {
     if runs.whole.is_first_copy(was) and firsts[leader] == runs.kept[leader] {
       firsts[other] == was and identical(few[other], many[was])

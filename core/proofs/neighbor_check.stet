@@ -180,7 +180,7 @@ proof fn suitors_are_ranked(
   spec own = network.sites[site]
 
   require identical(stronger.least_correlation, F64(settings.neighbor_correlation))
-  require stronger.stronger_than == plain.best_merit(site, is_in)
+  require stronger.stronger_than == plain.best_strength(site, is_in)
   require network.are_ranked(suitors, own.place, stronger)
   require every other, candidate in network.sites {
     if not own.repeats(candidate)
@@ -194,10 +194,10 @@ proof fn suitors_are_ranked(
   claim ranking.is_whole_ranking(sites_in(suitors), scores)
 
   prove every other, candidate in network.sites {
-    merit = method.merit(own, candidate, settings)
+    strength = method.neighbor_strength(own, candidate, settings)
     identical(
-      network.merit(other, own.place, stronger),
-      if merit > stronger.stronger_than { merit } else { 0.0 },
+      network.strength_at(other, own.place, stronger),
+      if strength > stronger.stronger_than { strength } else { 0.0 },
     )
   }
 

@@ -6,21 +6,21 @@ pub spec fn Network.is_in_reach(self, site: Int, place: Place) -> Bool {
   0 <= site < @sites.size and @scales.reaches(place, @sites[site].place)
 }
 
-pub spec fn Network.merit(self, site: Int, place: Place, wanted: Wanted) -> F64 {
-  if 0 <= site < @sites.size { wanted.merit(@sites[site], place, @scales) } else { 0.0 }
+pub spec fn Network.strength_at(self, site: Int, place: Place, wanted: Wanted) -> F64 {
+  if 0 <= site < @sites.size { wanted.strength_at(@sites[site], place, @scales) } else { 0.0 }
 }
 
 // Whether these are all wanted at the place, and are strongest first, so that none comes twice.
 pub spec fn Network.are_ranked(self, neighbors: [Neighbor], place: Place, wanted: Wanted) -> Bool {
   neighbors.size <= wanted.limit and every at, neighbor in neighbors {
     @is_in_reach(neighbor.site, place)
-      and @merit(neighbor.site, place, wanted) > 0.0
+      and @strength_at(neighbor.site, place, wanted) > 0.0
       and identical(neighbor.correlation, @scales.correlation(place, @sites[neighbor.site].place))
       and every earlier in 0..at {
         beats(
-          @merit(neighbors[earlier].site, place, wanted),
+          @strength_at(neighbors[earlier].site, place, wanted),
           neighbors[earlier].site,
-          @merit(neighbor.site, place, wanted),
+          @strength_at(neighbor.site, place, wanted),
           neighbor.site,
         )
       }
@@ -35,22 +35,22 @@ pub spec fn Network.accounts_for(
   place: Place,
   wanted: Wanted,
 ) -> Bool {
-  merit = @merit(site, place, wanted)
-  merit == 0.0
+  strength = @strength_at(site, place, wanted)
+  strength == 0.0
     or (any neighbor in neighbors { neighbor.site == site })
     or (neighbors.size == wanted.limit and every neighbor in neighbors {
-      beats(@merit(neighbor.site, place, wanted), neighbor.site, merit, site)
+      beats(@strength_at(neighbor.site, place, wanted), neighbor.site, strength, site)
     })
 }
 
 // Whether there's a bar that keeps a site out at this place.
 pub spec fn Network.is_barred(self, site: Int, place: Place, wanted: Wanted, bar: Bar?) -> Bool {
   bar is some(it)
-    and not @merit(site, place, wanted) >= it.strength
+    and not @strength_at(site, place, wanted) >= it.strength
     and it.exempt.is_in.get(site) == false
 }
 
-// Whether each lane has real sites with their merits, in order.
+// Whether each lane has real sites with their strengths, in order.
 spec fn Network.is_ranking<lanes>(
   self,
   ranking: [Rank<lanes>],
@@ -64,7 +64,7 @@ spec fn Network.is_ranking<lanes>(
       0 <= rank.site[lane] < @sites.size
         and identical(
           rank.strength[lane],
-          wanted.merit(@sites[rank.site[lane]], places.at(lane), @scales),
+          wanted.strength_at(@sites[rank.site[lane]], places.at(lane), @scales),
         )
     }
   }
@@ -83,14 +83,14 @@ spec fn Network.is_settled<lanes>(
 
   require 0 <= lane < lanes, 0 <= site < @sites.size
 
-  merit = wanted.merit(@sites[site], places.at(lane), @scales)
-  merit == 0.0
+  strength = wanted.strength_at(@sites[site], places.at(lane), @scales)
+  strength == 0.0
     or (any rank in ranking { rank.site[lane] == site })
     or (ranking.size == wanted.limit
       and beats(
         ranking[ranking.size - 1].strength[lane],
         ranking[ranking.size - 1].site[lane],
-        merit,
+        strength,
         site,
       ))
 }
@@ -176,7 +176,7 @@ proof fn insertion_settles<lanes>(
     entry.site[lane] == site
       and identical(
         entry.strength[lane],
-        wanted.merit(network.sites[site], places.at(lane), network.scales),
+        wanted.strength_at(network.sites[site], places.at(lane), network.scales),
       )
   }
 
@@ -267,7 +267,7 @@ pub spec fn sites_in(neighbors: [Neighbor]) -> [Int] {
   neighbors.map(neighbor => Int(neighbor.site))
 }
 
-// A search's answer is the plain ranking of `scores`, if those are the admitted sites' merits.
+// A search's answer is the plain ranking of `scores`, if those are the admitted sites' strengths.
 pub proof fn found_is_top(
   neighbors: [Neighbor],
   scores: [F64],
@@ -280,7 +280,7 @@ pub proof fn found_is_top(
   require every site in 0..scores.size {
     if is_candidate(scores, site) {
       scores[site] > 0.0
-        and identical(scores[site], network.merit(site, place, wanted))
+        and identical(scores[site], network.strength_at(site, place, wanted))
         and network.accounts_for(site, neighbors, place, wanted)
     }
   }

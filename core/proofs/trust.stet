@@ -99,7 +99,12 @@ proof fn breach_is_fair(
   require settings.find_bad() is none, is_breach_for(breach, site, correction, settings)
   require breach is none | some(:too_warm) | some(:too_cold)
   require correction == 0.0
-    or is_limited(correction, site.place, trusted.map(it => some(it)), Scales.of(settings))
+    or is_bounded_by_a_departure(
+      correction,
+      site.place,
+      trusted.map(it => some(it)),
+      Scales.of(settings),
+    )
   claim is_fair_breach(breach, site, trusted, settings)
 
   limit = F64(if site.departure > 0.0 { settings.warm_limit } else { settings.cold_limit })
