@@ -2,9 +2,8 @@
 
 import random
 import ../core/report { Report }
-import ../core/settings { Settings }
 import ../core/station { Station }
-import ./scenes { Blended, Scene }
+import ./scenes { Blended, Scene, expect_blacklisting_changes_nothing, scenes_with_trust, words_of }
 
 fn accepted_stations(scene: Scene, blended: Blended) -> List<Station> {
   var kept = List<Station>()
@@ -32,18 +31,6 @@ test "leaving out any choice of a strip's rejected stations changes nothing" (se
   Scene.random_strip(seed).expect_rejected_have_no_influence()
 }
 
-// Leaves out the rejected stations a few at a time, as the job does when it blacklists them.
-fn expect_blacklisting_changes_nothing(scene: Scene, seed: u32) {
-  whole = scene.blend()
-  var rng = random.new(seed), rejected = whole.rejected()
-  rng.shuffle(edit rejected)
-  var count = 0
-  while count < rejected.size {
-    count += 1 + rng.below(count + 2)
-    scene.expect_no_change_without(rejected.first_items(count), whole)
-  }
-}
-
 test "blacklisting a few rejected stations at a time changes nothing" (seed: u32) {
   expect_blacklisting_changes_nothing(Scene.random(seed), seed)
 }
@@ -56,12 +43,6 @@ test "blacklisting changes nothing when readings come by several feeds" (seed: u
   for scene in [Scene.random_strip(seed), Scene.random(seed)] {
     expect_blacklisting_changes_nothing(scene.with_copies(seed), seed)
   }
-}
-
-fn scenes_with_trust(seed: u32) -> List<Scene> {
-  [Scene.random_strip(seed), Scene.random(seed), Scene.town_with_hollows(seed)]
-    .map(scene => scene.with_copies(seed).with_trust(seed))
-    .flat_map(scene => [scene, scene.with_limits(seed)])
 }
 
 test "blacklisting changes nothing where some are trusted" (seed: u32) {
@@ -274,206 +255,10 @@ test "nor does it where stations tie, or come by several feeds" (seed: u32) {
   }
 }
 
-// Warm and cold only differ in the check of a station that another stands far above.
-test "turning every temperature around turns the grid around, and changes no status" (seed: u32) {
-  var gentle = Scene.random(seed), unchecked = Scene.random(seed)
-  for edit station in gentle.stations {
-    if station.height > 0.0 {
-      station.height *= 0.749 * gentle.settings.height_scale / 800.0
-    }
-  }
-
-  unchecked.settings.rejection_threshold = F32.infinity()
-  for drawn in [gentle, unchecked, Scene.town_with_hollows(seed), Scene.crowd(seed, 4.0)] {
-    // A reading is possible from -100 to 70, so only these can be turned around.
-    scene = Scene { ..drawn, stations: drawn.stations.filter(s => not s.temperature.abs() > 70.0) }
-    (a, b) = (scene.blend(), scene.mirrored().blend())
-    expect a.statuses() == b.statuses()
-    for cell, temperature in a.temperatures {
-      expect temperature.is_nan() or b.temperatures[cell] == -temperature
-    }
-  }
-}
-
-// Favoring the readings nearest to zero, or to the forecast, would pass the test above.
-test "crowds of sound stations give the truth on average, and are hardly ever rejected" {
-  (truth, forecast) = each((-15.0, -11.0), (-2.0, -6.0), (1.0, 1.0), (20.0, 20.5))
-  var total = 0.0, stations = 0, rejected = 0
-  for seed in 0..40 {
-    var scene = Scene.crowd(u32(seed), truth)
-    scene.temperatures.fill(F32(forecast))
-    blended = scene.blend()
-    total += F64(blended.temperatures[5])
-    stations += scene.stations.size
-    rejected += blended.rejected().size
-  }
-
-  // Each is the mean of 20 readings, so the mean of them all is off by about 0.02.
-  expect (total / 40.0).is_near(truth, 0.07)
-  expect rejected * 1000 <= stations
-}
-
-test "a slight change in the forecast doesn't change which of a crowd are heard" (seed: u32) {
-  scene = Scene.crowd(seed, 4.0)
-  warmer = Scene { ..scene, temperatures: scene.temperatures.map(x => x + 0.01) }
-  expect warmer.blend().temperatures[5].is_near(scene.blend().temperatures[5], 0.001)
-}
-
-// The proof that a rejected station has no influence leaves out copies like these.
-test "the sign of a zero changes nothing" (seed: u32) {
-  strip = Scene.random_strip(seed).with_copies(seed)
-  for scene in [strip, strip.with_trust(seed).with_limits(seed), strip.with_trials(seed)] {
-    expect_signs_change_nothing(scene, seed)
-  }
-}
-
-fn expect_signs_change_nothing(plain: Scene, seed: u32) {
-  var signed = copy plain, rng = random.new(seed)
-  for edit station in signed.stations {
-    if rng.chance(0.5) { station.y = -0.0 }
-    if rng.chance(0.5) { station.height = -0.0 }
-    if rng.chance(0.5) and station.x == 0.0 { station.x = -0.0 }
-    if rng.chance(0.5) and station.temperature == 0.0 { station.temperature = -0.0 }
-  }
-
-  expect signed.blend().has_same_grids(plain.blend())
-    and signed.blend().statuses() == plain.blend().statuses()
-  expect_blacklisting_changes_nothing(signed, seed)
-}
-
-// It leaves these out too.
-test "blacklisting changes nothing at absurd scales" (seed: u32) {
-  var scene = Scene.random_strip(seed).with_copies(seed)
-  match seed % 3 {
-    0 => scene.settings.reach = F32.max_value()
-    1 => scene.settings.height_scale = F32.from_bits(1)
-    else => scene.settings.land_scale = F32.from_bits(1)
-  }
-
-  expect_blacklisting_changes_nothing(scene, seed)
-  expect_blacklisting_changes_nothing(scene.with_trust(seed).with_limits(seed), seed)
-  expect_blacklisting_changes_nothing(scene.with_trials(seed), seed)
-}
-
-// The proved limits on a correction and an uncertainty don't rule out a NaN.
-fn expect_only_missing_cells_are_nan(scene: Scene, blended: Blended) {
-  expect blended.temperatures.map(x => x.is_finite()) == scene.temperatures.map(x => x.is_finite())
-  for cell, uncertainty in blended.uncertainties {
-    expect uncertainty.is_nan()
-      == (scene.temperatures[cell].is_nan() or scene.heights[cell].is_nan())
-  }
-
-  expect blended.reports.all(
-    report => not report.status.is_accepted or report.departure.is_finite()
-  )
-}
-
-test "any values at all get one report each, and leave the grid finite" (
-  seed: u32,
-  odd: List<Station>,
-) {
-  scene = Scene.random(seed)
-  blended = Scene { ..scene, stations: scene.stations + odd }.blend()
-  expect blended.reports.size == scene.stations.size + odd.size
-  expect_only_missing_cells_are_nan(scene, blended)
-}
-
-test "extreme settings leave the grid finite" {
-  var scene = Scene.random(each(u32(1), u32(2), u32(3)))
-  extreme = each(F32.from_bits(1), F32.max_value())
-  match each(0..6) {
-    0 => scene.settings.reach = extreme
-    1 => scene.settings.height_scale = extreme
-    2 => scene.settings.land_scale = extreme
-    3 => scene.settings.forecast_error = extreme
-    4 => scene.settings.rejection_threshold = extreme
-    else => scene.settings.max_stations = Int.max_value()
-  }
-
-  expect_only_missing_cells_are_nan(scene, scene.blend())
-  expect_only_missing_cells_are_nan(scene, scene.with_trust(1).with_limits(1).blend())
-  expect_only_missing_cells_are_nan(scene, scene.with_trials(1).blend())
-}
-
-test "a crowd of stations with extreme errors leaves the grid finite" (seed: u32) {
-  var rng = random.new(seed), scene = Scene.strip([])
-  scene.settings.max_stations = 30
-  scene.settings.forecast_error = [F32.from_bits(1), 2.0, F32.max_value()][rng.below(3)]
-  spread = 10.0.powi(rng.below(8) - 5)
-  for _ in 0..30 {
-    error = [F32.from_bits(1), F32.from_bits(1), 0.5, F32.max_value()][rng.below(4)]
-    (x, temperature) = (5000.0 + spread * rng.float(), F32(rng.normal()))
-    scene.stations.push(Station { x, y: 0.0, height: 0.0, temperature, error })
-  }
-
-  expect_only_missing_cells_are_nan(scene, scene.blend())
-  expect_only_missing_cells_are_nan(scene, scene.with_trust(seed).with_limits(seed).blend())
-}
-
 test "stations that reject each other in a circle have no influence either" {
   scene = each(Scene.random(4000), Scene.random(4000).mirrored())
   whole = scene.blend()
   expect not whole.statuses().has(:unsettled)
   for at in whole.rejected() { scene.expect_no_change_without([at], whole) }
   expect whole.has_same_grids(Scene { ..scene, stations: accepted_stations(scene, whole) }.blend())
-}
-
-test "kelvin gives the same answers as Celsius" {
-  seed = each(u32(1), u32(2), u32(3))
-  celsius = each(Scene.random(seed), Scene.crowd(seed, 4.0))
-  kelvin = Scene {
-    ..celsius,
-    temperatures: celsius.temperatures.map(x => x + 273.15),
-    stations: celsius.stations.map(station => Station {
-      ..station,
-      temperature: station.temperature + 273.15,
-    }),
-    settings: Settings { ..celsius.settings, unit: :kelvin },
-  }
-
-  (a, b) = (celsius.blend(), kelvin.blend())
-  expect a.reports.map(report => report.status) == b.reports.map(report => report.status)
-  for cell, temperature in a.temperatures {
-    expect temperature.is_nan() or b.temperatures[cell].is_near(temperature + 273.15, 0.001)
-  }
-}
-
-// The number is from the library as it was before it had either, apart from the answers that rule
-// 14 excepts. If you change how these scenes are drawn, work it out again before you change the
-// code.
-test "with no trusted station and no limits, every answer is as it was, bit for bit" {
-  var digest = u64(0)
-  for seed in 0..u32(60) {
-    for scene in [Scene.random(seed), Scene.town_with_hollows(seed).with_copies(seed)] {
-      add_answers(scene, edit digest)
-    }
-  }
-
-  expect digest == 2644319933466552322
-}
-
-// The same for the library as it was before it had trials, and rule 16.
-test "with no station on trial, every answer is as it was, bit for bit" {
-  var digest = u64(0)
-  for seed in 0..u32(30) {
-    for scene in scenes_with_trust(seed) { add_answers(scene, edit digest) }
-  }
-
-  expect digest == 3565458161346871192
-}
-
-fn add_answers(scene: Scene, edit digest: u64) {
-  blended = scene.blend()
-  var words = (blended.temperatures + blended.uncertainties).map(x => bits_of(F64(x)))
-  for report in blended.reports { words.extend(words_of(report)) }
-  for word in words { digest = (digest ^ word ^ (digest >> 32)) *% 0x100_0000_01b3 }
-}
-
-fn words_of(report: Report) -> List<u64> {
-  [u64(Int(report.status)), u64(report.neighbors), bits_of(report.departure), bits_of(report.score)]
-}
-
-// A NaN's bits may differ from one processor to another.
-fn bits_of(x: F64) -> u64 {
-  if x.is_nan() { u64.max_value() } else { x.bits() }
 }

@@ -64,6 +64,27 @@ pub fn Scene.expect_rejected_have_no_influence(self) {
   for left_out in choices[1..] { @expect_no_change_without(left_out, whole) }
 }
 
+// Leaves out the rejected stations a few at a time, as the job does when it blacklists them.
+pub fn expect_blacklisting_changes_nothing(scene: Scene, seed: u32) {
+  whole = scene.blend()
+  var rng = random.new(seed), rejected = whole.rejected()
+  rng.shuffle(edit rejected)
+  var count = 0
+  while count < rejected.size {
+    count += 1 + rng.below(count + 2)
+    scene.expect_no_change_without(rejected.first_items(count), whole)
+  }
+}
+
+pub fn words_of(report: Report) -> List<u64> {
+  [u64(Int(report.status)), u64(report.neighbors), bits_of(report.departure), bits_of(report.score)]
+}
+
+// A NaN's bits may differ from one processor to another.
+pub fn bits_of(x: F64) -> u64 {
+  if x.is_nan() { u64.max_value() } else { x.bits() }
+}
+
 pub fn Scene.center(self, cell: Int) -> (F64, F64) {
   x = @layout.first_x + F64(cell % @layout.columns) * @layout.step_x
   y = @layout.first_y + F64(cell / @layout.columns) * @layout.step_y
@@ -323,4 +344,10 @@ fn random_station(scene: Scene, relief: F64, bias: F64, edit rng: random.Rng) ->
     11 => Station { ..good, error: 0.01 }
     else => good
   }
+}
+
+pub fn scenes_with_trust(seed: u32) -> List<Scene> {
+  [Scene.random_strip(seed), Scene.random(seed), Scene.town_with_hollows(seed)]
+    .map(scene => scene.with_copies(seed).with_trust(seed))
+    .flat_map(scene => [scene, scene.with_limits(seed)])
 }
