@@ -21,11 +21,11 @@ test "the second neighbor to object sets the bar, and a tie clears it" {
   expect heard_from([(1, far_off), (2, 0), (3, far_off), (5, far_off)]) == [1, 2, 3]
 }
 
-test "one that objects isn't enough, and nor is one on each side" {
+test "no bar is set by one neighbor that objects, or by one on each side" {
   expect heard_from([(1, 10), (2, each(0, -10))]) == [1, 2, 3, 4, 5, 6]
 }
 
-test "a full system of accepted neighbors sets it too" {
+test "a full system of accepted neighbors sets the bar" {
   expect heard_from([(1, 0), (2, 0), (4, 0), (5, 0)], Settings { max_stations: 3 }) == [1, 2, 3, 4]
 }
 

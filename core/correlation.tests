@@ -7,12 +7,12 @@ fn correlation_with(other: Place) -> F64 { Scales.of(Settings {}).correlation(he
 expect correlation_with(here) == 1.0
 expect correlation_with(Place { ..here, x: 19_000.0, y: 22_000.0 }).is_near(0.1875, 1e-12)
 
-test "it falls to nothing at the reach" {
+test "a correlation falls to nothing at the reach" {
   expect 0.0 < correlation_with(Place { ..here, x: 60_900.0 }) < 1e-9
   expect correlation_with(Place { ..here, x: each(61_000.0, 200_000.0, 1e300) }) == 0.0
 }
 
-test "one scale of height, or of land, cuts it to about 0.6" {
+test "one scale of height, or of land, cuts a correlation to about 0.6" {
   expect correlation_with(Place { ..here, height: each(250.0, -150.0) }).is_near(0.624, 0.001)
   expect correlation_with(Place { ..here, land_fraction: 0.5 }).is_near(0.624, 0.001)
 }

@@ -153,7 +153,7 @@ test "the bounds rule out most of a crowd, however little its places differ" (se
   expect_most_are_ruled_out(width, scale, edit rng)
 }
 
-test "so they do if positions are an ulp apart, and terrain counts for almost nothing" {
+test "the bounds rule out most of a crowd that's an ulp apart, where terrain hardly counts" {
   var rng = random.new(u32(each(0..8)))
   expect_most_are_ruled_out(2e-11, 1e11, edit rng)
 }

@@ -9,7 +9,7 @@ test "a scale has to be above zero" {
   expect Settings { rejection_threshold: bad }.find_bad() == :rejection_threshold
 }
 
-test "so has a limit, and by default there's none" {
+test "a limit has to be above zero, and by default there's none" {
   bad = each(F32(0), F32(-1), F32.nan())
   expect Settings { warm_limit: bad }.find_bad() == :warm_limit
   expect Settings { cold_limit: bad }.find_bad() == :cold_limit

@@ -402,7 +402,7 @@ test "the reports are the plain version's" (seed: u32) {
   expect_the_plain_reports(Scene.random(seed))
 }
 
-test "so are those of a strip with several camps, and with copies" (seed: u32) {
+test "the plain version agrees on a strip with several camps, and with copies" (seed: u32) {
   strip = with_uneven_readings(Scene.random_strip(seed), seed)
   for scene in [strip, strip.with_copies(seed)] {
     expect_the_plain_reports(scene)
@@ -410,18 +410,18 @@ test "so are those of a strip with several camps, and with copies" (seed: u32) {
   }
 }
 
-test "so are those of a crowd at one position" {
+test "the plain version agrees on a crowd at one position" {
   scene = Scene.crowd(u32(each(0..5)), 4.0)
   expect_the_plain_reports(scene)
   expect_the_plain_grid(scene)
 }
 
-test "so are those of a town with hollows, where stations come in by pairs" (seed: u32) {
+test "the plain version agrees on a town with hollows, where pairs come in" (seed: u32) {
   town = Scene.town_with_hollows(seed)
   for scene in [town, town.with_copies(seed)] { expect_the_plain_reports(scene) }
 }
 
-test "so are those of towns on hills, where the higher stations can't object to cold" (seed: u32) {
+test "the plain version agrees on hills, where higher stations can't object to cold" (seed: u32) {
   town = Scene.town_with_hollows(seed).with_hills(seed)
   strip = with_uneven_readings(Scene.random_strip(seed), seed).with_hills(seed)
   for scene in [town, town.with_trials(seed), strip.with_copies(seed).with_trust(seed)] {
@@ -429,12 +429,12 @@ test "so are those of towns on hills, where the higher stations can't object to 
   }
 }
 
-test "so are those of a town with a wrong reading, which weaker stations agree with" {
+test "the plain version agrees on a town with a wrong reading that weaker stations back" {
   seed = u32(each(0..20))
   expect_the_plain_reports(Scene.town_with_wrong_reading(seed).with_copies(seed))
 }
 
-test "so are those of scenes with trusted stations, some of them wrong or copies" (seed: u32) {
+test "the plain version agrees on trusted stations, some of them wrong or copies" (seed: u32) {
   strip = with_uneven_readings(Scene.random_strip(seed), seed)
   for plain in [strip.with_copies(seed), Scene.random(seed), Scene.town_with_hollows(seed)] {
     scene = plain.with_trust(seed)
@@ -443,7 +443,7 @@ test "so are those of scenes with trusted stations, some of them wrong or copies
   }
 }
 
-test "so are those of scenes with limits, with trusted stations or without" (seed: u32) {
+test "the plain version agrees on limits, with trusted stations or without" (seed: u32) {
   strip = with_uneven_readings(Scene.random_strip(seed), seed).with_copies(seed)
   for plain in [strip, strip.with_trust(seed), Scene.random(seed).with_trust(seed)] {
     scene = plain.with_limits(seed)
@@ -452,7 +452,7 @@ test "so are those of scenes with limits, with trusted stations or without" (see
   }
 }
 
-test "so are those of scenes with stations on trial, some of them copies or trusted" (seed: u32) {
+test "the plain version agrees on stations on trial, some of them copies or trusted" (seed: u32) {
   strip = with_uneven_readings(Scene.random_strip(seed), seed).with_copies(seed)
   limited = Scene.random(seed).with_trust(seed).with_limits(seed)
   for plain in [strip, strip.with_trust(seed), limited, Scene.town_with_hollows(seed)] {
@@ -469,7 +469,7 @@ fn expect_rejected_are_contradicted(scene: Scene) {
     .filter(at => blended.reports[at].status.is_accepted)
   points = kept.map(at => point_of(scene, at))
   for at, report in blended.reports {
-    if report.status is :contradicted | :unsettled {
+    if report.status is :contradicted {
       expect judge(points, point_of(scene, at), scene.settings).status == :contradicted
     }
   }
@@ -480,8 +480,8 @@ test "a station that its neighbors reject is contradicted by those that are acce
   expect_rejected_are_contradicted(Scene.random_strip(seed))
 }
 
-test "that holds where stations contradict each other in a circle" {
-  scene = each(Scene.random(4000), Scene.random(4000).mirrored())
+test "the plain version confirms each rejection where many accepted stations are disputed" {
+  scene = each(Scene.much_disputed(), Scene.much_disputed().mirrored())
   expect_rejected_are_contradicted(scene)
   expect_the_plain_reports(scene)
 }

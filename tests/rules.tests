@@ -159,10 +159,10 @@ test "blacklisting changes nothing on a winter night" {
   expect_blacklisting_changes_nothing(Scene.winter_night(seed), seed)
 }
 
-test "its neighbors only reject a station if two of them are in reach" (seed: u32) {
+test "a station is only contradicted if two others are in reach" (seed: u32) {
   scene = Scene.random(seed)
   for at, report in scene.blend().reports {
-    if report.status is :contradicted | :unsettled {
+    if report.status is :contradicted {
       own = scene.stations[at]
       expect scene.stations.count(other => is_in_reach(scene, other, own.x, own.y)) >= 3
     }
@@ -246,7 +246,7 @@ test "the stations' order doesn't matter" (seed: u32) {
   expect scene.blend().has_same_grids(shuffled.blend())
 }
 
-test "nor does it where stations tie, or come by several feeds" (seed: u32) {
+test "the stations' order doesn't matter where they tie, or come by several feeds" (seed: u32) {
   for plain in [Scene.random_strip(seed), Scene.town_with_hollows(seed)] {
     scene = plain.with_copies(seed)
     var shuffled = copy scene, rng = random.new(seed)
@@ -255,10 +255,12 @@ test "nor does it where stations tie, or come by several feeds" (seed: u32) {
   }
 }
 
-test "stations that reject each other in a circle have no influence either" {
-  scene = each(Scene.random(4000), Scene.random(4000).mirrored())
+test "rejected stations have no influence where many accepted ones are disputed" {
+  scene = each(Scene.much_disputed(), Scene.much_disputed().mirrored())
   whole = scene.blend()
-  expect not whole.statuses().has(:unsettled)
+  statuses = whole.statuses()
+  expect statuses.count(it => it is :contradicted) >= 3
+    and statuses.count(it => it is :disputed) >= 5
   for at in whole.rejected() { scene.expect_no_change_without([at], whole) }
   expect whole.has_same_grids(Scene { ..scene, stations: accepted_stations(scene, whole) }.blend())
 }

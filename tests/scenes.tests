@@ -323,6 +323,11 @@ pub fn Scene.random(seed: u32) -> Scene {
   scene
 }
 
+// A landscape in which many of the 44 stations disagree, so that it matters which are accepted
+// first. Three are contradicted, and eight that are accepted are `disputed`, two of them by 20
+// standard deviations. Its mirror image has four and five, since hilltops can object to warmth.
+pub fn Scene.much_disputed() -> Scene { Scene.random(4000) }
+
 fn random_station(scene: Scene, relief: F64, bias: F64, edit rng: random.Rng) -> Station {
   (x, y) = scene.center(rng.below(scene.temperatures.size))
   good = Station {

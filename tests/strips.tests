@@ -104,7 +104,7 @@ test "a distant station doesn't let in a reading that the town contradicts" {
   expect blended.has_same_grids(town_and([(27, 20)]).blend())
 }
 
-test "nor does one that says it knows nothing" {
+test "a distant station with a huge error doesn't let in a reading that the town contradicts" {
   var scene = town_and([(8, 20), (27, 20)])
   scene.stations[7].error = 100.0
   blended = scene.blend()
@@ -119,7 +119,7 @@ test "two distant stations don't let in a reading that's too cold" {
   expect blended.temperatures[27].is_near(-19.4, 0.01)
 }
 
-test "three distant stations don't let in one that's too warm" {
+test "three distant stations don't let in a reading that's too warm" {
   blended = town_and([(8, 20), (25, 20), (26, 20), (27, 20)]).blend()
   expect blended.rejected() == [6] and blended.temperatures[8].is_near(3.11, 0.01)
 }
@@ -130,7 +130,7 @@ test "two stations in a hollow beside the town bear each other out" {
   expect blended.temperatures[14].is_near(-9.3, 0.01)
 }
 
-test "so do three that are nearer to it" {
+test "three stations in a hollow close to the town bear each other out" {
   blended = town_and([(10, -8), (11, -8), (12, -8)]).blend()
   expect blended.rejected().is_empty() and blended.statuses()[5] == :disputed
   expect blended.temperatures[11].is_near(-7.12, 0.01)

@@ -29,7 +29,7 @@ test "a far summit doesn't let a steep slope be carried on over the lowland" {
   expect scene.blend().temperatures[31..41].all(x => x.is_near(0.0, 0.01))
 }
 
-test "nor a gentle one" {
+test "a far summit doesn't let a gentle slope be carried on over the lowland" {
   blended = summit_and(List.filled_by(9, at => (16 + at, at - 8)), 0.5).blend()
   expect blended.statuses()[..9] == List.filled(9, Status.consistent)
   expect blended.temperatures[40].is_near(0.0, 0.01)
@@ -83,7 +83,7 @@ test "hilltops don't outvote a cold valley, but still count in its score" {
   expect blended.temperatures[19].is_near(-0.13, 0.01)
 }
 
-test "they can't from three quarters of the height scale up" {
+test "hilltops can't object to cold from three quarters of the height scale up" {
   (depth, status, cell) = each((150.0, Status.disputed, -6.98), (149.0, Status.contradicted, 0.0))
   blended = valley(F32(depth)).blend()
   expect blended.statuses()[6] == status and blended.temperatures[20].is_near(F32(cell), 0.01)
@@ -94,19 +94,19 @@ fn expect_kept_out(valley: Scene, status: Status) {
   expect blended.statuses()[6] == status and blended.temperatures[20].is_near(0.0, 0.01)
 }
 
-test "they still object to a warm reading" {
+test "hilltops still object to a warm reading in a valley" {
   var scene = valley(200.0)
   scene.stations[6].temperature = 8.0
   expect_kept_out(scene, :contradicted)
 }
 
-test "and to a cold one if height is ignored" {
+test "hilltops object to a cold valley if height is ignored" {
   var scene = valley(200.0)
   scene.settings.height_scale = F32.infinity()
   expect_kept_out(scene, :contradicted)
 }
 
-test "two others on the floor can contradict it, and one can't" {
+test "two others on a valley's floor can contradict its cold reading, and one can't" {
   var scene = valley(200.0)
   scene.stations.push(Station { ..scene.stations[6], y: 100.0, temperature: 0.0 })
   expect scene.blend().statuses()[6] == :disputed

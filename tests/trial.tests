@@ -28,7 +28,7 @@ test "a station on trial that passes is scored as usual, and isn't blended" {
   expect unflagged.temperatures[5].is_near(0.48, 0.01)
 }
 
-test "one that its neighbors contradict gets the usual status" {
+test "a station on trial that its neighbors contradict gets the usual status" {
   blended = strip(four, [(5, 12)]).blend()
   report = blended.reports[4]
   expect report.status == :contradicted and report.departure == 12.0
@@ -36,7 +36,7 @@ test "one that its neighbors contradict gets the usual status" {
   expect blended.temperatures[5] == 0.0
 }
 
-test "one that stands out, but that fewer than two object to, passes" {
+test "a station on trial that stands out, but that fewer than two object to, passes" {
   blended = strip([(4, 0), (20, 4)], [(5, 4)]).blend()
   expect blended.statuses()[2] == :on_trial and blended.reports[2].score > 4.0
 }
@@ -48,7 +48,7 @@ test "a lone station on trial changes no cell" {
   expect report.score.is_nan() and report.neighbors == 0 and is_untouched(blended)
 }
 
-test "the limits and the checks of its own values apply to it" {
+test "the limits and the checks of its own values apply to a station on trial" {
   (reading, error, status) = each(
     (10.0, 0.5, Status.on_trial),
     (10.5, 0.5, Status.too_warm),
@@ -63,7 +63,7 @@ test "the limits and the checks of its own values apply to it" {
   expect blended.statuses() == [status] and is_untouched(blended)
 }
 
-test "a trusted station widens the limit for it" {
+test "a trusted station widens the limit for a station on trial" {
   var scene = strip([(0, 10)], [(2, 12)])
   (scene.settings.warm_limit, scene.stations[0].trusted) = (6.0, true)
   blended = scene.blend()
@@ -87,12 +87,12 @@ test "stations on trial can't outvote the others, or count as their neighbors" {
   scene.expect_rejected_have_no_influence()
 }
 
-test "nor can they contradict each other" {
+test "stations on trial can't contradict each other" {
   blended = strip([], four[..] + [(5, 12)]).blend()
   expect blended.reports.all(report => report.status == :on_trial and report.neighbors == 0)
 }
 
-test "one on trial is nobody's partner in a cold hollow" {
+test "a station on trial is nobody's partner in a cold hollow" {
   (town, hollow) = (List.filled_by(6, km => (km, 0)), [(12, -10), (13, -10)])
   expect strip(town + hollow, []).blend().rejected().is_empty()
 

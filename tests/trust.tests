@@ -120,7 +120,7 @@ test "a trusted station widens the limit in kelvin as it does in Celsius" {
   expect blended.temperatures[40].is_near(273.99, 0.01)
 }
 
-test "exactly at a widened limit passes too" {
+test "a station passes exactly at a widened limit, and not beyond it" {
   (sign, status) = each((1, Status.too_warm), (-1, Status.too_cold))
   var scene = limited(strip([(0, 8 * sign)], [(0, 10 * sign)]), 6.0, 6.0)
   scene.stations[0].error = 2.0  // So its correction is half of its departure.
@@ -136,13 +136,13 @@ test "a trusted station never narrows a limit" {
   expect blended.temperatures[15].is_near(F32(sign) * 3.89, 0.01)
 }
 
-test "it doesn't widen one for a station far above it" {
+test "a trusted station doesn't widen a limit for a station far above it" {
   var scene = limited(strip([(0, 10)], [(2, 12)]), 6.0)
   (scene.settings.lapse_rate, scene.stations[1].height) = (0.0, 800.0)
   expect scene.blend().statuses() == [:isolated, :too_warm]
 }
 
-test "its copies don't widen one any further" {
+test "a trusted station's copies don't widen a limit any further" {
   var scene = limited(strip(List.filled(3, (0, 8)), [(0, 11)]), 6.0)
   for at, error in [2.0, 2.0, 2.5] { scene.stations[at].error = F32(error) }
   expect scene.blend().statuses() == [:isolated, :duplicate, :duplicate, :too_warm]
