@@ -1,15 +1,10 @@
-import ./correlation { Place }
-
-fn site_at(km: Int, departure: Int) -> Site {
-  place = Place { x: F64(km) * 1000.0, y: 0.0, height: 0.0, land_fraction: 1.0 }
-  Site { place, departure: F64(departure), noise: 0.0625 }
-}
+import ./sites { site_at }
 
 // A reading of 0 is at 0 km, and each accepted site is a kilometer and a reading. Returns the
 // kilometers, up to 6, from which another site would clear its bar.
 fn heard_from(accepted: [(Int, Int)], settings: Settings = Settings {}) -> List<Int> {
-  waiting = List.filled_by(7, km => site_at(-km, 0))
-  sites = waiting + accepted.map(((km, reading)) => site_at(km, reading))
+  waiting = List.filled_by(7, km => site_at(F64(-km), 0.0, 0.0))
+  sites = waiting + accepted.map(((km, reading)) => site_at(F64(km), 0.0, F64(reading)))
   is_in = List.filled_by(sites.size, site => site >= waiting.size)
   network = Network.new(sites, Scales.of(settings))
   bar = bar_of(0, network.subset(is_in), network, settings)
@@ -30,9 +25,9 @@ test "a full system of accepted neighbors sets the bar" {
 }
 
 test "stations far above a reading set its bar if it's warm, but not if it's cold" {
-  (departure, is_barred) = each((-20, true), (20, false))
-  var sites = [site_at(0, 0), site_at(1, departure), site_at(2, departure)]
-  for edit site in sites[1..] { site.place.height = 150.0 }
+  (departure, is_barred) = each((-20.0, true), (20.0, false))
+  sites =
+    [site_at(0.0, 0.0, 0.0)] + [1.0, 2.0].map(km => site_at(km, 0.0, departure, height: 150.0))
   network = Network.new(sites, Scales.of(Settings {}))
   expect (bar_of(0, network.subset([false, true, true]), network, Settings {}) > 0.0) == is_barred
 }

@@ -1,11 +1,8 @@
-const reading = Site {
-  place: Place { x: 0.0, y: 0.0, height: 300.0, land_fraction: 1.0 },
-  departure: -1.0,
-  noise: 0.0625,
-}
+import ./sites { site_at }
 
-const precise = Site { ..reading, noise: 0.01 }
-const other = Site { ..reading, departure: 1.5 }
+const reading = site_at(0.0, 0.0, -1.0)
+const precise = site_at(0.0, 0.0, -1.0, noise: 0.01)
+const other = site_at(1.0, 0.0, 1.5)
 const given: List<Site?> = [reading, other, precise, precise, none]
 
 test "of exact copies the first is kept, and one with a larger error comes next" {

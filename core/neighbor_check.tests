@@ -1,10 +1,6 @@
-import ./correlation { Place, Scales }
+import ./correlation { Scales }
+import ./sites { site_at }
 import ./station { Site }
-
-fn site_at(east_km: F64, north_km: F64, departure: F64, height: F64 = 0.0) -> Site {
-  place = Place { x: east_km * 1000.0, y: north_km * 1000.0, height, land_fraction: 1.0 }
-  Site { place, departure, noise: 0.0625 }
-}
 
 // Eight stations in a square around the origin, 5 km apart.
 fn ring(departure: F64, height: F64 = 0.0) -> List<Site> {
@@ -57,7 +53,7 @@ test "two stations that disagree are both kept, and a third decides" {
 }
 
 test "a neighbor too noisy to object doesn't decide" {
-  noisy = Site { ..site_at(0.0, 2.0, 0.0), noise: 100.0 }
+  noisy = site_at(0.0, 2.0, 0.0, noise: 100.0)
   sites = [site_at(0.0, 0.0, 0.0), site_at(1.0, 0.0, 15.0), noisy]
   expect statuses(sites) == [:disputed, :disputed, :consistent]
 }
@@ -97,7 +93,7 @@ test "three that roughly agree are kept beside two that were accepted first, and
 }
 
 test "a noisy station doesn't bring in a wrong one that it can't tell from its own" {
-  noisy = Site { ..site_at(0.0, 1.0, 0.0), noise: 100.0 }
+  noisy = site_at(0.0, 1.0, 0.0, noise: 100.0)
   expect statuses(ring(0.0) + [noisy, site_at(0.0, 0.0, 12.0)]) == consistent(9) + [:contradicted]
 }
 

@@ -1,21 +1,16 @@
-import ./correlation { Place }
+import ./sites { site_at }
 
-const here = Place { x: 0.0, y: 0.0, height: 0.0, land_fraction: 1.0 }
-const precise = Site { place: here, departure: 0.0, noise: 0.0625 }
 const scales = Scales.of(Settings {})
 
 test "a reading's own error can excuse it in a verdict, but not at its bar" {
   (departure, objection) = each((5.0, Objection.too_warm), (-5.0, Objection.too_cold))
-  noisy = Site { place: here, departure, noise: 4.0 }
+  (noisy, precise) = (site_at(0.0, 0.0, departure, noise: 4.0), site_at(0.0, 0.0, 0.0))
   expect objection_to(noisy, precise, :as_stated, scales, Settings {}) is none
   expect objection_to(noisy, precise, :others_only, scales, Settings {}) == objection
 }
 
 test "a station far above a cold reading doesn't object to it, but doesn't agree with it either" {
-  (valley, hill) = (
-    Site { ..precise, departure: -20.0 },
-    Site { ..precise, place: Place { ..here, height: 150.0 } },
-  )
+  (valley, hill) = (site_at(0.0, 0.0, -20.0), site_at(0.0, 0.0, 0.0, height: 150.0))
   errors = each(Errors.as_stated, Errors.others_only)
   expect objection_to(valley, hill, errors, scales, Settings {}) is none
   expect objection_to(hill, valley, errors, scales, Settings {}) == :too_warm

@@ -106,11 +106,29 @@ pub fn Scene.strip(readings: [(Int, Int)], cells: Size = 21) -> Scene {
     temperatures: List.filled(cells, F32(0)),
     heights: List.filled(cells, F32(0)),
     land_fractions: List.filled(cells, F32(1)),
-    stations: readings.map(((km, reading)) => {
-      Station { x: F64(km) * 1000.0, y: 0.0, height: 0.0, temperature: F32(reading), error: 0.5 }
-    }),
+    stations: ordinary(readings),
     settings: Settings {},
   }
+}
+
+// A strip of 41 cells with these stations, in this order, as in `trusted(…) + ordinary(…)`.
+pub fn Scene.row(take stations: List<Station>) -> Scene {
+  Scene { ..Scene.strip([], cells: 41), stations }
+}
+
+// Stations along a strip that have neither flag. Each is a kilometer and a reading.
+pub fn ordinary(readings: [(Int, Int)]) -> List<Station> {
+  readings.map(((km, reading)) => {
+    Station { x: F64(km) * 1000.0, y: 0.0, height: 0.0, temperature: F32(reading), error: 0.5 }
+  })
+}
+
+pub fn trusted(readings: [(Int, Int)]) -> List<Station> {
+  ordinary(readings).map(station => Station { ..station, trusted: true })
+}
+
+pub fn on_trial(readings: [(Int, Int)]) -> List<Station> {
+  ordinary(readings).map(station => Station { ..station, on_trial: true })
 }
 
 // A few stations in two or three camps, so that many of them tie and contradict each other.
