@@ -363,5 +363,6 @@ fn cut_to_sums(change: F32, neighbors: [Neighbor], sites: [Site]) -> F32 {
   cooling = neighbors.sum(it => min(predicted_by(sites[it.site], it.correlation), 0.0))
   warming = neighbors.sum(it => max(predicted_by(sites[it.site], it.correlation), 0.0))
   prove not cooling > 0.0 and not warming < 0.0
+  proof sums_stay_apart(cooling, warming)
   change.clamp(F32(cooling), F32(warming))
 }

@@ -43,6 +43,18 @@ pub fn pick_first(given: [Site?], likeness: Likeness, turn_of: fn(Size) -> Int) 
 
   var entries = List<Entry>()
   for origin, slot in given {
+    invariant every entry in entries {
+      entry.origin < origin and identical(given[entry.origin], some(entry.site))
+    }
+
+    invariant every b in 0..entries.size {
+      every a in 0..b { entries[a].origin < entries[b].origin }
+    }
+
+    invariant every done in 0..origin {
+      given[done] is none or any entry in entries { entry.origin == done }
+    }
+
     if slot is some(site) { entries.push(Entry { site, origin }) }
   }
 

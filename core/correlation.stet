@@ -68,7 +68,7 @@ pub inline fn Scales.most_correlation(self, place: Place, nearest: Place, margin
 
 inline fn taper(distance: F64) -> F64 { lesser(wendland(distance), ceiling(distance)) }
 
-// This falls smoothly to zero.
+// This falls smoothly to zero. If you change it, fit `ceiling` again.
 inline fn wendland(distance: F64) -> F64 { fourth_power(1.0 - distance) * (1.0 + 4.0 * distance) }
 
 // Within a few millimeters, Wendland's function falls by less than the margin, and a crowd there

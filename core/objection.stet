@@ -44,7 +44,7 @@ pub fn disagreement(a: Site, b: Site, scales: Scales, settings: Settings) -> F64
 }
 
 // The noise of two stations whose errors are each a quarter of the forecast's.
-const usual_noise = 0.125
+pub const usual_noise = 0.125
 
 // Returns how many standard deviations the departure of `own` is above that of `other`.
 inline fn gap_between(

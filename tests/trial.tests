@@ -1,6 +1,6 @@
 // Worked cases with stations on trial, along a flat strip.
 
-import ../core/station { Station, Status }
+import ../core/station { Status }
 import ./scenes { Blended, Scene, on_trial, ordinary }
 
 const four = [(1, 0), (3, 0), (7, 0), (9, 0)]

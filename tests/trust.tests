@@ -1,6 +1,6 @@
 // Worked cases with trusted stations and limits, along a flat strip.
 
-import ../core/station { Station, Status }
+import ../core/station { Status }
 import ./scenes { Scene, ordinary, trusted }
 
 test "a town can't outvote a trusted station, but shows that it stands out" {

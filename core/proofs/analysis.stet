@@ -47,3 +47,8 @@ pub proof fn cell_is_bounded_by_departures(
     }
   }
 }
+
+proof fn sums_stay_apart(cooling: F64, warming: F64) {
+  require not cooling > 0.0, not warming < 0.0
+  claim not F32(cooling) > 0.0 and not F32(warming) < 0.0
+}

@@ -101,6 +101,15 @@ proof fn noise_adds(correlation: F64, own: F64, other: F64) {
   prove not identical(apart, -0.0) and not apart > apart + own
 }
 
+proof fn noise_covers_rounding(correlation: F64, noise: F64) {
+  require not correlation > 1.0 + 1e-15, not noise < 1e-6
+  claim correlation.is_nan() or noise.is_nan() or 2.0 * (1.0 - correlation) + noise > 0.0
+
+  if correlation.is_nan() or noise.is_nan() { return }
+  prove 1.0 - correlation >= -1e-14
+  prove 2.0 * (1.0 - correlation) >= -1e-13
+}
+
 proof fn quotient_grows(difference: F64, small: F64, large: F64, half: F64) {
   require half >= 0.0, not small > large, not small < 0.0, not large < 0.0
   require not identical(small, -0.0),
@@ -129,7 +138,7 @@ proof fn objection_stands(own: Site, other: Site, settings: Settings) {
 
   // The other station's noise covers what rounding can add to a correlation, so the gap is no NaN.
   correlation.is_at_most_one(own.place, other.place, settings)
-  prove if not more.is_nan() { less > 0.0 }
+  noise_covers_rounding(likeness, other.noise)
   quotient_grows(own.departure - other.departure, error * less.sqrt(), error * more.sqrt(), half)
 }
 

@@ -73,6 +73,14 @@ pub proof fn is_at_most_one(a: Place, b: Place, settings: Settings) {
   prove not taper(distance) > 1.0 + 1e-15
   prove not scales.height_weight < 0.0 and not scales.land_weight < 0.0
   prove not scales.unlikeness(a, b) < 1.0
+  quotient_is_small(taper(distance), scales.unlikeness(a, b))
+}
+
+proof fn quotient_is_small(a: F64, divisor: F64) {
+  require not a > 1.0 + 1e-15, not divisor < 1.0
+  claim not a / divisor > 1.0 + 1e-15
+
+  if a >= 0.0 and divisor >= 1.0 { quotient_falls(a, 1.0 + 1e-15, 1.0, divisor) }
 }
 
 // They may still differ in the sign of a zero.

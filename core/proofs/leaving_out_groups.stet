@@ -5,9 +5,9 @@
 import ../copies { has_copies_together }
 import ../correlation { Place, Scales }
 import ../method {
-  Method, PlainGroup, agree, among, bar_among, has, neighbor_strength, object_alike, sets_bar,
+  Method, PlainGroup, agree, among, bar_among, has, neighbor_strength, object_alike,
 }
-import ../objection { is_far_above, objection_to }
+import ../objection { disagreement, is_far_above, objection_to, usual_noise }
 import ../ranking { is_candidate, score_no_higher, losers_dont_matter, top }
 import ../settings { Settings }
 import ../station { Site }
@@ -20,8 +20,45 @@ proof fn equals_are_alike(a: F64, b: F64, other: F64) {
   require a == b
   claim identical((other - a) * (other - a), (other - b) * (other - b))
   claim identical((a - other) * (a - other), (b - other) * (b - other))
-  claim identical((a - other).abs(), (b - other).abs())
-    and identical((other - a).abs(), (other - b).abs())
+}
+
+proof fn equals_have_one_gap(a: F64, b: F64, other: F64, spread: F64) {
+  require a == b
+  claim identical(((a - other) / spread).abs(), ((b - other) / spread).abs())
+  claim identical(((other - a) / spread).abs(), ((other - b) / spread).abs())
+
+  same_differences(a, b, other)
+}
+
+proof fn copies_disagree_alike(later: Site, first: Site, other: Site, settings: Settings) {
+  require first.repeats(later)
+
+  spec scales = Scales.of(settings)
+  claim identical(
+    disagreement(later, other, scales, settings),
+    disagreement(first, other, scales, settings),
+  )
+  claim identical(
+    disagreement(other, later, scales, settings),
+    disagreement(other, first, scales, settings),
+  )
+
+  equal_places_are_alike(later.place, first.place, other.place, scales)
+  error = F64(settings.forecast_error)
+  (one_way, other_way) =
+    (scales.correlation(first.place, other.place), scales.correlation(other.place, first.place))
+  equals_have_one_gap(
+    later.departure,
+    first.departure,
+    other.departure,
+    error * (2.0 * (1.0 - one_way) + usual_noise).sqrt(),
+  )
+  equals_have_one_gap(
+    later.departure,
+    first.departure,
+    other.departure,
+    error * (2.0 * (1.0 - other_way) + usual_noise).sqrt(),
+  )
 }
 
 proof fn equal_places_are_alike(a: Place, b: Place, other: Place, scales: Scales) {
@@ -61,7 +98,7 @@ proof fn copy_is_no_better(
   if identical(later, first) { return }
   scales = Scales.of(settings)
   equal_places_are_alike(later.place, first.place, other.place, scales)
-  equals_are_alike(later.departure, first.departure, other.departure)
+  copies_disagree_alike(later, first, other, settings)
   noise_weakens(scales.correlation(other.place, first.place), first.noise, later.noise)
 }
 
