@@ -1,4 +1,4 @@
-// Which stations are accepted, as README.md describes it. Only claims use this. It has no tree and
+// Which stations are accepted, as METHOD.md describes it. Only claims use this. It has no tree and
 // no queue, and finds each best choice afresh. It shares the library's arithmetic.
 //
 // The check is proved to follow this, and this to give a rejected site no say. So to change the

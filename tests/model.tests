@@ -1,6 +1,6 @@
 // A slow, plain version of the method. It shares no code with the library: it searches every
 // station, and finds the weights themselves by Gaussian elimination. It also chooses for itself
-// which stations to accept, by the steps in README.md.
+// which stations to accept, by the steps in METHOD.md.
 
 import random
 import ../core/settings { Settings }
