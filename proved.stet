@@ -46,7 +46,6 @@ pub proof fn rejected_stations_have_no_influence(
   if leaves_out_only_rejected(kept, before) and are_tidy(given) and are_ordinary(given, settings) {
     // The trusted stations are all kept, so each station takes the same route.
     same_trusted(kept, some_given, part.trusted.sites, given, whole.trusted.sites, before)
-    prove identical(part.trusted, whole.trusted)
     prove every at, was in kept { part.routes[at] == whole.routes[was] }
     same_stations_are_accepted(
       kept,

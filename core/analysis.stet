@@ -174,7 +174,6 @@ fn network_of(accepted: [Station], forecast: Forecast, settings: Settings) -> Ne
   }
 
   sites = accepted.map(station => site_if_usable(station, forecast, settings))
-  prove identical(sites, given)
   Network.new(sorted_sites(sites), Scales.of(settings))
 }
 

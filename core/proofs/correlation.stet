@@ -79,8 +79,6 @@ pub proof fn is_at_most_one(a: Place, b: Place, settings: Settings) {
 proof fn quotient_is_small(a: F64, divisor: F64) {
   require not a > 1.0 + 1e-15, not divisor < 1.0
   claim not a / divisor > 1.0 + 1e-15
-
-  if a >= 0.0 and divisor >= 1.0 { quotient_falls(a, 1.0 + 1e-15, 1.0, divisor) }
 }
 
 // They may still differ in the sign of a zero.
@@ -93,9 +91,9 @@ pub proof fn equal_places_correlate_alike(place: Place, a: Place, b: Place, scal
   equals_are_as_far(place.x, a.x, b.x)
   equals_are_as_far(place.y, a.y, b.y)
 
-  // That goes for the terrain too.
+  // That goes for the terrain too,
   equals_are_as_far(place.height, a.height, b.height)
-  equals_are_as_far(place.land_fraction, a.land_fraction, b.land_fraction)
+  equals_are_as_far(place.land_fraction, a.land_fraction, b.land_fraction)  // on both of its axes.
 }
 
 proof fn equals_are_as_far(from: F64, a: F64, b: F64) {

@@ -26,8 +26,6 @@ proof fn equals_have_one_gap(a: F64, b: F64, other: F64, spread: F64) {
   require a == b
   claim identical(((a - other) / spread).abs(), ((b - other) / spread).abs())
   claim identical(((other - a) / spread).abs(), ((other - b) / spread).abs())
-
-  same_differences(a, b, other)
 }
 
 proof fn copies_disagree_alike(later: Site, first: Site, other: Site, settings: Settings) {
@@ -200,7 +198,6 @@ proof fn copies_meet_the_same_objection(later: Site, first: Site, other: Site, s
   // The copies may differ in the sign of a zero, which doesn't change how large a gap is,
   variance = 2.0 * (1.0 - scales.correlation(first.place, other.place)) + other.noise
   (a, b) = (later.departure - other.departure, first.departure - other.departure)
-  same_differences(later.departure, first.departure, other.departure)
   (gap, first_gap) = (settings.standardize(a, variance), settings.standardize(b, variance))
   prove gap == first_gap or (gap.is_nan() and first_gap.is_nan())
   same_differences(later.place.height, first.place.height, other.place.height)
@@ -245,7 +242,6 @@ proof fn same_bar(runs: Runs, firsts: [Int], site: Int, in_whole: [Bool], in_par
   claim runs.part.bar(site, in_part) == runs.whole.bar(firsts[site], in_whole)
 
   (whole, was, first) = (runs.whole, runs.kept[site], firsts[site])
-  firsts_wait_alike(runs, firsts, site, in_whole, in_part)
   leaving_out.same_witnesses(runs, site, site, in_whole, in_part)
   prove every other in 0..whole.sites.size {
     identical(

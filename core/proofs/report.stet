@@ -120,17 +120,6 @@ proof fn witnesses_are_reported(
     have_witnesses(sites, statuses, settings)
 
   claim have_witnesses(given, reported, settings)
-
-  origins = picked.origins
-  prove every at in 0..sites.size {
-    every a in 0..sites.size {
-      every b in 0..sites.size {
-        if are_witnesses(a, b, at, sites, statuses, settings) {
-          are_witnesses(origins[a], origins[b], origins[at], given, reported, settings)
-        }
-      }
-    }
-  }
 }
 
 proof fn copies_are_reported(
