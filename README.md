@@ -54,7 +54,7 @@ It prints `isolated: -11.4 -11.1 -7.1`. The header, out/gridblend.h, documents e
 - Outside `gridblend_TRY`, the process aborts if a grid that's written overlaps another argument, the unit
   is unknown or memory runs out.
 - Calls share no state, and each uses every core unless you call `gridblend_limit_threads`. On four cores,
-  1800 by 2300 cells with 50,000 stations take 3 to 6 s and 60 MB.
+  1800 by 2300 cells with 50,000 stations take 3 to 6 s and 60 to 80 MB.
 
 Each station's report has one of these statuses. The first three are accepted, and the rest are rejected.
 
